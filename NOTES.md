@@ -1,0 +1,16 @@
+# Notes
+
+## Open questions
+- **What does the sensor send?** SPEC.md says only "points in millimeters". We take whole millimeters, measured from a sensor that looks straight down. If it's mounted at a tilt, the caller has to level the points first.
+- **What is "safely"?** We take it that a class has to fit even if each side is off by the counter's margin. The reported sides don't include that margin.
+- **What is "the bulge"?** We take it to be the smallest part of the parcel that, pressed in from one face of the box, would bring it into a cheaper class.
+- **Should the box be turned to suit a class?** We report the box with the smallest footprint, and judge every class by it, since its sides are the ones that go on the label. An odd shape, such as a triangle, might fit a cheaper class in a box with a larger footprint.
+
+## Rules that must always hold
+1. No part of my parcel that the scan kept lies outside the reported box.
+2. The box is snug: its sides are rounded up to whole millimeters and no further, and they're the same as the plain version's.
+3. Only the countertop and isolated specks are thrown away.
+4. The carrier never turns my parcel away: the chosen class meets every size and weight limit.
+5. I never pay for a dearer class when a cheaper one fits.
+6. A parcel that touches the scan's edge gets no quote.
+7. If I press in the bulge that I'm shown, the box fits the cheaper class that I was promised.

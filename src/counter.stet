@@ -1,0 +1,71 @@
+// The shop's counter as its sensor sees it: where the countertop is, and where the scan ends.
+
+import ./points { Cloud, Point }
+
+// A distance in millimeters, no longer than a Point can express.
+pub type Distance = Int where 0 <= it <= 32_767
+
+// The rectangle of countertop that the sensor sees, in a Point's x and y.
+pub data View { min_x: i16, max_x: i16, min_y: i16, max_y: i16 }
+  where min_x < max_x and min_y < max_y
+
+pub data Counter {
+  // How far the countertop is below the sensor.
+  depth: Distance,
+  view: View,
+  // A point that's no higher than this is part of the countertop.
+  clearance: Distance = 5,
+  // A point that's this close to the side of the view touches the scan's edge.
+  edge_band: Distance,
+}
+
+// Returns the points that stand above the countertop, in their order. A depth of 0 or less is how a
+// sensor says that it got no reading, so those are left out too.
+pub fn raised_points(scan: [Point], counter: Counter) -> Cloud {
+  countertop = counter.depth - counter.clearance
+  var xs = List.filled(scan.size, i16(0))
+  var ys = List.filled(scan.size, i16(0))
+  var zs = List.filled(scan.size, i16(0))
+  var size = 0
+  for point in scan {
+    if 0 < point.z < countertop {
+      xs[size] = point.x
+      ys[size] = point.y
+      zs[size] = point.z
+      size += 1
+    }
+  }
+
+  xs.truncate(size)
+  ys.truncate(size)
+  zs.truncate(size)
+  Cloud { xs, ys, zs }
+}
+
+// The sensor sees a pyramid with the view as its base, so a tall parcel leaves the scan sooner than
+// a flat one. At a depth of z, a side that's at `min_x` on the countertop is at
+// `min_x * z / depth`.
+pub spec fn is_clear_of_edge(point: Point, counter: Counter) -> Bool {
+  (point.x - counter.edge_band) * counter.depth > Int(counter.view.min_x) * point.z
+    and (point.x + counter.edge_band) * counter.depth < Int(counter.view.max_x) * point.z
+    and (point.y - counter.edge_band) * counter.depth > Int(counter.view.min_y) * point.z
+    and (point.y + counter.edge_band) * counter.depth < Int(counter.view.max_y) * point.z
+}
+
+pub simd fn touches_edge(cloud: Cloud, counter: Counter) -> Bool {
+  claim result == any i in 0..cloud.size() { not is_clear_of_edge(cloud.at(i), counter) }
+
+  band = i32(counter.edge_band)
+  depth = i32(counter.depth)
+  view = counter.view
+  var is_clear = true
+  for i in 0..cloud.size() {
+    invariant is_clear == every j in 0..i { is_clear_of_edge(cloud.at(j), counter) }
+
+    (x, y, z) = (i32(cloud.xs[i]), i32(cloud.ys[i]), i32(cloud.zs[i]))
+    is_clear &= ((x - band) * depth > view.min_x * z) & ((x + band) * depth < view.max_x * z)
+    is_clear &= ((y - band) * depth > view.min_y * z) & ((y + band) * depth < view.max_y * z)
+  }
+
+  not is_clear
+}

@@ -1,0 +1,48 @@
+const counter = Counter {
+  depth: 1000,
+  view: View { min_x: -400, max_x: 500, min_y: -300, max_y: 200 },
+  edge_band: 10,
+}
+
+fn is_raised(z: i16) -> Bool {
+  raised_points([Point { x: 1, y: 2, z }], counter).size() == 1
+}
+
+test is_raised {
+  994  => true
+  995  => false  // It's within the countertop's clearance.
+  1000 => false
+  1800 => false  // It's the floor.
+  1    => true
+  0    => false  // There was no reading.
+  -1   => false
+}
+
+test "raised points keep their coordinates and their order" (scan: List<Point>) {
+  expect raised_points(scan, counter).points() == scan.filter(p => 1 <= p.z <= 994)
+}
+
+fn touches(x: i16, y: i16, z: i16) -> Bool { touches_edge(Cloud.of([Point { x, y, z }]), counter) }
+
+test touches {
+  -389, 0, 1000 => false
+  -390, 0, 1000 => true
+  489, 0, 1000  => false
+  490, 0, 1000  => true
+  0, -289, 1000 => false
+  0, -290, 1000 => true
+  0, 189, 1000  => false
+  0, 190, 1000  => true
+  900, 0, 1000  => true
+  // Halfway up to the sensor, the view is half as wide.
+  239, 0, 500   => false
+  240, 0, 500   => true
+  0, -139, 500  => false
+  0, -140, 500  => true
+}
+
+test "one point at the edge is noticed wherever it comes in the scan" {
+  var points = List.filled(70, Point { x: 0, y: 0, z: 900 })
+  points[each(0..70)].x = 450
+  expect touches_edge(Cloud.of(points), counter)
+}

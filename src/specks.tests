@@ -1,0 +1,50 @@
+import random
+import ../tests/plain
+import ./points { Point }
+
+fn kept(points: [Point], reach: Distance, neighbors: u8) -> List<Point> {
+  without_specks(Cloud.of(points), reach, neighbors).points()
+}
+
+fn along_x(xs: [i16]) -> List<Point> { xs.map(x => Point { x, y: 0, z: 900 }) }
+
+test "a lone point and a lone pair go, and a thin rod stays to its very ends" {
+  expect kept(along_x([-90, 0, 5, 10, 15, 60, 61]), 10, 2) == along_x([0, 5, 10, 15])
+}
+
+test "a neighbor may be exactly at the reach, and no further" {
+  expect kept(along_x([0, 10, 100, 111]), 10, 1) == along_x([0, 10])
+}
+
+test "a speck that hovers over a surface goes" {
+  surface = along_x([0, 1, 2, 3])
+  expect kept(surface + [Point { x: 1, y: 0, z: 889 }], 10, 2) == surface
+}
+
+test "points at opposite ends of the range aren't neighbors" {
+  expect kept(along_x([-32_768, 32_767]), 32_767, 1).is_empty()
+}
+
+test "asking for no neighbors keeps everything" (points: List<Point>, reach: Distance) {
+  expect kept(points, reach, 0) == points
+}
+
+test "any points match the plain version" (points: List<Point>, reach: Distance, neighbors: u8) {
+  expect kept(points, reach, neighbors) == plain.without_specks(points, reach, neighbors)
+}
+
+test "crowds in which only some points are specks match the plain version" (seed: u32) {
+  var rng = random.new(seed)
+  reach = rng.choice([0, 1, 2, 7, 10, 300, 5000]) else panic("there are choices")
+  neighbors = u8(rng.between(1, 5))
+  spread = reach * rng.between(1, 9) + 3
+  corner = rng.choice([-32_768, -spread / 2, 32_767 - spread]) else panic("there are choices")
+  var points = List.filled_by(rng.below(200), _ => Point {
+    x: i16(corner + rng.below(spread + 1)),
+    y: i16(corner + rng.below(spread + 1)),
+    z: i16(corner + rng.below(spread + 1)),
+  })
+
+  if rng.chance(0.5) { points.sort_by(p => (p.z, p.y, p.x)) }
+  expect kept(points, reach, neighbors) == plain.without_specks(points, reach, neighbors)
+}

@@ -1,0 +1,141 @@
+// A box that stands on the countertop, turned any way about the vertical.
+//
+// All of its geometry is exact. A heading is a vector of whole numbers, and a position along it is
+// kept as a dot product, which is the millimeters times the heading's own length.
+
+import arrays
+import ./counter { Distance }
+import ./points { Cloud, Point }
+
+// The larger part of every trial heading. Neighboring headings are at most 1/512 of a radian apart,
+// so the nearest is off by no more than 1 mm in a meter.
+pub const heading_scale = 512
+
+pub type HeadingPart = Int where -heading_scale <= it <= heading_scale
+
+// A direction on the countertop.
+pub data Heading { dx: HeadingPart, dy: HeadingPart } where dx != 0 or dy != 0
+
+pub inline fn Heading.along(self, x: i16, y: i16) -> i32 { i32(@dx) * x + i32(@dy) * y }
+
+pub inline fn Heading.across(self, x: i16, y: i16) -> i32 { i32(@dx) * y - i32(@dy) * x }
+
+pub fn Heading.length_squared(self) -> Int {
+  claim 1 <= result <= 2 * heading_scale * heading_scale
+
+  @dx * @dx + @dy * @dy
+}
+
+// A side in whole millimeters. No two Points are further apart than this.
+pub type Side = Int where 0 <= it <= 1 << 17
+
+pub data UprightBox {
+  length: Side,
+  width: Side,
+  height: Side,
+  // The direction of the length. The width is a quarter turn from it, as y is from x.
+  heading: Heading,
+  // Where the length and the width start, as `heading.along` and `heading.across` give positions.
+  start_along: i32,
+  start_across: i32,
+  // The depth of the countertop, where the box stands.
+  base: Distance,
+}
+
+// Whether a point is inside the box or on its surface.
+pub fn UprightBox.contains(self, point: Point) -> Bool {
+  along = Int(@heading.along(point.x, point.y)) - @start_along
+  across = Int(@heading.across(point.x, point.y)) - @start_across
+  is_within(along, @length, @heading)
+    and is_within(across, @width, @heading)
+    and 0 <= @base - point.z <= @height
+}
+
+// Whether an offset along or across a heading is from 0 to `side` millimeters. It compares squares,
+// since the heading's length is seldom a whole number.
+fn is_within(offset: Int, side: Side, heading: Heading) -> Bool {
+  offset >= 0 and i128(offset) * offset <= side * side * heading.length_squared()
+}
+
+// The x and y of the four corners, in order around the box, for drawing it.
+pub fn UprightBox.corners(self) -> [(F64, F64); 4] {
+  scale = F64(@heading.length_squared()).sqrt()
+  (cos, sin) = (F64(@heading.dx) / scale, F64(@heading.dy) / scale)
+  arrays.map([(0, 0), (@length, 0), (@length, @width), (0, @width)], ((length, width)) => {
+    along = F64(@start_along) / scale + F64(length)
+    across = F64(@start_across) / scale + F64(width)
+    (along * cos - across * sin, along * sin + across * cos)
+  })
+}
+
+// Returns the smallest box with this heading that holds every point. It looks at all the points
+// itself, so a poor choice of heading can only make the box loose, and never too small.
+pub simd fn enclose(cloud: Cloud, heading: Heading, base: Distance) -> UprightBox {
+  require cloud.size() > 0
+  proved require every z in cloud.zs { z <= base }
+  claim result.heading == heading and result.base == base
+  claim every i in 0..cloud.size() { result.contains(cloud.at(i)) }
+
+  // The box starts at a point, and a millimeter off any side would leave a point out.
+  claim any i in 0..cloud.size() {
+    heading.along(cloud.xs[i], cloud.ys[i]) == result.start_along
+  }
+
+  claim any i in 0..cloud.size() {
+    heading.across(cloud.xs[i], cloud.ys[i]) == result.start_across
+  }
+
+  claim result.length == 0 or any i in 0..cloud.size() {
+    not UprightBox { ..result, length: result.length - 1 }.contains(cloud.at(i))
+  }
+
+  claim result.width == 0 or any i in 0..cloud.size() {
+    not UprightBox { ..result, width: result.width - 1 }.contains(cloud.at(i))
+  }
+
+  claim cloud.zs.has(i16(base - result.height))
+
+  var min_along = heading.along(cloud.xs[0], cloud.ys[0]), max_along = min_along
+  var min_across = heading.across(cloud.xs[0], cloud.ys[0]), max_across = min_across
+  var top = cloud.zs[0]
+  for i in 0..cloud.size() {
+    invariant every j in 0..i {
+      min_along <= heading.along(cloud.xs[j], cloud.ys[j]) <= max_along
+        and min_across <= heading.across(cloud.xs[j], cloud.ys[j]) <= max_across
+        and top <= cloud.zs[j]
+    }
+
+    invariant any j in 0..cloud.size() { heading.along(cloud.xs[j], cloud.ys[j]) == min_along }
+    invariant any j in 0..cloud.size() { heading.along(cloud.xs[j], cloud.ys[j]) == max_along }
+    invariant any j in 0..cloud.size() { heading.across(cloud.xs[j], cloud.ys[j]) == min_across }
+    invariant any j in 0..cloud.size() { heading.across(cloud.xs[j], cloud.ys[j]) == max_across }
+    invariant cloud.zs.has(top)
+
+    along = heading.along(cloud.xs[i], cloud.ys[i])
+    across = heading.across(cloud.xs[i], cloud.ys[i])
+    (min_along, max_along) = (min(min_along, along), max(max_along, along))
+    (min_across, max_across) = (min(min_across, across), max(max_across, across))
+    top = min(top, cloud.zs[i])
+  }
+
+  UprightBox {
+    length: rounded_up(Int(max_along) - min_along, heading),
+    width: rounded_up(Int(max_across) - min_across, heading),
+    height: base - top,
+    heading,
+    start_along: min_along,
+    start_across: min_across,
+    base,
+  }
+}
+
+// Converts a span along or across a heading to whole millimeters.
+fn rounded_up(span: Int, heading: Heading) -> Side {
+  require 0 <= span <= 1 << 26
+  claim is_within(span, result, heading)
+  claim result == 0 or not is_within(span, result - 1, heading)
+
+  square = (span * span).ceil_div(heading.length_squared())
+  root = square.isqrt()
+  if root * root == square { root } else { root + 1 }
+}

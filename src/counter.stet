@@ -17,11 +17,28 @@ pub data Counter {
   clearance: Distance = 5,
   // A point that's this close to the side of the view touches the scan's edge.
   edge_band: Distance,
+  // A point is a speck unless it has `speck_neighbors` others within `speck_reach` on all three
+  // axes.
+  speck_reach: Distance,
+  speck_neighbors: u8 = 2,
+}
+
+// The millimeters between neighboring readings on the countertop, rounded up. The limit keeps the
+// settings that follow from it within a Distance.
+pub type Spacing = Int where 1 <= it <= 10_000
+
+// Returns the settings that suit a sensor with this spacing.
+pub fn Counter.new(depth: Distance, view: View, spacing: Spacing) -> Counter {
+  // The band holds the outermost readings even if they're noisy, and the reach lets the end of a
+  // rod that's one reading wide find its two neighbors.
+  Counter { depth, view, edge_band: 2 * spacing, speck_reach: 3 * spacing }
 }
 
 // Returns the points that stand above the countertop, in their order. A depth of 0 or less is how a
 // sensor says that it got no reading, so those are left out too.
 pub fn raised_points(scan: [Point], counter: Counter) -> Cloud {
+  claim every z in result.zs { z <= counter.depth }
+
   countertop = counter.depth - counter.clearance
   var xs = List.filled(scan.size, i16(0))
   var ys = List.filled(scan.size, i16(0))

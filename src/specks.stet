@@ -10,6 +10,8 @@ import ./points { Cloud }
 // Returns the points that have at least `neighbors` others within `reach` millimeters on all three
 // axes, in their order.
 pub fn without_specks(take cloud: Cloud, reach: Distance, neighbors: u8) -> Cloud {
+  claim every z in result.zs { (old cloud).zs.has(z) }
+
   lacking = lacking_in_list(cloud, reach, neighbors)
   if lacking.all(count => count == 0) { return cloud }
 
@@ -63,6 +65,8 @@ inline fn difference(a: i16, b: i16) -> u16 { u16.wrap(max(a, b)) -% u16.wrap(mi
 
 // Closes up the gaps at `indexes`, which are in rising order.
 fn without(take column: List<i16>, indexes: [Int]) -> List<i16> {
+  claim every value in result { (old column).has(value) }
+
   for removed, index in indexes {
     end = indexes.get(removed + 1) else column.size
     column.copy_items(index + 1, index - removed, end - index - 1)

@@ -1,8 +1,27 @@
 // The slow and obvious way to measure a parcel, which the fast code has to match. It uses the
 // package's types, and none of its functions.
 
+import ../src/counter { Counter }
 import ../src/points { Point }
-import ../src/upright { Heading }
+import ../src/upright { Heading, UprightBox }
+
+pub type Outcome = measured(List<Point>, UprightBox) | no_parcel | touches_edge
+
+pub fn measure(scan: [Point], counter: Counter) -> Outcome {
+  raised = scan.filter(point => point.z > 0 and counter.depth - point.z > counter.clearance)
+  points = without_specks(raised, counter.speck_reach, counter.speck_neighbors)
+  if points.is_empty() { return :no_parcel }
+  if points.any(point => is_at_edge(point, counter)) { return :touches_edge }
+  :measured(points, snug_box(points, counter.depth))
+}
+
+// Distances here are multiplied by the countertop's depth, to keep them whole.
+fn is_at_edge(point: Point, counter: Counter) -> Bool {
+  (x, y, z) = (point.x * counter.depth, point.y * counter.depth, Int(point.z))
+  view = counter.view
+  gaps = [x - view.min_x * z, view.max_x * z - x, y - view.min_y * z, view.max_y * z - y]
+  gaps.any(gap => gap <= counter.edge_band * counter.depth)
+}
 
 pub fn without_specks(points: [Point], reach: Int, neighbors: Int) -> List<Point> {
   // A point is near itself, so it needs one more than its neighbors.
@@ -13,6 +32,30 @@ fn is_near(a: Point, b: Point, reach: Int) -> Bool {
   (Int(a.x) - b.x).abs() <= reach
     and (Int(a.y) - b.y).abs() <= reach
     and (Int(a.z) - b.z).abs() <= reach
+}
+
+pub fn snug_box(points: [Point], base: Int) -> UprightBox {
+  heading = snuggest_heading(points)
+  along = extent(points, heading.dx, heading.dy)
+  across = extent(points, -heading.dy, heading.dx)
+  UprightBox {
+    length: whole_millimeters(along.span, heading),
+    width: whole_millimeters(across.span, heading),
+    height: points.map(point => base - point.z).max() else panic("there are points"),
+    heading,
+    start_along: i32(along.start),
+    start_across: i32(across.start),
+    base,
+  }
+}
+
+fn whole_millimeters(span: Int, heading: Heading) -> Int {
+  var side = 0
+  while side * side * (heading.dx * heading.dx + heading.dy * heading.dy) < span * span {
+    side += 1
+  }
+
+  side
 }
 
 // Tries every heading on every point.

@@ -1,0 +1,97 @@
+import parcel { Counter, Point, View, measure }
+import random
+import ../demo/sensor { Block, Sensor }
+import ./plain
+
+fn counter_for(spacing: Int) -> Counter { Counter(sensor.depth, sensor.view, spacing) }
+
+fn outcome(scan: [Point], counter: Counter) -> plain.Outcome {
+  found = measure(scan, counter) catch e {
+    return match e {
+      :no_parcel => :no_parcel
+      :touches_edge => :touches_edge
+    }
+  }
+
+  :measured(found.points(), found.box)
+}
+
+test "a carton is measured to within a reading at each end, however it's turned" {
+  carton = Block { length: 300.0, width: 200.0, height: 120.0, x: 31.0, y: -17.0 }
+  degrees = each(0.0, 1.0, 17.3, 45.0, 89.0, 90.0, 133.0)
+  scan = Sensor { spacing: 5.0, dust: 0.002, dropouts: 0.01 }.scan([Block { ..carton, degrees }])
+  box = measure(scan, counter_for(5)).box
+  expect 290 <= box.length <= 302 and 190 <= box.width <= 202 and box.height == 120
+}
+
+test "an empty counter has no parcel, even if it's dusty" {
+  scan = Sensor { spacing: 8.0, noise: 3.0, dust: 0.005, dropouts: 0.1 }.scan([])
+  expect measure(scan, counter_for(8)) fails :no_parcel
+  expect measure([], counter_for(8)) fails :no_parcel
+}
+
+test "a parcel that hangs out of any side of the scan is refused" {
+  (x, y) = each((350.0, 0.0), (-350.0, 0.0), (0.0, 250.0), (0.0, -250.0))
+  scan = Sensor { spacing: 8.0 }.scan([Block { length: 120.0, width: 120.0, height: 20.0, x, y }])
+  expect measure(scan, counter_for(8)) fails :touches_edge
+}
+
+test "a tall parcel is refused if its top is cut off, though it stands well inside the view" {
+  low = Block { length: 600.0, width: 100.0, height: 100.0 }
+  expect measure(Sensor { spacing: 8.0 }.scan([low]), counter_for(8)) succeeds
+  scan = Sensor { spacing: 8.0 }.scan([Block { ..low, height: 400.0 }])
+  expect measure(scan, counter_for(8)) fails :touches_edge
+}
+
+test "a parcel that fills the whole scan is refused" {
+  scan = Sensor { spacing: 20.0 }.scan([Block { length: 2000.0, width: 2000.0, height: 50.0 }])
+  expect measure(scan, counter_for(20)) fails :touches_edge
+}
+
+test "a speck at the edge doesn't stop a parcel from being measured" {
+  scan = Sensor { spacing: 8.0 }.scan([Block { length: 200.0, width: 100.0, height: 50.0 }])
+  speck = Point { x: 360, y: 0, z: 900 }
+  expect outcome(scan + [speck], counter_for(8)) == outcome(scan, counter_for(8))
+  expect outcome(scan, counter_for(8)) is :measured(_, _)
+}
+
+test "random scenes match the plain version, in rows or shuffled" (seed: u32) {
+  var rng = random.new(seed)
+  blocks = List.filled_by(rng.between(1, 3), _ => Block {
+    length: F64(rng.between(10, 400)),
+    width: F64(rng.between(10, 250)),
+    height: F64(rng.between(1, 300)),
+    x: F64(rng.between(-150, 150)),
+    y: F64(rng.between(-100, 100)),
+    degrees: 180.0 * rng.float(),
+  })
+
+  var scan = Sensor { spacing: 20.0, noise: 3.0, dust: 0.01, dropouts: 0.05, seed }.scan(blocks)
+  if rng.chance(0.5) { rng.shuffle(edit scan) }
+  expect outcome(scan, counter_for(20)) == plain.measure(scan, counter_for(20))
+}
+
+test "any points and settings match the plain version" (scan: List<Point>, counter: Counter) {
+  expect outcome(scan, counter) == plain.measure(scan, counter)
+}
+
+test "the largest parcel that points can describe" {
+  view = View { min_x: -32_768, max_x: 32_767, min_y: -32_768, max_y: 32_767 }
+  counter = Counter {
+    depth: 32_767,
+    view,
+    clearance: 0,
+    edge_band: 0,
+    speck_reach: 0,
+    speck_neighbors: 0,
+  }
+
+  var scan: List<Point> = [Point { x: 0, y: 0, z: 1 }]
+  for x in [i16(-32_765), 32_765] {
+    for y in [i16(-32_765), 32_765] { scan.push(Point { x, y, z: 32_766 }) }
+  }
+
+  box = measure(scan, counter).box
+  expect (box.length, box.width, box.height) == (65_530, 65_530, 32_766)
+  expect outcome(scan, counter) == plain.measure(scan, counter)
+}

@@ -1,7 +1,9 @@
-// Finds a snug upright box around a parcel's depth scan.
+// Finds a snug upright box around a parcel's depth scan, and chooses the cheapest shipping class
+// that it safely fits.
 
 pub module
 
+import ./src/classes { Shipment, cheapest, fits, missed_limits }
 import ./src/counter { is_clear_of_edge, raised_points, touches_edge }
 import ./src/points { Cloud }
 import ./src/search { snuggest_heading }
@@ -19,6 +21,11 @@ pub type UprightBox = upright.UprightBox
 pub type Side = upright.Side
 pub type Heading = upright.Heading
 pub type HeadingPart = upright.HeadingPart
+
+pub type ShippingClass = classes.ShippingClass
+pub type Limit = classes.Limit
+pub type Divisor = classes.Divisor
+pub type Miss = classes.Miss
 
 pub type ScanError = no_parcel | touches_edge
 
@@ -57,4 +64,50 @@ pub fn Parcel.points(self) -> List<Point> {
   claim every point in result { @box.contains(point) and is_clear_of_edge(point, @counter) }
 
   @cloud.points()
+}
+
+pub data Quote {
+  box: UprightBox,
+  class: ShippingClass,
+  // Every limit that rules out a cheaper class, in the table's order.
+  misses: List<Miss>,
+}
+
+// No class takes the parcel. The misses cover the whole table.
+pub data NoClass { misses: List<Miss> }
+
+NoClass is Shown {
+  fn text(self) -> Text { "the parcel fits no shipping class" }
+}
+
+// Chooses the cheapest class that the box fits, with the counter's margins. The classes may be in
+// any order, and from several carriers.
+pub fn Parcel.quote(self, grams: Size, classes: [ShippingClass]) -> Quote fails NoClass {
+  claim fails == every class in classes { not fits(class, @shipment(grams)) }
+  claim if succeeds {
+    result.box == @box and classes.has(result.class) and fits(result.class, @shipment(grams))
+  }
+
+  claim if succeeds {
+    every class in classes {
+      if fits(class, @shipment(grams)) { result.class.price <= class.price }
+    }
+  }
+
+  shipment = @shipment(grams)
+  chosen = cheapest(classes, shipment)
+    else fail NoClass { misses: missed_limits(classes, shipment) }
+  cheaper = classes.filter(class => class.price < classes[chosen].price)
+  Quote { box: @box, class: classes[chosen], misses: missed_limits(cheaper, shipment) }
+}
+
+fn Parcel.shipment(self, grams: Size) -> Shipment {
+  Shipment {
+    length: @box.length,
+    width: @box.width,
+    height: @box.height,
+    side_margin: @counter.side_margin,
+    height_margin: @counter.height_margin,
+    grams,
+  }
 }

@@ -50,7 +50,23 @@ pub fn cheapest(classes: [ShippingClass], shipment: Shipment) -> Int? {
   best
 }
 
-pub fn ShippingClass.takes(self, shipment: Shipment) -> Bool {
+// A limit that keeps a parcel out of a class, and how far beyond it the parcel may be, in the
+// limit's own unit.
+pub data Miss { class_name: Text, limit: Limit, amount: Int }
+
+pub fn missed_limits(classes: [ShippingClass], shipment: Shipment) -> List<Miss> {
+  var misses = List<Miss>()
+  for class in classes {
+    for limit in class.limits {
+      amount = limit.missed_by(shipment)
+      if amount > 0 { misses.push(Miss { class_name: class.name, limit, amount }) }
+    }
+  }
+
+  misses
+}
+
+internal fn ShippingClass.takes(self, shipment: Shipment) -> Bool {
   claim result == fits(self, shipment)
 
   @limits.all(limit => limit.missed_by(shipment) <= 0)
@@ -58,7 +74,7 @@ pub fn ShippingClass.takes(self, shipment: Shipment) -> Bool {
 
 // How far a shipment may be beyond the limit, in the limit's own unit, or 0 or less if it meets it.
 // For three sides, it's the worst of them.
-pub fn Limit.missed_by(self, shipment: Shipment) -> Int {
+internal fn Limit.missed_by(self, shipment: Shipment) -> Int {
   claim (result <= 0) == safely_meets(self, shipment)
 
   (across, up) = (shipment.side_margin, shipment.height_margin)

@@ -21,6 +21,10 @@ pub data Counter {
   // axes.
   speck_reach: Distance,
   speck_neighbors: u8 = 2,
+  // How far the true length and width, and the true height, may be from the measured ones. A class
+  // has to fit even so.
+  side_margin: Distance,
+  height_margin: Distance = 2,
 }
 
 // The millimeters between neighboring readings on the countertop, rounded up. The limit keeps the
@@ -29,9 +33,17 @@ pub type Spacing = Int where 1 <= it <= 10_000
 
 // Returns the settings that suit a sensor with this spacing.
 pub fn Counter.new(depth: Distance, view: View, spacing: Spacing) -> Counter {
-  // The band holds the outermost readings even if they're noisy, and the reach lets the end of a
-  // rod that's one reading wide find its two neighbors.
-  Counter { depth, view, edge_band: 2 * spacing, speck_reach: 3 * spacing }
+  Counter {
+    depth,
+    view,
+    // This holds the outermost readings, even if they're noisy.
+    edge_band: 2 * spacing,
+    // The end of a rod that's one reading wide still finds its two neighbors.
+    speck_reach: 3 * spacing,
+    // Each end of a side may fall just short of the next reading, and is rounded by half a
+    // millimeter.
+    side_margin: 2 * spacing + 1,
+  }
 }
 
 // Returns the points that stand above the countertop, in their order. A depth of 0 or less is how a

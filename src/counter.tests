@@ -3,6 +3,7 @@ const counter = Counter {
   view: View { min_x: -400, max_x: 500, min_y: -300, max_y: 200 },
   edge_band: 10,
   speck_reach: 15,
+  side_margin: 0,
 }
 
 fn is_raised(z: i16) -> Bool {

@@ -84,6 +84,7 @@ test "the largest parcel that points can describe" {
     edge_band: 0,
     speck_reach: 0,
     speck_neighbors: 0,
+    side_margin: 0,
   }
 
   var scan: List<Point> = [Point { x: 0, y: 0, z: 1 }]

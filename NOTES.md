@@ -3,7 +3,7 @@
 ## Open questions
 - **What does the sensor send?** SPEC.md says only "points in millimeters". We take whole millimeters, measured from a sensor that looks straight down. If it's mounted at a tilt, the caller has to level the points first.
 - **What is "safely"?** We take it that a class has to fit even if each side is off by the counter's margin. The reported sides don't include that margin.
-- **What is "the bulge"?** We take it to be the smallest part of the parcel that, pressed in from one face of the box, would bring it into a cheaper class.
+- **What is "the bulge"?** We take it to be the smallest part of the parcel that, pressed in from one face of the box, would bring it into a cheaper class. More than a quarter of the points doesn't count as a bulge.
 - **Should the box be turned to suit a class?** We report the box with the smallest footprint, and judge every class by it, since its sides are the ones that go on the label. An odd shape, such as a triangle, might fit a cheaper class in a box with a larger footprint.
 
 ## Rules that must always hold

@@ -3,6 +3,7 @@
 
 pub module
 
+import ./src/bulge { find_bulge, is_enough }
 import ./src/classes { Shipment, cheapest, fits, missed_limits }
 import ./src/counter { is_clear_of_edge, raised_points, touches_edge }
 import ./src/points { Cloud }
@@ -26,6 +27,9 @@ pub type ShippingClass = classes.ShippingClass
 pub type Limit = classes.Limit
 pub type Divisor = classes.Divisor
 pub type Miss = classes.Miss
+
+pub type Bulge = bulge.Bulge
+pub type Face = bulge.Face
 
 pub type ScanError = no_parcel | touches_edge
 
@@ -71,10 +75,13 @@ pub data Quote {
   class: ShippingClass,
   // Every limit that rules out a cheaper class, in the table's order.
   misses: List<Miss>,
+  // It's none unless pressing in a quarter of the points or less, from one face, reaches a cheaper
+  // class.
+  bulge: Bulge?,
 }
 
-// No class takes the parcel. The misses cover the whole table.
-pub data NoClass { misses: List<Miss> }
+// No class takes the parcel. The misses and the bulge are as in a Quote, for the whole table.
+pub data NoClass { misses: List<Miss>, bulge: Bulge? }
 
 NoClass is Shown {
   fn text(self) -> Text { "the parcel fits no shipping class" }
@@ -94,11 +101,25 @@ pub fn Parcel.quote(self, grams: Size, classes: [ShippingClass]) -> Quote fails 
     }
   }
 
+  claim if succeeds and result.bulge is some(found) {
+    classes.has(found.class)
+      and found.class.price < result.class.price
+      and is_enough(found, @shipment(grams))
+  }
+
   shipment = @shipment(grams)
-  chosen = cheapest(classes, shipment)
-    else fail NoClass { misses: missed_limits(classes, shipment) }
+  chosen = cheapest(classes, shipment) else fail NoClass {
+    misses: missed_limits(classes, shipment),
+    bulge: find_bulge(@cloud, @box, shipment, classes),
+  }
+
   cheaper = classes.filter(class => class.price < classes[chosen].price)
-  Quote { box: @box, class: classes[chosen], misses: missed_limits(cheaper, shipment) }
+  Quote {
+    box: @box,
+    class: classes[chosen],
+    misses: missed_limits(cheaper, shipment),
+    bulge: find_bulge(@cloud, @box, shipment, cheaper),
+  }
 }
 
 fn Parcel.shipment(self, grams: Size) -> Shipment {

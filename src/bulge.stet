@@ -1,0 +1,163 @@
+// Finds the part of a parcel that keeps it out of a cheaper class.
+
+import ./classes { Shipment, ShippingClass, fits }
+import ./points { Cloud, Point }
+import ./upright { Side, UprightBox }
+
+// A face of the box. Looking along its heading, the front is the far end of the length. The left is
+// the far end of the width, a quarter turn from the front as y is from x.
+pub type Face = top | front | back | left | right
+
+// If `face` were pressed in by `depth` millimeters, the box would fit `class`. `points` are the
+// retained points that would then stick out.
+pub data Bulge { face: Face, depth: Int, class: ShippingClass, points: List<Point> }
+
+// Returns the bulge with the fewest points, or none if no one face can bring the box into any of
+// the classes. If several tie, the first face wins. More than a quarter of the points isn't a
+// bulge: that parcel is just too large.
+pub fn find_bulge(
+  cloud: Cloud,
+  box: UprightBox,
+  shipment: Shipment,
+  classes: [ShippingClass],
+) -> Bulge? {
+  claim if result is some(bulge) { classes.has(bulge.class) and is_enough(bulge, shipment) }
+
+  var best: (Cut, Beyond, Int)? = none
+  for face in Face.all {
+    cut = shallowest_cut(shipment, face, classes) else continue
+    beyond = beyond_cut(cloud, box, face, cut.side)
+    count = beyond.count(cloud)
+    if best is some((_, _, fewest)) and fewest <= count { continue }
+    best = (cut, beyond, count)
+  }
+
+  (cut, beyond, count) = try best
+  if 4 * count > cloud.size() { return none }
+
+  depth = side_at(shipment, cut.face) - cut.side
+  Bulge { face: cut.face, depth, class: classes[cut.class], points: beyond.points(cloud, count) }
+}
+
+// Whether pressing the bulge in leaves some of its side, and brings the box into its class.
+pub spec fn is_enough(bulge: Bulge, shipment: Shipment) -> Bool {
+  side = side_at(shipment, bulge.face)
+  1 <= bulge.depth < side and fits(bulge.class, pressed(shipment, bulge.face, side - bulge.depth))
+}
+
+// The side that gets shorter when this face is pressed in.
+fn side_at(shipment: Shipment, face: Face) -> Side {
+  match face {
+    :top => shipment.height
+    :front | :back => shipment.length
+    :left | :right => shipment.width
+  }
+}
+
+// The shipment with a face pressed in, until its side is `side` long.
+fn pressed(shipment: Shipment, face: Face, side: Side) -> Shipment {
+  match face {
+    :top => Shipment { ..shipment, height: side }
+    :front | :back => Shipment { ..shipment, length: side }
+    :left | :right => Shipment { ..shipment, width: side }
+  }
+}
+
+// With `face` pressed in until its side is `side` long, the box fits the class at this position.
+data Cut { face: Face, side: Side, class: Size }
+
+// If one cut reaches several classes, it's for the cheapest.
+fn shallowest_cut(shipment: Shipment, face: Face, classes: [ShippingClass]) -> Cut? {
+  claim if result is some(cut) {
+    cut.face == face
+      and cut.class < classes.size
+      and 1 <= cut.side < side_at(shipment, face)
+      and fits(classes[cut.class], pressed(shipment, face, cut.side))
+  }
+
+  var best: Cut? = none
+  for index, class in classes {
+    side = longest_that_fits(shipment, face, class) else continue
+    if best is some(cut) and (cut.side, class.price) >= (side, classes[cut.class].price) {
+      continue
+    }
+
+    best = Cut { face, side, class: index }
+  }
+
+  best
+}
+
+// Returns the longest that a side can be left, from 1 mm up to 1 mm less than it is now.
+fn longest_that_fits(shipment: Shipment, face: Face, class: ShippingClass) -> Side? {
+  claim if result is some(side) {
+    1 <= side < side_at(shipment, face) and fits(class, pressed(shipment, face, side))
+  }
+
+  // Most of a table is usually ruled out by weight, or by the other two sides.
+  var low: Side = 1, high = side_at(shipment, face)
+  if high <= 1 or exceeds_a_maximum(pressed(shipment, face, low), class) { return none }
+  while high - low > 1 {
+    middle = (low + high) / 2
+    if exceeds_a_maximum(pressed(shipment, face, middle), class) {
+      high = middle
+    } else {
+      low = middle
+    }
+  }
+
+  // If this is below a minimum, so is anything shorter.
+  if class.takes(pressed(shipment, face, low)) { low } else { none }
+}
+
+fn exceeds_a_maximum(shipment: Shipment, class: ShippingClass) -> Bool {
+  class.limits.any(limit => limit is not :min_sides(_, _, _) and limit.missed_by(shipment) > 0)
+}
+
+// The points whose dot product with (dx, dy, dz) is more than `limit`.
+data Beyond { dx: Weight, dy: Weight, dz: Weight, limit: i32 }
+
+type Weight = i32 where -512 <= it <= 512
+
+// The points that are more than `side` millimeters from the parcel's opposite end.
+fn beyond_cut(cloud: Cloud, box: UprightBox, face: Face, side: Side) -> Beyond {
+  (dx, dy) = (i32(box.heading.dx), i32(box.heading.dy))
+  outward = match face {
+    :top => return Beyond { dx: 0, dy: 0, dz: -1, limit: i32(side - box.base) }
+    :front => Beyond { dx, dy, dz: 0, limit: 0 }
+    :back => Beyond { dx: -dx, dy: -dy, dz: 0, limit: 0 }
+    :left => Beyond { dx: -dy, dy: dx, dz: 0, limit: 0 }
+    :right => Beyond { dx: dy, dy: -dx, dz: 0, limit: 0 }
+  }
+
+  span = (side * side * box.heading.length_squared()).isqrt()
+  Beyond { ..outward, limit: i32(outward.least_position(cloud) + span) }
+}
+
+inline fn Beyond.position(self, cloud: Cloud, index: Int) -> i32 {
+  require 0 <= index < cloud.xs.size
+
+  @dx * cloud.xs[index] + @dy * cloud.ys[index] + @dz * cloud.zs[index]
+}
+
+simd fn Beyond.least_position(self, cloud: Cloud) -> i32 {
+  var least = i32.max_value()
+  for i in 0..cloud.size() { least = min(least, @position(cloud, i)) }
+  least
+}
+
+simd fn Beyond.count(self, cloud: Cloud) -> Int {
+  var count = 0
+  for i in 0..cloud.size() { count += Int(@position(cloud, i) > @limit) }
+  count
+}
+
+fn Beyond.points(self, cloud: Cloud, count: Int) -> List<Point> {
+  var points = List<Point>()
+  points.reserve(count)
+  for i in 0..cloud.size() {
+    if @position(cloud, i) > @limit { points.push(cloud.at(i)) }
+  }
+
+  points
+}

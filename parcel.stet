@@ -4,8 +4,9 @@
 pub module
 
 import ./src/bulge { find_bulge, is_enough }
+import ./src/calibration { counter_from }
 import ./src/classes { Shipment, cheapest, fits, missed_limits }
-import ./src/counter { is_clear_of_edge, raised_points, touches_edge }
+import ./src/counter { default_clearance, is_clear_of_edge, raised_points, touches_edge }
 import ./src/points { Cloud }
 import ./src/search { snuggest_heading }
 import ./src/specks { without_specks }
@@ -17,6 +18,7 @@ pub type Counter = counter.Counter
 pub type View = counter.View
 pub type Distance = counter.Distance
 pub type Spacing = counter.Spacing
+pub type CalibrationError = calibration.CalibrationError
 
 pub type UprightBox = upright.UprightBox
 pub type Side = upright.Side
@@ -30,6 +32,13 @@ pub type Miss = classes.Miss
 
 pub type Bulge = bulge.Bulge
 pub type Face = bulge.Face
+
+// Finds the countertop, the view and the spacing of the readings in a scan of the empty counter.
+// `clearance` has to be more than the sensor's noise.
+pub fn calibrate(empty_scan: [Point], clearance: Distance = default_clearance) -> Counter
+    fails CalibrationError {
+  counter_from(empty_scan, clearance)
+}
 
 pub type ScanError = no_parcel | touches_edge
 

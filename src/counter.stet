@@ -9,12 +9,14 @@ pub type Distance = Int where 0 <= it <= 32_767
 pub data View { min_x: i16, max_x: i16, min_y: i16, max_y: i16 }
   where min_x < max_x and min_y < max_y
 
+pub const default_clearance = 5
+
 pub data Counter {
   // How far the countertop is below the sensor.
   depth: Distance,
   view: View,
   // A point that's no higher than this is part of the countertop.
-  clearance: Distance = 5,
+  clearance: Distance = default_clearance,
   // A point that's this close to the side of the view touches the scan's edge.
   edge_band: Distance,
   // A point is a speck unless it has `speck_neighbors` others within `speck_reach` on all three

@@ -1,0 +1,72 @@
+import parcel { Counter, Point, calibrate, measure }
+import ../demo/sensor { Block, Sensor }
+import ./plain
+
+const clean = Sensor { spacing: 10.0 }
+
+test "a clean scan gives the sensor's own settings" {
+  expect calibrate(clean.scan([])) == Counter(sensor.depth, sensor.view, 10)
+}
+
+const dirty = Sensor { ..clean, noise: 3.0, dust: 0.002, dropouts: 0.05 }
+
+test "noise, isolated dust and lost readings hardly move them" (seed: u32) {
+  scan = Sensor { ..dirty, seed }.scan([])
+  if not plain.without_specks(scan.filter(p => 0 < p.z < 995), 33, 2).is_empty() {
+    expect calibrate(scan) fails :not_empty_and_level
+    return
+  }
+
+  counter = calibrate(scan)
+  expect counter.depth == 1000 and counter.speck_reach == 33
+  expect 399 <= counter.view.max_x <= 400 and -300 <= counter.view.min_y <= -299
+}
+
+test "three specks together count as something on the counter" {
+  expect calibrate(Sensor { ..dirty, seed: 196_309 }.scan([])) fails :not_empty_and_level
+}
+
+test "floor beside the counter has to be cropped, and the view then ends with the counter" {
+  floor = Point { x: 600, y: 0, z: 2000 }
+  scan = clean.scan([]).map(p => if p.x > 200 { Point { ..floor, y: 2 * p.y } } else { p })
+  expect calibrate(scan) fails :not_empty_and_level
+  counter = calibrate(scan.filter(p => p.z < 1100))
+  expect counter.depth == 1000 and counter.view.max_x == 200
+
+  overhanging = Block { length: 200.0, width: 100.0, height: 50.0, x: 150.0 }
+  expect measure(clean.scan([overhanging]), counter) fails :touches_edge
+}
+
+test "a counter with something on it is refused" {
+  length = each(50.0, 500.0)
+  scan = clean.scan([Block { length, width: 300.0, height: 20.0 }])
+  expect calibrate(scan) fails :not_empty_and_level
+}
+
+test "a parcel that hides most of the counter isn't taken for the countertop" {
+  scan = clean.scan([Block { length: 700.0, width: 500.0, height: 20.0 }])
+  expect calibrate(scan) fails :not_empty_and_level
+}
+
+test "a tilted sensor is refused" {
+  scan = clean.scan([]).map(p => Point { ..p, z: p.z + p.x / 30 })
+  expect calibrate(scan) fails :not_empty_and_level
+}
+
+test "a noisy sensor needs more clearance" {
+  scan = Sensor { ..clean, noise: 9.0 }.scan([])
+  expect calibrate(scan) fails :not_empty_and_level
+  expect calibrate(scan, clearance: 12).clearance == 12
+}
+
+test "a scan that shows no area is refused" {
+  lost = Point { x: 0, y: 0, z: 0 }
+  expect calibrate([]) fails :too_few_readings
+  expect calibrate([lost, lost]) fails :too_few_readings
+  expect calibrate(clean.scan([]).filter(p => p.y == 0)) fails :too_few_readings
+}
+
+test "the scan that calibrated a counter has no parcel" (scan: List<Point>, clearance: u8) {
+  counter = calibrate(scan, clearance) catch _ { return }
+  expect measure(scan, counter) fails :no_parcel
+}

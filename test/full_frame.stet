@@ -1,0 +1,46 @@
+// Runs built code, with its real vector instructions, on a full frame of 641 by 481 readings.
+
+import parcel { Point }
+import random
+import ../demo/prices
+import ../demo/sensor { Block, Sensor }
+import ../tests/plain
+
+data Wrong { what: Text }
+
+fn check(is_right: Bool, what: Str) {
+  if not is_right { fail Wrong { what } }
+}
+
+fn main() {
+  counter = parcel.calibrate(Sensor { spacing: 1.25, noise: 1.5 }.scan([]))
+  carton = Block { length: 380.0, width: 260.0, height: 140.0, degrees: 20.0 }
+  knot = Block { length: 40.0, width: 40.0, height: 175.0, x: 60.0, y: -30.0 }
+  var scan = Sensor { spacing: 1.25, noise: 1.5, dust: 0.0005, dropouts: 0.01 }.scan([carton, knot])
+
+  found = parcel.measure(scan, counter)
+  box = found.box
+  check(380 <= box.length <= 382 and 260 <= box.width <= 262 and box.height == 176, "the sides")
+  check(box == plain.snug_box(found.points(), counter.depth), "the plain version's box")
+  check(found.points().all(point => box.contains(point)), "the points in the box")
+
+  quote = found.quote(1500, prices.classes)
+  check(quote.class.name == "Post medium" and quote.bulge?.depth == 18, "the quote")
+
+  // In this order, nearly every point has to look for its neighbors in the grid.
+  var rng = random.new(1)
+  rng.shuffle(edit scan)
+  shuffled = parcel.measure(scan, counter)
+  check(shuffled.box == box, "the box of a shuffled scan")
+  check(in_order(shuffled.points()) == in_order(found.points()), "the points of a shuffled scan")
+
+  // The plain version compares every pair of points, so it gets a smaller frame.
+  smaller = Sensor { spacing: 4.0, noise: 1.5, dust: 0.01, dropouts: 0.01 }.scan([carton, knot])
+  strict = parcel.Counter { ..counter, speck_reach: 5, speck_neighbors: 4 }
+  measured = parcel.measure(smaller, strict)
+  check(plain.measure(smaller, strict) == :measured(measured.points(), measured.box), "the specks")
+}
+
+fn in_order(points: [Point]) -> List<Point> {
+  points.sorted_by(point => (point.x, point.y, point.z))
+}

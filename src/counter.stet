@@ -22,7 +22,7 @@ pub data Counter {
   // A point is a speck unless it has `speck_neighbors` others within `speck_reach` on all three
   // axes.
   speck_reach: Distance,
-  speck_neighbors: u8 = 2,
+  speck_neighbors: u8 = 3,
   // How far the true length and width, and the true height, may be from the measured ones. A class
   // has to fit even so.
   side_margin: Distance,
@@ -40,7 +40,7 @@ pub fn Counter.new(depth: Distance, view: View, spacing: Spacing) -> Counter {
     view,
     // This holds the outermost readings, even if they're noisy.
     edge_band: 2 * spacing,
-    // The end of a rod that's one reading wide still finds its two neighbors.
+    // The end of a rod that's one reading wide still finds its three neighbors.
     speck_reach: 3 * spacing,
     // Each end of a side may fall just short of the next reading, and is rounded by half a
     // millimeter.

@@ -10,9 +10,9 @@ test "a clean scan gives the sensor's own settings" {
 
 const dirty = Sensor { ..clean, noise: 3.0, dust: 0.002, dropouts: 0.05 }
 
-test "noise, isolated dust and lost readings hardly move them" (seed: u32) {
-  scan = Sensor { ..dirty, seed }.scan([])
-  if not plain.without_specks(scan.filter(p => 0 < p.z < 995), 33, 2).is_empty() {
+// The settings are right, unless some of the dust is too crowded to be specks.
+fn expect_settings_despite_dust(scan: [Point]) {
+  if not plain.without_specks(scan.filter(p => 0 < p.z < 995), 33, 3).is_empty() {
     expect calibrate(scan) fails :not_empty_and_level
     return
   }
@@ -22,8 +22,17 @@ test "noise, isolated dust and lost readings hardly move them" (seed: u32) {
   expect 399 <= counter.view.max_x <= 400 and -300 <= counter.view.min_y <= -299
 }
 
-test "three specks together count as something on the counter" {
-  expect calibrate(Sensor { ..dirty, seed: 196_309 }.scan([])) fails :not_empty_and_level
+test "noise, isolated dust and lost readings hardly move them" (seed: u32) {
+  expect_settings_despite_dust(Sensor { ..dirty, seed }.scan([]))
+}
+
+test "three specks together are dust, and four are something on the counter" {
+  scan = Sensor { ..dirty, seed: 196_309 }.scan([])
+  expect calibrate(scan) succeeds
+
+  with_a_fourth = scan + [Point { x: -28, y: 45, z: 285 }]
+  expect calibrate(with_a_fourth) fails :not_empty_and_level
+  expect_settings_despite_dust(with_a_fourth)
 }
 
 test "floor beside the counter has to be cropped, and the view then ends with the counter" {

@@ -55,6 +55,21 @@ test "a speck at the edge doesn't stop a parcel from being measured" {
   expect outcome(scan, counter_for(8)) is :measured(_, _)
 }
 
+test "a chance chain of three specks doesn't raise the box" {
+  scan = Sensor { spacing: 8.0 }.scan([Block { length: 200.0, width: 100.0, height: 50.0 }])
+  chain = [
+    Point { x: 22, y: -45, z: 239 },
+    Point { x: 27, y: -40, z: 233 },
+    Point { x: 27, y: -34, z: 229 },
+  ]
+  expect measure(scan + chain, counter_for(8)).box.height == 50
+}
+
+test "a rod that's one reading wide is measured to its ends" {
+  rod = List.filled_by(31, i => Point { x: i16(8 * i), y: 0, z: 990 })
+  expect measure(rod, counter_for(8)).points() == rod
+}
+
 test "random scenes match the plain version, in rows or shuffled" (seed: u32) {
   var rng = random.new(seed)
   blocks = List.filled_by(rng.between(1, 3), _ => Block {

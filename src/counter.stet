@@ -1,6 +1,10 @@
 // The shop's counter as its sensor sees it: where the countertop is, and where the scan ends.
 
+import masks
 import ./points { Cloud, Point }
+
+// The points that are sorted into countertop and parcel at once.
+const lanes = 16
 
 // A distance in millimeters, no longer than a Point can express.
 pub type Distance = Int where 0 <= it <= 32_767
@@ -50,19 +54,40 @@ pub fn Counter.new(depth: Distance, view: View, spacing: Spacing) -> Counter {
 
 // Returns the points that stand above the countertop, in their order. A depth of 0 or less is how a
 // sensor says that it got no reading, so those are left out too.
-pub fn raised_points(scan: [Point], counter: Counter) -> Cloud {
+pub simd fn raised_points(scan: [Point], counter: Counter) -> Cloud {
   claim every z in result.zs { z <= counter.depth }
 
-  countertop = counter.depth - counter.clearance
+  countertop = i16(counter.depth - counter.clearance)
   var xs = List.filled(scan.size, i16(0))
   var ys = List.filled(scan.size, i16(0))
   var zs = List.filled(scan.size, i16(0))
-  var size = 0
-  for point in scan {
+  var size = 0, at = 0
+  while at + lanes <= scan.size {
+    block = scan[at..at + lanes]
+    at += lanes
+
+    // Most blocks are all countertop or all parcel.
+    var raised = masks.bitmask_x16(k => (0 < block[k].z) & (block[k].z < countertop))
+    if raised == 0xffff {
+      for k in 0..lanes {
+        (xs[size + k], ys[size + k], zs[size + k]) = (block[k].x, block[k].y, block[k].z)
+      }
+
+      size += lanes
+      continue
+    }
+
+    while raised != 0 {
+      point = block[raised.trailing_zeros()]
+      (xs[size], ys[size], zs[size]) = (point.x, point.y, point.z)
+      size += 1
+      raised &= raised - 1
+    }
+  }
+
+  for point in scan[at..] {
     if 0 < point.z < countertop {
-      xs[size] = point.x
-      ys[size] = point.y
-      zs[size] = point.z
+      (xs[size], ys[size], zs[size]) = (point.x, point.y, point.z)
       size += 1
     }
   }

@@ -48,3 +48,12 @@ test "one point at the edge is noticed wherever it comes in the scan" {
   points[each(0..70)].x = 450
   expect touches_edge(Cloud.of(points), counter)
 }
+
+test "a run of raised points is kept wherever it starts and ends" (start: u8, size: u8) {
+  scan = List.filled_by(100, i => {
+    is_parcel = start % 50 <= i < start % 50 + size % 60
+    Point { x: i16(i), y: i16(-i), z: if is_parcel { i16(900 - i) } else { 1000 } }
+  })
+
+  expect raised_points(scan, counter).points() == scan.filter(p => p.z < 1000)
+}

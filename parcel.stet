@@ -5,12 +5,12 @@ pub module
 
 import ./src/bulge { find_bulge, is_enough }
 import ./src/calibration { counter_from }
-import ./src/classes { Shipment, cheapest, fits, missed_limits }
+import ./src/classes { Shipment, cheapest, fits, meets, missed_limits }
 import ./src/counter { default_clearance, is_clear_of_edge, raised_points, touches_edge }
 import ./src/points { Cloud }
 import ./src/search { snuggest_heading }
 import ./src/specks { without_specks }
-import ./src/upright { enclose }
+import ./src/upright { enclose, is_snug }
 
 pub type Point = points.Point
 
@@ -55,6 +55,7 @@ ScanError is Shown {
 pub type Parcel { pub readonly box: UprightBox, cloud: Cloud, counter: Counter }
   claim @cloud.size() > 0
   claim every i in 0..@cloud.size() { @box.contains(@cloud.at(i)) }
+  claim is_snug(@box, @cloud)
   claim every i in 0..@cloud.size() { is_clear_of_edge(@cloud.at(i), @counter) }
 
 // Removes the countertop and isolated specks, and fits a box around everything that's left. The
@@ -107,6 +108,14 @@ pub fn Parcel.quote(self, grams: Size, classes: [ShippingClass]) -> Quote fails 
   claim if succeeds {
     every class in classes {
       if fits(class, @shipment(grams)) { result.class.price <= class.price }
+    }
+  }
+
+  // The carrier accepts the parcel even if every side is larger by its whole margin.
+  claim if succeeds {
+    (across, up) = (@counter.side_margin, @counter.height_margin)
+    every limit in result.class.limits {
+      meets(limit, @box.length + across, @box.width + across, @box.height + up, grams)
     }
   }
 

@@ -41,8 +41,13 @@ pub fn find_bulge(
 
 // Whether pressing the bulge in leaves some of its side, and brings the box into its class.
 pub spec fn is_enough(bulge: Bulge, shipment: Shipment) -> Bool {
-  side = side_at(shipment, bulge.face)
-  1 <= bulge.depth < side and fits(bulge.class, pressed(shipment, bulge.face, side - bulge.depth))
+  (class, depth, s) = (bulge.class, bulge.depth, shipment)
+  match bulge.face {
+    :top => 1 <= depth < s.height and fits(class, Shipment { ..s, height: s.height - depth })
+    :front | :back =>
+      1 <= depth < s.length and fits(class, Shipment { ..s, length: s.length - depth })
+    :left | :right => 1 <= depth < s.width and fits(class, Shipment { ..s, width: s.width - depth })
+  }
 }
 
 // The side that gets shorter when this face is pressed in.

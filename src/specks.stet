@@ -83,6 +83,7 @@ type Grid {
   // The cells in 65,536 mm.
   scale: u32,
   // The points of each bucket form a chain, from `last[bucket]` back through `previous[point]`.
+  // Each link leads to an earlier point, so a chain always ends.
   last: List<Int>,
   previous: List<Int>,
 }
@@ -131,8 +132,6 @@ fn Grid.has_neighbors(self, cloud: Cloud, index: Int, neighbors: u8) -> Bool {
 inline fn Grid.count_near(self, cloud: Cloud, index: Int, cell: Cell, most: Int) -> Int {
   var count = 0, other = @last[Int(cell.hash()) & (@last.size - 1)]
   while other != end_of_chain and count < most {
-    decreases other + 1
-
     // Two cells may share a bucket, and a point mustn't be counted for both.
     if separation(cloud, index, other) <= @reach and cell_of(cloud, other, @scale) == cell {
       count += 1

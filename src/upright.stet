@@ -68,6 +68,21 @@ pub fn UprightBox.corners(self) -> [(F64, F64); 4] {
   })
 }
 
+// The box starts at a point, and a millimeter off any side would leave a point out.
+pub spec fn is_snug(box: UprightBox, cloud: Cloud) -> Bool {
+  shorter = UprightBox { ..box, length: max(box.length - 1, 0) }
+  narrower = UprightBox { ..box, width: max(box.width - 1, 0) }
+  (any i in 0..cloud.size() {
+    box.heading.along(cloud.xs[i], cloud.ys[i]) == box.start_along
+  })
+    and (any i in 0..cloud.size() {
+      box.heading.across(cloud.xs[i], cloud.ys[i]) == box.start_across
+    })
+    and (box.length == 0 or any i in 0..cloud.size() { not shorter.contains(cloud.at(i)) })
+    and (box.width == 0 or any i in 0..cloud.size() { not narrower.contains(cloud.at(i)) })
+    and (any z in cloud.zs { box.base - z == box.height })
+}
+
 // Returns the smallest box with this heading that holds every point. It looks at all the points
 // itself, so a poor choice of heading can only make the box loose, and never too small.
 pub simd fn enclose(cloud: Cloud, heading: Heading, base: Distance) -> UprightBox {
@@ -75,25 +90,7 @@ pub simd fn enclose(cloud: Cloud, heading: Heading, base: Distance) -> UprightBo
   proved require every z in cloud.zs { z <= base }
   claim result.heading == heading and result.base == base
   claim every i in 0..cloud.size() { result.contains(cloud.at(i)) }
-
-  // The box starts at a point, and a millimeter off any side would leave a point out.
-  claim any i in 0..cloud.size() {
-    heading.along(cloud.xs[i], cloud.ys[i]) == result.start_along
-  }
-
-  claim any i in 0..cloud.size() {
-    heading.across(cloud.xs[i], cloud.ys[i]) == result.start_across
-  }
-
-  claim result.length == 0 or any i in 0..cloud.size() {
-    not UprightBox { ..result, length: result.length - 1 }.contains(cloud.at(i))
-  }
-
-  claim result.width == 0 or any i in 0..cloud.size() {
-    not UprightBox { ..result, width: result.width - 1 }.contains(cloud.at(i))
-  }
-
-  claim cloud.zs.has(i16(base - result.height))
+  claim is_snug(result, cloud)
 
   var min_along = heading.along(cloud.xs[0], cloud.ys[0]), max_along = min_along
   var min_across = heading.across(cloud.xs[0], cloud.ys[0]), max_across = min_across

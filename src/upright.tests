@@ -43,3 +43,21 @@ test is_inside {
   -75, 100, 950 => true
   -76, 100, 950 => false
 }
+
+// The proofs rest on `contains`, so this checks the same thing by other geometry.
+test "every point is inside the corners" (
+  first: (i16, i16),
+  rest: List<(i16, i16)>,
+  heading: Heading,
+) {
+  places = [first] + rest
+  corners = enclose(on_top(places), heading, 1000).corners()
+  for i, (from_x, from_y) in corners {
+    (to_x, to_y) = corners[(i + 1) % 4]
+    (dx, dy) = (to_x - from_x, to_y - from_y)
+    for (x, y) in places {
+      // This is the distance to the left of the wall, times the wall's length.
+      expect dx * (F64(y) - from_y) - dy * (F64(x) - from_x) >= -0.001
+    }
+  }
+}

@@ -3,7 +3,6 @@
 // All of its geometry is exact. A heading is a vector of whole numbers, and a position along it is
 // kept as a dot product, which is the millimeters times the heading's own length.
 
-import arrays
 import ./counter { Distance }
 import ./points { Cloud, Point }
 
@@ -58,10 +57,11 @@ fn is_within(offset: Int, side: Side, heading: Heading) -> Bool {
 }
 
 // The x and y of the four corners, in order around the box, for drawing it.
-pub fn UprightBox.corners(self) -> [(F64, F64); 4] {
+pub fn UprightBox.corners(self) -> List<(F64, F64)> {
   scale = F64(@heading.length_squared()).sqrt()
   (cos, sin) = (F64(@heading.dx) / scale, F64(@heading.dy) / scale)
-  arrays.map([(0, 0), (@length, 0), (@length, @width), (0, @width)], ((length, width)) => {
+  offsets: List<(Int, Int)> = [(0, 0), (@length, 0), (@length, @width), (0, @width)]
+  offsets.map(((length, width)) => {
     along = F64(@start_along) / scale + F64(length)
     across = F64(@start_across) / scale + F64(width)
     (along * cos - across * sin, along * sin + across * cos)

@@ -14,3 +14,14 @@
 5. I never pay for a dearer class when a cheaper one fits.
 6. A parcel that touches the scan's edge gets no quote.
 7. If I press in the bulge that I'm shown, the box fits the cheaper class that I was promised.
+
+## Other rules
+- Everything that's retained goes in one box, so a pen that's left beside the parcel makes it larger. So do four or more specks close together.
+- A parcel that's no higher than the clearance isn't seen, and gets `:no_parcel`.
+- The length is never less than the width. If headings tie for the smallest footprint, the first that's tried wins.
+- A parcel that's exactly at a limit, with its margins, meets it. For a minimum size, the margins are taken off instead of added.
+- The weight has no margin, and any weight from 0 g is accepted.
+- If classes tie on price, the first in the table wins. A class with no limits takes anything.
+- A bulge is only as deep as it takes to reach some cheaper class. If that reaches several, it names the cheapest.
+- Calibration refuses a scan that shows a second surface, even a lower one such as the floor, since it can't tell a countertop from a large parcel's lid. Crop the floor out, or give the numbers to `Counter`.
+- The view is a rectangle whose sides run along x and y.

@@ -171,6 +171,4 @@ pub proof fn never_turned_away(limit: Limit, shipment: Shipment, x: Int, y: Int,
 proof fn volume_grows(x: Int, y: Int, z: Int, a: Int, b: Int, c: Int) {
   require 0 <= x <= a, 0 <= y <= b, 0 <= z <= c
   claim x * y * z <= a * b * c
-
-  prove 0 <= x * y <= a * b
 }

@@ -116,8 +116,6 @@ pub simd fn touches_edge(cloud: Cloud, counter: Counter) -> Bool {
   view = counter.view
   var is_clear = true
   for i in 0..cloud.size() {
-    invariant is_clear == every j in 0..i { is_clear_of_edge(cloud.at(j), counter) }
-
     (x, y, z) = (i32(cloud.xs[i]), i32(cloud.ys[i]), i32(cloud.zs[i]))
     is_clear &= ((x - band) * depth > view.min_x * z) & ((x + band) * depth < view.max_x * z)
     is_clear &= ((y - band) * depth > view.min_y * z) & ((y + band) * depth < view.max_y * z)

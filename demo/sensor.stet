@@ -7,6 +7,10 @@ import random
 pub const depth = 1000
 pub const view = View { min_x: -400, max_x: 400, min_y: -300, max_y: 300 }
 
+// What fills a block. A pillow is thickest in the middle, a tube lies along the length, and a drum
+// stands on its end.
+pub type Shape = cuboid | pillow | tube | drum
+
 // A solid block on the countertop, with its middle at x and y. Blocks may overlap.
 pub data Block {
   length: F64,
@@ -15,6 +19,7 @@ pub data Block {
   x: F64 = 0.0,
   y: F64 = 0.0,
   degrees: F64 = 0.0,
+  shape: Shape = :cuboid,
 }
 
 pub data Sensor {
@@ -25,18 +30,30 @@ pub data Sensor {
   // The share of readings that hit dust, and the share that are lost.
   dust: F64 = 0.0,
   dropouts: F64 = 0.0,
+  // The share of readings at a rim that land somewhere between its two sides.
+  strays: F64 = 0.0,
   seed: Int = 1,
 }
 
 // Casts a ray for each reading, row by row.
 pub fn Sensor.scan(self, blocks: [Block]) -> List<Point> {
   var rng = random.new(@seed), points = List<Point>()
-  for row in 0..=whole(F64(view.max_y - view.min_y) / @spacing) {
-    for column in 0..=whole(F64(view.max_x - view.min_x) / @spacing) {
+  rows = whole(F64(view.max_y - view.min_y) / @spacing) + 1
+  columns = whole(F64(view.max_x - view.min_x) / @spacing) + 1
+  turns = blocks.map(block => (block.degrees.to_radians().cos(), block.degrees.to_radians().sin()))
+  var surface = List.filled(columns, F64(depth))
+  points.reserve_exact(rows * columns)
+  for row in 0..rows {
+    for column in 0..columns {
       x = (F64(view.min_x) + F64(column) * @spacing) / F64(depth)
       y = (F64(view.min_y) + F64(row) * @spacing) / F64(depth)
       var z = F64(depth)
-      for block in blocks { z = min(z, block.hit_depth(x, y) else z) }
+      for i, block in blocks { z = min(z, block.hit_depth(turns[i], x, y) else z) }
+
+      (beside, before) = (surface[max(column - 1, 0)], replace(edit surface[column], z))
+      step = if (beside - z).abs() > (before - z).abs() { beside - z } else { before - z }
+      if @strays > 0.0 and step.abs() > 10.0 and rng.chance(@strays) { z += step * rng.float() }
+
       z += @noise * (2.0 * rng.float() - 1.0)
       if rng.chance(@dust) { z *= 0.2 + 0.7 * rng.float() }
       if rng.chance(@dropouts) { z = 0.0 }
@@ -48,12 +65,34 @@ pub fn Sensor.scan(self, blocks: [Block]) -> List<Point> {
 }
 
 // The depth at which a ray enters the block, if the ray moves by x and y for each unit of depth.
-fn Block.hit_depth(self, x: F64, y: F64) -> F64? {
-  (cos, sin) = (@degrees.to_radians().cos(), @degrees.to_radians().sin())
-  along = depths_between(x * cos + y * sin, @x * cos + @y * sin, @length)
-  across = depths_between(y * cos - x * sin, @y * cos - @x * sin, @width)
-  enters = max(F64(depth) - @height, max(along.0, across.0))
-  if enters <= min(along.1, across.1) { enters } else { none }
+fn Block.hit_depth(self, turn: (F64, F64), x: F64, y: F64) -> F64? {
+  (cos, sin) = turn
+  (slope_along, middle_along) = (x * cos + y * sin, @x * cos + @y * sin)
+  (slope_across, middle_across) = (y * cos - x * sin, @y * cos - @x * sin)
+  along = depths_between(slope_along, middle_along, @length)
+  across = depths_between(slope_across, middle_across, @width)
+  var z = max(F64(depth) - @height, max(along.0, across.0))
+  leaves = min(F64(depth), min(along.1, across.1))
+
+  // A round shape is found by stepping down the ray.
+  while z <= leaves {
+    u = 2.0 * (slope_along * z - middle_along) / @length
+    v = 2.0 * (slope_across * z - middle_across) / @width
+    if @shape.has(u, v, 2.0 * (F64(depth) - z) / @height - 1.0) { return z }
+    z += 1.0
+  }
+
+  none
+}
+
+// Whether the shape has this place in its block, where each axis runs from -1 to 1.
+fn Shape.has(self, along: F64, across: F64, up: F64) -> Bool {
+  match self {
+    :cuboid => true
+    :pillow => along.powi(6) + across.powi(6) + up * up <= 1.0
+    :tube => across * across + up * up <= 1.0
+    :drum => along * along + across * across <= 1.0
+  }
 }
 
 // The depths at which a ray is between two opposite walls. They're infinite if it's parallel to

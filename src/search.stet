@@ -1,33 +1,31 @@
 // Finds the heading that gives the box its smallest footprint.
 //
-// Seen from above, a cloud's extremes in any direction are corners of its convex hull. So we cut
-// thousands of points down to those few dozen, and then try every heading on them, one in each
-// lane.
+// Every heading is tried, one in each lane, but only on the points that can be furthest along it.
+// Those are the two ends of its sector's edge in a Polygon, and the few that are beyond that edge.
 
+import arrays
+import masks
+import cpu/simd512
 import ./points { Cloud }
+import ./polygon { Corner, Edge, Polygon, sectors_per_side, trial_count, trials_per_sector }
 import ./upright { Heading, heading_scale }
 
-// The trial headings have a dx of `heading_scale`, and every dy from minus that up to it. That's a
-// quarter turn, and a box's two sides cover the rest.
-const trial_count = 2 * heading_scale
+const lanes = 32
 
-// The headings that are tried at once. Their extremes fill half of AVX2's registers.
-const lanes = 16
-
-data Corner { x: i16, y: i16 }
+// The vectors of 16 that hold a sector's extremes.
+const sector_rows = trials_per_sector / 16
 
 // Returns the direction of the longer side. If footprints tie, the lowest dy wins.
 pub fn snuggest_heading(cloud: Cloud) -> Heading {
   require cloud.size() > 0
 
-  spans = trial_spans(convex_hull(row_ends(cloud)))
-  var best = 0
-  for trial in 1..trial_count {
-    // A footprint is its area here, divided by its heading's length squared.
-    candidate = i128(spans.area(trial)) * trial_heading(best).length_squared()
-    if candidate < i128(spans.area(best)) * trial_heading(trial).length_squared() { best = trial }
-  }
+  var outline = row_ends(cloud)
+  polygon = Polygon.of(outline)
+  outline.grow_to(outline.size.round_up(lanes), outline[0])
 
+  var spans = Spans { along: [0; trial_count], across: [0; trial_count] }
+  spans.add_extremes(outline, polygon)
+  best = spans.smallest_footprint()
   heading = trial_heading(best)
   if spans.along[best] >= spans.across[best] { return heading }
   Heading { dx: -heading.dy, dy: heading.dx }
@@ -42,33 +40,102 @@ inline fn trial_heading(trial: Int) -> Heading {
 // The distance between the two extremes, along and across each trial heading.
 type Spans { along: [i32; trial_count], across: [i32; trial_count] }
 
-inline fn Spans.area(self, trial: Int) -> Int { Int(@along[trial]) * @across[trial] }
+// A span is the sum of how far two opposite sides are from 0.
+simd fn Spans.add_extremes(edit self, outline: [Corner], polygon: Polygon) {
+  simd512.enable()
+  for side in 0..4 {
+    edit spans = if side % 2 == 0 { @along } else { @across }
+    for part in 0..sectors_per_side {
+      first = part * trials_per_sector
+      (from, to) = polygon.ends(side * sectors_per_side + part)
+      var furthest = [[i32.min_value(); 16]; sector_rows]
+      reach_to(edit furthest, from, side, first)
+      if from != to {
+        reach_to(edit furthest, to, side, first)
+        edge = Edge(from, to)
+        for chunk in 0..outline.size / lanes {
+          points = outline.chunk(chunk, lanes)
+          var beyond = masks.bitmask_x32(k => edge.may_exclude(points[k].x, points[k].y))
+          while beyond != 0 {
+            reach_to(edit furthest, points[beyond.trailing_zeros()], side, first)
+            beyond &= beyond - 1
+          }
+        }
+      }
 
-simd fn trial_spans(corners: [Corner]) -> Spans {
-  require corners.size > 0
-
-  var spans = Spans { along: [0; trial_count], across: [0; trial_count] }
-  for first in 0..trial_count by lanes {
-    var min_along = [i32.max_value(); lanes], max_along = [i32.min_value(); lanes]
-    var min_across = [i32.max_value(); lanes], max_across = [i32.min_value(); lanes]
-    for corner in corners {
-      for k in 0..lanes {
-        along = trial_heading(first + k).along(corner.x, corner.y)
-        across = trial_heading(first + k).across(corner.x, corner.y)
-        min_along[k] = min(min_along[k], along)
-        max_along[k] = max(max_along[k], along)
-        min_across[k] = min(min_across[k], across)
-        max_across[k] = max(max_across[k], across)
+      for row in 0..sector_rows {
+        for k in 0..16 { spans[first + 16 * row + k] += furthest[row][k] }
       }
     }
+  }
+}
 
+// Moves one side of the box out to a point, at each of a sector's headings.
+inline fn reach_to(edit furthest: [[i32; 16]; sector_rows], point: Corner, side: Int, first: Int) {
+  require 0 <= first <= trial_count - trials_per_sector
+
+  // The point is turned back by the side's quarter turns, instead of turning every heading.
+  (x, y) = (i32(point.x), i32(point.y))
+  (ahead, aside) = match side {
+    0 => (x, y)
+    1 => (y, -x)
+    2 => (-x, -y)
+    else => (-y, x)
+  }
+
+  start = heading_scale * ahead + i32(first - heading_scale) * aside
+  var in_row = [i32(0); 16]
+  for k in 0..16 { in_row[k] = start + i32(k) * aside }
+  for row in 0..sector_rows {
+    for k in 0..16 {
+      furthest[row][k] = max(furthest[row][k], in_row[k] + i32(16 * row) * aside)
+    }
+  }
+}
+
+// A footprint is the product of its spans, divided by its heading's length squared.
+const area_scales: [F32; trial_count] =
+  arrays.filled_by(trial => 1.0 / F32(trial_heading(trial).length_squared()))
+
+// An estimate is rounded five times, each by no more than a part in 16 million.
+const estimate_slack: F32 = 1.000_01
+
+// Floats rule out nearly all of the trials, and exact arithmetic decides among the rest.
+simd fn Spans.smallest_footprint(self) -> Int {
+  simd512.enable()
+  var least = [F32.infinity(); lanes]
+  for first in 0..trial_count by lanes {
     for k in 0..lanes {
-      spans.along[first + k] = max_along[k] - min_along[k]
-      spans.across[first + k] = max_across[k] - min_across[k]
+      area = @estimate(first + k)
+      least[k] = if area < least[k] { area } else { least[k] }
     }
   }
 
-  spans
+  var limit = F32.infinity(), best: Int? = none
+  for area in least {
+    limit = if area < limit { area } else { limit }
+  }
+
+  limit *= estimate_slack
+  for first in 0..trial_count by lanes {
+    var close = masks.bitmask_x32(k => @estimate(first + k) <= limit)
+    while close != 0 {
+      trial = first + close.trailing_zeros()
+      if best is none or (best is some(other) and @is_smaller(trial, other)) { best = trial }
+      close &= close - 1
+    }
+  }
+
+  best else panic("the least estimate is within the limit")
+}
+
+inline fn Spans.estimate(self, trial: Int) -> F32 {
+  F32(@along[trial]) * F32(@across[trial]) * area_scales[trial]
+}
+
+inline fn Spans.is_smaller(self, trial: Int, other: Int) -> Bool {
+  i128(Int(@along[trial]) * @across[trial]) * trial_heading(other).length_squared()
+    < i128(Int(@along[other]) * @across[other]) * trial_heading(trial).length_squared()
 }
 
 // Returns the first and last point of each millimeter of y, sorted by y and then by x.
@@ -94,28 +161,4 @@ simd fn extremes(column: [i16]) -> (i16, i16) {
   var low = i16.max_value(), high = i16.min_value()
   for value in column { (low, high) = (min(low, value), max(high, value)) }
   (low, high)
-}
-
-// This is Andrew's monotone chain, up one side and down the other. The first corner comes again at
-// the end, which does no harm to the extremes.
-fn convex_hull(sorted: [Corner]) -> List<Corner> {
-  var hull = List<Corner>()
-  for corner in sorted { extend_chain(edit hull, 0, corner) }
-  turn = hull.size - 1
-  for corner in reverse sorted[..sorted.size - 1] { extend_chain(edit hull, turn, corner) }
-  hull
-}
-
-// Adds a corner to the chain that begins at `start`, and drops those that it leaves inside.
-inline fn extend_chain(edit hull: List<Corner>, start: Int, corner: Corner) {
-  while hull.size >= start + 2
-      and not turns_left(hull[hull.size - 2], hull[hull.size - 1], corner) {
-    _ = hull.pop()
-  }
-
-  hull.push(corner)
-}
-
-inline fn turns_left(a: Corner, b: Corner, c: Corner) -> Bool {
-  (Int(b.x) - a.x) * (Int(c.y) - a.y) > (Int(b.y) - a.y) * (Int(c.x) - a.x)
 }

@@ -42,3 +42,15 @@ test "rings, with many corners and many ties, match the plain version" (seed: u3
 
   expect snuggest_heading(Cloud.of(points)) == plain.snuggest_heading(points)
 }
+
+// Such an edge's normal is too long for a lane, so it's rounded.
+test "points that barely stick out of a very long edge match the plain version" (seed: u32) {
+  var rng = random.new(seed)
+  (length, rise) = (rng.between(16_000, 32_000), rng.between(-32_000, 32_000))
+  points = at_one_depth(List.filled_by(rng.between(2, 80), _ => {
+    x = rng.between(-length, length)
+    (i16(x), i16(x * rise / length + rng.between(-2, 2)))
+  }))
+
+  expect snuggest_heading(Cloud.of(points)) == plain.snuggest_heading(points)
+}

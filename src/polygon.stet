@@ -1,0 +1,91 @@
+// A polygon just inside a cloud's outline, seen from above. A point inside it is never the furthest
+// in any direction, so it can't decide the box.
+
+import arrays
+import cpu/simd512
+import ./upright { heading_scale }
+
+pub data Corner { x: i16, y: i16 }
+
+// A corner as one number, which fits in a lane.
+pub inline fn Corner.packed(self) -> u32 { u32(u16.wrap(@x)) | (u32(u16.wrap(@y)) << 16) }
+
+pub inline fn Corner.unpacked(bits: u32) -> Corner {
+  Corner { x: i16.wrap(bits), y: i16.wrap(bits >> 16) }
+}
+
+// The trial headings have a dx of `heading_scale`, and every dy from minus that up to it. That's a
+// quarter turn, and a box's four sides carry them around the whole circle.
+pub const trial_count = 2 * heading_scale
+
+// The circle is cut into sectors, and the polygon has an edge for each.
+pub const sector_count = 32
+pub const sectors_per_side = sector_count / 4
+pub const trials_per_sector = trial_count / sectors_per_side
+
+pub type Sector = Int where 0 <= it < sector_count
+
+fn first_direction(sector: Sector) -> (i16, i16) {
+  dx = i16(heading_scale)
+  dy = i16(sector % sectors_per_side * trials_per_sector - heading_scale)
+  match sector / sectors_per_side {
+    0 => (dx, dy)
+    1 => (-dy, dx)
+    2 => (-dx, -dy)
+    else => (dy, -dx)
+  }
+}
+
+const first_dxs: [i16; sector_count] = arrays.filled_by(sector => first_direction(sector).0)
+const first_dys: [i16; sector_count] = arrays.filled_by(sector => first_direction(sector).1)
+
+// Each corner is the furthest in its sector's first direction, so they go counterclockwise. Several
+// in a row may be the same.
+pub data Polygon { corners: [Corner; sector_count] }
+
+pub simd fn Polygon.of(points: [Corner]) -> Polygon {
+  require points.size > 0
+
+  simd512.enable()
+  var furthest = [i32.min_value(); sector_count], corners = [u32(0); sector_count]
+  for point in points {
+    for k in 0..sector_count {
+      position = i32(first_dxs[k]) * point.x + i32(first_dys[k]) * point.y
+      corners[k] = if position > furthest[k] { point.packed() } else { corners[k] }
+      furthest[k] = max(furthest[k], position)
+    }
+  }
+
+  var polygon = Polygon { corners: [points[0]; sector_count] }
+  for k in 0..sector_count { polygon.corners[k] = Corner.unpacked(corners[k]) }
+  polygon
+}
+
+pub inline fn Polygon.ends(self, sector: Sector) -> (Corner, Corner) {
+  (@corners[sector], @corners[(sector + 1) % sector_count])
+}
+
+// This keeps a dot product with any point within an i32.
+const longest_normal = 16_384
+
+type NormalPart = i16 where -longest_normal <= it <= longest_normal
+
+// The line from one corner to the next, with a normal that points out of the polygon.
+pub type Edge { normal_x: NormalPart, normal_y: NormalPart, limit: i32 }
+
+pub inline fn Edge.new(from: Corner, to: Corner) -> Edge {
+  var normal_x = Int(to.y) - from.y, normal_y = Int(from.x) - to.x, slack = 0
+  if max(normal_x.abs(), normal_y.abs()) > longest_normal {
+    // Each part of the normal loses less than 1, and no two points are 65,536 mm apart on an axis.
+    (normal_x, normal_y, slack) = (normal_x >> 2, normal_y >> 2, 2 * 65_536)
+  }
+
+  limit = i32(normal_x * from.x + normal_y * from.y - slack)
+  Edge { normal_x: i16(normal_x), normal_y: i16(normal_y), limit }
+}
+
+// It's true of every point beyond the edge. If the edge is over 16 meters long, it's true of some
+// points just inside it too.
+pub inline fn Edge.may_exclude(self, x: i16, y: i16) -> Bool {
+  i32(@normal_x) * x + i32(@normal_y) * y > @limit
+}

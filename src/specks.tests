@@ -6,6 +6,11 @@ fn kept(points: [Point], reach: Distance, neighbors: u8) -> List<Point> {
   without_specks(Cloud.of(points), reach, neighbors).points()
 }
 
+// A depth of 0 or less is no reading, and never gets as far as the search for specks.
+fn as_readings(points: [Point]) -> List<Point> {
+  points.map(p => Point { ..p, z: max(p.z & 0x7fff, 1) })
+}
+
 fn along_x(xs: [i16]) -> List<Point> { xs.map(x => Point { x, y: 0, z: 900 }) }
 
 test "a lone point and a lone pair go, and a thin rod stays to its very ends" {
@@ -25,11 +30,13 @@ test "points at opposite ends of the range aren't neighbors" {
   expect kept(along_x([-32_768, 32_767]), 32_767, 1).is_empty()
 }
 
-test "asking for no neighbors keeps everything" (points: List<Point>, reach: Distance) {
+test "asking for no neighbors keeps everything" (scan: List<Point>, reach: Distance) {
+  points = as_readings(scan)
   expect kept(points, reach, 0) == points
 }
 
-test "any points match the plain version" (points: List<Point>, reach: Distance, neighbors: u8) {
+test "any points match the plain version" (scan: List<Point>, reach: Distance, neighbors: u8) {
+  points = as_readings(scan)
   expect kept(points, reach, neighbors) == plain.without_specks(points, reach, neighbors)
 }
 
@@ -39,11 +46,11 @@ test "crowds in which only some points are specks match the plain version" (seed
   neighbors = u8(rng.between(1, 5))
   spread = reach * rng.between(1, 9) + 3
   corner = rng.choice([-32_768, -spread / 2, 32_767 - spread]) else panic("there are choices")
-  var points = List.filled_by(rng.below(200), _ => Point {
+  var points = as_readings(List.filled_by(rng.below(200), _ => Point {
     x: i16(corner + rng.below(spread + 1)),
     y: i16(corner + rng.below(spread + 1)),
     z: i16(corner + rng.below(spread + 1)),
-  })
+  }))
 
   if rng.chance(0.5) { points.sort_by(p => (p.z, p.y, p.x)) }
   expect kept(points, reach, neighbors) == plain.without_specks(points, reach, neighbors)

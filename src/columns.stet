@@ -1,0 +1,84 @@
+// Scratch space in which vectors look for a point's neighbors.
+
+import masks
+import ./counter { Distance }
+import ./points { Point }
+
+pub const lanes = 32
+
+// Points with a list for each coordinate, from position `first` on. They're kept as u16s, since
+// that's what vectors can pack. A vector may read up to `lanes` past either end of the points,
+// where it finds a z of 0. That means no reading, and is nobody's neighbor.
+pub data Columns { xs: List<u16>, ys: List<u16>, zs: List<u16> }
+  where xs.size == ys.size and xs.size == zs.size
+
+pub const first = lanes
+
+pub fn Columns.new(capacity: Size) -> Columns {
+  size = first + capacity + 2 * lanes
+  Columns { xs: List.filled(size, 0), ys: List.filled(size, 0), zs: List.filled(size, 0) }
+}
+
+pub inline fn Columns.at(self, index: Int) -> Point {
+  require 0 <= index < @xs.size
+
+  Point { x: i16.wrap(@xs[index]), y: i16.wrap(@ys[index]), z: i16.wrap(@zs[index]) }
+}
+
+// The readings that are within reach of a point, on all three axes.
+pub type Nearby { x: Range, y: Range, z: Range }
+
+pub inline fn Nearby.new(point: Point, reach: Distance) -> Nearby {
+  distance = i16(reach)
+  Nearby {
+    x: Range(point.x.saturating_sub(distance), point.x.saturating_add(distance)),
+    y: Range(point.y.saturating_sub(distance), point.y.saturating_add(distance)),
+    z: Range(max(point.z.saturating_sub(distance), 1), point.z.saturating_add(distance)),
+  }
+}
+
+pub inline fn Nearby.has(self, point: Point) -> Bool {
+  @x.has(point.x) & @y.has(point.y) & @z.has(point.z)
+}
+
+// The difference of two i16s always fits a u16. One that's negative wraps to more than the width,
+// so a single comparison tests both ends.
+type Range { low: u16, width: u16 }
+
+inline fn Range.new(low: i16, high: i16) -> Range {
+  Range { low: u16.wrap(low), width: u16.wrap(high) -% u16.wrap(low) }
+}
+
+inline fn Range.has(self, value: i16) -> Bool { u16.wrap(value) -% @low <= @width }
+
+// For each of the points from `start`, counts the neighbors that are right beside it in the list.
+// It looks as far each way as the number that it needs, which is what the end of a row takes.
+pub inline fn Columns.neighbors_beside(
+  self,
+  start: Int,
+  reach: Distance,
+  neighbors: u8,
+) -> [u16; lanes] {
+  require lanes <= start <= @xs.size - 2 * lanes
+
+  var counts = [u16(0); lanes]
+  for gap in 1..=min(Int(neighbors), lanes) {
+    for k in 0..lanes {
+      nearby = Nearby(@at(start + k), reach)
+      counts[k] +%= u16(nearby.has(@at(start + k - gap)))
+      counts[k] +%= u16(nearby.has(@at(start + k + gap)))
+    }
+  }
+
+  counts
+}
+
+// Returns a bit for each of the points from `start` that's nearby.
+pub inline fn Columns.find_nearby(self, nearby: Nearby, start: Int) -> u32 {
+  require 0 <= start <= @xs.size - lanes
+
+  masks.bitmask_x32(k => nearby.has(@at(start + k)))
+}
+
+// The mask of the first `count` lanes, or of them all if there are fewer.
+pub inline fn first_lanes(count: Size) -> u32 { u32((u64(1) << min(count, lanes)) - 1) }

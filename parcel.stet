@@ -6,10 +6,11 @@ pub module
 import ./src/bulge { find_bulge, is_enough }
 import ./src/calibration { counter_from }
 import ./src/classes { Shipment, cheapest, fits, meets, missed_limits }
-import ./src/counter { default_clearance, is_clear_of_edge, raised_points, touches_edge }
-import ./src/points { Cloud }
+import ./src/counter { default_clearance, is_clear_of_edge, sieve_for, touches_edge }
+import ./src/cloud { Cloud }
+import ./src/points
 import ./src/search { snuggest_heading }
-import ./src/specks { without_specks }
+import ./src/specks { retained }
 import ./src/upright { enclose, is_snug }
 
 pub type Point = points.Point
@@ -53,10 +54,10 @@ ScanError is Shown {
 
 // A parcel that was seen whole. Only `measure` makes one.
 pub type Parcel { pub readonly box: UprightBox, cloud: Cloud, counter: Counter }
-  claim @cloud.size() > 0
-  claim every i in 0..@cloud.size() { @box.contains(@cloud.at(i)) }
-  claim is_snug(@box, @cloud)
-  claim every i in 0..@cloud.size() { is_clear_of_edge(@cloud.at(i), @counter) }
+  tested claim @cloud.points().size > 0
+  tested claim every point in @cloud.points() { @box.contains(point) }
+  tested claim is_snug(@box, @cloud.points())
+  tested claim every point in @cloud.points() { is_clear_of_edge(point, @counter) }
 
 // Removes the countertop and isolated specks, and fits a box around everything that's left. The
 // points may come in any order, but it's fastest if they come row by row.
@@ -65,17 +66,17 @@ pub fn measure(scan: [Point], counter: Counter) -> Parcel fails ScanError {
     result.counter == counter and result.box.base == counter.depth
   }
 
-  raised = raised_points(scan, counter)
-  cloud = without_specks(raised, counter.speck_reach, counter.speck_neighbors)
+  cloud = retained(scan, sieve_for(counter))
   if cloud.size() == 0 { fail :no_parcel }
   if touches_edge(cloud, counter) { fail :touches_edge }
-  Parcel { box: enclose(cloud, snuggest_heading(cloud), counter.depth), cloud, counter }
+  outline = cloud.points()
+  Parcel { box: enclose(outline, snuggest_heading(outline), counter.depth), cloud, counter }
 }
 
 // The points that were retained, in the scan's order.
 pub fn Parcel.points(self) -> List<Point> {
-  claim result.size > 0
-  claim every point in result { @box.contains(point) and is_clear_of_edge(point, @counter) }
+  tested claim result.size > 0
+  tested claim every point in result { @box.contains(point) and is_clear_of_edge(point, @counter) }
 
   @cloud.points()
 }

@@ -1,7 +1,9 @@
 // Finds the part of a parcel that keeps it out of a cheaper class.
 
+import cpu/simd512
 import ./classes { Shipment, ShippingClass, fits }
-import ./points { Cloud, Point }
+import ./cloud { Bounds, Cloud }
+import ./points { Point, has_lane, lanes }
 import ./upright { Side, UprightBox }
 
 // A face of the box. Looking along its heading, the front is the far end of the length. The left is
@@ -139,30 +141,51 @@ fn beyond_cut(cloud: Cloud, box: UprightBox, face: Face, side: Side) -> Beyond {
   Beyond { ..outward, limit: i32(outward.least_position(cloud) + span) }
 }
 
-inline fn Beyond.position(self, cloud: Cloud, index: Int) -> i32 {
-  require 0 <= index < cloud.xs.size
+inline fn Beyond.position(self, point: Point) -> i32 {
+  @dx * point.x + @dy * point.y + @dz * point.z
+}
 
-  @dx * cloud.xs[index] + @dy * cloud.ys[index] + @dz * cloud.zs[index]
+inline fn Beyond.has(self, point: Point) -> Bool { @position(point) > @limit }
+
+// It's false only if no point within the bounds is beyond the limit.
+inline fn Beyond.meets(self, bounds: Bounds) -> Bool {
+  @has(Point {
+    x: if @dx > 0 { bounds.high.x } else { bounds.low.x },
+    y: if @dy > 0 { bounds.high.y } else { bounds.low.y },
+    z: if @dz > 0 { bounds.high.z } else { bounds.low.z },
+  })
 }
 
 simd fn Beyond.least_position(self, cloud: Cloud) -> i32 {
   var least = i32.max_value()
-  for i in 0..cloud.size() { least = min(least, @position(cloud, i)) }
+  for share in cloud.shares {
+    for batch in share.batches {
+      for k in 0..lanes {
+        least =
+          min(least, if has_lane(batch.kept, k) { @position(batch.at(k)) } else { i32.max_value() })
+      }
+    }
+  }
+
   least
 }
 
 simd fn Beyond.count(self, cloud: Cloud) -> Int {
+  simd512.enable()
   var count = 0
-  for i in 0..cloud.size() { count += Int(@position(cloud, i) > @limit) }
+  for share in cloud.shares {
+    for patch in share.patches {
+      if not @meets(patch.bounds) { continue }
+      for batch in share.batches_in(patch) {
+        count += batch.select(point => @has(point)).count_ones()
+      }
+    }
+  }
+
   count
 }
 
-fn Beyond.points(self, cloud: Cloud, count: Int) -> List<Point> {
-  var points = List<Point>()
-  points.reserve(count)
-  for i in 0..cloud.size() {
-    if @position(cloud, i) > @limit { points.push(cloud.at(i)) }
-  }
-
-  points
+simd fn Beyond.points(self, cloud: Cloud, count: Int) -> List<Point> {
+  simd512.enable()
+  cloud.points_where(count, bounds => @meets(bounds), point => @has(point))
 }

@@ -1,8 +1,9 @@
 // Works out a counter's settings from a scan with nothing on it.
 
-import ./counter { Counter, Distance, Spacing, View }
-import ./points { Cloud, Point }
-import ./specks { without_specks }
+import ./counter { Counter, Distance, Spacing, View, sieve_for }
+import ./points { Point }
+import ./specks { retained }
+import ./stripes { Sieve }
 
 pub type CalibrationError = too_few_readings | not_empty_and_level
 
@@ -29,8 +30,8 @@ pub fn counter_from(empty_scan: [Point], clearance: Distance) -> Counter fails C
 
   // A second surface is refused even if it's lower, since the first may then be a large parcel's
   // lid, and every height would come out too small.
-  others = Cloud.of(readings.filter(point => (point.z - depth).abs() > clearance))
-  left = without_specks(others, counter.speck_reach, counter.speck_neighbors)
+  others = readings.filter(point => (point.z - depth).abs() > clearance)
+  left = retained(others, Sieve { ..sieve_for(counter), deepest: i16.max_value() })
   if left.size() > 0 { fail :not_empty_and_level }
   counter
 }

@@ -1,10 +1,10 @@
 // Scratch space in which vectors look for a point's neighbors.
 
-import masks
+import masks { Lane32 }
+import cpu/filters
+import ./cloud { Batch }
 import ./counter { Distance }
-import ./points { Point }
-
-pub const lanes = 32
+import ./points { Point, lanes }
 
 // Points with a list for each coordinate, from position `first` on. They're kept as u16s, since
 // that's what vectors can pack. A vector may read up to `lanes` past either end of the points,
@@ -23,6 +23,38 @@ pub inline fn Columns.at(self, index: Int) -> Point {
   require 0 <= index < @xs.size
 
   Point { x: i16.wrap(@xs[index]), y: i16.wrap(@ys[index]), z: i16.wrap(@zs[index]) }
+}
+
+// Writes the selected lanes' points from position `end` on, and returns the new end.
+pub inline fn Columns.append(
+  edit self,
+  end: Int,
+  selected: u32,
+  point_in: fn(Lane32) -> Point,
+) -> Int {
+  var xs = [u16(0); lanes], ys = [u16(0); lanes], zs = [u16(0); lanes]
+  for k in 0..lanes { xs[k] = u16.wrap(point_in(k).x) }
+  for k in 0..lanes { ys[k] = u16.wrap(point_in(k).y) }
+  for k in 0..lanes { zs[k] = u16.wrap(point_in(k).z) }
+  _ = filters.append_selected_u16(xs, selected, edit @xs, end)
+  _ = filters.append_selected_u16(ys, selected, edit @ys, end)
+  filters.append_selected_u16(zs, selected, edit @zs, end)
+}
+
+// Clears what an earlier use left after the last point.
+pub inline fn Columns.end_at(edit self, end: Int) {
+  edit after = @zs[end..end + lanes]
+  for k in 0..lanes { after[k] = 0 }
+}
+
+pub inline fn Columns.batch_at(self, start: Int, kept: u32) -> Batch {
+  require 0 <= start <= @xs.size - lanes
+
+  var batch = Batch { xs: [0; lanes], ys: [0; lanes], zs: [0; lanes], kept }
+  for k in 0..lanes { batch.xs[k] = i16.wrap(@xs[start + k]) }
+  for k in 0..lanes { batch.ys[k] = i16.wrap(@ys[start + k]) }
+  for k in 0..lanes { batch.zs[k] = i16.wrap(@zs[start + k]) }
+  batch
 }
 
 // The readings that are within reach of a point, on all three axes.
@@ -79,6 +111,3 @@ pub inline fn Columns.find_nearby(self, nearby: Nearby, start: Int) -> u32 {
 
   masks.bitmask_x32(k => nearby.has(@at(start + k)))
 }
-
-// The mask of the first `count` lanes, or of them all if there are fewer.
-pub inline fn first_lanes(count: Size) -> u32 { u32((u64(1) << min(count, lanes)) - 1) }

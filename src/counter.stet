@@ -1,10 +1,9 @@
 // The shop's counter as its sensor sees it: where the countertop is, and where the scan ends.
 
-import masks
-import ./points { Cloud, Point }
-
-// The points that are sorted into countertop and parcel at once.
-const lanes = 16
+import cpu/simd512
+import ./cloud { Bounds, Cloud }
+import ./points { Point }
+import ./stripes { Sieve }
 
 // A distance in millimeters, no longer than a Point can express.
 pub type Distance = Int where 0 <= it <= 32_767
@@ -52,50 +51,13 @@ pub fn Counter.new(depth: Distance, view: View, spacing: Spacing) -> Counter {
   }
 }
 
-// Returns the points that stand above the countertop, in their order. A depth of 0 or less is how a
-// sensor says that it got no reading, so those are left out too.
-pub simd fn raised_points(scan: [Point], counter: Counter) -> Cloud {
-  claim every z in result.zs { z <= counter.depth }
-
-  countertop = i16(counter.depth - counter.clearance)
-  var xs = List.filled(scan.size, i16(0))
-  var ys = List.filled(scan.size, i16(0))
-  var zs = List.filled(scan.size, i16(0))
-  var size = 0, at = 0
-  while at + lanes <= scan.size {
-    block = scan[at..at + lanes]
-    at += lanes
-
-    // Most blocks are all countertop or all parcel.
-    var raised = masks.bitmask_x16(k => (0 < block[k].z) & (block[k].z < countertop))
-    if raised == 0xffff {
-      for k in 0..lanes {
-        (xs[size + k], ys[size + k], zs[size + k]) = (block[k].x, block[k].y, block[k].z)
-      }
-
-      size += lanes
-      continue
-    }
-
-    while raised != 0 {
-      point = block[raised.trailing_zeros()]
-      (xs[size], ys[size], zs[size]) = (point.x, point.y, point.z)
-      size += 1
-      raised &= raised - 1
-    }
+// Keeps the points that stand above the countertop, and aren't specks.
+pub fn sieve_for(counter: Counter) -> Sieve {
+  Sieve {
+    deepest: max(counter.depth - counter.clearance - 1, 0),
+    reach: counter.speck_reach,
+    neighbors: counter.speck_neighbors,
   }
-
-  for point in scan[at..] {
-    if 0 < point.z < countertop {
-      (xs[size], ys[size], zs[size]) = (point.x, point.y, point.z)
-      size += 1
-    }
-  }
-
-  xs.truncate(size)
-  ys.truncate(size)
-  zs.truncate(size)
-  Cloud { xs, ys, zs }
 }
 
 // The sensor sees a pyramid with the view as its base, so a tall parcel leaves the scan sooner than
@@ -109,17 +71,35 @@ pub spec fn is_clear_of_edge(point: Point, counter: Counter) -> Bool {
 }
 
 pub simd fn touches_edge(cloud: Cloud, counter: Counter) -> Bool {
-  claim result == any i in 0..cloud.size() { not is_clear_of_edge(cloud.at(i), counter) }
-
-  band = i32(counter.edge_band)
-  depth = i32(counter.depth)
-  view = counter.view
-  var is_clear = true
-  for i in 0..cloud.size() {
-    (x, y, z) = (i32(cloud.xs[i]), i32(cloud.ys[i]), i32(cloud.zs[i]))
-    is_clear &= ((x - band) * depth > view.min_x * z) & ((x + band) * depth < view.max_x * z)
-    is_clear &= ((y - band) * depth > view.min_y * z) & ((y + band) * depth < view.max_y * z)
+  simd512.enable()
+  for share in cloud.shares {
+    for patch in share.patches {
+      if is_all_clear(patch.bounds, counter) { continue }
+      for batch in share.batches_in(patch) {
+        if batch.select(point => not is_clear(point, counter)) != 0 { return true }
+      }
+    }
   }
 
-  not is_clear
+  false
+}
+
+// At one depth, the clear part of the view is a rectangle, so two opposite corners decide.
+inline fn is_all_clear(bounds: Bounds, counter: Counter) -> Bool {
+  (low, high) = (bounds.low, bounds.high)
+  is_clear(low, counter)
+    and is_clear(high, counter)
+    and is_clear(Point { ..low, z: high.z }, counter)
+    and is_clear(Point { ..high, z: low.z }, counter)
+}
+
+inline fn is_clear(point: Point, counter: Counter) -> Bool {
+  claim result == is_clear_of_edge(point, counter)
+
+  (band, depth, view) = (i32(counter.edge_band), i32(counter.depth), counter.view)
+  (x, y, z) = (i32(point.x), i32(point.y), i32(point.z))
+  ((x - band) * depth > view.min_x * z)
+    & ((x + band) * depth < view.max_x * z)
+    & ((y - band) * depth > view.min_y * z)
+    & ((y + band) * depth < view.max_y * z)
 }

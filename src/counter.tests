@@ -1,9 +1,16 @@
+import random
+import ./specks { retained }
+
 const counter = Counter {
   depth: 1000,
   view: View { min_x: -400, max_x: 500, min_y: -300, max_y: 200 },
   edge_band: 10,
   speck_reach: 15,
   side_margin: 0,
+}
+
+fn raised_points(scan: [Point], at: Counter) -> Cloud {
+  retained(scan, Sieve { ..sieve_for(at), neighbors: 0 })
 }
 
 fn is_raised(z: i16) -> Bool {
@@ -24,7 +31,11 @@ test "raised points keep their coordinates and their order" (scan: List<Point>) 
   expect raised_points(scan, counter).points() == scan.filter(p => 1 <= p.z <= 994)
 }
 
-fn touches(x: i16, y: i16, z: i16) -> Bool { touches_edge(Cloud.of([Point { x, y, z }]), counter) }
+fn all_of(points: [Point]) -> Cloud {
+  retained(points, Sieve { deepest: 32_767, reach: 0, neighbors: 0 })
+}
+
+fn touches(x: i16, y: i16, z: i16) -> Bool { touches_edge(all_of([Point { x, y, z }]), counter) }
 
 test touches {
   -389, 0, 1000 => false
@@ -46,7 +57,24 @@ test touches {
 test "one point at the edge is noticed wherever it comes in the scan" {
   var points = List.filled(70, Point { x: 0, y: 0, z: 900 })
   points[each(0..70)].x = 450
-  expect touches_edge(Cloud.of(points), counter)
+  expect touches_edge(all_of(points), counter)
+}
+
+test "a cloud touches the edge if any of its points does" (scan: List<Point>, at: Counter) {
+  cloud = all_of(scan)
+  claim touches_edge(cloud, at) == cloud.points().any(point => not is_clear_of_edge(point, at))
+}
+
+test "points close to the edge, at several depths, are judged one by one" (seed: u32) {
+  var rng = random.new(seed)
+  points = List.filled_by(rng.between(1, 4), _ => {
+    z = rng.between(300, 1000)
+    (x, y) = (rng.between(-400, 500) * z / 1000, rng.between(-300, 200) * z / 1000)
+    Point { x: i16(x), y: i16(y), z: i16(z) }
+  })
+
+  claim touches_edge(all_of(points), counter)
+    == points.any(point => not is_clear_of_edge(point, counter))
 }
 
 test "a run of raised points is kept wherever it starts and ends" (start: u8, size: u8) {

@@ -5,9 +5,9 @@
 
 import masks
 import cpu/simd512
-import ./columns { Columns, Nearby, first, first_lanes, lanes }
+import ./columns { Columns, Nearby, first }
 import ./counter { Distance }
-import ./points { Point }
+import ./points { Point, first_lanes, lanes }
 
 // A point, with the tag that it came with.
 pub data Speck { point: Point, tag: u16 }

@@ -6,20 +6,18 @@
 import arrays
 import masks
 import cpu/simd512
-import ./points { Cloud }
+import ./points { Point, lanes }
 import ./polygon { Corner, Edge, Polygon, sectors_per_side, trial_count, trials_per_sector }
 import ./upright { Heading, heading_scale }
-
-const lanes = 32
 
 // The vectors of 16 that hold a sector's extremes.
 const sector_rows = trials_per_sector / 16
 
 // Returns the direction of the longer side. If footprints tie, the lowest dy wins.
-pub fn snuggest_heading(cloud: Cloud) -> Heading {
-  require cloud.size() > 0
+pub fn snuggest_heading(points: [Point]) -> Heading {
+  require points.size > 0
 
-  var outline = row_ends(cloud)
+  var outline = row_ends(points)
   polygon = Polygon.of(outline)
   outline.grow_to(outline.size.round_up(lanes), outline[0])
 
@@ -54,10 +52,10 @@ simd fn Spans.add_extremes(edit self, outline: [Corner], polygon: Polygon) {
         reach_to(edit furthest, to, side, first)
         edge = Edge(from, to)
         for chunk in 0..outline.size / lanes {
-          points = outline.chunk(chunk, lanes)
-          var beyond = masks.bitmask_x32(k => edge.may_exclude(points[k].x, points[k].y))
+          corners = outline.chunk(chunk, lanes)
+          var beyond = masks.bitmask_x32(k => edge.may_exclude(corners[k].x, corners[k].y))
           while beyond != 0 {
-            reach_to(edit furthest, points[beyond.trailing_zeros()], side, first)
+            reach_to(edit furthest, corners[beyond.trailing_zeros()], side, first)
             beyond &= beyond - 1
           }
         }
@@ -139,12 +137,12 @@ inline fn Spans.is_smaller(self, trial: Int, other: Int) -> Bool {
 }
 
 // Returns the first and last point of each millimeter of y, sorted by y and then by x.
-fn row_ends(cloud: Cloud) -> List<Corner> {
-  (min_y, max_y) = extremes(cloud.ys)
+fn row_ends(points: [Point]) -> List<Corner> {
+  (min_y, max_y) = extremes(points.map(point => point.y))
   var rows = List.filled(Int(max_y) - min_y + 1, (i16.max_value(), i16.min_value()))
-  for i, x in cloud.xs {
-    edit row = rows[Int(cloud.ys[i]) - min_y]
-    row = (min(row.0, x), max(row.1, x))
+  for point in points {
+    edit row = rows[Int(point.y) - min_y]
+    row = (min(row.0, point.x), max(row.1, point.x))
   }
 
   var ends = List<Corner>()

@@ -1,9 +1,9 @@
-import random
+import random { Rng }
 import ../tests/plain
-import ./points { Point }
+import ./counter { Distance }
 
 fn kept(points: [Point], reach: Distance, neighbors: u8) -> List<Point> {
-  without_specks(Cloud.of(points), reach, neighbors).points()
+  retained(points, Sieve { deepest: 32_767, reach, neighbors }).points()
 }
 
 // A depth of 0 or less is no reading, and never gets as far as the search for specks.
@@ -40,18 +40,43 @@ test "any points match the plain version" (scan: List<Point>, reach: Distance, n
   expect kept(points, reach, neighbors) == plain.without_specks(points, reach, neighbors)
 }
 
-test "crowds in which only some points are specks match the plain version" (seed: u32) {
-  var rng = random.new(seed)
-  reach = rng.choice([0, 1, 2, 7, 10, 300, 5000]) else panic("there are choices")
-  neighbors = u8(rng.between(1, 5))
+// Points that are about as far apart as the reach, so that only some of them are specks.
+fn any_crowd(edit rng: Rng, reach: Distance, size: Size) -> List<Point> {
   spread = reach * rng.between(1, 9) + 3
   corner = rng.choice([-32_768, -spread / 2, 32_767 - spread]) else panic("there are choices")
-  var points = as_readings(List.filled_by(rng.below(200), _ => Point {
+  var points = as_readings(List.filled_by(size, _ => Point {
     x: i16(corner + rng.below(spread + 1)),
     y: i16(corner + rng.below(spread + 1)),
     z: i16(corner + rng.below(spread + 1)),
   }))
 
   if rng.chance(0.5) { points.sort_by(p => (p.z, p.y, p.x)) }
+  points
+}
+
+fn any_reach(edit rng: Rng) -> Distance {
+  rng.choice([0, 1, 2, 7, 10, 300, 5000]) else panic("there are choices")
+}
+
+test "crowds in which only some points are specks match the plain version" (seed: u32) {
+  var rng = random.new(seed)
+  (reach, neighbors, size) = (any_reach(edit rng), u8(rng.between(1, 5)), rng.below(200))
+  points = any_crowd(edit rng, reach, size)
   expect kept(points, reach, neighbors) == plain.without_specks(points, reach, neighbors)
+}
+
+test "a crowd that's spread over many stripes matches the plain version" (seed: u32) {
+  var rng = random.new(seed)
+  (reach, neighbors, size) = (any_reach(edit rng), u8(rng.between(1, 5)), rng.below(600))
+  points = any_crowd(edit rng, reach, size)
+  var scan = List<Point>()
+  for point in points {
+    if rng.chance(0.02) {
+      scan.grow_by(rng.below(2 * stripe_size), Point { ..point, z: 0 })
+    }
+
+    scan.push(point)
+  }
+
+  expect kept(scan, reach, neighbors) == plain.without_specks(points, reach, neighbors)
 }

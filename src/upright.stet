@@ -4,7 +4,7 @@
 // kept as a dot product, which is the millimeters times the heading's own length.
 
 import ./counter { Distance }
-import ./points { Cloud, Point }
+import ./points { Point }
 
 // The larger part of every trial heading. Neighboring headings are at most 1/512 of a radian apart,
 // so the nearest is off by no more than 1 mm in a meter.
@@ -69,50 +69,50 @@ pub fn UprightBox.corners(self) -> List<(F64, F64)> {
 }
 
 // The box starts at a point, and a millimeter off any side would leave a point out.
-pub spec fn is_snug(box: UprightBox, cloud: Cloud) -> Bool {
+pub spec fn is_snug(box: UprightBox, points: [Point]) -> Bool {
   shorter = UprightBox { ..box, length: max(box.length - 1, 0) }
   narrower = UprightBox { ..box, width: max(box.width - 1, 0) }
-  (any i in 0..cloud.size() {
-    box.heading.along(cloud.xs[i], cloud.ys[i]) == box.start_along
+  (any i in 0..points.size {
+    box.heading.along(points[i].x, points[i].y) == box.start_along
   })
-    and (any i in 0..cloud.size() {
-      box.heading.across(cloud.xs[i], cloud.ys[i]) == box.start_across
+    and (any i in 0..points.size {
+      box.heading.across(points[i].x, points[i].y) == box.start_across
     })
-    and (box.length == 0 or any i in 0..cloud.size() { not shorter.contains(cloud.at(i)) })
-    and (box.width == 0 or any i in 0..cloud.size() { not narrower.contains(cloud.at(i)) })
-    and (any z in cloud.zs { box.base - z == box.height })
+    and (box.length == 0 or any i in 0..points.size { not shorter.contains(points[i]) })
+    and (box.width == 0 or any i in 0..points.size { not narrower.contains(points[i]) })
+    and (any i in 0..points.size { box.base - points[i].z == box.height })
 }
 
 // Returns the smallest box with this heading that holds every point. It looks at all the points
 // itself, so a poor choice of heading can only make the box loose, and never too small.
-pub simd fn enclose(cloud: Cloud, heading: Heading, base: Distance) -> UprightBox {
-  require cloud.size() > 0
-  proved require every z in cloud.zs { z <= base }
+pub simd fn enclose(points: [Point], heading: Heading, base: Distance) -> UprightBox {
+  require points.size > 0
+  proved require every point in points { point.z <= base }
   claim result.heading == heading and result.base == base
-  claim every i in 0..cloud.size() { result.contains(cloud.at(i)) }
-  claim is_snug(result, cloud)
+  claim every i in 0..points.size { result.contains(points[i]) }
+  claim is_snug(result, points)
 
-  var min_along = heading.along(cloud.xs[0], cloud.ys[0]), max_along = min_along
-  var min_across = heading.across(cloud.xs[0], cloud.ys[0]), max_across = min_across
-  var top = cloud.zs[0]
-  for i in 0..cloud.size() {
+  var min_along = heading.along(points[0].x, points[0].y), max_along = min_along
+  var min_across = heading.across(points[0].x, points[0].y), max_across = min_across
+  var top = points[0].z
+  for i in 0..points.size {
     invariant every j in 0..i {
-      min_along <= heading.along(cloud.xs[j], cloud.ys[j]) <= max_along
-        and min_across <= heading.across(cloud.xs[j], cloud.ys[j]) <= max_across
-        and top <= cloud.zs[j]
+      min_along <= heading.along(points[j].x, points[j].y) <= max_along
+        and min_across <= heading.across(points[j].x, points[j].y) <= max_across
+        and top <= points[j].z
     }
 
-    invariant any j in 0..cloud.size() { heading.along(cloud.xs[j], cloud.ys[j]) == min_along }
-    invariant any j in 0..cloud.size() { heading.along(cloud.xs[j], cloud.ys[j]) == max_along }
-    invariant any j in 0..cloud.size() { heading.across(cloud.xs[j], cloud.ys[j]) == min_across }
-    invariant any j in 0..cloud.size() { heading.across(cloud.xs[j], cloud.ys[j]) == max_across }
-    invariant cloud.zs.has(top)
+    invariant any j in 0..points.size { heading.along(points[j].x, points[j].y) == min_along }
+    invariant any j in 0..points.size { heading.along(points[j].x, points[j].y) == max_along }
+    invariant any j in 0..points.size { heading.across(points[j].x, points[j].y) == min_across }
+    invariant any j in 0..points.size { heading.across(points[j].x, points[j].y) == max_across }
+    invariant any j in 0..points.size { points[j].z == top }
 
-    along = heading.along(cloud.xs[i], cloud.ys[i])
-    across = heading.across(cloud.xs[i], cloud.ys[i])
+    along = heading.along(points[i].x, points[i].y)
+    across = heading.across(points[i].x, points[i].y)
     (min_along, max_along) = (min(min_along, along), max(max_along, along))
     (min_across, max_across) = (min(min_across, across), max(max_across, across))
-    top = min(top, cloud.zs[i])
+    top = min(top, points[i].z)
   }
 
   UprightBox {

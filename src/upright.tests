@@ -1,6 +1,4 @@
-fn on_top(corners: [(i16, i16)]) -> Cloud {
-  Cloud.of(corners.map(((x, y)) => Point { x, y, z: 920 }))
-}
+fn on_top(corners: [(i16, i16)]) -> List<Point> { corners.map(((x, y)) => Point { x, y, z: 920 }) }
 
 fn sides(box: UprightBox) -> (Int, Int, Int) { (box.length, box.width, box.height) }
 

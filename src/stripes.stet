@@ -1,0 +1,112 @@
+// Reads a scan a stripe at a time, and removes the countertop.
+//
+// A sensor sends its points row by row, so nearly all of them have enough neighbors right beside
+// them in the list, or at least in their own stripe. Those are kept at once, while the stripe is
+// still in the cache. The rest are left in doubt, for specks.stet to settle.
+
+import masks
+import cpu/simd512
+import ./cloud { Batch, Bounds, Patch, Share }
+import ./columns { Columns, Nearby, first }
+import ./counter { Distance }
+import ./points { Point, first_lanes, lanes }
+
+// The points in a stripe. That's several rows of a scan, and fits in the fastest cache.
+pub const stripe_size = 2048
+
+// A point is kept if its depth is from 1 to `deepest`, and it has `neighbors` other such points
+// within `reach` millimeters on all three axes. A depth of 0 or less means no reading.
+pub data Sieve { deepest: Distance, reach: Distance, neighbors: u8 }
+
+// Reads the stripes of share `number`, out of `share_count`.
+pub simd fn read_share(scan: [Point], sieve: Sieve, number: Size, share_count: Size) -> Share {
+  require number < share_count
+
+  simd512.enable()
+  var share = Share { batches: [], patches: [], filled: 0, kept: 0 }
+  var raised = Columns(min(scan.size, stripe_size))
+  stride = share_count * stripe_size
+  for start in number * stripe_size..scan.size by stride {
+    size = copy_raised(scan[start..], stride, sieve.deepest, edit raised)
+    add_patch(edit share, raised, size, sieve)
+  }
+
+  share
+}
+
+// Copies the raised points of the stripe that `rest` begins with, and returns how many there are.
+inline fn copy_raised(
+  rest: [Point],
+  stride: Size,
+  deepest: Distance,
+  edit raised: Columns,
+) -> Size {
+  stripe = rest.first_items(stripe_size)
+  var end = first, at = 0
+  while at + lanes <= stripe.size {
+    ahead = if at + 512 < stripe_size { at + 512 } else { at + 512 - stripe_size + stride }
+    for line in 0..3 { rest.prefetch(ahead + 11 * line) }
+    end = append_raised(stripe[at..at + lanes], deepest, edit raised, end)
+    at += lanes
+  }
+
+  if at < stripe.size {
+    var last = [Point { x: 0, y: 0, z: 0 }; lanes]
+    last[..stripe.size - at].copy_from(stripe[at..])
+    end = append_raised(last, deepest, edit raised, end)
+  }
+
+  raised.end_at(end)
+  end - first
+}
+
+inline fn append_raised(points: [Point], deepest: Distance, edit raised: Columns, end: Int) -> Int {
+  require points.size == lanes
+
+  // A depth of 0 or less wraps to more than any Distance.
+  selected = masks.bitmask_x32(k => u16.wrap(points[k].z) -% 1 < u16(deepest))
+  if selected == 0 { return end }
+  raised.append(end, selected, k => points[k])
+}
+
+inline fn add_patch(edit share: Share, raised: Columns, size: Size, sieve: Sieve) {
+  start = share.batches.size
+  var lonely = 0
+  for at in 0..size by lanes {
+    counts = raised.neighbors_beside(first + at, sieve.reach, sieve.neighbors)
+    filled = first_lanes(size - at)
+    lonely += (masks.bitmask_x32(k => counts[k] == 0) & filled).count_ones()
+    share.batches.push(
+      raised.batch_at(first + at, masks.bitmask_x32(k => counts[k] >= sieve.neighbors) & filled)
+    )
+  }
+
+  // If most points have no neighbor beside them, the scan isn't in rows, and searching a stripe for
+  // each would take longer than sorting them.
+  edit batches = share.batches[start..]
+  if 2 * lonely <= size { keep_those_with_neighbors(edit batches, size, sieve) }
+
+  share.filled += size
+  for batch in batches { share.kept += batch.kept.count_ones() }
+  share.patches.push(Patch { start, end: start + batches.size, bounds: Bounds.of(batches) })
+}
+
+// Searches the whole patch for the neighbors of each point that's still in doubt.
+inline fn keep_those_with_neighbors(edit batches: [Batch], size: Size, sieve: Sieve) {
+  for home in 0..batches.size {
+    var doubtful = first_lanes(size - home * lanes) & ~batches[home].kept
+    while doubtful != 0 {
+      lane = doubtful.trailing_zeros()
+      nearby = Nearby(batches[home].at(lane), sieve.reach)
+
+      // The point finds itself too.
+      var count = 0
+      for batch in batches {
+        count += masks.bitmask_x32(k => nearby.has(batch.at(k))).count_ones()
+      }
+
+      batches[home].kept |= u32(count > sieve.neighbors) << lane
+      doubtful &= doubtful - 1
+    }
+  }
+}

@@ -10,12 +10,24 @@ import cpu/simd512
 import ./points { Point, has_lane, lanes }
 
 // A lane with a z of 0 is empty. A speck stays in its lane, but has no bit in `kept`.
-pub data Batch { xs: [i16; lanes], ys: [i16; lanes], zs: [i16; lanes], kept: u32 }
+pub data Batch {
+  xs: [i16; lanes] = [0; lanes],
+  ys: [i16; lanes] = [0; lanes],
+  zs: [i16; lanes] = [0; lanes],
+  kept: u32 = 0,
+}
 
 pub inline fn Batch.at(self, lane: Int) -> Point {
   require 0 <= lane < lanes
 
   Point { x: @xs[lane], y: @ys[lane], z: @zs[lane] }
+}
+
+pub inline fn Batch.put(edit self, lane: Int, point: Point) {
+  require 0 <= lane < lanes
+
+  (@xs[lane], @ys[lane], @zs[lane]) = (point.x, point.y, point.z)
+  @kept |= u32(1) << lane
 }
 
 // The mask of the lanes that aren't empty.
@@ -39,6 +51,13 @@ pub inline fn Bounds.of(batches: [Batch]) -> Bounds {
   }
 }
 
+pub inline fn Bounds.is_empty(self) -> Bool { @low.z > @high.z }
+
+fn Bounds.widen(edit self, to: Point) {
+  @low = Point { x: min(@low.x, to.x), y: min(@low.y, to.y), z: min(@low.z, to.z) }
+  @high = Point { x: max(@high.x, to.x), y: max(@high.y, to.y), z: max(@high.z, to.z) }
+}
+
 inline fn extremes(batches: [Batch], coordinate: fn(Point) -> i16) -> (i16, i16) {
   var lows = [i16.max_value(); lanes], highs = [i16.min_value(); lanes]
   for batch in batches {
@@ -59,10 +78,27 @@ inline fn extremes(batches: [Batch], coordinate: fn(Point) -> i16) -> (i16, i16)
 // by row, that's a thin slice of the parcel, which most searches can skip.
 pub data Patch { start: Size, end: Size, bounds: Bounds }
 
-// `filled` and `kept` count the points. There's a patch for each stripe, even if it's empty.
-pub data Share { batches: List<Batch>, patches: List<Patch>, filled: Size, kept: Size }
+// A point that isn't kept yet, and where it is in its share.
+pub data Doubt { point: Point, lane: u8, batch: Size, patch: Size }
+
+pub data Share {
+  batches: List<Batch> = [],
+  // There's one for each stripe, even if it's empty.
+  patches: List<Patch> = [],
+  // These count the points.
+  filled: Size = 0,
+  kept: Size = 0,
+  // Those that are still to be settled. A stripe that isn't in rows has too many to list.
+  doubts: List<Doubt> = [],
+}
 
 pub inline fn Share.batches_in(self, patch: Patch) -> [Batch] { @batches[patch.start..patch.end] }
+
+pub fn Share.keep(edit self, doubt: Doubt) {
+  @batches[doubt.batch].kept |= u32(1) << doubt.lane
+  @patches[doubt.patch].bounds.widen(doubt.point)
+  @kept += 1
+}
 
 pub data Cloud { shares: List<Share> }
 

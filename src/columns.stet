@@ -2,7 +2,7 @@
 
 import masks { Lane32 }
 import cpu/filters
-import ./cloud { Batch }
+import ./cloud { Batch, Bounds }
 import ./counter { Distance }
 import ./points { Point, lanes }
 
@@ -50,7 +50,7 @@ pub inline fn Columns.end_at(edit self, end: Int) {
 pub inline fn Columns.batch_at(self, start: Int, kept: u32) -> Batch {
   require 0 <= start <= @xs.size - lanes
 
-  var batch = Batch { xs: [0; lanes], ys: [0; lanes], zs: [0; lanes], kept }
+  var batch = Batch { kept }
   for k in 0..lanes { batch.xs[k] = i16.wrap(@xs[start + k]) }
   for k in 0..lanes { batch.ys[k] = i16.wrap(@ys[start + k]) }
   for k in 0..lanes { batch.zs[k] = i16.wrap(@zs[start + k]) }
@@ -61,12 +61,23 @@ pub inline fn Columns.batch_at(self, start: Int, kept: u32) -> Batch {
 pub type Nearby { x: Range, y: Range, z: Range }
 
 pub inline fn Nearby.new(point: Point, reach: Distance) -> Nearby {
-  distance = i16(reach)
+  Nearby.around(Bounds { low: point, high: point }, reach)
+}
+
+// The readings that are within reach of anywhere in these bounds.
+pub inline fn Nearby.around(bounds: Bounds, reach: Distance) -> Nearby {
+  (low, high, distance) = (bounds.low, bounds.high, i16(reach))
   Nearby {
-    x: Range(point.x.saturating_sub(distance), point.x.saturating_add(distance)),
-    y: Range(point.y.saturating_sub(distance), point.y.saturating_add(distance)),
-    z: Range(max(point.z.saturating_sub(distance), 1), point.z.saturating_add(distance)),
+    x: Range(low.x.saturating_sub(distance), high.x.saturating_add(distance)),
+    y: Range(low.y.saturating_sub(distance), high.y.saturating_add(distance)),
+    z: Range(max(low.z.saturating_sub(distance), 1), high.z.saturating_add(distance)),
   }
+}
+
+pub inline fn Nearby.count_kept(self, batches: [Batch]) -> Int {
+  var count = 0
+  for batch in batches { count += batch.select(point => @has(point)).count_ones() }
+  count
 }
 
 pub inline fn Nearby.has(self, point: Point) -> Bool {

@@ -6,6 +6,7 @@ import cpu/filters
 import cpu/simd512
 import ./cloud { Bounds, Cloud, Share }
 import ./columns { Columns, first }
+import ./doubts { has_few_doubts, keep_doubts_with_neighbors }
 import ./grid { Speck, specks_among }
 import ./points { Point, lanes }
 import ./stripes { Sieve, read_share, stripe_size }
@@ -18,7 +19,9 @@ pub fn retained(scan: [Point], sieve: Sieve) -> Cloud {
   share_count = if scan.size <= 2 * stripe_size { 1 } else { most_shares }
   var shares =
     parallel.filled_by(share_count, number => read_share(scan, sieve, number, share_count))
-  if shares.any(share => share.kept < share.filled) {
+  if has_few_doubts(shares) {
+    keep_doubts_with_neighbors(edit shares, sieve)
+  } else {
     specks = sorted_specks(shares, sieve)
     shares.parallel_each((_, edit share) => keep_all_but(edit share, specks))
   }
@@ -47,6 +50,7 @@ simd fn sorted_specks(shares: [Share], sieve: Sieve) -> List<Speck> {
 // A tag may lead to another point that's equal to the speck, but then that's a speck too.
 simd fn keep_all_but(edit share: Share, specks: [Speck]) {
   simd512.enable()
+  share.doubts = []
   for edit batch in share.batches { batch.kept = batch.filled() }
   for speck in specks {
     lane = Int(speck.tag) % lanes

@@ -26,6 +26,12 @@ test "a speck that hovers over a surface goes" {
   expect kept(surface + [Point { x: 1, y: 0, z: 889 }], 10, 2) == surface
 }
 
+test "a point is kept by neighbors in other stripes, even if those are specks themselves" {
+  gap = List.filled(each(1, 4) * stripe_size, Point { x: 0, y: 0, z: 0 })
+  expect kept(along_x([-10]) + gap + along_x([0]) + gap + along_x([10]), 10, 2) == along_x([0])
+  expect kept(along_x([0, 0, 0]) + gap + along_x([10, 11]), 10, 3) == along_x([0, 0, 0, 10])
+}
+
 test "points at opposite ends of the range aren't neighbors" {
   expect kept(along_x([-32_768, 32_767]), 32_767, 1).is_empty()
 }

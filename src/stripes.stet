@@ -2,11 +2,11 @@
 //
 // A sensor sends its points row by row, so nearly all of them have enough neighbors right beside
 // them in the list, or at least in their own stripe. Those are kept at once, while the stripe is
-// still in the cache. The rest are left in doubt, for specks.stet to settle.
+// still in the cache. The rest are left in doubt, for a later step to settle.
 
 import masks
 import cpu/simd512
-import ./cloud { Batch, Bounds, Patch, Share }
+import ./cloud { Batch, Bounds, Doubt, Patch, Share }
 import ./columns { Columns, Nearby, first }
 import ./counter { Distance }
 import ./points { Point, first_lanes, lanes }
@@ -23,7 +23,7 @@ pub simd fn read_share(scan: [Point], sieve: Sieve, number: Size, share_count: S
   require number < share_count
 
   simd512.enable()
-  var share = Share { batches: [], patches: [], filled: 0, kept: 0 }
+  var share = Share {}
   var raised = Columns(min(scan.size, stripe_size))
   stride = share_count * stripe_size
   for start in number * stripe_size..scan.size by stride {
@@ -83,21 +83,23 @@ inline fn add_patch(edit share: Share, raised: Columns, size: Size, sieve: Sieve
 
   // If most points have no neighbor beside them, the scan isn't in rows, and searching a stripe for
   // each would take longer than sorting them.
-  edit batches = share.batches[start..]
-  if 2 * lonely <= size { keep_those_with_neighbors(edit batches, size, sieve) }
+  if lonely <= size / 2 + lanes { search_patch(edit share, start, size, sieve) }
 
+  batches = share.batches[start..]
   share.filled += size
   for batch in batches { share.kept += batch.kept.count_ones() }
   share.patches.push(Patch { start, end: start + batches.size, bounds: Bounds.of(batches) })
 }
 
-// Searches the whole patch for the neighbors of each point that's still in doubt.
-inline fn keep_those_with_neighbors(edit batches: [Batch], size: Size, sieve: Sieve) {
+// Searches the whole of the newest patch for the neighbors of each point that isn't kept yet.
+inline fn search_patch(edit share: Share, start: Size, size: Size, sieve: Sieve) {
+  edit batches = share.batches[start..]
   for home in 0..batches.size {
     var doubtful = first_lanes(size - home * lanes) & ~batches[home].kept
     while doubtful != 0 {
       lane = doubtful.trailing_zeros()
-      nearby = Nearby(batches[home].at(lane), sieve.reach)
+      point = batches[home].at(lane)
+      nearby = Nearby(point, sieve.reach)
 
       // The point finds itself too.
       var count = 0
@@ -105,7 +107,17 @@ inline fn keep_those_with_neighbors(edit batches: [Batch], size: Size, sieve: Si
         count += masks.bitmask_x32(k => nearby.has(batch.at(k))).count_ones()
       }
 
-      batches[home].kept |= u32(count > sieve.neighbors) << lane
+      if count > sieve.neighbors {
+        batches[home].kept |= u32(1) << lane
+      } else {
+        share.doubts.push(Doubt {
+          point,
+          lane: u8(lane),
+          batch: start + home,
+          patch: share.patches.size,
+        })
+      }
+
       doubtful &= doubtful - 1
     }
   }

@@ -8,6 +8,7 @@ import ./src/calibration { counter_from }
 import ./src/classes { Shipment, cheapest, fits, meets, missed_limits }
 import ./src/counter { default_clearance, is_clear_of_edge, sieve_for, touches_edge }
 import ./src/cloud { Cloud }
+import ./src/outline { outline_of }
 import ./src/points
 import ./src/search { snuggest_heading }
 import ./src/specks { retained }
@@ -69,8 +70,11 @@ pub fn measure(scan: [Point], counter: Counter) -> Parcel fails ScanError {
   cloud = retained(scan, sieve_for(counter))
   if cloud.size() == 0 { fail :no_parcel }
   if touches_edge(cloud, counter) { fail :touches_edge }
-  outline = cloud.points()
-  Parcel { box: enclose(outline, snuggest_heading(outline), counter.depth), cloud, counter }
+
+  // The box around the outline, raised to the cloud's top, is the box around the cloud.
+  (outline, top) = (outline_of(cloud), cloud.top())
+  lid = outline.map(corner => Point { x: corner.x, y: corner.y, z: top })
+  Parcel { box: enclose(lid, snuggest_heading(outline), counter.depth), cloud, counter }
 }
 
 // The points that were retained, in the scan's order.

@@ -8,6 +8,7 @@ import masks
 import cpu/filters
 import cpu/simd512
 import ./points { Point, has_lane, lanes }
+import ./polygon { Corner, Polygon }
 
 // A lane with a z of 0 is empty. A speck stays in its lane, but has no bit in `kept`.
 pub data Batch {
@@ -90,6 +91,8 @@ pub data Share {
   kept: Size = 0,
   // Those that are still to be settled. A stripe that isn't in rows has too many to list.
   doubts: List<Doubt> = [],
+  // The extremes of some kept points, as a first guess at the outline.
+  inner: Polygon? = none,
 }
 
 pub inline fn Share.batches_in(self, patch: Patch) -> [Batch] { @batches[patch.start..patch.end] }
@@ -98,6 +101,20 @@ pub fn Share.keep(edit self, doubt: Doubt) {
   @batches[doubt.batch].kept |= u32(1) << doubt.lane
   @patches[doubt.patch].bounds.widen(doubt.point)
   @kept += 1
+}
+
+// Takes the first and last kept point of each batch as a sample.
+pub inline fn Share.guess_outline(edit self) {
+  var sample = List.filled(2 * @batches.size, Corner { x: 0, y: 0 }), size = 0
+  for batch in @batches {
+    if batch.kept == 0 { continue }
+    for lane in [batch.kept.trailing_zeros(), batch.kept.bit_width() - 1] {
+      sample[size] = Corner { x: batch.xs[lane], y: batch.ys[lane] }
+      size += 1
+    }
+  }
+
+  @inner = if size > 0 { Polygon.of(sample[..size]) } else { none }
 }
 
 pub data Cloud { shares: List<Share> }

@@ -6,7 +6,7 @@
 import arrays
 import masks
 import cpu/simd512
-import ./points { Point, lanes }
+import ./points { lanes }
 import ./polygon { Corner, Edge, Polygon, sectors_per_side, trial_count, trials_per_sector }
 import ./upright { Heading, heading_scale }
 
@@ -14,10 +14,9 @@ import ./upright { Heading, heading_scale }
 const sector_rows = trials_per_sector / 16
 
 // Returns the direction of the longer side. If footprints tie, the lowest dy wins.
-pub fn snuggest_heading(points: [Point]) -> Heading {
-  require points.size > 0
+pub fn snuggest_heading(take outline: List<Corner>) -> Heading {
+  require outline.size > 0
 
-  var outline = row_ends(points)
   polygon = Polygon.of(outline)
   outline.grow_to(outline.size.round_up(lanes), outline[0])
 
@@ -134,29 +133,4 @@ inline fn Spans.estimate(self, trial: Int) -> F32 {
 inline fn Spans.is_smaller(self, trial: Int, other: Int) -> Bool {
   i128(Int(@along[trial]) * @across[trial]) * trial_heading(other).length_squared()
     < i128(Int(@along[other]) * @across[other]) * trial_heading(trial).length_squared()
-}
-
-// Returns the first and last point of each millimeter of y, sorted by y and then by x.
-fn row_ends(points: [Point]) -> List<Corner> {
-  (min_y, max_y) = extremes(points.map(point => point.y))
-  var rows = List.filled(Int(max_y) - min_y + 1, (i16.max_value(), i16.min_value()))
-  for point in points {
-    edit row = rows[Int(point.y) - min_y]
-    row = (min(row.0, point.x), max(row.1, point.x))
-  }
-
-  var ends = List<Corner>()
-  for offset, (first, last) in rows {
-    y = i16(min_y + offset)
-    if first <= last { ends.push(Corner { x: first, y }) }
-    if first < last { ends.push(Corner { x: last, y }) }
-  }
-
-  ends
-}
-
-simd fn extremes(column: [i16]) -> (i16, i16) {
-  var low = i16.max_value(), high = i16.min_value()
-  for value in column { (low, high) = (min(low, value), max(high, value)) }
-  (low, high)
 }

@@ -1,12 +1,17 @@
 import random
 import ../tests/plain
+import ./points { Point }
 
 fn at_one_depth(places: [(i16, i16)]) -> List<Point> {
   places.map(((x, y)) => Point { x, y, z: 900 })
 }
 
+fn heading_for(points: [Point]) -> Heading {
+  snuggest_heading(points.map(point => Corner { x: point.x, y: point.y }))
+}
+
 fn heading_of(places: [(i16, i16)]) -> (Int, Int) {
-  heading = snuggest_heading(at_one_depth(places))
+  heading = heading_for(at_one_depth(places))
   (heading.dx, heading.dy)
 }
 
@@ -25,7 +30,7 @@ test "points with no area still have a heading" {
 
 test "any points match the plain version" (first: Point, rest: List<Point>) {
   points = [first] + rest
-  expect snuggest_heading(points) == plain.snuggest_heading(points)
+  expect heading_for(points) == plain.snuggest_heading(points)
 }
 
 test "rings, with many corners and many ties, match the plain version" (seed: u32) {
@@ -39,7 +44,7 @@ test "rings, with many corners and many ties, match the plain version" (seed: u3
     (i16(x), i16(y))
   }))
 
-  expect snuggest_heading(points) == plain.snuggest_heading(points)
+  expect heading_for(points) == plain.snuggest_heading(points)
 }
 
 // Such an edge's normal is too long for a lane, so it's rounded.
@@ -51,5 +56,5 @@ test "points that barely stick out of a very long edge match the plain version" 
     (i16(x), i16(x * rise / length + rng.between(-2, 2)))
   }))
 
-  expect snuggest_heading(points) == plain.snuggest_heading(points)
+  expect heading_for(points) == plain.snuggest_heading(points)
 }

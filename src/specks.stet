@@ -65,4 +65,6 @@ simd fn keep_all_but(edit share: Share, specks: [Speck]) {
   for edit patch in share.patches {
     patch.bounds = Bounds.of(share.batches[patch.start..patch.end])
   }
+
+  share.guess_outline()
 }

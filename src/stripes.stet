@@ -31,6 +31,7 @@ pub simd fn read_share(scan: [Point], sieve: Sieve, number: Size, share_count: S
     add_patch(edit share, raised, size, sieve)
   }
 
+  share.guess_outline()
   share
 }
 

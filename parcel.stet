@@ -132,16 +132,16 @@ pub fn Parcel.quote(self, grams: Size, classes: [ShippingClass]) -> Quote fails 
 
   shipment = @shipment(grams)
   chosen = cheapest(classes, shipment) else fail NoClass {
-    misses: missed_limits(classes, shipment),
-    bulge: find_bulge(@cloud, @box, shipment, classes),
+    misses: missed_limits(classes, Int.max_value(), shipment),
+    bulge: find_bulge(@cloud, @box, shipment, classes, Int.max_value()),
   }
 
-  cheaper = classes.filter(class => class.price < classes[chosen].price)
+  price = classes[chosen].price
   Quote {
     box: @box,
     class: classes[chosen],
-    misses: missed_limits(cheaper, shipment),
-    bulge: find_bulge(@cloud, @box, shipment, cheaper),
+    misses: missed_limits(classes, price, shipment),
+    bulge: find_bulge(@cloud, @box, shipment, classes, price),
   }
 }
 

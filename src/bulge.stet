@@ -14,31 +14,34 @@ pub type Face = top | front | back | left | right
 // retained points that would then stick out.
 pub data Bulge { face: Face, depth: Int, class: ShippingClass, points: List<Point> }
 
-// Returns the bulge with the fewest points, or none if no one face can bring the box into any of
-// the classes. If several tie, the first face wins. More than a quarter of the points isn't a
-// bulge: that parcel is just too large.
+// Returns the bulge with the fewest points, or none if no one face can bring the box into a class
+// that costs less than `price`. If several tie, the first face wins. More than a quarter of the
+// points isn't a bulge: that parcel is just too large.
 pub fn find_bulge(
   cloud: Cloud,
   box: UprightBox,
   shipment: Shipment,
   classes: [ShippingClass],
+  price: Int,
 ) -> Bulge? {
-  claim if result is some(bulge) { classes.has(bulge.class) and is_enough(bulge, shipment) }
-
-  var best: (Cut, Beyond, Int)? = none
-  for face in Face.all {
-    cut = shallowest_cut(shipment, face, classes) else continue
-    beyond = beyond_cut(cloud, box, face, cut.side)
-    count = beyond.count(cloud)
-    if best is some((_, _, fewest)) and fewest <= count { continue }
-    best = (cut, beyond, count)
+  claim if result is some(bulge) {
+    classes.has(bulge.class) and bulge.class.price < price and is_enough(bulge, shipment)
   }
 
-  (cut, beyond, count) = try best
+  var best: (Face, Cut, Beyond, Int)? = none
+  for face in Face.all {
+    cut = shallowest_cut(shipment, face, classes, price) else continue
+    beyond = beyond_cut(cloud, box, face, cut.side)
+    count = beyond.count(cloud)
+    if best is some((_, _, _, fewest)) and fewest <= count { continue }
+    best = (face, cut, beyond, count)
+  }
+
+  (face, cut, beyond, count) = try best
   if 4 * count > cloud.size() { return none }
 
-  depth = side_at(shipment, cut.face) - cut.side
-  Bulge { face: cut.face, depth, class: classes[cut.class], points: beyond.points(cloud, count) }
+  depth = side_at(shipment, face) - cut.side
+  Bulge { face, depth, class: classes[cut.class], points: beyond.points(cloud, count) }
 }
 
 // Whether pressing the bulge in leaves some of its side, and brings the box into its class.
@@ -70,55 +73,66 @@ fn pressed(shipment: Shipment, face: Face, side: Side) -> Shipment {
   }
 }
 
-// With `face` pressed in until its side is `side` long, the box fits the class at this position.
-data Cut { face: Face, side: Side, class: Size }
+// With a face pressed in until its side is `side` long, the box fits the class at this position.
+data Cut { side: Side, class: Size }
 
 // If one cut reaches several classes, it's for the cheapest.
-fn shallowest_cut(shipment: Shipment, face: Face, classes: [ShippingClass]) -> Cut? {
-  claim if result is some(cut) {
-    cut.face == face
-      and cut.class < classes.size
-      and 1 <= cut.side < side_at(shipment, face)
-      and fits(classes[cut.class], pressed(shipment, face, cut.side))
-  }
+inline fn shallowest_cut(
+  shipment: Shipment,
+  face: Face,
+  classes: [ShippingClass],
+  price: Int,
+) -> Cut? {
+  claim if result is some(cut) { is_cut_into(cut, shipment, face, classes, price) }
 
   var best: Cut? = none
   for index, class in classes {
-    side = longest_that_fits(shipment, face, class) else continue
+    invariant if best is some(cut) { is_cut_into(cut, shipment, face, classes, price) }
+
+    if class.price >= price { continue }
+    side = longest_within_maximums(shipment, face, class)
+    if side < 1 { continue }
     if best is some(cut) and (cut.side, class.price) >= (side, classes[cut.class].price) {
       continue
     }
 
-    best = Cut { face, side, class: index }
+    // If this is below a minimum, so is anything shorter.
+    if class.takes(pressed(shipment, face, side)) { best = Cut { side, class: index } }
   }
 
   best
 }
 
-// Returns the longest that a side can be left, from 1 mm up to 1 mm less than it is now.
-fn longest_that_fits(shipment: Shipment, face: Face, class: ShippingClass) -> Side? {
-  claim if result is some(side) {
-    1 <= side < side_at(shipment, face) and fits(class, pressed(shipment, face, side))
-  }
-
-  // Most of a table is usually ruled out by weight, or by the other two sides.
-  var low: Side = 1, high = side_at(shipment, face)
-  if high <= 1 or exceeds_a_maximum(pressed(shipment, face, low), class) { return none }
-  while high - low > 1 {
-    middle = (low + high) / 2
-    if exceeds_a_maximum(pressed(shipment, face, middle), class) {
-      high = middle
-    } else {
-      low = middle
-    }
-  }
-
-  // If this is below a minimum, so is anything shorter.
-  if class.takes(pressed(shipment, face, low)) { low } else { none }
+spec fn is_cut_into(
+  cut: Cut,
+  shipment: Shipment,
+  face: Face,
+  classes: [ShippingClass],
+  price: Int,
+) -> Bool {
+  cut.class < classes.size
+    and classes[cut.class].price < price
+    and 1 <= cut.side < side_at(shipment, face)
+    and fits(classes[cut.class], pressed(shipment, face, cut.side))
 }
 
-fn exceeds_a_maximum(shipment: Shipment, class: ShippingClass) -> Bool {
-  class.limits.any(limit => limit is not :min_sides(_, _, _) and limit.missed_by(shipment) > 0)
+// Returns the longest that a side can be left, up to 1 mm less than it is now.
+inline fn longest_within_maximums(shipment: Shipment, face: Face, class: ShippingClass) -> Int {
+  claim result < side_at(shipment, face)
+
+  (across, up) = (shipment.side_margin, shipment.height_margin)
+  (one, other, margin) = match face {
+    :top => (shipment.length + across, shipment.width + across, up)
+    :front | :back => (shipment.width + across, shipment.height + up, across)
+    :left | :right => (shipment.length + across, shipment.height + up, across)
+  }
+
+  var side = side_at(shipment, face) - 1
+  for limit in class.limits {
+    side = min(side, limit.longest_beside(one, other, shipment.grams) - margin)
+  }
+
+  side
 }
 
 // The points whose dot product with (dx, dy, dz) is more than `limit`.

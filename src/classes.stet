@@ -54,9 +54,11 @@ pub fn cheapest(classes: [ShippingClass], shipment: Shipment) -> Int? {
 // limit's own unit.
 pub data Miss { class_name: Text, limit: Limit, amount: Int }
 
-pub fn missed_limits(classes: [ShippingClass], shipment: Shipment) -> List<Miss> {
+// Lists the misses of the classes that cost less than `price`.
+pub fn missed_limits(classes: [ShippingClass], price: Int, shipment: Shipment) -> List<Miss> {
   var misses = List<Miss>()
   for class in classes {
+    if class.price >= price { continue }
     for limit in class.limits {
       amount = limit.missed_by(shipment)
       if amount > 0 { misses.push(Miss { class_name: class.name, limit, amount }) }
@@ -74,7 +76,7 @@ internal fn ShippingClass.takes(self, shipment: Shipment) -> Bool {
 
 // How far a shipment may be beyond the limit, in the limit's own unit, or 0 or less if it meets it.
 // For three sides, it's the worst of them.
-internal fn Limit.missed_by(self, shipment: Shipment) -> Int {
+internal inline fn Limit.missed_by(self, shipment: Shipment) -> Int {
   claim (result <= 0) == safely_meets(self, shipment)
 
   (across, up) = (shipment.side_margin, shipment.height_margin)
@@ -102,6 +104,38 @@ internal fn Limit.missed_by(self, shipment: Shipment) -> Int {
     }
   }
 }
+
+// The longest that one side may be under this limit, beside two others. It's less than 0 if none
+// will do. All three include their margins, and a minimum size is left out of account.
+internal inline fn Limit.longest_beside(self, one: Span, other: Span, grams: Size) -> Int {
+  (long, short) = (max(one, other), min(one, other))
+  match self {
+    :max_grams(most) => if grams <= most { any_length } else { -1 }
+    :max_sides(a, b, c) => {
+      most = descending(a, b, c)
+      if long > most.longest or short > most.middle { return -1 }
+      if short > most.shortest { return most.shortest }
+      if long > most.middle { most.middle } else { most.longest }
+    }
+    :min_sides(_, _, _) => any_length
+    :max_longest_side(size) => if long <= size { size } else { -1 }
+    :max_longest_plus_shortest(size) => size - (if long + short <= size { short } else { long })
+    :max_sum_of_sides(size) => size - long - short
+    :max_length_plus_girth(size) => {
+      as_longest = size - 2 * (long + short)
+      if as_longest >= long { as_longest } else { (size - long - 2 * short).floor_div(2) }
+    }
+    :max_volumetric_grams(most, divisor) => {
+      volume = most.checked_mul(divisor) else return any_length
+      if short == 0 { any_length } else { volume / (long * short) }
+    }
+  }
+}
+
+// A side with its margin.
+internal type Span = Int where 0 <= it <= any_length
+
+const any_length = 1 << 18
 
 data Sides { longest: Size, middle: Size, shortest: Size }
 

@@ -53,3 +53,34 @@ test "a class has to meet all of its limits" {
   limits: List<Limit> = [:max_grams(2000), :max_sides(400, 400, 400), :max_sum_of_sides(608)]
   expect cheapest([ShippingClass { name: "small", price: 1, limits }], carton) is none
 }
+
+fn expect_longest(limit: Limit, length: Side, width: Side, height: Side, grams: Size) {
+  shipment = Shipment { length, width, height, side_margin: 0, height_margin: 0, grams }
+  is_met = limit is :min_sides(_, _, _) or limit.missed_by(shipment) <= 0
+  expect is_met == (height <= limit.longest_beside(length, width, grams))
+}
+
+test "a side meets a limit just if it's no longer than the longest for it" (
+  limit: Limit,
+  sides: (Side, Side, Side),
+  grams: Size,
+) {
+  expect_longest(limit, sides.0, sides.1, sides.2, grams)
+}
+
+test "that holds for every small box, where sides and limits often tie" {
+  for size in 0..24 {
+    limits: List<Limit> = [
+      :max_sides(size % 5, 4, size / 4),
+      :max_longest_side(size / 4),
+      :max_longest_plus_shortest(size / 2),
+      :max_sum_of_sides(size),
+      :max_length_plus_girth(size),
+      :max_volumetric_grams(size, 3),
+    ]
+
+    for limit in limits {
+      for box in 0..6 * 6 * 6 { expect_longest(limit, box % 6, box / 6 % 6, box / 36, 1) }
+    }
+  }
+}

@@ -60,7 +60,7 @@ test "a parcel that fits no class is shown its bulge too" {
 }
 
 // Presses each face in a millimeter at a time, until the box fits a class.
-fn plain_bulge(found: Parcel, cheaper: [ShippingClass]) -> Bulge? {
+fn plain_bulge(found: Parcel, cheaper: [ShippingClass], counter: Counter) -> Bulge? {
   var bulges = List<Bulge>()
   for face in Face.all {
     axis = match face {
@@ -72,8 +72,8 @@ fn plain_bulge(found: Parcel, cheaper: [ShippingClass]) -> Bulge? {
     var sides = [found.box.length, found.box.width, found.box.height]
     for depth in 1..sides[axis] {
       sides[axis] -= 1
-      class =
-        cheaper.filter(class => takes(class, sides)).min_by(class => class.price) else continue
+      class = cheaper.filter(class => takes(class, sides, counter)).min_by(class => class.price)
+        else continue
       bulges.push(Bulge { face, depth, class, points: sticking_out(found, face, sides[axis]) })
       break
     }
@@ -83,14 +83,23 @@ fn plain_bulge(found: Parcel, cheaper: [ShippingClass]) -> Bulge? {
   bulges.min_by(bulge => bulge.points.size)
 }
 
-fn takes(class: ShippingClass, sides: [Int]) -> Bool {
+fn takes(class: ShippingClass, sides: [Int], counter: Counter) -> Bool {
+  margins = [counter.side_margin, counter.side_margin, counter.height_margin]
+  meets_all(class, List.filled_by(3, i => sides[i] + margins[i]))
+    and meets_all(class, List.filled_by(3, i => max(sides[i] - margins[i], 0)))
+}
+
+fn meets_all(class: ShippingClass, sides: [Int]) -> Bool {
   [short, middle, long] = sides.sorted() else panic("a box has three sides")
   class.limits.all(limit => match limit {
+    :max_grams(most) => 1 <= most
     :max_sides(a, b, c) => long <= a and middle <= b and short <= c
     :min_sides(a, b, c) => long >= a and middle >= b and short >= c
+    :max_longest_side(most) => long <= most
+    :max_longest_plus_shortest(most) => long + short <= most
+    :max_sum_of_sides(most) => long + middle + short <= most
     :max_length_plus_girth(most) => long + 2 * middle + 2 * short <= most
     :max_volumetric_grams(most, divisor) => long * middle * short <= most * divisor
-    else => panic("the test doesn't generate this limit")
   })
 }
 
@@ -111,20 +120,32 @@ fn sticking_out(found: Parcel, face: Face, side: Int) -> List<Point> {
 
 test "bulges match a search that goes a millimeter at a time" (seed: u32) {
   var rng = random.new(seed)
-  scan = List.filled_by(rng.between(1, 40), _ => Point {
+  var scan = List.filled_by(rng.between(1, 40), _ => Point {
     x: i16(rng.between(-30, 30)),
     y: i16(rng.between(-20, 20)),
     z: i16(rng.between(950, 990)),
   })
 
+  // Lost readings spread the points over several stripes.
+  for _ in 0..rng.below(6) {
+    at = rng.below(scan.size)
+    scan.replace_range(at, at, List.filled(2048, Point { x: 0, y: 0, z: 0 }))
+  }
+
   usual = Counter(sensor.depth, sensor.view, 5)
-  found = measure(scan, Counter { ..usual, speck_neighbors: 0, side_margin: 0, height_margin: 0 })
+  (side_margin, height_margin) = (rng.below(3), rng.below(3))
+  counter = Counter { ..usual, speck_neighbors: 0, side_margin, height_margin }
+  found = measure(scan, counter)
   var classes = List.filled_by(rng.between(1, 5), index => {
     limits: List<Limit> = [
       :max_sides(rng.between(55, 75), rng.between(40, 55), rng.between(20, 40)),
       :min_sides(rng.between(30, 60), rng.between(20, 30), rng.between(0, 20)),
       :max_length_plus_girth(rng.between(150, 260)),
       :max_volumetric_grams(rng.between(10, 30), 5000),
+      :max_grams(rng.below(4)),
+      :max_longest_side(rng.between(50, 70)),
+      :max_longest_plus_shortest(rng.between(80, 110)),
+      :max_sum_of_sides(rng.between(110, 150)),
     ]
 
     ShippingClass { name: "{index}", price: rng.below(3), limits: rng.sample(limits, 2) }
@@ -132,5 +153,6 @@ test "bulges match a search that goes a millimeter at a time" (seed: u32) {
 
   classes.push(ShippingClass { name: "freight", price: 9, limits: [] })
   quote = found.quote(1, classes)
-  expect quote.bulge == plain_bulge(found, classes.filter(class => class.price < quote.class.price))
+  expect quote.bulge
+    == plain_bulge(found, classes.filter(class => class.price < quote.class.price), counter)
 }

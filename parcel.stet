@@ -8,6 +8,7 @@ import ./src/calibration { counter_from }
 import ./src/classes { Shipment, cheapest, fits, meets, missed_limits }
 import ./src/counter { default_clearance, is_clear_of_edge, sieve_for, touches_edge }
 import ./src/cloud { Cloud }
+import ./src/faces { FarEnds }
 import ./src/outline { outline_of }
 import ./src/points
 import ./src/search { snuggest_heading }
@@ -33,7 +34,7 @@ pub type Divisor = classes.Divisor
 pub type Miss = classes.Miss
 
 pub type Bulge = bulge.Bulge
-pub type Face = bulge.Face
+pub type Face = faces.Face
 
 // Finds the countertop, the view and the spacing of the readings in a scan of the empty counter.
 // `clearance` has to be more than the sensor's noise.
@@ -54,7 +55,7 @@ ScanError is Shown {
 }
 
 // A parcel that was seen whole. Only `measure` makes one.
-pub type Parcel { pub readonly box: UprightBox, cloud: Cloud, counter: Counter }
+pub type Parcel { pub readonly box: UprightBox, ends: FarEnds, cloud: Cloud, counter: Counter }
   tested claim @cloud.points().size > 0
   tested claim every point in @cloud.points() { @box.contains(point) }
   tested claim is_snug(@box, @cloud.points())
@@ -74,7 +75,8 @@ pub fn measure(scan: [Point], counter: Counter) -> Parcel fails ScanError {
   // The box around the outline, raised to the cloud's top, is the box around the cloud.
   (outline, top) = (outline_of(cloud), cloud.top())
   lid = outline.map(corner => Point { x: corner.x, y: corner.y, z: top })
-  Parcel { box: enclose(lid, snuggest_heading(outline), counter.depth), cloud, counter }
+  box = enclose(lid, snuggest_heading(outline), counter.depth)
+  Parcel { box, ends: FarEnds.of(lid, box.heading), cloud, counter }
 }
 
 // The points that were retained, in the scan's order.
@@ -133,7 +135,7 @@ pub fn Parcel.quote(self, grams: Size, classes: [ShippingClass]) -> Quote fails 
   shipment = @shipment(grams)
   chosen = cheapest(classes, shipment) else fail NoClass {
     misses: missed_limits(classes, Int.max_value(), shipment),
-    bulge: find_bulge(@cloud, @box, shipment, classes, Int.max_value()),
+    bulge: find_bulge(@cloud, @box, @ends, shipment, classes, Int.max_value()),
   }
 
   price = classes[chosen].price
@@ -141,7 +143,7 @@ pub fn Parcel.quote(self, grams: Size, classes: [ShippingClass]) -> Quote fails 
     box: @box,
     class: classes[chosen],
     misses: missed_limits(classes, price, shipment),
-    bulge: find_bulge(@cloud, @box, shipment, classes, price),
+    bulge: find_bulge(@cloud, @box, @ends, shipment, classes, price),
   }
 }
 

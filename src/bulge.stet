@@ -1,14 +1,10 @@
 // Finds the part of a parcel that keeps it out of a cheaper class.
 
-import cpu/simd512
 import ./classes { Shipment, ShippingClass, fits }
-import ./cloud { Bounds, Cloud }
-import ./points { Point, has_lane, lanes }
+import ./cloud { Cloud }
+import ./faces { Face, FarEnds, Walls }
+import ./points { Point }
 import ./upright { Side, UprightBox }
-
-// A face of the box. Looking along its heading, the front is the far end of the length. The left is
-// the far end of the width, a quarter turn from the front as y is from x.
-pub type Face = top | front | back | left | right
 
 // If `face` were pressed in by `depth` millimeters, the box would fit `class`. `points` are the
 // retained points that would then stick out.
@@ -20,6 +16,7 @@ pub data Bulge { face: Face, depth: Int, class: ShippingClass, points: List<Poin
 pub fn find_bulge(
   cloud: Cloud,
   box: UprightBox,
+  ends: FarEnds,
   shipment: Shipment,
   classes: [ShippingClass],
   price: Int,
@@ -28,20 +25,40 @@ pub fn find_bulge(
     classes.has(bulge.class) and bulge.class.price < price and is_enough(bulge, shipment)
   }
 
-  var best: (Face, Cut, Beyond, Int)? = none
+  // Opposite faces shorten the same side.
+  lower = shallowest_cut(shipment, :top, classes, price)
+  shorter = shallowest_cut(shipment, :front, classes, price)
+  narrower = shallowest_cut(shipment, :left, classes, price)
+  if lower is none and shorter is none and narrower is none { return none }
+
+  var walls = Walls(box.heading)
   for face in Face.all {
-    cut = shallowest_cut(shipment, face, classes, price) else continue
-    beyond = beyond_cut(cloud, box, face, cut.side)
-    count = beyond.count(cloud)
-    if best is some((_, _, _, fewest)) and fewest <= count { continue }
-    best = (face, cut, beyond, count)
+    if cut_for(face, lower, shorter, narrower) is some(cut) {
+      walls.press(face, cut.side, box, ends)
+    }
   }
 
-  (face, cut, beyond, count) = try best
-  if 4 * count > cloud.size() { return none }
+  counts = walls.counts(cloud)
+  var face = Face.top, fewest = Int.max_value()
+  for other in Face.all {
+    if cut_for(other, lower, shorter, narrower) is not none and counts[Int(other)] < fewest {
+      (face, fewest) = (other, counts[Int(other)])
+    }
+  }
 
-  depth = side_at(shipment, face) - cut.side
-  Bulge { face, depth, class: classes[cut.class], points: beyond.points(cloud, count) }
+  cut = try cut_for(face, lower, shorter, narrower)
+  if fewest > cloud.size() / 4 { return none }
+
+  points = walls.points_beyond(face, cloud, fewest)
+  Bulge { face, depth: side_at(shipment, face) - cut.side, class: classes[cut.class], points }
+}
+
+fn cut_for(face: Face, lower: Cut?, shorter: Cut?, narrower: Cut?) -> Cut? {
+  match face {
+    :top => lower
+    :front | :back => shorter
+    :left | :right => narrower
+  }
 }
 
 // Whether pressing the bulge in leaves some of its side, and brings the box into its class.
@@ -133,73 +150,4 @@ inline fn longest_within_maximums(shipment: Shipment, face: Face, class: Shippin
   }
 
   side
-}
-
-// The points whose dot product with (dx, dy, dz) is more than `limit`.
-data Beyond { dx: Weight, dy: Weight, dz: Weight, limit: i32 }
-
-type Weight = i32 where -512 <= it <= 512
-
-// The points that are more than `side` millimeters from the parcel's opposite end.
-fn beyond_cut(cloud: Cloud, box: UprightBox, face: Face, side: Side) -> Beyond {
-  (dx, dy) = (i32(box.heading.dx), i32(box.heading.dy))
-  outward = match face {
-    :top => return Beyond { dx: 0, dy: 0, dz: -1, limit: i32(side - box.base) }
-    :front => Beyond { dx, dy, dz: 0, limit: 0 }
-    :back => Beyond { dx: -dx, dy: -dy, dz: 0, limit: 0 }
-    :left => Beyond { dx: -dy, dy: dx, dz: 0, limit: 0 }
-    :right => Beyond { dx: dy, dy: -dx, dz: 0, limit: 0 }
-  }
-
-  span = (side * side * box.heading.length_squared()).isqrt()
-  Beyond { ..outward, limit: i32(outward.least_position(cloud) + span) }
-}
-
-inline fn Beyond.position(self, point: Point) -> i32 {
-  @dx * point.x + @dy * point.y + @dz * point.z
-}
-
-inline fn Beyond.has(self, point: Point) -> Bool { @position(point) > @limit }
-
-// It's false only if no point within the bounds is beyond the limit.
-inline fn Beyond.meets(self, bounds: Bounds) -> Bool {
-  @has(Point {
-    x: if @dx > 0 { bounds.high.x } else { bounds.low.x },
-    y: if @dy > 0 { bounds.high.y } else { bounds.low.y },
-    z: if @dz > 0 { bounds.high.z } else { bounds.low.z },
-  })
-}
-
-simd fn Beyond.least_position(self, cloud: Cloud) -> i32 {
-  var least = i32.max_value()
-  for share in cloud.shares {
-    for batch in share.batches {
-      for k in 0..lanes {
-        least =
-          min(least, if has_lane(batch.kept, k) { @position(batch.at(k)) } else { i32.max_value() })
-      }
-    }
-  }
-
-  least
-}
-
-simd fn Beyond.count(self, cloud: Cloud) -> Int {
-  simd512.enable()
-  var count = 0
-  for share in cloud.shares {
-    for patch in share.patches {
-      if not @meets(patch.bounds) { continue }
-      for batch in share.batches_in(patch) {
-        count += batch.select(point => @has(point)).count_ones()
-      }
-    }
-  }
-
-  count
-}
-
-simd fn Beyond.points(self, cloud: Cloud, count: Int) -> List<Point> {
-  simd512.enable()
-  cloud.points_where(count, bounds => @meets(bounds), point => @has(point))
 }

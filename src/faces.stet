@@ -1,0 +1,112 @@
+// The faces of a box, and the points that stick out if one is pressed in.
+
+import parallel
+import cpu/simd512
+import ./cloud { Bounds, Cloud, Share }
+import ./points { Point }
+import ./upright { Heading, Side, UprightBox }
+
+// A face of the box. Looking along its heading, the front is the far end of the length. The left is
+// the far end of the width, a quarter turn from the front as y is from x.
+pub type Face = top | front | back | left | right
+
+pub const face_count = 5
+
+// How far a parcel reaches along and across its heading. The box says where it starts.
+pub data FarEnds { along: i32, across: i32 }
+
+pub simd fn FarEnds.of(outline: [Point], heading: Heading) -> FarEnds {
+  var along = i32.min_value(), across = i32.min_value()
+  for point in outline {
+    along = max(along, heading.along(point.x, point.y))
+    across = max(across, heading.across(point.x, point.y))
+  }
+
+  FarEnds { along, across }
+}
+
+// Where each face has been pressed to: the top as a depth, and the others as positions along or
+// across the heading. At first nothing sticks out of any.
+pub type Walls {
+  heading: Heading,
+  top: i16 = i16.min_value(),
+  front: i32 = i32.max_value(),
+  back: i32 = i32.min_value(),
+  left: i32 = i32.max_value(),
+  right: i32 = i32.min_value(),
+}
+
+pub fn Walls.new(heading: Heading) -> Walls { Walls { heading } }
+
+// Presses a face in until it's `side` millimeters from the parcel's opposite end.
+pub fn Walls.press(edit self, face: Face, side: Side, box: UprightBox, ends: FarEnds) {
+  span = i32((side * side * @heading.length_squared()).isqrt())
+  match face {
+    :top => @top = i16(box.base - side)
+    :front => @front = box.start_along + span
+    :back => @back = ends.along - span
+    :left => @left = box.start_across + span
+    :right => @right = ends.across - span
+  }
+}
+
+inline fn Walls.is_beyond(self, face: Face, point: Point) -> Bool {
+  match face {
+    :top => point.z < @top
+    :front => @heading.along(point.x, point.y) > @front
+    :back => @heading.along(point.x, point.y) < @back
+    :left => @heading.across(point.x, point.y) > @left
+    :right => @heading.across(point.x, point.y) < @right
+  }
+}
+
+// Counts the points that stick out of each face, in the order of `Face.all`.
+pub fn Walls.counts(self, cloud: Cloud) -> [Size; face_count] {
+  var total: [Size; face_count] = [0; face_count]
+  for counts in parallel.map(cloud.shares, share => @counts_in(share)) {
+    for face in 0..face_count { total[face] += counts[face] }
+  }
+
+  total
+}
+
+simd fn Walls.counts_in(self, share: Share) -> [Int; face_count] {
+  simd512.enable()
+  var top = 0, front = 0, back = 0, left = 0, right = 0
+  for batch in share.batches {
+    top += batch.select(point => @is_beyond(:top, point)).count_ones()
+    front += batch.select(point => @is_beyond(:front, point)).count_ones()
+    back += batch.select(point => @is_beyond(:back, point)).count_ones()
+    left += batch.select(point => @is_beyond(:left, point)).count_ones()
+    right += batch.select(point => @is_beyond(:right, point)).count_ones()
+  }
+
+  [top, front, back, left, right]
+}
+
+// Returns the `count` points that stick out of a face, in the scan's order.
+pub simd fn Walls.points_beyond(self, face: Face, cloud: Cloud, count: Size) -> List<Point> {
+  simd512.enable()
+
+  // Each face gets a copy of the loop, with no choice left in it.
+  match face {
+    :top => @gather(:top, cloud, count)
+    :front => @gather(:front, cloud, count)
+    :back => @gather(:back, cloud, count)
+    :left => @gather(:left, cloud, count)
+    :right => @gather(:right, cloud, count)
+  }
+}
+
+inline fn Walls.gather(self, face: Face, cloud: Cloud, count: Size) -> List<Point> {
+  cloud.points_where(count, bounds => @may_cross(face, bounds), point => @is_beyond(face, point))
+}
+
+// A flat wall that any point is beyond has a corner of the bounds beyond it too.
+inline fn Walls.may_cross(self, face: Face, bounds: Bounds) -> Bool {
+  (low, high) = (bounds.low, bounds.high)
+  @is_beyond(face, low)
+    or @is_beyond(face, high)
+    or @is_beyond(face, Point { ..low, x: high.x })
+    or @is_beyond(face, Point { ..low, y: high.y })
+}

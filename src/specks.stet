@@ -1,7 +1,6 @@
 // Removes the countertop, and isolated points such as dust and stray reflections. The order of a
 // scan's points changes only how long that takes.
 
-import parallel
 import cpu/filters
 import cpu/simd512
 import ./cloud { Bounds, Cloud, Share }
@@ -9,16 +8,11 @@ import ./columns { Columns, first }
 import ./doubts { has_few_doubts, keep_doubts_with_neighbors }
 import ./grid { Speck, specks_among }
 import ./points { Point, lanes }
-import ./stripes { Sieve, read_share, stripe_size }
-
-// The cores that one scan can keep busy. More would spend the time on handing out the work.
-const most_shares = 4
+import ./stripes { Sieve, read_shares }
 
 // Returns a cloud that keeps just the points that pass the sieve.
 pub fn retained(scan: [Point], sieve: Sieve) -> Cloud {
-  share_count = if scan.size <= 2 * stripe_size { 1 } else { most_shares }
-  var shares =
-    parallel.filled_by(share_count, number => read_share(scan, sieve, number, share_count))
+  var shares = read_shares(scan, sieve)
   if has_few_doubts(shares) {
     keep_doubts_with_neighbors(edit shares, sieve)
   } else {

@@ -18,12 +18,43 @@ pub const stripe_size = 2048
 // within `reach` millimeters on all three axes. A depth of 0 or less means no reading.
 pub data Sieve { deepest: Distance, reach: Distance, neighbors: u8 }
 
+// The cores that one scan can keep busy. More would spend the time on handing out the work.
+const most_shares = 4
+
+pub fn read_shares(scan: [Point], sieve: Sieve) -> List<Share> {
+  share_count = if scan.size <= 2 * stripe_size { 1 } else { most_shares }
+
+  // The thread that will free a share allocates it too. It then gets the same memory for each scan,
+  // and that's still in the cache of the core that fills it.
+  var shares = List.filled_by(share_count, _ => share_with_room(scan.size.ceil_div(share_count)))
+  shares.parallel_each((number, edit share) => {
+    share = read_share(scan, sieve, number, share_count, replace(edit share, Share {}))
+  })
+
+  shares
+}
+
+// There's room for a parcel that covers half of the view, and the lists grow if it covers more.
+fn share_with_room(points: Size) -> Share {
+  var share = Share {}
+  stripes = points / stripe_size + 1
+  share.patches.reserve(stripes + 1)
+  share.batches.reserve(1 << (points / 2 / lanes + stripes).bit_width())
+  share.doubts.reserve(16 * stripes)
+  share
+}
+
 // Reads the stripes of share `number`, out of `share_count`.
-pub simd fn read_share(scan: [Point], sieve: Sieve, number: Size, share_count: Size) -> Share {
+simd fn read_share(
+  scan: [Point],
+  sieve: Sieve,
+  number: Size,
+  share_count: Size,
+  take share: Share,
+) -> Share {
   require number < share_count
 
   simd512.enable()
-  var share = Share {}
   var raised = Columns(min(scan.size, stripe_size))
   stride = share_count * stripe_size
   for start in number * stripe_size..scan.size by stride {

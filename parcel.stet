@@ -9,7 +9,6 @@ import ./src/classes { Shipment, cheapest, fits, meets, missed_limits }
 import ./src/counter { default_clearance, is_clear_of_edge, sieve_for, touches_edge }
 import ./src/cloud { Cloud }
 import ./src/faces { FarEnds }
-import ./src/outline { outline_of }
 import ./src/points
 import ./src/search { snuggest_heading }
 import ./src/specks { retained }
@@ -73,9 +72,9 @@ pub fn measure(scan: [Point], counter: Counter) -> Parcel fails ScanError {
   if touches_edge(cloud, counter) { fail :touches_edge }
 
   // The box around the outline, raised to the cloud's top, is the box around the cloud.
-  (outline, top) = (outline_of(cloud), cloud.top())
-  lid = outline.map(corner => Point { x: corner.x, y: corner.y, z: top })
-  box = enclose(lid, snuggest_heading(outline), counter.depth)
+  top = cloud.top()
+  lid = cloud.outline.map(corner => Point { x: corner.x, y: corner.y, z: top })
+  box = enclose(lid, snuggest_heading(cloud.outline), counter.depth)
   Parcel { box, ends: FarEnds.of(lid, box.heading), cloud, counter }
 }
 

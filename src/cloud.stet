@@ -24,6 +24,18 @@ pub inline fn Batch.at(self, lane: Int) -> Point {
   Point { x: @xs[lane], y: @ys[lane], z: @zs[lane] }
 }
 
+pub inline fn Batch.corner(self, lane: Int) -> Corner {
+  require 0 <= lane < lanes
+
+  Corner { x: @xs[lane], y: @ys[lane] }
+}
+
+// Adds the first and the last of the chosen lanes to a sample, if there are any.
+pub inline fn Batch.sample(self, chosen: u32, edit sample: List<Corner>) {
+  if chosen == 0 { return }
+  sample.extend([@corner(chosen.trailing_zeros()), @corner(chosen.bit_width() - 1)])
+}
+
 pub inline fn Batch.put(edit self, lane: Int, point: Point) {
   require 0 <= lane < lanes
 
@@ -91,8 +103,8 @@ pub data Share {
   kept: Size = 0,
   // Those that are still to be settled. A stripe that isn't in rows has too many to list.
   doubts: List<Doubt> = [],
-  // The extremes of some kept points, as a first guess at the outline.
-  inner: Polygon? = none,
+  // The extremes of some of the kept points, as a first guess at the outline.
+  inner: Polygon = Polygon {},
 }
 
 pub inline fn Share.batches_in(self, patch: Patch) -> [Batch] { @batches[patch.start..patch.end] }
@@ -103,21 +115,9 @@ pub fn Share.keep(edit self, doubt: Doubt) {
   @kept += 1
 }
 
-// Takes the first and last kept point of each batch as a sample.
-pub inline fn Share.guess_outline(edit self) {
-  var sample = List.filled(2 * @batches.size, Corner { x: 0, y: 0 }), size = 0
-  for batch in @batches {
-    if batch.kept == 0 { continue }
-    for lane in [batch.kept.trailing_zeros(), batch.kept.bit_width() - 1] {
-      sample[size] = Corner { x: batch.xs[lane], y: batch.ys[lane] }
-      size += 1
-    }
-  }
-
-  @inner = if size > 0 { Polygon.of(sample[..size]) } else { none }
-}
-
-pub data Cloud { shares: List<Share> }
+// Any upright box that holds the `outline` holds every kept point, and its own points are kept
+// ones.
+pub data Cloud { shares: List<Share>, outline: List<Corner> }
 
 // The number of kept points.
 pub fn Cloud.size(self) -> Size { @shares.sum(share => share.kept) }

@@ -3,13 +3,15 @@
 //
 // Each core counts their neighbors in its own share, and skips the patches that are out of reach.
 
-import parallel
 import cpu/simd512
-import ./cloud { Batch, Share }
+import ./cloud { Batch, Cloud, Share }
 import ./columns { Nearby }
 import ./counter { Distance }
 import ./points { lanes }
-import ./stripes { Sieve }
+import ./polygon { Corner }
+
+// This is more than any point needs, and the counts from all the shares add up to a u16.
+const plenty = 256
 
 // Whether every doubt is listed, and there are few enough that comparing each pair of them takes
 // less time than sorting the whole cloud would.
@@ -19,17 +21,18 @@ pub fn has_few_doubts(shares: [Share]) -> Bool {
   doubts == filled - shares.sum(share => share.kept) and doubts <= (128 * filled).isqrt()
 }
 
-pub fn keep_doubts_with_neighbors(edit shares: [Share], sieve: Sieve) {
-  doubts = doubts_in(shares)
-  if doubts.is_empty() { return }
-
-  counts =
-    parallel.filled_by(shares.size, number => count_in_share(shares, number, doubts, sieve.reach))
+// Keeps the doubts that have enough neighbors, given the sum of the shares' counts, and adds them
+// to the outline.
+pub fn settle_doubts(edit cloud: Cloud, counts: [u16], neighbors: u8) {
   var index = 0
-  for edit share in shares {
+  for edit share in cloud.shares {
     for doubt in share.doubts.take() {
       // The point finds itself too.
-      if counts.sum(found => found[index]) > sieve.neighbors { share.keep(doubt) }
+      if counts[index] > neighbors {
+        share.keep(doubt)
+        cloud.outline.push(Corner { x: doubt.point.x, y: doubt.point.y })
+      }
+
       index += 1
     }
   }
@@ -49,16 +52,16 @@ fn doubts_in(shares: [Share]) -> List<Batch> {
 }
 
 // Counts each doubt's neighbors among one share's kept points. For the doubts that came from that
-// share, it also counts their neighbors among all the doubts.
-simd fn count_in_share(
-  shares: [Share],
-  number: Size,
-  doubts: [Batch],
-  reach: Distance,
-) -> List<Int> {
+// share, it also counts their neighbors among all the doubts. A count stops at `plenty`.
+pub simd fn neighbors_in(shares: [Share], number: Size, reach: Distance) -> List<u16> {
   simd512.enable()
-  share = shares[number]
-  var counts = List.filled(doubts.size * lanes, 0)
+  (share, doubts) = (shares[number], doubts_in(shares))
+  var counts = List.filled(doubts.size * lanes, u16(0))
+  start = shares[..number].sum(earlier => earlier.doubts.size)
+  for index, doubt in share.doubts {
+    counts[start + index] = u16(min(Nearby(doubt.point, reach).count_kept(doubts), plenty))
+  }
+
   for patch in share.patches {
     if patch.bounds.is_empty() { continue }
     around = Nearby.around(patch.bounds, reach)
@@ -66,16 +69,12 @@ simd fn count_in_share(
       var close = batch.select(point => around.has(point))
       while close != 0 {
         lane = close.trailing_zeros()
-        counts[index * lanes + lane] += Nearby(batch.at(lane), reach)
-          .count_kept(share.batches_in(patch))
+        found = Nearby(batch.at(lane), reach).count_kept(share.batches_in(patch))
+        edit count = counts[index * lanes + lane]
+        count = u16(min(count + found, plenty))
         close &= close - 1
       }
     }
-  }
-
-  start = shares[..number].sum(earlier => earlier.doubts.size)
-  for index, doubt in share.doubts {
-    counts[start + index] += Nearby(doubt.point, reach).count_kept(doubts)
   }
 
   counts

@@ -1,81 +1,75 @@
 // Cuts a cloud's thousands of points down to the few that may be furthest in some direction, seen
 // from above. Any upright box that holds those holds them all.
 
-import parallel
+import arrays
+import masks
 import cpu/simd512
-import ./cloud { Cloud, Share }
+import ./cloud { Share }
 import ./points { lanes }
 import ./polygon { Corner, Edge, Polygon, sector_count }
 
-// Returns kept points that include every corner of the cloud's convex hull. Some may come twice.
-pub fn outline_of(cloud: Cloud) -> List<Corner> {
-  var outline = List<Corner>()
-  for share in cloud.shares {
-    if share.inner is some(polygon) { outline.extend(polygon.corners) }
-  }
-
-  // A cloud has no polygon if each of its points was in doubt at first, and then it's small.
-  if outline.is_empty() {
-    return cloud.points().map(point => Corner { x: point.x, y: point.y })
-  }
-
-  polygon = Polygon.of(outline)
-  outline.clear()
-  var fence = Fence { walls: [], low_y: i16.max_value(), high_y: i16.min_value() }
-  for sector in 0..sector_count {
-    (from, to) = polygon.ends(sector)
-    if from != to or outline.is_empty() { outline.push(from) }
-    if from.y != to.y { fence.add(from, to) }
-  }
-
-  for part in parallel.map(cloud.shares, share => fence.points_outside(share)) {
-    outline.extend(part)
-  }
-
-  outline
-}
-
-// A polygon, as its edges that aren't level. Strictly between its lowest and highest y, each y
-// meets one on the left and one on the right, and only those two can shut a point out.
-type Fence { walls: List<Wall>, low_y: i16, high_y: i16 }
-
-data Wall { edge: Edge, low_y: i16, high_y: i16 }
-
-fn Fence.add(edit self, from: Corner, to: Corner) {
-  wall = Wall { edge: Edge(from, to), low_y: min(from.y, to.y), high_y: max(from.y, to.y) }
-  (@low_y, @high_y) = (min(@low_y, wall.low_y), max(@high_y, wall.high_y))
-  @walls.push(wall)
-}
-
-simd fn Fence.points_outside(self, share: Share) -> List<Corner> {
+// Returns one share's part of the outline. Together, the parts have every corner of the convex hull
+// of the kept points, and only kept points.
+pub simd fn outline_in(shares: [Share], number: Size) -> List<Corner> {
   simd512.enable()
-  var points = List<Corner>(), edges = List<Edge>()
+  var polygon = Polygon {}, points = List<Corner>()
+  for share in shares { polygon.merge(share.inner) }
+
+  // An empty polygon lets no point in. Any other may let its own corners in, so the first share
+  // adds them.
   points.reserve(4 * lanes)
-  edges.reserve(sector_count)
-  for patch in share.patches {
-    if patch.bounds.is_empty() { continue }
-
-    // A patch of a few rows meets only a few walls.
-    edges.clear()
-    for wall in @walls {
-      if (wall.low_y <= patch.bounds.high.y) & (patch.bounds.low.y <= wall.high_y) {
-        edges.push(wall.edge)
-      }
+  if number == 0 and not polygon.is_empty() {
+    for bits in polygon.corners {
+      if points.last() != Corner.unpacked(bits) { points.push(Corner.unpacked(bits)) }
     }
+  }
 
+  Fence(polygon).add_points_outside(shares[number], edit points)
+  points
+}
+
+// A polygon's edges, with the least and greatest y of each and of them all. Any y that's strictly
+// within the polygon's meets an edge on the left and one on the right, and a point that's between
+// those two is inside.
+type Fence {
+  edges: [Edge; sector_count],
+  low_ys: [i16; sector_count],
+  high_ys: [i16; sector_count],
+  low_y: i16,
+  high_y: i16,
+}
+
+inline fn Fence.new(polygon: Polygon) -> Fence {
+  var low_ys = [i16(0); sector_count], high_ys = [i16(0); sector_count]
+  var low_y = i16.max_value(), high_y = i16.min_value()
+  edges: [Edge; sector_count] = arrays.filled_by(sector => {
+    (from, to) = polygon.ends(sector)
+    (low_ys[sector], high_ys[sector]) = (min(from.y, to.y), max(from.y, to.y))
+    (low_y, high_y) = (min(low_y, from.y), max(high_y, from.y))
+    Edge(from, to)
+  })
+
+  Fence { edges, low_ys, high_ys, low_y, high_y }
+}
+
+inline fn Fence.add_points_outside(self, share: Share, edit points: List<Corner>) {
+  sloping = masks.bitmask_x32(k => @low_ys[k] < @high_ys[k])
+  for patch in share.patches {
+    // A patch of a few rows meets only a few edges.
+    (low, high) = (patch.bounds.low.y, patch.bounds.high.y)
+    met = masks.bitmask_x32(k => (@low_ys[k] <= high) & (low <= @high_ys[k])) & sloping
     for batch in share.batches_in(patch) {
-      var outside = batch.select(point => (point.y <= @low_y) | (point.y >= @high_y))
-      for edge in edges {
+      var outside = batch.select(point => (point.y <= @low_y) | (point.y >= @high_y)), left = met
+      while left != 0 {
+        edge = @edges[left.trailing_zeros()]
         outside |= batch.select(point => edge.may_exclude(point.x, point.y))
+        left &= left - 1
       }
 
       while outside != 0 {
-        lane = outside.trailing_zeros()
-        points.push(Corner { x: batch.xs[lane], y: batch.ys[lane] })
+        points.push(batch.corner(outside.trailing_zeros()))
         outside &= outside - 1
       }
     }
   }
-
-  points
 }

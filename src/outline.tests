@@ -6,7 +6,7 @@ import ./stripes { Sieve, stripe_size }
 
 fn expect_same_box(scan: [Point], neighbors: u8) {
   cloud = retained(scan, Sieve { deepest: 900, reach: 0, neighbors })
-  outline = outline_of(cloud).map(corner => Point { x: corner.x, y: corner.y, z: 900 })
+  outline = cloud.outline.map(corner => Point { x: corner.x, y: corner.y, z: 900 })
   points = cloud.points()
   expect Set.of(points).has_all(Set.of(outline))
   expect plain.snug_box(outline, 1000) == plain.snug_box(points, 1000)
@@ -49,5 +49,5 @@ test "the outline of a large slab has few of its points" {
     Point { x: i16(4 * column + row), y: i16(4 * row - column), z: 900 }
   })
 
-  expect outline_of(retained(slab, Sieve { deepest: 900, reach: 15, neighbors: 3 })).size < 500
+  expect retained(slab, Sieve { deepest: 900, reach: 15, neighbors: 3 }).outline.size < 500
 }

@@ -39,30 +39,39 @@ fn first_direction(sector: Sector) -> (i16, i16) {
 const first_dxs: [i16; sector_count] = arrays.filled_by(sector => first_direction(sector).0)
 const first_dys: [i16; sector_count] = arrays.filled_by(sector => first_direction(sector).1)
 
-// Each corner is the furthest in its sector's first direction, so they go counterclockwise. Several
-// in a row may be the same.
-pub data Polygon { corners: [Corner; sector_count] }
+// Each corner is the furthest point in its sector's first direction, so they go counterclockwise.
+// Several in a row may be the same. It starts out empty.
+pub data Polygon {
+  corners: [u32; sector_count] = [0; sector_count],
+  positions: [i32; sector_count] = [i32.min_value(); sector_count],
+}
 
 pub simd fn Polygon.of(points: [Corner]) -> Polygon {
-  require points.size > 0
-
   simd512.enable()
-  var furthest = [i32.min_value(); sector_count], corners = [u32(0); sector_count]
+  var corners = [u32(0); sector_count], positions = [i32.min_value(); sector_count]
   for point in points {
     for k in 0..sector_count {
       position = i32(first_dxs[k]) * point.x + i32(first_dys[k]) * point.y
-      corners[k] = if position > furthest[k] { point.packed() } else { corners[k] }
-      furthest[k] = max(furthest[k], position)
+      corners[k] = if position > positions[k] { point.packed() } else { corners[k] }
+      positions[k] = max(positions[k], position)
     }
   }
 
-  var polygon = Polygon { corners: [points[0]; sector_count] }
-  for k in 0..sector_count { polygon.corners[k] = Corner.unpacked(corners[k]) }
-  polygon
+  Polygon { corners, positions }
+}
+
+pub inline fn Polygon.is_empty(self) -> Bool { @positions[0] == i32.min_value() }
+
+// Makes this the polygon of both sets of points.
+pub inline fn Polygon.merge(edit self, other: Polygon) {
+  for k in 0..sector_count {
+    @corners[k] = if other.positions[k] > @positions[k] { other.corners[k] } else { @corners[k] }
+    @positions[k] = max(@positions[k], other.positions[k])
+  }
 }
 
 pub inline fn Polygon.ends(self, sector: Sector) -> (Corner, Corner) {
-  (@corners[sector], @corners[(sector + 1) % sector_count])
+  (Corner.unpacked(@corners[sector]), Corner.unpacked(@corners[(sector + 1) % sector_count]))
 }
 
 // This keeps a dot product with any point within an i32.

@@ -1,26 +1,41 @@
 // Removes the countertop, and isolated points such as dust and stray reflections. The order of a
 // scan's points changes only how long that takes.
 
+import parallel
 import cpu/filters
 import cpu/simd512
 import ./cloud { Bounds, Cloud, Share }
 import ./columns { Columns, first }
-import ./doubts { has_few_doubts, keep_doubts_with_neighbors }
+import ./doubts { has_few_doubts, neighbors_in, settle_doubts }
 import ./grid { Speck, specks_among }
+import ./outline { outline_in }
 import ./points { Point, lanes }
+import ./polygon { Corner, Polygon }
 import ./stripes { Sieve, read_shares }
 
 // Returns a cloud that keeps just the points that pass the sieve.
 pub fn retained(scan: [Point], sieve: Sieve) -> Cloud {
   var shares = read_shares(scan, sieve)
-  if has_few_doubts(shares) {
-    keep_doubts_with_neighbors(edit shares, sieve)
-  } else {
+  if not has_few_doubts(shares) {
     specks = sorted_specks(shares, sieve)
     shares.parallel_each((_, edit share) => keep_all_but(edit share, specks))
   }
 
-  Cloud { shares }
+  // Handing work to the other cores takes about as long as either of these jobs, so they go
+  // together.
+  findings = parallel.filled_by(shares.size, number => {
+    (neighbors_in(shares, number, sieve.reach), outline_in(shares, number))
+  })
+
+  var cloud = Cloud { shares, outline: [] }, counts = List.filled(findings[0].0.size, u16(0))
+  cloud.outline.reserve(findings.sum(found => found.1.size) + lanes)
+  for (neighbors, outline) in findings {
+    for i, count in neighbors { counts[i] += count }
+    cloud.outline.extend(outline)
+  }
+
+  settle_doubts(edit cloud, counts, sieve.neighbors)
+  cloud
 }
 
 // Finds the specks with a grid. A speck's tag is the low 16 bits of its lane's position in its
@@ -60,5 +75,8 @@ simd fn keep_all_but(edit share: Share, specks: [Speck]) {
     patch.bounds = Bounds.of(share.batches[patch.start..patch.end])
   }
 
-  share.guess_outline()
+  var sample = List<Corner>()
+  sample.reserve(2 * share.batches.size)
+  for batch in share.batches { batch.sample(batch.kept, edit sample) }
+  share.inner = Polygon.of(sample)
 }

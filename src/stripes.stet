@@ -10,6 +10,7 @@ import ./cloud { Batch, Bounds, Doubt, Patch, Share }
 import ./columns { Columns, Nearby, first }
 import ./counter { Distance }
 import ./points { Point, first_lanes, lanes }
+import ./polygon { Corner, Polygon }
 
 // The points in a stripe. That's several rows of a scan, and fits in the fastest cache.
 pub const stripe_size = 2048
@@ -55,14 +56,15 @@ simd fn read_share(
   require number < share_count
 
   simd512.enable()
-  var raised = Columns(min(scan.size, stripe_size))
+  var raised = Columns(min(scan.size, stripe_size)), rim = List<Corner>()
+  rim.reserve(8 * lanes)
   stride = share_count * stripe_size
   for start in number * stripe_size..scan.size by stride {
     size = copy_raised(scan[start..], stride, sieve.deepest, edit raised)
-    add_patch(edit share, raised, size, sieve)
+    add_patch(edit share, raised, size, sieve, edit rim)
   }
 
-  share.guess_outline()
+  share.inner = Polygon.of(rim)
   share
 }
 
@@ -101,21 +103,31 @@ inline fn append_raised(points: [Point], deepest: Distance, edit raised: Columns
   raised.append(end, selected, k => points[k])
 }
 
-inline fn add_patch(edit share: Share, raised: Columns, size: Size, sieve: Sieve) {
+// It adds a sample of the points that look like the ends of rows to `rim`.
+inline fn add_patch(
+  edit share: Share,
+  raised: Columns,
+  size: Size,
+  sieve: Sieve,
+  edit rim: List<Corner>,
+) {
   start = share.batches.size
   var lonely = 0
   for at in 0..size by lanes {
     counts = raised.neighbors_beside(first + at, sieve.reach, sieve.neighbors)
     filled = first_lanes(size - at)
     lonely += (masks.bitmask_x32(k => counts[k] == 0) & filled).count_ones()
-    share.batches.push(
-      raised.batch_at(first + at, masks.bitmask_x32(k => counts[k] >= sieve.neighbors) & filled)
+    kept = masks.bitmask_x32(k => counts[k] >= sieve.neighbors) & filled
+    share.batches.push(raised.batch_at(first + at, kept))
+    share.batches[share.batches.size - 1].sample(
+      masks.bitmask_x32(k => counts[k] == sieve.neighbors) & filled,
+      edit rim,
     )
   }
 
   // If most points have no neighbor beside them, the scan isn't in rows, and searching a stripe for
   // each would take longer than sorting them.
-  if lonely <= size / 2 + lanes { search_patch(edit share, start, size, sieve) }
+  if lonely <= size / 2 + lanes { search_patch(edit share, start, size, sieve, edit rim) }
 
   batches = share.batches[start..]
   share.filled += size
@@ -124,7 +136,13 @@ inline fn add_patch(edit share: Share, raised: Columns, size: Size, sieve: Sieve
 }
 
 // Searches the whole of the newest patch for the neighbors of each point that isn't kept yet.
-inline fn search_patch(edit share: Share, start: Size, size: Size, sieve: Sieve) {
+inline fn search_patch(
+  edit share: Share,
+  start: Size,
+  size: Size,
+  sieve: Sieve,
+  edit rim: List<Corner>,
+) {
   edit batches = share.batches[start..]
   for home in 0..batches.size {
     var doubtful = first_lanes(size - home * lanes) & ~batches[home].kept
@@ -141,6 +159,7 @@ inline fn search_patch(edit share: Share, start: Size, size: Size, sieve: Sieve)
 
       if count > sieve.neighbors {
         batches[home].kept |= u32(1) << lane
+        rim.push(batches[home].corner(lane))
       } else {
         share.doubts.push(Doubt {
           point,

@@ -12,11 +12,13 @@ import ./points { Point, first_lanes, lanes }
 // A point, with the tag that it came with.
 pub data Speck { point: Point, tag: u16 }
 
-// Returns the points that have fewer than `neighbors` others within reach. There's a tag for each
-// point.
+// Returns the points from `low_y` to `high_y` that have fewer than `neighbors` others within reach.
+// There's a tag for each point.
 pub simd fn specks_among(
   points: Columns,
   tags: [u16],
+  low_y: i16,
+  high_y: i16,
   reach: Distance,
   neighbors: u8,
 ) -> List<Speck> {
@@ -27,7 +29,11 @@ pub simd fn specks_among(
   var specks = List<Speck>()
   for start in 0..tags.size by lanes {
     counts = grid.points.neighbors_beside(first + start, reach, neighbors)
-    var doubtful = masks.bitmask_x32(k => counts[k] < neighbors) & first_lanes(tags.size - start)
+    var doubtful = first_lanes(tags.size - start) & masks.bitmask_x32(k => {
+      y = grid.points.at(first + start + k).y
+      (counts[k] < neighbors) & (low_y <= y) & (y <= high_y)
+    })
+
     while doubtful != 0 {
       index = start + doubtful.trailing_zeros()
       point = grid.points.at(first + index)

@@ -1,4 +1,5 @@
-import parcel { Counter, Point, calibrate, measure }
+import parcel { Counter, Distance, Point, calibrate, measure }
+import random
 import ../demo/sensor { Block, Sensor }
 import ./plain
 
@@ -78,4 +79,35 @@ test "a scan that shows no area is refused" {
 test "the scan that calibrated a counter has no parcel" (scan: List<Point>, clearance: u8) {
   counter = calibrate(scan, clearance) catch _ { return }
   expect measure(scan, counter) fails :no_parcel
+}
+
+fn expect_as_plain(scan: [Point], clearance: Distance) {
+  expected = plain.calibrate(scan, clearance) catch problem {
+    _ = calibrate(scan, clearance) catch e {
+      expect e == problem
+      return
+    }
+
+    expect false
+    return
+  }
+
+  expect calibrate(scan, clearance) == expected
+}
+
+test "any points match the plain version" (scan: List<Point>, clearance: Distance) {
+  expect_as_plain(scan, clearance)
+}
+
+test "rough countertops at any depth match the plain version" (seed: u32) {
+  var rng = random.new(seed)
+  depth = rng.below(1 << rng.between(1, 15))
+  (half, noise) = (1 << rng.below(15), rng.below(9))
+  scan = List.filled_by(rng.below(150), _ => Point {
+    x: i16(rng.between(-half, half)),
+    y: i16(rng.between(-half, half)),
+    z: i16(min(depth + rng.between(-noise, noise), 32_767)),
+  })
+
+  expect_as_plain(scan, rng.below(12))
 }

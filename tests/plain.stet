@@ -1,7 +1,8 @@
 // The slow and obvious way to measure a parcel, which the fast code has to match. It uses the
-// package's types, and none of its functions.
+// package's types, and none of its functions but a Counter's constructor.
 
-import ../src/counter { Counter }
+import ../src/calibration { CalibrationError }
+import ../src/counter { Counter, View }
 import ../src/points { Point }
 import ../src/upright { Heading, UprightBox }
 
@@ -84,4 +85,30 @@ fn extent(points: [Point], dx: Int, dy: Int) -> Extent {
   }
 
   Extent { start: low, span: high - low }
+}
+
+pub fn calibrate(empty_scan: [Point], clearance: Int) -> Counter fails CalibrationError {
+  readings = empty_scan.filter(point => point.z > 0)
+  if readings.is_empty() { fail :too_few_readings }
+
+  depth = Int(readings.map(point => point.z).sorted()[readings.size / 2])
+  countertop = readings.filter(point => (point.z - depth).abs() <= clearance)
+  view = view_of(countertop, depth) else fail :too_few_readings
+  area = (Int(view.max_x) - view.min_x) * (Int(view.max_y) - view.min_y)
+  spacing = (area.ceil_div(countertop.size) - 1).isqrt() + 1
+  if spacing > 10_000 { fail :too_few_readings }
+
+  counter = Counter { ..Counter(depth, view, spacing), clearance }
+  others = readings.filter(point => (point.z - depth).abs() > clearance)
+  left = without_specks(others, counter.speck_reach, counter.speck_neighbors)
+  if not left.is_empty() { fail :not_empty_and_level }
+  counter
+}
+
+fn view_of(countertop: [Point], depth: Int) -> View? {
+  xs = countertop.map(point => point.x * depth / point.z)
+  ys = countertop.map(point => point.y * depth / point.z)
+  (min_x, max_x) = (try i16.of(try xs.min()), try i16.of(try xs.max()))
+  (min_y, max_y) = (try i16.of(try ys.min()), try i16.of(try ys.max()))
+  if min_x < max_x and min_y < max_y { View { min_x, max_x, min_y, max_y } } else { none }
 }

@@ -51,14 +51,18 @@ pub fn Walls.press(edit self, face: Face, side: Side, box: UprightBox, ends: Far
 }
 
 inline fn Walls.is_beyond(self, face: Face, point: Point) -> Bool {
+  (dx, dy) = (i16(@heading.dx), i16(@heading.dy))
   match face {
     :top => point.z < @top
-    :front => @heading.along(point.x, point.y) > @front
-    :back => @heading.along(point.x, point.y) < @back
-    :left => @heading.across(point.x, point.y) > @left
-    :right => @heading.across(point.x, point.y) < @right
+    :front => position(point, dx, dy) > @front
+    :back => position(point, dx, dy) < @back
+    :left => position(point, -dy, dx) > @left
+    :right => position(point, -dy, dx) < @right
   }
 }
+
+// This is a Heading's `along` or `across`, in the form that takes one vector instruction.
+inline fn position(point: Point, dx: i16, dy: i16) -> i32 { i32(dx) * point.x + i32(dy) * point.y }
 
 // Counts the points that stick out of each face, in the order of `Face.all`.
 pub fn Walls.counts(self, cloud: Cloud) -> [Size; face_count] {

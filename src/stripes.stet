@@ -12,7 +12,7 @@ import ./counter { Distance }
 import ./points { Point, first_lanes, lanes }
 import ./polygon { Corner, Polygon }
 
-// The points in a stripe. That's several rows of a scan, and fits in the fastest cache.
+// The most points in a stripe. That's several rows of a scan, and fits in the fastest cache.
 pub const stripe_size = 2048
 
 // A point is kept if its depth is from 1 to `deepest`, and it has `neighbors` other such points
@@ -58,28 +58,46 @@ simd fn read_share(
   simd512.enable()
   var raised = Columns(min(scan.size, stripe_size)), rim = List<Corner>()
   rim.reserve(8 * lanes)
-  stride = share_count * stripe_size
-  for start in number * stripe_size..scan.size by stride {
-    size = copy_raised(scan[start..], stride, sieve.deepest, edit raised)
-    add_patch(edit share, raised, size, sieve, edit rim)
+  width = even_stripe(scan.size, share_count)
+  stride = share_count * width
+  for start in number * width..scan.size by stride {
+    (stripe, next) =
+      (scan[start..].first_items(width), scan[min(start + stride, scan.size)..].first_items(width))
+    size = copy_raised(stripe, next, sieve.deepest, edit raised)
+    add_patch(edit share, raised, size, sieve, edit rim, next)
   }
 
   share.inner = Polygon.of(rim)
   share
 }
 
-// Copies the raised points of the stripe that `rest` begins with, and returns how many there are.
+// Shrinks the stripes a little, so that each share gets as many.
+fn even_stripe(points: Size, share_count: Size) -> Size {
+  require share_count > 0
+
+  stripes = max(points.ceil_div(stripe_size), 1).round_up(share_count)
+  max(points.ceil_div(stripes), 1).round_up(lanes)
+}
+
+// How far ahead of the point that's being read the scan is fetched into the cache.
+const lookahead = 512
+
+// Asks for the three cache lines that hold the points from `at`.
+inline fn prefetch(points: [Point], at: Int) {
+  for line in 0..3 { points.prefetch(at + 11 * line) }
+}
+
+// Copies a stripe's raised points, and returns how many there are.
 inline fn copy_raised(
-  rest: [Point],
-  stride: Size,
+  stripe: [Point],
+  next: [Point],
   deepest: Distance,
   edit raised: Columns,
 ) -> Size {
-  stripe = rest.first_items(stripe_size)
   var end = first, at = 0
   while at + lanes <= stripe.size {
-    ahead = if at + 512 < stripe_size { at + 512 } else { at + 512 - stripe_size + stride }
-    for line in 0..3 { rest.prefetch(ahead + 11 * line) }
+    ahead = at + lookahead
+    if ahead < stripe.size { prefetch(stripe, ahead) } else { prefetch(next, ahead - stripe.size) }
     end = append_raised(stripe[at..at + lanes], deepest, edit raised, end)
     at += lanes
   }
@@ -110,10 +128,13 @@ inline fn add_patch(
   size: Size,
   sieve: Sieve,
   edit rim: List<Corner>,
+  next: [Point],
 ) {
   start = share.batches.size
   var lonely = 0
   for at in 0..size by lanes {
+    // The memory would be idle during this loop, so it fetches more of the next stripe.
+    for row in 0..2 { prefetch(next, lookahead + 2 * at + row * lanes) }
     counts = raised.neighbors_beside(first + at, sieve.reach, sieve.neighbors)
     filled = first_lanes(size - at)
     lonely += (masks.bitmask_x32(k => counts[k] == 0) & filled).count_ones()

@@ -7,10 +7,10 @@ import cpu/filters
 import cpu/simd512
 import ./cloud { Batch, Bounds, Share }
 import ./columns { Columns, first }
+import ./counter { Sieve }
 import ./grid { Speck, specks_among }
-import ./points { lanes }
+import ./points { lane_numbers, lanes }
 import ./polygon { Corner, Polygon }
-import ./stripes { Sieve }
 
 pub fn keep_all_but_specks(edit shares: [Share], sieve: Sieve) {
   borders = borders_of(shares)
@@ -56,10 +56,8 @@ simd fn specks_in_band(shares: [Share], low: Int, high: Int, sieve: Sieve) -> Li
   var points = Columns(size), tags = List.filled(size + lanes, u16(0)), end = first
   for share in shares {
     for index, batch in share.batches {
-      var positions = [u16(0); lanes]
-      for k in 0..lanes { positions[k] = u16.wrap(index * lanes) +% u16(k) }
       selected = between(batch, least, most)
-      _ = filters.append_selected_u16(positions, selected, edit tags, end - first)
+      _ = filters.append_selected_u16(lane_numbers(index * lanes), selected, edit tags, end - first)
       end = points.append(end, selected, k => batch.at(k))
     }
   }

@@ -2,10 +2,9 @@
 
 import masks
 import cpu/simd512
-import ./counter { Counter, Distance, Spacing, View, sieve_for }
+import ./counter { Counter, Distance, Sieve, Spacing, View, sieve_for }
 import ./points { Point, lanes }
 import ./specks { retained }
-import ./stripes { Sieve }
 
 pub type CalibrationError = too_few_readings | not_empty_and_level
 

@@ -10,6 +10,9 @@ import cpu/simd512
 import ./points { Point, has_lane, lanes }
 import ./polygon { Corner, Polygon }
 
+// The most points in a stripe. That's several rows of a scan, and fits in the fastest cache.
+pub const stripe_size = 2048
+
 // A lane with a z of 0 is empty. A speck stays in its lane, but has no bit in `kept`.
 pub data Batch {
   xs: [i16; lanes] = [0; lanes],

@@ -3,7 +3,6 @@
 import cpu/simd512
 import ./cloud { Bounds, Cloud }
 import ./points { Point }
-import ./stripes { Sieve }
 
 // A distance in millimeters, no longer than a Point can express.
 pub type Distance = Int where 0 <= it <= 32_767
@@ -51,13 +50,14 @@ pub fn Counter.new(depth: Distance, view: View, spacing: Spacing) -> Counter {
   }
 }
 
+// A point is kept if its depth is from 1 to `deepest`, and it has `neighbors` other such points
+// within `reach` millimeters on all three axes. A depth of 0 or less means no reading.
+pub data Sieve { deepest: Distance, reach: Distance, neighbors: u8 }
+
 // Keeps the points that stand above the countertop, and aren't specks.
 pub fn sieve_for(counter: Counter) -> Sieve {
-  Sieve {
-    deepest: max(counter.depth - counter.clearance - 1, 0),
-    reach: counter.speck_reach,
-    neighbors: counter.speck_neighbors,
-  }
+  deepest = max(counter.depth - counter.clearance - 1, 0)
+  Sieve { deepest, reach: counter.speck_reach, neighbors: counter.speck_neighbors }
 }
 
 // The sensor sees a pyramid with the view as its base, so a tall parcel leaves the scan sooner than

@@ -1,8 +1,9 @@
 import random
 import ../tests/plain
+import ./cloud { stripe_size }
+import ./counter { Sieve }
 import ./points { Point }
 import ./specks { retained }
-import ./stripes { Sieve, stripe_size }
 
 fn expect_same_box(scan: [Point], neighbors: u8) {
   cloud = retained(scan, Sieve { deepest: 900, reach: 0, neighbors })

@@ -13,3 +13,10 @@ pub inline fn has_lane(mask: u32, lane: Int) -> Bool {
 
 // The mask of the first `count` lanes, or of them all if there are fewer.
 pub inline fn first_lanes(count: Size) -> u32 { u32((u64(1) << min(count, lanes)) - 1) }
+
+// The low 16 bits of each lane's position, if the first is at `start`.
+pub inline fn lane_numbers(start: Int) -> [u16; lanes] {
+  var numbers = [u16(0); lanes]
+  for k in 0..lanes { numbers[k] = u16.wrap(start) +% u16(k) }
+  numbers
+}

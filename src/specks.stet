@@ -4,10 +4,11 @@
 import parallel
 import ./bands { keep_all_but_specks }
 import ./cloud { Cloud }
+import ./counter { Sieve }
 import ./doubts { has_few_doubts, neighbors_in, settle_doubts }
 import ./outline { outline_in }
 import ./points { Point, lanes }
-import ./stripes { Sieve, read_shares }
+import ./stripes { read_shares }
 
 // Returns a cloud that keeps just the points that pass the sieve.
 pub fn retained(scan: [Point], sieve: Sieve) -> Cloud {

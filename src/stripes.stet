@@ -1,29 +1,20 @@
-// Reads a scan a stripe at a time, and removes the countertop.
-//
-// A sensor sends its points row by row, so nearly all of them have enough neighbors right beside
-// them in the list, or at least in their own stripe. Those are kept at once, while the stripe is
-// still in the cache. The rest are left in doubt, for a later step to settle.
+// Reads a scan a stripe at a time on several cores, and removes the countertop. This is the only
+// pass over the whole scan, and it goes about as fast as the memory can deliver it.
 
 import masks
 import cpu/simd512
-import ./cloud { Batch, Bounds, Doubt, Patch, Share }
-import ./columns { Columns, Nearby, first }
-import ./counter { Distance }
-import ./points { Point, first_lanes, lanes }
-import ./polygon { Corner, Polygon }
-
-// The most points in a stripe. That's several rows of a scan, and fits in the fastest cache.
-pub const stripe_size = 2048
-
-// A point is kept if its depth is from 1 to `deepest`, and it has `neighbors` other such points
-// within `reach` millimeters on all three axes. A depth of 0 or less means no reading.
-pub data Sieve { deepest: Distance, reach: Distance, neighbors: u8 }
+import ./cloud { Share, stripe_size }
+import ./columns { Columns, first }
+import ./counter { Distance, Sieve }
+import ./patches { Patcher }
+import ./points { Point, lanes }
 
 // The cores that one scan can keep busy. More would spend the time on handing out the work.
 const most_shares = 4
 
 pub fn read_shares(scan: [Point], sieve: Sieve) -> List<Share> {
-  share_count = if scan.size <= 2 * stripe_size { 1 } else { most_shares }
+  // A small scan is done before the other cores could help.
+  share_count = if scan.size <= 4 * stripe_size { 1 } else { most_shares }
 
   // The thread that will free a share allocates it too. It then gets the same memory for each scan,
   // and that's still in the cache of the core that fills it.
@@ -56,19 +47,21 @@ simd fn read_share(
   require number < share_count
 
   simd512.enable()
-  var raised = Columns(min(scan.size, stripe_size)), rim = List<Corner>()
-  rim.reserve(8 * lanes)
   width = even_stripe(scan.size, share_count)
   stride = share_count * width
+  var raised = Columns(width), patcher = Patcher(share, sieve)
   for start in number * width..scan.size by stride {
-    (stripe, next) =
-      (scan[start..].first_items(width), scan[min(start + stride, scan.size)..].first_items(width))
+    stripe = scan[start..].first_items(width)
+    next = scan[min(start + stride, scan.size)..].first_items(width)
     size = copy_raised(stripe, next, sieve.deepest, edit raised)
-    add_patch(edit share, raised, size, sieve, edit rim, next)
+
+    // The memory would be idle during this, so it fetches more of the next stripe.
+    patcher.add(raised, size, at => {
+      for row in 0..2 { prefetch(next, lookahead + 2 * at + row * lanes) }
+    })
   }
 
-  share.inner = Polygon.of(rim)
-  share
+  patcher.finish()
 }
 
 // Shrinks the stripes a little, so that each share gets as many.
@@ -119,78 +112,4 @@ inline fn append_raised(points: [Point], deepest: Distance, edit raised: Columns
   selected = masks.bitmask_x32(k => u16.wrap(points[k].z) -% 1 < u16(deepest))
   if selected == 0 { return end }
   raised.append(end, selected, k => points[k])
-}
-
-// It adds a sample of the points that look like the ends of rows to `rim`.
-inline fn add_patch(
-  edit share: Share,
-  raised: Columns,
-  size: Size,
-  sieve: Sieve,
-  edit rim: List<Corner>,
-  next: [Point],
-) {
-  start = share.batches.size
-  var lonely = 0
-  for at in 0..size by lanes {
-    // The memory would be idle during this loop, so it fetches more of the next stripe.
-    for row in 0..2 { prefetch(next, lookahead + 2 * at + row * lanes) }
-    counts = raised.neighbors_beside(first + at, sieve.reach, sieve.neighbors)
-    filled = first_lanes(size - at)
-    lonely += (masks.bitmask_x32(k => counts[k] == 0) & filled).count_ones()
-    kept = masks.bitmask_x32(k => counts[k] >= sieve.neighbors) & filled
-    share.batches.push(raised.batch_at(first + at, kept))
-    share.batches[share.batches.size - 1].sample(
-      masks.bitmask_x32(k => counts[k] == sieve.neighbors) & filled,
-      edit rim,
-    )
-  }
-
-  // If most points have no neighbor beside them, the scan isn't in rows, and searching a stripe for
-  // each would take longer than sorting them.
-  if lonely <= size / 2 + lanes { search_patch(edit share, start, size, sieve, edit rim) }
-
-  batches = share.batches[start..]
-  share.filled += size
-  for batch in batches { share.kept += batch.kept.count_ones() }
-  share.patches.push(Patch { start, end: start + batches.size, bounds: Bounds.of(batches) })
-}
-
-// Searches the whole of the newest patch for the neighbors of each point that isn't kept yet.
-inline fn search_patch(
-  edit share: Share,
-  start: Size,
-  size: Size,
-  sieve: Sieve,
-  edit rim: List<Corner>,
-) {
-  edit batches = share.batches[start..]
-  for home in 0..batches.size {
-    var doubtful = first_lanes(size - home * lanes) & ~batches[home].kept
-    while doubtful != 0 {
-      lane = doubtful.trailing_zeros()
-      point = batches[home].at(lane)
-      nearby = Nearby(point, sieve.reach)
-
-      // The point finds itself too.
-      var count = 0
-      for batch in batches {
-        count += masks.bitmask_x32(k => nearby.has(batch.at(k))).count_ones()
-      }
-
-      if count > sieve.neighbors {
-        batches[home].kept |= u32(1) << lane
-        rim.push(batches[home].corner(lane))
-      } else {
-        share.doubts.push(Doubt {
-          point,
-          lane: u8(lane),
-          batch: start + home,
-          patch: share.patches.size,
-        })
-      }
-
-      doubtful &= doubtful - 1
-    }
-  }
 }

@@ -147,6 +147,7 @@ inline fn longest_within_maximums(shipment: Shipment, face: Face, class: Shippin
   var side = side_at(shipment, face) - 1
   for limit in class.limits {
     side = min(side, limit.longest_beside(one, other, shipment.grams) - margin)
+    if side < 1 { break }
   }
 
   side

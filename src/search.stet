@@ -85,7 +85,8 @@ inline fn reach_to(edit furthest: [[i32; 16]; sector_rows], point: Corner, side:
   for k in 0..16 { in_row[k] = start + i32(k) * aside }
   for row in 0..sector_rows {
     for k in 0..16 {
-      furthest[row][k] = max(furthest[row][k], in_row[k] + i32(16 * row) * aside)
+      furthest[row][k] = max(furthest[row][k], in_row[k])
+      in_row[k] += 16 * aside
     }
   }
 }

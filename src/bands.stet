@@ -8,7 +8,7 @@ import cpu/simd512
 import ./cloud { Batch, Bounds, Share }
 import ./columns { Columns, first }
 import ./counter { Sieve }
-import ./grid { Speck, specks_among }
+import ./grid { Speck, Tagged, specks_among }
 import ./points { lane_numbers, lanes }
 import ./polygon { Corner, Polygon }
 
@@ -62,7 +62,8 @@ simd fn specks_in_band(shares: [Share], low: Int, high: Int, sieve: Sieve) -> Li
     }
   }
 
-  specks_among(points, tags[..size], i16(low), i16(high), sieve.reach, sieve.neighbors)
+  tags.truncate(size)
+  specks_among(Tagged { points, tags }, i16(low), i16(high), sieve)
 }
 
 inline fn between(batch: Batch, least: i16, most: i16) -> u32 {

@@ -6,39 +6,92 @@
 import masks
 import cpu/simd512
 import ./columns { Columns, Nearby, first }
-import ./counter { Distance }
+import ./counter { Distance, Sieve }
 import ./points { Point, first_lanes, lanes }
 
-// A point, with the tag that it came with.
+// Points, each with a tag that says where it came from.
+pub data Tagged { points: Columns, tags: List<u16> }
+  where first + tags.size + 2 * lanes <= points.xs.size
+
 pub data Speck { point: Point, tag: u16 }
 
-// Returns the points from `low_y` to `high_y` that have fewer than `neighbors` others within reach.
-// There's a tag for each point.
-pub simd fn specks_among(
-  points: Columns,
-  tags: [u16],
-  low_y: i16,
-  high_y: i16,
-  reach: Distance,
-  neighbors: u8,
-) -> List<Speck> {
-  require first + tags.size + 2 * lanes <= points.xs.size
+// Returns the points from `low_y` to `high_y` that have too few neighbors.
+pub fn specks_among(tagged: Tagged, low_y: i16, high_y: i16, sieve: Sieve) -> List<Speck> {
+  budget = 16 * tagged.tags.size + depth_count
+  if Grid(tagged, sieve).specks(low_y, high_y, budget) is some(specks) { return specks }
 
+  // The cells are crowded with points that are far apart in depth, as on a pole, and comparing each
+  // pair would take too long.
+  zs = tagged.points.zs[first..first + tagged.tags.size]
+  (deepest_first, _) = tagged.sorted_by(zs.map(z => depth_count - 1 - z), depth_count)
+  grid = Grid { ..Grid(deepest_first, sieve), is_by_depth: true }
+  grid.specks(low_y, high_y, Int.max_value()) else panic("the search has no budget to run out of")
+}
+
+const depth_count = 32_768
+
+// This is a counting sort, which reverses the order of equal keys. It also returns where each key's
+// points start, and where the last one's end.
+fn Tagged.sorted_by(self, keys: [u16], key_count: Size) -> (Tagged, List<Int>) {
+  require keys.size == @tags.size
+
+  var starts = List.filled(key_count + 1, 0), total = 0
+  for key in keys { starts[key] += 1 }
+  for edit start in starts {
+    total += start
+    start = total
+  }
+
+  var points = Columns(keys.size), tags = List.filled(keys.size, u16(0))
+  for i, key in keys {
+    to = starts[key] - 1
+    starts[key] = to
+    points.xs[first + to] = @points.xs[first + i]
+    points.ys[first + to] = @points.ys[first + i]
+    points.zs[first + to] = @points.zs[first + i]
+    tags[to] = @tags[i]
+  }
+
+  (Tagged { points, tags }, starts)
+}
+
+type Grid {
+  sieve: Sieve,
+  layout: Layout,
+  // They're sorted by cell, and cell c's run from `starts[c]` up to `starts[c + 1]`.
+  sorted: Tagged,
+  starts: List<Int>,
+  // Whether each cell's points are in order of depth.
+  is_by_depth: Bool = false,
+}
+
+simd fn Grid.new(tagged: Tagged, sieve: Sieve) -> Grid {
   simd512.enable()
-  grid = Grid.new(points, tags, reach)
-  var specks = List<Speck>()
-  for start in 0..tags.size by lanes {
-    counts = grid.points.neighbors_beside(first + start, reach, neighbors)
-    var doubtful = first_lanes(tags.size - start) & masks.bitmask_x32(k => {
-      y = grid.points.at(first + start + k).y
-      (counts[k] < neighbors) & (low_y <= y) & (y <= high_y)
+  layout = Layout.new(tagged.tags.size, sieve.reach)
+  var cells = List.filled(tagged.tags.size, u16(0))
+  for i in 0..cells.size { cells[i] = layout.cell_of(tagged.points.at(first + i)) }
+  (sorted, starts) = tagged.sorted_by(cells, layout.size())
+  Grid { sieve, layout, sorted, starts }
+}
+
+// Returns none once it has searched more than `budget` vectors of points.
+simd fn Grid.specks(self, low_y: i16, high_y: i16, budget: Int) -> List<Speck>? {
+  simd512.enable()
+  (points, size) = (@sorted.points, @sorted.tags.size)
+  var specks = List<Speck>(), work = 0
+  for start in 0..size by lanes {
+    if work > budget { return none }
+    counts = points.neighbors_beside(first + start, @sieve.reach, @sieve.neighbors)
+    var doubtful = first_lanes(size - start) & masks.bitmask_x32(k => {
+      y = points.at(first + start + k).y
+      (counts[k] < @sieve.neighbors) & (low_y <= y) & (y <= high_y)
     })
 
     while doubtful != 0 {
       index = start + doubtful.trailing_zeros()
-      point = grid.points.at(first + index)
-      if not grid.has_neighbors(point, reach, neighbors) {
-        specks.push(Speck { point, tag: grid.tags[index] })
+      point = points.at(first + index)
+      if not @has_neighbors(point, edit work) {
+        specks.push(Speck { point, tag: @sorted.tags[index] })
       }
 
       doubtful &= doubtful - 1
@@ -48,81 +101,47 @@ pub simd fn specks_among(
   specks
 }
 
-type Grid {
-  layout: Layout,
-  // These two are sorted by cell, and cell c's run from `starts[c]` up to `starts[c + 1]`.
-  points: Columns,
-  tags: List<u16>,
-  starts: List<Int>,
-}
-
-// This is a counting sort.
-simd fn Grid.new(points: Columns, tags: [u16], reach: Distance) -> Grid {
-  require first + tags.size <= points.xs.size
-
-  simd512.enable()
-  layout = Layout.new(tags.size, reach)
-  var cells = List.filled(tags.size, u16(0))
-  for i in 0..tags.size { cells[i] = layout.cell_of(points.at(first + i)) }
-
-  var starts = List.filled(layout.size() + 1, 0), total = 0
-  for cell in cells { starts[cell] += 1 }
-  for edit start in starts {
-    total += start
-    start = total
-  }
-
-  var sorted = Columns(tags.size), sorted_tags = List.filled(tags.size, u16(0))
-  for i, cell in cells {
-    to = starts[cell] - 1
-    starts[cell] = to
-    sorted.xs[first + to] = points.xs[first + i]
-    sorted.ys[first + to] = points.ys[first + i]
-    sorted.zs[first + to] = points.zs[first + i]
-    sorted_tags[to] = tags[i]
-  }
-
-  Grid { layout, points: sorted, tags: sorted_tags, starts }
-}
-
-inline fn Grid.has_neighbors(self, point: Point, reach: Distance, neighbors: u8) -> Bool {
-  nearby = Nearby(point, reach)
-  (first_column, columns) = @layout.lines_in_reach(point.x, reach)
-  (first_row, rows) = @layout.lines_in_reach(point.y, reach)
-  width = 1 << @layout.column_bits
-  left = first_column & (width - 1)
+inline fn Grid.has_neighbors(self, point: Point, edit work: Int) -> Bool {
+  (first_column, columns) = @layout.lines_in_reach(point.x, @sieve.reach)
+  (first_row, rows) = @layout.lines_in_reach(point.y, @sieve.reach)
+  (nearby, width) = (Nearby(point, @sieve.reach), 1 << @layout.column_bits)
 
   // The point finds itself too.
-  var lacking = Int(neighbors) + 1
+  var lacking = Int(@sieve.neighbors) + 1
   for row in first_row..first_row + rows {
     row_start = (row << @layout.column_bits) & (@layout.size() - 1)
-    right = left + columns
-    lacking -= @count_nearby(nearby, row_start + left, row_start + min(right, width), lacking)
-    if right > width {
-      lacking -= @count_nearby(nearby, row_start, row_start + right - width, lacking)
-    }
+    var column = first_column
+    while column < first_column + columns {
+      // Cells that are side by side make one run, up to the table's side.
+      offset = column & (width - 1)
+      cells = if @is_by_depth { 1 } else { min(first_column + columns - column, width - offset) }
+      (start, end) = @run(row_start + offset, cells, point.z)
+      column += cells
 
-    if lacking <= 0 { return true }
+      var at = start
+      loop {
+        found = @sorted.points.find_nearby(nearby, first + at) & first_lanes(end - at)
+        (lacking, at, work) = (lacking - found.count_ones(), at + lanes, work + 1)
+        if lacking <= 0 { return true }
+        if at >= end { break }
+      }
+    }
   }
 
   false
 }
 
-// Counts what's nearby in a run of cells. It may stop once it has `enough`.
-inline fn Grid.count_nearby(
-  self,
-  nearby: Nearby,
-  from_cell: Int,
-  to_cell: Int,
-  enough: Int,
-) -> Int {
-  var count = 0, at = @starts[from_cell]
-  end = @starts[to_cell]
-  loop {
-    count += (@points.find_nearby(nearby, first + at) & first_lanes(end - at)).count_ones()
-    at += lanes
-    if (at >= end) | (count >= enough) { return count }
-  }
+// Where the points of some cells start and end. If it can, it leaves out those that are too far
+// from a depth of `z`.
+inline fn Grid.run(self, cell: Int, cells: Int, z: i16) -> (Int, Int) {
+  (start, end) = (@starts[cell], @starts[cell + cells])
+  if not @is_by_depth { return (start, end) }
+
+  zs = @sorted.points.zs[first + start..first + end]
+  (
+    start + zs.partition_point(other => other < z - @sieve.reach),
+    start + zs.partition_point(other => other <= z + @sieve.reach),
+  )
 }
 
 // A point's reach covers no more than three cells each way, so with four, none is visited twice.

@@ -11,6 +11,9 @@ import ./counter { Sieve }
 import ./points { first_lanes, lane_numbers, lanes }
 import ./polygon { Corner, Polygon }
 
+// Searching a stripe this many times takes about as long as sorting its points would.
+const most_searches = 256
+
 // Builds a share, a patch at a time.
 pub type Patcher {
   share: Share,
@@ -47,15 +50,15 @@ pub inline fn Patcher.add(edit self, raised: Columns, size: Size, meanwhile: fn(
     filled = first_lanes(size - at)
     kept = masks.bitmask_x32(k => counts[k] >= neighbors) & filled
     lonely = masks.bitmask_x32(k => counts[k] == 0)
-    @row_ends.add(at, masks.bitmask_x32(k => counts[k] == gaps) & filled)
+    @row_ends.add(at, masks.bitmask_x32(k => counts[k] <= gaps) & kept)
     @lacking.add(at, filled & ~kept & ~lonely)
     @doubtful.add(at, filled & ~kept & lonely)
     @share.batches.push(raised.batch_at(first + at, kept))
   }
 
-  // If most points have no neighbor beside them, the scan isn't in rows, and it's quicker to sort
-  // them all later.
-  if @doubtful.size <= size / 2 + lanes {
+  // If most points have no neighbor beside them, the scan isn't in rows. Then, or if there's a lot
+  // to search for, it's quicker to sort them all later.
+  if @doubtful.size <= size / 2 + lanes and @lacking.size <= most_searches {
     @search_for_lacking(start)
     @list_doubts(start)
   }

@@ -87,3 +87,21 @@ test "a crowd that's spread over many stripes matches the plain version" (seed: 
 
   expect kept(scan, reach, neighbors) == plain.without_specks(points, reach, neighbors)
 }
+
+// There are too many for the plain version, but a pole's points can only be near the next few.
+test "a tall pole in no order is searched by depth" {
+  var rng = random.new(1), pole = List<Point>(), z = 1
+  while z < 32_768 {
+    pole.push(Point { x: i16(rng.below(5)), y: i16(rng.below(2)), z: i16(z) })
+    z += rng.between(1, 3)
+  }
+
+  var expected = List<Point>()
+  for i, point in pole {
+    close = pole[max(i - 3, 0)..min(i + 4, pole.size)]
+    if close.count(other => plain.is_near(point, other, 3)) > 3 { expected.push(point) }
+  }
+
+  rng.shuffle(edit pole)
+  expect expected.size > 1000 and kept(pole, 3, 3).sorted_by(point => point.z) == expected
+}

@@ -29,7 +29,7 @@ pub fn without_specks(points: [Point], reach: Int, neighbors: Int) -> List<Point
   points.filter(point => points.count(other => is_near(point, other, reach)) > neighbors)
 }
 
-fn is_near(a: Point, b: Point, reach: Int) -> Bool {
+pub fn is_near(a: Point, b: Point, reach: Int) -> Bool {
   (Int(a.x) - b.x).abs() <= reach
     and (Int(a.y) - b.y).abs() <= reach
     and (Int(a.z) - b.z).abs() <= reach

@@ -11,6 +11,7 @@ import ./counter { Sieve }
 import ./grid { Speck, Tagged, specks_among }
 import ./points { lane_numbers, lanes }
 import ./polygon { Corner, Polygon }
+import ./scratch
 
 pub fn keep_all_but_specks(edit shares: [Share], sieve: Sieve) {
   borders = borders_of(shares)
@@ -53,7 +54,7 @@ simd fn specks_in_band(shares: [Share], low: Int, high: Int, sieve: Sieve) -> Li
     for batch in share.batches { size += between(batch, least, most).count_ones() }
   }
 
-  var points = Columns(size), tags = List.filled(size + lanes, u16(0)), end = first
+  var points = Columns(size), tags = scratch.filled(size + lanes, u16(0)), end = first
   for share in shares {
     for index, batch in share.batches {
       selected = between(batch, least, most)
@@ -84,8 +85,7 @@ simd fn keep_all_but(edit share: Share, specks: [List<Speck>]) {
     }
   }
 
-  var sample = List<Corner>()
-  sample.reserve(2 * batches.size)
+  var sample = scratch.with_room<Corner>(2 * batches.size)
   for batch in batches { batch.sample(batch.kept, edit sample) }
   for edit patch in share.patches { patch.bounds = Bounds.of(batches[patch.start..patch.end]) }
   share.kept = batches.sum(batch => batch.kept.count_ones())

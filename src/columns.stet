@@ -5,6 +5,7 @@ import cpu/filters
 import ./cloud { Batch, Bounds }
 import ./counter { Distance }
 import ./points { Point, lanes }
+import ./scratch
 
 // Points with a list for each coordinate, from position `first` on. They're kept as u16s, since
 // that's what vectors can pack. A vector may read up to `lanes` past either end of the points,
@@ -16,7 +17,11 @@ pub const first = lanes
 
 pub fn Columns.new(capacity: Size) -> Columns {
   size = first + capacity + 2 * lanes
-  Columns { xs: List.filled(size, 0), ys: List.filled(size, 0), zs: List.filled(size, 0) }
+  Columns {
+    xs: scratch.filled(size, u16(0)),
+    ys: scratch.filled(size, u16(0)),
+    zs: scratch.filled(size, u16(0)),
+  }
 }
 
 pub inline fn Columns.at(self, index: Int) -> Point {

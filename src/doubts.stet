@@ -53,10 +53,15 @@ fn doubts_in(shares: [Share]) -> List<Batch> {
 
 // Counts each doubt's neighbors among one share's kept points. For the doubts that came from that
 // share, it also counts their neighbors among all the doubts. A count stops at `plenty`.
-pub simd fn neighbors_in(shares: [Share], number: Size, reach: Distance) -> List<u16> {
+pub simd fn neighbors_in(
+  shares: [Share],
+  number: Size,
+  reach: Distance,
+  take counts: List<u16>,
+) -> List<u16> {
   simd512.enable()
   (share, doubts) = (shares[number], doubts_in(shares))
-  var counts = List.filled(doubts.size * lanes, u16(0))
+  counts.grow_to(doubts.size * lanes, 0)
   start = shares[..number].sum(earlier => earlier.doubts.size)
   for index, doubt in share.doubts {
     counts[start + index] = u16(min(Nearby(doubt.point, reach).count_kept(doubts), plenty))

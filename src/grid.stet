@@ -8,6 +8,7 @@ import cpu/simd512
 import ./columns { Columns, Nearby, first }
 import ./counter { Distance, Sieve }
 import ./points { Point, first_lanes, lanes }
+import ./scratch
 
 // Points, each with a tag that says where it came from.
 pub data Tagged { points: Columns, tags: List<u16> }
@@ -23,7 +24,7 @@ pub fn specks_among(tagged: Tagged, low_y: i16, high_y: i16, sieve: Sieve) -> Li
   // The cells are crowded with points that are far apart in depth, as on a pole, and comparing each
   // pair would take too long.
   zs = tagged.points.zs[first..first + tagged.tags.size]
-  (deepest_first, _) = tagged.sorted_by(zs.map(z => depth_count - 1 - z), depth_count)
+  (deepest_first, _) = tagged.sorted_by(zs.map(z => z ^ 0x7fff), depth_count)
   grid = Grid { ..Grid(deepest_first, sieve), is_by_depth: true }
   grid.specks(low_y, high_y, Int.max_value()) else panic("the search has no budget to run out of")
 }
@@ -35,14 +36,14 @@ const depth_count = 32_768
 fn Tagged.sorted_by(self, keys: [u16], key_count: Size) -> (Tagged, List<Int>) {
   require keys.size == @tags.size
 
-  var starts = List.filled(key_count + 1, 0), total = 0
+  var starts = scratch.filled(key_count + 1, 0), total = 0
   for key in keys { starts[key] += 1 }
   for edit start in starts {
     total += start
     start = total
   }
 
-  var points = Columns(keys.size), tags = List.filled(keys.size, u16(0))
+  var points = Columns(keys.size), tags = scratch.filled(keys.size, u16(0))
   for i, key in keys {
     to = starts[key] - 1
     starts[key] = to
@@ -68,7 +69,7 @@ type Grid {
 simd fn Grid.new(tagged: Tagged, sieve: Sieve) -> Grid {
   simd512.enable()
   layout = Layout.new(tagged.tags.size, sieve.reach)
-  var cells = List.filled(tagged.tags.size, u16(0))
+  var cells = scratch.filled(tagged.tags.size, u16(0))
   for i in 0..cells.size { cells[i] = layout.cell_of(tagged.points.at(first + i)) }
   (sorted, starts) = tagged.sorted_by(cells, layout.size())
   Grid { sieve, layout, sorted, starts }

@@ -10,14 +10,13 @@ import ./polygon { Corner, Edge, Polygon, sector_count }
 
 // Returns one share's part of the outline. Together, the parts have every corner of the convex hull
 // of the kept points, and only kept points.
-pub simd fn outline_in(shares: [Share], number: Size) -> List<Corner> {
+pub simd fn outline_in(shares: [Share], number: Size, take points: List<Corner>) -> List<Corner> {
   simd512.enable()
-  var polygon = Polygon {}, points = List<Corner>()
+  var polygon = Polygon {}
   for share in shares { polygon.merge(share.inner) }
 
   // An empty polygon lets no point in. Any other may let its own corners in, so the first share
   // adds them.
-  points.reserve(4 * lanes)
   if number == 0 and not polygon.is_empty() {
     for bits in polygon.corners {
       if points.last() != Corner.unpacked(bits) { points.push(Corner.unpacked(bits)) }

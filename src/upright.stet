@@ -87,7 +87,7 @@ pub spec fn is_snug(box: UprightBox, points: [Point]) -> Bool {
 // itself, so a poor choice of heading can only make the box loose, and never too small.
 pub simd fn enclose(points: [Point], heading: Heading, base: Distance) -> UprightBox {
   require points.size > 0
-  proved require every point in points { point.z <= base }
+  require every point in points { point.z <= base }
   claim result.heading == heading and result.base == base
   claim every i in 0..points.size { result.contains(points[i]) }
   claim is_snug(result, points)

@@ -27,7 +27,7 @@ fn main() {
   quote = found.quote(1500, prices.classes)
   check(quote.class.name == "Post medium" and quote.bulge?.depth == 18, "the quote")
 
-  // In this order, nearly every point has to look for its neighbors in the grid.
+  // In this order, the points have to be sorted into a grid.
   var rng = random.new(1)
   rng.shuffle(edit scan)
   shuffled = parcel.measure(scan, counter)

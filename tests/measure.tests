@@ -1,6 +1,6 @@
 import parcel { Counter, Point, View, measure }
 import random
-import ../demo/sensor { Block, Sensor }
+import ../demo/sensor { Block, Sensor, Shape }
 import ./plain
 
 fn counter_for(spacing: Int) -> Counter { Counter(sensor.depth, sensor.view, spacing) }
@@ -84,6 +84,25 @@ test "random scenes match the plain version, in rows or shuffled" (seed: u32) {
   var scan = Sensor { spacing: 20.0, noise: 3.0, dust: 0.01, dropouts: 0.05, seed }.scan(blocks)
   if rng.chance(0.5) { rng.shuffle(edit scan) }
   expect outcome(scan, counter_for(20)) == plain.measure(scan, counter_for(20))
+}
+
+test "a small parcel of any shape, in a scan that four cores share, matches it too" (seed: u32) {
+  var rng = random.new(seed)
+  block = Block {
+    length: F64(rng.between(20, 300)),
+    width: F64(rng.between(10, 50)),
+    height: F64(rng.between(1, 150)),
+    x: F64(rng.between(-200, 200)),
+    y: F64(rng.between(-150, 150)),
+    degrees: 180.0 * rng.float(),
+    shape: rng.choice(Shape.all) else panic("there are shapes"),
+  }
+
+  overhead = Sensor { spacing: 7.5, noise: 2.0, dust: 0.002, dropouts: 0.03, strays: 0.3, seed }
+  var scan = overhead.scan([block])
+  if rng.chance(0.2) { rng.shuffle(edit scan) }
+  counter = Counter { ..counter_for(rng.between(3, 9)), speck_neighbors: u8(rng.below(6)) }
+  expect outcome(scan, counter) == plain.measure(scan, counter)
 }
 
 test "any points and settings match the plain version" (scan: List<Point>, counter: Counter) {

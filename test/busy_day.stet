@@ -1,0 +1,68 @@
+// Compares built code, on its real threads and vectors, with the plain version on a busy counter's
+// scans.
+
+import parcel { Counter, Point, View }
+import random
+import ../bench/day
+import ../tests/plain
+
+data Wrong { what: Text }
+
+// The plain version takes too long on more points than this.
+const most_for_plain = 40_000
+
+fn outcome(scan: [Point], counter: Counter) -> plain.Outcome {
+  found = parcel.measure(scan, counter) catch e {
+    return match e {
+      :no_parcel => :no_parcel
+      :touches_edge => :touches_edge
+    }
+  }
+
+  :measured(found.points(), found.box)
+}
+
+// A finer calibration has a shorter reach, which leaves more of a scan's points in doubt.
+fn check_customers() {
+  counters = [5000.0, 30_000.0, 300_000.0].map(points => {
+    empty_scan = day.sensor_with(points, 0).scan([])
+    counter = parcel.calibrate(empty_scan)
+    if counter != plain.calibrate(empty_scan, counter.clearance) {
+      fail Wrong { what: "a counter" }
+    }
+
+    counter
+  })
+
+  for number in 0..90 {
+    (scan, counter) = (day.customer(number).scan, counters[number % 3])
+    if scan.size <= most_for_plain and outcome(scan, counter) != plain.measure(scan, counter) {
+      fail Wrong { what: "customer {number}" }
+    }
+  }
+}
+
+// Each core gets more points than a speck's tag can number. A slab is all kept, and specks that are
+// far apart above it all go.
+fn check_huge_shuffled_scan() {
+  var rng = random.new(1)
+  var scan = List.filled_by(1000 * 1000, i => Point { x: i16(i % 1000), y: i16(i / 1000), z: 9000 })
+  for i in 0..2500 {
+    scan.push(Point { x: i16(i % 50 * 20), y: i16(i / 50 * 20), z: 8000 })
+  }
+
+  rng.shuffle(edit scan)
+
+  view = View { min_x: -5000, max_x: 5000, min_y: -5000, max_y: 5000 }
+  found = parcel.measure(scan, Counter(10_000, view, 1))
+  box = found.box
+  if found.points() != scan.filter(point => point.z == 9000)
+      or (box.length, box.width, box.height) != (999, 999, 1000) {
+    fail Wrong { what: "the huge scan" }
+  }
+}
+
+fn main() {
+  check_customers()
+  check_huge_shuffled_scan()
+}

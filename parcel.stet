@@ -6,8 +6,8 @@ pub module
 import ./src/bulge { find_bulge, is_enough }
 import ./src/calibration { counter_from }
 import ./src/classes { Shipment, cheapest, fits, meets, missed_limits }
-import ./src/counter { default_clearance, is_clear_of_edge, sieve_for, touches_edge }
 import ./src/cloud { Cloud }
+import ./src/counter { default_clearance, is_clear_of_edge, sieve_for, touches_edge }
 import ./src/faces { FarEnds }
 import ./src/points
 import ./src/search { snuggest_heading }

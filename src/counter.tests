@@ -1,4 +1,5 @@
 import random
+import ../tests/plain
 import ./specks { retained }
 
 const counter = Counter {
@@ -62,7 +63,7 @@ test "one point at the edge is noticed wherever it comes in the scan" {
 
 test "a cloud touches the edge if any of its points does" (scan: List<Point>, at: Counter) {
   cloud = all_of(scan)
-  claim touches_edge(cloud, at) == cloud.points().any(point => not is_clear_of_edge(point, at))
+  expect touches_edge(cloud, at) == cloud.points().any(point => plain.is_at_edge(point, at))
 }
 
 test "points close to the edge, at several depths, are judged one by one" (seed: u32) {
@@ -73,8 +74,8 @@ test "points close to the edge, at several depths, are judged one by one" (seed:
     Point { x: i16(x), y: i16(y), z: i16(z) }
   })
 
-  claim touches_edge(all_of(points), counter)
-    == points.any(point => not is_clear_of_edge(point, counter))
+  expect touches_edge(all_of(points), counter)
+    == points.any(point => plain.is_at_edge(point, counter))
 }
 
 test "a run of raised points is kept wherever it starts and ends" (start: u8, size: u8) {

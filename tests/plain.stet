@@ -17,7 +17,7 @@ pub fn measure(scan: [Point], counter: Counter) -> Outcome {
 }
 
 // Distances here are multiplied by the countertop's depth, to keep them whole.
-fn is_at_edge(point: Point, counter: Counter) -> Bool {
+pub fn is_at_edge(point: Point, counter: Counter) -> Bool {
   (x, y, z) = (point.x * counter.depth, point.y * counter.depth, Int(point.z))
   view = counter.view
   gaps = [x - view.min_x * z, view.max_x * z - x, y - view.min_y * z, view.max_y * z - y]

@@ -78,6 +78,15 @@ test "points close to the edge, at several depths, are judged one by one" (seed:
     == points.any(point => plain.is_at_edge(point, counter))
 }
 
+test "a deep point can be the one at the edge, if the view is off to one side" {
+  side = i16(each(1, -1))
+  (near, far) = (100 * side, 900 * side)
+  view = View { min_x: min(near, far), max_x: max(near, far), min_y: -300, max_y: 300 }
+  points = [Point { x: 105 * side, y: 0, z: 1000 }, Point { x: 200 * side, y: 0, z: 500 }]
+  expect touches_edge(all_of(points), Counter { ..counter, view })
+  expect not touches_edge(all_of(points[1..]), Counter { ..counter, view })
+}
+
 test "a run of raised points is kept wherever it starts and ends" (start: u8, size: u8) {
   scan = List.filled_by(100, i => {
     is_parcel = start % 50 <= i < start % 50 + size % 60

@@ -1,12 +1,13 @@
 import random
 import ../tests/plain
 import ./cloud { stripe_size }
-import ./counter { Sieve }
+import ./counter { Distance, Sieve }
 import ./points { Point }
 import ./specks { retained }
 
-fn expect_same_box(scan: [Point], neighbors: u8) {
-  cloud = retained(scan, Sieve { deepest: 900, reach: 0, neighbors })
+// With a long reach, few points look like the end of a row, so the first polygon is a poor one.
+fn expect_same_box(scan: [Point], reach: Distance, neighbors: u8) {
+  cloud = retained(scan, Sieve { deepest: 900, reach, neighbors })
   outline = cloud.outline.map(corner => Point { x: corner.x, y: corner.y, z: 900 })
   points = cloud.points()
   expect Set.of(points).has_all(Set.of(outline))
@@ -15,8 +16,16 @@ fn expect_same_box(scan: [Point], neighbors: u8) {
 
 const lost = Point { x: 0, y: 0, z: 0 }
 
-test "any points have the same box as their outline" (first: Corner, rest: List<Corner>) {
-  expect_same_box(([first] + rest).map(corner => Point { x: corner.x, y: corner.y, z: 900 }), 0)
+test "any points have the same box as their outline" (
+  first: Corner,
+  rest: List<Corner>,
+  reach: Distance,
+) {
+  expect_same_box(
+    ([first] + rest).map(corner => Point { x: corner.x, y: corner.y, z: 900 }),
+    reach,
+    0,
+  )
 }
 
 test "so do lines, slabs and disks of any size, spread over many stripes" (seed: u32) {
@@ -36,12 +45,16 @@ test "so do lines, slabs and disks of any size, spread over many stripes" (seed:
     scan.push(Point { x: i16(x), y: i16(y), z: 900 })
   }
 
-  expect_same_box(scan, 0)
+  expect_same_box(scan, (1 << rng.below(16)) - 1, 0)
+}
+
+test "a level line keeps its ends, though they come in the middle of the scan" {
+  expect_same_box([i16(0), -50, 70, 5].map(x => Point { x, y: 7, z: 900 }), 200, 1)
 }
 
 test "points that are all kept late have an outline" {
   pair = [Point { x: 3, y: 4, z: 900 }, Point { x: 90, y: -7, z: 900 }]
-  expect_same_box(pair + List.filled(stripe_size, lost) + pair, 1)
+  expect_same_box(pair + List.filled(stripe_size, lost) + pair, 0, 1)
 }
 
 test "the outline of a large slab has few of its points" {

@@ -100,12 +100,15 @@ inline fn shallowest_cut(
   classes: [ShippingClass],
   price: Int,
 ) -> Cut? {
-  claim if result is some(cut) { is_cut_into(cut, shipment, face, classes, price) }
+  claim if result is some(cut) {
+    cut.class < classes.size
+      and classes[cut.class].price < price
+      and 1 <= cut.side < side_at(shipment, face)
+      and fits(classes[cut.class], pressed(shipment, face, cut.side))
+  }
 
   var best: Cut? = none
   for index, class in classes {
-    invariant if best is some(cut) { is_cut_into(cut, shipment, face, classes, price) }
-
     if class.price >= price { continue }
     side = longest_within_maximums(shipment, face, class)
     if side < 1 { continue }
@@ -118,19 +121,6 @@ inline fn shallowest_cut(
   }
 
   best
-}
-
-spec fn is_cut_into(
-  cut: Cut,
-  shipment: Shipment,
-  face: Face,
-  classes: [ShippingClass],
-  price: Int,
-) -> Bool {
-  cut.class < classes.size
-    and classes[cut.class].price < price
-    and 1 <= cut.side < side_at(shipment, face)
-    and fits(classes[cut.class], pressed(shipment, face, cut.side))
 }
 
 // Returns the longest that a side can be left, up to 1 mm less than it is now.

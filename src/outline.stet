@@ -1,7 +1,6 @@
 // Cuts a cloud's thousands of points down to the few that may be furthest in some direction, seen
 // from above. Any upright box that holds those holds them all.
 
-import arrays
 import masks
 import cpu/simd512
 import ./cloud { Share }
@@ -41,12 +40,13 @@ type Fence {
 inline fn Fence.new(polygon: Polygon) -> Fence {
   var low_ys = [i16(0); sector_count], high_ys = [i16(0); sector_count]
   var low_y = i16.max_value(), high_y = i16.min_value()
-  edges: [Edge; sector_count] = arrays.filled_by(sector => {
+  var edges = [Edge(Corner { x: 0, y: 0 }, Corner { x: 0, y: 0 }); sector_count]
+  for sector in 0..sector_count {
     (from, to) = polygon.ends(sector)
     (low_ys[sector], high_ys[sector]) = (min(from.y, to.y), max(from.y, to.y))
     (low_y, high_y) = (min(low_y, from.y), max(high_y, from.y))
-    Edge(from, to)
-  })
+    edges[sector] = Edge(from, to)
+  }
 
   Fence { edges, low_ys, high_ys, low_y, high_y }
 }

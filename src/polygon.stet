@@ -1,7 +1,6 @@
 // A polygon just inside a cloud's outline, seen from above. A point inside it is never the furthest
 // in any direction, so it can't decide the box.
 
-import arrays
 import cpu/simd512
 import ./upright { heading_scale }
 
@@ -25,19 +24,26 @@ pub const trials_per_sector = trial_count / sectors_per_side
 
 pub type Sector = Int where 0 <= it < sector_count
 
-fn first_direction(sector: Sector) -> (i16, i16) {
-  dx = i16(heading_scale)
-  dy = i16(sector % sectors_per_side * trials_per_sector - heading_scale)
-  match sector / sectors_per_side {
-    0 => (dx, dy)
-    1 => (-dy, dx)
-    2 => (-dx, -dy)
-    else => (dy, -dx)
-  }
-}
+type Directions { dxs: [i16; sector_count], dys: [i16; sector_count] }
 
-const first_dxs: [i16; sector_count] = arrays.filled_by(sector => first_direction(sector).0)
-const first_dys: [i16; sector_count] = arrays.filled_by(sector => first_direction(sector).1)
+// The direction in which each sector begins.
+const starts = first_directions()
+
+fn first_directions() -> Directions {
+  var all = Directions { dxs: [0; sector_count], dys: [0; sector_count] }
+  for sector in 0..sector_count {
+    dx = i16(heading_scale)
+    dy = i16(sector % sectors_per_side * trials_per_sector - heading_scale)
+    (all.dxs[sector], all.dys[sector]) = match sector / sectors_per_side {
+      0 => (dx, dy)
+      1 => (-dy, dx)
+      2 => (-dx, -dy)
+      else => (dy, -dx)
+    }
+  }
+
+  all
+}
 
 // Each corner is the furthest point in its sector's first direction, so they go counterclockwise.
 // Several in a row may be the same. It starts out empty.
@@ -51,7 +57,7 @@ pub simd fn Polygon.of(points: [Corner]) -> Polygon {
   var corners = [u32(0); sector_count], positions = [i32.min_value(); sector_count]
   for point in points {
     for k in 0..sector_count {
-      position = i32(first_dxs[k]) * point.x + i32(first_dys[k]) * point.y
+      position = i32(starts.dxs[k]) * point.x + i32(starts.dys[k]) * point.y
       corners[k] = if position > positions[k] { point.packed() } else { corners[k] }
       positions[k] = max(positions[k], position)
     }

@@ -3,7 +3,6 @@
 // Every heading is tried, one in each lane, but only on the points that can be furthest along it.
 // Those are the two ends of its sector's edge in a Polygon, and the few that are beyond that edge.
 
-import arrays
 import masks
 import cpu/simd512
 import ./points { lanes }
@@ -92,8 +91,16 @@ inline fn reach_to(edit furthest: [[i32; 16]; sector_rows], point: Corner, side:
 }
 
 // A footprint is the product of its spans, divided by its heading's length squared.
-const area_scales: [F32; trial_count] =
-  arrays.filled_by(trial => 1.0 / F32(trial_heading(trial).length_squared()))
+const area_scales = inverse_lengths_squared()
+
+fn inverse_lengths_squared() -> [F32; trial_count] {
+  var scales = [F32(0); trial_count]
+  for trial in 0..trial_count {
+    scales[trial] = 1.0 / F32(trial_heading(trial).length_squared())
+  }
+
+  scales
+}
 
 // An estimate is rounded five times, each by no more than a part in 16 million.
 const estimate_slack: F32 = 1.000_01

@@ -65,29 +65,52 @@ The package can't measure what the sensor doesn't see, such as black film that r
 
 ## What's proved
 
-- Every retained point lies inside the reported box, and a millimeter off any side would leave one out.
-- No measured parcel has a retained point at the scan's edge, and only a measured parcel can be quoted.
-- The chosen class meets every size and weight limit, for any sides within the margins.
+- The chosen class meets every size and weight limit, for any sides within the margins of the reported box.
 - No cheaper class does, and a quote is refused only if no class does.
 - A quote's bulge names a cheaper class, which the box fits once it's pressed in by that depth.
+- The box is fitted to an outline, which is usually about 100 of the points, raised to the parcel's top. It holds all of those, and a millimeter off any side would leave one out. Finding the outline and the top is only tested.
 
 ## What's only tested
 
-- Which points are retained, which heading is chosen, and that good scans aren't refused. These, and the sides, are compared with the plain version in tests/plain.stet.
+- That every retained point lies inside the reported box, that the box is snug around them, and that none is at the scan's edge. These were proved before the package was tuned, and are now the `tested` claims in parcel.stet.
+- Which points are retained, which heading is chosen, and that good scans aren't refused. These, the sides and calibration are compared with the plain version in tests/plain.stet.
 - That a bulge is found when there is one, that it's the smallest, and which points it lists.
-- Calibration, the misses and the corners.
+- The misses and the corners.
 - That the default margins cover a real carton. That was tried only on a simulated sensor.
 
 Indexes and sums that the compiler couldn't prove safe are checked at run time.
 
 ## Speed
 
-These are from bench/main.stet, on one core of a Xeon with AVX-512. About a quarter of the points are parcel.
+A scan of more than 8,192 points is shared among up to four cores, which gives the same answers as one. `STET_CORES=1` keeps a program to one. These times are from a four-core Xeon with AVX-512, whose own speed drifts by a fifth or so.
+
+bench/busy_counter.stet measures and quotes 400 different scans of 39,000 points on average, against 40 classes. It uses about 4 MB beyond the scans themselves.
+
+| | A scan |
+|-|-:|
+| On four cores | 55 µs |
+| On one core | 80 µs |
+| On four cores, without AVX-512 | 75 µs |
+| With a pause before each scan, when more cores don't help | 200 µs |
+| Before it was tuned | 300 µs, or 530 µs with the pauses |
+
+bench/main.stet repeats one scan, so it's in the cache. About a quarter of the points are parcel.
 
 | Points | `measure` | If they're shuffled | The plain version | `quote` |
 |-:|-:|-:|-:|-:|
-| 4,941 | 32 µs | 85 µs | 2.3 ms | 7 µs |
-| 30,351 | 110 µs | 510 µs | 58 ms | 40 µs |
-| 308,321 | 1.1 ms | 5.4 ms | not timed | 370 µs |
+| 4,941 | 7 µs | 16 µs | 2.4 ms | 1 µs |
+| 30,351 | 22 µs | 94 µs | 72 ms | 6 µs |
+| 308,321 | 110 µs | 850 µs | not timed | 20 µs |
 
-A speck costs more than other points do, and more still if `speck_neighbors` is high. Two million points of pure noise take about 6 seconds.
+It's fastest when a point's neighbors are beside it in the scan. So scans that are much coarser than the calibration's take about as long as shuffled ones. bench/unusual.stet times odder input: two million points of pure noise take 0.2 seconds.
+
+## How it works
+
+| Step | In src/ |
+|-|-|
+| Each core reads stripes of the scan, drops the countertop, and keeps the points that have neighbors in their own stripe | stripes.stet, patches.stet |
+| The few that are left are looked up in the other stripes | doubts.stet |
+| Or, if the scan isn't in rows, it's sorted into a grid | bands.stet, grid.stet |
+| A polygon of extremes rules out all but the outline | polygon.stet, outline.stet |
+| Vectors try 1,024 headings on the outline, and the box is fitted to the best | search.stet, upright.stet |
+| A quote picks the class, and then counts what would stick out of each face | classes.stet, bulge.stet, faces.stet |

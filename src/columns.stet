@@ -1,10 +1,9 @@
 // Scratch space in which vectors look for a point's neighbors.
 
 import masks { Lane32 }
-import cpu/filters
 import ./cloud { Batch, Bounds }
 import ./counter { Distance }
-import ./points { Point, lanes }
+import ./points { Point, append_lanes, lanes, lanes_of }
 import ./scratch
 
 // Points with a list for each coordinate, from position `first` on. They're kept as u16s, since
@@ -16,6 +15,9 @@ pub data Columns { xs: List<u16>, ys: List<u16>, zs: List<u16> }
 pub const first = lanes
 
 pub fn Columns.new(capacity: Size) -> Columns {
+  claim result.xs.size == first + capacity + 2 * lanes
+  claim every z in result.zs { z == 0 }
+
   size = first + capacity + 2 * lanes
   Columns {
     xs: scratch.filled(size, u16(0)),
@@ -30,6 +32,25 @@ pub inline fn Columns.at(self, index: Int) -> Point {
   Point { x: i16.wrap(@xs[index]), y: i16.wrap(@ys[index]), z: i16.wrap(@zs[index]) }
 }
 
+// What's at each position, with the padding.
+pub spec fn Columns.all(self) -> [Point] {
+  opaque
+
+  claim result.size == @xs.size
+  claim every i in 0..result.size { result[i] == @at(i) }
+
+  range_list(0, @xs.size).map(i => @at(i))
+}
+
+// Whether it has these points, with no readings in the padding around them.
+pub spec fn Columns.holds(self, points: [Point]) -> Bool {
+  end = first + points.size
+  end + 2 * lanes <= @xs.size
+    and @all()[first..end] == points
+    and (every i in 0..first { @zs[i] == 0 })
+    and (every i in end..end + lanes { @zs[i] == 0 })
+}
+
 // Writes the selected lanes' points from position `end` on, and returns the new end.
 pub inline fn Columns.append(
   edit self,
@@ -37,17 +58,27 @@ pub inline fn Columns.append(
   selected: u32,
   point_in: fn(Lane32) -> Point,
 ) -> Int {
+  require 0 <= end <= @xs.size - lanes
+  claim @xs.size == old @xs.size and result == end + lanes_of(selected).size
+  claim every i in 0..end { @all()[i] == (old self).all()[i] and @zs[i] == (old @zs)[i] }
+  claim every i in end..result { @all()[i] == point_in(lanes_of(selected)[i - end]) }
+
   var xs = [u16(0); lanes], ys = [u16(0); lanes], zs = [u16(0); lanes]
   for k in 0..lanes { xs[k] = u16.wrap(point_in(k).x) }
   for k in 0..lanes { ys[k] = u16.wrap(point_in(k).y) }
   for k in 0..lanes { zs[k] = u16.wrap(point_in(k).z) }
-  _ = filters.append_selected_u16(xs, selected, edit @xs, end)
-  _ = filters.append_selected_u16(ys, selected, edit @ys, end)
-  filters.append_selected_u16(zs, selected, edit @zs, end)
+  _ = append_lanes(xs, selected, edit @xs, end)
+  _ = append_lanes(ys, selected, edit @ys, end)
+  append_lanes(zs, selected, edit @zs, end)
 }
 
 // Clears what an earlier use left after the last point.
 pub inline fn Columns.end_at(edit self, end: Int) {
+  require 0 <= end <= @xs.size - lanes
+  claim @xs.size == old @xs.size
+  claim every i in 0..end { @all()[i] == (old self).all()[i] and @zs[i] == (old @zs)[i] }
+  claim every i in end..end + lanes { @zs[i] == 0 }
+
   edit after = @zs[end..end + lanes]
   for k in 0..lanes { after[k] = 0 }
 }

@@ -54,6 +54,11 @@ pub fn Counter.new(depth: Distance, view: View, spacing: Spacing) -> Counter {
 // within `reach` millimeters on all three axes. A depth of 0 or less means no reading.
 pub data Sieve { deepest: Distance, reach: Distance, neighbors: u8 }
 
+// The points of a scan whose depth is from 1 to `deepest`.
+pub spec fn raised_in(scan: [Point], deepest: Int) -> [Point] {
+  scan.filter(point => 1 <= point.z <= deepest)
+}
+
 // Keeps the points that stand above the countertop, and aren't specks.
 pub fn sieve_for(counter: Counter) -> Sieve {
   deepest = max(counter.depth - counter.clearance - 1, 0)

@@ -5,9 +5,9 @@ import masks
 import cpu/simd512
 import ./cloud { Share, stripe_size }
 import ./columns { Columns, first }
-import ./counter { Distance, Sieve }
+import ./counter { Distance, Sieve, raised_in }
 import ./patches { Patcher }
-import ./points { Point, lanes }
+import ./points { Point, lanes, picked, picked_from_row }
 
 // The cores that one scan can keep busy. More would spend the time on handing out the work.
 const most_shares = 4
@@ -51,6 +51,9 @@ simd fn read_share(
   stride = share_count * width
   var raised = Columns(width), patcher = Patcher(share, sieve)
   for start in number * width..scan.size by stride {
+    invariant raised.xs.size == first + width + 2 * lanes
+    invariant every i in 0..first { raised.zs[i] == 0 }
+
     stripe = scan[start..].first_items(width)
     next = scan[min(start + stride, scan.size)..].first_items(width)
     size = copy_raised(stripe, next, sieve.deepest, edit raised)
@@ -87,29 +90,51 @@ inline fn copy_raised(
   deepest: Distance,
   edit raised: Columns,
 ) -> Size {
+  proved require first + stripe.size + 2 * lanes <= raised.xs.size
+  proved require every i in 0..first { raised.zs[i] == 0 }
+  claim raised.xs.size == old raised.xs.size
+  claim result == raised_in(stripe, deepest).size and raised.holds(raised_in(stripe, deepest))
+
   var end = first, at = 0
   while at + lanes <= stripe.size {
+    invariant 0 <= at <= stripe.size and first <= end <= first + at
+    invariant raised.xs.size == old raised.xs.size
+    invariant every i in 0..first { raised.zs[i] == 0 }
+    invariant raised.all()[first..end] == raised_in(stripe[..at], deepest)
+
     ahead = at + lookahead
     if ahead < stripe.size { prefetch(stripe, ahead) } else { prefetch(next, ahead - stripe.size) }
     end = append_raised(stripe[at..at + lanes], deepest, edit raised, end)
+    prove stripe[..at + lanes] == stripe[..at] + stripe[at..at + lanes]
     at += lanes
   }
 
   if at < stripe.size {
     var last = [Point { x: 0, y: 0, z: 0 }; lanes]
     last[..stripe.size - at].copy_from(stripe[at..])
+    prove last[..] == stripe[at..] + last[stripe.size - at..]
+    prove raised_in(last[stripe.size - at..], deepest).size == 0
+    prove raised_in(last, deepest) == raised_in(stripe[at..], deepest)
+    prove stripe == stripe[..at] + stripe[at..]
     end = append_raised(last, deepest, edit raised, end)
   }
 
+  prove raised.all()[first..end] == raised_in(stripe, deepest)
   raised.end_at(end)
   end - first
 }
 
 inline fn append_raised(points: [Point], deepest: Distance, edit raised: Columns, end: Int) -> Int {
   require points.size == lanes
+  proved require first <= end <= raised.xs.size - lanes
+  claim raised.xs.size == old raised.xs.size and end <= result <= end + lanes
+  claim every i in 0..first { raised.zs[i] == (old raised.zs)[i] }
+  claim raised.all()[first..result] == (old raised).all()[first..end] + raised_in(points, deepest)
 
   // A depth of 0 or less wraps to more than any Distance.
   selected = masks.bitmask_x32(k => u16.wrap(points[k].z) -% 1 < u16(deepest))
+  proof picked_from_row(points, selected, point => 1 <= point.z <= deepest)
+  prove picked(points, selected) == raised_in(points, deepest)
   if selected == 0 { return end }
   raised.append(end, selected, k => points[k])
 }

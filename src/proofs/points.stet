@@ -1,0 +1,77 @@
+part of points
+
+spec fn lanes_below(mask: u32, end: Int) -> [Int] {
+  claim result.size <= max(end, 0)
+  claim every k in result { 0 <= k < end and has_bit32(mask, k) }
+
+  if end <= 0 { return [] }
+  lanes_below(mask, end - 1) + if has_bit32(mask, end - 1) { [end - 1] } else { [] }
+}
+
+proof fn ones_are_lanes(mask: u32) {
+  claim mask.count_ones() == lanes_below(mask, lanes).size
+
+  prove every end in 0..=lanes {
+    lanes_below(mask, end).size == (u64(mask) & ((u64(1) << end) - 1)).count_ones()
+  } by {
+    if end > 0 { one_more_bit(mask, end - 1) }
+  }
+}
+
+proof fn one_more_bit(mask: u32, k: Int) {
+  require 0 <= k < lanes
+  claim (u64(mask) & ((u64(1) << (k + 1)) - 1)).count_ones()
+    == (u64(mask) & ((u64(1) << k) - 1)).count_ones() + Int(has_bit32(mask, k))
+}
+
+proof fn selected_by_lanes(values: [u16; lanes], mask: u32, end: Int) {
+  require 0 <= end <= lanes
+  claim filters.selected(values, mask, end).size == lanes_below(mask, end).size
+  claim every i in 0..lanes_below(mask, end).size {
+    filters.selected(values, mask, end)[i] == values[lanes_below(mask, end)[i]]
+  }
+
+  if end > 0 { selected_by_lanes(values, mask, end - 1) }
+}
+
+// If one mask has just those lanes of another whose points pass a test, it picks just those points.
+pub proof fn picked_by_test(row: [Point], all: u32, passed: u32, test: fn(Point) -> Bool) {
+  require row.size == lanes
+  require every k in 0..lanes { has_bit32(passed, k) == (has_bit32(all, k) and test(row[k])) }
+  claim picked(row, passed) == picked(row, all).filter(test)
+
+  prove every end in 0..=lanes {
+    picked_below(row, passed, end) == picked_below(row, all, end).filter(test)
+  }
+
+  picked_below_is(row, passed, lanes)
+  picked_below_is(row, all, lanes)
+}
+
+// The same, for a mask that tests the whole row.
+pub proof fn picked_from_row(row: [Point], passed: u32, test: fn(Point) -> Bool) {
+  require row.size == lanes
+  require every k in 0..lanes { has_bit32(passed, k) == test(row[k]) }
+  claim picked(row, passed) == row.filter(test)
+
+  prove every end in 0..=lanes { picked_below(row, passed, end) == row[..end].filter(test) }
+
+  picked_below_is(row, passed, lanes)
+}
+
+spec fn picked_below(row: [Point], mask: u32, end: Int) -> [Point] {
+  require end <= row.size
+
+  if end <= 0 { return [] }
+  picked_below(row, mask, end - 1) + if has_bit32(mask, end - 1) { [row[end - 1]] } else { [] }
+}
+
+proof fn picked_below_is(row: [Point], mask: u32, end: Int) {
+  require 0 <= end <= row.size
+  claim picked_below(row, mask, end).size == lanes_below(mask, end).size
+  claim every i in 0..lanes_below(mask, end).size {
+    picked_below(row, mask, end)[i] == row[lanes_below(mask, end)[i]]
+  }
+
+  if end > 0 { picked_below_is(row, mask, end - 1) }
+}

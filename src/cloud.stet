@@ -7,8 +7,10 @@
 import masks
 import cpu/filters
 import cpu/simd512
-import ./points { Point, has_lane, lanes }
+import ./points { Point, has_lane, lanes, picked, picked_by_test, picked_from_row, picked_has }
 import ./polygon { Corner, Polygon }
+
+part proofs/cloud
 
 // The most points in a stripe. That's several rows of a scan, and fits in the fastest cache.
 pub const stripe_size = 2048
@@ -47,17 +49,81 @@ pub inline fn Batch.put(edit self, lane: Int, point: Point) {
 }
 
 // The mask of the lanes that aren't empty.
-pub inline fn Batch.filled(self) -> u32 { masks.bitmask_x32(k => @zs[k] > 0) }
+pub inline fn Batch.filled(self) -> u32 {
+  claim every k in 0..lanes { has_bit32(result, k) == (@zs[k] > 0) }
+
+  masks.bitmask_x32(k => @zs[k] > 0)
+}
 
 // The mask of the kept points that pass a test.
 pub inline fn Batch.select(self, test: fn(Point) -> Bool) -> u32 {
+  claim every k in 0..lanes {
+    has_bit32(result, k) == (has_bit32(@kept, k) and test(@at(k)))
+  }
+
   masks.bitmask_x32(k => test(@at(k))) & @kept
+}
+
+// Proofs speak of a batch's kept points, all of its points, or those that aren't kept.
+pub spec type Pick = kept | filled | left_out
+
+pub spec fn Batch.mask(self, pick: Pick) -> u32 {
+  opaque
+
+  claim every k in 0..lanes {
+    has_bit32(result, k) == match pick {
+      :kept => has_bit32(@kept, k)
+      :filled => @zs[k] > 0
+      :left_out => @zs[k] > 0 and not has_bit32(@kept, k)
+    }
+  }
+
+  match pick {
+    :kept => @kept
+    :filled => @filled()
+    :left_out => @filled() & ~@kept
+  }
+}
+
+pub spec fn Batch.row(self) -> [Point] {
+  opaque
+
+  claim result.size == lanes and every k in 0..lanes { result[k] == @at(k) }
+
+  range_list(0, lanes).map(k => @at(k))
+}
+
+pub spec fn Batch.points(self, pick: Pick) -> [Point] { picked(@row(), @mask(pick)) }
+
+pub spec fn points_in(batches: [Batch], pick: Pick) -> [Point] {
+  batches.flat_map(batch => batch.points(pick))
+}
+
+// No empty lane is kept.
+pub spec fn Batch.is_sound(self) -> Bool {
+  every k in 0..lanes {
+    if has_bit32(@kept, k) { @zs[k] > 0 }
+  }
+}
+
+// Whether these batches have just these points, with empty lanes only after the last.
+pub spec fn is_laid_out(batches: [Batch], points: [Point]) -> Bool {
+  batches.size == (points.size + lanes - 1) / lanes
+    and every b in 0..batches.size { batches[b].has_from(points, b * lanes) }
+}
+
+pub spec fn Batch.has_from(self, points: [Point], start: Int) -> Bool {
+  start >= 0 and every k in 0..lanes {
+    if start + k < points.size { @at(k) == points[start + k] and @zs[k] > 0 } else { @zs[k] == 0 }
+  }
 }
 
 // The least and the greatest of each coordinate. With no points, `low` is above `high`.
 pub data Bounds { low: Point, high: Point }
 
 pub inline fn Bounds.of(batches: [Batch]) -> Bounds {
+  claim result.are_of(batches)
+
   (low_x, high_x) = extremes(batches, point => point.x)
   (low_y, high_y) = extremes(batches, point => point.y)
   (low_z, high_z) = extremes(batches, point => point.z)
@@ -65,6 +131,22 @@ pub inline fn Bounds.of(batches: [Batch]) -> Bounds {
     low: Point { x: low_x, y: low_y, z: low_z },
     high: Point { x: high_x, y: high_y, z: high_z },
   }
+}
+
+// They hold every kept point, and the least depth is a kept point's, if there are any.
+pub spec fn Bounds.are_of(self, batches: [Batch]) -> Bool {
+  (every batch in batches {
+    every k in 0..lanes {
+      if has_bit32(batch.kept, k) { @hold(batch.at(k)) }
+    }
+  })
+    and (@low.z == i16.max_value() or any batch in batches {
+      any k in 0..lanes { has_bit32(batch.kept, k) and batch.zs[k] == @low.z }
+    })
+}
+
+pub spec fn Bounds.hold(self, point: Point) -> Bool {
+  @low.x <= point.x <= @high.x and @low.y <= point.y <= @high.y and @low.z <= point.z <= @high.z
 }
 
 pub inline fn Bounds.is_empty(self) -> Bool { @low.z > @high.z }
@@ -75,9 +157,43 @@ fn Bounds.widen(edit self, to: Point) {
 }
 
 inline fn extremes(batches: [Batch], coordinate: fn(Point) -> i16) -> (i16, i16) {
+  claim every batch in batches {
+    every k in 0..lanes {
+      if has_bit32(batch.kept, k) { result.0 <= coordinate(batch.at(k)) <= result.1 }
+    }
+  }
+
+  claim result.0 == i16.max_value() or any batch in batches {
+    any k in 0..lanes {
+      has_bit32(batch.kept, k) and coordinate(batch.at(k)) == result.0
+    }
+  }
+
   var lows = [i16.max_value(); lanes], highs = [i16.min_value(); lanes]
-  for batch in batches {
+  for done, batch in batches {
+    invariant every b in 0..done {
+      every k in 0..lanes {
+        if has_bit32(batches[b].kept, k) { lows[k] <= coordinate(batches[b].at(k)) <= highs[k] }
+      }
+    }
+
+    invariant every k in 0..lanes {
+      lows[k] == i16.max_value() or any b in 0..done {
+        has_bit32(batches[b].kept, k) and coordinate(batches[b].at(k)) == lows[k]
+      }
+    }
+
+    spec (lows_before, highs_before) = (lows, highs)
     for k in 0..lanes {
+      invariant every j in 0..lanes {
+        if j < k and has_bit32(batch.kept, j) {
+          lows[j] == min(lows_before[j], coordinate(batch.at(j)))
+            and highs[j] == max(highs_before[j], coordinate(batch.at(j)))
+        } else {
+          lows[j] == lows_before[j] and highs[j] == highs_before[j]
+        }
+      }
+
       value = coordinate(batch.at(k))
       lows[k] = if has_lane(batch.kept, k) { min(lows[k], value) } else { lows[k] }
       highs[k] = if has_lane(batch.kept, k) { max(highs[k], value) } else { highs[k] }
@@ -85,8 +201,19 @@ inline fn extremes(batches: [Batch], coordinate: fn(Point) -> i16) -> (i16, i16)
   }
 
   var low = i16.max_value(), high = i16.min_value()
-  for k in 0..lanes { low = min(low, lows[k]) }
-  for k in 0..lanes { high = max(high, highs[k]) }
+  for k in 0..lanes {
+    invariant every j in 0..k { low <= lows[j] }
+    invariant low == i16.max_value() or any j in 0..k { low == lows[j] }
+
+    low = min(low, lows[k])
+  }
+
+  for k in 0..lanes {
+    invariant every j in 0..k { high >= highs[j] }
+
+    high = max(high, highs[k])
+  }
+
   (low, high)
 }
 

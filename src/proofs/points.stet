@@ -75,3 +75,42 @@ proof fn picked_below_is(row: [Point], mask: u32, end: Int) {
 
   if end > 0 { picked_below_is(row, mask, end - 1) }
 }
+
+pub proof fn picked_has(row: [Point], mask: u32, k: Int) {
+  require row.size == lanes, has_bit32(mask, k)
+  claim picked(row, mask).has(row[k])
+
+  prove every end in k + 1..=lanes { lanes_below(mask, end).has(k) }
+  prove lanes_of(mask).has(k)
+}
+
+// A loop that takes the lowest bit each time visits the lanes in order.
+pub proof fn lowest_lane(mask: u32) {
+  require mask != 0
+  claim 0 <= mask.trailing_zeros() < lanes and has_bit32(mask, mask.trailing_zeros())
+  claim every k in 0..mask.trailing_zeros() { not has_bit32(mask, k) }
+  claim every k in 0..lanes {
+    has_bit32(mask & (mask - 1), k) == (has_bit32(mask, k) and k != mask.trailing_zeros())
+  }
+}
+
+pub proof fn lowest_lane_is_first(mask: u32) {
+  require mask != 0
+  claim lanes_of(mask) == [mask.trailing_zeros()] + lanes_of(mask & (mask - 1))
+
+  lowest_lane(mask)
+  lanes_after(mask, mask & (mask - 1), mask.trailing_zeros(), lanes)
+}
+
+proof fn lanes_after(mask: u32, rest: u32, lowest: Int, end: Int) {
+  require has_bit32(mask, lowest), 0 <= end <= lanes
+  require every k in 0..lowest { not has_bit32(mask, k) }
+  require every k in 0..lanes { has_bit32(rest, k) == (has_bit32(mask, k) and k != lowest) }
+  claim if end <= lowest {
+    lanes_below(mask, end).size == 0 and lanes_below(rest, end).size == 0
+  } else {
+    lanes_below(mask, end) == [lowest] + lanes_below(rest, end)
+  }
+
+  if end > 0 { lanes_after(mask, rest, lowest, end - 1) }
+}

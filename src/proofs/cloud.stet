@@ -1,0 +1,95 @@
+part of cloud
+
+pub proof fn points_in_join(some_batches: [Batch], more: [Batch], pick: Pick) {
+  claim points_in(some_batches + more, pick)
+    == points_in(some_batches, pick) + points_in(more, pick)
+}
+
+pub proof fn points_in_next(batches: [Batch], b: Int, pick: Pick) {
+  require 0 <= b < batches.size
+  claim points_in(batches[..b + 1], pick) == points_in(batches[..b], pick) + batches[b].points(pick)
+}
+
+pub proof fn filled_points(batch: Batch) {
+  claim batch.points(:filled) == batch.row().filter(point => point.z > 0)
+
+  picked_from_row(batch.row(), batch.mask(:filled), point => point.z > 0)
+}
+
+pub proof fn laid_out_points(batches: [Batch], points: [Point]) {
+  require is_laid_out(batches, points)
+  claim points_in(batches, :filled) == points
+
+  laid_out_up_to(batches, points, batches.size)
+}
+
+proof fn laid_out_up_to(batches: [Batch], points: [Point], end: Int) {
+  require is_laid_out(batches, points), 0 <= end <= batches.size
+  claim points_in(batches[..end], :filled) == points[..min(end * lanes, points.size)]
+
+  if end > 0 {
+    laid_out_up_to(batches, points, end - 1)
+    points_in_next(batches, end - 1, :filled)
+    batch_from(batches[end - 1], points, (end - 1) * lanes)
+  }
+}
+
+proof fn batch_from(batch: Batch, points: [Point], start: Int) {
+  require batch.has_from(points, start), start <= points.size
+  claim batch.points(:filled) == points[start..min(start + lanes, points.size)]
+
+  (row, size) = (batch.row(), min(lanes, points.size - start))
+  filled_points(batch)
+  filter_all(row[..size], point => point.z > 0)
+  filter_none(row[size..], point => point.z > 0)
+  filter_join(row[..size], row[size..], point => point.z > 0)
+  prove row == row[..size] + row[size..]
+  prove row[..size] == points[start..start + size]
+}
+
+// Whether two runs of batches differ only in which lanes are kept.
+pub spec fn has_same_points(batches: [Batch], others: [Batch]) -> Bool {
+  batches.size == others.size and every b in 0..batches.size {
+    batches[b].xs == others[b].xs
+      and batches[b].ys == others[b].ys
+      and batches[b].zs == others[b].zs
+  }
+}
+
+pub proof fn same_points(batches: [Batch], others: [Batch]) {
+  require has_same_points(batches, others)
+  claim points_in(batches, :filled) == points_in(others, :filled)
+
+  prove every b in 0..batches.size { batches[b].points(:filled) == others[b].points(:filled) } by {
+    filled_points(batches[b])
+    filled_points(others[b])
+    prove batches[b].row() == others[b].row()
+  }
+
+  flat_map_same(batches, batch => batch.points(:filled), others, batch => batch.points(:filled))
+}
+
+// Each picked lane's point is in the list.
+pub proof fn lane_is_listed(batches: [Batch], b: Int, k: Int, pick: Pick) {
+  require 0 <= b < batches.size, 0 <= k < lanes, has_bit32(batches[b].mask(pick), k)
+  claim points_in(batches, pick).has(batches[b].at(k))
+
+  picked_has(batches[b].row(), batches[b].mask(pick), k)
+  points_in_next(batches, b, pick)
+  points_in_join(batches[..b + 1], batches[b + 1..], pick)
+  prove batches == batches[..b + 1] + batches[b + 1..]
+}
+
+// And each point in the list is a picked lane's.
+pub proof fn listed_is_lane(batches: [Batch], point: Point, pick: Pick) {
+  require points_in(batches, pick).has(point)
+  claim any batch in batches {
+    any k in 0..lanes { has_bit32(batch.mask(pick), k) and batch.at(k) == point }
+  }
+
+  if batches.size > 0 {
+    last = batches.size - 1
+    points_in_next(batches, last, pick)
+    if not batches[last].points(pick).has(point) { listed_is_lane(batches[..last], point, pick) }
+  }
+}

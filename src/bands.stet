@@ -91,4 +91,5 @@ simd fn keep_all_but(edit share: Share, specks: [List<Speck>]) {
   share.kept = batches.sum(batch => batch.kept.count_ones())
   share.inner = Polygon.of(sample)
   share.doubts.clear()
+  share.has_unlisted = false
 }

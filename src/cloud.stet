@@ -7,8 +7,11 @@
 import masks
 import cpu/filters
 import cpu/simd512
-import ./points { Point, has_lane, lanes, picked, picked_by_test, picked_from_row, picked_has }
-import ./polygon { Corner, Polygon }
+import ./points {
+  Point, has_lane, lanes, lanes_of, lowest_lane_is_first, picked, picked_by_test, picked_from_row,
+  picked_has,
+}
+import ./polygon { Corner, Polygon, sector_count }
 
 part proofs/cloud
 
@@ -45,6 +48,16 @@ pub inline fn Batch.put(edit self, lane: Int, point: Point) {
   require 0 <= lane < lanes
 
   (@xs[lane], @ys[lane], @zs[lane]) = (point.x, point.y, point.z)
+  @kept |= u32(1) << lane
+}
+
+pub inline fn Batch.keep(edit self, lane: Int) {
+  require 0 <= lane < lanes
+  claim self == Batch { ..old self, kept: @kept }
+  claim every k in 0..lanes {
+    has_bit32(@kept, k) == (has_bit32(old @kept, k) or k == lane)
+  }
+
   @kept |= u32(1) << lane
 }
 
@@ -222,27 +235,118 @@ inline fn extremes(batches: [Batch], coordinate: fn(Point) -> i16) -> (i16, i16)
 pub data Patch { start: Size, end: Size, bounds: Bounds }
 
 // A point that isn't kept yet, and where it is in its share.
-pub data Doubt { point: Point, lane: u8, batch: Size, patch: Size }
+pub data Doubt { point: Point, lane: u8, batch: Size }
+
+// Lists the points that aren't kept, given the batch's position in its share.
+pub inline fn Batch.list_doubts(self, position: Size, edit doubts: List<Doubt>) {
+  claim doubts == old doubts + @doubts(position)
+
+  var left = @filled() & ~@kept
+  spec all = @doubts(position)
+  spec var done = 0
+  prove left == @mask(:left_out) by { unfold @mask(:left_out) 1 }
+  while left != 0 {
+    invariant 0 <= done <= all.size and doubts == old doubts + all[..done]
+    invariant lanes_of(left) == lanes_of(@mask(:left_out))[done..]
+
+    proof lowest_lane_is_first(left)
+    lane = left.trailing_zeros()
+    doubts.push(Doubt { point: @at(lane), lane: u8(lane), batch: position })
+    left &= left - 1
+    spec done += 1
+  }
+}
+
+pub spec fn Batch.doubts(self, position: Size) -> [Doubt] {
+  opaque
+  spec left = lanes_of(@mask(:left_out))
+  claim result.size == left.size and every i in 0..left.size {
+    result[i] == Doubt { point: @at(left[i]), lane: u8(left[i]), batch: position }
+  }
+
+  lanes_of(@mask(:left_out)).map(k => {
+    lane = k.clamp(0, lanes - 1)
+    Doubt { point: @at(lane), lane: u8(lane), batch: position }
+  })
+}
+
+// A doubt for each point that isn't kept.
+pub spec fn doubts_of(batches: [Batch]) -> [Doubt] {
+  require batches.size <= 1 << 48
+
+  last = batches.last() else return []
+  doubts_of(batches[..batches.size - 1]) + last.doubts(batches.size - 1)
+}
 
 pub data Share {
   batches: List<Batch> = [],
   // There's one for each stripe, even if it's empty.
   patches: List<Patch> = [],
-  // These count the points.
-  filled: Size = 0,
+  // The number of kept points.
   kept: Size = 0,
   // Those that are still to be settled. A stripe that isn't in rows has too many to list.
   doubts: List<Doubt> = [],
+  has_unlisted: Bool = false,
   // The extremes of some of the kept points, as a first guess at the outline.
-  inner: Polygon = Polygon {},
+  inner: Polygon = Polygon.empty(),
+}
+
+// Its patches and its count agree with its batches.
+pub spec fn Share.is_sound(self) -> Bool {
+  is_tiled(@patches, @batches.size)
+    and (every patch in @patches { patch.bounds.are_of(@batches[patch.start..patch.end]) })
+    and (every batch in @batches { batch.is_sound() })
+    and @kept == kept_count(@batches)
+}
+
+// Each patch starts where the last one ended, and together they have `size` batches.
+pub spec fn is_tiled(patches: [Patch], size: Int) -> Bool {
+  (every patch in patches { patch.start <= patch.end <= size })
+    and (every j in 0..patches.size {
+      every i in 0..j { i + 1 < j or patches[i].end == patches[j].start }
+    })
+    and if patches.size == 0 {
+      size == 0
+    } else {
+      patches[0].start == 0 and patches[patches.size - 1].end == size
+    }
+}
+
+pub spec fn kept_count(batches: [Batch]) -> Int { batches.sum(batch => batch.kept.count_ones()) }
+
+// The batches of the share's stripe number `turn`, if it has one.
+pub spec fn Share.turn(self, turn: Int) -> [Batch] {
+  if @patches.get(turn) is some(patch) and patch.start <= patch.end <= @batches.size {
+    @batches[patch.start..patch.end]
+  } else {
+    []
+  }
+}
+
+// Whether a kept point is above this corner.
+pub spec fn has_corner(batches: [Batch], corner: Corner) -> Bool {
+  any batch in batches {
+    any k in 0..lanes { has_bit32(batch.kept, k) and batch.corner(k) == corner }
+  }
+}
+
+// Its doubts and its polygon are what they say they are.
+pub spec fn Share.is_ready(self) -> Bool {
+  @is_sound()
+    and (@has_unlisted or @doubts == doubts_of(@batches))
+    and (@inner.is_empty() or every k in 0..sector_count { has_corner(@batches, @inner.corner(k)) })
 }
 
 pub inline fn Share.batches_in(self, patch: Patch) -> [Batch] { @batches[patch.start..patch.end] }
 
+// Keeps a doubt after all. Keeping one twice changes nothing.
 pub fn Share.keep(edit self, doubt: Doubt) {
-  @batches[doubt.batch].kept |= u32(1) << doubt.lane
-  @patches[doubt.patch].bounds.widen(doubt.point)
+  if has_lane(@batches[doubt.batch].kept, doubt.lane) { return }
+  @batches[doubt.batch].keep(doubt.lane)
   @kept += 1
+  for edit patch in @patches {
+    if patch.start <= doubt.batch < patch.end { patch.bounds.widen(doubt.point) }
+  }
 }
 
 // Any upright box that holds the `outline` holds every kept point, and its own points are kept

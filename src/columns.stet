@@ -51,6 +51,19 @@ pub spec fn Columns.holds(self, points: [Point]) -> Bool {
     and (every i in end..end + lanes { @zs[i] == 0 })
 }
 
+pub spec fn Columns.points(self, size: Int) -> [Point] {
+  require 0 <= size <= @xs.size - first
+
+  @all()[first..first + size]
+}
+
+// Whether it holds `size` points, all of them readings.
+pub spec fn Columns.has_readings(self, size: Int) -> Bool {
+  0 <= size <= @xs.size - first
+    and @holds(@points(size))
+    and every point in @points(size) { point.z > 0 }
+}
+
 // Writes the selected lanes' points from position `end` on, and returns the new end.
 pub inline fn Columns.append(
   edit self,
@@ -85,6 +98,8 @@ pub inline fn Columns.end_at(edit self, end: Int) {
 
 pub inline fn Columns.batch_at(self, start: Int, kept: u32) -> Batch {
   require 0 <= start <= @xs.size - lanes
+  claim result.kept == kept
+  claim every k in 0..lanes { result.at(k) == @all()[start + k] }
 
   var batch = Batch { kept }
   for k in 0..lanes { batch.xs[k] = i16.wrap(@xs[start + k]) }
@@ -113,6 +128,15 @@ pub inline fn Nearby.around(bounds: Bounds, reach: Distance) -> Nearby {
 pub inline fn Nearby.count_kept(self, batches: [Batch]) -> Int {
   var count = 0
   for batch in batches { count += batch.select(point => @has(point)).count_ones() }
+  count
+}
+
+pub inline fn Nearby.count_filled(self, batches: [Batch]) -> Int {
+  var count = 0
+  for batch in batches {
+    count += masks.bitmask_x32(k => @has(batch.at(k))).count_ones()
+  }
+
   count
 }
 

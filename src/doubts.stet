@@ -16,9 +16,13 @@ const plenty = 256
 // Whether every doubt is listed, and there are few enough that comparing each pair of them takes
 // less time than sorting the whole cloud would.
 pub fn has_few_doubts(shares: [Share]) -> Bool {
+  claim if result {
+    every share in shares { not share.has_unlisted }
+  }
+
+  if shares.any(share => share.has_unlisted) { return false }
   doubts = shares.sum(share => share.doubts.size)
-  filled = shares.sum(share => share.filled)
-  doubts == filled - shares.sum(share => share.kept) and doubts <= (128 * filled).isqrt()
+  doubts <= (128 * (doubts + shares.sum(share => share.kept))).isqrt()
 }
 
 // Keeps the doubts that have enough neighbors, given the sum of the shares' counts, and adds them

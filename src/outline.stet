@@ -11,14 +11,14 @@ import ./polygon { Corner, Edge, Polygon, sector_count }
 // of the kept points, and only kept points.
 pub simd fn outline_in(shares: [Share], number: Size, take points: List<Corner>) -> List<Corner> {
   simd512.enable()
-  var polygon = Polygon {}
+  var polygon = Polygon.empty()
   for share in shares { polygon.merge(share.inner) }
 
   // An empty polygon lets no point in. Any other may let its own corners in, so the first share
   // adds them.
   if number == 0 and not polygon.is_empty() {
-    for bits in polygon.corners {
-      if points.last() != Corner.unpacked(bits) { points.push(Corner.unpacked(bits)) }
+    for sector in 0..sector_count {
+      if points.last() != polygon.corner(sector) { points.push(polygon.corner(sector)) }
     }
   }
 

@@ -4,10 +4,16 @@
 import cpu/simd512
 import ./upright { heading_scale }
 
+part proofs/polygon
+
 pub data Corner { x: i16, y: i16 }
 
 // A corner as one number, which fits in a lane.
-pub inline fn Corner.packed(self) -> u32 { u32(u16.wrap(@x)) | (u32(u16.wrap(@y)) << 16) }
+pub inline fn Corner.packed(self) -> u32 {
+  claim Corner.unpacked(result) == self
+
+  u32(u16.wrap(@x)) | (u32(u16.wrap(@y)) << 16)
+}
 
 pub inline fn Corner.unpacked(bits: u32) -> Corner {
   Corner { x: i16.wrap(bits), y: i16.wrap(bits >> 16) }
@@ -47,17 +53,48 @@ fn first_directions() -> Directions {
 
 // Each corner is the furthest point in its sector's first direction, so they go counterclockwise.
 // Several in a row may be the same. It starts out empty.
-pub data Polygon {
+pub type Polygon {
   corners: [u32; sector_count] = [0; sector_count],
   positions: [i32; sector_count] = [i32.min_value(); sector_count],
 }
+  claim every k in 0..sector_count {
+    if @positions[0] == i32.min_value() {
+      @positions[k] == i32.min_value() and @corners[k] == 0
+    } else {
+      @positions[k] > i32.min_value()
+    }
+  }
+
+pub inline fn Polygon.empty() -> Polygon { Polygon {} }
+
+// How far a point is in the direction that a sector begins with.
+pub inline fn position_in(sector: Sector, point: Corner) -> i32 {
+  claim result > i32.min_value()
+
+  i32(starts.dxs[sector]) * point.x + i32(starts.dys[sector]) * point.y
+}
 
 pub simd fn Polygon.of(points: [Corner]) -> Polygon {
+  claim result.is_empty() == points.is_empty()
+  claim points.is_empty() or every k in 0..sector_count { points.has(result.corner(k)) }
+  claim every k in 0..sector_count {
+    every point in points { position_in(k, point) <= position_in(k, result.corner(k)) }
+  }
+
   simd512.enable()
   var corners = [u32(0); sector_count], positions = [i32.min_value(); sector_count]
-  for point in points {
+  for done, point in points {
+    invariant every k in 0..sector_count {
+      is_furthest(points[..done], k, corners[k], positions[k])
+    }
+
     for k in 0..sector_count {
-      position = i32(starts.dxs[k]) * point.x + i32(starts.dys[k]) * point.y
+      invariant every j in 0..sector_count {
+        is_furthest(points[..if j < k { done + 1 } else { done }], j, corners[j], positions[j])
+      }
+
+      position = position_in(k, point)
+      proof one_more_point(points, done, k, corners[k], positions[k])
       corners[k] = if position > positions[k] { point.packed() } else { corners[k] }
       positions[k] = max(positions[k], position)
     }
@@ -66,18 +103,34 @@ pub simd fn Polygon.of(points: [Corner]) -> Polygon {
   Polygon { corners, positions }
 }
 
+pub inline fn Polygon.corner(self, sector: Sector) -> Corner { Corner.unpacked(@corners[sector]) }
+
 pub inline fn Polygon.is_empty(self) -> Bool { @positions[0] == i32.min_value() }
 
 // Makes this the polygon of both sets of points.
 pub inline fn Polygon.merge(edit self, other: Polygon) {
+  claim @is_empty() == ((old self).is_empty() and other.is_empty())
+  claim @is_empty() or every k in 0..sector_count {
+    (not (old self).is_empty() and @corner(k) == (old self).corner(k))
+      or (not other.is_empty() and @corner(k) == other.corner(k))
+  }
+
   for k in 0..sector_count {
+    invariant every j in 0..sector_count {
+      if j < k and other.positions[j] > (old @positions)[j] {
+        @corners[j] == other.corners[j] and @positions[j] == other.positions[j]
+      } else {
+        @corners[j] == (old @corners)[j] and @positions[j] == (old @positions)[j]
+      }
+    }
+
     @corners[k] = if other.positions[k] > @positions[k] { other.corners[k] } else { @corners[k] }
     @positions[k] = max(@positions[k], other.positions[k])
   }
 }
 
 pub inline fn Polygon.ends(self, sector: Sector) -> (Corner, Corner) {
-  (Corner.unpacked(@corners[sector]), Corner.unpacked(@corners[(sector + 1) % sector_count]))
+  (@corner(sector), @corner((sector + 1) % sector_count))
 }
 
 // This keeps a dot product with any point within an i32.

@@ -3,7 +3,7 @@
 
 import masks
 import cpu/simd512
-import ./cloud { Share, stripe_size }
+import ./cloud { Share, points_in, stripe_size }
 import ./columns { Columns, first }
 import ./counter { Distance, Sieve, raised_in }
 import ./patches { Patcher }
@@ -12,7 +12,14 @@ import ./points { Point, lanes, picked, picked_from_row }
 // The cores that one scan can keep busy. More would spend the time on handing out the work.
 const most_shares = 4
 
+type ShareCount = Int where 1 <= it <= most_shares
+
 pub fn read_shares(scan: [Point], sieve: Sieve) -> List<Share> {
+  claim 1 <= result.size <= most_shares
+  claim every number, share in result {
+    share.is_ready() and has_read(share, scan, sieve, number, result.size)
+  }
+
   // A small scan is done before the other cores could help.
   share_count = if scan.size <= 4 * stripe_size { 1 } else { most_shares }
 
@@ -20,14 +27,45 @@ pub fn read_shares(scan: [Point], sieve: Sieve) -> List<Share> {
   // and that's still in the cache of the core that fills it.
   var shares = List.filled_by(share_count, _ => share_with_room(scan.size.ceil_div(share_count)))
   shares.parallel_each((number, edit share) => {
+    invariant every done in 0..number {
+      shares[done].is_ready() and has_read(shares[done], scan, sieve, done, share_count)
+    }
+
+    invariant every later in number..share_count { shares[later] == Share {} }
+
     share = read_share(scan, sieve, number, share_count, replace(edit share, Share {}))
   })
 
   shares
 }
 
+// Whether a share has the raised points of its own stripes, a patch for each.
+spec fn has_read(
+  share: Share,
+  scan: [Point],
+  sieve: Sieve,
+  number: Int,
+  count: ShareCount,
+) -> Bool {
+  require 0 <= number and scan.size <= 1 << 48
+
+  (turns, width) = even_stripes(scan.size, count)
+  share.patches.size == turns and every turn in 0..turns {
+    points_in(share.turn(turn), :filled)
+      == raised_in(stripe_of(scan, turn * count + number, width), sieve.deepest)
+  }
+}
+
+// Stripe number `stripe`. The last few may be short or empty.
+spec fn stripe_of(scan: [Point], stripe: Int, width: Int) -> [Point] {
+  start = (stripe * width).clamp(0, scan.size)
+  scan[start..min(start + max(width, 0), scan.size)]
+}
+
 // There's room for a parcel that covers half of the view, and the lists grow if it covers more.
 fn share_with_room(points: Size) -> Share {
+  claim result == Share {}
+
   var share = Share {}
   stripes = points / stripe_size + 1
   share.patches.reserve(stripes + 1)
@@ -41,21 +79,27 @@ simd fn read_share(
   scan: [Point],
   sieve: Sieve,
   number: Size,
-  share_count: Size,
+  share_count: ShareCount,
   take share: Share,
 ) -> Share {
   require number < share_count
+  proved require share == Share {}
+  claim result.is_ready() and has_read(result, scan, sieve, number, share_count)
 
   simd512.enable()
-  width = even_stripe(scan.size, share_count)
-  stride = share_count * width
+  (turns, width) = even_stripes(scan.size, share_count)
   var raised = Columns(width), patcher = Patcher(share, sieve)
-  for start in number * width..scan.size by stride {
+  for turn in 0..turns {
     invariant raised.xs.size == first + width + 2 * lanes
     invariant every i in 0..first { raised.zs[i] == 0 }
+    invariant patcher.is_sound() and patcher.sieve == sieve and patcher.share.patches.size == turn
+    invariant every done in 0..turn {
+      points_in(patcher.share.turn(done), :filled)
+        == raised_in(stripe_of(scan, done * share_count + number, width), sieve.deepest)
+    }
 
-    stripe = scan[start..].first_items(width)
-    next = scan[min(start + stride, scan.size)..].first_items(width)
+    stripe = stripe_at(scan, turn * share_count + number, width)
+    next = stripe_at(scan, (turn + 1) * share_count + number, width)
     size = copy_raised(stripe, next, sieve.deepest, edit raised)
 
     // The memory would be idle during this, so it fetches more of the next stripe.
@@ -67,12 +111,20 @@ simd fn read_share(
   patcher.finish()
 }
 
-// Shrinks the stripes a little, so that each share gets as many.
-fn even_stripe(points: Size, share_count: Size) -> Size {
-  require share_count > 0
+inline fn stripe_at(scan: [Point], stripe: Size, width: Width) -> [Point] {
+  claim result == stripe_of(scan, stripe, width) and result.size <= width
 
-  stripes = max(points.ceil_div(stripe_size), 1).round_up(share_count)
-  max(points.ceil_div(stripes), 1).round_up(lanes)
+  scan[min(stripe * width, scan.size)..].first_items(width)
+}
+
+type Width = Int where 1 <= it <= stripe_size
+
+// Returns how many stripes each share gets, and their width. They shrink a little to come out even.
+fn even_stripes(points: Size, share_count: ShareCount) -> (Size, Width) {
+  claim result.0 * share_count * result.1 >= points and result.0 <= points / stripe_size + 1
+
+  turns = max(points.ceil_div(stripe_size).ceil_div(share_count), 1)
+  (turns, max(points.ceil_div(turns * share_count), 1).round_up(lanes))
 }
 
 // How far ahead of the point that's being read the scan is fetched into the cache.

@@ -1,10 +1,12 @@
 // Scratch space in which vectors look for a point's neighbors.
 
 import masks { Lane32 }
-import ./cloud { Batch, Bounds }
-import ./counter { Distance }
-import ./points { Point, append_lanes, lanes, lanes_of }
+import ./cloud { Batch, Bounds, points_in }
+import ./counter { Distance, is_neighbor, neighbor_count }
+import ./points { Point, append_lanes, lanes, lanes_of, picked_by_test }
 import ./scratch
+
+part proofs/columns
 
 // Points with a list for each coordinate, from position `first` on. They're kept as u16s, since
 // that's what vectors can pack. A vector may read up to `lanes` past either end of the points,
@@ -112,11 +114,26 @@ pub inline fn Columns.batch_at(self, start: Int, kept: u32) -> Batch {
 pub type Nearby { x: Range, y: Range, z: Range }
 
 pub inline fn Nearby.new(point: Point, reach: Distance) -> Nearby {
+  claim if point.z > 0 {
+    every other: Point { result.has(other) == is_neighbor(point, other, reach) }
+  }
+
   Nearby.around(Bounds { low: point, high: point }, reach)
 }
 
 // The readings that are within reach of anywhere in these bounds.
 pub inline fn Nearby.around(bounds: Bounds, reach: Distance) -> Nearby {
+  spec least = bounds.low
+  spec most = bounds.high
+  claim if least.x <= most.x and least.y <= most.y and least.z <= most.z and most.z > 0 {
+    every point: Point {
+      result.has(point)
+        == (least.x - reach <= point.x <= most.x + reach
+          and least.y - reach <= point.y <= most.y + reach
+          and max(least.z - reach, 1) <= point.z <= most.z + reach)
+    }
+  }
+
   (low, high, distance) = (bounds.low, bounds.high, i16(reach))
   Nearby {
     x: Range(low.x.saturating_sub(distance), high.x.saturating_add(distance)),
@@ -125,16 +142,45 @@ pub inline fn Nearby.around(bounds: Bounds, reach: Distance) -> Nearby {
   }
 }
 
-pub inline fn Nearby.count_kept(self, batches: [Batch]) -> Int {
+// Counts a point's neighbors among the kept points.
+pub inline fn count_kept_near(point: Point, reach: Distance, batches: [Batch]) -> Size {
+  claim if point.z > 0 {
+    result == neighbor_count(point, points_in(batches, :kept), reach)
+  }
+
+  nearby = Nearby(point, reach)
   var count = 0
-  for batch in batches { count += batch.select(point => @has(point)).count_ones() }
+  for done, batch in batches {
+    invariant 0 <= count <= done * lanes
+    invariant if point.z > 0 {
+      count == neighbor_count(point, points_in(batches[..done], :kept), reach)
+    }
+
+    found = batch.select(other => nearby.has(other))
+    proof if point.z > 0 { count_next(batches, done, :kept, found, point, reach) }
+    count += found.count_ones()
+  }
+
   count
 }
 
-pub inline fn Nearby.count_filled(self, batches: [Batch]) -> Int {
+// Counts them among all the points, kept or not.
+pub inline fn count_near(point: Point, reach: Distance, batches: [Batch]) -> Size {
+  claim if point.z > 0 {
+    result == neighbor_count(point, points_in(batches, :filled), reach)
+  }
+
+  nearby = Nearby(point, reach)
   var count = 0
-  for batch in batches {
-    count += masks.bitmask_x32(k => @has(batch.at(k))).count_ones()
+  for done, batch in batches {
+    invariant 0 <= count <= done * lanes
+    invariant if point.z > 0 {
+      count == neighbor_count(point, points_in(batches[..done], :filled), reach)
+    }
+
+    found = masks.bitmask_x32(k => nearby.has(batch.at(k)))
+    proof if point.z > 0 { count_next(batches, done, :filled, found, point, reach) }
+    count += found.count_ones()
   }
 
   count
@@ -149,6 +195,10 @@ pub inline fn Nearby.has(self, point: Point) -> Bool {
 type Range { low: u16, width: u16 }
 
 inline fn Range.new(low: i16, high: i16) -> Range {
+  claim if low <= high {
+    every value: i16 { result.has(value) == (low <= value <= high) }
+  }
+
   Range { low: u16.wrap(low), width: u16.wrap(high) -% u16.wrap(low) }
 }
 
@@ -163,10 +213,25 @@ pub inline fn Columns.neighbors_beside(
   neighbors: u8,
 ) -> [u16; lanes] {
   require lanes <= start <= @xs.size - 2 * lanes
+  claim every k in 0..lanes {
+    if @all()[start + k].z > 0 {
+      result[k] == count_beside(@all(), start + k, min(neighbors, lanes), reach)
+    }
+  }
 
   var counts = [u16(0); lanes]
-  for gap in 1..=min(Int(neighbors), lanes) {
+  for gap in 1..min(Int(neighbors), lanes) + 1 {
+    invariant every k in 0..lanes {
+      if @all()[start + k].z > 0 { counts[k] == count_beside(@all(), start + k, gap - 1, reach) }
+    }
+
     for k in 0..lanes {
+      invariant every j in 0..lanes {
+        if @all()[start + j].z > 0 {
+          counts[j] == count_beside(@all(), start + j, if j < k { gap } else { gap - 1 }, reach)
+        }
+      }
+
       nearby = Nearby(@at(start + k), reach)
       counts[k] +%= u16(nearby.has(@at(start + k - gap)))
       counts[k] +%= u16(nearby.has(@at(start + k + gap)))
@@ -176,9 +241,21 @@ pub inline fn Columns.neighbors_beside(
   counts
 }
 
+// The neighbors of the point at `index` that are no more than `gaps` places from it.
+pub spec fn count_beside(points: [Point], index: Int, gaps: Int, reach: Int) -> Int {
+  require 0 <= gaps <= index < points.size - gaps
+  claim 0 <= result <= 2 * gaps
+
+  if gaps == 0 { return 0 }
+  count_beside(points, index, gaps - 1, reach)
+    + Int(is_neighbor(points[index], points[index - gaps], reach))
+    + Int(is_neighbor(points[index], points[index + gaps], reach))
+}
+
 // Returns a bit for each of the points from `start` that's nearby.
 pub inline fn Columns.find_nearby(self, nearby: Nearby, start: Int) -> u32 {
   require 0 <= start <= @xs.size - lanes
+  claim every k in 0..lanes { has_bit32(result, k) == nearby.has(@all()[start + k]) }
 
   masks.bitmask_x32(k => nearby.has(@at(start + k)))
 }

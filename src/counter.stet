@@ -59,6 +59,24 @@ pub spec fn raised_in(scan: [Point], deepest: Int) -> [Point] {
   scan.filter(point => 1 <= point.z <= deepest)
 }
 
+// Whether `other` is a reading that's within reach of the point, on all three axes.
+pub spec fn is_neighbor(point: Point, other: Point, reach: Int) -> Bool {
+  other.z > 0
+    and -reach <= other.x - point.x <= reach
+    and -reach <= other.y - point.y <= reach
+    and -reach <= other.z - point.z <= reach
+}
+
+// If the point is one of the others, this counts it too.
+pub spec fn neighbor_count(point: Point, others: [Point], reach: Int) -> Int {
+  others.count(other => is_neighbor(point, other, reach))
+}
+
+// Whether one of the raised points has enough others near it not to be a speck.
+pub spec fn has_company(point: Point, raised: [Point], sieve: Sieve) -> Bool {
+  neighbor_count(point, raised, sieve.reach) > sieve.neighbors
+}
+
 // Keeps the points that stand above the countertop, and aren't specks.
 pub fn sieve_for(counter: Counter) -> Sieve {
   deepest = max(counter.depth - counter.clearance - 1, 0)

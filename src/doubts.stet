@@ -5,7 +5,7 @@
 
 import cpu/simd512
 import ./cloud { Batch, Cloud, Share }
-import ./columns { Nearby }
+import ./columns { Nearby, count_kept_near }
 import ./counter { Distance }
 import ./points { lanes }
 import ./polygon { Corner }
@@ -68,7 +68,7 @@ pub simd fn neighbors_in(
   counts.grow_to(doubts.size * lanes, 0)
   start = shares[..number].sum(earlier => earlier.doubts.size)
   for index, doubt in share.doubts {
-    counts[start + index] = u16(min(Nearby(doubt.point, reach).count_kept(doubts), plenty))
+    counts[start + index] = u16(min(count_kept_near(doubt.point, reach, doubts), plenty))
   }
 
   for patch in share.patches {
@@ -78,7 +78,7 @@ pub simd fn neighbors_in(
       var close = batch.select(point => around.has(point))
       while close != 0 {
         lane = close.trailing_zeros()
-        found = Nearby(batch.at(lane), reach).count_kept(share.batches_in(patch))
+        found = count_kept_near(batch.at(lane), reach, share.batches_in(patch))
         edit count = counts[index * lanes + lane]
         count = u16(min(count + found, plenty))
         close &= close - 1

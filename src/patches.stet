@@ -6,8 +6,8 @@
 import masks
 import ./cloud { Batch, Bounds, Doubt, Patch, Share, stripe_size }
 import ./cloud { doubts_of, has_corner, has_same_points, is_laid_out, kept_count, points_in }
-import ./columns { Columns, Nearby, first }
-import ./counter { Sieve }
+import ./columns { Columns, count_near, first }
+import ./counter { Sieve, has_company }
 import ./points { Point, append_lanes, first_lanes, lane_numbers, lanes, lanes_of }
 import ./polygon { Corner, Polygon }
 
@@ -24,6 +24,15 @@ pub type Patcher {
   row_ends: Positions = Positions {},
   // Those with some but too few, which may well find more in the next row.
   lacking: Positions = Positions {},
+}
+
+// Whether every kept point has enough neighbors among these.
+pub spec fn keeps_no_speck(batches: [Batch], raised: [Point], sieve: Sieve) -> Bool {
+  every batch in batches {
+    every k in 0..lanes {
+      if has_bit32(batch.kept, k) { has_company(batch.at(k), raised, sieve) }
+    }
+  }
 }
 
 pub spec fn Patcher.is_sound(self) -> Bool {
@@ -56,6 +65,7 @@ pub inline fn Patcher.add(edit self, raised: Columns, size: Size, meanwhile: fn(
   claim @is_sound() and @sieve == old @sieve and @share.patches.size == turn + 1
   claim every earlier in 0..turn { @share.turn(earlier) == (old @share).turn(earlier) }
   claim points_in(@share.turn(turn), :filled) == raised.points(size)
+  claim keeps_no_speck(@share.turn(turn), raised.points(size), @sieve)
 
   spec before = @share
   start = @share.batches.size
@@ -94,6 +104,7 @@ inline fn Patcher.add_batches(edit self, raised: Columns, size: Size, meanwhile:
   claim (old @share.batches).is_prefix_of(@share.batches)
   claim is_laid_out(@share.batches[start..], raised.points(size))
   claim every batch in @share.batches[start..] { batch.is_sound() }
+  claim keeps_no_speck(@share.batches[start..], raised.points(size), @sieve)
   claim @row_ends.size <= stripe_size
   claim every at in @row_ends.all() { is_kept(@share.batches[start..], at) }
   claim every at in @lacking.all() { is_filled(@share.batches[start..], at) }
@@ -108,6 +119,7 @@ inline fn Patcher.add_batches(edit self, raised: Columns, size: Size, meanwhile:
         and @share.batches[b].has_from(raised.points(size), (b - start) * lanes)
     }
 
+    invariant keeps_no_speck(@share.batches[start..], raised.points(size), @sieve)
     invariant @row_ends.size <= index * lanes and @lacking.size <= index * lanes
     invariant 0 <= lonely_count <= index * lanes
     invariant every at in @row_ends.all() { is_kept(@share.batches[start..], at) }
@@ -122,6 +134,12 @@ inline fn Patcher.add_batches(edit self, raised: Columns, size: Size, meanwhile:
     batch = raised.batch_at(first + at, kept)
     prove batch.has_from(raised.points(size), at)
     prove every k in 0..lanes { has_bit32(filled, k) == (batch.zs[k] > 0) }
+    prove every k in 0..lanes {
+      if has_bit32(kept, k) { has_company(batch.at(k), raised.points(size), @sieve) }
+    } by {
+      columns.beside_is_part(raised, size, first + at + k, min(gaps, lanes), reach)
+    }
+
     @row_ends.add(index, masks.bitmask_x32(k => counts[k] <= gaps) & kept)
     @lacking.add(index, filled & ~kept & ~lonely)
     lonely_count += (filled & ~kept & lonely).count_ones()
@@ -133,22 +151,26 @@ inline fn Patcher.add_batches(edit self, raised: Columns, size: Size, meanwhile:
 
 // Searches the whole of a patch for the neighbors of the points at some positions.
 inline fn search_patch(edit batches: [Batch], lacking: [u16], sieve: Sieve, edit kept: Positions) {
+  spec raised = points_in(old batches, :filled)
+  proved require keeps_no_speck(batches, raised, sieve)
   proved require kept.size <= stripe_size and lacking.size <= most_searches
   proved require every batch in batches { batch.is_sound() }
   proved require every at in kept.all() { is_kept(batches, at) }
   proved require every at in lacking { is_filled(batches, at) }
   claim has_same_points(batches, old batches) and every batch in batches { batch.is_sound() }
   claim every at in kept.all() { is_kept(batches, at) }
+  claim keeps_no_speck(batches, raised, sieve)
 
   for done, at in lacking {
+    invariant keeps_no_speck(batches, points_in(old batches, :filled), sieve)
     invariant has_same_points(batches, old batches) and every batch in batches { batch.is_sound() }
     invariant kept.size <= stripe_size + done
     invariant every position in kept.all() { is_kept(batches, position) }
 
-    nearby = Nearby(batches[at / lanes].at(at % lanes), sieve.reach)
+    proof cloud.same_points(batches, old batches)
 
     // The point finds itself too.
-    if nearby.count_filled(batches) > sieve.neighbors {
+    if count_near(batches[at / lanes].at(at % lanes), sieve.reach, batches) > sieve.neighbors {
       batches[at / lanes].keep(at % lanes)
       kept.push(at)
     }

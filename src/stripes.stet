@@ -3,10 +3,10 @@
 
 import masks
 import cpu/simd512
-import ./cloud { Share, points_in, stripe_size }
+import ./cloud { Batch, Share, points_in, stripe_size }
 import ./columns { Columns, first }
 import ./counter { Distance, Sieve, raised_in }
-import ./patches { Patcher }
+import ./patches { Patcher, keeps_no_speck }
 import ./points { Point, lanes, picked, picked_from_row }
 
 // The cores that one scan can keep busy. More would spend the time on handing out the work.
@@ -39,7 +39,8 @@ pub fn read_shares(scan: [Point], sieve: Sieve) -> List<Share> {
   shares
 }
 
-// Whether a share has the raised points of its own stripes, a patch for each.
+// Whether a share has the raised points of its own stripes, a patch for each, and keeps only those
+// with enough neighbors there.
 spec fn has_read(
   share: Share,
   scan: [Point],
@@ -51,9 +52,13 @@ spec fn has_read(
 
   (turns, width) = even_stripes(scan.size, count)
   share.patches.size == turns and every turn in 0..turns {
-    points_in(share.turn(turn), :filled)
-      == raised_in(stripe_of(scan, turn * count + number, width), sieve.deepest)
+    is_from(share.turn(turn), stripe_of(scan, turn * count + number, width), sieve)
   }
+}
+
+spec fn is_from(batches: [Batch], stripe: [Point], sieve: Sieve) -> Bool {
+  raised = raised_in(stripe, sieve.deepest)
+  points_in(batches, :filled) == raised and keeps_no_speck(batches, raised, sieve)
 }
 
 // Stripe number `stripe`. The last few may be short or empty.
@@ -94,8 +99,7 @@ simd fn read_share(
     invariant every i in 0..first { raised.zs[i] == 0 }
     invariant patcher.is_sound() and patcher.sieve == sieve and patcher.share.patches.size == turn
     invariant every done in 0..turn {
-      points_in(patcher.share.turn(done), :filled)
-        == raised_in(stripe_of(scan, done * share_count + number, width), sieve.deepest)
+      is_from(patcher.share.turn(done), stripe_of(scan, done * share_count + number, width), sieve)
     }
 
     stripe = stripe_at(scan, turn * share_count + number, width)

@@ -5,13 +5,14 @@ import masks
 import parallel
 import cpu/filters
 import cpu/simd512
-import ./cloud { Batch, Bounds, Share }
+import ./batches { Batch, Bounds }
 import ./columns { Columns, first }
 import ./counter { Sieve }
 import ./grid { Speck, Tagged, specks_among }
 import ./points { lane_numbers, lanes }
 import ./polygon { Corner, Polygon }
 import ./scratch
+import ./shares { Share }
 
 pub fn keep_all_but_specks(edit shares: [Share], sieve: Sieve) {
   borders = borders_of(shares)

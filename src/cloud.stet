@@ -1,353 +1,11 @@
-// The points that stand above the countertop, laid out for vectors and for several cores.
-//
-// A scan is cut into stripes, which are dealt out to the shares in turn, so that each gets its part
-// of a parcel wherever that lies. One core reads a share and does all the later work on it, and so
-// its points stay in that core's cache.
+// The points that stand above the countertop, in the shares that the cores read them into.
 
-import masks
 import cpu/filters
 import cpu/simd512
-import ./points {
-  Point, has_lane, lanes, lanes_of, lowest_lane_is_first, picked, picked_by_test, picked_from_row,
-  picked_has,
-}
-import ./polygon { Corner, Polygon, sector_count }
-
-part proofs/cloud
-
-// The most points in a stripe. That's several rows of a scan, and fits in the fastest cache.
-pub const stripe_size = 2048
-
-// A lane with a z of 0 is empty. A speck stays in its lane, but has no bit in `kept`.
-pub data Batch {
-  xs: [i16; lanes] = [0; lanes],
-  ys: [i16; lanes] = [0; lanes],
-  zs: [i16; lanes] = [0; lanes],
-  kept: u32 = 0,
-}
-
-pub inline fn Batch.at(self, lane: Int) -> Point {
-  require 0 <= lane < lanes
-
-  Point { x: @xs[lane], y: @ys[lane], z: @zs[lane] }
-}
-
-pub inline fn Batch.corner(self, lane: Int) -> Corner {
-  require 0 <= lane < lanes
-
-  Corner { x: @xs[lane], y: @ys[lane] }
-}
-
-// Adds the first and the last of the chosen lanes to a sample, if there are any.
-pub inline fn Batch.sample(self, chosen: u32, edit sample: List<Corner>) {
-  if chosen == 0 { return }
-  sample.extend([@corner(chosen.trailing_zeros()), @corner(chosen.bit_width() - 1)])
-}
-
-pub inline fn Batch.put(edit self, lane: Int, point: Point) {
-  require 0 <= lane < lanes
-
-  (@xs[lane], @ys[lane], @zs[lane]) = (point.x, point.y, point.z)
-  @kept |= u32(1) << lane
-}
-
-pub inline fn Batch.keep(edit self, lane: Int) {
-  require 0 <= lane < lanes
-  claim self == Batch { ..old self, kept: @kept }
-  claim every k in 0..lanes {
-    has_bit32(@kept, k) == (has_bit32(old @kept, k) or k == lane)
-  }
-
-  @kept |= u32(1) << lane
-}
-
-// The mask of the lanes that aren't empty.
-pub inline fn Batch.filled(self) -> u32 {
-  claim every k in 0..lanes { has_bit32(result, k) == (@zs[k] > 0) }
-
-  masks.bitmask_x32(k => @zs[k] > 0)
-}
-
-// The mask of the kept points that pass a test.
-pub inline fn Batch.select(self, test: fn(Point) -> Bool) -> u32 {
-  claim every k in 0..lanes {
-    has_bit32(result, k) == (has_bit32(@kept, k) and test(@at(k)))
-  }
-
-  masks.bitmask_x32(k => test(@at(k))) & @kept
-}
-
-// Proofs speak of a batch's kept points, all of its points, or those that aren't kept.
-pub spec type Pick = kept | filled | left_out
-
-pub spec fn Batch.mask(self, pick: Pick) -> u32 {
-  opaque
-
-  claim every k in 0..lanes {
-    has_bit32(result, k) == match pick {
-      :kept => has_bit32(@kept, k)
-      :filled => @zs[k] > 0
-      :left_out => @zs[k] > 0 and not has_bit32(@kept, k)
-    }
-  }
-
-  match pick {
-    :kept => @kept
-    :filled => @filled()
-    :left_out => @filled() & ~@kept
-  }
-}
-
-pub spec fn Batch.row(self) -> [Point] {
-  opaque
-
-  claim result.size == lanes and every k in 0..lanes { result[k] == @at(k) }
-
-  range_list(0, lanes).map(k => @at(k))
-}
-
-pub spec fn Batch.points(self, pick: Pick) -> [Point] { picked(@row(), @mask(pick)) }
-
-pub spec fn points_in(batches: [Batch], pick: Pick) -> [Point] {
-  batches.flat_map(batch => batch.points(pick))
-}
-
-// No empty lane is kept.
-pub spec fn Batch.is_sound(self) -> Bool {
-  every k in 0..lanes {
-    if has_bit32(@kept, k) { @zs[k] > 0 }
-  }
-}
-
-// Whether these batches have just these points, with empty lanes only after the last.
-pub spec fn is_laid_out(batches: [Batch], points: [Point]) -> Bool {
-  batches.size == (points.size + lanes - 1) / lanes
-    and every b in 0..batches.size { batches[b].has_from(points, b * lanes) }
-}
-
-pub spec fn Batch.has_from(self, points: [Point], start: Int) -> Bool {
-  start >= 0 and every k in 0..lanes {
-    if start + k < points.size { @at(k) == points[start + k] and @zs[k] > 0 } else { @zs[k] == 0 }
-  }
-}
-
-// The least and the greatest of each coordinate. With no points, `low` is above `high`.
-pub data Bounds { low: Point, high: Point }
-
-pub inline fn Bounds.of(batches: [Batch]) -> Bounds {
-  claim result.are_of(batches)
-
-  (low_x, high_x) = extremes(batches, point => point.x)
-  (low_y, high_y) = extremes(batches, point => point.y)
-  (low_z, high_z) = extremes(batches, point => point.z)
-  Bounds {
-    low: Point { x: low_x, y: low_y, z: low_z },
-    high: Point { x: high_x, y: high_y, z: high_z },
-  }
-}
-
-// They hold every kept point, and the least depth is a kept point's, if there are any.
-pub spec fn Bounds.are_of(self, batches: [Batch]) -> Bool {
-  (every batch in batches {
-    every k in 0..lanes {
-      if has_bit32(batch.kept, k) { @hold(batch.at(k)) }
-    }
-  })
-    and (@low.z == i16.max_value() or any batch in batches {
-      any k in 0..lanes { has_bit32(batch.kept, k) and batch.zs[k] == @low.z }
-    })
-}
-
-pub spec fn Bounds.hold(self, point: Point) -> Bool {
-  @low.x <= point.x <= @high.x and @low.y <= point.y <= @high.y and @low.z <= point.z <= @high.z
-}
-
-pub inline fn Bounds.is_empty(self) -> Bool { @low.z > @high.z }
-
-fn Bounds.widen(edit self, to: Point) {
-  @low = Point { x: min(@low.x, to.x), y: min(@low.y, to.y), z: min(@low.z, to.z) }
-  @high = Point { x: max(@high.x, to.x), y: max(@high.y, to.y), z: max(@high.z, to.z) }
-}
-
-inline fn extremes(batches: [Batch], coordinate: fn(Point) -> i16) -> (i16, i16) {
-  claim every batch in batches {
-    every k in 0..lanes {
-      if has_bit32(batch.kept, k) { result.0 <= coordinate(batch.at(k)) <= result.1 }
-    }
-  }
-
-  claim result.0 == i16.max_value() or any batch in batches {
-    any k in 0..lanes {
-      has_bit32(batch.kept, k) and coordinate(batch.at(k)) == result.0
-    }
-  }
-
-  var lows = [i16.max_value(); lanes], highs = [i16.min_value(); lanes]
-  for done, batch in batches {
-    invariant every b in 0..done {
-      every k in 0..lanes {
-        if has_bit32(batches[b].kept, k) { lows[k] <= coordinate(batches[b].at(k)) <= highs[k] }
-      }
-    }
-
-    invariant every k in 0..lanes {
-      lows[k] == i16.max_value() or any b in 0..done {
-        has_bit32(batches[b].kept, k) and coordinate(batches[b].at(k)) == lows[k]
-      }
-    }
-
-    spec (lows_before, highs_before) = (lows, highs)
-    for k in 0..lanes {
-      invariant every j in 0..lanes {
-        if j < k and has_bit32(batch.kept, j) {
-          lows[j] == min(lows_before[j], coordinate(batch.at(j)))
-            and highs[j] == max(highs_before[j], coordinate(batch.at(j)))
-        } else {
-          lows[j] == lows_before[j] and highs[j] == highs_before[j]
-        }
-      }
-
-      value = coordinate(batch.at(k))
-      lows[k] = if has_lane(batch.kept, k) { min(lows[k], value) } else { lows[k] }
-      highs[k] = if has_lane(batch.kept, k) { max(highs[k], value) } else { highs[k] }
-    }
-  }
-
-  var low = i16.max_value(), high = i16.min_value()
-  for k in 0..lanes {
-    invariant every j in 0..k { low <= lows[j] }
-    invariant low == i16.max_value() or any j in 0..k { low == lows[j] }
-
-    low = min(low, lows[k])
-  }
-
-  for k in 0..lanes {
-    invariant every j in 0..k { high >= highs[j] }
-
-    high = max(high, highs[k])
-  }
-
-  (low, high)
-}
-
-// The batches that came from one stripe, and the bounds of their kept points. If the scan comes row
-// by row, that's a thin slice of the parcel, which most searches can skip.
-pub data Patch { start: Size, end: Size, bounds: Bounds }
-
-// A point that isn't kept yet, and where it is in its share.
-pub data Doubt { point: Point, lane: u8, batch: Size }
-
-// Lists the points that aren't kept, given the batch's position in its share.
-pub inline fn Batch.list_doubts(self, position: Size, edit doubts: List<Doubt>) {
-  claim doubts == old doubts + @doubts(position)
-
-  var left = @filled() & ~@kept
-  spec all = @doubts(position)
-  spec var done = 0
-  prove left == @mask(:left_out) by { unfold @mask(:left_out) 1 }
-  while left != 0 {
-    invariant 0 <= done <= all.size and doubts == old doubts + all[..done]
-    invariant lanes_of(left) == lanes_of(@mask(:left_out))[done..]
-
-    proof lowest_lane_is_first(left)
-    lane = left.trailing_zeros()
-    doubts.push(Doubt { point: @at(lane), lane: u8(lane), batch: position })
-    left &= left - 1
-    spec done += 1
-  }
-}
-
-pub spec fn Batch.doubts(self, position: Size) -> [Doubt] {
-  opaque
-  spec left = lanes_of(@mask(:left_out))
-  claim result.size == left.size and every i in 0..left.size {
-    result[i] == Doubt { point: @at(left[i]), lane: u8(left[i]), batch: position }
-  }
-
-  lanes_of(@mask(:left_out)).map(k => {
-    lane = k.clamp(0, lanes - 1)
-    Doubt { point: @at(lane), lane: u8(lane), batch: position }
-  })
-}
-
-// A doubt for each point that isn't kept.
-pub spec fn doubts_of(batches: [Batch]) -> [Doubt] {
-  require batches.size <= 1 << 48
-
-  last = batches.last() else return []
-  doubts_of(batches[..batches.size - 1]) + last.doubts(batches.size - 1)
-}
-
-pub data Share {
-  batches: List<Batch> = [],
-  // There's one for each stripe, even if it's empty.
-  patches: List<Patch> = [],
-  // The number of kept points.
-  kept: Size = 0,
-  // Those that are still to be settled. A stripe that isn't in rows has too many to list.
-  doubts: List<Doubt> = [],
-  has_unlisted: Bool = false,
-  // The extremes of some of the kept points, as a first guess at the outline.
-  inner: Polygon = Polygon.empty(),
-}
-
-// Its patches and its count agree with its batches.
-pub spec fn Share.is_sound(self) -> Bool {
-  is_tiled(@patches, @batches.size)
-    and (every patch in @patches { patch.bounds.are_of(@batches[patch.start..patch.end]) })
-    and (every batch in @batches { batch.is_sound() })
-    and @kept == kept_count(@batches)
-}
-
-// Each patch starts where the last one ended, and together they have `size` batches.
-pub spec fn is_tiled(patches: [Patch], size: Int) -> Bool {
-  (every patch in patches { patch.start <= patch.end <= size })
-    and (every j in 0..patches.size {
-      every i in 0..j { i + 1 < j or patches[i].end == patches[j].start }
-    })
-    and if patches.size == 0 {
-      size == 0
-    } else {
-      patches[0].start == 0 and patches[patches.size - 1].end == size
-    }
-}
-
-pub spec fn kept_count(batches: [Batch]) -> Int { batches.sum(batch => batch.kept.count_ones()) }
-
-// The batches of the share's stripe number `turn`, if it has one.
-pub spec fn Share.turn(self, turn: Int) -> [Batch] {
-  if @patches.get(turn) is some(patch) and patch.start <= patch.end <= @batches.size {
-    @batches[patch.start..patch.end]
-  } else {
-    []
-  }
-}
-
-// Whether a kept point is above this corner.
-pub spec fn has_corner(batches: [Batch], corner: Corner) -> Bool {
-  any batch in batches {
-    any k in 0..lanes { has_bit32(batch.kept, k) and batch.corner(k) == corner }
-  }
-}
-
-// Its doubts and its polygon are what they say they are.
-pub spec fn Share.is_ready(self) -> Bool {
-  @is_sound()
-    and (@has_unlisted or @doubts == doubts_of(@batches))
-    and (@inner.is_empty() or every k in 0..sector_count { has_corner(@batches, @inner.corner(k)) })
-}
-
-pub inline fn Share.batches_in(self, patch: Patch) -> [Batch] { @batches[patch.start..patch.end] }
-
-// Keeps a doubt after all. Keeping one twice changes nothing.
-pub fn Share.keep(edit self, doubt: Doubt) {
-  if has_lane(@batches[doubt.batch].kept, doubt.lane) { return }
-  @batches[doubt.batch].keep(doubt.lane)
-  @kept += 1
-  for edit patch in @patches {
-    if patch.start <= doubt.batch < patch.end { patch.bounds.widen(doubt.point) }
-  }
-}
+import ./batches { Bounds }
+import ./points { Point, lanes }
+import ./polygon { Corner }
+import ./shares { Share }
 
 // Any upright box that holds the `outline` holds every kept point, and its own points are kept
 // ones.

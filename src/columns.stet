@@ -1,7 +1,7 @@
 // Scratch space in which vectors look for a point's neighbors.
 
 import masks { Lane32 }
-import ./cloud { Batch, Bounds, points_in }
+import ./batches { Batch, Bounds, Pick, points_in, points_in_next }
 import ./counter { Distance, is_neighbor, neighbor_count }
 import ./points { Point, append_lanes, lanes, lanes_of, picked_by_test }
 import ./scratch

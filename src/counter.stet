@@ -1,7 +1,8 @@
 // The shop's counter as its sensor sees it: where the countertop is, and where the scan ends.
 
 import cpu/simd512
-import ./cloud { Bounds, Cloud }
+import ./batches { Bounds }
+import ./cloud { Cloud }
 import ./points { Point }
 
 // A distance in millimeters, no longer than a Point can express.

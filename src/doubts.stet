@@ -4,11 +4,13 @@
 // Each core counts their neighbors in its own share, and skips the patches that are out of reach.
 
 import cpu/simd512
-import ./cloud { Batch, Cloud, Share }
+import ./batches { Batch }
+import ./cloud { Cloud }
 import ./columns { Nearby, count_kept_near }
 import ./counter { Distance }
 import ./points { lanes }
 import ./polygon { Corner }
+import ./shares { Share }
 
 // This is more than any point needs, and the counts from all the shares add up to a u16.
 const plenty = 256

@@ -2,8 +2,10 @@
 
 import parallel
 import cpu/simd512
-import ./cloud { Bounds, Cloud, Share }
+import ./batches { Bounds }
+import ./cloud { Cloud }
 import ./points { Point }
+import ./shares { Share }
 import ./upright { Heading, Side, UprightBox }
 
 // A face of the box. Looking along its heading, the front is the far end of the length. The left is

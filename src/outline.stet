@@ -3,9 +3,8 @@
 
 import masks
 import cpu/simd512
-import ./cloud { Share }
-import ./points { lanes }
 import ./polygon { Corner, Edge, Polygon, sector_count }
+import ./shares { Share }
 
 // Returns one share's part of the outline. Together, the parts have every corner of the convex hull
 // of the kept points, and only kept points.

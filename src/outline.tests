@@ -1,6 +1,6 @@
 import random
 import ../tests/plain
-import ./cloud { stripe_size }
+import ./shares { stripe_size }
 import ./counter { Distance, Sieve }
 import ./points { Point }
 import ./specks { retained }

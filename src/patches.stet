@@ -4,12 +4,13 @@
 // them in the list, or at least in their own stripe. The rest are left in doubt.
 
 import masks
-import ./cloud { Batch, Bounds, Doubt, Patch, Share, stripe_size }
-import ./cloud { doubts_of, has_corner, has_same_points, is_laid_out, kept_count, points_in }
-import ./columns { Columns, count_near, first }
+import ./batches { Batch, Bounds, Doubt, doubts_of, doubts_of_next, has_corner, has_same_points }
+import ./batches { is_laid_out, laid_out_points, points_in, same_points }
+import ./columns { Columns, beside_is_part, count_near, first }
 import ./counter { Sieve, has_company }
-import ./points { Point, append_lanes, first_lanes, lane_numbers, lanes, lanes_of }
+import ./points { Point, append_lanes, first_lanes, lane_numbers, lanes }
 import ./polygon { Corner, Polygon }
+import ./shares { Patch, Share, patch_added, stripe_size }
 
 // Searching a stripe this many times takes about as long as sorting its points would.
 const most_searches = 256
@@ -70,14 +71,14 @@ pub inline fn Patcher.add(edit self, raised: Columns, size: Size, meanwhile: fn(
   spec before = @share
   start = @share.batches.size
   lonely = @add_batches(raised, size, meanwhile)
-  proof cloud.laid_out_points(@share.batches[start..], raised.points(size))
+  proof laid_out_points(@share.batches[start..], raised.points(size))
 
   // If most points have no neighbor beside them, the scan isn't in rows. Then, or if there's a lot
   // to search for, it's quicker to sort them all later.
   if lonely <= size / 2 + lanes and @lacking.size <= most_searches {
     spec unsearched = @share.batches[start..]
     search_patch(edit @share.batches[start..], @lacking.all(), @sieve, edit @row_ends)
-    proof cloud.same_points(@share.batches[start..], unsearched)
+    proof same_points(@share.batches[start..], unsearched)
     prove @share.batches[..start] == before.batches
     list_doubts(@share.batches, start, edit @share.doubts)
   } else {
@@ -91,7 +92,7 @@ pub inline fn Patcher.add(edit self, raised: Columns, size: Size, meanwhile: fn(
   @share.kept += batches.sum(batch => batch.kept.count_ones())
   patch = Patch { start, end: start + batches.size, bounds: Bounds.of(batches) }
   @share.patches.push(patch)
-  proof cloud.patch_added(before, @share, patch)
+  proof patch_added(before, @share, patch)
 }
 
 // Keeps the points that have enough neighbors right beside them. It returns how many of the others
@@ -137,7 +138,7 @@ inline fn Patcher.add_batches(edit self, raised: Columns, size: Size, meanwhile:
     prove every k in 0..lanes {
       if has_bit32(kept, k) { has_company(batch.at(k), raised.points(size), @sieve) }
     } by {
-      columns.beside_is_part(raised, size, first + at + k, min(gaps, lanes), reach)
+      beside_is_part(raised, size, first + at + k, min(gaps, lanes), reach)
     }
 
     @row_ends.add(index, masks.bitmask_x32(k => counts[k] <= gaps) & kept)
@@ -167,7 +168,7 @@ inline fn search_patch(edit batches: [Batch], lacking: [u16], sieve: Sieve, edit
     invariant kept.size <= stripe_size + done
     invariant every position in kept.all() { is_kept(batches, position) }
 
-    proof cloud.same_points(batches, old batches)
+    proof same_points(batches, old batches)
 
     // The point finds itself too.
     if count_near(batches[at / lanes].at(at % lanes), sieve.reach, batches) > sieve.neighbors {
@@ -184,7 +185,7 @@ inline fn list_doubts(batches: [Batch], start: Size, edit doubts: List<Doubt>) {
   for b in start..batches.size {
     invariant if old doubts == doubts_of(batches[..start]) { doubts == doubts_of(batches[..b]) }
 
-    proof cloud.doubts_of_next(batches, b)
+    proof doubts_of_next(batches, b)
     batches[b].list_doubts(b, edit doubts)
   }
 }

@@ -1,7 +1,7 @@
 import random { Rng }
 import ../tests/plain
 import ./counter { Distance }
-import ./cloud { stripe_size }
+import ./shares { stripe_size }
 
 fn kept(points: [Point], reach: Distance, neighbors: u8) -> List<Point> {
   retained(points, Sieve { deepest: 32_767, reach, neighbors }).points()

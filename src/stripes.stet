@@ -3,11 +3,12 @@
 
 import masks
 import cpu/simd512
-import ./cloud { Batch, Share, points_in, stripe_size }
+import ./batches { Batch, points_in }
 import ./columns { Columns, first }
 import ./counter { Distance, Sieve, raised_in }
 import ./patches { Patcher, keeps_no_speck }
 import ./points { Point, lanes, picked, picked_from_row }
+import ./shares { Share, stripe_size }
 
 // The cores that one scan can keep busy. More would spend the time on handing out the work.
 const most_shares = 4

@@ -1,13 +1,6 @@
 part of columns
 
-proof fn count_next(
-  batches: [Batch],
-  b: Int,
-  pick: cloud.Pick,
-  found: u32,
-  point: Point,
-  reach: Int,
-) {
+proof fn count_next(batches: [Batch], b: Int, pick: Pick, found: u32, point: Point, reach: Int) {
   require 0 <= b < batches.size
   require every k in 0..lanes {
     has_bit32(found, k)
@@ -17,7 +10,7 @@ proof fn count_next(
   claim neighbor_count(point, points_in(batches[..b + 1], pick), reach)
     == neighbor_count(point, points_in(batches[..b], pick), reach) + found.count_ones()
 
-  cloud.points_in_next(batches, b, pick)
+  points_in_next(batches, b, pick)
   picked_by_test(
     batches[b].row(),
     batches[b].mask(pick),

@@ -1,0 +1,80 @@
+// One core's part of a scan.
+//
+// A scan is cut into stripes, which are dealt out to the shares in turn, so that each gets its part
+// of a parcel wherever that lies. One core reads a share and does all the later work on it, and so
+// its points stay in that core's cache.
+
+import ./batches { Batch, Bounds, Doubt, doubts_of, has_corner, kept_count }
+import ./points { has_lane }
+import ./polygon { Polygon, sector_count }
+
+part proofs/shares
+
+// The most points in a stripe. That's several rows of a scan, and fits in the fastest cache.
+pub const stripe_size = 2048
+
+// The batches that came from one stripe, and the bounds of their kept points. If the scan comes row
+// by row, that's a thin slice of the parcel, which most searches can skip.
+pub data Patch { start: Size, end: Size, bounds: Bounds }
+
+pub data Share {
+  batches: List<Batch> = [],
+  // There's one for each stripe, even if it's empty.
+  patches: List<Patch> = [],
+  // The number of kept points.
+  kept: Size = 0,
+  // Those that are still to be settled. A stripe that isn't in rows has too many to list.
+  doubts: List<Doubt> = [],
+  has_unlisted: Bool = false,
+  // The extremes of some of the kept points, as a first guess at the outline.
+  inner: Polygon = Polygon.empty(),
+}
+
+// Its patches and its count agree with its batches.
+pub spec fn Share.is_sound(self) -> Bool {
+  is_tiled(@patches, @batches.size)
+    and (every patch in @patches { patch.bounds.are_of(@batches[patch.start..patch.end]) })
+    and (every batch in @batches { batch.is_sound() })
+    and @kept == kept_count(@batches)
+}
+
+// Each patch starts where the last one ended, and together they have `size` batches.
+pub spec fn is_tiled(patches: [Patch], size: Int) -> Bool {
+  (every patch in patches { patch.start <= patch.end <= size })
+    and (every j in 0..patches.size {
+      every i in 0..j { i + 1 < j or patches[i].end == patches[j].start }
+    })
+    and if patches.size == 0 {
+      size == 0
+    } else {
+      patches[0].start == 0 and patches[patches.size - 1].end == size
+    }
+}
+
+// The batches of the share's stripe number `turn`, if it has one.
+pub spec fn Share.turn(self, turn: Int) -> [Batch] {
+  if @patches.get(turn) is some(patch) and patch.start <= patch.end <= @batches.size {
+    @batches[patch.start..patch.end]
+  } else {
+    []
+  }
+}
+
+// Its doubts and its polygon are what they say they are.
+pub spec fn Share.is_ready(self) -> Bool {
+  @is_sound()
+    and (@has_unlisted or @doubts == doubts_of(@batches))
+    and (@inner.is_empty() or every k in 0..sector_count { has_corner(@batches, @inner.corner(k)) })
+}
+
+pub inline fn Share.batches_in(self, patch: Patch) -> [Batch] { @batches[patch.start..patch.end] }
+
+// Keeps a doubt after all. Keeping one twice changes nothing.
+pub fn Share.keep(edit self, doubt: Doubt) {
+  if has_lane(@batches[doubt.batch].kept, doubt.lane) { return }
+  @batches[doubt.batch].keep(doubt.lane)
+  @kept += 1
+  for edit patch in @patches {
+    if patch.start <= doubt.batch < patch.end { patch.bounds.widen(doubt.point) }
+  }
+}

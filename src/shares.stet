@@ -4,14 +4,18 @@
 // of a parcel wherever that lies. One core reads a share and does all the later work on it, and so
 // its points stay in that core's cache.
 
-import ./batches { Batch, Bounds, Doubt, doubts_of, has_corner, kept_count }
-import ./points { has_lane }
+import ./batches { Batch, Bounds, Doubt, Pick, doubts_of, has_corner, kept_count, points_in }
+import ./batches { points_in_join }
+import ./points { Point, has_lane }
 import ./polygon { Polygon, sector_count }
 
 part proofs/shares
 
 // The most points in a stripe. That's several rows of a scan, and fits in the fastest cache.
 pub const stripe_size = 2048
+
+// The cores that one scan can keep busy. More would spend the time on handing out the work.
+pub const most_shares = 4
 
 // The batches that came from one stripe, and the bounds of their kept points. If the scan comes row
 // by row, that's a thin slice of the parcel, which most searches can skip.
@@ -77,4 +81,25 @@ pub fn Share.keep(edit self, doubt: Doubt) {
   for edit patch in @patches {
     if patch.start <= doubt.batch < patch.end { patch.bounds.widen(doubt.point) }
   }
+}
+
+// Whether there are some shares, all sound, and with as many stripes each.
+pub spec fn are_dealt(shares: [Share]) -> Bool {
+  1 <= shares.size <= most_shares and every share in shares {
+    share.is_sound() and share.patches.size == shares[0].patches.size
+  }
+}
+
+// Every share's batches, in the order that their stripes had in the scan.
+pub spec fn in_scan_order(shares: [Share]) -> [Batch] {
+  rounds(shares, if shares.size == 0 { 0 } else { shares[0].patches.size })
+}
+
+// The batches from each share's first few stripes.
+pub spec fn rounds(shares: [Share], turns: Int) -> [Batch] {
+  if turns <= 0 { [] } else { rounds(shares, turns - 1) + round(shares, turns - 1) }
+}
+
+pub spec fn round(shares: [Share], turn: Int) -> [Batch] {
+  shares.flat_map(share => share.turn(turn))
 }

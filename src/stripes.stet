@@ -3,22 +3,23 @@
 
 import masks
 import cpu/simd512
-import ./batches { Batch, points_in }
+import ./batches { Batch, points_in, points_in_join }
 import ./columns { Columns, first }
-import ./counter { Distance, Sieve, raised_in }
+import ./counter { Distance, Sieve, neighbor_count, raised_in }
 import ./patches { Patcher, keeps_no_speck }
 import ./points { Point, lanes, picked, picked_from_row }
-import ./shares { Share, stripe_size }
+import ./shares { Share, are_dealt, batches_have_turns, in_scan_order, most_shares, round }
+import ./shares { round_next, rounds, stripe_size }
 
-// The cores that one scan can keep busy. More would spend the time on handing out the work.
-const most_shares = 4
+part proofs/stripes
 
 type ShareCount = Int where 1 <= it <= most_shares
 
 pub fn read_shares(scan: [Point], sieve: Sieve) -> List<Share> {
-  claim 1 <= result.size <= most_shares
-  claim every number, share in result {
-    share.is_ready() and has_read(share, scan, sieve, number, result.size)
+  spec raised = raised_in(scan, sieve.deepest)
+  claim are_dealt(result) and points_in(in_scan_order(result), :filled) == raised
+  claim every share in result {
+    share.is_ready() and keeps_no_speck(share.batches, raised, sieve)
   }
 
   // A small scan is done before the other cores could help.
@@ -37,6 +38,7 @@ pub fn read_shares(scan: [Point], sieve: Sieve) -> List<Share> {
     share = read_share(scan, sieve, number, share_count, replace(edit share, Share {}))
   })
 
+  proof stripes_make_scan(shares, scan, sieve)
   shares
 }
 

@@ -18,3 +18,126 @@ pub proof fn patch_added(before: Share, after: Share, patch: Patch) {
     after.batches[earlier.start..earlier.end] == before.batches[earlier.start..earlier.end]
   }
 }
+
+pub proof fn round_next(shares: [Share], number: Int, turn: Int, pick: Pick) {
+  require 0 <= number < shares.size
+  claim points_in(round(shares[..number + 1], turn), pick)
+    == points_in(round(shares[..number], turn), pick) + points_in(shares[number].turn(turn), pick)
+
+  prove round(shares[..number + 1], turn)
+    == round(shares[..number], turn) + shares[number].turn(turn)
+
+  points_in_join(round(shares[..number], turn), shares[number].turn(turn), pick)
+}
+
+// Every batch is in some patch.
+pub proof fn batches_have_turns(share: Share) {
+  require share.is_sound()
+  claim every b in 0..share.batches.size {
+    any turn in 0..share.patches.size {
+      share.patches[turn].start <= b < share.patches[turn].end
+        and share.turn(turn)[b - share.patches[turn].start] == share.batches[b]
+    }
+  }
+
+  prove every b in 0..share.batches.size {
+    any patch in share.patches { patch.start <= b < patch.end }
+  } by {
+    in_some_patch(share.patches, share.batches.size, b, share.patches.size - 1)
+  }
+}
+
+proof fn in_some_patch(patches: [Patch], size: Int, b: Int, last: Int) {
+  require is_tiled(patches, size), 0 <= last < patches.size, 0 <= b < patches[last].end
+  claim any patch in patches { patch.start <= b < patch.end }
+  decreases last
+
+  if b < patches[last].start { in_some_patch(patches, size, b, last - 1) }
+}
+
+// Where the batches of a share's first few stripes end.
+pub spec fn Share.end_of(self, turns: Int) -> Int {
+  claim 0 <= result <= @batches.size
+
+  if @patches.get(turns - 1) is some(patch) { min(patch.end, @batches.size) } else { 0 }
+}
+
+pub proof fn next_turn(share: Share, turn: Int, pick: Pick) {
+  require share.is_sound(), 0 <= turn < share.patches.size
+  claim points_in(share.batches[..share.end_of(turn + 1)], pick)
+    == points_in(share.batches[..share.end_of(turn)], pick) + points_in(share.turn(turn), pick)
+
+  prove share.end_of(turn) == share.patches[turn].start
+  prove share.batches[..share.end_of(turn + 1)]
+    == share.batches[..share.end_of(turn)] + share.turn(turn)
+
+  points_in_join(share.batches[..share.end_of(turn)], share.turn(turn), pick)
+}
+
+// The picked points of one share after another.
+pub spec fn by_share(shares: [Share], pick: Pick) -> [Point] {
+  shares.flat_map(share => points_in(share.batches, pick))
+}
+
+pub proof fn by_share_next(shares: [Share], number: Int, pick: Pick) {
+  require 0 <= number < shares.size
+  claim by_share(shares[..number + 1], pick)
+    == by_share(shares[..number], pick) + points_in(shares[number].batches, pick)
+}
+
+// Counting a share at a time gives the same as counting in the scan's order.
+pub proof fn order_is_ignored(shares: [Share], pick: Pick, test: fn(Point) -> Bool) {
+  require are_dealt(shares)
+  claim points_in(in_scan_order(shares), pick).count(test) == by_share(shares, pick).count(test)
+
+  turns = shares[0].patches.size
+  rounds_count(shares, turns, pick, test)
+  prove every share in shares { share.batches[..share.end_of(turns)] == share.batches }
+  flat_map_same(
+    shares,
+    share => points_in(share.batches[..share.end_of(turns)], pick),
+    shares,
+    share => points_in(share.batches, pick),
+  )
+}
+
+spec fn by_share_until(shares: [Share], turns: Int, pick: Pick) -> [Point] {
+  shares.flat_map(share => points_in(share.batches[..share.end_of(turns)], pick))
+}
+
+proof fn rounds_count(shares: [Share], turns: Int, pick: Pick, test: fn(Point) -> Bool) {
+  require are_dealt(shares), 0 <= turns <= shares[0].patches.size
+  claim points_in(rounds(shares, turns), pick).count(test)
+    == by_share_until(shares, turns, pick).count(test)
+
+  if turns > 0 {
+    rounds_count(shares, turns - 1, pick, test)
+    round_count(shares, shares.size, turns - 1, pick, test)
+    points_in_join(rounds(shares, turns - 1), round(shares, turns - 1), pick)
+  } else {
+    prove every end in 0..=shares.size { by_share_until(shares[..end], 0, pick).size == 0 }
+  }
+}
+
+proof fn round_count(shares: [Share], end: Int, turn: Int, pick: Pick, test: fn(Point) -> Bool) {
+  require are_dealt(shares), 0 <= turn < shares[0].patches.size, 0 <= end <= shares.size
+  claim by_share_until(shares[..end], turn + 1, pick).count(test)
+    == by_share_until(shares[..end], turn, pick).count(test)
+      + points_in(round(shares[..end], turn), pick).count(test)
+
+  if end > 0 {
+    share = shares[end - 1]
+    round_count(shares, end - 1, turn, pick, test)
+    round_next(shares, end - 1, turn, pick)
+    next_turn(share, turn, pick)
+    until_next(shares, end - 1, turn, pick)
+    until_next(shares, end - 1, turn + 1, pick)
+  }
+}
+
+proof fn until_next(shares: [Share], number: Int, turns: Int, pick: Pick) {
+  require 0 <= number < shares.size
+  claim by_share_until(shares[..number + 1], turns, pick)
+    == by_share_until(shares[..number], turns, pick)
+      + points_in(shares[number].batches[..shares[number].end_of(turns)], pick)
+}

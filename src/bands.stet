@@ -3,15 +3,19 @@
 
 import masks
 import parallel
-import cpu/filters
 import cpu/simd512
-import ./batches { Batch, Bounds }
+import ./batches { Batch, Bounds, points_in, points_in_join, points_in_next }
 import ./columns { Columns, first }
 import ./counter { Sieve }
-import ./grid { Speck, Tagged, specks_among }
-import ./points { lane_numbers, lanes }
+import ./grid { specks_among }
+import ./points { Point, lane_is_among, lanes, lanes_of, picked, picked_by_test }
 import ./polygon { Corner, Polygon }
 import ./scratch
+import ./shares { Share, by_share, by_share_next }
+import ./sorting { Tagged, TaggedPoint, tag_of }
+
+part proofs/bands
+
 import ./shares { Share }
 
 pub fn keep_all_but_specks(edit shares: [Share], sieve: Sieve) {
@@ -43,37 +47,141 @@ fn borders_of(shares: [Share]) -> List<Int> {
 
 // Finds the specks whose y is from `low` to `high`. A speck's tag is the low 16 bits of its lane's
 // position in its share.
-simd fn specks_in_band(shares: [Share], low: Int, high: Int, sieve: Sieve) -> List<Speck> {
+simd fn specks_in_band(shares: [Share], low: Int, high: Int, sieve: Sieve) -> List<TaggedPoint> {
   simd512.enable()
   if low > high { return [] }
 
   // Their neighbors may be just outside the band.
   reach = i16(sieve.reach)
   (least, most) = (i16(low).saturating_sub(reach), i16(high).saturating_add(reach))
-  var size = 0
-  for share in shares {
-    for batch in share.batches { size += between(batch, least, most).count_ones() }
+  specks_among(band_of(shares, least, most), i16(low), i16(high), sieve)
+}
+
+// Gathers the points whose y is from `least` to `most`.
+inline fn band_of(shares: [Share], least: i16, most: i16) -> Tagged {
+  claim result.is_sound() and result.all() == in_band(by_share(shares, :filled), least, most)
+  claim every share in shares {
+    has_tags_of(result.all(), result.tags, share.batches, least, most)
   }
 
-  var points = Columns(size), tags = scratch.filled(size + lanes, u16(0)), end = first
-  for share in shares {
-    for index, batch in share.batches {
-      selected = between(batch, least, most)
-      _ = filters.append_selected_u16(lane_numbers(index * lanes), selected, edit tags, end - first)
-      end = points.append(end, selected, k => batch.at(k))
+  size = band_size(shares, least, most)
+  var band = Tagged { points: Columns(size + lanes), tags: scratch.filled(size + lanes, u16(0)) }
+  var end: Size = 0
+  for number, share in shares {
+    invariant band.tags.size == size + lanes and band.points.xs.size == first + size + 3 * lanes
+    invariant end <= size and every i in 0..first { band.points.zs[i] == 0 }
+    invariant band.all()[..end] == in_band(by_share(shares[..number], :filled), least, most)
+    invariant every done in 0..number {
+      has_tags_of(band.all()[..end], band.tags[..end], shares[done].batches, least, most)
+    }
+
+    proof band_next(shares, number, least, most)
+    spec (points_before, tags_before) = (band.all()[..end], band.tags[..end])
+    end = add_between(edit band, end, share.batches, least, most)
+    prove every done in 0..number {
+      has_tags_of(band.all()[..end], band.tags[..end], shares[done].batches, least, most)
+    } by {
+      tags_stay(
+        points_before,
+        tags_before,
+        band.all()[..end],
+        band.tags[..end],
+        shares[done].batches,
+        least,
+        most,
+      )
     }
   }
 
-  tags.truncate(size)
-  specks_among(Tagged { points, tags }, i16(low), i16(high), sieve)
+  spec (points, tags) = (band.all()[..end], band.tags[..end])
+  band.points.end_at(first + end)
+  band.tags.truncate(end)
+  prove band.all() == points and band.tags == tags
+  prove every point in points { point.z > 0 }
+  band
+}
+
+inline fn band_size(shares: [Share], least: i16, most: i16) -> Size {
+  claim result == in_band(by_share(shares, :filled), least, most).size
+
+  var size = 0
+  for number, share in shares {
+    invariant size == in_band(by_share(shares[..number], :filled), least, most).size
+
+    proof band_next(shares, number, least, most)
+    spec before = size
+    for index, batch in share.batches {
+      invariant size
+        == before + in_band(points_in(share.batches[..index], :filled), least, most).size
+
+      selected = between(batch, least, most)
+      proof batch_next(share.batches, index, selected, least, most)
+      size += selected.count_ones()
+    }
+  }
+
+  size
+}
+
+// Writes one share's part of a band from position `start` on, and returns where that ends.
+inline fn add_between(
+  edit band: Tagged,
+  start: Size,
+  batches: [Batch],
+  least: i16,
+  most: i16,
+) -> Size {
+  spec added = in_band(points_in(batches, :filled), least, most)
+  proved require start + added.size + lanes <= band.tags.size
+  proved require every i in 0..first { band.points.zs[i] == 0 }
+  claim band.tags.size == old band.tags.size and band.points.xs.size == old band.points.xs.size
+  claim result == start + added.size and every i in 0..first { band.points.zs[i] == 0 }
+  claim band.all()[..result] == (old band).all()[..start] + added
+  claim band.tags[..start] == (old band.tags)[..start]
+  claim has_tags_of(band.all()[..result], band.tags[..result], batches, least, most)
+
+  var end = start
+  for index, batch in batches {
+    spec so_far = in_band(points_in(batches[..index], :filled), least, most)
+
+    invariant band.tags.size == old band.tags.size
+      and band.points.xs.size == old band.points.xs.size
+    invariant end == start + so_far.size and end + lanes <= band.tags.size
+    invariant every i in 0..first { band.points.zs[i] == 0 }
+    invariant band.all()[..end] == (old band).all()[..start] + so_far
+    invariant band.tags[..start] == (old band.tags)[..start]
+    invariant has_tags_of(band.all()[..end], band.tags[..end], batches[..index], least, most)
+
+    selected = between(batch, least, most)
+    proof batch_next(batches, index, selected, least, most)
+    spec (points, tags) = (band.all()[..end], band.tags[..end])
+    end = band.append(end, batch, selected, index)
+    proof tags_added(
+      points,
+      tags,
+      band.all()[..end],
+      band.tags[..end],
+      batches,
+      index,
+      selected,
+      least,
+      most,
+    )
+  }
+
+  end
 }
 
 inline fn between(batch: Batch, least: i16, most: i16) -> u32 {
+  claim every k in 0..lanes {
+    has_bit32(result, k) == (batch.zs[k] > 0 and least <= batch.ys[k] <= most)
+  }
+
   masks.bitmask_x32(k => (least <= batch.ys[k]) & (batch.ys[k] <= most) & (batch.zs[k] > 0))
 }
 
 // A tag may lead to another point that's equal to the speck, but then that's a speck too.
-simd fn keep_all_but(edit share: Share, specks: [List<Speck>]) {
+simd fn keep_all_but(edit share: Share, specks: [List<TaggedPoint>]) {
   simd512.enable()
   edit batches = share.batches[..]
   for edit batch in batches { batch.kept = batch.filled() }

@@ -5,56 +5,47 @@
 
 import masks
 import cpu/simd512
-import ./columns { Columns, Nearby, first }
+import ./columns { Nearby, first }
 import ./counter { Distance, Sieve }
 import ./points { Point, first_lanes, lanes }
 import ./scratch
+import ./sorting { KeyCount, Tagged, TaggedPoint, keys_below, more_keys_below, place_is_in_run }
+import ./sorting { place_of, places_are_all_taken, places_are_in_order }
 
-// Points, each with a tag that says where it came from.
-pub data Tagged { points: Columns, tags: List<u16> }
-  where first + tags.size + 2 * lanes <= points.xs.size
-
-pub data Speck { point: Point, tag: u16 }
+part proofs/grid
 
 // Returns the points from `low_y` to `high_y` that have too few neighbors.
-pub fn specks_among(tagged: Tagged, low_y: i16, high_y: i16, sieve: Sieve) -> List<Speck> {
+pub fn specks_among(tagged: Tagged, low_y: i16, high_y: i16, sieve: Sieve) -> List<TaggedPoint> {
+  proved require tagged.is_sound()
+
   budget = 16 * tagged.tags.size + depth_count
-  if Grid(tagged, sieve).specks(low_y, high_y, budget) is some(specks) { return specks }
+  if Grid(tagged, sieve, is_by_depth: false).specks(low_y, high_y, budget) is some(specks) {
+    return specks
+  }
 
   // The cells are crowded with points that are far apart in depth, as on a pole, and comparing each
   // pair would take too long.
-  zs = tagged.points.zs[first..first + tagged.tags.size]
-  (deepest_first, _) = tagged.sorted_by(zs.map(z => z ^ 0x7fff), depth_count)
-  grid = Grid { ..Grid(deepest_first, sieve), is_by_depth: true }
+  grid = Grid(deepest_first(tagged), sieve, is_by_depth: true)
   grid.specks(low_y, high_y, Int.max_value()) else panic("the search has no budget to run out of")
 }
 
-const depth_count = 32_768
+fn deepest_first(tagged: Tagged) -> Tagged {
+  proved require tagged.is_sound()
+  claim every reach: Distance { result.is_reordered(tagged, reach) }
+  claim result.is_sound() and is_deepest_first(result.all())
 
-// This is a counting sort, which reverses the order of equal keys. It also returns where each key's
-// points start, and where the last one's end.
-fn Tagged.sorted_by(self, keys: [u16], key_count: Size) -> (Tagged, List<Int>) {
-  require keys.size == @tags.size
-
-  var starts = scratch.filled(key_count + 1, 0), total = 0
-  for key in keys { starts[key] += 1 }
-  for edit start in starts {
-    total += start
-    start = total
+  keys = tagged.points.zs[first..first + tagged.tags.size].map(z => z ^ 0x7fff)
+  prove every i in 0..keys.size { keys[i] == 32_767 - tagged.all()[i].z } by {
+    flipped_depth(tagged.points.zs[first + i])
   }
 
-  var points = Columns(keys.size), tags = scratch.filled(keys.size, u16(0))
-  for i, key in keys {
-    to = starts[key] - 1
-    starts[key] = to
-    points.xs[first + to] = @points.xs[first + i]
-    points.ys[first + to] = @points.ys[first + i]
-    points.zs[first + to] = @points.zs[first + i]
-    tags[to] = @tags[i]
-  }
-
-  (Tagged { points, tags }, starts)
+  (sorted, _) = tagged.sorted_by(keys, depth_count)
+  prove sorted.is_reordered(tagged, 0)
+  proof sorted_by_depth(tagged, keys, sorted)
+  sorted
 }
+
+const depth_count = 32_768
 
 type Grid {
   sieve: Sieve,
@@ -63,23 +54,36 @@ type Grid {
   sorted: Tagged,
   starts: List<Int>,
   // Whether each cell's points are in order of depth.
-  is_by_depth: Bool = false,
+  is_by_depth: Bool,
 }
+  claim @sorted.is_sound() and @layout.suits(@sieve.reach)
+  claim are_starts(@starts, @sorted.all(), @layout)
+  claim if @is_by_depth { has_cells_by_depth(@sorted.all(), @layout) }
 
-simd fn Grid.new(tagged: Tagged, sieve: Sieve) -> Grid {
+simd fn Grid.new(tagged: Tagged, sieve: Sieve, is_by_depth: Bool) -> Grid {
+  proved require tagged.is_sound(), if is_by_depth { is_deepest_first(tagged.all()) }
+  claim result.sieve == sieve and result.sorted.is_reordered(tagged, sieve.reach)
+
   simd512.enable()
   layout = Layout.new(tagged.tags.size, sieve.reach)
   var cells = scratch.filled(tagged.tags.size, u16(0))
-  for i in 0..cells.size { cells[i] = layout.cell_of(tagged.points.at(first + i)) }
+  for i in 0..cells.size {
+    invariant cells.size == tagged.tags.size
+    invariant every done in 0..i { cells[done] == layout.cell_of(tagged.all()[done]) }
+
+    cells[i] = layout.cell_of(tagged.points.at(first + i))
+  }
+
   (sorted, starts) = tagged.sorted_by(cells, layout.size())
-  Grid { sieve, layout, sorted, starts }
+  proof sorted_by_cell(tagged, cells, sorted, starts, layout)
+  Grid { sieve, layout, sorted, starts, is_by_depth }
 }
 
 // Returns none once it has searched more than `budget` vectors of points.
-simd fn Grid.specks(self, low_y: i16, high_y: i16, budget: Int) -> List<Speck>? {
+simd fn Grid.specks(self, low_y: i16, high_y: i16, budget: Int) -> List<TaggedPoint>? {
   simd512.enable()
   (points, size) = (@sorted.points, @sorted.tags.size)
-  var specks = List<Speck>(), work = 0
+  var specks = List<TaggedPoint>(), work = 0
   for start in 0..size by lanes {
     if work > budget { return none }
     counts = points.neighbors_beside(first + start, @sieve.reach, @sieve.neighbors)
@@ -92,7 +96,7 @@ simd fn Grid.specks(self, low_y: i16, high_y: i16, budget: Int) -> List<Speck>? 
       index = start + doubtful.trailing_zeros()
       point = points.at(first + index)
       if not @has_neighbors(point, edit work) {
-        specks.push(Speck { point, tag: @sorted.tags[index] })
+        specks.push(TaggedPoint { point, tag: @sorted.tags[index] })
       }
 
       doubtful &= doubtful - 1
@@ -159,6 +163,8 @@ type Layout {
 
 // A cell is about as wide as the reach and never less, and there's one for every few points.
 fn Layout.new(points: Size, reach: Distance) -> Layout {
+  claim result.suits(reach)
+
   bits = points.bit_width() - 1
   Layout {
     scale: u16(min(65_536 / (reach + 1), 65_535)),
@@ -167,13 +173,17 @@ fn Layout.new(points: Size, reach: Distance) -> Layout {
   }
 }
 
-inline fn Layout.size(self) -> Int { 1 << (@column_bits + @row_bits) }
+spec fn Layout.suits(self, reach: Distance) -> Bool { @scale * (reach + 1) <= 65_536 }
+
+inline fn Layout.size(self) -> KeyCount { 1 << (@column_bits + @row_bits) }
 
 inline fn Layout.line_of(self, coordinate: i16) -> u16 {
   u16((u32(u16.wrap(coordinate) ^ 0x8000) * @scale) >> 16)
 }
 
 inline fn Layout.cell_of(self, point: Point) -> u16 {
+  claim result < @size()
+
   column = @line_of(point.x) & u16((1 << @column_bits) - 1)
   row = @line_of(point.y) & u16((1 << @row_bits) - 1)
   (row <<% @column_bits) | column

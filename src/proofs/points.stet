@@ -80,8 +80,14 @@ pub proof fn picked_has(row: [Point], mask: u32, k: Int) {
   require row.size == lanes, has_bit32(mask, k)
   claim picked(row, mask).has(row[k])
 
+  lane_is_among(mask, k)
+}
+
+pub proof fn lane_is_among(mask: u32, k: Int) {
+  require has_bit32(mask, k)
+  claim lanes_of(mask).has(k)
+
   prove every end in k + 1..=lanes { lanes_below(mask, end).has(k) }
-  prove lanes_of(mask).has(k)
 }
 
 // A loop that takes the lowest bit each time visits the lanes in order.

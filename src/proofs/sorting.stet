@@ -1,0 +1,86 @@
+part of sorting
+
+proof fn next_key(keys: [u16], key: Int) {
+  claim keys_below(keys, key + 1) == keys_below(keys, key) + keys_at(keys, key)
+}
+
+proof fn one_key_fewer(keys: [u16], i: Int) {
+  require 0 <= i < keys.size
+  claim every key: Int {
+    keys_at(keys[i..], key) == keys_at(keys[i + 1..], key) + Int(keys[i] == key)
+  }
+
+  prove keys[i..] == [keys[i]] + keys[i + 1..]
+}
+
+pub proof fn more_keys_below(keys: [u16], low: Int, high: Int) {
+  require low <= high
+  claim 0 <= keys_below(keys, low) <= keys_below(keys, high) <= keys.size
+}
+
+pub proof fn place_is_in_run(keys: [u16], i: Int) {
+  require 0 <= i < keys.size
+  claim 0
+    <= keys_below(keys, keys[i])
+    <= place_of(keys, i)
+    < keys_below(keys, keys[i] + 1)
+    <= keys.size
+
+  next_key(keys, keys[i])
+  prove keys == keys[..i] + [keys[i]] + keys[i + 1..]
+}
+
+pub proof fn places_are_in_order(keys: [u16], i: Int, j: Int) {
+  require 0 <= i < keys.size, 0 <= j < keys.size
+  claim if keys[i] < keys[j] or (keys[i] == keys[j] and i > j) {
+    place_of(keys, i) < place_of(keys, j)
+  }
+
+  if keys[i] < keys[j] {
+    place_is_in_run(keys, i)
+    place_is_in_run(keys, j)
+    more_keys_below(keys, keys[i] + 1, keys[j])
+  } else {
+    if i > j {
+      prove keys[j + 1..] == keys[j + 1..i] + [keys[i]] + keys[i + 1..]
+    }
+  }
+}
+
+proof fn places_are_apart(keys: [u16]) {
+  claim every i in 0..keys.size { 0 <= place_of(keys, i) < keys.size } by {
+    place_is_in_run(keys, i)
+  }
+
+  claim every i in 0..keys.size {
+    every j in 0..keys.size { i == j or place_of(keys, i) != place_of(keys, j) }
+  } by {
+    places_are_in_order(keys, i, j)
+    places_are_in_order(keys, j, i)
+  }
+}
+
+pub proof fn places_are_all_taken(keys: [u16]) {
+  claim every place in 0..keys.size {
+    any i in 0..keys.size { place_of(keys, i) == place }
+  }
+
+  places_are_apart(keys)
+  places = range_list(0, keys.size).map(i => place_of(keys, i))
+  pigeonhole_in_range(places, place => place, 0, keys.size)
+}
+
+// Blanks are nobody's neighbors, so a list with some can stand for one without.
+spec fn has_neighbors_of(points: [Point], others: [Point]) -> Bool {
+  every point: Point {
+    every reach: Distance {
+      neighbor_count(point, points, reach) == neighbor_count(point, others, reach)
+    }
+  }
+}
+
+proof fn blank_filled(sorted: [Point], to: Int, points: [Point], i: Int) {
+  require 0 <= to < sorted.size, 0 <= i < points.size
+  require sorted[to].z == 0, has_neighbors_of(sorted, points[..i])
+  claim has_neighbors_of(sorted.with_item_at(to, points[i]), points[..i + 1])
+}

@@ -120,3 +120,19 @@ proof fn lanes_after(mask: u32, rest: u32, lowest: Int, end: Int) {
 
   if end > 0 { lanes_after(mask, rest, lowest, end - 1) }
 }
+
+// A mask that tests a few points has a bit for each that passes.
+pub proof fn ones_are_count(points: [Point], passed: u32, test: fn(Point) -> Bool) {
+  require points.size <= lanes
+  require every k in 0..lanes {
+    has_bit32(passed, k) == (k < points.size and test(points[k]))
+  }
+
+  claim passed.count_ones() == points.count(test)
+
+  prove every end in 0..=lanes {
+    lanes_below(passed, end).size == points[..min(end, points.size)].count(test)
+  }
+
+  ones_are_lanes(passed)
+}

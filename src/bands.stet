@@ -4,14 +4,16 @@
 import masks
 import parallel
 import cpu/simd512
-import ./batches { Batch, Bounds, points_in, points_in_join, points_in_next }
+import ./batches { Batch, has_corner, has_same_points, is_settled, points_in, points_in_join }
+import ./batches { points_in_next }
 import ./columns { Columns, first }
-import ./counter { Sieve }
-import ./grid { specks_among }
+import ./counter { Sieve, has_company, neighbor_count }
+import ./grid { is_speck, specks_among }
 import ./points { Point, lane_is_among, lanes, lanes_of, picked, picked_by_test }
 import ./polygon { Corner, Polygon }
 import ./scratch
-import ./shares { Share, by_share, by_share_next }
+import ./shares { Share, are_dealt, by_share, by_share_next, have_points_of, is_tiled, most_shares }
+import ./shares { neighbors_by_share, raised_of }
 import ./sorting { Tagged, TaggedPoint, tag_of }
 
 part proofs/bands
@@ -19,17 +21,40 @@ part proofs/bands
 import ./shares { Share }
 
 pub fn keep_all_but_specks(edit shares: [Share], sieve: Sieve) {
+  proved require are_dealt(shares)
+  claim have_points_of(shares, old shares)
+  claim every share in shares { is_done(share, raised_of(old shares), sieve) }
+
   borders = borders_of(shares)
   specks = parallel.filled_by(shares.size, band => {
     specks_in_band(shares, borders[band], borders[band + 1] - 1, sieve)
   })
 
-  shares.parallel_each((_, edit share) => keep_all_but(edit share, specks))
+  proof bands_cover(shares, borders, specks, sieve)
+  raised: ProofOnly<List<Point>> = proof_only(raised_of(shares))
+  shares.parallel_each((number, edit share) => {
+    invariant have_points_of(shares, old shares)
+    invariant every done in 0..number { is_done(shares[done], raised, sieve) }
+    invariant every later in number..shares.size { shares[later] == (old shares)[later] }
+
+    keep_all_but(edit share, specks, raised, sieve)
+  })
+}
+
+// The share keeps just the points that aren't specks, and has none left in doubt.
+pub spec fn is_done(share: Share, raised: [Point], sieve: Sieve) -> Bool {
+  share.is_sound()
+    and share.has_inner()
+    and share.doubts.is_empty()
+    and is_settled(share.batches, raised, sieve)
 }
 
 // Returns the y at which each band starts, and then where the last ends. A sample of the points
 // gives the bands about as many each.
-fn borders_of(shares: [Share]) -> List<Int> {
+fn borders_of(shares: [Share]) -> List<Border> {
+  require 1 <= shares.size <= most_shares
+  claim result.size == shares.size + 1 and result[0] == -32_768 and result[shares.size] == 32_768
+
   var sample = List<i16>()
   for share in shares {
     for index in 0..share.batches.size by share.batches.size / 16 + 1 {
@@ -40,21 +65,29 @@ fn borders_of(shares: [Share]) -> List<Int> {
   sample.sort()
   List.filled_by(shares.size + 1, band => {
     if band == 0 { return -32_768 }
-    if band == shares.size { return 32_768 }
-    Int(sample[sample.size * band / shares.size])
+    if band == shares.size or sample.is_empty() { return 32_768 }
+    Border(sample[sample.size * band / shares.size])
   })
 }
+
+type Border = Int where -32_768 <= it <= 32_768
 
 // Finds the specks whose y is from `low` to `high`. A speck's tag is the low 16 bits of its lane's
 // position in its share.
 simd fn specks_in_band(shares: [Share], low: Int, high: Int, sieve: Sieve) -> List<TaggedPoint> {
+  require low >= -32_768 and high <= 32_767
+  proved require are_dealt(shares)
+  claim are_band_specks(result, shares, low, high, sieve)
+
   simd512.enable()
   if low > high { return [] }
 
   // Their neighbors may be just outside the band.
   reach = i16(sieve.reach)
   (least, most) = (i16(low).saturating_sub(reach), i16(high).saturating_add(reach))
-  specks_among(band_of(shares, least, most), i16(low), i16(high), sieve)
+  band = band_of(shares, least, most)
+  proof band_has_neighbors(shares, low, high, least, most, sieve)
+  specks_among(band, i16(low), i16(high), sieve)
 }
 
 // Gathers the points whose y is from `least` to `most`.
@@ -180,25 +213,94 @@ inline fn between(batch: Batch, least: i16, most: i16) -> u32 {
   masks.bitmask_x32(k => (least <= batch.ys[k]) & (batch.ys[k] <= most) & (batch.zs[k] > 0))
 }
 
-// A tag may lead to another point that's equal to the speck, but then that's a speck too.
-simd fn keep_all_but(edit share: Share, specks: [List<TaggedPoint>]) {
-  simd512.enable()
-  edit batches = share.batches[..]
-  for edit batch in batches { batch.kept = batch.filled() }
-  for band in specks {
-    for speck in band {
-      lane = Int(speck.tag) % lanes
-      for index in Int(speck.tag) / lanes..batches.size by 65_536 / lanes {
-        if batches[index].at(lane) == speck.point { batches[index].kept &= ~(u32(1) << lane) }
-      }
-    }
-  }
+simd fn keep_all_but(
+  edit share: Share,
+  specks: [List<TaggedPoint>],
+  raised: ProofOnly<List<Point>>,
+  sieve: Sieve,
+) {
+  proved require is_tiled(share.patches, share.batches.size)
+  proved require lists_specks(specks, share.batches, raised, sieve)
+  claim share.has_points_of(old share) and is_done(share, raised, sieve)
 
-  var sample = scratch.with_room<Corner>(2 * batches.size)
-  for batch in batches { batch.sample(batch.kept, edit sample) }
-  for edit patch in share.patches { patch.bounds = Bounds.of(batches[patch.start..patch.end]) }
-  share.kept = batches.sum(batch => batch.kept.count_ones())
-  share.inner = Polygon.of(sample)
+  simd512.enable()
+  leave_out_specks(edit share.batches, specks, raised, sieve)
+  share.renew_bounds()
+  share.kept = share.batches.sum(batch => batch.kept.count_ones())
+  share.inner = Polygon.of(sample_of(share.batches))
   share.doubts.clear()
   share.has_unlisted = false
+}
+
+inline fn leave_out_specks(
+  edit batches: [Batch],
+  specks: [List<TaggedPoint>],
+  raised: ProofOnly<List<Point>>,
+  sieve: Sieve,
+) {
+  proved require lists_specks(specks, batches, raised, sieve)
+  claim has_same_points(batches, old batches) and is_settled(batches, raised, sieve)
+
+  for b in 0..batches.size {
+    invariant has_same_points(batches, old batches)
+      and keeps_all_others(batches[..b], raised, sieve)
+
+    batches[b].kept = batches[b].filled()
+  }
+
+  for number, band in specks {
+    invariant has_same_points(batches, old batches) and keeps_all_others(batches, raised, sieve)
+    invariant every earlier in specks[..number] {
+      every speck in earlier { is_left_out(speck, batches) }
+    }
+
+    spec before = batches
+    for done, speck in band {
+      invariant has_same_points(batches, old batches) and keeps_all_others(batches, raised, sieve)
+      invariant keeps_fewer(batches, before)
+        and every earlier in band[..done] { is_left_out(earlier, batches) }
+
+      leave_out(edit batches, speck, raised, sieve)
+    }
+  }
+}
+
+// The batches that a tag's 16 bits can tell apart.
+const tagged_batches = 65_536 / lanes
+
+// A tag may lead to another point that's equal to the speck, but then that's a speck too.
+inline fn leave_out(
+  edit batches: [Batch],
+  speck: TaggedPoint,
+  raised: ProofOnly<List<Point>>,
+  sieve: Sieve,
+) {
+  proved require keeps_all_others(batches, raised, sieve)
+    and not has_company(speck.point, raised, sieve)
+  claim keeps_fewer(batches, old batches) and keeps_all_others(batches, raised, sieve)
+  claim is_left_out(speck, batches)
+
+  lane = Int(speck.tag) % lanes
+  var index = Int(speck.tag) / lanes
+  while index < batches.size {
+    invariant 0 <= index and index % tagged_batches == speck.tag / lanes
+    invariant keeps_fewer(batches, old batches) and keeps_all_others(batches, raised, sieve)
+    invariant is_left_out(speck, batches[..min(index, batches.size)])
+
+    if batches[index].at(lane) == speck.point { batches[index].leave_out(lane) }
+    index += tagged_batches
+  }
+}
+
+inline fn sample_of(batches: [Batch]) -> List<Corner> {
+  claim every corner in result { has_corner(batches, corner) }
+
+  var sample = scratch.with_room<Corner>(2 * batches.size)
+  for batch in batches {
+    invariant every corner in sample { has_corner(batches, corner) }
+
+    batch.sample(batch.kept, edit sample)
+  }
+
+  sample
 }

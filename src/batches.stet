@@ -1,6 +1,7 @@
 // Points laid out for vectors, with a mask that says which of them are kept.
 
 import masks
+import ./counter { Sieve, has_company }
 import ./points { Point, has_lane, lanes, lanes_of, lowest_lane_is_first, picked, picked_from_row }
 import ./points { picked_has }
 import ./polygon { Corner }
@@ -29,7 +30,13 @@ pub inline fn Batch.corner(self, lane: Int) -> Corner {
 
 // Adds the first and the last of the chosen lanes to a sample, if there are any.
 pub inline fn Batch.sample(self, chosen: u32, edit sample: List<Corner>) {
+  claim (old sample).is_prefix_of(sample)
+  claim every i in old sample.size..sample.size {
+    any k in 0..lanes { has_bit32(chosen, k) and sample[i] == @corner(k) }
+  }
+
   if chosen == 0 { return }
+  prove has_bit32(chosen, chosen.trailing_zeros()) and has_bit32(chosen, chosen.bit_width() - 1)
   sample.extend([@corner(chosen.trailing_zeros()), @corner(chosen.bit_width() - 1)])
 }
 
@@ -48,6 +55,16 @@ pub inline fn Batch.keep(edit self, lane: Int) {
   }
 
   @kept |= u32(1) << lane
+}
+
+pub inline fn Batch.leave_out(edit self, lane: Int) {
+  require 0 <= lane < lanes
+  claim self == Batch { ..old self, kept: @kept }
+  claim every k in 0..lanes {
+    has_bit32(@kept, k) == (has_bit32(old @kept, k) and k != lane)
+  }
+
+  @kept &= ~(u32(1) << lane)
 }
 
 // The mask of the lanes that aren't empty.
@@ -269,5 +286,23 @@ pub spec fn kept_count(batches: [Batch]) -> Int { batches.sum(batch => batch.kep
 pub spec fn has_corner(batches: [Batch], corner: Corner) -> Bool {
   any batch in batches {
     any k in 0..lanes { has_bit32(batch.kept, k) and batch.corner(k) == corner }
+  }
+}
+
+// Whether every kept point has enough neighbors among these.
+pub spec fn keeps_no_speck(batches: [Batch], raised: [Point], sieve: Sieve) -> Bool {
+  every batch in batches {
+    every k in 0..lanes {
+      if has_bit32(batch.kept, k) { has_company(batch.at(k), raised, sieve) }
+    }
+  }
+}
+
+// Whether the kept points are just those that have enough neighbors among these.
+pub spec fn is_settled(batches: [Batch], raised: [Point], sieve: Sieve) -> Bool {
+  every batch in batches {
+    every k in 0..lanes {
+      has_bit32(batch.kept, k) == (batch.zs[k] > 0 and has_company(batch.at(k), raised, sieve))
+    }
   }
 }

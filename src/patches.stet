@@ -5,10 +5,10 @@
 
 import masks
 import ./batches { Batch, Bounds, Doubt, doubts_of, doubts_of_next, has_corner, has_same_points }
-import ./batches { is_laid_out, laid_out_points, points_in, same_points }
+import ./batches { is_laid_out, keeps_no_speck, laid_out_points, points_in, same_points }
 import ./columns { Columns, beside_is_part, count_near, first }
 import ./counter { Sieve, has_company }
-import ./points { Point, append_lanes, first_lanes, lane_numbers, lanes }
+import ./points { append_lanes, first_lanes, lane_numbers, lanes }
 import ./polygon { Corner, Polygon }
 import ./shares { Patch, Share, patch_added, stripe_size }
 
@@ -27,18 +27,9 @@ pub type Patcher {
   lacking: Positions = Positions {},
 }
 
-// Whether every kept point has enough neighbors among these.
-pub spec fn keeps_no_speck(batches: [Batch], raised: [Point], sieve: Sieve) -> Bool {
-  every batch in batches {
-    every k in 0..lanes {
-      if has_bit32(batch.kept, k) { has_company(batch.at(k), raised, sieve) }
-    }
-  }
-}
-
 pub spec fn Patcher.is_sound(self) -> Bool {
   @share.is_sound()
-    and (@share.has_unlisted or @share.doubts == doubts_of(@share.batches))
+    and (@share.has_unlisted or @share.lists_doubts())
     and every corner in @rim { has_corner(@share.batches, corner) }
 }
 

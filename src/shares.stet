@@ -4,8 +4,9 @@
 // of a parcel wherever that lies. One core reads a share and does all the later work on it, and so
 // its points stay in that core's cache.
 
-import ./batches { Batch, Bounds, Doubt, Pick, doubts_of, has_corner, kept_count, points_in }
-import ./batches { points_in_join }
+import ./batches { Batch, Bounds, Doubt, Pick, doubts_of, has_corner, has_same_points, kept_count }
+import ./batches { points_in, points_in_join, same_points }
+import ./counter { is_neighbor, neighbor_count }
 import ./points { Point, has_lane }
 import ./polygon { Polygon, sector_count }
 
@@ -66,12 +67,44 @@ pub spec fn Share.turn(self, turn: Int) -> [Batch] {
 
 // Its doubts and its polygon are what they say they are.
 pub spec fn Share.is_ready(self) -> Bool {
-  @is_sound()
-    and (@has_unlisted or @doubts == doubts_of(@batches))
-    and (@inner.is_empty() or every k in 0..sector_count { has_corner(@batches, @inner.corner(k)) })
+  @is_sound() and (@has_unlisted or @lists_doubts()) and @has_inner()
+}
+
+pub spec fn Share.lists_doubts(self) -> Bool { @doubts == doubts_of(@batches) }
+
+pub spec fn Share.has_inner(self) -> Bool {
+  @inner.is_empty() or every k in 0..sector_count { has_corner(@batches, @inner.corner(k)) }
+}
+
+// Whether it has the same points as another, in the same places, whichever of them are kept.
+pub spec fn Share.has_points_of(self, other: Share) -> Bool {
+  has_same_points(@batches, other.batches) and has_same_places(@patches, other.patches)
+}
+
+pub spec fn has_same_places(patches: [Patch], others: [Patch]) -> Bool {
+  patches.size == others.size and every turn in 0..patches.size {
+    patches[turn].start == others[turn].start and patches[turn].end == others[turn].end
+  }
 }
 
 pub inline fn Share.batches_in(self, patch: Patch) -> [Batch] { @batches[patch.start..patch.end] }
+
+// Works out each patch's bounds afresh.
+pub inline fn Share.renew_bounds(edit self) {
+  proved require is_tiled(@patches, @batches.size)
+  claim self == Share { ..old self, patches: @patches } and has_same_places(@patches, old @patches)
+  claim is_tiled(@patches, @batches.size)
+  claim every patch in @patches { patch.bounds.are_of(@batches[patch.start..patch.end]) }
+
+  for turn in 0..@patches.size {
+    invariant has_same_places(@patches, old @patches)
+    invariant every patch in @patches[..turn] {
+      patch.bounds.are_of(@batches[patch.start..patch.end])
+    }
+
+    @patches[turn].bounds = Bounds.of(@batches_in(@patches[turn]))
+  }
+}
 
 // Keeps a doubt after all. Keeping one twice changes nothing.
 pub fn Share.keep(edit self, doubt: Doubt) {
@@ -94,6 +127,9 @@ pub spec fn are_dealt(shares: [Share]) -> Bool {
 pub spec fn in_scan_order(shares: [Share]) -> [Batch] {
   rounds(shares, if shares.size == 0 { 0 } else { shares[0].patches.size })
 }
+
+// All of the shares' points, kept or not.
+pub spec fn raised_of(shares: [Share]) -> [Point] { points_in(in_scan_order(shares), :filled) }
 
 // The batches from each share's first few stripes.
 pub spec fn rounds(shares: [Share], turns: Int) -> [Batch] {

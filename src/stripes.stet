@@ -3,13 +3,13 @@
 
 import masks
 import cpu/simd512
-import ./batches { Batch, points_in, points_in_join }
+import ./batches { Batch, keeps_no_speck, points_in, points_in_join }
 import ./columns { Columns, first }
 import ./counter { Distance, Sieve, neighbor_count, raised_in }
-import ./patches { Patcher, keeps_no_speck }
+import ./patches { Patcher }
 import ./points { Point, lanes, picked, picked_from_row }
-import ./shares { Share, are_dealt, batches_have_turns, in_scan_order, most_shares, round }
-import ./shares { round_next, rounds, stripe_size }
+import ./shares { Share, are_dealt, batches_have_turns, most_shares, raised_of, round, round_next }
+import ./shares { rounds, stripe_size }
 
 part proofs/stripes
 
@@ -17,7 +17,7 @@ type ShareCount = Int where 1 <= it <= most_shares
 
 pub fn read_shares(scan: [Point], sieve: Sieve) -> List<Share> {
   spec raised = raised_in(scan, sieve.deepest)
-  claim are_dealt(result) and points_in(in_scan_order(result), :filled) == raised
+  claim are_dealt(result) and raised_of(result) == raised
   claim every share in result {
     share.is_ready() and keeps_no_speck(share.batches, raised, sieve)
   }

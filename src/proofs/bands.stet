@@ -104,3 +104,140 @@ proof fn band_next(shares: [Share], number: Int, least: Int, most: Int) {
   prove by_share(shares, :filled)
     == by_share(shares[..number + 1], :filled) + by_share(shares[number + 1..], :filled)
 }
+
+// A point in the band has all of its neighbors in the wider one.
+proof fn band_has_neighbors(
+  shares: [Share],
+  low: Int,
+  high: Int,
+  least: Int,
+  most: Int,
+  sieve: Sieve,
+) {
+  require are_dealt(shares),
+    least <= max(low - sieve.reach, -32_768),
+    most >= min(high + sieve.reach, 32_767)
+  claim every point: Point {
+    if low <= point.y <= high {
+      has_company(point, in_band(by_share(shares, :filled), least, most), sieve)
+        == has_company(point, raised_of(shares), sieve)
+    }
+  } by {
+    neighbors_by_share(shares, sieve.reach)
+    neighbors_in_band(point, by_share(shares, :filled), least, most, sieve.reach)
+  }
+}
+
+proof fn neighbors_in_band(point: Point, points: [Point], least: Int, most: Int, reach: Int) {
+  require least <= max(point.y - reach, -32_768), most >= min(point.y + reach, 32_767)
+  claim neighbor_count(point, in_band(points, least, most), reach)
+    == neighbor_count(point, points, reach)
+}
+
+spec fn is_listed(specks: [TaggedPoint], batches: [Batch], b: Int, k: Int) -> Bool {
+  require 0 <= b < batches.size, 0 <= k < lanes
+
+  any speck in specks {
+    speck.point == batches[b].at(k) and speck.tag == tag_of(b, k)
+  }
+}
+
+spec fn are_band_specks(
+  specks: [TaggedPoint],
+  shares: [Share],
+  low: Int,
+  high: Int,
+  sieve: Sieve,
+) -> Bool {
+  (every speck in specks { not has_company(speck.point, raised_of(shares), sieve) })
+    and every share in shares {
+      every b in 0..share.batches.size {
+        every k in 0..lanes {
+          if share.batches[b].zs[k] > 0
+              and is_speck(share.batches[b].at(k), raised_of(shares), low, high, sieve) {
+            is_listed(specks, share.batches, b, k)
+          }
+        }
+      }
+    }
+}
+
+// The bands list only specks, and every one that's in these batches.
+spec fn lists_specks(
+  bands: [List<TaggedPoint>],
+  batches: [Batch],
+  raised: [Point],
+  sieve: Sieve,
+) -> Bool {
+  (every band in bands {
+    every speck in band { not has_company(speck.point, raised, sieve) }
+  })
+    and every b in 0..batches.size {
+      every k in 0..lanes {
+        if batches[b].zs[k] > 0 and not has_company(batches[b].at(k), raised, sieve) {
+          any band in bands { is_listed(band, batches, b, k) }
+        }
+      }
+    }
+}
+
+proof fn bands_cover(shares: [Share], borders: [Border], bands: [List<TaggedPoint>], sieve: Sieve) {
+  require borders.size == bands.size + 1, borders[0] == -32_768, borders[bands.size] == 32_768
+  require every band in 0..bands.size {
+    are_band_specks(bands[band], shares, borders[band], borders[band + 1] - 1, sieve)
+  }
+
+  claim every share in shares { lists_specks(bands, share.batches, raised_of(shares), sieve) }
+
+  prove every share in shares {
+    every b in 0..share.batches.size {
+      every k in 0..lanes {
+        if share.batches[b].zs[k] > 0
+            and not has_company(share.batches[b].at(k), raised_of(shares), sieve) {
+          any band in bands { is_listed(band, share.batches, b, k) }
+        }
+      }
+    }
+  } by {
+    band = band_at(borders, bands.size, share.batches[b].ys[k])
+    prove is_listed(bands[band], share.batches, b, k)
+  }
+}
+
+spec fn band_at(borders: [Border], end: Int, y: Int) -> Int {
+  require 0 <= end < borders.size, borders[0] <= y < borders[end]
+  claim 0 <= result < end and borders[result] <= y < borders[result + 1]
+
+  if borders[end - 1] <= y { end - 1 } else { band_at(borders, end - 1, y) }
+}
+
+// No empty lane is kept, and no point is left out but a speck.
+spec fn keeps_all_others(batches: [Batch], raised: [Point], sieve: Sieve) -> Bool {
+  every batch in batches {
+    every k in 0..lanes {
+      if has_bit32(batch.kept, k) {
+        batch.zs[k] > 0
+      } else {
+        batch.zs[k] <= 0 or not has_company(batch.at(k), raised, sieve)
+      }
+    }
+  }
+}
+
+spec fn keeps_fewer(batches: [Batch], before: [Batch]) -> Bool {
+  has_same_points(batches, before) and every b in 0..batches.size {
+    every k in 0..lanes {
+      if has_bit32(batches[b].kept, k) { has_bit32(before[b].kept, k) }
+    }
+  }
+}
+
+spec fn is_left_out(speck: TaggedPoint, batches: [Batch]) -> Bool {
+  every b in 0..batches.size {
+    every k in 0..lanes {
+      if speck.point == batches[b].at(k) and speck.tag == tag_of(b, k) {
+        not has_bit32(batches[b].kept, k)
+      }
+    }
+  }
+}

@@ -141,3 +141,52 @@ proof fn until_next(shares: [Share], number: Int, turns: Int, pick: Pick) {
     == by_share_until(shares[..number], turns, pick)
       + points_in(shares[number].batches[..shares[number].end_of(turns)], pick)
 }
+
+pub proof fn neighbors_by_share(shares: [Share], reach: Int) {
+  require are_dealt(shares)
+  claim every point: Point {
+    neighbor_count(point, raised_of(shares), reach)
+      == neighbor_count(point, by_share(shares, :filled), reach)
+  } by {
+    order_is_ignored(shares, :filled, other => is_neighbor(point, other, reach))
+  }
+}
+
+pub spec fn have_points_of(shares: [Share], others: [Share]) -> Bool {
+  shares.size == others.size
+    and every number in 0..shares.size { shares[number].has_points_of(others[number]) }
+}
+
+pub proof fn same_raised(shares: [Share], others: [Share]) {
+  require have_points_of(shares, others),
+    are_dealt(others),
+    every share in shares { share.is_sound() }
+  claim are_dealt(shares) and raised_of(shares) == raised_of(others)
+
+  same_rounds(shares, others, shares[0].patches.size)
+}
+
+proof fn same_rounds(shares: [Share], others: [Share], turns: Int) {
+  require have_points_of(shares, others)
+  claim points_in(rounds(shares, turns), :filled) == points_in(rounds(others, turns), :filled)
+
+  if turns > 0 {
+    same_rounds(shares, others, turns - 1)
+    same_round(shares, others, turns - 1, shares.size)
+    points_in_join(rounds(shares, turns - 1), round(shares, turns - 1), :filled)
+    points_in_join(rounds(others, turns - 1), round(others, turns - 1), :filled)
+  }
+}
+
+proof fn same_round(shares: [Share], others: [Share], turn: Int, end: Int) {
+  require have_points_of(shares, others), 0 <= end <= shares.size
+  claim points_in(round(shares[..end], turn), :filled)
+    == points_in(round(others[..end], turn), :filled)
+
+  if end > 0 {
+    same_round(shares, others, turn, end - 1)
+    round_next(shares, end - 1, turn, :filled)
+    round_next(others, end - 1, turn, :filled)
+    same_points(shares[end - 1].turn(turn), others[end - 1].turn(turn))
+  }
+}

@@ -11,7 +11,7 @@ proof fn stripes_make_scan(shares: [Share], scan: [Point], sieve: Sieve) {
 
   require have_read(shares, scan, sieve)
 
-  claim are_dealt(shares) and points_in(in_scan_order(shares), :filled) == raised
+  claim are_dealt(shares) and raised_of(shares) == raised
   claim every share in shares { keeps_no_speck(share.batches, raised, sieve) }
 
   (turns, width) = even_stripes(scan.size, shares.size)

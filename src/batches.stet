@@ -2,8 +2,8 @@
 
 import masks
 import ./counter { Sieve, has_company }
-import ./points { Point, has_lane, lanes, lanes_of, lowest_lane_is_first, picked, picked_from_row }
-import ./points { picked_has }
+import ./points { Point, has_lane, lane_is_among, lanes, lanes_of, lowest_lane_is_first, picked }
+import ./points { picked_by_test, picked_from_row, picked_has, picked_in_two }
 import ./polygon { Corner }
 
 part proofs/batches
@@ -42,6 +42,10 @@ pub inline fn Batch.sample(self, chosen: u32, edit sample: List<Corner>) {
 
 pub inline fn Batch.put(edit self, lane: Int, point: Point) {
   require 0 <= lane < lanes
+  claim every k in 0..lanes {
+    @at(k) == (if k == lane { point } else { (old self).at(k) })
+      and has_bit32(@kept, k) == (has_bit32(old @kept, k) or k == lane)
+  }
 
   (@xs[lane], @ys[lane], @zs[lane]) = (point.x, point.y, point.z)
   @kept |= u32(1) << lane
@@ -50,6 +54,7 @@ pub inline fn Batch.put(edit self, lane: Int, point: Point) {
 pub inline fn Batch.keep(edit self, lane: Int) {
   require 0 <= lane < lanes
   claim self == Batch { ..old self, kept: @kept }
+  claim has_bit32(old @kept, lane) or @kept.count_ones() == (old @kept).count_ones() + 1
   claim every k in 0..lanes {
     has_bit32(@kept, k) == (has_bit32(old @kept, k) or k == lane)
   }
@@ -170,9 +175,11 @@ pub spec fn Bounds.hold(self, point: Point) -> Bool {
 
 pub inline fn Bounds.is_empty(self) -> Bool { @low.z > @high.z }
 
-pub fn Bounds.widen(edit self, to: Point) {
-  @low = Point { x: min(@low.x, to.x), y: min(@low.y, to.y), z: min(@low.z, to.z) }
-  @high = Point { x: max(@high.x, to.x), y: max(@high.y, to.y), z: max(@high.z, to.z) }
+pub fn Bounds.widened(self, to: Point) -> Bounds {
+  Bounds {
+    low: Point { x: min(@low.x, to.x), y: min(@low.y, to.y), z: min(@low.z, to.z) },
+    high: Point { x: max(@high.x, to.x), y: max(@high.y, to.y), z: max(@high.z, to.z) },
+  }
 }
 
 inline fn extremes(batches: [Batch], coordinate: fn(Point) -> i16) -> (i16, i16) {
@@ -238,6 +245,10 @@ inline fn extremes(batches: [Batch], coordinate: fn(Point) -> i16) -> (i16, i16)
 
 // A point that isn't kept yet, and where it is in its share.
 pub data Doubt { point: Point, lane: u8, batch: Size }
+
+pub spec fn Doubt.is_in(self, batches: [Batch]) -> Bool {
+  @batch < batches.size and @lane < lanes and batches[@batch].at(@lane) == @point and @point.z > 0
+}
 
 // Lists the points that aren't kept, given the batch's position in its share.
 pub inline fn Batch.list_doubts(self, position: Size, edit doubts: List<Doubt>) {

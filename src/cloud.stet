@@ -2,14 +2,25 @@
 
 import cpu/filters
 import cpu/simd512
-import ./batches { Bounds }
+import ./batches { Bounds, points_in }
 import ./points { Point, lanes }
 import ./polygon { Corner }
-import ./shares { Share }
+import ./shares { Share, are_dealt, in_scan_order }
 
 // Any upright box that holds the `outline` holds every kept point, and its own points are kept
 // ones.
-pub data Cloud { shares: List<Share>, outline: List<Corner> }
+pub type Cloud { pub readonly shares: List<Share>, pub readonly outline: List<Corner> }
+  claim are_dealt(@shares)
+
+pub fn Cloud.new(take shares: List<Share>, take outline: List<Corner>) -> Cloud {
+  proved require are_dealt(shares)
+  claim result.shares == shares
+
+  Cloud { shares, outline }
+}
+
+// The kept points, in the scan's order.
+pub spec fn Cloud.kept(self) -> [Point] { points_in(in_scan_order(@shares), :kept) }
 
 // The number of kept points.
 pub fn Cloud.size(self) -> Size { @shares.sum(share => share.kept) }

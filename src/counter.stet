@@ -78,6 +78,12 @@ pub spec fn has_company(point: Point, raised: [Point], sieve: Sieve) -> Bool {
   neighbor_count(point, raised, sieve.reach) > sieve.neighbors
 }
 
+// The points of a scan that pass the sieve.
+pub spec fn sifted(scan: [Point], sieve: Sieve) -> [Point] {
+  raised = raised_in(scan, sieve.deepest)
+  raised.filter(point => has_company(point, raised, sieve))
+}
+
 // Keeps the points that stand above the countertop, and aren't specks.
 pub fn sieve_for(counter: Counter) -> Sieve {
   deepest = max(counter.depth - counter.clearance - 1, 0)

@@ -4,51 +4,67 @@
 // Each core counts their neighbors in its own share, and skips the patches that are out of reach.
 
 import cpu/simd512
-import ./batches { Batch }
-import ./cloud { Cloud }
+import ./batches { Batch, Bounds, Doubt, bounds_hold_points, doubts_are_left_out, is_settled }
+import ./batches { keeps_no_speck, kept_by_test, kept_or_left_out, laid_out_points, points_in }
 import ./columns { Nearby, count_kept_near }
-import ./counter { Distance }
-import ./points { lanes }
+import ./counter { Distance, Sieve, has_company, is_neighbor, neighbor_count }
+import ./points { Point, lanes, lowest_lane }
 import ./polygon { Corner }
-import ./shares { Share }
+import ./shares { Share, are_dealt, by_share, by_share_next, have_points_of, most_shares }
+import ./shares { neighbors_by_share, next_turn, raised_of }
+
+part proofs/doubts
 
 // This is more than any point needs, and the counts from all the shares add up to a u16.
-const plenty = 256
+pub const plenty = 256
 
 // Whether every doubt is listed, and there are few enough that comparing each pair of them takes
 // less time than sorting the whole cloud would.
 pub fn has_few_doubts(shares: [Share]) -> Bool {
+  require shares.size <= most_shares
   claim if result {
     every share in shares { not share.has_unlisted }
   }
 
   if shares.any(share => share.has_unlisted) { return false }
-  doubts = shares.sum(share => share.doubts.size)
+  doubts = doubt_count(shares)
   doubts <= (128 * (doubts + shares.sum(share => share.kept))).isqrt()
 }
 
-// Keeps the doubts that have enough neighbors, given the sum of the shares' counts, and adds them
-// to the outline.
-pub fn settle_doubts(edit cloud: Cloud, counts: [u16], neighbors: u8) {
-  var index = 0
-  for edit share in cloud.shares {
-    for doubt in share.doubts.take() {
-      // The point finds itself too.
-      if counts[index] > neighbors {
-        share.keep(doubt)
-        cloud.outline.push(Corner { x: doubt.point.x, y: doubt.point.y })
-      }
+// The points of one share's doubts after another.
+pub spec fn doubt_points(shares: [Share]) -> [Point] {
+  shares.flat_map(share => share.doubts.map(doubt => doubt.point))
+}
 
-      index += 1
-    }
+pub fn doubt_count(shares: [Share]) -> Size {
+  require shares.size <= most_shares
+  claim result == doubt_points(shares).size and result <= 1 << 50
+
+  var count = 0
+  for number, share in shares {
+    invariant count == doubt_points(shares[..number]).size and count <= number << 48
+
+    count += share.doubts.size
   }
+
+  count
 }
 
 fn doubts_in(shares: [Share]) -> List<Batch> {
-  size = shares.sum(share => share.doubts.size)
-  var batches = List.filled(size.ceil_div(lanes), Batch {}), index = 0
-  for share in shares {
-    for doubt in share.doubts {
+  proved require shares.size <= most_shares and every point in doubt_points(shares) { point.z > 0 }
+  claim are_kept_in(doubt_points(shares), result)
+
+  var batches = List.filled(doubt_count(shares).ceil_div(lanes), Batch {}), index = 0
+  for number, share in shares {
+    invariant index == doubt_points(shares[..number]).size
+      and has_first(batches, doubt_points(shares), index)
+
+    proof doubts_next(shares, number)
+    for done, doubt in share.doubts {
+      invariant index == doubt_points(shares[..number]).size + done
+        and has_first(batches, doubt_points(shares), index)
+
+      prove doubt.point == doubt_points(shares)[index]
       batches[index / lanes].put(index % lanes, doubt.point)
       index += 1
     }
@@ -65,28 +81,218 @@ pub simd fn neighbors_in(
   reach: Distance,
   take counts: List<u16>,
 ) -> List<u16> {
+  require number < shares.size <= most_shares
+  proved require counts.is_empty() and shares[number].is_sound()
+  proved require every point in doubt_points(shares) { point.z > 0 }
+  claim are_counts_in(result, shares, number, reach)
+
   simd512.enable()
   (share, doubts) = (shares[number], doubts_in(shares))
+  spec points = doubt_points(shares)
   counts.grow_to(doubts.size * lanes, 0)
-  start = shares[..number].sum(earlier => earlier.doubts.size)
+  start = doubt_count(shares[..number])
+  proof doubts_next(shares, number)
+  proof kept_in_order(points, doubts)
   for index, doubt in share.doubts {
+    invariant counts.size == doubts.size * lanes
+    invariant every j in 0..points.size {
+      counts[j]
+        == if start <= j < start + index {
+          min(neighbor_count(points[j], points, reach), plenty)
+        } else {
+          0
+        }
+    }
+
+    prove doubt.point == points[start + index]
     counts[start + index] = u16(min(count_kept_near(doubt.point, reach, doubts), plenty))
   }
 
-  for patch in share.patches {
-    if patch.bounds.is_empty() { continue }
-    around = Nearby.around(patch.bounds, reach)
-    for index, batch in doubts {
-      var close = batch.select(point => around.has(point))
-      while close != 0 {
-        lane = close.trailing_zeros()
-        found = count_kept_near(batch.at(lane), reach, share.batches_in(patch))
-        edit count = counts[index * lanes + lane]
-        count = u16(min(count + found, plenty))
-        close &= close - 1
-      }
+  for turn, patch in share.patches {
+    invariant counts.size == doubts.size * lanes
+    invariant every j in 0..points.size {
+      counts[j] == min(
+        own_count(shares, number, j, reach)
+          + neighbor_count(points[j], points_in(share.batches[..share.end_of(turn)], :kept), reach),
+        plenty,
+      )
     }
+
+    proof next_turn(share, turn, :kept)
+    prove share.turn(turn) == share.batches_in(patch)
+    add_neighbors(
+      edit counts,
+      doubts,
+      share.batches_in(patch),
+      patch.bounds,
+      reach,
+      proof_only(points),
+    )
   }
 
+  prove share.batches[..share.end_of(share.patches.size)] == share.batches
+  counts.truncate(doubt_count(shares))
   counts
+}
+
+// Adds each doubt's neighbors among a patch's kept points to its count.
+inline fn add_neighbors(
+  edit counts: [u16],
+  doubts: [Batch],
+  patch: [Batch],
+  bounds: Bounds,
+  reach: Distance,
+  points: ProofOnly<List<Point>>,
+) {
+  require counts.size == doubts.size * lanes
+  proved require are_kept_in(points, doubts) and every j in 0..points.size { counts[j] <= plenty }
+  proved require bounds.are_of(patch) and every batch in patch { batch.is_sound() }
+  claim every j in 0..points.size {
+    counts[j]
+      == min((old counts)[j] + neighbor_count(points[j], points_in(patch, :kept), reach), plenty)
+  }
+
+  proof out_of_reach(patch, bounds, reach)
+  if bounds.is_empty() { return }
+  around = Nearby.around(bounds, reach)
+  for index, batch in doubts {
+    invariant every j in 0..points.size {
+      counts[j]
+        == if j < index * lanes {
+          min((old counts)[j] + neighbor_count(points[j], points_in(patch, :kept), reach), plenty)
+        } else {
+          (old counts)[j]
+        }
+    }
+
+    var close = batch.select(point => around.has(point))
+    prove every j in index * lanes..min((index + 1) * lanes, points.size) {
+      batch.at(j - index * lanes) == points[j]
+        and (has_bit32(close, j - index * lanes)
+          or neighbor_count(points[j], points_in(patch, :kept), reach) == 0)
+    }
+
+    while close != 0 {
+      invariant every k in 0..lanes {
+        if has_bit32(close, k) { index * lanes + k < points.size }
+      }
+
+      invariant every j in 0..points.size {
+        counts[j]
+          == if j < (index + 1) * lanes and not has_bit32(close, j - index * lanes) {
+            min((old counts)[j] + neighbor_count(points[j], points_in(patch, :kept), reach), plenty)
+          } else {
+            (old counts)[j]
+          }
+      }
+
+      proof lowest_lane(close)
+      lane = close.trailing_zeros()
+      prove batch.at(lane) == points[index * lanes + lane] and batch.at(lane).z > 0
+      found = count_kept_near(batch.at(lane), reach, patch)
+      edit count = counts[index * lanes + lane]
+      count = u16(min(count + found, plenty))
+      close &= close - 1
+    }
+  }
+}
+
+// What `neighbors_in` gives for a share.
+pub spec fn are_counts_in(counts: [u16], shares: [Share], number: Int, reach: Int) -> Bool {
+  points = doubt_points(shares)
+  0 <= number < shares.size and counts.size == points.size and every j in 0..points.size {
+    counts[j] == min(
+      own_count(shares, number, j, reach)
+        + neighbor_count(points[j], points_in(shares[number].batches, :kept), reach),
+      plenty,
+    )
+  }
+}
+
+spec fn own_count(shares: [Share], number: Int, j: Int, reach: Int) -> Int {
+  require 0 <= number < shares.size, 0 <= j < doubt_points(shares).size
+
+  is_own = doubt_points(shares[..number]).size <= j < doubt_points(shares[..number + 1]).size
+  if is_own {
+    neighbor_count(doubt_points(shares)[j], doubt_points(shares), reach)
+  } else {
+    0
+  }
+}
+
+// Keeps the doubts that have enough neighbors, given the sum of the shares' counts, and adds them
+// to the outline.
+pub fn settle_doubts(
+  edit shares: [Share],
+  counts: [u16],
+  sieve: Sieve,
+  edit outline: List<Corner>,
+) {
+  spec raised = raised_of(old shares)
+  proved require every share in shares { is_pending(share, raised, sieve) }
+  proved require are_verdicts(counts, doubt_points(shares), raised, sieve)
+  claim have_points_of(shares, old shares)
+  claim every share in shares {
+    share.is_sound() and is_settled(share.batches, raised, sieve)
+  }
+
+  all: ProofOnly<List<Point>> = proof_only(raised_of(shares))
+  var start = 0
+  for number in 0..shares.size {
+    invariant have_points_of(shares, old shares)
+      and start == doubt_points((old shares)[..number]).size
+    invariant every done in 0..number {
+      shares[done].is_sound() and is_settled(shares[done].batches, all, sieve)
+    }
+
+    invariant every later in number..shares.size { shares[later] == (old shares)[later] }
+
+    proof doubts_next(old shares, number)
+    end = start + shares[number].doubts.size
+    settle_share(edit shares[number], counts[start..end], sieve, edit outline, all)
+    start = end
+  }
+}
+
+inline fn settle_share(
+  edit share: Share,
+  counts: [u16],
+  sieve: Sieve,
+  edit outline: List<Corner>,
+  raised: ProofOnly<List<Point>>,
+) {
+  proved require is_pending(share, raised, sieve)
+  proved require are_verdicts(counts, share.doubts.map(doubt => doubt.point), raised, sieve)
+  claim share.has_points_of(old share)
+    and share.is_sound()
+    and is_settled(share.batches, raised, sieve)
+
+  doubts = share.doubts.take()
+  for index, doubt in doubts {
+    invariant share.has_points_of(old share)
+      and share.is_sound()
+      and keeps_no_speck(share.batches, raised, sieve)
+    invariant are_awaited(share.batches, doubts[index..], raised, sieve)
+
+    // The point finds itself too.
+    if counts[index] > sieve.neighbors {
+      share.keep(doubt)
+      outline.push(Corner { x: doubt.point.x, y: doubt.point.y })
+    }
+  }
+}
+
+// The share keeps no speck, and has a doubt for each other point that it doesn't keep yet.
+pub spec fn is_pending(share: Share, raised: [Point], sieve: Sieve) -> Bool {
+  share.is_sound()
+    and keeps_no_speck(share.batches, raised, sieve)
+    and (every doubt in share.doubts { doubt.is_in(share.batches) })
+    and are_awaited(share.batches, share.doubts, raised, sieve)
+}
+
+// Each count is high enough just if its point isn't a speck.
+pub spec fn are_verdicts(counts: [u16], points: [Point], raised: [Point], sieve: Sieve) -> Bool {
+  counts.size == points.size and every j in 0..points.size {
+    (counts[j] > sieve.neighbors) == has_company(points[j], raised, sieve)
+  }
 }

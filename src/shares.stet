@@ -7,7 +7,7 @@
 import ./batches { Batch, Bounds, Doubt, Pick, doubts_of, has_corner, has_same_points, kept_count }
 import ./batches { points_in, points_in_join, same_points }
 import ./counter { is_neighbor, neighbor_count }
-import ./points { Point, has_lane }
+import ./points { Point, has_lane, lanes }
 import ./polygon { Polygon, sector_count }
 
 part proofs/shares
@@ -108,11 +108,31 @@ pub inline fn Share.renew_bounds(edit self) {
 
 // Keeps a doubt after all. Keeping one twice changes nothing.
 pub fn Share.keep(edit self, doubt: Doubt) {
+  proved require @is_sound() and doubt.is_in(@batches)
+  claim @is_sound() and @has_points_of(old self)
+  claim every b in 0..@batches.size {
+    every k in 0..lanes {
+      has_bit32(@batches[b].kept, k)
+        == (has_bit32((old @batches)[b].kept, k) or (b == doubt.batch and k == doubt.lane))
+    }
+  }
+
   if has_lane(@batches[doubt.batch].kept, doubt.lane) { return }
   @batches[doubt.batch].keep(doubt.lane)
+  prove @batches == (old @batches).with_item_at(doubt.batch, @batches[doubt.batch])
   @kept += 1
-  for edit patch in @patches {
-    if patch.start <= doubt.batch < patch.end { patch.bounds.widen(doubt.point) }
+  for turn in 0..@patches.size {
+    invariant has_same_places(@patches, old @patches)
+    invariant every patch in @patches[..turn] {
+      patch.bounds.are_of(@batches[patch.start..patch.end])
+    }
+
+    invariant every later in turn..@patches.size { @patches[later] == (old @patches)[later] }
+
+    spec before = @patches[turn]
+    edit patch = @patches[turn]
+    if patch.start <= doubt.batch < patch.end { patch.bounds = patch.bounds.widened(doubt.point) }
+    proof bounds_widened(old @batches, @batches, doubt, before, patch)
   }
 }
 

@@ -2,42 +2,107 @@
 // scan's points changes only how long that takes.
 
 import ./bands { keep_all_but_specks }
+import ./batches { is_settled, kept_by_test, points_in }
 import ./cloud { Cloud }
-import ./counter { Sieve }
-import ./doubts { has_few_doubts, neighbors_in, settle_doubts }
+import ./counter { Distance, Sieve, has_company, raised_in, sifted }
+import ./doubts { are_counts_in, are_totals, counted_next, doubt_count, doubts_are_readings }
+import ./doubts { has_few_doubts, is_pending, listed_is_pending, neighbors_in, settle_doubts }
+import ./doubts { totals_are_verdicts }
 import ./outline { outline_in }
 import ./points { Point, lanes }
 import ./polygon { Corner }
 import ./scratch
+import ./shares { Share, are_dealt, batches_are_shares, in_scan_order, raised_of, same_raised }
 import ./stripes { read_shares }
 
 // Returns a cloud that keeps just the points that pass the sieve.
 pub fn retained(scan: [Point], sieve: Sieve) -> Cloud {
-  var shares = read_shares(scan, sieve)
-  if not has_few_doubts(shares) { keep_all_but_specks(edit shares, sieve) }
+  claim result.kept() == sifted(scan, sieve)
 
-  // Handing work to the other cores takes about as long as either of these jobs, so they go
-  // together.
-  doubts = shares.sum(share => share.doubts.size)
+  var shares = read_shares(scan, sieve)
+  spec (raised, as_read) = (raised_in(scan, sieve.deepest), shares)
+  if has_few_doubts(shares) {
+    prove every share in shares { is_pending(share, raised, sieve) } by {
+      listed_is_pending(share, raised, sieve)
+    }
+  } else {
+    keep_all_but_specks(edit shares, sieve)
+    proof same_raised(shares, as_read)
+    prove every share in shares { is_pending(share, raised, sieve) }
+  }
+
+  var found = survey(shares, sieve.reach)
+  proof totals_are_verdicts(found.neighbors, shares, sieve)
+  spec surveyed = shares
+  settle_doubts(edit shares, found.neighbors, sieve, edit found.outline)
+  proof same_raised(shares, surveyed)
+  proof settled_is_sifted(shares, sieve)
+  Cloud(shares, take found.outline)
+}
+
+// Counts the doubts' neighbors, and finds the outline of the points that are kept so far. Handing
+// work to the other cores takes about as long as either job, so they go together.
+fn survey(shares: [Share], reach: Distance) -> Findings {
+  proved require are_dealt(shares)
+  proved require every share in shares {
+    every doubt in share.doubts { doubt.point.z > 0 }
+  }
+
+  claim are_totals(result.neighbors, shares, shares.size, reach)
+
+  proof doubts_are_readings(shares, shares.size)
+  doubts = doubt_count(shares)
   var findings = shares.map(_ => Findings {
     neighbors: scratch.with_room(doubts + lanes),
     outline: scratch.with_room(8 * lanes),
   })
 
   findings.parallel_each((number, edit found) => {
-    neighbors = neighbors_in(shares, number, sieve.reach, found.neighbors.take())
+    invariant findings.size == shares.size
+    invariant every done in 0..number {
+      are_counts_in(findings[done].neighbors, shares, done, reach)
+    }
+
+    invariant every later in number..shares.size { findings[later].neighbors.is_empty() }
+
+    neighbors = neighbors_in(shares, number, reach, found.neighbors.take())
     found = Findings { neighbors, outline: outline_in(shares, number, found.outline.take()) }
   })
 
-  var total = findings.pop() else panic("there's a share")
-  for found in findings {
-    for i, count in found.neighbors { total.neighbors[i] += count }
-    total.outline.extend(found.outline)
+  proof counted_next(shares, findings[0].neighbors, 0, reach)
+  var total = Findings {
+    neighbors: findings[0].neighbors.take(),
+    outline: findings[0].outline.take(),
   }
 
-  var cloud = Cloud { shares, outline: take total.outline }
-  settle_doubts(edit cloud, total.neighbors, sieve.neighbors)
-  cloud
+  for number in 1..shares.size {
+    invariant are_totals(total.neighbors, shares, number, reach)
+
+    proof counted_next(shares, findings[number].neighbors, number, reach)
+    add_counts(edit total.neighbors, findings[number].neighbors)
+    total.outline.extend(findings[number].outline)
+  }
+
+  total
+}
+
+inline fn add_counts(edit totals: [u16], counts: [u16]) {
+  require totals.size == counts.size
+  claim every j in 0..totals.size { totals[j] == (old totals)[j] + counts[j] }
+
+  for j, count in counts { totals[j] += count }
+}
+
+proof fn settled_is_sifted(shares: [Share], sieve: Sieve) {
+  spec raised = raised_of(shares)
+
+  require every share in shares { is_settled(share.batches, raised, sieve) }
+
+  claim points_in(in_scan_order(shares), :kept)
+    == raised.filter(point => has_company(point, raised, sieve))
+
+  batches_are_shares(shares)
+  kept_by_test(in_scan_order(shares), point => has_company(point, raised_of(shares), sieve))
 }
 
 // What one core finds in its share. The lists come from the thread that will free them, or each

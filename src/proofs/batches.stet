@@ -100,3 +100,80 @@ pub proof fn doubts_of_next(batches: [Batch], b: Int) {
 
   prove batches[..b + 1][..b] == batches[..b]
 }
+
+// The list of doubts has each point that's left out, once, and says where it is.
+pub proof fn doubts_are_left_out(batches: [Batch]) {
+  require batches.size <= 1 << 48
+  claim doubts_of(batches).map(doubt => doubt.point) == points_in(batches, :left_out)
+  claim every doubt in doubts_of(batches) { doubt.is_in(batches) }
+  claim has_doubt_for_each(doubts_of(batches), batches)
+
+  if batches.size > 0 {
+    last = batches.size - 1
+    doubts_are_left_out(batches[..last])
+    points_in_next(batches, last, :left_out)
+    doubts_of_next(batches, last)
+    prove batches[last].doubts(last).map(doubt => doubt.point) == batches[last].points(:left_out)
+    prove every k in 0..lanes {
+      if has_bit32(batches[last].mask(:left_out), k) {
+        any doubt in batches[last].doubts(last) { doubt.batch == last and doubt.lane == k }
+      }
+    } by {
+      lane_is_among(batches[last].mask(:left_out), k)
+    }
+  }
+}
+
+pub spec fn has_doubt_for_each(doubts: [Doubt], batches: [Batch]) -> Bool {
+  every b in 0..batches.size {
+    every k in 0..lanes {
+      if batches[b].zs[k] > 0 and not has_bit32(batches[b].kept, k) {
+        any doubt in doubts { doubt.batch == b and doubt.lane == k }
+      }
+    }
+  }
+}
+
+// Each point is either kept or left out.
+pub proof fn kept_or_left_out(batches: [Batch], test: fn(Point) -> Bool) {
+  require every batch in batches { batch.is_sound() }
+  claim points_in(batches, :filled).count(test)
+    == points_in(batches, :kept).count(test) + points_in(batches, :left_out).count(test)
+
+  if batches.size > 0 {
+    last = batches.size - 1
+    batch = batches[last]
+    kept_or_left_out(batches[..last], test)
+    points_in_next(batches, last, :filled)
+    points_in_next(batches, last, :kept)
+    points_in_next(batches, last, :left_out)
+    picked_in_two(batch.row(), batch.mask(:filled), batch.mask(:kept), batch.mask(:left_out), test)
+  }
+}
+
+// If the kept points are the filled ones that pass a test, then so is the list of them.
+pub proof fn kept_by_test(batches: [Batch], test: fn(Point) -> Bool) {
+  require every batch in batches {
+    every k in 0..lanes {
+      has_bit32(batch.kept, k) == (batch.zs[k] > 0 and test(batch.at(k)))
+    }
+  }
+
+  claim points_in(batches, :kept) == points_in(batches, :filled).filter(test)
+
+  if batches.size > 0 {
+    last = batches.size - 1
+    batch = batches[last]
+    kept_by_test(batches[..last], test)
+    points_in_next(batches, last, :filled)
+    points_in_next(batches, last, :kept)
+    picked_by_test(batch.row(), batch.mask(:filled), batch.mask(:kept), test)
+  }
+}
+
+pub proof fn bounds_hold_points(batches: [Batch], bounds: Bounds) {
+  require bounds.are_of(batches)
+  claim every point in points_in(batches, :kept) { bounds.hold(point) } by {
+    listed_is_lane(batches, point, :kept)
+  }
+}

@@ -136,3 +136,25 @@ pub proof fn ones_are_count(points: [Point], passed: u32, test: fn(Point) -> Boo
 
   ones_are_lanes(passed)
 }
+
+pub proof fn picked_in_two(row: [Point], all: u32, one: u32, other: u32, test: fn(Point) -> Bool) {
+  require row.size == lanes
+  require every k in 0..lanes {
+    Int(has_bit32(all, k)) == Int(has_bit32(one, k)) + Int(has_bit32(other, k))
+  }
+
+  claim picked(row, all).count(test)
+    == picked(row, one).count(test) + picked(row, other).count(test)
+
+  prove every end in 0..=lanes {
+    picked_below(row, all, end).count(test)
+      == picked_below(row, one, end).count(test) + picked_below(row, other, end).count(test)
+  }
+
+  picked_below_is(row, all, lanes)
+  picked_below_is(row, one, lanes)
+  picked_below_is(row, other, lanes)
+  prove picked(row, all) == picked_below(row, all, lanes)
+  prove picked(row, one) == picked_below(row, one, lanes)
+  prove picked(row, other) == picked_below(row, other, lanes)
+}

@@ -190,3 +190,67 @@ proof fn same_round(shares: [Share], others: [Share], turn: Int, end: Int) {
     same_points(shares[end - 1].turn(turn), others[end - 1].turn(turn))
   }
 }
+
+proof fn bounds_widened(before: [Batch], after: [Batch], doubt: Doubt, was: Patch, patch: Patch) {
+  require doubt.is_in(before), after.size == before.size, was.start <= was.end <= before.size
+  require after == before.with_item_at(doubt.batch, Batch {
+    ..before[doubt.batch],
+    kept: after[doubt.batch].kept,
+  })
+
+  require every k in 0..lanes {
+    has_bit32(after[doubt.batch].kept, k)
+      == (has_bit32(before[doubt.batch].kept, k) or k == doubt.lane)
+  }
+
+  require was.bounds.are_of(before[was.start..was.end])
+  require if was.start <= doubt.batch < was.end {
+    patch.bounds == was.bounds.widened(doubt.point)
+  } else {
+    patch.bounds == was.bounds
+  }
+
+  claim patch.bounds.are_of(after[was.start..was.end])
+
+  if was.start <= doubt.batch < was.end {
+    prove after[was.start..was.end][doubt.batch - was.start].at(doubt.lane) == doubt.point
+    prove every b in 0..was.end - was.start {
+      every k in 0..lanes {
+        if has_bit32(before[was.start..was.end][b].kept, k) {
+          has_bit32(after[was.start..was.end][b].kept, k)
+        }
+      }
+    }
+  } else {
+    prove after[was.start..was.end] == before[was.start..was.end]
+  }
+}
+
+// Each batch in the scan's order is one of the shares'.
+pub proof fn batches_are_shares(shares: [Share]) {
+  claim every batch in in_scan_order(shares) {
+    any share in shares { share.batches.has(batch) }
+  }
+
+  rounds_are_shares(shares, if shares.size == 0 { 0 } else { shares[0].patches.size })
+}
+
+proof fn rounds_are_shares(shares: [Share], turns: Int) {
+  claim every batch in rounds(shares, turns) {
+    any share in shares { share.batches.has(batch) }
+  }
+
+  if turns > 0 {
+    rounds_are_shares(shares, turns - 1)
+    round_is_shares(shares, turns - 1, shares.size)
+  }
+}
+
+proof fn round_is_shares(shares: [Share], turn: Int, end: Int) {
+  require 0 <= end <= shares.size
+  claim every batch in round(shares[..end], turn) {
+    any share in shares { share.batches.has(batch) }
+  }
+
+  if end > 0 { round_is_shares(shares, turn, end - 1) }
+}

@@ -1,11 +1,13 @@
 // The points that stand above the countertop, in the shares that the cores read them into.
 
-import cpu/filters
 import cpu/simd512
-import ./batches { Bounds, points_in }
-import ./points { Point, lanes }
+import ./batches { Batch, Bounds, kept_count_is_size, next_selected, points_in, points_in_join }
+import ./points { Point, append_lanes, lanes, lanes_of, picked }
 import ./polygon { Corner }
-import ./shares { Share, are_dealt, in_scan_order }
+import ./shares { Share, all_turns, are_dealt, by_share, by_share_next, in_scan_order }
+import ./shares { order_is_ignored, patch_points, round, round_next, rounds, same_members }
+
+part proofs/cloud
 
 // Any upright box that holds the `outline` holds every kept point, and its own points are kept
 // ones.
@@ -23,20 +25,42 @@ pub fn Cloud.new(take shares: List<Share>, take outline: List<Corner>) -> Cloud 
 pub spec fn Cloud.kept(self) -> [Point] { points_in(in_scan_order(@shares), :kept) }
 
 // The number of kept points.
-pub fn Cloud.size(self) -> Size { @shares.sum(share => share.kept) }
+pub fn Cloud.size(self) -> Size {
+  claim result == @kept().size
+
+  proof size_is_sum(@shares)
+  @shares.sum(share => share.kept)
+}
 
 // The least depth of any kept point.
 pub fn Cloud.top(self) -> i16 {
+  claim every point in @kept() { result <= point.z }
+  claim @kept().is_empty() or any point in @kept() { point.z == result }
+
   var top = i16.max_value()
-  for share in @shares {
-    for patch in share.patches { top = min(top, patch.bounds.low.z) }
+  for number, share in @shares {
+    invariant is_top(top, by_share(@shares[..number], :kept))
+
+    proof by_share_next(@shares, number, :kept)
+    for turn, patch in share.patches {
+      invariant is_top(top, by_share(@shares[..number], :kept) + share.kept_until(turn))
+
+      proof patch_points(share, turn)
+      top = min(top, patch.bounds.low.z)
+    }
+
+    proof all_turns(share)
   }
 
+  proof same_members(@shares)
   top
 }
 
 pub simd fn Cloud.points(self) -> List<Point> {
+  claim result == @kept()
+
   simd512.enable()
+  proof filter_all(@kept(), _ => true)
   @points_where(@size(), _ => true, _ => true)
 }
 
@@ -48,34 +72,95 @@ pub inline fn Cloud.points_where(
   may_have: fn(Bounds) -> Bool,
   test: fn(Point) -> Bool,
 ) -> List<Point> {
+  proved require @kept().count(test) <= count
+  proved require every bounds: Bounds {
+    every point: Point {
+      if bounds.hold(point) and test(point) { may_have(bounds) }
+    }
+  }
+
+  claim result == @kept().filter(test)
+
   var points = List.filled(count + lanes, Point { x: 0, y: 0, z: 0 }), size = 0
   for turn in 0..@shares[0].patches.size {
-    for share in @shares {
-      patch = share.patches.get(turn) else break
-      if not may_have(patch.bounds) { continue }
-      for batch in share.batches_in(patch) {
-        selected = batch.select(test)
-        if selected == 0 { continue }
-        (xs, ys, zs) =
-          (packed(batch.xs, selected), packed(batch.ys, selected), packed(batch.zs, selected))
-        edit next = points[size..size + lanes]
-        for k in 0..lanes {
-          next[k] = Point { x: i16.wrap(xs[k]), y: i16.wrap(ys[k]), z: i16.wrap(zs[k]) }
-        }
+    invariant points.size == count + lanes and 0 <= size <= count
+    invariant points[..size] == kept_until(@shares, turn, 0).filter(test)
 
-        size += selected.count_ones()
+    for number, share in @shares {
+      invariant points.size == count + lanes and 0 <= size <= count
+      invariant points[..size] == kept_until(@shares, turn, number).filter(test)
+
+      patch = share.patches[turn]
+      proof next_patch(@shares, turn, number, test)
+      proof patch_points(share, turn)
+      if may_have(patch.bounds) {
+        size = copy_passed(share.batches_in(patch), test, edit points, size)
+      } else {
+        proof filter_none(points_in(share.turn(turn), :kept), test)
       }
     }
+
+    proof next_round(@shares, turn)
   }
 
   points.truncate(size)
   points
 }
 
+// Writes the kept points that pass a test from position `start` on, and returns where they end.
+inline fn copy_passed(
+  batches: [Batch],
+  test: fn(Point) -> Bool,
+  edit points: [Point],
+  start: Int,
+) -> Int {
+  spec passed = points_in(batches, :kept).filter(test)
+  proved require 0 <= start and start + passed.size + lanes <= points.size
+  claim result == start + passed.size and points[..result] == (old points)[..start] + passed
+
+  var end = start
+  for done, batch in batches {
+    spec so_far = points_in(batches[..done], :kept)
+
+    invariant end == start + so_far.filter(test).size and end + lanes <= points.size
+    invariant points[..end] == (old points)[..start] + so_far.filter(test)
+
+    selected = batch.select(test)
+    proof next_selected(batches, done, selected, test)
+    if selected != 0 { end = copy_selected(batch, selected, edit points, end) }
+  }
+
+  end
+}
+
+// It may spoil the rest of a vector's worth after the new end.
+inline fn copy_selected(batch: Batch, selected: u32, edit points: [Point], end: Int) -> Int {
+  require 0 <= end <= points.size - lanes
+  claim result == end + selected.count_ones()
+  claim points[..result] == (old points)[..end] + picked(batch.row(), selected)
+
+  (xs, ys, zs) =
+    (packed(batch.xs, selected), packed(batch.ys, selected), packed(batch.zs, selected))
+  edit next = points[end..end + lanes]
+  for k in 0..lanes {
+    invariant every j in 0..k {
+      next[j] == Point { x: i16.wrap(xs[j]), y: i16.wrap(ys[j]), z: i16.wrap(zs[j]) }
+    }
+
+    next[k] = Point { x: i16.wrap(xs[k]), y: i16.wrap(ys[k]), z: i16.wrap(zs[k]) }
+  }
+
+  end + selected.count_ones()
+}
+
 // Moves the selected lanes to the front.
 inline fn packed(values: [i16; lanes], selected: u32) -> [u16; lanes] {
+  claim every i in 0..lanes_of(selected).size {
+    i16.wrap(result[i]) == values[lanes_of(selected)[i]]
+  }
+
   var bits = [u16(0); lanes], front = [u16(0); lanes]
   for k in 0..lanes { bits[k] = u16.wrap(values[k]) }
-  _ = filters.append_selected_u16(bits, selected, edit front, 0)
+  _ = append_lanes(bits, selected, edit front, 0)
   front
 }

@@ -2,10 +2,10 @@
 
 import parallel
 import cpu/simd512
-import ./batches { Bounds }
+import ./batches { Batch, Bounds, next_selected, points_in }
 import ./cloud { Cloud }
-import ./points { Point }
-import ./shares { Share }
+import ./points { Point, lanes }
+import ./shares { Share, by_share, by_share_next, order_is_ignored }
 import ./upright { Heading, Side, UprightBox }
 
 // A face of the box. Looking along its heading, the front is the far end of the length. The left is
@@ -68,30 +68,84 @@ inline fn position(point: Point, dx: i16, dy: i16) -> i32 { i32(dx) * point.x + 
 
 // Counts the points that stick out of each face, in the order of `Face.all`.
 pub fn Walls.counts(self, cloud: Cloud) -> [Size; face_count] {
+  claim every face: Face { result[Int(face)] == @beyond(face, cloud.kept()).size }
+
+  by_core = parallel.map(cloud.shares, share => @counts_in(share))
   var total: [Size; face_count] = [0; face_count]
-  for counts in parallel.map(cloud.shares, share => @counts_in(share)) {
-    for face in 0..face_count { total[face] += counts[face] }
+  for number, counts in by_core {
+    invariant every face: Face {
+      total[Int(face)] == @beyond(face, by_share(cloud.shares[..number], :kept)).size
+    }
+
+    invariant every face in 0..face_count { total[face] <= number << 53 }
+
+    proof by_share_next(cloud.shares, number, :kept)
+    spec before = total
+    for face in 0..face_count {
+      invariant every other in 0..face_count {
+        total[other] == before[other] + if other < face { counts[other] } else { 0 }
+      }
+
+      total[face] += counts[face]
+    }
+  }
+
+  prove every face: Face { total[Int(face)] == @beyond(face, cloud.kept()).size } by {
+    order_is_ignored(cloud.shares, :kept, point => @is_beyond(face, point))
   }
 
   total
 }
 
+pub spec fn Walls.beyond(self, face: Face, points: [Point]) -> [Point] {
+  points.filter(point => @is_beyond(face, point))
+}
+
 simd fn Walls.counts_in(self, share: Share) -> [Int; face_count] {
+  claim every face: Face {
+    result[Int(face)] == @beyond(face, points_in(share.batches, :kept)).size
+  }
+
+  claim every count in result { 0 <= count <= 1 << 53 }
+
   simd512.enable()
   var top = 0, front = 0, back = 0, left = 0, right = 0
-  for batch in share.batches {
-    top += batch.select(point => @is_beyond(:top, point)).count_ones()
-    front += batch.select(point => @is_beyond(:front, point)).count_ones()
-    back += batch.select(point => @is_beyond(:back, point)).count_ones()
-    left += batch.select(point => @is_beyond(:left, point)).count_ones()
-    right += batch.select(point => @is_beyond(:right, point)).count_ones()
+  for b in 0..share.batches.size {
+    spec done = points_in(share.batches[..b], :kept)
+
+    invariant top == @beyond(:top, done).size and 0 <= top <= b * lanes
+    invariant front == @beyond(:front, done).size and 0 <= front <= b * lanes
+    invariant back == @beyond(:back, done).size and 0 <= back <= b * lanes
+    invariant left == @beyond(:left, done).size and 0 <= left <= b * lanes
+    invariant right == @beyond(:right, done).size and 0 <= right <= b * lanes
+
+    top += @count_in(:top, share.batches, b)
+    front += @count_in(:front, share.batches, b)
+    back += @count_in(:back, share.batches, b)
+    left += @count_in(:left, share.batches, b)
+    right += @count_in(:right, share.batches, b)
   }
 
   [top, front, back, left, right]
 }
 
+inline fn Walls.count_in(self, face: Face, batches: [Batch], b: Int) -> Int {
+  require 0 <= b < batches.size
+  claim 0 <= result <= lanes
+  claim result
+    == @beyond(face, points_in(batches[..b + 1], :kept)).size
+      - @beyond(face, points_in(batches[..b], :kept)).size
+
+  selected = batches[b].select(point => @is_beyond(face, point))
+  proof next_selected(batches, b, selected, point => @is_beyond(face, point))
+  selected.count_ones()
+}
+
 // Returns the `count` points that stick out of a face, in the scan's order.
 pub simd fn Walls.points_beyond(self, face: Face, cloud: Cloud, count: Size) -> List<Point> {
+  proved require count == @beyond(face, cloud.kept()).size
+  claim result == @beyond(face, cloud.kept())
+
   simd512.enable()
 
   // Each face gets a copy of the loop, with no choice left in it.
@@ -105,14 +159,33 @@ pub simd fn Walls.points_beyond(self, face: Face, cloud: Cloud, count: Size) -> 
 }
 
 inline fn Walls.gather(self, face: Face, cloud: Cloud, count: Size) -> List<Point> {
+  proved require count == @beyond(face, cloud.kept()).size
+  claim result == @beyond(face, cloud.kept())
+
   cloud.points_where(count, bounds => @may_cross(face, bounds), point => @is_beyond(face, point))
 }
 
 // A flat wall that any point is beyond has a corner of the bounds beyond it too.
 inline fn Walls.may_cross(self, face: Face, bounds: Bounds) -> Bool {
+  claim every point: Point {
+    if bounds.hold(point) and @is_beyond(face, point) { result }
+  } by {
+    corner_is_further(bounds, point, @heading.dx, @heading.dy)
+    corner_is_further(bounds, point, -@heading.dy, @heading.dx)
+  }
+
   (low, high) = (bounds.low, bounds.high)
   @is_beyond(face, low)
     or @is_beyond(face, high)
     or @is_beyond(face, Point { ..low, x: high.x })
     or @is_beyond(face, Point { ..low, y: high.y })
+}
+
+proof fn corner_is_further(bounds: Bounds, point: Point, dx: Int, dy: Int) {
+  spec low = bounds.low
+  spec high = bounds.high
+  claim if bounds.hold(point) {
+    min(dx * low.x, dx * high.x) <= dx * point.x <= max(dx * low.x, dx * high.x)
+      and min(dy * low.y, dy * high.y) <= dy * point.y <= max(dy * low.y, dy * high.y)
+  }
 }

@@ -4,8 +4,9 @@
 // of a parcel wherever that lies. One core reads a share and does all the later work on it, and so
 // its points stay in that core's cache.
 
-import ./batches { Batch, Bounds, Doubt, Pick, doubts_of, has_corner, has_same_points, kept_count }
-import ./batches { points_in, points_in_join, same_points }
+import ./batches { Batch, Bounds, Doubt, Pick, bounds_hold_points, doubts_of, has_corner }
+import ./batches { has_same_points, kept_count, lane_is_listed, points_in, points_in_join }
+import ./batches { same_points }
 import ./counter { is_neighbor, neighbor_count }
 import ./points { Point, has_lane, lanes }
 import ./polygon { Polygon, sector_count }

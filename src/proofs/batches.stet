@@ -177,3 +177,32 @@ pub proof fn bounds_hold_points(batches: [Batch], bounds: Bounds) {
     listed_is_lane(batches, point, :kept)
   }
 }
+
+pub proof fn kept_count_is_size(batches: [Batch]) {
+  claim kept_count(batches) == points_in(batches, :kept).size <= batches.size * lanes
+
+  if batches.size > 0 {
+    last = batches.size - 1
+    kept_count_is_size(batches[..last])
+    points_in_next(batches, last, :kept)
+    unfold batches[last].mask(:kept) 1
+  }
+}
+
+// What one more batch adds to the kept points that pass a test.
+pub proof fn next_selected(batches: [Batch], b: Int, selected: u32, test: fn(Point) -> Bool) {
+  spec through = points_in(batches[..b + 1], :kept).filter(test)
+
+  require 0 <= b < batches.size
+  require every k in 0..lanes {
+    has_bit32(selected, k) == (has_bit32(batches[b].kept, k) and test(batches[b].at(k)))
+  }
+
+  claim through == points_in(batches[..b], :kept).filter(test) + picked(batches[b].row(), selected)
+  claim through.size <= points_in(batches, :kept).filter(test).size
+
+  points_in_next(batches, b, :kept)
+  picked_by_test(batches[b].row(), batches[b].mask(:kept), selected, test)
+  points_in_join(batches[..b + 1], batches[b + 1..], :kept)
+  prove batches == batches[..b + 1] + batches[b + 1..]
+}

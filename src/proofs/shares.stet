@@ -254,3 +254,54 @@ proof fn round_is_shares(shares: [Share], turn: Int, end: Int) {
 
   if end > 0 { round_is_shares(shares, turn, end - 1) }
 }
+
+// The kept points of a share's first few stripes.
+pub spec fn Share.kept_until(self, turns: Int) -> [Point] {
+  points_in(@batches[..@end_of(turns)], :kept)
+}
+
+// All that a search of a share's kept points needs to know about its next patch.
+pub proof fn patch_points(share: Share, turn: Int) {
+  spec patch = share.patches[turn]
+  spec points = points_in(share.turn(turn), :kept)
+
+  require share.is_sound(), 0 <= turn < share.patches.size
+
+  claim share.turn(turn) == share.batches[patch.start..patch.end]
+  claim share.kept_until(turn + 1) == share.kept_until(turn) + points
+  claim every point in points { patch.bounds.hold(point) }
+  claim patch.bounds.low.z == i16.max_value()
+    or any point in points { point.z == patch.bounds.low.z }
+
+  (batches, bounds) = (share.turn(turn), share.patches[turn].bounds)
+  next_turn(share, turn, :kept)
+  bounds_hold_points(batches, bounds)
+  prove every b in 0..batches.size {
+    every k in 0..lanes {
+      if has_bit32(batches[b].kept, k) { points_in(batches, :kept).has(batches[b].at(k)) }
+    }
+  } by {
+    lane_is_listed(batches, b, k, :kept)
+  }
+}
+
+pub proof fn all_turns(share: Share) {
+  require share.is_sound()
+  claim share.kept_until(share.patches.size) == points_in(share.batches, :kept)
+
+  prove share.batches[..share.end_of(share.patches.size)] == share.batches
+}
+
+pub proof fn same_members(shares: [Share]) {
+  spec in_order = points_in(in_scan_order(shares), :kept)
+
+  require are_dealt(shares)
+
+  claim every point in in_order { by_share(shares, :kept).has(point) } by {
+    order_is_ignored(shares, :kept, other => other == point)
+  }
+
+  claim every point in by_share(shares, :kept) { in_order.has(point) } by {
+    order_is_ignored(shares, :kept, other => other == point)
+  }
+}

@@ -1,9 +1,11 @@
 // The shop's counter as its sensor sees it: where the countertop is, and where the scan ends.
 
 import cpu/simd512
-import ./batches { Bounds }
+import ./batches { Bounds, lane_is_listed, next_selected, points_in }
 import ./cloud { Cloud }
-import ./points { Point }
+import ./points { Point, lowest_lane }
+import ./shares { Share, all_turns, by_share, by_share_has, by_share_next, patch_points }
+import ./shares { same_members }
 
 // A distance in millimeters, no longer than a Point can express.
 pub type Distance = Int where 0 <= it <= 32_767
@@ -101,21 +103,60 @@ pub spec fn is_clear_of_edge(point: Point, counter: Counter) -> Bool {
 }
 
 pub simd fn touches_edge(cloud: Cloud, counter: Counter) -> Bool {
+  claim result == any point in cloud.kept() { not is_clear_of_edge(point, counter) }
+
   simd512.enable()
-  for share in cloud.shares {
-    for patch in share.patches {
-      if is_all_clear(patch.bounds, counter) { continue }
-      for batch in share.batches_in(patch) {
-        if batch.select(point => not is_clear(point, counter)) != 0 { return true }
-      }
+  proof same_members(cloud.shares)
+  for number, share in cloud.shares {
+    invariant are_clear(by_share(cloud.shares[..number], :kept), counter)
+
+    proof by_share_next(cloud.shares, number, :kept)
+    if share_touches_edge(share, counter) {
+      proof by_share_has(cloud.shares, number)
+      return true
     }
   }
 
   false
 }
 
+spec fn are_clear(points: [Point], counter: Counter) -> Bool {
+  every point in points { is_clear_of_edge(point, counter) }
+}
+
+inline fn share_touches_edge(share: Share, counter: Counter) -> Bool {
+  proved require share.is_sound()
+  claim result == not are_clear(points_in(share.batches, :kept), counter)
+
+  for turn, patch in share.patches {
+    invariant are_clear(share.kept_until(turn), counter)
+
+    proof patch_points(share, turn)
+    if is_all_clear(patch.bounds, counter) { continue }
+    batches = share.batches_in(patch)
+    for b, batch in batches {
+      invariant are_clear(points_in(batches[..b], :kept), counter)
+
+      at_edge = batch.select(point => not is_clear(point, counter))
+      proof next_selected(batches, b, at_edge, point => not is_clear_of_edge(point, counter))
+      if at_edge != 0 {
+        proof lowest_lane(at_edge)
+        proof lane_is_listed(share.batches, patch.start + b, at_edge.trailing_zeros(), :kept)
+        return true
+      }
+    }
+  }
+
+  proof all_turns(share)
+  false
+}
+
 // At one depth, the clear part of the view is a rectangle, so two opposite corners decide.
 inline fn is_all_clear(bounds: Bounds, counter: Counter) -> Bool {
+  claim every point: Point {
+    if result and bounds.hold(point) { is_clear_of_edge(point, counter) }
+  }
+
   (low, high) = (bounds.low, bounds.high)
   is_clear(low, counter)
     and is_clear(high, counter)

@@ -305,3 +305,15 @@ pub proof fn same_members(shares: [Share]) {
     order_is_ignored(shares, :kept, other => other == point)
   }
 }
+
+pub proof fn by_share_has(shares: [Share], number: Int) {
+  require 0 <= number < shares.size
+  claim every point in points_in(shares[number].batches, :kept) {
+    by_share(shares, :kept).has(point)
+  }
+
+  by_share_next(shares, number, :kept)
+  prove shares == shares[..number + 1] + shares[number + 1..]
+  prove by_share(shares, :kept)
+    == by_share(shares[..number + 1], :kept) + by_share(shares[number + 1..], :kept)
+}

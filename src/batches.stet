@@ -2,8 +2,9 @@
 
 import masks
 import ./counter { Sieve, has_company }
-import ./points { Point, has_lane, lane_is_among, lanes, lanes_of, lowest_lane_is_first, picked }
-import ./points { picked_by_test, picked_from_row, picked_has, picked_in_two }
+import ./points { Point, has_lane, lane_is_among, lanes, lanes_of, lowest_lane }
+import ./points { lowest_lane_is_first, picked, picked_by_test, picked_from_row, picked_has }
+import ./points { picked_in_two }
 import ./polygon { Corner }
 
 part proofs/batches
@@ -38,6 +39,41 @@ pub inline fn Batch.sample(self, chosen: u32, edit sample: List<Corner>) {
   if chosen == 0 { return }
   prove has_bit32(chosen, chosen.trailing_zeros()) and has_bit32(chosen, chosen.bit_width() - 1)
   sample.extend([@corner(chosen.trailing_zeros()), @corner(chosen.bit_width() - 1)])
+}
+
+// Adds all of the chosen lanes to a list.
+pub inline fn Batch.push_corners(self, chosen: u32, edit corners: List<Corner>) {
+  claim @has_pushed(chosen, corners, old corners)
+
+  var left = chosen
+  while left != 0 {
+    invariant (old corners).is_prefix_of(corners)
+    invariant every k in 0..lanes {
+      if has_bit32(chosen, k) {
+        has_bit32(left, k) or corners.has(@corner(k))
+      } else {
+        not has_bit32(left, k)
+      }
+    }
+
+    invariant every i in old corners.size..corners.size {
+      any k in 0..lanes { has_bit32(chosen, k) and corners[i] == @corner(k) }
+    }
+
+    proof lowest_lane(left)
+    corners.push(@corner(left.trailing_zeros()))
+    left &= left - 1
+  }
+}
+
+pub spec fn Batch.has_pushed(self, chosen: u32, corners: [Corner], before: [Corner]) -> Bool {
+  before.is_prefix_of(corners)
+    and (every k in 0..lanes {
+      if has_bit32(chosen, k) { corners.has(@corner(k)) }
+    })
+    and every i in before.size..corners.size {
+      any k in 0..lanes { has_bit32(chosen, k) and corners[i] == @corner(k) }
+    }
 }
 
 pub inline fn Batch.put(edit self, lane: Int, point: Point) {

@@ -2,6 +2,7 @@
 
 import cpu/simd512
 import ./batches { Batch, Bounds, kept_count_is_size, next_selected, points_in, points_in_join }
+import ./outline { is_outline, is_outline_of, outline_of_points }
 import ./points { Point, append_lanes, lanes, lanes_of, picked }
 import ./polygon { Corner }
 import ./shares { Share, all_turns, are_dealt, by_share, by_share_next, in_scan_order }
@@ -13,11 +14,13 @@ part proofs/cloud
 // ones.
 pub type Cloud { pub readonly shares: List<Share>, pub readonly outline: List<Corner> }
   claim are_dealt(@shares)
+  claim is_outline(@outline, points_in(in_scan_order(@shares), :kept))
 
 pub fn Cloud.new(take shares: List<Share>, take outline: List<Corner>) -> Cloud {
-  proved require are_dealt(shares)
+  proved require are_dealt(shares) and is_outline_of(outline, shares)
   claim result.shares == shares
 
+  proof outline_of_points(outline, shares)
   Cloud { shares, outline }
 }
 

@@ -8,6 +8,7 @@ import ./batches { Batch, Bounds, Doubt, bounds_hold_points, doubts_are_left_out
 import ./batches { keeps_no_speck, kept_by_test, kept_or_left_out, laid_out_points, points_in }
 import ./columns { Nearby, count_kept_near }
 import ./counter { Distance, Sieve, has_company, is_neighbor, neighbor_count }
+import ./outline { corners_stay_kept, has_grown_from, is_outline_of, keeps_more, outline_grew }
 import ./points { Point, lanes, lowest_lane }
 import ./polygon { Corner }
 import ./shares { Share, are_dealt, by_share, by_share_next, have_points_of, most_shares }
@@ -231,7 +232,8 @@ pub fn settle_doubts(
   spec raised = raised_of(old shares)
   proved require every share in shares { is_pending(share, raised, sieve) }
   proved require are_verdicts(counts, doubt_points(shares), raised, sieve)
-  claim have_points_of(shares, old shares)
+  proved require is_outline_of(outline, shares)
+  claim have_points_of(shares, old shares) and is_outline_of(outline, shares)
   claim every share in shares {
     share.is_sound() and is_settled(share.batches, raised, sieve)
   }
@@ -245,11 +247,14 @@ pub fn settle_doubts(
       shares[done].is_sound() and is_settled(shares[done].batches, all, sieve)
     }
 
+    invariant is_outline_of(outline, shares)
     invariant every later in number..shares.size { shares[later] == (old shares)[later] }
 
     proof doubts_next(old shares, number)
     end = start + shares[number].doubts.size
+    spec (shorter, before) = (outline, shares)
     settle_share(edit shares[number], counts[start..end], sieve, edit outline, all)
+    proof outline_grew(outline, shorter, shares, before, number)
     start = end
   }
 }
@@ -266,18 +271,25 @@ inline fn settle_share(
   claim share.has_points_of(old share)
     and share.is_sound()
     and is_settled(share.batches, raised, sieve)
+  claim keeps_more(share.batches, old share.batches, outline)
+  claim has_grown_from(outline, old outline, share.batches)
 
   doubts = share.doubts.take()
   for index, doubt in doubts {
     invariant share.has_points_of(old share)
       and share.is_sound()
       and keeps_no_speck(share.batches, raised, sieve)
+    invariant keeps_more(share.batches, old share.batches, outline)
+    invariant has_grown_from(outline, old outline, share.batches)
     invariant are_awaited(share.batches, doubts[index..], raised, sieve)
 
     // The point finds itself too.
     if counts[index] > sieve.neighbors {
+      spec before = share.batches
       share.keep(doubt)
       outline.push(Corner { x: doubt.point.x, y: doubt.point.y })
+      proof corners_stay_kept(share.batches, before, outline)
+      prove share.batches[doubt.batch].corner(doubt.lane) == outline[outline.size - 1]
     }
   }
 }

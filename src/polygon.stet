@@ -2,7 +2,7 @@
 // in any direction, so it can't decide the box.
 
 import cpu/simd512
-import ./upright { heading_scale }
+import ./upright { Heading, heading_scale }
 
 part proofs/polygon
 
@@ -133,6 +133,36 @@ pub inline fn Polygon.ends(self, sector: Sector) -> (Corner, Corner) {
   (@corner(sector), @corner((sector + 1) % sector_count))
 }
 
+// Whether a point is to the right of the line from one corner to another.
+pub spec fn is_beyond(from: Corner, to: Corner, point: Corner) -> Bool {
+  (to.y - from.y) * (point.x - from.x) > (to.x - from.x) * (point.y - from.y)
+}
+
+// The polygon has corners on both sides of the point's y, and no edge at that y has it outside.
+// This takes nothing for granted about the polygon's shape.
+pub spec fn Polygon.surrounds(self, point: Corner) -> Bool {
+  (any k in 0..sector_count { @corner(k).y < point.y })
+    and (any k in 0..sector_count { @corner(k).y > point.y })
+    and every k in 0..sector_count { not shuts_out(@ends(k).0, @ends(k).1, point) }
+}
+
+pub spec fn shuts_out(from: Corner, to: Corner, point: Corner) -> Bool {
+  from.y != to.y
+    and min(from.y, to.y) <= point.y <= max(from.y, to.y)
+    and is_beyond(from, to, point)
+}
+
+// In every direction, one of the outline's corners is at least as far out as the point.
+pub spec fn is_covered(point: Corner, outline: [Corner]) -> Bool {
+  opaque
+
+  every heading: Heading {
+    any corner in outline {
+      heading.along(corner.x, corner.y) >= heading.along(point.x, point.y)
+    }
+  }
+}
+
 // This keeps a dot product with any point within an i32.
 const longest_normal = 16_384
 
@@ -142,6 +172,8 @@ type NormalPart = i16 where -longest_normal <= it <= longest_normal
 pub type Edge { normal_x: NormalPart, normal_y: NormalPart, limit: i32 }
 
 pub inline fn Edge.new(from: Corner, to: Corner) -> Edge {
+  claim result.is_from(from, to)
+
   var normal_x = Int(to.y) - from.y, normal_y = Int(from.x) - to.x, slack = 0
   if max(normal_x.abs(), normal_y.abs()) > longest_normal {
     // Each part of the normal loses less than 1, and no two points are 65,536 mm apart on an axis.
@@ -149,7 +181,21 @@ pub inline fn Edge.new(from: Corner, to: Corner) -> Edge {
   }
 
   limit = i32(normal_x * from.x + normal_y * from.y - slack)
+  prove every point: Corner {
+    if is_beyond(from, to, point) { normal_x * point.x + normal_y * point.y > limit }
+  } by {
+    if slack > 0 {
+      rounding_is_small(to.y - from.y, from.x - to.x, point.x - from.x, point.y - from.y)
+    }
+  }
+
   Edge { normal_x: i16(normal_x), normal_y: i16(normal_y), limit }
+}
+
+pub spec fn Edge.is_from(self, from: Corner, to: Corner) -> Bool {
+  every point: Corner {
+    if is_beyond(from, to, point) { @may_exclude(point.x, point.y) }
+  }
 }
 
 // It's true of every point beyond the edge. If the edge is over 16 meters long, it's true of some

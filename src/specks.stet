@@ -8,7 +8,8 @@ import ./counter { Distance, Sieve, has_company, raised_in, sifted }
 import ./doubts { are_counts_in, are_totals, counted_next, doubt_count, doubts_are_readings }
 import ./doubts { has_few_doubts, is_pending, listed_is_pending, neighbors_in, settle_doubts }
 import ./doubts { totals_are_verdicts }
-import ./outline { outline_in }
+import ./outline { has_parts, is_outline_of, is_outline_part, outline_in, part_added }
+import ./outline { parts_make_outline }
 import ./points { Point, lanes }
 import ./polygon { Corner }
 import ./scratch
@@ -48,7 +49,9 @@ fn survey(shares: [Share], reach: Distance) -> Findings {
     every doubt in share.doubts { doubt.point.z > 0 }
   }
 
+  proved require every share in shares { share.has_inner() }
   claim are_totals(result.neighbors, shares, shares.size, reach)
+  claim is_outline_of(result.outline, shares)
 
   proof doubts_are_readings(shares, shares.size)
   doubts = doubt_count(shares)
@@ -63,7 +66,10 @@ fn survey(shares: [Share], reach: Distance) -> Findings {
       are_counts_in(findings[done].neighbors, shares, done, reach)
     }
 
-    invariant every later in number..shares.size { findings[later].neighbors.is_empty() }
+    invariant every done in 0..number { is_outline_part(findings[done].outline, shares, done) }
+    invariant every later in number..shares.size {
+      findings[later].neighbors.is_empty() and findings[later].outline.is_empty()
+    }
 
     neighbors = neighbors_in(shares, number, reach, found.neighbors.take())
     found = Findings { neighbors, outline: outline_in(shares, number, found.outline.take()) }
@@ -77,12 +83,15 @@ fn survey(shares: [Share], reach: Distance) -> Findings {
 
   for number in 1..shares.size {
     invariant are_totals(total.neighbors, shares, number, reach)
+    invariant has_parts(total.outline, shares, number)
 
     proof counted_next(shares, findings[number].neighbors, number, reach)
     add_counts(edit total.neighbors, findings[number].neighbors)
+    proof part_added(total.outline, findings[number].outline, shares, number)
     total.outline.extend(findings[number].outline)
   }
 
+  proof parts_make_outline(total.outline, shares)
   total
 }
 

@@ -7,12 +7,17 @@ import ./src/bulge { find_bulge, is_enough }
 import ./src/calibration { counter_from }
 import ./src/classes { Shipment, cheapest, fits, meets, missed_limits }
 import ./src/cloud { Cloud }
-import ./src/counter { default_clearance, is_clear_of_edge, sieve_for, touches_edge }
+import ./src/counter { default_clearance, is_clear_of_edge, neighbor_count, raised_in, sieve_for }
+import ./src/counter { sifted, touches_edge }
 import ./src/faces { FarEnds }
+import ./src/outline { is_outline }
 import ./src/points
+import ./src/polygon { Corner, is_covered }
 import ./src/search { snuggest_heading }
 import ./src/specks { retained }
-import ./src/upright { enclose, is_snug }
+import ./src/upright { between_is_inside, enclose, is_snug }
+
+part src/proofs/parcel
 
 pub type Point = points.Point
 
@@ -55,33 +60,64 @@ ScanError is Shown {
 
 // A parcel that was seen whole. Only `measure` makes one.
 pub type Parcel { pub readonly box: UprightBox, ends: FarEnds, cloud: Cloud, counter: Counter }
-  tested claim @cloud.points().size > 0
-  tested claim every point in @cloud.points() { @box.contains(point) }
-  tested claim is_snug(@box, @cloud.points())
-  tested claim every point in @cloud.points() { is_clear_of_edge(point, @counter) }
+  claim @cloud.kept().size > 0
+  claim every point in @cloud.kept() { @box.contains(point) }
+  claim is_snug(@box, @cloud.kept())
+  claim every point in @cloud.kept() { is_clear_of_edge(point, @counter) }
+
+// What's left of a scan without its lost readings, its countertop and its isolated specks.
+pub spec fn retained_points(scan: [Point], counter: Counter) -> [Point] {
+  raised = scan.filter(point => point.z > 0 and counter.depth - point.z > counter.clearance)
+
+  // A point is near itself, so it needs one more than its neighbors.
+  raised.filter(
+    point => raised.count(other => is_near(point, other, counter.speck_reach))
+      > counter.speck_neighbors
+  )
+}
+
+spec fn is_near(a: Point, b: Point, reach: Int) -> Bool {
+  -reach <= a.x - b.x <= reach and -reach <= a.y - b.y <= reach and -reach <= a.z - b.z <= reach
+}
 
 // Removes the countertop and isolated specks, and fits a box around everything that's left. The
 // points may come in any order, but it's fastest if they come row by row.
 pub fn measure(scan: [Point], counter: Counter) -> Parcel fails ScanError {
+  spec left = retained_points(scan, counter)
+
+  // Only the countertop and isolated specks are thrown away.
+  claim if succeeds { result.retained() == left }
+
+  // A scan is refused just if nothing is left, or something that's left is at the edge.
+  claim (fails :no_parcel) == left.is_empty()
+  claim (fails :touches_edge) == any point in left { not is_clear_of_edge(point, counter) }
+
   claim if succeeds {
     result.counter == counter and result.box.base == counter.depth
   }
 
   cloud = retained(scan, sieve_for(counter))
+  proof sieve_follows_counter(scan, counter)
   if cloud.size() == 0 { fail :no_parcel }
   if touches_edge(cloud, counter) { fail :touches_edge }
 
   // The box around the outline, raised to the cloud's top, is the box around the cloud.
   top = cloud.top()
   lid = cloud.outline.map(corner => Point { x: corner.x, y: corner.y, z: top })
+  proof lid_stands_in(lid, cloud.outline, cloud.kept(), top)
   box = enclose(lid, snuggest_heading(cloud.outline), counter.depth)
+  proof same_box(box, lid, cloud.kept())
   Parcel { box, ends: FarEnds.of(lid, box.heading), cloud, counter }
 }
 
+// What `points` returns, for claims.
+pub spec fn Parcel.retained(self) -> [Point] { @cloud.kept() }
+
 // The points that were retained, in the scan's order.
 pub fn Parcel.points(self) -> List<Point> {
-  tested claim result.size > 0
-  tested claim every point in result { @box.contains(point) and is_clear_of_edge(point, @counter) }
+  claim result == @retained()
+  claim result.size > 0
+  claim every point in result { @box.contains(point) and is_clear_of_edge(point, @counter) }
 
   @cloud.points()
 }

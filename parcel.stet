@@ -3,13 +3,13 @@
 
 pub module
 
-import ./src/bulge { find_bulge, is_enough }
+import ./src/bulge { find_bulge, is_enough, lists_what_sticks_out }
 import ./src/calibration { counter_from }
 import ./src/classes { Shipment, cheapest, fits, meets, missed_limits }
 import ./src/cloud { Cloud }
 import ./src/counter { default_clearance, is_clear_of_edge, neighbor_count, raised_in, sieve_for }
 import ./src/counter { sifted, touches_edge }
-import ./src/faces { FarEnds }
+import ./src/faces { FarEnds, is_fitted }
 import ./src/outline { is_outline }
 import ./src/points
 import ./src/polygon { Corner, is_covered }
@@ -64,6 +64,7 @@ pub type Parcel { pub readonly box: UprightBox, ends: FarEnds, cloud: Cloud, cou
   claim every point in @cloud.kept() { @box.contains(point) }
   claim is_snug(@box, @cloud.kept())
   claim every point in @cloud.kept() { is_clear_of_edge(point, @counter) }
+  claim is_fitted(@box, @ends, @cloud.kept())
 
 // What's left of a scan without its lost readings, its countertop and its isolated specks.
 pub spec fn retained_points(scan: [Point], counter: Counter) -> [Point] {
@@ -107,7 +108,9 @@ pub fn measure(scan: [Point], counter: Counter) -> Parcel fails ScanError {
   proof lid_stands_in(lid, cloud.outline, cloud.kept(), top)
   box = enclose(lid, snuggest_heading(cloud.outline), counter.depth)
   proof same_box(box, lid, cloud.kept())
-  Parcel { box, ends: FarEnds.of(lid, box.heading), cloud, counter }
+  ends = FarEnds.of(lid, box.heading)
+  proof same_ends(ends, box.heading, lid, cloud.kept())
+  Parcel { box, ends, cloud, counter }
 }
 
 // What `points` returns, for claims.
@@ -165,6 +168,14 @@ pub fn Parcel.quote(self, grams: Size, classes: [ShippingClass]) -> Quote fails 
     classes.has(found.class)
       and found.class.price < result.class.price
       and is_enough(found, @shipment(grams))
+      and lists_what_sticks_out(found, @box, @retained())
+  }
+
+  // If no class fits, the bulge may name any of them.
+  claim if fails refusal and refusal.bulge is some(found) {
+    classes.has(found.class)
+      and is_enough(found, @shipment(grams))
+      and lists_what_sticks_out(found, @box, @retained())
   }
 
   shipment = @shipment(grams)

@@ -2,7 +2,8 @@
 
 import ./classes { Shipment, ShippingClass, fits }
 import ./cloud { Cloud }
-import ./faces { Face, FarEnds, Walls }
+import ./faces { Face, FarEnds, Walls, beyond_sticks_out, is_fitted, side_of, something_sticks_out }
+import ./faces { sticks_out, wall_at }
 import ./points { Point }
 import ./upright { Side, UprightBox }
 
@@ -21,9 +22,14 @@ pub fn find_bulge(
   classes: [ShippingClass],
   price: Int,
 ) -> Bulge? {
+  proved require is_fitted(box, ends, cloud.kept())
+  proved require (shipment.length, shipment.width, shipment.height)
+    == (box.length, box.width, box.height)
   claim if result is some(bulge) {
     classes.has(bulge.class) and bulge.class.price < price and is_enough(bulge, shipment)
   }
+
+  claim if result is some(bulge) { lists_what_sticks_out(bulge, box, cloud.kept()) }
 
   // Opposite faces shorten the same side.
   lower = shallowest_cut(shipment, :top, classes, price)
@@ -32,7 +38,13 @@ pub fn find_bulge(
   if lower is none and shorter is none and narrower is none { return none }
 
   var walls = Walls(box.heading)
-  for face in Face.all {
+  for done, face in Face.all {
+    invariant walls.heading == box.heading and every other: Face {
+      if Int(other) < done and cut_for(other, lower, shorter, narrower) is some(cut) {
+        walls.wall(other) == wall_at(other, cut.side, box.heading, box, ends)
+      }
+    }
+
     if cut_for(face, lower, shorter, narrower) is some(cut) {
       walls.press(face, cut.side, box, ends)
     }
@@ -41,6 +53,8 @@ pub fn find_bulge(
   counts = walls.counts(cloud)
   var face = Face.top, fewest = Int.max_value()
   for other in Face.all {
+    invariant fewest == Int.max_value() or fewest == counts[Int(face)]
+
     if cut_for(other, lower, shorter, narrower) is not none and counts[Int(other)] < fewest {
       (face, fewest) = (other, counts[Int(other)])
     }
@@ -49,6 +63,8 @@ pub fn find_bulge(
   cut = try cut_for(face, lower, shorter, narrower)
   if fewest > cloud.size() / 4 { return none }
 
+  proof beyond_sticks_out(walls, face, cut.side, box, ends, cloud.kept())
+  proof something_sticks_out(face, cut.side, box, ends, cloud.kept())
   points = walls.points_beyond(face, cloud, fewest)
   Bulge { face, depth: side_at(shipment, face) - cut.side, class: classes[cut.class], points }
 }
@@ -70,6 +86,14 @@ pub spec fn is_enough(bulge: Bulge, shipment: Shipment) -> Bool {
       1 <= depth < s.length and fits(class, Shipment { ..s, length: s.length - depth })
     :left | :right => 1 <= depth < s.width and fits(class, Shipment { ..s, width: s.width - depth })
   }
+}
+
+// The bulge's points are just those that stick out. There's at least one, and they're no more than
+// a quarter of the parcel's.
+pub spec fn lists_what_sticks_out(bulge: Bulge, box: UprightBox, points: [Point]) -> Bool {
+  side = side_of(box, bulge.face) - bulge.depth
+  bulge.points == points.filter(point => sticks_out(point, bulge.face, side, box, points))
+    and 1 <= bulge.points.size <= points.size / 4
 }
 
 // The side that gets shorter when this face is pressed in.

@@ -6,7 +6,9 @@ import ./batches { Batch, Bounds, next_selected, points_in }
 import ./cloud { Cloud }
 import ./points { Point, lanes }
 import ./shares { Share, by_share, by_share_next, order_is_ignored }
-import ./upright { Heading, Side, UprightBox }
+import ./upright { Heading, Side, UprightBox, is_snug }
+
+part proofs/faces
 
 // A face of the box. Looking along its heading, the front is the far end of the length. The left is
 // the far end of the width, a quarter turn from the front as y is from x.
@@ -14,12 +16,64 @@ pub type Face = top | front | back | left | right
 
 pub const face_count = 5
 
+// Whether one of a parcel's points would stick out of a face, if that were pressed in until its
+// side was `side` long. That's so if it's too far from the countertop, or from another of the
+// points.
+pub spec fn sticks_out(
+  point: Point,
+  face: Face,
+  side: Int,
+  box: UprightBox,
+  points: [Point],
+) -> Bool {
+  if face is :top { return box.base - point.z > side }
+  any other in points {
+    is_longer(
+      outward(point, face, box.heading) - outward(other, face, box.heading),
+      side,
+      box.heading,
+    )
+  }
+}
+
+// The side that gets shorter when this face is pressed in.
+pub spec fn side_of(box: UprightBox, face: Face) -> Int {
+  match face {
+    :top => box.height
+    :front | :back => box.length
+    :left | :right => box.width
+  }
+}
+
+// A point's position toward one of the four upright faces.
+spec fn outward(point: Point, face: Face, heading: Heading) -> Int {
+  match face {
+    :top => 0
+    :front => heading.along(point.x, point.y)
+    :back => -Int(heading.along(point.x, point.y))
+    :left => heading.across(point.x, point.y)
+    :right => -Int(heading.across(point.x, point.y))
+  }
+}
+
+spec fn is_longer(offset: Int, side: Int, heading: Heading) -> Bool {
+  offset > 0 and offset * offset > side * side * heading.length_squared()
+}
+
 // How far a parcel reaches along and across its heading. The box says where it starts.
 pub data FarEnds { along: i32, across: i32 }
 
 pub simd fn FarEnds.of(outline: [Point], heading: Heading) -> FarEnds {
+  claim if outline.size > 0 { result.are_of(outline, heading) }
+
   var along = i32.min_value(), across = i32.min_value()
-  for point in outline {
+  for done, point in outline {
+    invariant if done == 0 {
+      along == i32.min_value() and across == i32.min_value()
+    } else {
+      FarEnds { along, across }.are_of(outline[..done], heading)
+    }
+
     along = max(along, heading.along(point.x, point.y))
     across = max(across, heading.across(point.x, point.y))
   }
@@ -27,10 +81,25 @@ pub simd fn FarEnds.of(outline: [Point], heading: Heading) -> FarEnds {
   FarEnds { along, across }
 }
 
+pub spec fn FarEnds.are_of(self, points: [Point], heading: Heading) -> Bool {
+  (every point in points {
+    heading.along(point.x, point.y) <= @along and heading.across(point.x, point.y) <= @across
+  })
+    and (any point in points { heading.along(point.x, point.y) == @along })
+    and any point in points { heading.across(point.x, point.y) == @across }
+}
+
+// The box and the far ends are those of these points.
+pub spec fn is_fitted(box: UprightBox, ends: FarEnds, points: [Point]) -> Bool {
+  is_snug(box, points)
+    and ends.are_of(points, box.heading)
+    and every point in points { box.contains(point) and point.z > 0 }
+}
+
 // Where each face has been pressed to: the top as a depth, and the others as positions along or
 // across the heading. At first nothing sticks out of any.
 pub type Walls {
-  heading: Heading,
+  pub readonly heading: Heading,
   top: i16 = i16.min_value(),
   front: i32 = i32.max_value(),
   back: i32 = i32.min_value(),
@@ -42,13 +111,59 @@ pub fn Walls.new(heading: Heading) -> Walls { Walls { heading } }
 
 // Presses a face in until it's `side` millimeters from the parcel's opposite end.
 pub fn Walls.press(edit self, face: Face, side: Side, box: UprightBox, ends: FarEnds) {
-  span = i32((side * side * @heading.length_squared()).isqrt())
+  claim @heading == old @heading
+  claim every other: Face {
+    @wall(other)
+      == if other == face {
+        wall_at(face, side, @heading, box, ends)
+      } else {
+        (old self).wall(other)
+      }
+  }
+
+  span = span_of(side, @heading)
   match face {
     :top => @top = i16(box.base - side)
     :front => @front = box.start_along + span
     :back => @back = ends.along - span
     :left => @left = box.start_across + span
     :right => @right = ends.across - span
+  }
+}
+
+// The largest offset along or across a heading that's within `side` millimeters.
+fn span_of(side: Side, heading: Heading) -> i32 {
+  claim 0 <= result <= 1 << 27
+  claim every offset: Int { (offset > result) == is_longer(offset, side, heading) } by {
+    root_is_limit(offset, side * side * heading.length_squared())
+  }
+
+  i32((side * side * heading.length_squared()).isqrt())
+}
+
+pub spec fn Walls.wall(self, face: Face) -> Int {
+  match face {
+    :top => @top
+    :front => @front
+    :back => @back
+    :left => @left
+    :right => @right
+  }
+}
+
+pub spec fn wall_at(
+  face: Face,
+  side: Side,
+  heading: Heading,
+  box: UprightBox,
+  ends: FarEnds,
+) -> Int {
+  match face {
+    :top => box.base - side
+    :front => box.start_along + span_of(side, heading)
+    :back => ends.along - span_of(side, heading)
+    :left => box.start_across + span_of(side, heading)
+    :right => ends.across - span_of(side, heading)
   }
 }
 
@@ -179,13 +294,4 @@ inline fn Walls.may_cross(self, face: Face, bounds: Bounds) -> Bool {
     or @is_beyond(face, high)
     or @is_beyond(face, Point { ..low, x: high.x })
     or @is_beyond(face, Point { ..low, y: high.y })
-}
-
-proof fn corner_is_further(bounds: Bounds, point: Point, dx: Int, dy: Int) {
-  spec low = bounds.low
-  spec high = bounds.high
-  claim if bounds.hold(point) {
-    min(dx * low.x, dx * high.x) <= dx * point.x <= max(dx * low.x, dx * high.x)
-      and min(dy * low.y, dy * high.y) <= dy * point.y <= max(dy * low.y, dy * high.y)
-  }
 }

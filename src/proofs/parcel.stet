@@ -2,7 +2,7 @@ part of parcel
 
 proof fn sieve_follows_counter(scan: [Point], counter: Counter) {
   claim sifted(scan, sieve_for(counter)) == retained_points(scan, counter)
-  claim every point in retained_points(scan, counter) { point.z <= counter.depth }
+  claim every point in retained_points(scan, counter) { 0 < point.z <= counter.depth }
 
   sieve = sieve_for(counter)
   raised = scan.filter(point => point.z > 0 and counter.depth - point.z > counter.clearance)
@@ -82,4 +82,16 @@ proof fn same_box(box: UprightBox, lid: [Point], points: [Point]) {
   }
 
   claim is_snug(box, points)
+}
+
+proof fn same_ends(ends: FarEnds, heading: Heading, lid: [Point], points: [Point]) {
+  require is_lid(lid, points), ends.are_of(lid, heading)
+  claim ends.are_of(points, heading)
+
+  prove every point in points {
+    heading.along(point.x, point.y) <= ends.along
+      and heading.across(point.x, point.y) <= ends.across
+  } by {
+    reaches_four_ways(lid, point, heading)
+  }
 }

@@ -10,6 +10,7 @@ import ./src/cloud { Cloud }
 import ./src/counter { default_clearance, is_clear_of_edge, neighbor_count, raised_in, sieve_for }
 import ./src/counter { sifted, touches_edge }
 import ./src/faces { FarEnds, is_fitted }
+import ./src/footprint { from_above, is_snuggest, same_heading }
 import ./src/outline { is_outline }
 import ./src/points
 import ./src/polygon { Corner, is_covered }
@@ -63,6 +64,7 @@ pub type Parcel { pub readonly box: UprightBox, ends: FarEnds, cloud: Cloud, cou
   claim @cloud.kept().size > 0
   claim every point in @cloud.kept() { @box.contains(point) }
   claim is_snug(@box, @cloud.kept())
+  claim is_snuggest(@box.heading, from_above(@cloud.kept()))
   claim every point in @cloud.kept() { is_clear_of_edge(point, @counter) }
   claim is_fitted(@box, @ends, @cloud.kept())
 
@@ -108,6 +110,7 @@ pub fn measure(scan: [Point], counter: Counter) -> Parcel fails ScanError {
   proof lid_stands_in(lid, cloud.outline, cloud.kept(), top)
   box = enclose(lid, snuggest_heading(cloud.outline), counter.depth)
   proof same_box(box, lid, cloud.kept())
+  proof same_heading(box.heading, cloud.outline, cloud.kept())
   ends = FarEnds.of(lid, box.heading)
   proof same_ends(ends, box.heading, lid, cloud.kept())
   Parcel { box, ends, cloud, counter }

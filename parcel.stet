@@ -10,7 +10,7 @@ import ./src/cloud { Cloud }
 import ./src/counter { default_clearance, is_clear_of_edge, neighbor_count, raised_in, sieve_for }
 import ./src/counter { sifted, touches_edge }
 import ./src/faces { FarEnds, is_fitted }
-import ./src/footprint { from_above, is_snuggest, same_heading }
+import ./src/footprint { from_above, is_box_of, is_snuggest, same_heading }
 import ./src/outline { is_outline }
 import ./src/points
 import ./src/polygon { Corner, is_covered }
@@ -96,7 +96,7 @@ pub fn measure(scan: [Point], counter: Counter) -> Parcel fails ScanError {
   claim (fails :touches_edge) == any point in left { not is_clear_of_edge(point, counter) }
 
   claim if succeeds {
-    result.counter == counter and result.box.base == counter.depth
+    result.counter == counter and is_box_of(result.box, left, counter.depth)
   }
 
   cloud = retained(scan, sieve_for(counter))

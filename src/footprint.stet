@@ -1,9 +1,9 @@
-// Says which heading a box should have, for claims. None of this is built.
+// Says which box some points should get, for claims. None of this is built.
 
 import ./outline { is_outline }
 import ./points { Point }
 import ./polygon { Corner, is_covered }
-import ./upright { Heading, HeadingPart }
+import ./upright { Heading, HeadingPart, UprightBox, is_snug, snug_is_least }
 
 part proofs/footprint
 
@@ -17,7 +17,8 @@ pub spec fn is_snuggest(heading: Heading, points: [Corner]) -> Bool {
 
 pub spec fn is_first_smallest(points: [Corner], dy: Int) -> Bool {
   every other in -512..512 {
-    if other < dy { is_smaller(points, dy, other) } else { not is_smaller(points, other, dy) }
+    other == dy
+      or if other < dy { is_smaller(points, dy, other) } else { not is_smaller(points, other, dy) }
   }
 }
 
@@ -54,4 +55,13 @@ pub spec fn toward(point: Corner, dx: Int, dy: Int) -> Int { dx * point.x + dy *
 
 pub spec fn from_above(points: [Point]) -> [Corner] {
   points.map(point => Corner { x: point.x, y: point.y })
+}
+
+// The box stands on the countertop at the snuggest heading, and holds the points with no whole
+// millimeter to spare.
+pub spec fn is_box_of(box: UprightBox, points: [Point], base: Int) -> Bool {
+  box.base == base
+    and is_snuggest(box.heading, from_above(points))
+    and is_snug(box, points)
+    and every point in points { box.contains(point) }
 }

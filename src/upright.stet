@@ -6,6 +6,8 @@
 import ./counter { Distance }
 import ./points { Point }
 
+part proofs/upright
+
 // The larger part of every trial heading. Neighboring headings are at most 1/512 of a radian apart,
 // so the nearest is off by no more than 1 mm in a meter.
 pub const heading_scale = 512
@@ -135,60 +137,4 @@ fn rounded_up(span: Int, heading: Heading) -> Side {
   square = (span * span).ceil_div(heading.length_squared())
   root = square.isqrt()
   if root * root == square { root } else { root + 1 }
-}
-
-// A box that holds some points holds any other that they hem in.
-pub proof fn between_is_inside(box: UprightBox, points: [Point], point: Point) {
-  spec heading = box.heading
-
-  require every other in points { box.contains(other) }
-  require any other in points {
-    heading.along(other.x, other.y) >= heading.along(point.x, point.y)
-  }
-
-  require any other in points {
-    heading.along(other.x, other.y) <= heading.along(point.x, point.y)
-  }
-
-  require any other in points {
-    heading.across(other.x, other.y) >= heading.across(point.x, point.y)
-  }
-
-  require any other in points {
-    heading.across(other.x, other.y) <= heading.across(point.x, point.y)
-  }
-
-  require point.z <= box.base, any other in points { other.z <= point.z }
-
-  claim box.contains(point)
-
-  along = box.heading.along(point.x, point.y) - box.start_along
-  across = box.heading.across(point.x, point.y) - box.start_across
-  prove along >= 0 and across >= 0
-  if points.first_where(other => box.heading.along(other.x, other.y) - box.start_along >= along)
-      is some(far) {
-    less_is_within(
-      along,
-      box.heading.along(far.x, far.y) - box.start_along,
-      box.length,
-      box.heading,
-    )
-  }
-
-  if points.first_where(other => box.heading.across(other.x, other.y) - box.start_across >= across)
-      is some(far) {
-    less_is_within(
-      across,
-      box.heading.across(far.x, far.y) - box.start_across,
-      box.width,
-      box.heading,
-    )
-  }
-}
-
-proof fn less_is_within(offset: Int, more: Int, side: Side, heading: Heading) {
-  require 0 <= offset <= more <= 1 << 33, is_within(more, side, heading)
-  claim is_within(offset, side, heading)
-
-  product_grows(offset, offset, more, more)
 }

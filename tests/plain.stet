@@ -1,14 +1,26 @@
 // The slow and obvious way to measure a parcel, which the fast code has to match. It uses the
-// package's types, and none of its functions but a Counter's constructor.
+// package's types, and none of its functions but a Counter's constructor. Its claims are in the
+// package's own words, so that proved.stet can show that the two agree.
 
+import ../parcel { retained_points }
 import ../src/calibration { CalibrationError }
-import ../src/counter { Counter, View }
+import ../src/counter { Counter, View, is_clear_of_edge }
+import ../src/footprint { from_above, furthest, is_box_of, is_first_smallest, is_lengthwise }
+import ../src/footprint { is_smaller, is_snuggest, smaller_is_ordered, span, toward, furthest_is }
 import ../src/points { Point }
-import ../src/upright { Heading, UprightBox }
+import ../src/polygon { Corner }
+import ../src/upright { Heading, UprightBox, is_snug }
+
+part proofs/plain
 
 pub type Outcome = measured(List<Point>, UprightBox) | no_parcel | touches_edge
 
 pub fn measure(scan: [Point], counter: Counter) -> Outcome {
+  spec left = retained_points(scan, counter)
+  claim (result is :no_parcel) == left.is_empty()
+  claim (result is :touches_edge) == any point in left { not is_clear_of_edge(point, counter) }
+  claim if result is :measured(kept, box) { kept == left and is_box_of(box, left, counter.depth) }
+
   raised = scan.filter(point => point.z > 0 and counter.depth - point.z > counter.clearance)
   points = without_specks(raised, counter.speck_reach, counter.speck_neighbors)
   if points.is_empty() { return :no_parcel }
@@ -18,6 +30,8 @@ pub fn measure(scan: [Point], counter: Counter) -> Outcome {
 
 // Distances here are multiplied by the countertop's depth, to keep them whole.
 pub fn is_at_edge(point: Point, counter: Counter) -> Bool {
+  claim result == not is_clear_of_edge(point, counter)
+
   (x, y, z) = (point.x * counter.depth, point.y * counter.depth, Int(point.z))
   view = counter.view
   gaps = [x - view.min_x * z, view.max_x * z - x, y - view.min_y * z, view.max_y * z - y]
@@ -36,10 +50,12 @@ pub fn is_near(a: Point, b: Point, reach: Int) -> Bool {
 }
 
 pub fn snug_box(points: [Point], base: Int) -> UprightBox {
+  claim if every point in points { point.z <= base } { is_box_of(result, points, base) }
+
   heading = snuggest_heading(points)
   along = extent(points, heading.dx, heading.dy)
   across = extent(points, -heading.dy, heading.dx)
-  UprightBox {
+  box = UprightBox {
     length: whole_millimeters(along.span, heading),
     width: whole_millimeters(across.span, heading),
     height: points.map(point => base - point.z).max() else panic("there are points"),
@@ -48,9 +64,14 @@ pub fn snug_box(points: [Point], base: Int) -> UprightBox {
     start_across: i32(across.start),
     base,
   }
+
+  proof if every point in points { point.z <= base } { fitted_is_snug(box, points, along, across) }
+  box
 }
 
 fn whole_millimeters(span: Int, heading: Heading) -> Int {
+  claim is_rounded_up(result, span, heading)
+
   var side = 0
   while side * side * (heading.dx * heading.dx + heading.dy * heading.dy) < span * span {
     side += 1
@@ -61,14 +82,26 @@ fn whole_millimeters(span: Int, heading: Heading) -> Int {
 
 // Tries every heading on every point.
 pub fn snuggest_heading(points: [Point]) -> Heading {
+  claim if points.size > 0 { is_snuggest(result, from_above(points)) }
+
   var best = (0, 0), best_area = i128(0), best_scale = 0
+  spec var best_dy = -512
   for dy in -512..512 {
+    invariant dy == -512
+      or points.is_empty()
+      or is_best_before(from_above(points), dy, best_dy, best, best_area, best_scale)
+
+    proof if dy > -512 and points.size > 0 {
+      next_heading(from_above(points), dy, best_dy, best, best_area, best_scale)
+    }
+
     (along, across) = (extent(points, 512, dy), extent(points, -dy, 512))
     area = i128(along.span) * across.span
     scale = 512 * 512 + dy * dy
     if dy == -512 or area * best_scale < best_area * scale {
       best = if along.span >= across.span { (512, dy) } else { (-dy, 512) }
       (best_area, best_scale) = (area, scale)
+      spec best_dy = dy
     }
   }
 
@@ -78,12 +111,21 @@ pub fn snuggest_heading(points: [Point]) -> Heading {
 data Extent { start: Int, span: Int }
 
 fn extent(points: [Point], dx: Int, dy: Int) -> Extent {
+  claim if points.size > 0 { is_extent(result, points, dx, dy) }
+
   var low = Int.max_value(), high = Int.min_value()
-  for point in points {
+  for done, point in points {
+    invariant if done == 0 {
+      low == Int.max_value() and high == Int.min_value()
+    } else {
+      are_extremes(points[..done], dx, dy, low, high)
+    }
+
     position = dx * point.x + dy * point.y
     (low, high) = (min(low, position), max(high, position))
   }
 
+  proof if points.size > 0 { extremes_are_furthest(points, dx, dy, low, high) }
   Extent { start: low, span: high - low }
 }
 

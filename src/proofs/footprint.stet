@@ -96,3 +96,20 @@ proof fn same_furthest(outline: [Corner], points: [Point], heading: Heading) {
     }
   }
 }
+
+// That leaves no choice.
+pub proof fn only_one_box(box: UprightBox, other: UprightBox, points: [Point], base: Int) {
+  require is_box_of(box, points, base), is_box_of(other, points, base)
+  claim box == other
+
+  all = from_above(points)
+  prove every dy in -512..512 {
+    every later in dy + 1..512 {
+      not (is_first_smallest(all, dy) and is_first_smallest(all, later))
+    }
+  }
+
+  prove box.heading == other.heading
+  snug_is_least(box, other, points)
+  snug_is_least(other, box, points)
+}

@@ -1,0 +1,24 @@
+// Shows that the package measures just as the plain version does, for every scan and every counter.
+
+import ./parcel { Counter, Point, measure, retained_points }
+import ./src/footprint { only_one_box }
+import ./tests/plain
+
+// They refuse the same scans for the same reasons, and otherwise give the same points and box.
+pub fn measures_as_plain(scan: [Point], counter: Counter) -> Bool {
+  claim result
+
+  expected = plain.measure(scan, counter)
+  found = measure(scan, counter) catch problem {
+    return match problem {
+      :no_parcel => expected is :no_parcel
+      :touches_edge => expected is :touches_edge
+    }
+  }
+
+  proof if expected is :measured(_, box) {
+    only_one_box(found.box, box, retained_points(scan, counter), counter.depth)
+  }
+
+  expected == :measured(found.points(), found.box)
+}

@@ -3,6 +3,10 @@
 
 pub module
 
+// A panic would stop the caller's program, so every index, sum and conversion has to be proved
+// safe.
+must not panic
+
 import ./src/bulge { find_bulge, is_enough, lists_what_sticks_out }
 import ./src/calibration { counter_from }
 import ./src/classes { Shipment, cheapest, fits, meets, missed_limits }

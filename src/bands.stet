@@ -92,6 +92,7 @@ simd fn specks_in_band(shares: [Share], low: Int, high: Int, sieve: Sieve) -> Li
 
 // Gathers the points whose y is from `least` to `most`.
 inline fn band_of(shares: [Share], least: i16, most: i16) -> Tagged {
+  proved require shares.size <= most_shares
   claim result.is_sound() and result.all() == in_band(by_share(shares, :filled), least, most)
   claim every share in shares {
     has_tags_of(result.all(), result.tags, share.batches, least, most)
@@ -135,17 +136,20 @@ inline fn band_of(shares: [Share], least: i16, most: i16) -> Tagged {
 }
 
 inline fn band_size(shares: [Share], least: i16, most: i16) -> Size {
-  claim result == in_band(by_share(shares, :filled), least, most).size
+  proved require shares.size <= most_shares
+  claim result == in_band(by_share(shares, :filled), least, most).size and result <= 1 << 55
 
   var size = 0
   for number, share in shares {
     invariant size == in_band(by_share(shares[..number], :filled), least, most).size
+    invariant size <= number << 53
 
     proof band_next(shares, number, least, most)
     spec before = size
     for index, batch in share.batches {
       invariant size
         == before + in_band(points_in(share.batches[..index], :filled), least, most).size
+      invariant size <= before + index * lanes
 
       selected = between(batch, least, most)
       proof batch_next(share.batches, index, selected, least, most)

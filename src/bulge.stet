@@ -2,8 +2,8 @@
 
 import ./classes { Shipment, ShippingClass, fits }
 import ./cloud { Cloud }
-import ./faces { Face, FarEnds, Walls, beyond_sticks_out, is_fitted, side_of, something_sticks_out }
-import ./faces { sticks_out, wall_at }
+import ./faces { Face, FarEnds, Walls, beyond_sticks_out, fitted_is_in_range, is_fitted, side_of }
+import ./faces { something_sticks_out, sticks_out, wall_at }
 import ./points { Point }
 import ./upright { Side, UprightBox }
 
@@ -37,6 +37,7 @@ pub fn find_bulge(
   narrower = shallowest_cut(shipment, :left, classes, price)
   if lower is none and shorter is none and narrower is none { return none }
 
+  proof fitted_is_in_range(box, ends, cloud.kept())
   var walls = Walls(box.heading)
   for done, face in Face.all {
     invariant walls.heading == box.heading and every other: Face {

@@ -64,10 +64,14 @@ inline fn count_from(depths: [i16], least: i16) -> Int {
 
 // Returns the view that the readings from `nearest` to `furthest` cover, and how many they are.
 simd fn view_of(scan: [Point], depth: Distance, nearest: i16, furthest: i16) -> (View, Int)? {
+  claim if result is some((_, readings)) { readings >= 1 }
+
   simd512.enable()
   var min_x = i32.max_value(), max_x = i32.min_value(), readings = 0
   var min_y = i32.max_value(), max_y = i32.min_value()
   for point in scan {
+    invariant readings >= 1 or (readings == 0 and min_x == i32.max_value())
+
     is_countertop = (nearest <= point.z) & (point.z <= furthest)
     (x, y) = (at_depth(point.x, point.z, depth), at_depth(point.y, point.z, depth))
     min_x = min(min_x, if is_countertop { x } else { i32.max_value() })
@@ -97,5 +101,7 @@ inline fn at_depth(coordinate: i16, z: i16, depth: Distance) -> i32 {
 
 // The side of the square that each reading has to itself.
 fn spacing_of(area: Int, readings: Int) -> Spacing? {
+  require area >= 1 and readings >= 1
+
   Spacing.of((area.ceil_div(readings) - 1).isqrt() + 1)
 }

@@ -17,6 +17,7 @@ pub data Columns { xs: List<u16>, ys: List<u16>, zs: List<u16> }
 pub const first = lanes
 
 pub fn Columns.new(capacity: Size) -> Columns {
+  require capacity <= 3 << 54
   claim result.xs.size == first + capacity + 2 * lanes
   claim every z in result.zs { z == 0 }
 

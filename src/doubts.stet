@@ -5,7 +5,8 @@
 
 import cpu/simd512
 import ./batches { Batch, Bounds, Doubt, bounds_hold_points, doubts_are_left_out, is_settled }
-import ./batches { keeps_no_speck, kept_by_test, kept_or_left_out, laid_out_points, points_in }
+import ./batches { keeps_no_speck, kept_by_test, kept_count_is_size, kept_or_left_out }
+import ./batches { laid_out_points, points_in }
 import ./columns { Nearby, count_kept_near }
 import ./counter { Distance, Sieve, has_company, is_neighbor, neighbor_count }
 import ./outline { corners_stay_kept, has_grown_from, is_outline_of, keeps_more, outline_grew }
@@ -22,13 +23,15 @@ pub const plenty = 256
 // Whether every doubt is listed, and there are few enough that comparing each pair of them takes
 // less time than sorting the whole cloud would.
 pub fn has_few_doubts(shares: [Share]) -> Bool {
-  require shares.size <= most_shares
+  proved require are_dealt(shares)
   claim if result {
     every share in shares { not share.has_unlisted }
   }
 
   if shares.any(share => share.has_unlisted) { return false }
   doubts = doubt_count(shares)
+  prove every share in shares { share.kept <= 1 << 53 } by { kept_count_is_size(share.batches) }
+  proof sum_bounds(shares, share => share.kept, 0, 1 << 53)
   doubts <= (128 * (doubts + shares.sum(share => share.kept))).isqrt()
 }
 

@@ -111,6 +111,7 @@ pub fn Walls.new(heading: Heading) -> Walls { Walls { heading } }
 
 // Presses a face in until it's `side` millimeters from the parcel's opposite end.
 pub fn Walls.press(edit self, face: Face, side: Side, box: UprightBox, ends: FarEnds) {
+  proved require are_in_range(box, ends) and (face is not :top or side <= box.base)
   claim @heading == old @heading
   claim every other: Face {
     @wall(other)

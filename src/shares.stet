@@ -88,7 +88,11 @@ pub spec fn has_same_places(patches: [Patch], others: [Patch]) -> Bool {
   }
 }
 
-pub inline fn Share.batches_in(self, patch: Patch) -> [Batch] { @batches[patch.start..patch.end] }
+pub inline fn Share.batches_in(self, patch: Patch) -> [Batch] {
+  proved require patch.start <= patch.end <= @batches.size
+
+  @batches[patch.start..patch.end]
+}
 
 // Works out each patch's bounds afresh.
 pub inline fn Share.renew_bounds(edit self) {

@@ -97,9 +97,16 @@ fn survey(shares: [Share], reach: Distance) -> Findings {
 
 inline fn add_counts(edit totals: [u16], counts: [u16]) {
   require totals.size == counts.size
+  proved require every j in 0..totals.size { totals[j] + counts[j] <= u16.max_value() }
   claim every j in 0..totals.size { totals[j] == (old totals)[j] + counts[j] }
 
-  for j, count in counts { totals[j] += count }
+  for j, count in counts {
+    invariant every i in 0..totals.size {
+      totals[i] == (old totals)[i] + if i < j { counts[i] } else { 0 }
+    }
+
+    totals[j] += count
+  }
 }
 
 proof fn settled_is_sifted(shares: [Share], sieve: Sieve) {

@@ -94,6 +94,7 @@ pub simd fn enclose(points: [Point], heading: Heading, base: Distance) -> Uprigh
   claim every i in 0..points.size { result.contains(points[i]) }
   claim is_snug(result, points)
 
+  proof positions_are_in_range(heading, points[0].x, points[0].y)
   var min_along = heading.along(points[0].x, points[0].y), max_along = min_along
   var min_across = heading.across(points[0].x, points[0].y), max_across = min_across
   var top = points[0].z
@@ -109,7 +110,10 @@ pub simd fn enclose(points: [Point], heading: Heading, base: Distance) -> Uprigh
     invariant any j in 0..points.size { heading.across(points[j].x, points[j].y) == min_across }
     invariant any j in 0..points.size { heading.across(points[j].x, points[j].y) == max_across }
     invariant any j in 0..points.size { points[j].z == top }
+    invariant is_position(min_along, heading) and is_position(max_along, heading)
+    invariant is_position(min_across, heading) and is_position(max_across, heading)
 
+    proof positions_are_in_range(heading, points[i].x, points[i].y)
     along = heading.along(points[i].x, points[i].y)
     across = heading.across(points[i].x, points[i].y)
     (min_along, max_along) = (min(min_along, along), max(max_along, along))
@@ -131,10 +135,14 @@ pub simd fn enclose(points: [Point], heading: Heading, base: Distance) -> Uprigh
 // Converts a span along or across a heading to whole millimeters.
 fn rounded_up(span: Int, heading: Heading) -> Side {
   require 0 <= span <= 1 << 26
+  proved require span <= 2 * furthest_position(heading)
   claim is_within(span, result, heading)
   claim result == 0 or not is_within(span, result - 1, heading)
 
   square = (span * span).ceil_div(heading.length_squared())
+  proof span_fits_side(span, heading)
+  prove square <= 1 << 33
   root = square.isqrt()
+  prove root < 1 << 17
   if root * root == square { root } else { root + 1 }
 }

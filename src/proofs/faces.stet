@@ -114,3 +114,21 @@ proof fn width_is_needed(box: UprightBox, points: [Point]) {
     is_longer(box.heading.across(far.x, far.y) - box.start_across, box.width - 1, box.heading)
   }
 }
+
+// No point is further than this along or across any heading.
+pub spec fn are_in_range(box: UprightBox, ends: FarEnds) -> Bool {
+  box.start_along.abs() <= 1 << 26
+    and box.start_across.abs() <= 1 << 26
+    and ends.along.abs() <= 1 << 26
+    and ends.across.abs() <= 1 << 26
+}
+
+pub proof fn fitted_is_in_range(box: UprightBox, ends: FarEnds, points: [Point]) {
+  require is_fitted(box, ends, points)
+  claim are_in_range(box, ends) and box.height <= box.base
+
+  prove every point in points {
+    box.heading.along(point.x, point.y).abs() <= 1 << 26
+      and box.heading.across(point.x, point.y).abs() <= 1 << 26
+  }
+}

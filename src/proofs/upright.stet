@@ -79,3 +79,39 @@ proof fn longer_holds_more(side: Int, longer: Int, heading: Heading) {
     mul_monotonic(side * side, longer * longer, heading.length_squared())
   }
 }
+
+// No point is further than this along or across a heading.
+spec fn furthest_position(heading: Heading) -> Int {
+  opaque
+
+  32_768 * (heading.dx.abs() + heading.dy.abs())
+}
+
+spec fn is_position(position: Int, heading: Heading) -> Bool {
+  -furthest_position(heading) <= position <= furthest_position(heading)
+}
+
+proof fn positions_are_in_range(heading: Heading, x: i16, y: i16) {
+  claim is_position(heading.along(x, y), heading) and is_position(heading.across(x, y), heading)
+
+  unfold furthest_position(heading) 1
+  product_is_small(heading.dx, x)
+  product_is_small(heading.dy, y)
+  product_is_small(heading.dx, y)
+  product_is_small(heading.dy, x)
+}
+
+proof fn product_is_small(factor: HeadingPart, coordinate: i16) {
+  claim -32_768 * factor.abs() <= factor * coordinate <= 32_768 * factor.abs()
+}
+
+proof fn span_fits_side(span: Int, heading: Heading) {
+  require 0 <= span <= 2 * furthest_position(heading)
+  claim span * span <= (1 << 33) * heading.length_squared()
+
+  unfold furthest_position(heading) 1
+  (dx, dy) = (heading.dx.abs(), heading.dy.abs())
+  product_grows(span, span, 2 * furthest_position(heading), 2 * furthest_position(heading))
+  prove (dx - dy) * (dx - dy) >= 0
+  prove (dx + dy) * (dx + dy) <= 2 * heading.length_squared()
+}

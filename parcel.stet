@@ -49,6 +49,8 @@ pub type Face = faces.Face
 // `clearance` has to be more than the sensor's noise.
 pub fn calibrate(empty_scan: [Point], clearance: Distance = default_clearance) -> Counter
     fails CalibrationError {
+  claim terminates
+
   counter_from(empty_scan, clearance)
 }
 
@@ -102,6 +104,8 @@ pub fn measure(scan: [Point], counter: Counter) -> Parcel fails ScanError {
   claim if succeeds {
     result.counter == counter and is_box_of(result.box, left, counter.depth)
   }
+
+  claim terminates
 
   cloud = retained(scan, sieve_for(counter))
   proof sieve_follows_counter(scan, counter)
@@ -184,6 +188,8 @@ pub fn Parcel.quote(self, grams: Size, classes: [ShippingClass]) -> Quote fails 
       and is_enough(found, @shipment(grams))
       and lists_what_sticks_out(found, @box, @retained())
   }
+
+  claim terminates
 
   shipment = @shipment(grams)
   chosen = cheapest(classes, shipment) else fail NoClass {

@@ -7,7 +7,7 @@ pub module
 // safe.
 must not panic
 
-import ./src/bulge { find_bulge, is_enough, lists_what_sticks_out }
+import ./src/bulge { find_bulge, is_enough, is_smallest, lists_what_sticks_out }
 import ./src/calibration { counter_from }
 import ./src/classes { Shipment, cheapest, fits, meets, missed_limits }
 import ./src/cloud { Cloud }
@@ -182,11 +182,20 @@ pub fn Parcel.quote(self, grams: Size, classes: [ShippingClass]) -> Quote fails 
       and lists_what_sticks_out(found, @box, @retained())
   }
 
+  // There's a bulge if one face can be pressed in to reach a cheaper class, and none is smaller.
+  claim if succeeds {
+    is_smallest(result.bulge, @box, @retained(), @shipment(grams), classes, result.class.price)
+  }
+
   // If no class fits, the bulge may name any of them.
   claim if fails refusal and refusal.bulge is some(found) {
     classes.has(found.class)
       and is_enough(found, @shipment(grams))
       and lists_what_sticks_out(found, @box, @retained())
+  }
+
+  claim if fails refusal {
+    is_smallest(refusal.bulge, @box, @retained(), @shipment(grams), classes, Int.max_value())
   }
 
   claim terminates

@@ -1,11 +1,14 @@
 // Finds the part of a parcel that keeps it out of a cheaper class.
 
-import ./classes { Shipment, ShippingClass, fits }
+import ./classes { Limit, Shipment, ShippingClass, fits, longest_is_exact, maximum_is_met }
+import ./classes { safely_meets }
 import ./cloud { Cloud }
-import ./faces { Face, FarEnds, Walls, beyond_sticks_out, fitted_is_in_range, is_fitted, side_of }
-import ./faces { something_sticks_out, sticks_out, wall_at }
+import ./faces { Face, FarEnds, Walls, beyond_sticks_out, fitted_is_in_range, is_fitted }
+import ./faces { more_stick_out, side_of, something_sticks_out, sticks_out, wall_at }
 import ./points { Point }
 import ./upright { Side, UprightBox }
+
+part proofs/bulge
 
 // If `face` were pressed in by `depth` millimeters, the box would fit `class`. `points` are the
 // retained points that would then stick out.
@@ -30,11 +33,18 @@ pub fn find_bulge(
   }
 
   claim if result is some(bulge) { lists_what_sticks_out(bulge, box, cloud.kept()) }
+  claim is_smallest(result, box, cloud.kept(), shipment, classes, price)
 
   // Opposite faces shorten the same side.
   lower = shallowest_cut(shipment, :top, classes, price)
   shorter = shallowest_cut(shipment, :front, classes, price)
   narrower = shallowest_cut(shipment, :left, classes, price)
+  prove every face: Face {
+    is_shallowest(cut_for(face, lower, shorter, narrower), shipment, face, classes, price)
+  } by {
+    cases face
+  }
+
   if lower is none and shorter is none and narrower is none { return none }
 
   proof fitted_is_in_range(box, ends, cloud.kept())
@@ -53,11 +63,26 @@ pub fn find_bulge(
 
   counts = walls.counts(cloud)
   var face = Face.top, fewest = Int.max_value()
-  for other in Face.all {
-    invariant fewest == Int.max_value() or fewest == counts[Int(face)]
+  for done, other in Face.all {
+    invariant fewest == Int.max_value()
+      or (fewest == counts[Int(face)] and cut_for(face, lower, shorter, narrower) is not none)
+    invariant every earlier: Face {
+      if Int(earlier) < done and cut_for(earlier, lower, shorter, narrower) is not none {
+        fewest <= counts[Int(earlier)]
+      }
+    }
 
     if cut_for(other, lower, shorter, narrower) is not none and counts[Int(other)] < fewest {
       (face, fewest) = (other, counts[Int(other)])
+    }
+  }
+
+  prove every other: Face {
+    leaves_out(fewest, other, box, cloud.kept(), shipment, classes, price)
+  } by {
+    if cut_for(other, lower, shorter, narrower) is some(least) {
+      beyond_sticks_out(walls, other, least.side, box, ends, cloud.kept())
+      deeper_leaves_more(fewest, least, other, box, cloud.kept(), shipment, classes, price)
     }
   }
 
@@ -97,6 +122,43 @@ pub spec fn lists_what_sticks_out(bulge: Bulge, box: UprightBox, points: [Point]
     and 1 <= bulge.points.size <= points.size / 4
 }
 
+// No way to reach a class under `price` by pressing in one face has fewer points sticking out, and
+// none through the bulge's own face is shallower. With no bulge, each has more than a quarter.
+pub spec fn is_smallest(
+  bulge: Bulge?,
+  box: UprightBox,
+  points: [Point],
+  shipment: Shipment,
+  classes: [ShippingClass],
+  price: Int,
+) -> Bool {
+  every face: Face {
+    every side: Side {
+      if reaches_class(shipment, face, side, classes, price) {
+        count = points.count(point => sticks_out(point, face, side, box, points))
+        if bulge is some(found) {
+          found.points.size <= count
+            and (found.face != face or found.depth <= side_at(shipment, face) - side)
+        } else {
+          count > points.size / 4
+        }
+      }
+    }
+  }
+}
+
+spec fn reaches_class(
+  shipment: Shipment,
+  face: Face,
+  side: Side,
+  classes: [ShippingClass],
+  price: Int,
+) -> Bool {
+  1 <= side < side_at(shipment, face) and any class in classes {
+    class.price < price and fits(class, pressed(shipment, face, side))
+  }
+}
+
 // The side that gets shorter when this face is pressed in.
 fn side_at(shipment: Shipment, face: Face) -> Side {
   match face {
@@ -125,15 +187,14 @@ inline fn shallowest_cut(
   classes: [ShippingClass],
   price: Int,
 ) -> Cut? {
-  claim if result is some(cut) {
-    cut.class < classes.size
-      and classes[cut.class].price < price
-      and 1 <= cut.side < side_at(shipment, face)
-      and fits(classes[cut.class], pressed(shipment, face, cut.side))
-  }
+  claim if result is some(cut) { is_cut(cut, shipment, face, classes, price) }
+  claim is_shallowest(result, shipment, face, classes, price)
 
   var best: Cut? = none
   for index, class in classes {
+    invariant is_shallowest(best, shipment, face, classes[..index], price)
+    invariant if best is some(cut) { is_cut(cut, shipment, face, classes, price) }
+
     if class.price >= price { continue }
     side = longest_within_maximums(shipment, face, class)
     if side < 1 { continue }
@@ -152,6 +213,13 @@ inline fn shallowest_cut(
 inline fn longest_within_maximums(shipment: Shipment, face: Face, class: ShippingClass) -> Int {
   claim result < side_at(shipment, face)
 
+  // If any shorter side fits the class, so does this one.
+  claim every shorter: Side {
+    if 1 <= shorter < side_at(shipment, face) and fits(class, pressed(shipment, face, shorter)) {
+      shorter <= result and fits(class, pressed(shipment, face, result))
+    }
+  }
+
   (across, up) = (shipment.side_margin, shipment.height_margin)
   (one, other, margin) = match face {
     :top => (shipment.length + across, shipment.width + across, up)
@@ -160,10 +228,23 @@ inline fn longest_within_maximums(shipment: Shipment, face: Face, class: Shippin
   }
 
   var side = side_at(shipment, face) - 1
-  for limit in class.limits {
+  for done, limit in class.limits {
+    invariant side < side_at(shipment, face)
+    invariant every earlier in class.limits[..done] {
+      side <= longest_under(earlier, shipment, face)
+    }
+
+    invariant every shorter: Side {
+      if shorter < side_at(shipment, face) and fits(class, pressed(shipment, face, shorter)) {
+        shorter <= side
+      }
+    }
+
+    proof met_is_under(limit, shipment, face)
     side = min(side, limit.longest_beside(one, other, shipment.grams) - margin)
-    if side < 1 { break }
+    if side < 1 { return side }
   }
 
+  proof if side >= 1 { longest_fits(class, shipment, face, side) }
   side
 }

@@ -3,6 +3,8 @@
 import ./counter { Distance }
 import ./upright { Side }
 
+part proofs/classes
+
 // A row of a carrier's table. The price is in any unit, as long as all the classes share it.
 pub data ShippingClass { name: Text, price: Size, limits: List<Limit> }
 

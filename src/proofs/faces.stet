@@ -132,3 +132,21 @@ pub proof fn fitted_is_in_range(box: UprightBox, ends: FarEnds, points: [Point])
       and box.heading.across(point.x, point.y).abs() <= 1 << 26
   }
 }
+
+pub proof fn more_stick_out(
+  face: Face,
+  side: Side,
+  longer: Side,
+  box: UprightBox,
+  points: [Point],
+) {
+  require side <= longer
+  claim points.count(point => sticks_out(point, face, longer, box, points))
+    <= points.count(point => sticks_out(point, face, side, box, points))
+
+  product_grows(side, side, longer, longer)
+  mul_monotonic(side * side, longer * longer, box.heading.length_squared())
+  prove every point in points {
+    if sticks_out(point, face, longer, box, points) { sticks_out(point, face, side, box, points) }
+  }
+}

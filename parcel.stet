@@ -9,7 +9,7 @@ must not panic
 
 import ./src/bulge { find_bulge, is_enough, is_smallest, lists_what_sticks_out }
 import ./src/calibration { counter_from }
-import ./src/classes { Shipment, cheapest, fits, meets, missed_limits }
+import ./src/classes { Shipment, are_misses, cheapest, fits, meets, missed_limits }
 import ./src/cloud { Cloud }
 import ./src/counter { default_clearance, is_clear_of_edge, neighbor_count, raised_in, sieve_for }
 import ./src/counter { sifted, touches_edge }
@@ -196,6 +196,14 @@ pub fn Parcel.quote(self, grams: Size, classes: [ShippingClass]) -> Quote fails 
 
   claim if fails refusal {
     is_smallest(refusal.bulge, @box, @retained(), @shipment(grams), classes, Int.max_value())
+  }
+
+  claim if succeeds {
+    are_misses(result.misses, classes, result.class.price, @shipment(grams))
+  }
+
+  claim if fails refusal {
+    are_misses(refusal.misses, classes, Int.max_value(), @shipment(grams))
   }
 
   claim terminates

@@ -58,16 +58,51 @@ pub data Miss { class_name: Text, limit: Limit, amount: Int }
 
 // Lists the misses of the classes that cost less than `price`.
 pub fn missed_limits(classes: [ShippingClass], price: Int, shipment: Shipment) -> List<Miss> {
+  claim are_misses(result, classes, price, shipment)
+
   var misses = List<Miss>()
-  for class in classes {
+  for index, class in classes {
+    invariant named(misses) == unmet_limits(classes[..index], price, shipment)
+    invariant every miss in misses { miss.amount > 0 }
+
     if class.price >= price { continue }
-    for limit in class.limits {
+    for done, limit in class.limits {
+      invariant named(misses)
+        == unmet_limits(classes[..index], price, shipment)
+          + unmet(class.name, class.limits[..done], shipment)
+      invariant every miss in misses { miss.amount > 0 }
+
       amount = limit.missed_by(shipment)
       if amount > 0 { misses.push(Miss { class_name: class.name, limit, amount }) }
     }
   }
 
   misses
+}
+
+// They name just the limits that aren't met in the classes under `price`, in the table's order.
+pub spec fn are_misses(
+  misses: [Miss],
+  classes: [ShippingClass],
+  price: Int,
+  shipment: Shipment,
+) -> Bool {
+  named(misses) == unmet_limits(classes, price, shipment)
+    and every miss in misses { miss.amount > 0 }
+}
+
+spec fn named(misses: [Miss]) -> [([u8], Limit)] {
+  misses.map(miss => (miss.class_name.bytes, miss.limit))
+}
+
+spec fn unmet_limits(classes: [ShippingClass], price: Int, shipment: Shipment) -> [([u8], Limit)] {
+  last = classes.last() else return []
+  earlier = unmet_limits(classes[..classes.size - 1], price, shipment)
+  if last.price < price { earlier + unmet(last.name, last.limits, shipment) } else { earlier }
+}
+
+spec fn unmet(name: [u8], limits: [Limit], shipment: Shipment) -> [([u8], Limit)] {
+  limits.filter(limit => not safely_meets(limit, shipment)).map(limit => (name, limit))
 }
 
 internal fn ShippingClass.takes(self, shipment: Shipment) -> Bool {

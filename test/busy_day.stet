@@ -62,7 +62,31 @@ fn check_huge_shuffled_scan() {
   }
 }
 
+// The proofs stop at the source, so this tries the built code where a scan's size just fills a
+// vector, a stripe or a round of stripes. The largest leave some share's last stripe empty.
+fn check_awkward_sizes() {
+  counter = Counter(1000, View { min_x: -900, max_x: 900, min_y: -900, max_y: 900 }, 2)
+  for round_size in [32, 2048, 8192, 16_384, 70 * 8192] {
+    for size in round_size - 1..=round_size + 1 {
+      // The parcel is the last 150 points, and specks are strewn before it.
+      scan = List.filled_by(size, i => {
+        back = size - 1 - i
+        if back < 150 {
+          return Point { x: i16(back % 15 * 2), y: i16(back / 15 * 2), z: 900 }
+        }
+
+        Point { x: i16(i % 500), y: i16(i / 2000), z: if i % 997 == 0 { 800 } else { 1000 } }
+      })
+
+      if outcome(scan, counter) != plain.measure(scan, counter) {
+        fail Wrong { what: "a scan of {size} points" }
+      }
+    }
+  }
+}
+
 fn main() {
   check_customers()
+  check_awkward_sizes()
   check_huge_shuffled_scan()
 }

@@ -151,6 +151,10 @@ test "bulges match a search that goes a millimeter at a time" (seed: u32) {
     ShippingClass { name: "{index}", price: rng.below(3), limits: rng.sample(limits, 2) }
   })
 
+  _ = found.quote(1, classes) catch refusal {
+    expect refusal.bulge == plain_bulge(found, classes, counter)
+  }
+
   classes.push(ShippingClass { name: "freight", price: 9, limits: [] })
   quote = found.quote(1, classes)
   expect quote.bulge

@@ -11,13 +11,13 @@ import ./src/bulge { find_bulge, is_enough, is_smallest, lists_what_sticks_out }
 import ./src/calibration { counter_from }
 import ./src/classes { Shipment, are_misses, cheapest, fits, meets, missed_limits }
 import ./src/cloud { Cloud }
-import ./src/counter { default_clearance, is_clear_of_edge, neighbor_count, raised_in, sieve_for }
-import ./src/counter { sifted, touches_edge }
+import ./src/counter { default_clearance, is_clear_of_edge, neighbor_count, sieve_for, sifted }
+import ./src/counter { touches_edge }
 import ./src/faces { FarEnds, is_fitted }
 import ./src/footprint { from_above, is_box_of, is_snuggest, same_heading }
 import ./src/outline { is_outline }
 import ./src/points
-import ./src/polygon { Corner, is_covered }
+import ./src/polygon { Corner }
 import ./src/search { snuggest_heading }
 import ./src/specks { retained }
 import ./src/upright { between_is_inside, enclose, is_snug }

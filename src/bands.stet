@@ -4,15 +4,14 @@
 import masks
 import parallel
 import cpu/simd512
-import ./batches { Batch, has_corner, has_same_points, is_settled, points_in, points_in_join }
-import ./batches { points_in_next }
+import ./batches { Batch, has_corner, has_same_points, is_settled, points_in }
 import ./columns { Columns, first }
-import ./counter { Sieve, has_company, neighbor_count }
+import ./counter { Sieve, has_company }
 import ./grid { is_speck, specks_among }
 import ./points { Point, lane_is_among, lanes, lanes_of, picked, picked_by_test }
 import ./polygon { Corner, Polygon }
 import ./scratch
-import ./shares { Share, are_dealt, by_share, by_share_next, have_points_of, is_tiled, most_shares }
+import ./shares { Share, are_dealt, by_share, have_points_of, is_tiled, most_shares }
 import ./shares { neighbors_by_share, raised_of }
 import ./sorting { Tagged, TaggedPoint, tag_of }
 
@@ -102,12 +101,7 @@ inline fn band_of(shares: [Share], least: i16, most: i16) -> Tagged {
   var band = Tagged { points: Columns(size + lanes), tags: scratch.filled(size + lanes, u16(0)) }
   var end: Size = 0
   for number, share in shares {
-    invariant band.tags.size == size + lanes and band.points.xs.size == first + size + 3 * lanes
-    invariant end <= size and every i in 0..first { band.points.zs[i] == 0 }
     invariant band.all()[..end] == in_band(by_share(shares[..number], :filled), least, most)
-    invariant every done in 0..number {
-      has_tags_of(band.all()[..end], band.tags[..end], shares[done].batches, least, most)
-    }
 
     proof band_next(shares, number, least, most)
     spec (points_before, tags_before) = (band.all()[..end], band.tags[..end])
@@ -131,7 +125,6 @@ inline fn band_of(shares: [Share], least: i16, most: i16) -> Tagged {
   band.points.end_at(first + end)
   band.tags.truncate(end)
   prove band.all() == points and band.tags == tags
-  prove every point in points { point.z > 0 }
   band
 }
 
@@ -142,9 +135,7 @@ inline fn band_size(shares: [Share], least: i16, most: i16) -> Size {
   var size = 0
   for number, share in shares {
     invariant size == in_band(by_share(shares[..number], :filled), least, most).size
-    invariant size <= number << 53
 
-    proof band_next(shares, number, least, most)
     spec before = size
     for index, batch in share.batches {
       invariant size
@@ -181,13 +172,7 @@ inline fn add_between(
   for index, batch in batches {
     spec so_far = in_band(points_in(batches[..index], :filled), least, most)
 
-    invariant band.tags.size == old band.tags.size
-      and band.points.xs.size == old band.points.xs.size
     invariant end == start + so_far.size and end + lanes <= band.tags.size
-    invariant every i in 0..first { band.points.zs[i] == 0 }
-    invariant band.all()[..end] == (old band).all()[..start] + so_far
-    invariant band.tags[..start] == (old band.tags)[..start]
-    invariant has_tags_of(band.all()[..end], band.tags[..end], batches[..index], least, most)
 
     selected = between(batch, least, most)
     proof batch_next(batches, index, selected, least, most)
@@ -245,22 +230,15 @@ inline fn leave_out_specks(
   proved require lists_specks(specks, batches, raised, sieve)
   claim has_same_points(batches, old batches) and is_settled(batches, raised, sieve)
 
-  for b in 0..batches.size {
-    invariant has_same_points(batches, old batches)
-      and keeps_all_others(batches[..b], raised, sieve)
-
-    batches[b].kept = batches[b].filled()
-  }
+  for b in 0..batches.size { batches[b].kept = batches[b].filled() }
 
   for number, band in specks {
-    invariant has_same_points(batches, old batches) and keeps_all_others(batches, raised, sieve)
     invariant every earlier in specks[..number] {
       every speck in earlier { is_left_out(speck, batches) }
     }
 
     spec before = batches
     for done, speck in band {
-      invariant has_same_points(batches, old batches) and keeps_all_others(batches, raised, sieve)
       invariant keeps_fewer(batches, before)
         and every earlier in band[..done] { is_left_out(earlier, batches) }
 
@@ -288,8 +266,6 @@ inline fn leave_out(
   var index = Int(speck.tag) / lanes
   while index < batches.size {
     invariant 0 <= index and index % tagged_batches == speck.tag / lanes
-    invariant keeps_fewer(batches, old batches) and keeps_all_others(batches, raised, sieve)
-    invariant is_left_out(speck, batches[..min(index, batches.size)])
 
     if batches[index].at(lane) == speck.point { batches[index].leave_out(lane) }
     index += tagged_batches
@@ -300,11 +276,7 @@ inline fn sample_of(batches: [Batch]) -> List<Corner> {
   claim every corner in result { has_corner(batches, corner) }
 
   var sample = scratch.with_room<Corner>(2 * batches.size)
-  for batch in batches {
-    invariant every corner in sample { has_corner(batches, corner) }
-
-    batch.sample(batch.kept, edit sample)
-  }
+  for batch in batches { batch.sample(batch.kept, edit sample) }
 
   sample
 }

@@ -2,9 +2,8 @@
 
 import masks
 import ./counter { Sieve, has_company }
-import ./points { Point, has_lane, lane_is_among, lanes, lanes_of, lowest_lane }
-import ./points { lowest_lane_is_first, picked, picked_by_test, picked_from_row, picked_has }
-import ./points { picked_in_two }
+import ./points { Point, has_lane, lane_is_among, lanes, lanes_of, lowest_lane_is_first, picked }
+import ./points { picked_by_test, picked_from_row, picked_has, picked_in_two }
 import ./polygon { Corner }
 
 part proofs/batches
@@ -37,7 +36,6 @@ pub inline fn Batch.sample(self, chosen: u32, edit sample: List<Corner>) {
   }
 
   if chosen == 0 { return }
-  prove has_bit32(chosen, chosen.trailing_zeros()) and has_bit32(chosen, chosen.bit_width() - 1)
   sample.extend([@corner(chosen.trailing_zeros()), @corner(chosen.bit_width() - 1)])
 }
 
@@ -47,7 +45,6 @@ pub inline fn Batch.push_corners(self, chosen: u32, edit corners: List<Corner>) 
 
   var left = chosen
   while left != 0 {
-    invariant (old corners).is_prefix_of(corners)
     invariant every k in 0..lanes {
       if has_bit32(chosen, k) {
         has_bit32(left, k) or corners.has(@corner(k))
@@ -56,11 +53,6 @@ pub inline fn Batch.push_corners(self, chosen: u32, edit corners: List<Corner>) 
       }
     }
 
-    invariant every i in old corners.size..corners.size {
-      any k in 0..lanes { has_bit32(chosen, k) and corners[i] == @corner(k) }
-    }
-
-    proof lowest_lane(left)
     corners.push(@corner(left.trailing_zeros()))
     left &= left - 1
   }
@@ -245,17 +237,7 @@ inline fn extremes(batches: [Batch], coordinate: fn(Point) -> i16) -> (i16, i16)
       }
     }
 
-    spec (lows_before, highs_before) = (lows, highs)
     for k in 0..lanes {
-      invariant every j in 0..lanes {
-        if j < k and has_bit32(batch.kept, j) {
-          lows[j] == min(lows_before[j], coordinate(batch.at(j)))
-            and highs[j] == max(highs_before[j], coordinate(batch.at(j)))
-        } else {
-          lows[j] == lows_before[j] and highs[j] == highs_before[j]
-        }
-      }
-
       value = coordinate(batch.at(k))
       lows[k] = if has_lane(batch.kept, k) { min(lows[k], value) } else { lows[k] }
       highs[k] = if has_lane(batch.kept, k) { max(highs[k], value) } else { highs[k] }
@@ -265,16 +247,11 @@ inline fn extremes(batches: [Batch], coordinate: fn(Point) -> i16) -> (i16, i16)
   var low = i16.max_value(), high = i16.min_value()
   for k in 0..lanes {
     invariant every j in 0..k { low <= lows[j] }
-    invariant low == i16.max_value() or any j in 0..k { low == lows[j] }
 
     low = min(low, lows[k])
   }
 
-  for k in 0..lanes {
-    invariant every j in 0..k { high >= highs[j] }
-
-    high = max(high, highs[k])
-  }
+  for k in 0..lanes { high = max(high, highs[k]) }
 
   (low, high)
 }
@@ -293,7 +270,6 @@ pub inline fn Batch.list_doubts(self, position: Size, edit doubts: List<Doubt>) 
   var left = @filled() & ~@kept
   spec all = @doubts(position)
   spec var done = 0
-  prove left == @mask(:left_out) by { unfold @mask(:left_out) 1 }
   while left != 0 {
     invariant 0 <= done <= all.size and doubts == old doubts + all[..done]
     invariant lanes_of(left) == lanes_of(@mask(:left_out))[done..]

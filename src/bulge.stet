@@ -3,8 +3,8 @@
 import ./classes { Limit, Shipment, ShippingClass, fits, longest_is_exact, maximum_is_met }
 import ./classes { safely_meets }
 import ./cloud { Cloud }
-import ./faces { Face, FarEnds, Walls, beyond_sticks_out, fitted_is_in_range, is_fitted }
-import ./faces { more_stick_out, side_of, something_sticks_out, sticks_out, wall_at }
+import ./faces { Face, FarEnds, Walls, beyond_sticks_out, is_fitted, more_stick_out, side_of }
+import ./faces { something_sticks_out, sticks_out, wall_at }
 import ./points { Point }
 import ./upright { Side, UprightBox }
 
@@ -41,13 +41,10 @@ pub fn find_bulge(
   narrower = shallowest_cut(shipment, :left, classes, price)
   prove every face: Face {
     is_shallowest(cut_for(face, lower, shorter, narrower), shipment, face, classes, price)
-  } by {
-    cases face
   }
 
   if lower is none and shorter is none and narrower is none { return none }
 
-  proof fitted_is_in_range(box, ends, cloud.kept())
   var walls = Walls(box.heading)
   for done, face in Face.all {
     invariant walls.heading == box.heading and every other: Face {
@@ -192,8 +189,8 @@ inline fn shallowest_cut(
 
   var best: Cut? = none
   for index, class in classes {
+    // No shallower cut reaches any of the classes so far.
     invariant is_shallowest(best, shipment, face, classes[..index], price)
-    invariant if best is some(cut) { is_cut(cut, shipment, face, classes, price) }
 
     if class.price >= price { continue }
     side = longest_within_maximums(shipment, face, class)
@@ -228,12 +225,7 @@ inline fn longest_within_maximums(shipment: Shipment, face: Face, class: Shippin
   }
 
   var side = side_at(shipment, face) - 1
-  for done, limit in class.limits {
-    invariant side < side_at(shipment, face)
-    invariant every earlier in class.limits[..done] {
-      side <= longest_under(earlier, shipment, face)
-    }
-
+  for limit in class.limits {
     invariant every shorter: Side {
       if shorter < side_at(shipment, face) and fits(class, pressed(shipment, face, shorter)) {
         shorter <= side

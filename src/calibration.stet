@@ -70,8 +70,6 @@ simd fn view_of(scan: [Point], depth: Distance, nearest: i16, furthest: i16) -> 
   var min_x = i32.max_value(), max_x = i32.min_value(), readings = 0
   var min_y = i32.max_value(), max_y = i32.min_value()
   for point in scan {
-    invariant readings >= 1 or (readings == 0 and min_x == i32.max_value())
-
     is_countertop = (nearest <= point.z) & (point.z <= furthest)
     (x, y) = (at_depth(point.x, point.z, depth), at_depth(point.y, point.z, depth))
     min_x = min(min_x, if is_countertop { x } else { i32.max_value() })

@@ -70,7 +70,6 @@ pub fn missed_limits(classes: [ShippingClass], price: Int, shipment: Shipment) -
       invariant named(misses)
         == unmet_limits(classes[..index], price, shipment)
           + unmet(class.name, class.limits[..done], shipment)
-      invariant every miss in misses { miss.amount > 0 }
 
       amount = limit.missed_by(shipment)
       if amount > 0 { misses.push(Miss { class_name: class.name, limit, amount }) }

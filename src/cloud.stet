@@ -5,8 +5,8 @@ import ./batches { Batch, Bounds, kept_count_is_size, next_selected, points_in, 
 import ./outline { is_outline, is_outline_of, outline_of_points }
 import ./points { Point, append_lanes, lanes, lanes_of, picked }
 import ./polygon { Corner }
-import ./shares { Share, all_turns, are_dealt, by_share, by_share_next, in_scan_order }
-import ./shares { order_is_ignored, patch_points, round, round_next, rounds, same_members }
+import ./shares { Share, are_dealt, by_share, by_share_next, in_scan_order, order_is_ignored }
+import ./shares { patch_points, round, round_next, rounds, same_members }
 
 part proofs/cloud
 
@@ -44,15 +44,12 @@ pub fn Cloud.top(self) -> i16 {
   for number, share in @shares {
     invariant is_top(top, by_share(@shares[..number], :kept))
 
-    proof by_share_next(@shares, number, :kept)
     for turn, patch in share.patches {
       invariant is_top(top, by_share(@shares[..number], :kept) + share.kept_until(turn))
 
       proof patch_points(share, turn)
       top = min(top, patch.bounds.low.z)
     }
-
-    proof all_turns(share)
   }
 
   proof same_members(@shares)
@@ -63,7 +60,6 @@ pub simd fn Cloud.points(self) -> List<Point> {
   claim result == @kept()
 
   simd512.enable()
-  proof filter_all(@kept(), _ => true)
   @points_where(@size(), _ => true, _ => true)
 }
 
@@ -86,11 +82,9 @@ pub inline fn Cloud.points_where(
 
   var points = List.filled(count + lanes, Point { x: 0, y: 0, z: 0 }), size = 0
   for turn in 0..@shares[0].patches.size {
-    invariant points.size == count + lanes and 0 <= size <= count
     invariant points[..size] == kept_until(@shares, turn, 0).filter(test)
 
     for number, share in @shares {
-      invariant points.size == count + lanes and 0 <= size <= count
       invariant points[..size] == kept_until(@shares, turn, number).filter(test)
 
       patch = share.patches[turn]
@@ -126,7 +120,6 @@ inline fn copy_passed(
     spec so_far = points_in(batches[..done], :kept)
 
     invariant end == start + so_far.filter(test).size and end + lanes <= points.size
-    invariant points[..end] == (old points)[..start] + so_far.filter(test)
 
     selected = batch.select(test)
     proof next_selected(batches, done, selected, test)
@@ -146,10 +139,6 @@ inline fn copy_selected(batch: Batch, selected: u32, edit points: [Point], end: 
     (packed(batch.xs, selected), packed(batch.ys, selected), packed(batch.zs, selected))
   edit next = points[end..end + lanes]
   for k in 0..lanes {
-    invariant every j in 0..k {
-      next[j] == Point { x: i16.wrap(xs[j]), y: i16.wrap(ys[j]), z: i16.wrap(zs[j]) }
-    }
-
     next[k] = Point { x: i16.wrap(xs[k]), y: i16.wrap(ys[k]), z: i16.wrap(zs[k]) }
   }
 

@@ -152,7 +152,6 @@ pub inline fn count_kept_near(point: Point, reach: Distance, batches: [Batch]) -
   nearby = Nearby(point, reach)
   var count = 0
   for done, batch in batches {
-    invariant 0 <= count <= done * lanes
     invariant if point.z > 0 {
       count == neighbor_count(point, points_in(batches[..done], :kept), reach)
     }
@@ -174,7 +173,6 @@ pub inline fn count_near(point: Point, reach: Distance, batches: [Batch]) -> Siz
   nearby = Nearby(point, reach)
   var count = 0
   for done, batch in batches {
-    invariant 0 <= count <= done * lanes
     invariant if point.z > 0 {
       count == neighbor_count(point, points_in(batches[..done], :filled), reach)
     }
@@ -222,10 +220,6 @@ pub inline fn Columns.neighbors_beside(
 
   var counts = [u16(0); lanes]
   for gap in 1..min(Int(neighbors), lanes) + 1 {
-    invariant every k in 0..lanes {
-      if @all()[start + k].z > 0 { counts[k] == count_beside(@all(), start + k, gap - 1, reach) }
-    }
-
     for k in 0..lanes {
       invariant every j in 0..lanes {
         if @all()[start + j].z > 0 {

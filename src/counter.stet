@@ -3,9 +3,8 @@
 import cpu/simd512
 import ./batches { Bounds, lane_is_listed, next_selected, points_in }
 import ./cloud { Cloud }
-import ./points { Point, lowest_lane }
-import ./shares { Share, all_turns, by_share, by_share_has, by_share_next, patch_points }
-import ./shares { same_members }
+import ./points { Point }
+import ./shares { Share, by_share, by_share_has, patch_points, same_members }
 
 // A distance in millimeters, no longer than a Point can express.
 pub type Distance = Int where 0 <= it <= 32_767
@@ -110,7 +109,6 @@ pub simd fn touches_edge(cloud: Cloud, counter: Counter) -> Bool {
   for number, share in cloud.shares {
     invariant are_clear(by_share(cloud.shares[..number], :kept), counter)
 
-    proof by_share_next(cloud.shares, number, :kept)
     if share_touches_edge(share, counter) {
       proof by_share_has(cloud.shares, number)
       return true
@@ -140,14 +138,12 @@ inline fn share_touches_edge(share: Share, counter: Counter) -> Bool {
       at_edge = batch.select(point => not is_clear(point, counter))
       proof next_selected(batches, b, at_edge, point => not is_clear_of_edge(point, counter))
       if at_edge != 0 {
-        proof lowest_lane(at_edge)
         proof lane_is_listed(share.batches, patch.start + b, at_edge.trailing_zeros(), :kept)
         return true
       }
     }
   }
 
-  proof all_turns(share)
   false
 }
 

@@ -12,8 +12,8 @@ import ./counter { Distance, Sieve, has_company, is_neighbor, neighbor_count }
 import ./outline { corners_stay_kept, has_grown_from, is_outline_of, keeps_more, outline_grew }
 import ./points { Point, lanes, lowest_lane }
 import ./polygon { Corner }
-import ./shares { Share, are_dealt, by_share, by_share_next, have_points_of, most_shares }
-import ./shares { neighbors_by_share, next_turn, raised_of }
+import ./shares { Share, are_dealt, by_share, have_points_of, most_shares, neighbors_by_share }
+import ./shares { next_turn, raised_of }
 
 part proofs/doubts
 
@@ -45,11 +45,7 @@ pub fn doubt_count(shares: [Share]) -> Size {
   claim result == doubt_points(shares).size and result <= 1 << 50
 
   var count = 0
-  for number, share in shares {
-    invariant count == doubt_points(shares[..number]).size and count <= number << 48
-
-    count += share.doubts.size
-  }
+  for share in shares { count += share.doubts.size }
 
   count
 }
@@ -68,7 +64,6 @@ fn doubts_in(shares: [Share]) -> List<Batch> {
       invariant index == doubt_points(shares[..number]).size + done
         and has_first(batches, doubt_points(shares), index)
 
-      prove doubt.point == doubt_points(shares)[index]
       batches[index / lanes].put(index % lanes, doubt.point)
       index += 1
     }
@@ -98,7 +93,6 @@ pub simd fn neighbors_in(
   proof doubts_next(shares, number)
   proof kept_in_order(points, doubts)
   for index, doubt in share.doubts {
-    invariant counts.size == doubts.size * lanes
     invariant every j in 0..points.size {
       counts[j]
         == if start <= j < start + index {
@@ -108,12 +102,10 @@ pub simd fn neighbors_in(
         }
     }
 
-    prove doubt.point == points[start + index]
     counts[start + index] = u16(min(count_kept_near(doubt.point, reach, doubts), plenty))
   }
 
   for turn, patch in share.patches {
-    invariant counts.size == doubts.size * lanes
     invariant every j in 0..points.size {
       counts[j] == min(
         own_count(shares, number, j, reach)
@@ -123,7 +115,6 @@ pub simd fn neighbors_in(
     }
 
     proof next_turn(share, turn, :kept)
-    prove share.turn(turn) == share.batches_in(patch)
     add_neighbors(
       edit counts,
       doubts,
@@ -134,7 +125,6 @@ pub simd fn neighbors_in(
     )
   }
 
-  prove share.batches[..share.end_of(share.patches.size)] == share.batches
   counts.truncate(doubt_count(shares))
   counts
 }
@@ -170,17 +160,8 @@ inline fn add_neighbors(
     }
 
     var close = batch.select(point => around.has(point))
-    prove every j in index * lanes..min((index + 1) * lanes, points.size) {
-      batch.at(j - index * lanes) == points[j]
-        and (has_bit32(close, j - index * lanes)
-          or neighbor_count(points[j], points_in(patch, :kept), reach) == 0)
-    }
 
     while close != 0 {
-      invariant every k in 0..lanes {
-        if has_bit32(close, k) { index * lanes + k < points.size }
-      }
-
       invariant every j in 0..points.size {
         counts[j]
           == if j < (index + 1) * lanes and not has_bit32(close, j - index * lanes) {
@@ -192,7 +173,6 @@ inline fn add_neighbors(
 
       proof lowest_lane(close)
       lane = close.trailing_zeros()
-      prove batch.at(lane) == points[index * lanes + lane] and batch.at(lane).z > 0
       found = count_kept_near(batch.at(lane), reach, patch)
       edit count = counts[index * lanes + lane]
       count = u16(min(count + found, plenty))
@@ -246,12 +226,9 @@ pub fn settle_doubts(
   for number in 0..shares.size {
     invariant have_points_of(shares, old shares)
       and start == doubt_points((old shares)[..number]).size
-    invariant every done in 0..number {
-      shares[done].is_sound() and is_settled(shares[done].batches, all, sieve)
-    }
 
+    // A point that's kept late joins the outline, so that still covers every kept point.
     invariant is_outline_of(outline, shares)
-    invariant every later in number..shares.size { shares[later] == (old shares)[later] }
 
     proof doubts_next(old shares, number)
     end = start + shares[number].doubts.size
@@ -282,8 +259,6 @@ inline fn settle_share(
     invariant share.has_points_of(old share)
       and share.is_sound()
       and keeps_no_speck(share.batches, raised, sieve)
-    invariant keeps_more(share.batches, old share.batches, outline)
-    invariant has_grown_from(outline, old outline, share.batches)
     invariant are_awaited(share.batches, doubts[index..], raised, sieve)
 
     // The point finds itself too.
@@ -292,7 +267,6 @@ inline fn settle_share(
       share.keep(doubt)
       outline.push(Corner { x: doubt.point.x, y: doubt.point.y })
       proof corners_stay_kept(share.batches, before, outline)
-      prove share.batches[doubt.batch].corner(doubt.lane) == outline[outline.size - 1]
     }
   }
 }

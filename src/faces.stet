@@ -135,9 +135,7 @@ pub fn Walls.press(edit self, face: Face, side: Side, box: UprightBox, ends: Far
 // The largest offset along or across a heading that's within `side` millimeters.
 fn span_of(side: Side, heading: Heading) -> i32 {
   claim 0 <= result <= 1 << 27
-  claim every offset: Int { (offset > result) == is_longer(offset, side, heading) } by {
-    root_is_limit(offset, side * side * heading.length_squared())
-  }
+  claim every offset: Int { (offset > result) == is_longer(offset, side, heading) }
 
   i32((side * side * heading.length_squared()).isqrt())
 }
@@ -285,9 +283,6 @@ inline fn Walls.gather(self, face: Face, cloud: Cloud, count: Size) -> List<Poin
 inline fn Walls.may_cross(self, face: Face, bounds: Bounds) -> Bool {
   claim every point: Point {
     if bounds.hold(point) and @is_beyond(face, point) { result }
-  } by {
-    corner_is_further(bounds, point, @heading.dx, @heading.dy)
-    corner_is_further(bounds, point, -@heading.dy, @heading.dx)
   }
 
   (low, high) = (bounds.low, bounds.high)

@@ -2,7 +2,7 @@
 
 import ./outline { is_outline }
 import ./points { Point }
-import ./polygon { Corner, is_covered }
+import ./polygon { Corner }
 import ./upright { Heading, HeadingPart, UprightBox, is_snug, snug_is_least }
 
 part proofs/footprint

@@ -53,12 +53,8 @@ fn deepest_first(tagged: Tagged) -> Tagged {
   claim result.is_sound() and is_deepest_first(result.all())
 
   keys = tagged.points.zs[first..first + tagged.tags.size].map(z => z ^ 0x7fff)
-  prove every i in 0..keys.size { keys[i] == 32_767 - tagged.all()[i].z } by {
-    flipped_depth(tagged.points.zs[first + i])
-  }
 
   (sorted, _) = tagged.sorted_by(keys, depth_count)
-  prove sorted.is_reordered(tagged, 0)
   proof sorted_by_depth(tagged, keys, sorted)
   sorted
 }
@@ -86,12 +82,7 @@ simd fn Grid.new(tagged: Tagged, sieve: Sieve, is_by_depth: Bool) -> Grid {
   simd512.enable()
   layout = Layout.new(tagged.tags.size, sieve.reach)
   var cells = scratch.filled(tagged.tags.size, u16(0))
-  for i in 0..cells.size {
-    invariant cells.size == tagged.tags.size
-    invariant every done in 0..i { cells[done] == layout.cell_of(tagged.all()[done]) }
-
-    cells[i] = layout.cell_of(tagged.points.at(first + i))
-  }
+  for i in 0..cells.size { cells[i] = layout.cell_of(tagged.points.at(first + i)) }
 
   (sorted, starts) = tagged.sorted_by(cells, layout.size())
   proof sorted_by_cell(tagged, cells, sorted, starts, layout)
@@ -181,12 +172,10 @@ inline fn Grid.has_neighbors(self, point: Point) -> (Bool, Int) {
   for row in first_row..first_row + rows {
     invariant lacking == @sieve.neighbors + 1 - @passed(point, row, first_column)
       and 0 < lacking <= 256
-    invariant 0 <= work <= (row - first_row) << 52
 
     row_start = (row << @layout.column_bits) & (@layout.size() - 1)
     var column = first_column
     while column < first_column + columns {
-      invariant first_column <= column <= first_column + columns
       invariant lacking == @sieve.neighbors + 1 - @passed(point, row, column) and 0 < lacking <= 256
       invariant 0 <= work <= ((row - first_row) << 52) + ((column - first_column) << 50)
 
@@ -228,13 +217,11 @@ inline fn Grid.count_in_run(
 
   var at = start, count = 0, vectors = 0
   loop {
-    invariant start <= at <= end and 0 <= vectors <= at - start
     invariant count == neighbor_count(point, @sorted.all()[start..at], @sieve.reach)
 
     found = @sorted.points.find_nearby(nearby, first + at) & first_lanes(end - at)
     proof found_in_vector(@sorted, at, min(at + lanes, end), found, point, @sieve.reach)
     proof counts_split(point, @sorted.all(), start, at, min(at + lanes, end), end, @sieve.reach)
-    proof counts_split(point, @sorted.all(), start, at, at, min(at + lanes, end), @sieve.reach)
     (count, at, vectors) = (count + found.count_ones(), at + lanes, vectors + 1)
     if count >= enough or at >= end { return (count, vectors) }
   }
@@ -248,21 +235,13 @@ inline fn Grid.run(self, cell: Int, cells: Int, z: i16) -> (Int, Int) {
   claim @is_run(result.0, result.1, cell, cells, z)
 
   (start, end) = (@starts[cell], @starts[cell + cells])
-  prove start <= end by {
-    if end < start { prove @layout.cell_of(@sorted.all()[end]) < cell }
-  }
+  prove start <= end
 
   if not @is_by_depth { return (start, end) }
 
   zs = @sorted.points.zs[first + start..first + end]
-  proof cell_is_by_depth(self, cell)
   low = zs.partition_point(other => other < z - @sieve.reach)
   high = zs.partition_point(other => other <= z + @sieve.reach)
-  prove every i in 0..zs.size { (i < low) == (zs[i] < z - @sieve.reach) }
-  prove every i in 0..zs.size { (i < high) == (zs[i] <= z + @sieve.reach) }
-  prove low <= high by {
-    if high < low { prove zs[high] < z - @sieve.reach }
-  }
 
   (start + low, start + high)
 }
@@ -298,7 +277,6 @@ inline fn Layout.size(self) -> KeyCount { 1 << (@column_bits + @row_bits) }
 inline fn Layout.line_of(self, coordinate: i16) -> u16 {
   claim result == (coordinate + 32_768) * @scale / 65_536
 
-  prove u16.wrap(coordinate) ^ 0x8000 == coordinate + 32_768
   u16((u32(u16.wrap(coordinate) ^ 0x8000) * @scale) >> 16)
 }
 
@@ -316,16 +294,6 @@ inline fn Layout.lines_in_reach(self, coordinate: i16, reach: Distance) -> (Int,
   claim 0 <= result.0 < 65_536 and 1 <= result.1 <= 3
   claim every other: i16 {
     if -reach <= other - coordinate <= reach { result.0 <= @line_of(other) < result.0 + result.1 }
-  }
-
-  spec (least, most) =
-    (coordinate.saturating_sub(i16(reach)), coordinate.saturating_add(i16(reach)))
-  proof lines_are_close(self, least, most, reach)
-  prove every other: i16 {
-    if least <= other <= most { @line_of(least) <= @line_of(other) <= @line_of(most) }
-  } by {
-    lines_are_close(self, least, other, reach)
-    lines_are_close(self, other, most, reach)
   }
 
   low = Int(@line_of(coordinate.saturating_sub(i16(reach))))

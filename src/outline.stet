@@ -6,9 +6,9 @@ import cpu/simd512
 import ./batches { Batch, Bounds, has_corner, has_same_points, lane_is_listed, listed_is_lane }
 import ./batches { points_in }
 import ./points { Point, lanes, lowest_lane }
-import ./polygon { Corner, Edge, Polygon, Sector, is_covered, member_is_covered, sector_count }
-import ./polygon { shuts_out, stays_covered, surrounded_is_covered }
-import ./shares { Share, are_dealt, batches_are_shares, by_share_has, in_scan_order, same_members }
+import ./polygon { Corner, Edge, Polygon, Sector, is_covered, sector_count, shuts_out }
+import ./polygon { surrounded_is_covered }
+import ./shares { Share, are_dealt, batches_are_shares, in_scan_order, same_members }
 
 part proofs/outline
 
@@ -63,11 +63,7 @@ inline fn merged_inner(shares: [Share]) -> Polygon {
   claim if every share in shares { share.has_inner() } { is_among_kept(result, shares) }
 
   var polygon = Polygon.empty()
-  for share in shares {
-    invariant if every other in shares { other.has_inner() } { is_among_kept(polygon, shares) }
-
-    polygon.merge(share.inner)
-  }
+  for share in shares { polygon.merge(share.inner) }
 
   polygon
 }
@@ -103,17 +99,12 @@ inline fn Fence.new(polygon: Polygon) -> Fence {
   var low_y = i16.max_value(), high_y = i16.min_value()
   var edges = [Edge(Corner { x: 0, y: 0 }, Corner { x: 0, y: 0 }); sector_count]
   for sector in 0..sector_count {
-    invariant every k in 0..sector { is_edge(polygon, k, edges[k], low_ys[k], high_ys[k]) }
-    invariant low_y == i16.max_value() or any k in 0..sector { polygon.corner(k).y <= low_y }
-    invariant high_y == i16.min_value() or any k in 0..sector { polygon.corner(k).y >= high_y }
-
     (from, to) = polygon.ends(sector)
     (low_ys[sector], high_ys[sector]) = (min(from.y, to.y), max(from.y, to.y))
     (low_y, high_y) = (min(low_y, from.y), max(high_y, from.y))
     edges[sector] = Edge(from, to)
   }
 
-  prove i16.min_value() <= polygon.corner(0).y <= i16.max_value()
   Fence { edges, low_ys, high_ys, low_y, high_y, polygon: proof_only(polygon) }
 }
 
@@ -124,9 +115,6 @@ inline fn Fence.add_points_outside(self, share: Share, edit points: List<Corner>
 
   sloping = masks.bitmask_x32(k => @low_ys[k] < @high_ys[k])
   for turn, patch in share.patches {
-    invariant has_grown_from(points, old points, share.batches)
-    invariant has_all_outside(points, share.batches[..share.end_of(turn)], @polygon)
-
     // A patch of a few rows meets only a few edges.
     (low, high) = (patch.bounds.low.y, patch.bounds.high.y)
     met = masks.bitmask_x32(k => (@low_ys[k] <= high) & (low <= @high_ys[k])) & sloping
@@ -135,18 +123,8 @@ inline fn Fence.add_points_outside(self, share: Share, edit points: List<Corner>
       invariant has_grown_from(points, old points, share.batches)
       invariant has_all_outside(points, share.batches[..patch.start + b], @polygon)
 
-      spec before = points
       outside = @lanes_outside(batch, met, proof_only(patch.bounds))
       batch.push_corners(outside, edit points)
-      proof outside_added(
-        points,
-        before,
-        old points,
-        share.batches,
-        patch.start + b,
-        outside,
-        @polygon,
-      )
     }
   }
 }

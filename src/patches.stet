@@ -4,13 +4,13 @@
 // them in the list, or at least in their own stripe. The rest are left in doubt.
 
 import masks
-import ./batches { Batch, Bounds, Doubt, doubts_of, doubts_of_next, has_corner, has_same_points }
-import ./batches { is_laid_out, keeps_no_speck, laid_out_points, points_in, same_points }
+import ./batches { Batch, Bounds, Doubt, doubts_of, has_corner, has_same_points, is_laid_out }
+import ./batches { keeps_no_speck, laid_out_points, points_in, same_points }
 import ./columns { Columns, beside_is_part, count_near, first }
 import ./counter { Sieve, has_company }
 import ./points { append_lanes, first_lanes, lane_numbers, lanes }
 import ./polygon { Corner, Polygon }
-import ./shares { Patch, Share, patch_added, stripe_size }
+import ./shares { Patch, Share, stripe_size }
 
 // Searching a stripe this many times takes about as long as sorting its points would.
 const most_searches = 256
@@ -76,14 +76,11 @@ pub inline fn Patcher.add(edit self, raised: Columns, size: Size, meanwhile: fn(
     @share.has_unlisted = true
   }
 
-  prove @share.batches[..start] == before.batches
-  prove points_in(@share.batches[start..], :filled) == raised.points(size)
   add_to_rim(@share.batches, start, @row_ends.all(), edit @rim)
   batches = @share.batches[start..]
   @share.kept += batches.sum(batch => batch.kept.count_ones())
   patch = Patch { start, end: start + batches.size, bounds: Bounds.of(batches) }
   @share.patches.push(patch)
-  proof patch_added(before, @share, patch)
 }
 
 // Keeps the points that have enough neighbors right beside them. It returns how many of the others
@@ -106,16 +103,6 @@ inline fn Patcher.add_batches(edit self, raised: Columns, size: Size, meanwhile:
   var lonely_count = 0
   for index in 0..(size + lanes - 1) / lanes {
     invariant @share.batches.size == start + index and @share.batches[..start] == old @share.batches
-    invariant every b in start..start + index {
-      @share.batches[b].is_sound()
-        and @share.batches[b].has_from(raised.points(size), (b - start) * lanes)
-    }
-
-    invariant keeps_no_speck(@share.batches[start..], raised.points(size), @sieve)
-    invariant @row_ends.size <= index * lanes and @lacking.size <= index * lanes
-    invariant 0 <= lonely_count <= index * lanes
-    invariant every at in @row_ends.all() { is_kept(@share.batches[start..], at) }
-    invariant every at in @lacking.all() { is_filled(@share.batches[start..], at) }
 
     at = index * lanes
     meanwhile(at)
@@ -125,7 +112,6 @@ inline fn Patcher.add_batches(edit self, raised: Columns, size: Size, meanwhile:
     lonely = masks.bitmask_x32(k => counts[k] == 0)
     batch = raised.batch_at(first + at, kept)
     prove batch.has_from(raised.points(size), at)
-    prove every k in 0..lanes { has_bit32(filled, k) == (batch.zs[k] > 0) }
     prove every k in 0..lanes {
       if has_bit32(kept, k) { has_company(batch.at(k), raised.points(size), @sieve) }
     } by {
@@ -153,12 +139,7 @@ inline fn search_patch(edit batches: [Batch], lacking: [u16], sieve: Sieve, edit
   claim every at in kept.all() { is_kept(batches, at) }
   claim keeps_no_speck(batches, raised, sieve)
 
-  for done, at in lacking {
-    invariant keeps_no_speck(batches, points_in(old batches, :filled), sieve)
-    invariant has_same_points(batches, old batches) and every batch in batches { batch.is_sound() }
-    invariant kept.size <= stripe_size + done
-    invariant every position in kept.all() { is_kept(batches, position) }
-
+  for at in lacking {
     proof same_points(batches, old batches)
 
     // The point finds itself too.
@@ -173,12 +154,7 @@ inline fn list_doubts(batches: [Batch], start: Size, edit doubts: List<Doubt>) {
   require start <= batches.size
   claim if old doubts == doubts_of(batches[..start]) { doubts == doubts_of(batches) }
 
-  for b in start..batches.size {
-    invariant if old doubts == doubts_of(batches[..start]) { doubts == doubts_of(batches[..b]) }
-
-    proof doubts_of_next(batches, b)
-    batches[b].list_doubts(b, edit doubts)
-  }
+  for b in start..batches.size { batches[b].list_doubts(b, edit doubts) }
 }
 
 // The positions are in the patch that begins with batch `start`.
@@ -188,11 +164,7 @@ inline fn add_to_rim(batches: [Batch], start: Size, row_ends: [u16], edit rim: L
   proved require every corner in rim { has_corner(batches[..start], corner) }
   claim every corner in rim { has_corner(batches, corner) }
 
-  for at in row_ends {
-    invariant every corner in rim { has_corner(batches, corner) }
-
-    rim.push(batches[start + at / lanes].corner(at % lanes))
-  }
+  for at in row_ends { rim.push(batches[start + at / lanes].corner(at % lanes)) }
 }
 
 spec fn is_kept(batches: [Batch], at: u16) -> Bool {

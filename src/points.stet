@@ -42,9 +42,7 @@ pub inline fn append_lanes(values: [u16; lanes], selected: u32, edit out: [u16],
   claim every i in end..result { out[i] == values[lanes_of(selected)[i - end]] }
 
   proof selected_by_lanes(values, selected, lanes)
-  new_end = filters.append_selected_u16(values, selected, edit out, end)
-  prove out[end..new_end] == filters.selected(values, selected, lanes)
-  new_end
+  filters.append_selected_u16(values, selected, edit out, end)
 }
 
 // The lanes that have a bit in the mask, in order.

@@ -84,6 +84,7 @@ pub simd fn Polygon.of(points: [Corner]) -> Polygon {
   simd512.enable()
   var corners = [u32(0); sector_count], positions = [i32.min_value(); sector_count]
   for done, point in points {
+    // Each lane has the furthest point so far in its own direction.
     invariant every k in 0..sector_count {
       is_furthest(points[..done], k, corners[k], positions[k])
     }
@@ -94,7 +95,6 @@ pub simd fn Polygon.of(points: [Corner]) -> Polygon {
       }
 
       position = position_in(k, point)
-      proof one_more_point(points, done, k, corners[k], positions[k])
       corners[k] = if position > positions[k] { point.packed() } else { corners[k] }
       positions[k] = max(positions[k], position)
     }

@@ -5,8 +5,8 @@
 
 import masks
 import cpu/simd512
-import ./footprint { furthest, furthest_is, is_first_smallest, is_smaller, is_snuggest }
-import ./footprint { smaller_is_ordered, span, span_is_in_range, toward }
+import ./footprint { furthest, is_first_smallest, is_smaller, is_snuggest, smaller_is_ordered }
+import ./footprint { span, span_is_in_range, toward }
 import ./points { lanes, lowest_lane }
 import ./polygon { Corner, Edge, Polygon, behind_edge, is_beyond, position_in, sector_count }
 import ./polygon { sectors_per_side, trial_count, trials_per_sector }
@@ -25,14 +25,11 @@ pub fn snuggest_heading(take outline: List<Corner>) -> Heading {
   points: ProofOnly<List<Corner>> = proof_only(outline)
   polygon = Polygon.of(outline)
   outline.grow_to(outline.size.round_up(lanes), outline[0])
-  prove every corner in outline { points.has(corner) }
-  prove every corner in points { outline.has(corner) }
 
   var spans = Spans { along: [0; trial_count], across: [0; trial_count] }
   spans.add_extremes(outline, polygon, points)
   best = spans.smallest_footprint(points)
   heading = trial_heading(best)
-  prove is_first_smallest(points, heading.dy)
   if spans.along[best] >= spans.across[best] { return heading }
   Heading { dx: -heading.dy, dy: heading.dx }
 }
@@ -71,8 +68,6 @@ simd fn Spans.add_extremes(
     edit spans = if side % 2 == 0 { @along } else { @across }
     add_side(edit spans, outline, polygon, side, points)
   }
-
-  proof extremes_make_spans(self, points)
 }
 
 // Adds how far one side of the box is from 0, at each trial heading.
@@ -91,19 +86,13 @@ inline fn add_side(
   }
 
   for eighth in 0..sectors_per_side {
-    invariant has_added(spans, old spans, points, side, eighth * trials_per_sector)
-
     first = eighth * trials_per_sector
     var extremes = [[i32.min_value(); 16]; sector_rows]
     search_sector(edit extremes, outline, polygon, side, eighth, points)
     for row in 0..sector_rows {
       invariant has_added(spans, old spans, points, side, first + 16 * row)
 
-      for k in 0..16 {
-        invariant has_added(spans, old spans, points, side, first + 16 * row + k)
-
-        spans[first + 16 * row + k] += extremes[row][k]
-      }
+      for k in 0..16 { spans[first + 16 * row + k] += extremes[row][k] }
     }
   }
 }
@@ -137,8 +126,6 @@ inline fn search_sector(
     reach_to(edit extremes, to, side, first, points)
     edge = Edge(from, to)
     for chunk in 0..outline.size / lanes {
-      invariant is_short_of(extremes, points, side, first)
-      invariant has_reached(extremes, from, side, first) and has_reached(extremes, to, side, first)
       invariant every i in 0..chunk * lanes {
         if is_beyond(from, to, outline[i]) { has_reached(extremes, outline[i], side, first) }
       }
@@ -146,7 +133,6 @@ inline fn search_sector(
       corners = outline.chunk(chunk, lanes)
       var beyond = masks.bitmask_x32(k => edge.may_exclude(corners[k].x, corners[k].y))
       while beyond != 0 {
-        invariant is_short_of(extremes, points, side, first)
         invariant has_reached(extremes, from, side, first)
           and has_reached(extremes, to, side, first)
         invariant every i in 0..(chunk + 1) * lanes {
@@ -191,17 +177,9 @@ inline fn reach_to(
 
   start = heading_scale * ahead + i32(first - heading_scale) * aside
   var in_row = [i32(0); 16]
-  for k in 0..16 {
-    invariant every j in 0..k { in_row[j] == position(point, side, first + j) }
-
-    proof position_steps(point, side, first + k, 16)
-    in_row[k] = start + i32(k) * aside
-  }
+  for k in 0..16 { in_row[k] = start + i32(k) * aside }
 
   for row in 0..sector_rows {
-    invariant every k in 0..16 { in_row[k] == position(point, side, first + 16 * row + k) }
-    invariant has_moved(extremes, old extremes, point, side, first, 16 * row)
-
     for k in 0..16 {
       invariant every j in 0..16 {
         in_row[j] == position(point, side, first + 16 * row + j + if j < k { 16 } else { 0 })
@@ -289,8 +267,6 @@ inline fn Spans.least_estimate(self) -> F32 {
     invariant every k in 0..lanes { @is_estimate(least[k]) }
 
     for k in 0..lanes {
-      invariant every j in 0..lanes { @is_estimate(least[j]) }
-
       area = @estimate(group * lanes + k)
       least[k] = if area < least[k] { area } else { least[k] }
     }
@@ -298,8 +274,6 @@ inline fn Spans.least_estimate(self) -> F32 {
 
   var lowest = least[0]
   for area in least {
-    invariant @is_estimate(lowest)
-
     lowest = if area < lowest { area } else { lowest }
   }
 

@@ -5,8 +5,7 @@
 // its points stay in that core's cache.
 
 import ./batches { Batch, Bounds, Doubt, Pick, bounds_hold_points, doubts_of, has_corner }
-import ./batches { has_same_points, kept_count, lane_is_listed, points_in, points_in_join }
-import ./batches { same_points }
+import ./batches { has_same_points, kept_count, lane_is_listed, points_in, same_points }
 import ./counter { is_neighbor, neighbor_count }
 import ./points { Point, has_lane, lanes }
 import ./polygon { Polygon, sector_count }
@@ -102,11 +101,6 @@ pub inline fn Share.renew_bounds(edit self) {
   claim every patch in @patches { patch.bounds.are_of(@batches[patch.start..patch.end]) }
 
   for turn in 0..@patches.size {
-    invariant has_same_places(@patches, old @patches)
-    invariant every patch in @patches[..turn] {
-      patch.bounds.are_of(@batches[patch.start..patch.end])
-    }
-
     @patches[turn].bounds = Bounds.of(@batches_in(@patches[turn]))
   }
 }

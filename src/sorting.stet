@@ -68,9 +68,7 @@ pub fn Tagged.sorted_by(self, keys: [u16], key_count: KeyCount) -> (Tagged, List
   var starts = ends_of(keys, key_count)
   var sorted = Tagged { points: Columns(keys.size), tags: scratch.filled(keys.size, u16(0)) }
   proof places_are_apart(keys)
-  prove every point in sorted.all() { point.z == 0 }
   for i, key in keys {
-    invariant starts.size == key_count + 1 and sorted.tags.size == keys.size
     invariant every other in 0..=key_count {
       starts[other] == keys_below(keys, other) + keys_at(keys[i..], other)
     }
@@ -81,10 +79,11 @@ pub fn Tagged.sorted_by(self, keys: [u16], key_count: KeyCount) -> (Tagged, List
     }
 
     invariant every later in i..keys.size { sorted.all()[place_of(keys, later)].z == 0 }
+
+    // Each point goes into a blank, so none is lost or repeated.
     invariant has_neighbors_of(sorted.all(), @all()[..i])
 
     to = starts[key] - 1
-    proof one_key_fewer(keys, i)
     prove to == place_of(keys, i)
     starts[key] = to
     proof blank_filled(sorted.all(), to, @all(), i)
@@ -106,7 +105,6 @@ inline fn ends_of(keys: [u16], key_count: KeyCount) -> List<Int> {
 
   var ends = scratch.filled(key_count + 1, 0), total = 0
   for done, key in keys {
-    invariant ends.size == key_count + 1
     invariant every other in 0..=key_count { ends[other] == keys_at(keys[..done], other) }
 
     ends[key] += 1
@@ -114,13 +112,7 @@ inline fn ends_of(keys: [u16], key_count: KeyCount) -> List<Int> {
 
   for key in 0..ends.size {
     invariant ends.size == key_count + 1 and total == keys_below(keys, key)
-    invariant every other in 0..key {
-      ends[other] == keys_below(keys, other) + keys_at(keys, other)
-    }
 
-    invariant every other in key..ends.size { ends[other] == keys_at(keys, other) }
-
-    proof next_key(keys, key)
     total += ends[key]
     ends[key] = total
   }

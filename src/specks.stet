@@ -5,9 +5,8 @@ import ./bands { keep_all_but_specks }
 import ./batches { is_settled, kept_by_test, points_in }
 import ./cloud { Cloud }
 import ./counter { Distance, Sieve, has_company, raised_in, sifted }
-import ./doubts { are_counts_in, are_totals, counted_next, doubt_count, doubts_are_readings }
-import ./doubts { has_few_doubts, is_pending, listed_is_pending, neighbors_in, settle_doubts }
-import ./doubts { totals_are_verdicts }
+import ./doubts { are_counts_in, are_totals, counted_next, doubt_count, has_few_doubts, is_pending }
+import ./doubts { listed_is_pending, neighbors_in, settle_doubts, totals_are_verdicts }
 import ./outline { has_parts, is_outline_of, is_outline_part, outline_in, part_added }
 import ./outline { parts_make_outline }
 import ./points { Point, lanes }
@@ -34,9 +33,7 @@ pub fn retained(scan: [Point], sieve: Sieve) -> Cloud {
 
   var found = survey(shares, sieve.reach)
   proof totals_are_verdicts(found.neighbors, shares, sieve)
-  spec surveyed = shares
   settle_doubts(edit shares, found.neighbors, sieve, edit found.outline)
-  proof same_raised(shares, surveyed)
   proof settled_is_sifted(shares, sieve)
   Cloud(shares, take found.outline)
 }
@@ -53,7 +50,6 @@ fn survey(shares: [Share], reach: Distance) -> Findings {
   claim are_totals(result.neighbors, shares, shares.size, reach)
   claim is_outline_of(result.outline, shares)
 
-  proof doubts_are_readings(shares, shares.size)
   doubts = doubt_count(shares)
   var findings = shares.map(_ => Findings {
     neighbors: scratch.with_room(doubts + lanes),
@@ -100,13 +96,7 @@ inline fn add_counts(edit totals: [u16], counts: [u16]) {
   proved require every j in 0..totals.size { totals[j] + counts[j] <= u16.max_value() }
   claim every j in 0..totals.size { totals[j] == (old totals)[j] + counts[j] }
 
-  for j, count in counts {
-    invariant every i in 0..totals.size {
-      totals[i] == (old totals)[i] + if i < j { counts[i] } else { 0 }
-    }
-
-    totals[j] += count
-  }
+  for j, count in counts { totals[j] += count }
 }
 
 proof fn settled_is_sifted(shares: [Share], sieve: Sieve) {

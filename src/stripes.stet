@@ -5,11 +5,11 @@ import masks
 import cpu/simd512
 import ./batches { Batch, keeps_no_speck, points_in, points_in_join }
 import ./columns { Columns, first }
-import ./counter { Distance, Sieve, neighbor_count, raised_in }
+import ./counter { Distance, Sieve, raised_in }
 import ./patches { Patcher }
-import ./points { Point, lanes, picked, picked_from_row }
-import ./shares { Share, are_dealt, batches_have_turns, most_shares, raised_of, round, round_next }
-import ./shares { rounds, stripe_size }
+import ./points { Point, lanes, picked_from_row }
+import ./shares { Share, are_dealt, batches_have_turns, most_shares, raised_of, round, rounds }
+import ./shares { stripe_size }
 
 part proofs/stripes
 
@@ -98,7 +98,6 @@ simd fn read_share(
   (turns, width) = even_stripes(scan.size, share_count)
   var raised = Columns(width), patcher = Patcher(share, sieve)
   for turn in 0..turns {
-    invariant raised.xs.size == first + width + 2 * lanes
     invariant every i in 0..first { raised.zs[i] == 0 }
     invariant patcher.is_sound() and patcher.sieve == sieve and patcher.share.patches.size == turn
     invariant every done in 0..turn {
@@ -157,28 +156,22 @@ inline fn copy_raised(
   var end = first, at = 0
   while at + lanes <= stripe.size {
     invariant 0 <= at <= stripe.size and first <= end <= first + at
-    invariant raised.xs.size == old raised.xs.size
     invariant every i in 0..first { raised.zs[i] == 0 }
     invariant raised.all()[first..end] == raised_in(stripe[..at], deepest)
 
     ahead = at + lookahead
     if ahead < stripe.size { prefetch(stripe, ahead) } else { prefetch(next, ahead - stripe.size) }
     end = append_raised(stripe[at..at + lanes], deepest, edit raised, end)
-    prove stripe[..at + lanes] == stripe[..at] + stripe[at..at + lanes]
     at += lanes
   }
 
   if at < stripe.size {
     var last = [Point { x: 0, y: 0, z: 0 }; lanes]
     last[..stripe.size - at].copy_from(stripe[at..])
-    prove last[..] == stripe[at..] + last[stripe.size - at..]
     prove raised_in(last[stripe.size - at..], deepest).size == 0
-    prove raised_in(last, deepest) == raised_in(stripe[at..], deepest)
-    prove stripe == stripe[..at] + stripe[at..]
     end = append_raised(last, deepest, edit raised, end)
   }
 
-  prove raised.all()[first..end] == raised_in(stripe, deepest)
   raised.end_at(end)
   end - first
 }
@@ -193,7 +186,6 @@ inline fn append_raised(points: [Point], deepest: Distance, edit raised: Columns
   // A depth of 0 or less wraps to more than any Distance.
   selected = masks.bitmask_x32(k => u16.wrap(points[k].z) -% 1 < u16(deepest))
   proof picked_from_row(points, selected, point => 1 <= point.z <= deepest)
-  prove picked(points, selected) == raised_in(points, deepest)
   if selected == 0 { return end }
   raised.append(end, selected, k => points[k])
 }

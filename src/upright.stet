@@ -113,7 +113,6 @@ pub simd fn enclose(points: [Point], heading: Heading, base: Distance) -> Uprigh
     invariant is_position(min_along, heading) and is_position(max_along, heading)
     invariant is_position(min_across, heading) and is_position(max_across, heading)
 
-    proof positions_are_in_range(heading, points[i].x, points[i].y)
     along = heading.along(points[i].x, points[i].y)
     across = heading.across(points[i].x, points[i].y)
     (min_along, max_along) = (min(min_along, along), max(max_along, along))

@@ -55,7 +55,6 @@ proof fn tags_added(
 
   claim has_tags_of(more_points, more_tags, batches[..b + 1], least, most)
 
-  tags_stay(points, tags, more_points, more_tags, batches[..b], least, most)
   prove every k in 0..lanes {
     if has_bit32(mask, k) {
       any i in 0..more_points.size {
@@ -64,10 +63,6 @@ proof fn tags_added(
     }
   } by {
     lane_is_among(mask, k)
-    if lanes_of(mask).find(k) is some(i) {
-      prove more_points[points.size + i] == batches[b].at(k)
-        and more_tags[points.size + i] == tag_of(b, k)
-    }
   }
 }
 
@@ -79,15 +74,12 @@ proof fn batch_next(batches: [Batch], b: Int, mask: u32, least: Int, most: Int) 
     == in_band(points_in(batches[..b], :filled), least, most) + picked(batches[b].row(), mask)
   claim through.size <= in_band(points_in(batches, :filled), least, most).size
 
-  points_in_next(batches, b, :filled)
   picked_by_test(
     batches[b].row(),
     batches[b].mask(:filled),
     mask,
     point => point.z > 0 and least <= point.y <= most,
   )
-  points_in_join(batches[..b + 1], batches[b + 1..], :filled)
-  prove batches == batches[..b + 1] + batches[b + 1..]
 }
 
 proof fn band_next(shares: [Share], number: Int, least: Int, most: Int) {
@@ -98,11 +90,6 @@ proof fn band_next(shares: [Share], number: Int, least: Int, most: Int) {
     == in_band(by_share(shares[..number], :filled), least, most)
       + in_band(points_in(shares[number].batches, :filled), least, most)
   claim through.size <= in_band(by_share(shares, :filled), least, most).size
-
-  by_share_next(shares, number, :filled)
-  prove shares == shares[..number + 1] + shares[number + 1..]
-  prove by_share(shares, :filled)
-    == by_share(shares[..number + 1], :filled) + by_share(shares[number + 1..], :filled)
 }
 
 // A point in the band has all of its neighbors in the wider one.
@@ -124,14 +111,7 @@ proof fn band_has_neighbors(
     }
   } by {
     neighbors_by_share(shares, sieve.reach)
-    neighbors_in_band(point, by_share(shares, :filled), least, most, sieve.reach)
   }
-}
-
-proof fn neighbors_in_band(point: Point, points: [Point], least: Int, most: Int, reach: Int) {
-  require least <= max(point.y - reach, -32_768), most >= min(point.y + reach, 32_767)
-  claim neighbor_count(point, in_band(points, least, most), reach)
-    == neighbor_count(point, points, reach)
 }
 
 spec fn is_listed(specks: [TaggedPoint], batches: [Batch], b: Int, k: Int) -> Bool {

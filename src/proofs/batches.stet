@@ -29,7 +29,6 @@ proof fn laid_out_up_to(batches: [Batch], points: [Point], end: Int) {
 
   if end > 0 {
     laid_out_up_to(batches, points, end - 1)
-    points_in_next(batches, end - 1, :filled)
     batch_from(batches[end - 1], points, (end - 1) * lanes)
   }
 }
@@ -42,9 +41,6 @@ proof fn batch_from(batch: Batch, points: [Point], start: Int) {
   filled_points(batch)
   filter_all(row[..size], point => point.z > 0)
   filter_none(row[size..], point => point.z > 0)
-  filter_join(row[..size], row[size..], point => point.z > 0)
-  prove row == row[..size] + row[size..]
-  prove row[..size] == points[start..start + size]
 }
 
 // Whether two runs of batches differ only in which lanes are kept.
@@ -60,12 +56,6 @@ pub proof fn same_points(batches: [Batch], others: [Batch]) {
   require has_same_points(batches, others)
   claim points_in(batches, :filled) == points_in(others, :filled)
 
-  prove every b in 0..batches.size { batches[b].points(:filled) == others[b].points(:filled) } by {
-    filled_points(batches[b])
-    filled_points(others[b])
-    prove batches[b].row() == others[b].row()
-  }
-
   flat_map_same(batches, batch => batch.points(:filled), others, batch => batch.points(:filled))
 }
 
@@ -76,8 +66,6 @@ pub proof fn lane_is_listed(batches: [Batch], b: Int, k: Int, pick: Pick) {
 
   picked_has(batches[b].row(), batches[b].mask(pick), k)
   points_in_next(batches, b, pick)
-  points_in_join(batches[..b + 1], batches[b + 1..], pick)
-  prove batches == batches[..b + 1] + batches[b + 1..]
 }
 
 // And each point in the list is a picked lane's.
@@ -89,7 +77,6 @@ pub proof fn listed_is_lane(batches: [Batch], point: Point, pick: Pick) {
 
   if batches.size > 0 {
     last = batches.size - 1
-    points_in_next(batches, last, pick)
     if not batches[last].points(pick).has(point) { listed_is_lane(batches[..last], point, pick) }
   }
 }
@@ -97,8 +84,6 @@ pub proof fn listed_is_lane(batches: [Batch], point: Point, pick: Pick) {
 pub proof fn doubts_of_next(batches: [Batch], b: Int) {
   require 0 <= b < batches.size <= 1 << 48
   claim doubts_of(batches[..b + 1]) == doubts_of(batches[..b]) + batches[b].doubts(b)
-
-  prove batches[..b + 1][..b] == batches[..b]
 }
 
 // The list of doubts has each point that's left out, once, and says where it is.
@@ -111,7 +96,6 @@ pub proof fn doubts_are_left_out(batches: [Batch]) {
   if batches.size > 0 {
     last = batches.size - 1
     doubts_are_left_out(batches[..last])
-    points_in_next(batches, last, :left_out)
     doubts_of_next(batches, last)
     prove batches[last].doubts(last).map(doubt => doubt.point) == batches[last].points(:left_out)
     prove every k in 0..lanes {
@@ -165,8 +149,6 @@ pub proof fn kept_by_test(batches: [Batch], test: fn(Point) -> Bool) {
     last = batches.size - 1
     batch = batches[last]
     kept_by_test(batches[..last], test)
-    points_in_next(batches, last, :filled)
-    points_in_next(batches, last, :kept)
     picked_by_test(batch.row(), batch.mask(:filled), batch.mask(:kept), test)
   }
 }
@@ -184,8 +166,6 @@ pub proof fn kept_count_is_size(batches: [Batch]) {
   if batches.size > 0 {
     last = batches.size - 1
     kept_count_is_size(batches[..last])
-    points_in_next(batches, last, :kept)
-    unfold batches[last].mask(:kept) 1
   }
 }
 
@@ -201,8 +181,6 @@ pub proof fn next_selected(batches: [Batch], b: Int, selected: u32, test: fn(Poi
   claim through == points_in(batches[..b], :kept).filter(test) + picked(batches[b].row(), selected)
   claim through.size <= points_in(batches, :kept).filter(test).size
 
-  points_in_next(batches, b, :kept)
   picked_by_test(batches[b].row(), batches[b].mask(:kept), selected, test)
   points_in_join(batches[..b + 1], batches[b + 1..], :kept)
-  prove batches == batches[..b + 1] + batches[b + 1..]
 }

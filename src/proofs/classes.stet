@@ -32,17 +32,5 @@ internal proof fn longest_is_exact(limit: Limit, x: Span, y: Span, z: Span, gram
 
 proof fn third_side(limit: Limit, x: Span, y: Span, z: Span, grams: Size) {
   claim (limit is :min_sides(_, _, _) or meets(limit, x, y, z, grams))
-      == (z <= limit.longest_beside(x, y, grams)) by {
-    cases limit
-  }
-
-  volume_grows(x, y, z, any_length, any_length, any_length)
-  if limit is :max_volumetric_grams(most, divisor) and x > 0 and y > 0 {
-    third_factor(x * y, z, most * divisor)
-  }
-}
-
-proof fn third_factor(base: Int, z: Int, volume: Int) {
-  require base > 0, volume >= 0
-  claim (base * z <= volume) == (z <= volume / base)
+    == (z <= limit.longest_beside(x, y, grams))
 }

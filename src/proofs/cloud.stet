@@ -30,8 +30,6 @@ spec fn kept_until(shares: [Share], turn: Int, number: Int) -> [Point] {
 proof fn next_round(shares: [Share], turn: Int) {
   require turn >= 0
   claim kept_until(shares, turn + 1, 0) == kept_until(shares, turn, shares.size)
-
-  points_in_join(rounds(shares, turn), round(shares, turn), :kept)
 }
 
 proof fn next_patch(shares: [Share], turn: Int, number: Int, test: fn(Point) -> Bool) {
@@ -57,8 +55,5 @@ proof fn rounds_grow(shares: [Share], turns: Int, more: Int, test: fn(Point) -> 
   claim points_in(rounds(shares, turns), :kept).count(test)
     <= points_in(rounds(shares, more), :kept).count(test)
 
-  if turns < more {
-    rounds_grow(shares, turns, more - 1, test)
-    points_in_join(rounds(shares, more - 1), round(shares, more - 1), :kept)
-  }
+  if turns < more { rounds_grow(shares, turns, more - 1, test) }
 }

@@ -27,10 +27,8 @@ pub proof fn beside_is_part(columns: Columns, size: Int, index: Int, gaps: Int, 
 
   all = columns.all()
   (point, end) = (all[index], first + size)
-  prove point == columns.points(size)[index - first]
   beside_is_window(all, index, gaps, reach)
   counts_split(point, all, 0, index - gaps, index + gaps + 1, end + lanes, reach)
-  counts_split(point, all, 0, first, end, end + lanes, reach)
   count_range(all[0..first], other => is_neighbor(point, other, reach))
   count_range(all[end..end + lanes], other => is_neighbor(point, other, reach))
 }
@@ -40,18 +38,7 @@ proof fn beside_is_window(points: [Point], index: Int, gaps: Int, reach: Distanc
   claim count_beside(points, index, gaps, reach) + 1
     == neighbor_count(points[index], points[index - gaps..index + gaps + 1], reach)
 
-  if gaps > 0 {
-    beside_is_window(points, index, gaps - 1, reach)
-    counts_split(
-      points[index],
-      points,
-      index - gaps,
-      index - gaps + 1,
-      index + gaps,
-      index + gaps + 1,
-      reach,
-    )
-  }
+  if gaps > 0 { beside_is_window(points, index, gaps - 1, reach) }
 }
 
 pub proof fn counts_split(
@@ -68,6 +55,4 @@ pub proof fn counts_split(
     == neighbor_count(point, points[a..b], reach)
       + neighbor_count(point, points[b..c], reach)
       + neighbor_count(point, points[c..d], reach)
-
-  prove points[a..d] == points[a..b] + points[b..c] + points[c..d]
 }

@@ -9,12 +9,6 @@ pub proof fn doubts_next(shares: [Share], number: Int) {
   claim start + shares[number].doubts.size <= doubt_points(shares).size
   claim doubt_points(shares)[start..start + shares[number].doubts.size]
     == shares[number].doubts.map(doubt => doubt.point)
-
-  prove shares == shares[..number + 1] + shares[number + 1..]
-  prove doubt_points(shares)
-    == doubt_points(shares[..number + 1]) + doubt_points(shares[number + 1..])
-  prove doubt_points(shares[..number + 1])
-    == doubt_points(shares[..number]) + shares[number].doubts.map(doubt => doubt.point)
 }
 
 // There are batches for all the points, and the first few are in them and kept.
@@ -40,8 +34,6 @@ proof fn kept_in_order(points: [Point], batches: [Batch]) {
   require are_kept_in(points, batches)
   claim points_in(batches, :kept) == points
 
-  prove every b in 0..batches.size { batches[b].has_from(points, b * lanes) }
-
   laid_out_points(batches, points)
   kept_by_test(batches, _ => true)
 }
@@ -55,7 +47,6 @@ proof fn out_of_reach(patch: [Batch], bounds: Bounds, reach: Distance) {
     }
   } by {
     bounds_hold_points(patch, bounds)
-    count_range(points_in(patch, :kept), other => is_neighbor(point, other, reach))
   }
 }
 
@@ -101,9 +92,6 @@ pub proof fn counted_next(shares: [Share], counts: [u16], number: Int, reach: In
       and 0 <= counted(shares, number, j, reach)
       and (number > 0 or counted(shares, 0, j, reach) == 0)
   }
-
-  by_share_next(shares, number, :kept)
-  doubts_next(shares, number)
 }
 
 // Either every point that isn't kept is a doubt, or there are none left.
@@ -127,8 +115,6 @@ pub proof fn totals_are_verdicts(totals: [u16], shares: [Share], sieve: Sieve) {
     } by {
       kept_or_doubted(shares, shares.size, points[j], sieve.reach)
     }
-  } else {
-    prove every end in 0..=shares.size { doubt_points(shares[..end]).size == 0 }
   }
 }
 
@@ -141,12 +127,8 @@ proof fn kept_or_doubted(shares: [Share], end: Int, point: Point, reach: Int) {
 
   if end > 0 {
     kept_or_doubted(shares, end - 1, point, reach)
-    by_share_next(shares, end - 1, :filled)
-    by_share_next(shares, end - 1, :kept)
     doubts_are_left_out(shares[end - 1].batches)
     kept_or_left_out(shares[end - 1].batches, other => is_neighbor(point, other, reach))
-    prove doubt_points(shares[..end])
-      == doubt_points(shares[..end - 1]) + points_in(shares[end - 1].batches, :left_out)
   }
 }
 
@@ -155,15 +137,4 @@ pub proof fn listed_is_pending(share: Share, raised: [Point], sieve: Sieve) {
   claim is_pending(share, raised, sieve)
 
   doubts_are_left_out(share.batches)
-}
-
-pub proof fn doubts_are_readings(shares: [Share], end: Int) {
-  require 0 <= end <= shares.size,
-    every share in shares {
-      every doubt in share.doubts { doubt.point.z > 0 }
-    }
-
-  claim every point in doubt_points(shares[..end]) { point.z > 0 }
-
-  if end > 0 { doubts_are_readings(shares, end - 1) }
 }

@@ -1,23 +1,5 @@
 part of faces
 
-proof fn corner_is_further(bounds: Bounds, point: Point, dx: Int, dy: Int) {
-  spec low = bounds.low
-  spec high = bounds.high
-  claim if bounds.hold(point) {
-    min(dx * low.x, dx * high.x) <= dx * point.x <= max(dx * low.x, dx * high.x)
-      and min(dy * low.y, dy * high.y) <= dy * point.y <= max(dy * low.y, dy * high.y)
-  }
-}
-
-proof fn root_is_limit(offset: Int, square: Int) {
-  require 0 <= square <= 1 << 53
-  claim (offset > square.isqrt()) == (offset > 0 and offset * offset > square)
-
-  root = square.isqrt()
-  product_grows(root + 1, root + 1, offset, offset)
-  product_grows(offset, offset, root, root)
-}
-
 pub proof fn beyond_sticks_out(
   walls: Walls,
   face: Face,
@@ -39,8 +21,6 @@ pub proof fn beyond_sticks_out(
       walls.is_beyond(face, point) == any other in points {
         outward(point, face, box.heading) - outward(other, face, box.heading) > span
       }
-    } by {
-      cases face
     }
   }
 }
@@ -123,16 +103,6 @@ pub spec fn are_in_range(box: UprightBox, ends: FarEnds) -> Bool {
     and ends.across.abs() <= 1 << 26
 }
 
-pub proof fn fitted_is_in_range(box: UprightBox, ends: FarEnds, points: [Point]) {
-  require is_fitted(box, ends, points)
-  claim are_in_range(box, ends) and box.height <= box.base
-
-  prove every point in points {
-    box.heading.along(point.x, point.y).abs() <= 1 << 26
-      and box.heading.across(point.x, point.y).abs() <= 1 << 26
-  }
-}
-
 pub proof fn more_stick_out(
   face: Face,
   side: Side,
@@ -144,9 +114,5 @@ pub proof fn more_stick_out(
   claim points.count(point => sticks_out(point, face, longer, box, points))
     <= points.count(point => sticks_out(point, face, side, box, points))
 
-  product_grows(side, side, longer, longer)
   mul_monotonic(side * side, longer * longer, box.heading.length_squared())
-  prove every point in points {
-    if sticks_out(point, face, longer, box, points) { sticks_out(point, face, side, box, points) }
-  }
 }

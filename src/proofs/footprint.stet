@@ -5,18 +5,12 @@ pub proof fn furthest_is(points: [Corner], dx: Int, dy: Int) {
   claim every point in points { toward(point, dx, dy) <= furthest(points, dx, dy) }
   claim any point in points { toward(point, dx, dy) == furthest(points, dx, dy) }
 
-  unfold furthest(points, dx, dy) 1
   if points.size > 1 { furthest_is(points[..points.size - 1], dx, dy) }
 }
 
 pub proof fn span_is_in_range(points: [Corner], dx: HeadingPart, dy: HeadingPart) {
   require points.size > 0
   claim -(1 << 25) <= furthest(points, dx, dy) <= 1 << 25 and 0 <= span(points, dx, dy) <= 1 << 26
-
-  furthest_is(points, dx, dy)
-  furthest_is(points, -dx, -dy)
-  prove every point in points { -(1 << 25) <= toward(point, dx, dy) <= 1 << 25 }
-  prove toward(points[0], dx, dy) + toward(points[0], -dx, -dy) == 0
 }
 
 // Footprints are in an order, though they're compared without dividing.
@@ -24,10 +18,6 @@ pub proof fn smaller_is_ordered(points: [Corner], a: Int, b: Int, c: Int) {
   claim if is_smaller(points, a, b) { not is_smaller(points, b, a) }
   claim if is_smaller(points, a, b) { is_smaller(points, a, c) or is_smaller(points, c, b) }
 
-  unfold is_smaller(points, a, b) 1
-  unfold is_smaller(points, b, a) 1
-  unfold is_smaller(points, a, c) 1
-  unfold is_smaller(points, c, b) 1
   fractions_are_ordered(
     span(points, 512, a) * span(points, -a, 512),
     512 * 512 + a * a,
@@ -41,12 +31,6 @@ pub proof fn smaller_is_ordered(points: [Corner], a: Int, b: Int, c: Int) {
 proof fn fractions_are_ordered(a: Int, under_a: Int, b: Int, under_b: Int, c: Int, under_c: Int) {
   require under_a > 0, under_b > 0, under_c > 0
   claim if a * under_b < b * under_a { a * under_c < c * under_a or c * under_b < b * under_c }
-
-  if a * under_b < b * under_a and c * under_a <= a * under_c and b * under_c <= c * under_b {
-    mul_monotonic(c * under_a, a * under_c, under_b)
-    mul_monotonic(b * under_c, c * under_b, under_a)
-    mul_monotonic(a * under_b + 1, b * under_a, under_c)
-  }
 }
 
 // An outline has the same heading as the points that it's from.
@@ -66,15 +50,6 @@ pub proof fn same_heading(heading: Heading, outline: [Corner], points: [Point]) 
 
   prove every dy in -512..512 {
     every other in -512..512 { is_smaller(outline, dy, other) == is_smaller(all, dy, other) }
-  } by {
-    unfold is_smaller(outline, dy, other) 1
-    unfold is_smaller(all, dy, other) 1
-  }
-
-  prove every dy in -512..512 {
-    if is_first_smallest(outline, dy) and is_lengthwise(heading, outline, dy) {
-      is_first_smallest(all, dy) and is_lengthwise(heading, all, dy)
-    }
   }
 }
 
@@ -84,17 +59,9 @@ proof fn same_furthest(outline: [Corner], points: [Point], heading: Heading) {
     == furthest(from_above(points), heading.dx, heading.dy)
 
   (dx, dy, all) = (heading.dx, heading.dy, from_above(points))
-  prove every corner in outline { all.has(corner) }
-  prove all.has(outline[0])
   furthest_is(outline, dx, dy)
   furthest_is(all, dx, dy)
-  prove every point in all { toward(point, dx, dy) <= furthest(outline, dx, dy) } by {
-    prove is_covered(point, outline)
-    unfold is_covered(point, outline) 1
-    prove any corner in outline {
-      heading.along(corner.x, corner.y) >= heading.along(point.x, point.y)
-    }
-  }
+  prove every point in all { toward(point, dx, dy) <= furthest(outline, dx, dy) }
 }
 
 // That leaves no choice.
@@ -109,7 +76,6 @@ pub proof fn only_one_box(box: UprightBox, other: UprightBox, points: [Point], b
     }
   }
 
-  prove box.heading == other.heading
   snug_is_least(box, other, points)
   snug_is_least(other, box, points)
 }

@@ -22,23 +22,12 @@ spec fn are_starts(starts: [Int], points: [Point], layout: Layout) -> Bool {
   }
 }
 
-proof fn flipped_depth(bits: u16) {
-  claim if i16.wrap(bits) > 0 { bits ^ 0x7fff == 32_767 - i16.wrap(bits) }
-}
-
 proof fn sorted_by_depth(tagged: Tagged, keys: [u16], sorted: Tagged) {
   require sorted.is_sorted_from(tagged, keys)
   require every i in 0..keys.size { keys[i] == 32_767 - tagged.all()[i].z }
   claim is_deepest_first(sorted.all())
 
   places_are_all_taken(keys)
-  prove every i in 0..keys.size {
-    every j in 0..keys.size {
-      if keys[i] < keys[j] { place_of(keys, i) < place_of(keys, j) }
-    }
-  } by {
-    places_are_in_order(keys, i, j)
-  }
 }
 
 proof fn sorted_by_cell(
@@ -59,11 +48,7 @@ proof fn sorted_by_cell(
     every i in 0..cells.size { (place_of(cells, i) < starts[cell]) == (cells[i] < cell) }
   } by {
     place_is_in_run(cells, i)
-    if cells[i] < cell {
-      more_keys_below(cells, cells[i] + 1, cell)
-    } else {
-      more_keys_below(cells, cell, cells[i])
-    }
+    if cells[i] < cell { more_keys_below(cells, cells[i] + 1, cell) }
   }
 
   prove every i in 0..cells.size {
@@ -85,36 +70,12 @@ spec fn Grid.has_found(self, specks: [TaggedPoint], end: Int, low_y: Int, high_y
     }
 }
 
-proof fn lines_are_close(layout: Layout, low: i16, high: i16, reach: Distance) {
-  require layout.suits(reach), low <= high <= low + 2 * reach
-  claim layout.line_of(low) <= layout.line_of(high) <= layout.line_of(low) + 2
-
-  mul_monotonic(low + 32_768, high + 32_768, layout.scale)
-  mul_monotonic(high + 32_768, low + 32_768 + 2 * reach, layout.scale)
-}
-
 // Of the points within reach of a depth of `z`, those from `start` up to `end` are the cells' own.
 spec fn Grid.is_run(self, start: Int, end: Int, cell: Int, cells: Int, z: i16) -> Bool {
   0 <= start <= end <= @sorted.tags.size and every i in 0..@sorted.tags.size {
     if -@sieve.reach <= @sorted.all()[i].z - z <= @sieve.reach {
       (start <= i < end) == (cell <= @layout.cell_of(@sorted.all()[i]) < cell + cells)
     }
-  }
-}
-
-proof fn cell_is_by_depth(grid: Grid, cell: Int) {
-  spec start = grid.starts[cell]
-  spec zs = grid.sorted.points.zs[first + start..first + grid.starts[cell + 1]]
-
-  require grid.is_by_depth,
-    0 <= cell < grid.layout.size(),
-    grid.starts[cell] <= grid.starts[cell + 1]
-
-  claim every i in start..start + zs.size { grid.sorted.all()[i].z == zs[i - start] }
-  claim every j in 0..zs.size {
-    every i in 0..j { zs[i] <= zs[j] }
-  } by {
-    prove grid.sorted.all()[start + i].z <= grid.sorted.all()[start + j].z
   }
 }
 

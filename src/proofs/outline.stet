@@ -11,25 +11,6 @@ spec fn are_outside(mask: u32, batch: Batch, polygon: Polygon) -> Bool {
   }
 }
 
-proof fn outside_added(
-  points: [Corner],
-  before: [Corner],
-  start: [Corner],
-  batches: [Batch],
-  b: Int,
-  outside: u32,
-  polygon: Polygon,
-) {
-  require 0 <= b < batches.size,
-    are_outside(outside, batches[b], polygon),
-    batches[b].has_pushed(outside, points, before)
-  require has_grown_from(before, start, batches), has_all_outside(before, batches[..b], polygon)
-  claim has_grown_from(points, start, batches)
-    and has_all_outside(points, batches[..b + 1], polygon)
-
-  prove every corner in before { points.has(corner) }
-}
-
 // The outline is made of the first few shares' parts.
 pub spec fn has_parts(outline: [Corner], shares: [Share], end: Int) -> Bool {
   polygon = merged_inner(shares)
@@ -42,9 +23,6 @@ pub spec fn has_parts(outline: [Corner], shares: [Share], end: Int) -> Bool {
 pub proof fn part_added(outline: [Corner], piece: [Corner], shares: [Share], number: Int) {
   require has_parts(outline, shares, number), is_outline_part(piece, shares, number)
   claim has_parts(outline + piece, shares, number + 1)
-
-  prove every corner in outline { (outline + piece).has(corner) }
-  prove every corner in piece { (outline + piece).has(corner) }
 }
 
 pub proof fn parts_make_outline(outline: [Corner], shares: [Share]) {
@@ -55,11 +33,7 @@ pub proof fn parts_make_outline(outline: [Corner], shares: [Share]) {
   prove every point: Corner {
     if polygon.surrounds(point) or outline.has(point) { is_covered(point, outline) }
   } by {
-    if outline.has(point) {
-      member_is_covered(point, outline)
-    } else {
-      surrounded_is_covered(polygon, point, outline)
-    }
+    if not outline.has(point) { surrounded_is_covered(polygon, point, outline) }
   }
 }
 
@@ -81,14 +55,6 @@ pub proof fn corners_stay_kept(batches: [Batch], before: [Batch], outline: [Corn
   claim every corner: Corner {
     if has_corner(before, corner) { has_corner(batches, corner) }
   }
-
-  prove every b in 0..before.size {
-    every k in 0..lanes {
-      if has_bit32(before[b].kept, k) { has_corner(batches, before[b].corner(k)) }
-    }
-  } by {
-    prove batches[b].corner(k) == before[b].corner(k)
-  }
 }
 
 pub proof fn outline_grew(
@@ -104,19 +70,9 @@ pub proof fn outline_grew(
   require has_grown_from(outline, shorter, shares[number].batches)
   claim is_outline_of(outline, shares)
 
-  corners_stay_kept(shares[number].batches, before[number].batches, outline)
-  prove every corner in shorter { is_kept_corner(corner, shares) }
   prove every point: Corner {
     if is_covered(point, shorter) or outline.has(point) { is_covered(point, outline) }
-  } by {
-    if outline.has(point) {
-      member_is_covered(point, outline)
-    } else {
-      stays_covered(point, shorter, outline)
-    }
   }
-
-  prove covers(outline, shares[number].batches)
 }
 
 // The same as `is_outline_of`, for a list of points.
@@ -142,7 +98,6 @@ pub proof fn outline_of_points(outline: [Corner], shares: [Share]) {
     }
   } by {
     lane_is_listed(shares[number].batches, b, k, :kept)
-    by_share_has(shares, number)
   }
 
   batches_are_shares(shares)

@@ -6,7 +6,6 @@ proof fn sieve_follows_counter(scan: [Point], counter: Counter) {
 
   sieve = sieve_for(counter)
   raised = scan.filter(point => point.z > 0 and counter.depth - point.z > counter.clearance)
-  prove raised == raised_in(scan, sieve.deepest)
   prove every point in raised {
     raised.count(other => is_near(point, other, counter.speck_reach))
       == neighbor_count(point, raised, sieve.reach)
@@ -45,12 +44,7 @@ proof fn lid_stands_in(lid: [Point], outline: [Corner], points: [Point], top: i1
   require any point in points { point.z == top }
   claim is_lid(lid, points)
 
-  prove every point in points { is_under(point, lid) } by {
-    unfold is_covered(Corner { x: point.x, y: point.y }, outline) 1
-    unfold is_under(point, lid) 1
-  }
-
-  prove reaches(lid, points[0], Heading { dx: 1, dy: 0 }) by { unfold is_under(points[0], lid) 1 }
+  prove reaches(lid, points[0], Heading { dx: 1, dy: 0 })
 }
 
 // Some of the lid is as far as the point toward each of a box's four sides.
@@ -65,9 +59,7 @@ proof fn reaches_four_ways(lid: [Point], point: Point, heading: Heading) {
   claim any corner in lid { heading.across(corner.x, corner.y) >= across }
   claim any corner in lid { heading.across(corner.x, corner.y) <= across }
 
-  unfold is_under(point, lid) 1
   (dx, dy) = (heading.dx, heading.dy)
-  prove reaches(lid, point, heading)
   prove reaches(lid, point, Heading { dx: -dx, dy: -dy })
   prove reaches(lid, point, Heading { dx: -dy, dy: dx })
   prove reaches(lid, point, Heading { dx: dy, dy: -dx })

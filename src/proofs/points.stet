@@ -8,21 +8,7 @@ spec fn lanes_below(mask: u32, end: Int) -> [Int] {
   lanes_below(mask, end - 1) + if has_bit32(mask, end - 1) { [end - 1] } else { [] }
 }
 
-proof fn ones_are_lanes(mask: u32) {
-  claim mask.count_ones() == lanes_below(mask, lanes).size
-
-  prove every end in 0..=lanes {
-    lanes_below(mask, end).size == (u64(mask) & ((u64(1) << end) - 1)).count_ones()
-  } by {
-    if end > 0 { one_more_bit(mask, end - 1) }
-  }
-}
-
-proof fn one_more_bit(mask: u32, k: Int) {
-  require 0 <= k < lanes
-  claim (u64(mask) & ((u64(1) << (k + 1)) - 1)).count_ones()
-    == (u64(mask) & ((u64(1) << k) - 1)).count_ones() + Int(has_bit32(mask, k))
-}
+proof fn ones_are_lanes(mask: u32) { claim mask.count_ones() == lanes_below(mask, lanes).size }
 
 proof fn selected_by_lanes(values: [u16; lanes], mask: u32, end: Int) {
   require 0 <= end <= lanes
@@ -104,7 +90,6 @@ pub proof fn lowest_lane_is_first(mask: u32) {
   require mask != 0
   claim lanes_of(mask) == [mask.trailing_zeros()] + lanes_of(mask & (mask - 1))
 
-  lowest_lane(mask)
   lanes_after(mask, mask & (mask - 1), mask.trailing_zeros(), lanes)
 }
 

@@ -8,17 +8,6 @@ spec fn is_furthest(points: [Corner], sector: Sector, bits: u32, position: i32) 
     and every point in points { position_in(sector, point) <= position }
 }
 
-proof fn one_more_point(points: [Corner], done: Int, sector: Sector, bits: u32, position: i32) {
-  require 0 <= done < points.size, is_furthest(points[..done], sector, bits, position)
-
-  spec next = position_in(sector, points[done])
-  claim if next > position {
-    is_furthest(points[..done + 1], sector, points[done].packed(), next)
-  } else {
-    is_furthest(points[..done + 1], sector, bits, position)
-  }
-}
-
 proof fn rounding_is_small(normal_x: Int, normal_y: Int, x: Int, y: Int) {
   require -65_536 < normal_x < 65_536,
     -65_536 < normal_y < 65_536,
@@ -27,9 +16,6 @@ proof fn rounding_is_small(normal_x: Int, normal_y: Int, x: Int, y: Int) {
   claim if normal_x * x + normal_y * y > 0 {
     (normal_x >> 2) * x + (normal_y >> 2) * y > -2 * 65_536
   }
-
-  prove (normal_x - 4 * (normal_x >> 2)) * x <= 3 * 65_536
-  prove (normal_y - 4 * (normal_y >> 2)) * y <= 3 * 65_536
 }
 
 // A point that's level with a rising edge, and not to its right, is no further than both its ends
@@ -39,8 +25,6 @@ pub proof fn behind_edge(end_x: Int, end_y: Int, x: Int, y: Int, dx: Int, dy: In
   claim dx * x + dy * y <= max(0, dx * end_x + dy * end_y)
 
   (reach, end_reach) = (dx * x + dy * y, dx * end_x + dy * end_y)
-  mul_monotonic(end_y * x, end_x * y, dx)
-  prove end_y * reach <= y * end_reach
   prove y * end_reach <= end_y * max(0, end_reach)
 }
 
@@ -107,16 +91,4 @@ pub proof fn surrounded_is_covered(polygon: Polygon, point: Corner, outline: [Co
   } by {
     corner_is_further(polygon, point, heading, low, high)
   }
-}
-
-pub proof fn member_is_covered(point: Corner, outline: [Corner]) {
-  require outline.has(point)
-  claim is_covered(point, outline)
-}
-
-pub proof fn stays_covered(point: Corner, outline: [Corner], longer: [Corner]) {
-  require is_covered(point, outline), outline.is_prefix_of(longer)
-  claim is_covered(point, longer)
-
-  prove every corner in outline { longer.has(corner) }
 }

@@ -31,9 +31,6 @@ proof fn extreme_is(points: [Corner], side: Int, trial: Int) {
   require points.size > 0
   claim every point in points { position(point, side, trial) <= extreme(points, side, trial) }
   claim any point in points { position(point, side, trial) == extreme(points, side, trial) }
-
-  furthest_is(points, facing(side, trial).0, facing(side, trial).1)
-  unfold extreme(points, side, trial) 1
 }
 
 // The point, turned back by a side's quarter turns.
@@ -52,9 +49,6 @@ proof fn position_steps(point: Corner, side: Int, trial: Int, step: Int) {
   claim position(point, side, trial) == 512 * turned(point, side).0 + (trial - 512) * aside
   claim position(point, side, trial + step) == position(point, side, trial) + step * aside
   claim if 0 <= trial <= 2048 { -(1 << 27) <= position(point, side, trial) <= 1 << 27 }
-
-  unfold position(point, side, trial) 1
-  unfold position(point, side, trial + step) 1
 }
 
 // The outline has the points, padded to whole vectors, and the polygon has their extremes.
@@ -136,12 +130,8 @@ proof fn all_moved(
   claim has_reached(extremes, point, side, first) and is_short_of(extremes, points, side, first)
   claim every other: Corner {
     if has_reached(before, other, side, first) { has_reached(extremes, other, side, first) }
-  } by {
-    unfold has_reached(before, other, side, first) 1
-    unfold has_reached(extremes, other, side, first) 1
   }
 
-  unfold has_reached(extremes, point, side, first) 1
   prove every trial in first..first + trials_per_sector {
     position(point, side, trial) <= extreme(points, side, trial)
   } by {
@@ -158,9 +148,6 @@ proof fn sector_ends(point: Corner, side: Int, eighth: Int) {
   claim position_in(sector, point) == position(point, side, eighth * trials_per_sector)
   claim position_in((sector + 1) % sector_count, point)
     == position(point, side, (eighth + 1) * trials_per_sector)
-
-  position_steps(point, side, eighth * trials_per_sector, trials_per_sector)
-  cases side, eighth
 }
 
 // Between the directions in which two corners are furthest, one of them beats any point that isn't
@@ -187,7 +174,6 @@ proof fn ends_are_further(
   position_steps(from, side, first, trial - first)
   position_steps(point, side, trial, first + trials_per_sector - trial)
   position_steps(to, side, trial, first + trials_per_sector - trial)
-  position_steps(from, side, trial, 0)
   if y <= from_y {
     mul_monotonic(y, from_y, trial - first)
   } else {
@@ -235,8 +221,6 @@ proof fn sector_is_searched(
       sector_ends(from, side, eighth)
       sector_ends(to, side, eighth)
       ends_are_further(from, to, point, side, eighth * trials_per_sector, trial)
-      unfold has_reached(extremes, from, side, eighth * trials_per_sector) 1
-      unfold has_reached(extremes, to, side, eighth * trials_per_sector) 1
     }
   }
 }
@@ -247,30 +231,6 @@ spec fn Spans.are_of(self, points: [Corner]) -> Bool {
       and @across[trial] == span(points, 512 - trial, 512)
       and 0 <= @along[trial] <= 1 << 26
       and 0 <= @across[trial] <= 1 << 26
-  }
-}
-
-proof fn extremes_make_spans(spans: Spans, points: [Corner]) {
-  require points.size > 0,
-    every trial in 0..trial_count {
-      spans.along[trial] == extreme(points, 0, trial) + extreme(points, 2, trial)
-        and spans.across[trial] == extreme(points, 1, trial) + extreme(points, 3, trial)
-    }
-
-  claim spans.are_of(points)
-
-  prove every trial in 0..trial_count {
-    spans.along[trial] == span(points, 512, trial - 512)
-      and spans.across[trial] == span(points, 512 - trial, 512)
-      and 0 <= spans.along[trial]
-      and 0 <= spans.across[trial]
-  } by {
-    unfold extreme(points, 0, trial) 1
-    unfold extreme(points, 1, trial) 1
-    unfold extreme(points, 2, trial) 1
-    unfold extreme(points, 3, trial) 1
-    span_is_in_range(points, 512, trial - 512)
-    span_is_in_range(points, 512 - trial, 512)
   }
 }
 
@@ -304,8 +264,6 @@ spec fn beats(points: [Corner], trial: Int, other: Int) -> Bool {
 proof fn smaller_by_spans(spans: Spans, trial: Int, other: Int, points: [Corner]) {
   require spans.are_of(points), 0 <= trial < trial_count, 0 <= other < trial_count
   claim spans.is_smaller(trial, other) == is_smaller(points, trial - 512, other - 512)
-
-  unfold is_smaller(points, trial - 512, other - 512) 1
 }
 
 proof fn one_more_trial(spans: Spans, best: Int?, trial: Int, limit: F32, points: [Corner]) {
@@ -318,16 +276,13 @@ proof fn one_more_trial(spans: Spans, best: Int?, trial: Int, limit: F32, points
     spans.is_best_close(trial, trial + 1, limit, points)
   }
 
-  smaller_is_ordered(points, trial - 512, trial - 512, trial - 512)
   if best is some(other) {
-    smaller_by_spans(spans, trial, other, points)
     prove every earlier in 0..trial {
       if is_smaller(points, trial - 512, other - 512) and beats(points, other, earlier) {
         beats(points, trial, earlier)
       }
     } by {
       smaller_is_ordered(points, trial - 512, other - 512, earlier - 512)
-      smaller_is_ordered(points, other - 512, earlier - 512, earlier - 512)
     }
   }
 }
@@ -363,14 +318,10 @@ proof fn best_beats_all(spans: Spans, best: Int?, least: Int, limit: F32, points
     if not spans.is_smaller(least, trial) { no_larger_is_close(spans, trial, least, points) }
   }
 
-  smaller_is_ordered(points, least - 512, least - 512, least - 512)
-  prove spans.is_close(least, limit)
   if best is some(found) {
     smaller_is_ordered(points, found - 512, least - 512, least - 512)
-    prove not is_smaller(points, least - 512, found - 512)
     prove every dy in -512..512 { beats(points, found, dy + 512) } by {
       smaller_is_ordered(points, least - 512, dy, found - 512)
-      smaller_is_ordered(points, found - 512, dy, dy)
     }
   }
 }
@@ -405,31 +356,8 @@ proof fn estimates_agree(a: Span, b: Span, scale: Scale, c: Span, d: Span, other
   claim estimate_of(a, b, scale)
     <= estimate_of(c, d, other_scale) * estimate_slack + estimate_margin
 
-  product_grows(c, d, 1 << 26, 1 << 26)
   whole = 256 * c * d / other_scale
-  prove whole * other_scale <= 256 * c * d < (whole + 1) * other_scale
-  prove 0 <= whole <= 1 << 42
-  mul_monotonic(256 * c * d, (whole + 1) * other_scale, scale)
-  prove 256 * a * b * other_scale <= (whole + 1) * scale * other_scale
   estimate_is_under(a, b, scale, whole + 1)
-  estimate_is_over(c, d, other_scale, whole)
-  within_slack(estimate_of(a, b, scale), estimate_of(c, d, other_scale), whole)
-}
-
-proof fn within_slack(one: F32, other: F32, whole: Int) {
-  require 0 <= whole <= 1 << 42, 0.0 <= one <= 1e12, 0.0 <= other <= 1e12
-  require F64(one) * 256.0 <= F64(whole + 1) * 1.000_002,
-    F64(other) * 256.0 >= F64(whole) * 0.999_998
-  claim one <= other * estimate_slack + estimate_margin
-}
-
-proof fn estimate_is_near(a: Span, b: Span, scale: Scale) {
-  spec exact = F64(256 * Int(a) * b) / F64(scale)
-  claim 0.0 <= estimate_of(a, b, scale) <= 1e12
-  claim if a == 0 or b == 0 { estimate_of(a, b, scale) == 0.0 }
-  claim if a >= 1 and b >= 1 {
-    exact * 0.999_999 <= F64(estimate_of(a, b, scale)) * 256.0 <= exact * 1.000_001
-  }
 }
 
 proof fn estimate_is_under(a: Span, b: Span, scale: Scale, whole: Int) {
@@ -437,20 +365,7 @@ proof fn estimate_is_under(a: Span, b: Span, scale: Scale, whole: Int) {
   claim 0.0 <= estimate_of(a, b, scale) <= 1e12
   claim F64(estimate_of(a, b, scale)) * 256.0 <= F64(whole) * 1.000_002
 
-  estimate_is_near(a, b, scale)
   if a >= 1 and b >= 1 { quotient_is_near(256 * Int(a) * b, scale, whole) }
-}
-
-proof fn estimate_is_over(a: Span, b: Span, scale: Scale, whole: Int) {
-  require 0 <= whole <= 1 << 43, 256 * a * b >= whole * scale
-  claim 0.0 <= estimate_of(a, b, scale) <= 1e12
-  claim F64(estimate_of(a, b, scale)) * 256.0 >= F64(whole) * 0.999_998
-
-  estimate_is_near(a, b, scale)
-  if whole >= 1 {
-    prove a >= 1 and b >= 1
-    quotient_is_near(256 * Int(a) * b, scale, whole)
-  }
 }
 
 proof fn quotient_is_near(area: Int, scale: Scale, whole: Int) {

@@ -1,33 +1,9 @@
 part of shares
 
-// A share stays sound when it gets more batches, and a patch for them.
-pub proof fn patch_added(before: Share, after: Share, patch: Patch) {
-  spec added = after.batches[patch.start..]
-
-  require before.is_sound(), before.batches.is_prefix_of(after.batches)
-  require after.patches == before.patches + [patch]
-  require patch.start == before.batches.size, patch.end == after.batches.size
-  require patch.bounds.are_of(added), every batch in added { batch.is_sound() }
-  require after.kept == before.kept + kept_count(added)
-
-  claim after.is_sound() and after.turn(before.patches.size) == added
-  claim every turn in 0..before.patches.size { after.turn(turn) == before.turn(turn) }
-
-  prove after.batches == before.batches + added
-  prove every earlier in before.patches {
-    after.batches[earlier.start..earlier.end] == before.batches[earlier.start..earlier.end]
-  }
-}
-
 pub proof fn round_next(shares: [Share], number: Int, turn: Int, pick: Pick) {
   require 0 <= number < shares.size
   claim points_in(round(shares[..number + 1], turn), pick)
     == points_in(round(shares[..number], turn), pick) + points_in(shares[number].turn(turn), pick)
-
-  prove round(shares[..number + 1], turn)
-    == round(shares[..number], turn) + shares[number].turn(turn)
-
-  points_in_join(round(shares[..number], turn), shares[number].turn(turn), pick)
 }
 
 // Every batch is in some patch.
@@ -66,12 +42,6 @@ pub proof fn next_turn(share: Share, turn: Int, pick: Pick) {
   require share.is_sound(), 0 <= turn < share.patches.size
   claim points_in(share.batches[..share.end_of(turn + 1)], pick)
     == points_in(share.batches[..share.end_of(turn)], pick) + points_in(share.turn(turn), pick)
-
-  prove share.end_of(turn) == share.patches[turn].start
-  prove share.batches[..share.end_of(turn + 1)]
-    == share.batches[..share.end_of(turn)] + share.turn(turn)
-
-  points_in_join(share.batches[..share.end_of(turn)], share.turn(turn), pick)
 }
 
 // The picked points of one share after another.
@@ -113,9 +83,6 @@ proof fn rounds_count(shares: [Share], turns: Int, pick: Pick, test: fn(Point) -
   if turns > 0 {
     rounds_count(shares, turns - 1, pick, test)
     round_count(shares, shares.size, turns - 1, pick, test)
-    points_in_join(rounds(shares, turns - 1), round(shares, turns - 1), pick)
-  } else {
-    prove every end in 0..=shares.size { by_share_until(shares[..end], 0, pick).size == 0 }
   }
 }
 
@@ -130,7 +97,6 @@ proof fn round_count(shares: [Share], end: Int, turn: Int, pick: Pick, test: fn(
     round_count(shares, end - 1, turn, pick, test)
     round_next(shares, end - 1, turn, pick)
     next_turn(share, turn, pick)
-    until_next(shares, end - 1, turn, pick)
     until_next(shares, end - 1, turn + 1, pick)
   }
 }
@@ -173,8 +139,6 @@ proof fn same_rounds(shares: [Share], others: [Share], turns: Int) {
   if turns > 0 {
     same_rounds(shares, others, turns - 1)
     same_round(shares, others, turns - 1, shares.size)
-    points_in_join(rounds(shares, turns - 1), round(shares, turns - 1), :filled)
-    points_in_join(rounds(others, turns - 1), round(others, turns - 1), :filled)
   }
 }
 
@@ -185,8 +149,6 @@ proof fn same_round(shares: [Share], others: [Share], turn: Int, end: Int) {
 
   if end > 0 {
     same_round(shares, others, turn, end - 1)
-    round_next(shares, end - 1, turn, :filled)
-    round_next(others, end - 1, turn, :filled)
     same_points(shares[end - 1].turn(turn), others[end - 1].turn(turn))
   }
 }
@@ -211,19 +173,6 @@ proof fn bounds_widened(before: [Batch], after: [Batch], doubt: Doubt, was: Patc
   }
 
   claim patch.bounds.are_of(after[was.start..was.end])
-
-  if was.start <= doubt.batch < was.end {
-    prove after[was.start..was.end][doubt.batch - was.start].at(doubt.lane) == doubt.point
-    prove every b in 0..was.end - was.start {
-      every k in 0..lanes {
-        if has_bit32(before[was.start..was.end][b].kept, k) {
-          has_bit32(after[was.start..was.end][b].kept, k)
-        }
-      }
-    }
-  } else {
-    prove after[was.start..was.end] == before[was.start..was.end]
-  }
 }
 
 // Each batch in the scan's order is one of the shares'.
@@ -231,28 +180,6 @@ pub proof fn batches_are_shares(shares: [Share]) {
   claim every batch in in_scan_order(shares) {
     any share in shares { share.batches.has(batch) }
   }
-
-  rounds_are_shares(shares, if shares.size == 0 { 0 } else { shares[0].patches.size })
-}
-
-proof fn rounds_are_shares(shares: [Share], turns: Int) {
-  claim every batch in rounds(shares, turns) {
-    any share in shares { share.batches.has(batch) }
-  }
-
-  if turns > 0 {
-    rounds_are_shares(shares, turns - 1)
-    round_is_shares(shares, turns - 1, shares.size)
-  }
-}
-
-proof fn round_is_shares(shares: [Share], turn: Int, end: Int) {
-  require 0 <= end <= shares.size
-  claim every batch in round(shares[..end], turn) {
-    any share in shares { share.batches.has(batch) }
-  }
-
-  if end > 0 { round_is_shares(shares, turn, end - 1) }
 }
 
 // The kept points of a share's first few stripes.
@@ -274,7 +201,6 @@ pub proof fn patch_points(share: Share, turn: Int) {
     or any point in points { point.z == patch.bounds.low.z }
 
   (batches, bounds) = (share.turn(turn), share.patches[turn].bounds)
-  next_turn(share, turn, :kept)
   bounds_hold_points(batches, bounds)
   prove every b in 0..batches.size {
     every k in 0..lanes {
@@ -283,13 +209,6 @@ pub proof fn patch_points(share: Share, turn: Int) {
   } by {
     lane_is_listed(batches, b, k, :kept)
   }
-}
-
-pub proof fn all_turns(share: Share) {
-  require share.is_sound()
-  claim share.kept_until(share.patches.size) == points_in(share.batches, :kept)
-
-  prove share.batches[..share.end_of(share.patches.size)] == share.batches
 }
 
 pub proof fn same_members(shares: [Share]) {
@@ -311,9 +230,4 @@ pub proof fn by_share_has(shares: [Share], number: Int) {
   claim every point in points_in(shares[number].batches, :kept) {
     by_share(shares, :kept).has(point)
   }
-
-  by_share_next(shares, number, :kept)
-  prove shares == shares[..number + 1] + shares[number + 1..]
-  prove by_share(shares, :kept)
-    == by_share(shares[..number + 1], :kept) + by_share(shares[number + 1..], :kept)
 }

@@ -1,18 +1,5 @@
 part of sorting
 
-proof fn next_key(keys: [u16], key: Int) {
-  claim keys_below(keys, key + 1) == keys_below(keys, key) + keys_at(keys, key)
-}
-
-proof fn one_key_fewer(keys: [u16], i: Int) {
-  require 0 <= i < keys.size
-  claim every key: Int {
-    keys_at(keys[i..], key) == keys_at(keys[i + 1..], key) + Int(keys[i] == key)
-  }
-
-  prove keys[i..] == [keys[i]] + keys[i + 1..]
-}
-
 pub proof fn more_keys_below(keys: [u16], low: Int, high: Int) {
   require low <= high
   claim 0 <= keys_below(keys, low) <= keys_below(keys, high) <= keys.size
@@ -25,9 +12,6 @@ pub proof fn place_is_in_run(keys: [u16], i: Int) {
     <= place_of(keys, i)
     < keys_below(keys, keys[i] + 1)
     <= keys.size
-
-  next_key(keys, keys[i])
-  prove keys == keys[..i] + [keys[i]] + keys[i + 1..]
 }
 
 pub proof fn places_are_in_order(keys: [u16], i: Int, j: Int) {
@@ -38,8 +22,6 @@ pub proof fn places_are_in_order(keys: [u16], i: Int, j: Int) {
 
   if keys[i] < keys[j] {
     place_is_in_run(keys, i)
-    place_is_in_run(keys, j)
-    more_keys_below(keys, keys[i] + 1, keys[j])
   } else {
     if i > j {
       prove keys[j + 1..] == keys[j + 1..i] + [keys[i]] + keys[i + 1..]
@@ -48,9 +30,7 @@ pub proof fn places_are_in_order(keys: [u16], i: Int, j: Int) {
 }
 
 proof fn places_are_apart(keys: [u16]) {
-  claim every i in 0..keys.size { 0 <= place_of(keys, i) < keys.size } by {
-    place_is_in_run(keys, i)
-  }
+  claim every i in 0..keys.size { 0 <= place_of(keys, i) < keys.size }
 
   claim every i in 0..keys.size {
     every j in 0..keys.size { i == j or place_of(keys, i) != place_of(keys, j) }

@@ -33,9 +33,6 @@ proof fn one_more_stripe(scan: [Point], stripe: Int, width: Int, deepest: Int) {
   claim raised_before(scan, stripe + 1, width, deepest)
     == raised_before(scan, stripe, width, deepest)
       + raised_in(stripe_of(scan, stripe, width), deepest)
-
-  (start, end) = ((stripe * width).clamp(0, scan.size), ((stripe + 1) * width).clamp(0, scan.size))
-  prove scan[..end] == scan[..start] + stripe_of(scan, stripe, width)
 }
 
 proof fn rounds_make_start(shares: [Share], scan: [Point], sieve: Sieve, turns: Int, width: Int) {
@@ -77,7 +74,6 @@ proof fn round_adds_stripes(
   if end > 0 {
     round_adds_stripes(shares, scan, sieve, turn, start, end - 1, width)
     one_more_stripe(scan, start + end - 1, width, sieve.deepest)
-    round_next(shares, end - 1, turn, :filled)
   }
 }
 
@@ -112,11 +108,6 @@ proof fn stripe_is_part(batches: [Batch], scan: [Point], stripe: Int, width: Int
   start = (stripe * width).clamp(0, scan.size)
   end = min(start + max(width, 0), scan.size)
   middle = raised_in(scan[start..end], sieve.deepest)
-  prove scan == scan[..start] + scan[start..end] + scan[end..]
   prove raised_in(scan, sieve.deepest)
     == raised_in(scan[..start], sieve.deepest) + middle + raised_in(scan[end..], sieve.deepest)
-  prove every point: Point {
-    neighbor_count(point, middle, sieve.reach)
-      <= neighbor_count(point, raised_in(scan, sieve.deepest), sieve.reach)
-  }
 }

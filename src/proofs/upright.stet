@@ -52,8 +52,6 @@ pub proof fn between_is_inside(box: UprightBox, points: [Point], point: Point) {
 proof fn less_is_within(offset: Int, more: Int, side: Side, heading: Heading) {
   require 0 <= offset <= more <= 1 << 33, is_within(more, side, heading)
   claim is_within(offset, side, heading)
-
-  product_grows(offset, offset, more, more)
 }
 
 // No other box at the same heading can start later, and none that starts there is any smaller.
@@ -73,11 +71,6 @@ proof fn longer_holds_more(side: Int, longer: Int, heading: Heading) {
   claim if 0 <= side <= longer {
     side * side * heading.length_squared() <= longer * longer * heading.length_squared()
   }
-
-  product_grows(side, side, longer, longer)
-  if 0 <= side <= longer {
-    mul_monotonic(side * side, longer * longer, heading.length_squared())
-  }
 }
 
 // No point is further than this along or across a heading.
@@ -93,16 +86,6 @@ spec fn is_position(position: Int, heading: Heading) -> Bool {
 
 proof fn positions_are_in_range(heading: Heading, x: i16, y: i16) {
   claim is_position(heading.along(x, y), heading) and is_position(heading.across(x, y), heading)
-
-  unfold furthest_position(heading) 1
-  product_is_small(heading.dx, x)
-  product_is_small(heading.dy, y)
-  product_is_small(heading.dx, y)
-  product_is_small(heading.dy, x)
-}
-
-proof fn product_is_small(factor: HeadingPart, coordinate: i16) {
-  claim -32_768 * factor.abs() <= factor * coordinate <= 32_768 * factor.abs()
 }
 
 proof fn span_fits_side(span: Int, heading: Heading) {
@@ -110,8 +93,5 @@ proof fn span_fits_side(span: Int, heading: Heading) {
   claim span * span <= (1 << 33) * heading.length_squared()
 
   unfold furthest_position(heading) 1
-  (dx, dy) = (heading.dx.abs(), heading.dy.abs())
   product_grows(span, span, 2 * furthest_position(heading), 2 * furthest_position(heading))
-  prove (dx - dy) * (dx - dy) >= 0
-  prove (dx + dy) * (dx + dy) <= 2 * heading.length_squared()
 }

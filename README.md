@@ -65,20 +65,39 @@ The package can't measure what the sensor doesn't see, such as black film that r
 
 ## What's proved
 
+These hold for every scan, counter and table. The claims are in parcel.stet, apart from the match with the plain version, which is in proved.stet.
+
+**Measuring**
+- The retained points are the scan's own, in order, less the lost readings, the countertop and the specks, as the settings above define those.
+- A scan gets `:no_parcel` just if none are left, and `:touches_edge` just if one is at the edge. Any other scan is measured.
+- Every retained point lies inside the reported box, and a millimeter off any side would leave one out.
+- The heading is the first of the 1,024 with the smallest footprint, before its sides are rounded.
+- The points, the box and the refusals are the same as those of the plain version in tests/plain.stet.
+
+**Quoting**
 - The chosen class meets every size and weight limit, for any sides within the margins of the reported box.
 - No cheaper class does, and a quote is refused only if no class does.
-- A quote's bulge names a cheaper class, which the box fits once it's pressed in by that depth.
-- The box is fitted to an outline, which is usually about 100 of the points, raised to the parcel's top. It holds all of those, and a millimeter off any side would leave one out. Finding the outline and the top is only tested.
+- A quote's bulge names a cheaper class, which the box fits once it's pressed in by that depth. In a `NoClass` it's the same, but may name any class in the table.
+- A bulge lists just the retained points that would then stick out. That's at least one, and no more than a quarter.
+- There's a bulge whenever pressing in one face would do, with a quarter of the points or less. No other has fewer points, and none through that face is shallower.
+- The misses name just the limits that rule out the cheaper classes, or in a `NoClass`, every class.
+
+**Stopping.** No call panics, and `calibrate`, `measure` and `quote` always end. Many indexes are still tested as the code runs, but those tests can't fail.
+
+## Where the proofs stop
+
+- They start from the `Counter`. Nothing proves that its settings suit your sensor, or that the scan shows the whole parcel.
+- "Inside" means what `box.contains` says, and "at the edge" what `is_clear_of_edge` says. Tests check both by other geometry.
+- They're about the source, and take the claims of Stet's own library as given. The scripts in test/ compare the built code, on its real threads and vectors, with the plain version.
+- They say nothing of time, or of running out of memory.
+- Your own code still panics if it builds a value outside its type, such as a `View` with no area or a negative weight.
 
 ## What's only tested
 
-- That every retained point lies inside the reported box, that the box is snug around them, and that none is at the scan's edge. These were proved before the package was tuned, and are now the `tested` claims in parcel.stet.
-- Which points are retained, which heading is chosen, and that good scans aren't refused. These, the sides and calibration are compared with the plain version in tests/plain.stet.
-- That a bulge is found when there is one, that it's the smallest, and which points it lists.
-- The misses and the corners.
+- The settings that calibration gives, and which scans it refuses. These are compared with the plain version.
+- Which class or face wins a tie, and that a bulge names the cheapest class that it reaches.
+- The amount of each miss, beyond its being more than 0, and the corners.
 - That the default margins cover a real carton. That was tried only on a simulated sensor.
-
-Indexes and sums that the compiler couldn't prove safe are checked at run time.
 
 ## Speed
 
@@ -110,7 +129,9 @@ It's fastest when a point's neighbors are beside it in the scan. So scans that a
 |-|-|
 | Each core reads stripes of the scan, drops the countertop, and keeps the points that have neighbors in their own stripe | stripes.stet, patches.stet |
 | The few that are left are looked up in the other stripes | doubts.stet |
-| Or, if the scan isn't in rows, it's sorted into a grid | bands.stet, grid.stet |
+| Or, if the scan isn't in rows, it's sorted into a grid | bands.stet, sorting.stet, grid.stet |
 | A polygon of extremes rules out all but the outline | polygon.stet, outline.stet |
 | Vectors try 1,024 headings on the outline, and the box is fitted to the best | search.stet, upright.stet |
 | A quote picks the class, and then counts what would stick out of each face | classes.stet, bulge.stet, faces.stet |
+
+The points are held as batches.stet, shares.stet and cloud.stet describe. footprint.stet says which box they should get, and each module's lemmas are in src/proofs/. To read a module without its proofs, run `stet doc FILE --code`.

@@ -82,7 +82,7 @@ These hold for every scan, counter and table. The claims are in parcel.stet, apa
 - There's a bulge whenever pressing in one face would do, with a quarter of the points or less. No other has fewer points, and none through that face is shallower.
 - The misses name just the limits that rule out the cheaper classes, or in a `NoClass`, every class.
 
-**Stopping.** No call panics, and `calibrate`, `measure` and `quote` always end. Many indexes are still tested as the code runs, but those tests can't fail.
+**Stopping.** No call panics, and `calibrate`, `measure` and `quote` always end. Many indexes are still tested as the code runs, but those tests can't fail. Your own `stet prove` checks that again, which takes about half a minute the first time.
 
 ## Where the proofs stop
 

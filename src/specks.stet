@@ -21,14 +21,13 @@ pub fn retained(scan: [Point], sieve: Sieve) -> Cloud {
 
   var shares = read_shares(scan, sieve)
   spec (raised, as_read) = (raised_in(scan, sieve.deepest), shares)
-  if has_few_doubts(shares) {
-    prove every share in shares { is_pending(share, raised, sieve) } by {
-      listed_is_pending(share, raised, sieve)
-    }
-  } else {
+  if not has_few_doubts(shares) {
     keep_all_but_specks(edit shares, sieve)
     proof same_raised(shares, as_read)
-    prove every share in shares { is_pending(share, raised, sieve) }
+  }
+
+  prove every share in shares { is_pending(share, raised, sieve) } by {
+    if not share.has_unlisted and share.lists_doubts() { listed_is_pending(share, raised, sieve) }
   }
 
   var found = survey(shares, sieve.reach)

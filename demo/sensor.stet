@@ -1,5 +1,5 @@
 // A simulated overhead sensor, for the demo, the benchmark and the tests. It hangs a meter above
-// the countertop, and sees 800 by 600 mm of it.
+// the countertop, and sees 800 by 600 mm of it if it's mounted true.
 
 import parcel { Point, View }
 import random
@@ -32,7 +32,23 @@ pub data Sensor {
   dropouts: F64 = 0.0,
   // The share of readings at a rim that land somewhere between its two sides.
   strays: F64 = 0.0,
+  // The degrees that it leans toward y. Its points are leveled, so it sees a trapezoid.
+  tilt: F64 = 0.0,
   seed: Int = 1,
+}
+
+// How far a ray moves in x and y for each unit of depth. A sensor that's mounted true would send it
+// to `across` and `down` on the countertop.
+pub fn Sensor.ray(self, across: F64, down: F64) -> (F64, F64) {
+  (x, y) = (across / F64(depth), down / F64(depth))
+  (ahead, aside) = turned(1.0, y, @tilt)
+  (x / ahead, aside / ahead)
+}
+
+fn turned(x: F64, y: F64, degrees: F64) -> (F64, F64) {
+  if degrees == 0.0 { return (x, y) }
+  (cos, sin) = (degrees.to_radians().cos(), degrees.to_radians().sin())
+  (x * cos - y * sin, x * sin + y * cos)
 }
 
 // Casts a ray for each reading, row by row.
@@ -44,9 +60,9 @@ pub fn Sensor.scan(self, blocks: [Block]) -> List<Point> {
   var surface = List.filled(columns, F64(depth))
   points.reserve_exact(rows * columns)
   for row in 0..rows {
+    down = F64(view.min_y) + F64(row) * @spacing
     for column in 0..columns {
-      x = (F64(view.min_x) + F64(column) * @spacing) / F64(depth)
-      y = (F64(view.min_y) + F64(row) * @spacing) / F64(depth)
+      (x, y) = @ray(F64(view.min_x) + F64(column) * @spacing, down)
       var z = F64(depth)
       for i, block in blocks { z = min(z, block.hit_depth(turns[i], x, y) else z) }
 

@@ -63,6 +63,12 @@ test "a tilted sensor is refused" {
   expect calibrate(scan) fails :not_empty_and_level
 }
 
+test "a parcel that hangs out of the narrow end of a leveled scan is refused" {
+  leaning = Sensor { spacing: 5.0, tilt: 10.0 }
+  overhanging = Block { length: 500.0, width: 100.0, height: 20.0, x: 350.0, y: -40.0 }
+  expect measure(leaning.scan([overhanging]), calibrate(leaning.scan([]))) fails :touches_edge
+}
+
 test "a noisy sensor needs more clearance" {
   scan = Sensor { ..clean, noise: 9.0 }.scan([])
   expect calibrate(scan) fails :not_empty_and_level

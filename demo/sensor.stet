@@ -34,13 +34,19 @@ pub data Sensor {
   strays: F64 = 0.0,
   // The degrees that it leans toward y. Its points are leveled, so it sees a trapezoid.
   tilt: F64 = 0.0,
+  // The degrees that its rows are turned from x.
+  roll: F64 = 0.0,
+  // How much its lens pushes the corners out, or pulls them in if this is less than 0.
+  distortion: F64 = 0.0,
   seed: Int = 1,
 }
 
 // How far a ray moves in x and y for each unit of depth. A sensor that's mounted true would send it
 // to `across` and `down` on the countertop.
 pub fn Sensor.ray(self, across: F64, down: F64) -> (F64, F64) {
-  (x, y) = (across / F64(depth), down / F64(depth))
+  (u, v) = (across / F64(depth), down / F64(depth))
+  spread = 1.0 + @distortion * (u * u + v * v)
+  (x, y) = turned(u * spread, v * spread, @roll)
   (ahead, aside) = turned(1.0, y, @tilt)
   (x / ahead, aside / ahead)
 }

@@ -1,0 +1,63 @@
+// The proofs start from a Counter. These start from a sensor and the parcel that was really there,
+// and know nothing of how calibration works.
+
+import parcel { Point, calibrate, measure }
+import random { Rng }
+import ../demo/sensor { Block, Sensor }
+
+fn between(edit rng: Rng, low: F64, high: F64) -> F64 { low + (high - low) * rng.float() }
+
+// Half of the time it's 0, so that each flaw also comes up alone.
+fn flaw(edit rng: Rng, most: F64) -> F64 {
+  if rng.chance(0.5) { 0.0 } else { between(edit rng, -most, most) }
+}
+
+fn any_sensor(edit rng: Rng) -> Sensor {
+  Sensor {
+    spacing: between(edit rng, 8.0, 14.0),
+    noise: flaw(edit rng, 2.0).abs(),
+    dropouts: flaw(edit rng, 0.05).abs(),
+    tilt: flaw(edit rng, 15.0),
+    roll: flaw(edit rng, 45.0),
+    distortion: flaw(edit rng, 0.4),
+    seed: rng.below(1 << 32),
+  }
+}
+
+// A place on one of the four sides of what a sensor would see if it were mounted true.
+fn on_the_rim(edit rng: Rng) -> (F64, F64) {
+  (side, along) = (if rng.chance(0.5) { 1.0 } else { -1.0 }, between(edit rng, -1.0, 1.0))
+  if rng.chance(0.5) { (400.0 * side, 300.0 * along) } else { (400.0 * along, 300.0 * side) }
+}
+
+// Moves a block until the middle of its lid is on a ray.
+fn on_ray(block: Block, ray: (F64, F64)) -> Block {
+  lid = F64(sensor.depth) - block.height
+  Block { ..block, x: ray.0 * lid, y: ray.1 * lid }
+}
+
+test "whatever shape a scan has, a parcel is refused at its edge and measured in its middle" (
+  seed: u32,
+) {
+  var rng = random.new(seed)
+  overhead = any_sensor(edit rng)
+  var empty_scan = overhead.scan([])
+  if rng.chance(0.3) {
+    // A stray reading, as deep as the countertop.
+    (x, y) = (i16(rng.between(-800, 800)), i16(rng.between(-600, 600)))
+    empty_scan.push(Point { x, y, z: sensor.depth })
+  }
+
+  counter = calibrate(empty_scan)
+  block = Block {
+    length: between(edit rng, 100.0, 200.0),
+    width: between(edit rng, 60.0, 100.0),
+    height: between(edit rng, 10.0, 150.0),
+    degrees: between(edit rng, 0.0, 180.0),
+  }
+
+  (across, down) = on_the_rim(edit rng)
+  cut_off = overhead.scan([on_ray(block, overhead.ray(across, down))])
+  expect measure(cut_off, counter) fails :touches_edge
+  expect measure(overhead.scan([on_ray(block, overhead.ray(0.0, 0.0))]), counter) succeeds
+}

@@ -24,4 +24,4 @@
 - If classes tie on price, the first in the table wins. A class with no limits takes anything.
 - A bulge is only as deep as it takes to reach some cheaper class. If that reaches several, it names the cheapest.
 - Calibration refuses a scan that shows a second surface, even a lower one such as the floor, since it can't tell a countertop from a large parcel's lid. Crop the floor out, or give the numbers to `Counter`.
-- The view is a rectangle whose sides run along x and y.
+- The view is a rectangle whose sides run along x and y. Calibration cuts it down until it has readings all along each side, so a sensor that's turned or tilted loses some of what it sees. So does a dark mat that lies across the edge, and if no view is left, that's `:too_few_readings`.

@@ -2,8 +2,10 @@
 
 import masks
 import cpu/simd512
-import ./counter { Counter, Distance, Sieve, Spacing, View, sieve_for }
+import ./counter { Counter, Distance, Sieve, Spacing, sieve_for }
+import ./coverage { bounds_of, covered_view }
 import ./points { Point, lanes }
+import ./polygon { Corner }
 import ./specks { retained }
 
 pub type CalibrationError = too_few_readings | not_empty_and_level
@@ -21,9 +23,12 @@ pub fn counter_from(empty_scan: [Point], clearance: Distance) -> Counter fails C
   // The median isn't moved by specks.
   depth = median_depth(empty_scan) else fail :too_few_readings
   (nearest, furthest) = (i16(max(depth - clearance, 1)), i16(min(depth + clearance, 32_767)))
-  (view, readings) = view_of(empty_scan, depth, nearest, furthest) else fail :too_few_readings
-  area = (Int(view.max_x) - view.min_x) * (Int(view.max_y) - view.min_y)
-  spacing = spacing_of(area, readings) else fail :too_few_readings
+  countertop = empty_scan.filter(point => (nearest <= point.z) & (point.z <= furthest))
+  places = places_of(countertop, depth) else fail :too_few_readings
+  bounds = bounds_of(places) else fail :too_few_readings
+  area = (Int(bounds.max_x) - bounds.min_x) * (Int(bounds.max_y) - bounds.min_y)
+  spacing = spacing_of(area, places.size) else fail :too_few_readings
+  view = covered_view(places, bounds, spacing) else fail :too_few_readings
   counter = Counter { ..Counter(depth, view, spacing), clearance }
 
   // A second surface is refused even if it's lower, since the first may then be a large parcel's
@@ -62,32 +67,17 @@ inline fn count_from(depths: [i16], least: i16) -> Int {
   count
 }
 
-// Returns the view that the readings from `nearest` to `furthest` cover, and how many they are.
-simd fn view_of(scan: [Point], depth: Distance, nearest: i16, furthest: i16) -> (View, Int)? {
-  claim if result is some((_, readings)) { readings >= 1 }
-
+// Returns where each reading's ray meets the countertop, or none if one is beyond a Point's range.
+simd fn places_of(readings: [Point], depth: Distance) -> List<Corner>? {
   simd512.enable()
-  var min_x = i32.max_value(), max_x = i32.min_value(), readings = 0
-  var min_y = i32.max_value(), max_y = i32.min_value()
-  for point in scan {
-    is_countertop = (nearest <= point.z) & (point.z <= furthest)
+  var places = List.filled(readings.size, Corner { x: 0, y: 0 }), all_fit = true
+  for i, point in readings {
     (x, y) = (at_depth(point.x, point.z, depth), at_depth(point.y, point.z, depth))
-    min_x = min(min_x, if is_countertop { x } else { i32.max_value() })
-    max_x = max(max_x, if is_countertop { x } else { i32.min_value() })
-    min_y = min(min_y, if is_countertop { y } else { i32.max_value() })
-    max_y = max(max_y, if is_countertop { y } else { i32.min_value() })
-    readings += Int(is_countertop)
+    places[i] = Corner { x: i16.wrap(x), y: i16.wrap(y) }
+    all_fit &= (i16.wrap(x) == x) & (i16.wrap(y) == y)
   }
 
-  if min_x >= max_x or min_y >= max_y { return none }
-  view = View {
-    min_x: try i16.of(min_x),
-    max_x: try i16.of(max_x),
-    min_y: try i16.of(min_y),
-    max_y: try i16.of(max_y),
-  }
-
-  (view, readings)
+  if all_fit { places } else { none }
 }
 
 // Noise moves a reading along its ray, so each is moved back to the countertop's depth. Vectors can

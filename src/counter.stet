@@ -9,7 +9,7 @@ import ./shares { Share, by_share, by_share_has, patch_points, same_members }
 // A distance in millimeters, no longer than a Point can express.
 pub type Distance = Int where 0 <= it <= 32_767
 
-// The rectangle of countertop that the sensor sees, in a Point's x and y.
+// A rectangle of countertop that the sensor sees all of, in a Point's x and y.
 pub data View { min_x: i16, max_x: i16, min_y: i16, max_y: i16 }
   where min_x < max_x and min_y < max_y
 

@@ -1,4 +1,4 @@
-import parcel { Counter, Distance, Point, calibrate, measure }
+import parcel { Counter, Distance, Point, View, calibrate, measure }
 import random
 import ../demo/sensor { Block, Sensor }
 import ./plain
@@ -69,6 +69,26 @@ test "a parcel that hangs out of the narrow end of a leveled scan is refused" {
   expect measure(leaning.scan([overhanging]), calibrate(leaning.scan([]))) fails :touches_edge
 }
 
+test "a view that's cut to fit a scan keeps most of it" {
+  crooked = each(Sensor { ..clean, tilt: 10.0 }, Sensor { ..clean, roll: 3.0 })
+  view = calibrate(crooked.scan([])).view
+  expect view.max_x - view.min_x >= 750 and view.max_y - view.min_y >= 550
+}
+
+test "a stray reading doesn't widen the view by more than a spacing" {
+  view = calibrate(clean.scan([]) + [Point { x: 700, y: 0, z: 1000 }]).view
+  expect 400 <= view.max_x <= 412 and view == View { ..sensor.view, max_x: view.max_x }
+}
+
+test "a mat that returns no readings is in view, unless it lies across the edge" {
+  expect calibrate(clean.scan([]).filter(p => p.x.abs() > 300 or p.y.abs() > 200)).view
+    == sensor.view
+  expect calibrate(clean.scan([]).filter(p => p.x < 300 or p.y.abs() > 200)).view.max_x <= 302
+  expect calibrate(
+    clean.scan([]).filter(p => p.x.abs() > 100 and p.y.abs() > 100)
+  ) fails :too_few_readings
+}
+
 test "a noisy sensor needs more clearance" {
   scan = Sensor { ..clean, noise: 9.0 }.scan([])
   expect calibrate(scan) fails :not_empty_and_level
@@ -116,4 +136,11 @@ test "rough countertops at any depth match the plain version" (seed: u32) {
   })
 
   expect_as_plain(scan, rng.below(12))
+}
+
+test "crooked sensors match the plain version" (seed: u32) {
+  var rng = random.new(seed)
+  (tilt, roll) = (F64(rng.between(-20, 20)), F64(rng.between(-45, 45)))
+  crooked = Sensor { spacing: 30.0, noise: 2.0, dropouts: 0.2 * rng.float(), tilt, roll, seed }
+  expect_as_plain(crooked.scan([]), 5)
 }

@@ -135,11 +135,13 @@ pub fn calibrate(empty_scan: [Point], clearance: Int) -> Counter fails Calibrati
 
   depth = Int(readings.map(point => point.z).sorted()[readings.size / 2])
   countertop = readings.filter(point => (point.z - depth).abs() <= clearance)
-  view = view_of(countertop, depth) else fail :too_few_readings
-  area = (Int(view.max_x) - view.min_x) * (Int(view.max_y) - view.min_y)
+  places = countertop.map(point => (point.x * depth / point.z, point.y * depth / point.z))
+  bounds = bounds_of(places) else fail :too_few_readings
+  area = (Int(bounds.max_x) - bounds.min_x) * (Int(bounds.max_y) - bounds.min_y)
   spacing = (area.ceil_div(countertop.size) - 1).isqrt() + 1
   if spacing > 10_000 { fail :too_few_readings }
 
+  view = covered_view(places, bounds, spacing) else fail :too_few_readings
   counter = Counter { ..Counter(depth, view, spacing), clearance }
   others = readings.filter(point => (point.z - depth).abs() > clearance)
   left = without_specks(others, counter.speck_reach, counter.speck_neighbors)
@@ -147,10 +149,38 @@ pub fn calibrate(empty_scan: [Point], clearance: Int) -> Counter fails Calibrati
   counter
 }
 
-fn view_of(countertop: [Point], depth: Int) -> View? {
-  xs = countertop.map(point => point.x * depth / point.z)
-  ys = countertop.map(point => point.y * depth / point.z)
+fn bounds_of(places: [(Int, Int)]) -> View? {
+  (xs, ys) = (places.map(((x, _)) => x), places.map(((_, y)) => y))
   (min_x, max_x) = (try i16.of(try xs.min()), try i16.of(try xs.max()))
   (min_y, max_y) = (try i16.of(try ys.min()), try i16.of(try ys.max()))
   if min_x < max_x and min_y < max_y { View { min_x, max_x, min_y, max_y } } else { none }
+}
+
+fn covered_view(places: [(Int, Int)], bounds: View, spacing: Int) -> View? {
+  var sides = [Int(bounds.min_x), bounds.max_x, bounds.min_y, bounds.max_y]
+  while sides[0] < sides[1] and sides[2] < sides[3] {
+    [min_x, max_x, min_y, max_y] = sides
+    shares = [
+      bare_share(places.filter(p => p.0 <= min_x + spacing).map(p => p.1), min_y, max_y, spacing),
+      bare_share(places.filter(p => p.0 >= max_x - spacing).map(p => p.1), min_y, max_y, spacing),
+      bare_share(places.filter(p => p.1 <= min_y + spacing).map(p => p.0), min_x, max_x, spacing),
+      bare_share(places.filter(p => p.1 >= max_y - spacing).map(p => p.0), min_x, max_x, spacing),
+    ]
+
+    if shares == [0; 4] { return bounds_of([(min_x, min_y), (max_x, max_y)]) }
+    barest = shares.find_max_by(share => share) else panic("there are sides")
+    sides[barest] += if barest % 2 == 0 { spacing } else { -spacing }
+  }
+
+  none
+}
+
+fn bare_share(positions: [Int], from: Int, to: Int, spacing: Int) -> Int {
+  stops = (positions.filter(at => from <= at <= to) + [from - spacing, to + spacing]).sorted()
+  bare = gaps_in(stops).filter(gap => gap > 3 * spacing).sum()
+  (1000 * bare).ceil_div(to - from + 2 * spacing)
+}
+
+fn gaps_in(sorted: [Int]) -> List<Int> {
+  List.filled_by(max(sorted.size - 1, 0), i => sorted[i + 1] - sorted[i])
 }

@@ -1,7 +1,7 @@
 // The proofs start from a Counter. These start from a sensor and the parcel that was really there,
 // and know nothing of how calibration works.
 
-import parcel { Point, calibrate, measure }
+import parcel { Counter, Point, calibrate, measure }
 import random { Rng }
 import ../demo/sensor { Block, Sensor }
 
@@ -36,6 +36,11 @@ fn on_ray(block: Block, ray: (F64, F64)) -> Block {
   Block { ..block, x: ray.0 * lid, y: ray.1 * lid }
 }
 
+fn middle_of(counter: Counter) -> (F64, F64) {
+  (view, twice) = (counter.view, F64(2 * counter.depth))
+  (F64(view.min_x + view.max_x) / twice, F64(view.min_y + view.max_y) / twice)
+}
+
 test "whatever shape a scan has, a parcel is refused at its edge and measured in its middle" (
   seed: u32,
 ) {
@@ -59,5 +64,8 @@ test "whatever shape a scan has, a parcel is refused at its edge and measured in
   (across, down) = on_the_rim(edit rng)
   cut_off = overhead.scan([on_ray(block, overhead.ray(across, down))])
   expect measure(cut_off, counter) fails :touches_edge
-  expect measure(overhead.scan([on_ray(block, overhead.ray(0.0, 0.0))]), counter) succeeds
+  expect measure(overhead.scan([on_ray(block, middle_of(counter))]), counter) succeeds
+
+  view = counter.view
+  expect (Int(view.max_x) - view.min_x) * (Int(view.max_y) - view.min_y) >= 800 * 600 / 3
 }

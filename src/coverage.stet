@@ -1,0 +1,104 @@
+// Finds the part of the countertop that a sensor's readings really cover.
+//
+// That's seldom the whole rectangle around them. A sensor may be turned a little, a leveled scan is
+// a trapezoid, and a lens bends the sides.
+
+import ./counter { Spacing, View }
+import ./polygon { Corner }
+
+// Returns the rectangle around the places, or none if it has no area.
+pub simd fn bounds_of(places: [Corner]) -> View? {
+  claim if result is some(bounds) { places.size > 0 and are_within(places, bounds) }
+
+  var min_x = i16.max_value(), max_x = i16.min_value()
+  var min_y = i16.max_value(), max_y = i16.min_value()
+  for done, place in places {
+    invariant done > 0 or min_x > max_x
+    invariant every i in 0..done {
+      min_x <= places[i].x <= max_x and min_y <= places[i].y <= max_y
+    }
+
+    (min_x, max_x) = (min(min_x, place.x), max(max_x, place.x))
+    (min_y, max_y) = (min(min_y, place.y), max(max_y, place.y))
+  }
+
+  view_between(min_x, max_x, min_y, max_y)
+}
+
+pub spec fn are_within(places: [Corner], view: View) -> Bool {
+  every place in places {
+    view.min_x <= place.x <= view.max_x and view.min_y <= place.y <= view.max_y
+  }
+}
+
+// Moves the barest side in, a spacing at a time, until there are readings all along every side.
+// Holes in the middle don't matter, since a parcel is still seen over a mat that returns nothing.
+pub fn covered_view(places: [Corner], bounds: View, spacing: Spacing) -> View? {
+  proved require are_within(places, bounds)
+
+  (first_x, first_y) = (Int(bounds.min_x), Int(bounds.min_y))
+  var rows = List.filled(bounds.max_y - first_y + 1, Ends {})
+  var columns = List.filled(bounds.max_x - first_x + 1, Ends {})
+  for place in places {
+    rows[place.y - first_y].include(place.x)
+    columns[place.x - first_x].include(place.y)
+  }
+
+  var view = bounds
+  loop {
+    invariant bounds.min_x <= view.min_x and view.max_x <= bounds.max_x
+    invariant bounds.min_y <= view.min_y and view.max_y <= bounds.max_y
+    decreases Int(view.max_x) - view.min_x + view.max_y - view.min_y
+
+    View { min_x, max_x, min_y, max_y } = view
+    shares = [
+      bare_share(min_y, max_y, spacing, y => rows[y - first_y].low <= Int(min_x) + spacing),
+      bare_share(min_y, max_y, spacing, y => rows[y - first_y].high >= Int(max_x) - spacing),
+      bare_share(min_x, max_x, spacing, x => columns[x - first_x].low <= Int(min_y) + spacing),
+      bare_share(min_x, max_x, spacing, x => columns[x - first_x].high >= Int(max_y) - spacing),
+    ]
+
+    if shares.all(share => share == 0) { return view }
+    view = try match shares.find_max_by(share => share) else never {
+      0 => view_between(Int(min_x) + spacing, max_x, min_y, max_y)
+      1 => view_between(min_x, Int(max_x) - spacing, min_y, max_y)
+      2 => view_between(min_x, max_x, Int(min_y) + spacing, max_y)
+      else => view_between(min_x, max_x, min_y, Int(max_y) - spacing)
+    }
+  }
+}
+
+// How much of a side is bare, in thousandths and rounded up. A few lost readings don't count, so
+// that takes a stretch of over three spacings. At a corner it takes two, or the scan's edge could
+// cut across the corner beyond the edge band.
+inline fn bare_share(from: i16, to: i16, spacing: Spacing, has_reading: fn(Int) -> Bool) -> Int {
+  require from < to
+
+  var last = Int(from) - spacing, bare = 0
+  for at in Int(from)..=Int(to) {
+    if not has_reading(at) { continue }
+    if at - last > 3 * spacing { bare += at - last }
+    last = at
+  }
+
+  end = Int(to) + spacing
+  if end - last > 3 * spacing { bare += end - last }
+  (1000 * bare).ceil_div(Int(to) - from + 2 * spacing)
+}
+
+fn view_between(min_x: Int, max_x: Int, min_y: Int, max_y: Int) -> View? {
+  if min_x >= max_x or min_y >= max_y { return none }
+  View {
+    min_x: try i16.of(min_x),
+    max_x: try i16.of(max_x),
+    min_y: try i16.of(min_y),
+    max_y: try i16.of(max_y),
+  }
+}
+
+// Where the readings start and end on a line across the bounds. There's a line for each millimeter.
+data Ends { low: i32 = i32.max_value(), high: i32 = i32.min_value() }
+
+inline fn Ends.include(edit self, position: i16) {
+  (@low, @high) = (min(@low, position), max(@high, position))
+}

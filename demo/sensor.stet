@@ -25,6 +25,8 @@ pub data Block {
 pub data Sensor {
   // The millimeters between readings on the countertop.
   spacing: F64,
+  // Its rows are this many spacings apart.
+  row_stretch: F64 = 1.0,
   // The most that a depth is off by.
   noise: F64 = 0.0,
   // The share of readings that hit dust, and the share that are lost.
@@ -60,13 +62,14 @@ fn turned(x: F64, y: F64, degrees: F64) -> (F64, F64) {
 // Casts a ray for each reading, row by row.
 pub fn Sensor.scan(self, blocks: [Block]) -> List<Point> {
   var rng = random.new(@seed), points = List<Point>()
-  rows = whole(F64(view.max_y - view.min_y) / @spacing) + 1
+  row_spacing = @spacing * @row_stretch
+  rows = whole(F64(view.max_y - view.min_y) / row_spacing) + 1
   columns = whole(F64(view.max_x - view.min_x) / @spacing) + 1
   turns = blocks.map(block => (block.degrees.to_radians().cos(), block.degrees.to_radians().sin()))
   var surface = List.filled(columns, F64(depth))
   points.reserve_exact(rows * columns)
   for row in 0..rows {
-    down = F64(view.min_y) + F64(row) * @spacing
+    down = F64(view.min_y) + F64(row) * row_spacing
     for column in 0..columns {
       (x, y) = @ray(F64(view.min_x) + F64(column) * @spacing, down)
       var z = F64(depth)

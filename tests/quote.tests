@@ -1,4 +1,4 @@
-import parcel { Counter, Miss, NoClass, Parcel, ShippingClass, measure }
+import parcel { Counter, Miss, NoClass, Parcel, ShippingClass, calibrate, measure }
 import random
 import ../demo/prices
 import ../demo/sensor { Block, Sensor }
@@ -44,6 +44,20 @@ test "a parcel that fits nothing is told why" {
   }
 
   expect false
+}
+
+test "an envelope that's too long isn't a letter, though its ends fall between a sensor's rows" {
+  overhead = Sensor { spacing: 2.0, row_stretch: 5.0 }
+  envelope = Block { length: 354.0, width: 200.0, height: 15.0, degrees: 90.0 }
+  found = measure(overhead.scan([envelope]), calibrate(overhead.scan([])))
+  expect found.quote(100, prices.classes).class.name == "Post small"
+}
+
+test "nor is it if the empty counter was scanned several times over" {
+  overhead = Sensor { spacing: 10.0 }
+  (frame, envelope) = (overhead.scan([]), Block { length: 354.0, width: 200.0, height: 15.0 })
+  found = measure(overhead.scan([envelope]), calibrate(frame + frame + frame + frame))
+  expect found.quote(100, prices.classes).class.name == "Post small"
 }
 
 // The proofs start from the measured box. This starts from the carton that was really there.

@@ -1,7 +1,7 @@
 // The proofs start from a Counter. These start from a sensor and the parcel that was really there,
 // and know nothing of how calibration works.
 
-import parcel { Counter, Point, calibrate, measure }
+import parcel { Counter, Limit, Point, ShippingClass, calibrate, measure }
 import random { Rng }
 import ../demo/sensor { Block, Sensor }
 
@@ -13,8 +13,11 @@ fn flaw(edit rng: Rng, most: F64) -> F64 {
 }
 
 fn any_sensor(edit rng: Rng) -> Sensor {
+  (wide, ratio) = (between(edit rng, 8.0, 14.0), 1.0 + flaw(edit rng, 5.0).abs())
+  (spacing, row_stretch) = if rng.chance(0.5) { (wide / ratio, ratio) } else { (wide, 1.0 / ratio) }
   Sensor {
-    spacing: between(edit rng, 8.0, 14.0),
+    spacing,
+    row_stretch,
     noise: flaw(edit rng, 2.0).abs(),
     dropouts: flaw(edit rng, 0.05).abs(),
     tilt: flaw(edit rng, 15.0),
@@ -22,6 +25,14 @@ fn any_sensor(edit rng: Rng) -> Sensor {
     distortion: flaw(edit rng, 0.4),
     seed: rng.below(1 << 32),
   }
+}
+
+// It may have several frames.
+fn any_empty_scan(edit rng: Rng, overhead: Sensor) -> List<Point> {
+  frames = if rng.chance(0.7) { 1 } else { rng.between(2, 6) }
+  List
+    .filled_by(frames, frame => Sensor { ..overhead, seed: overhead.seed + frame }.scan([]))
+    .join([])
 }
 
 // A place on one of the four sides of what a sensor would see if it were mounted true.
@@ -46,7 +57,7 @@ test "whatever shape a scan has, a parcel is refused at its edge and measured in
 ) {
   var rng = random.new(seed)
   overhead = any_sensor(edit rng)
-  var empty_scan = overhead.scan([])
+  var empty_scan = any_empty_scan(edit rng, overhead)
   if rng.chance(0.3) {
     // A stray reading, as deep as the countertop.
     (x, y) = (i16(rng.between(-800, 800)), i16(rng.between(-600, 600)))
@@ -68,4 +79,46 @@ test "whatever shape a scan has, a parcel is refused at its edge and measured in
 
   view = counter.view
   expect (Int(view.max_x) - view.min_x) * (Int(view.max_y) - view.min_y) >= 800 * 600 / 3
+}
+
+// Each class but the last is a millimeter too small for the carton, or needs a millimeter more.
+fn classes_around(length: Size, width: Size, height: Size, room: Size) -> List<ShippingClass> {
+  limits: List<Limit> = [
+    :max_longest_side(length - 1),
+    :max_sides(length + room, width - 1, width - 1),
+    :min_sides(length + 1, 0, 0),
+    :min_sides(width + 1, width + 1, 0),
+    :max_sides(length + room, width + room, height + room),
+  ]
+
+  List.filled_by(limits.size, i => ShippingClass {
+    name: "{limits[i]}",
+    price: i,
+    limits: [limits[i]],
+  })
+}
+
+test "whatever the sensor, a carton gets no class that it misses, and does get one with room" (
+  seed: u32,
+) {
+  var rng = random.new(seed)
+  overhead = any_sensor(edit rng)
+  counter = calibrate(any_empty_scan(edit rng, overhead))
+
+  // A flat carton that lies along the rows has the most to hide between them.
+  (length, width) = (rng.between(150, 220), rng.between(100, 140))
+  height = if rng.chance(0.7) { rng.between(12, 20) } else { rng.between(20, 50) }
+  turn = if rng.chance(0.7) { 90.0 * F64(rng.below(2)) } else { between(edit rng, 0.0, 180.0) }
+  carton = Block {
+    length: F64(length),
+    width: F64(width),
+    height: F64(height),
+    degrees: overhead.roll + turn,
+  }
+
+  (x, y) = middle_of(counter)
+  ray = (x + between(edit rng, -0.01, 0.01), y + between(edit rng, -0.01, 0.01))
+  found = measure(overhead.scan([on_ray(carton, ray)]), counter)
+  classes = classes_around(length, width, height, room: 60)
+  expect found.quote(1, classes).class == classes[classes.size - 1]
 }

@@ -52,7 +52,7 @@ That prints `300 x 200 x 80 mm: Small`. demo/main.stet goes further, with a nois
 
 **A bulge** says that if one `face` of the box were pressed in by `depth` millimeters, the box would fit a cheaper `class`, and lists the `points` that stick out. There's none if the weight is to blame, or if that would take more than one face or more than a quarter of the points. The `misses` still say which limits were missed, and by how much.
 
-**Settings** can be changed, as in `Counter { ..counter, side_margin: 3 }`. The spacing is the distance between readings on the countertop.
+**Settings** can be changed, as in `Counter { ..counter, side_margin: 3 }`. The spacing is the distance between readings on the countertop, in whichever direction it's greater.
 
 | Setting | Default | Meaning |
 |-|-|-|

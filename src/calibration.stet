@@ -2,8 +2,8 @@
 
 import masks
 import cpu/simd512
-import ./counter { Counter, Distance, Sieve, Spacing, sieve_for }
-import ./coverage { bounds_of, covered_view }
+import ./counter { Counter, Distance, Sieve, sieve_for }
+import ./coverage { bounds_of, covered_view, spacing_of }
 import ./points { Point, lanes }
 import ./polygon { Corner }
 import ./specks { retained }
@@ -26,8 +26,7 @@ pub fn counter_from(empty_scan: [Point], clearance: Distance) -> Counter fails C
   countertop = empty_scan.filter(point => (nearest <= point.z) & (point.z <= furthest))
   places = places_of(countertop, depth) else fail :too_few_readings
   bounds = bounds_of(places) else fail :too_few_readings
-  area = (Int(bounds.max_x) - bounds.min_x) * (Int(bounds.max_y) - bounds.min_y)
-  spacing = spacing_of(area, places.size) else fail :too_few_readings
+  spacing = spacing_of(places, bounds) else fail :too_few_readings
   view = covered_view(places, bounds, spacing) else fail :too_few_readings
   counter = Counter { ..Counter(depth, view, spacing), clearance }
 
@@ -85,11 +84,4 @@ simd fn places_of(readings: [Point], depth: Distance) -> List<Corner>? {
 // clamped, and that's no reading.
 inline fn at_depth(coordinate: i16, z: i16, depth: Distance) -> i32 {
   i32((F64(coordinate) * F64(depth) / F64(z)).to_int_clamped(-(1 << 30), 1 << 30))
-}
-
-// The side of the square that each reading has to itself.
-fn spacing_of(area: Int, readings: Int) -> Spacing? {
-  require area >= 1 and readings >= 1
-
-  Spacing.of((area.ceil_div(readings) - 1).isqrt() + 1)
 }

@@ -33,8 +33,8 @@ pub data Counter {
   height_margin: Distance = 2,
 }
 
-// The millimeters between neighboring readings on the countertop, rounded up. The limit keeps the
-// settings that follow from it within a Distance.
+// The millimeters between neighboring readings on the countertop, rounded up. If rows and columns
+// differ, it's the greater. The limit keeps the settings that follow from it within a Distance.
 pub type Spacing = Int where 1 <= it <= 10_000
 
 // Returns the settings that suit a sensor with this spacing.

@@ -1,7 +1,4 @@
-// Finds the part of the countertop that a sensor's readings really cover.
-//
-// That's seldom the whole rectangle around them. A sensor may be turned a little, a leveled scan is
-// a trapezoid, and a lens bends the sides.
+// Finds which part of the countertop a sensor's readings cover, and how closely.
 
 import ./counter { Spacing, View }
 import ./polygon { Corner }
@@ -31,8 +28,46 @@ pub spec fn are_within(places: [Corner], view: View) -> Bool {
   }
 }
 
-// Moves the barest side in, a spacing at a time, until there are readings all along every side.
-// Holes in the middle don't matter, since a parcel is still seen over a mat that returns nothing.
+// Returns the distance between neighboring readings, in whichever direction it's greater. Their
+// number alone gives too little if the rows are far apart, or the scan has several frames.
+pub fn spacing_of(places: [Corner], bounds: View) -> Spacing? {
+  require places.size > 0
+
+  // The side of the square that each reading has to itself.
+  area = (Int(bounds.max_x) - bounds.min_x) * (Int(bounds.max_y) - bounds.min_y)
+  average = try Spacing.of((area.ceil_div(places.size) - 1).isqrt() + 1)
+
+  mirrored = places.map(place => Corner { x: place.y, y: place.x })
+  Spacing.of(max(row_spacing(places, average), row_spacing(mirrored, average)))
+}
+
+// Goes down strips that are `average` wide, and looks at the gaps in y from one reading to the
+// next. Unless those that are wider than the average outweigh the rest, it returns the average.
+fn row_spacing(places: [Corner], average: Spacing) -> Int {
+  // The strips are laid end to end, with more between them than any gap within one.
+  var positions = places.map(place => Int(place.x).floor_div(average) * 2 * widest_gap + place.y)
+  positions.sort_by_int(position => position)
+
+  var wide = List<Int>(), narrow_length = i128(0)
+  for i in 1..positions.size {
+    gap = positions[i] - positions[i - 1]
+    if gap <= average { narrow_length += gap } else if gap <= widest_gap { wide.push(gap) }
+  }
+
+  // A wide gap counts as only just wide, so a few large holes don't decide.
+  if i128(wide.size) * (average + 1) <= narrow_length { return average }
+
+  // Rounding may have taken a millimeter off.
+  wide.sort()
+  wide[wide.size / 2] + 1
+}
+
+const widest_gap = 65_536
+
+// The readings seldom fill their bounds: a sensor may be turned a little, a leveled scan is a
+// trapezoid, and a lens bends the sides. So this moves the barest side in, a spacing at a time,
+// until there are readings all along every side. Holes in the middle don't matter, since a parcel
+// is still seen over a mat that returns nothing.
 pub fn covered_view(places: [Corner], bounds: View, spacing: Spacing) -> View? {
   proved require are_within(places, bounds)
 

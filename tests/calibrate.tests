@@ -89,6 +89,17 @@ test "a mat that returns no readings is in view, unless it lies across the edge"
   ) fails :too_few_readings
 }
 
+test "the spacing is that of the rows or the columns, whichever are further apart" {
+  overhead = each(Sensor { spacing: 2.0, row_stretch: 5.0 }, Sensor { ..clean, row_stretch: 0.2 })
+  expect calibrate(overhead.scan([])) == Counter(sensor.depth, sensor.view, 11)
+}
+
+test "the gaps across a mat aren't taken for the spacing" {
+  // A third of the view has readings, so each has a square of 17 mm to itself.
+  scan = clean.scan([]).filter(p => p.x.abs() > 320 or p.y.abs() > 240)
+  expect calibrate(scan) == Counter(sensor.depth, sensor.view, 17)
+}
+
 test "a noisy sensor needs more clearance" {
   scan = Sensor { ..clean, noise: 9.0 }.scan([])
   expect calibrate(scan) fails :not_empty_and_level
@@ -141,6 +152,7 @@ test "rough countertops at any depth match the plain version" (seed: u32) {
 test "crooked sensors match the plain version" (seed: u32) {
   var rng = random.new(seed)
   (tilt, roll) = (F64(rng.between(-20, 20)), F64(rng.between(-45, 45)))
-  crooked = Sensor { spacing: 30.0, noise: 2.0, dropouts: 0.2 * rng.float(), tilt, roll, seed }
+  (row_stretch, dropouts) = (0.3 + 2.0 * rng.float(), 0.2 * rng.float())
+  crooked = Sensor { spacing: 30.0, row_stretch, noise: 2.0, dropouts, tilt, roll, seed }
   expect_as_plain(crooked.scan([]), 5)
 }

@@ -138,7 +138,9 @@ pub fn calibrate(empty_scan: [Point], clearance: Int) -> Counter fails Calibrati
   places = countertop.map(point => (point.x * depth / point.z, point.y * depth / point.z))
   bounds = bounds_of(places) else fail :too_few_readings
   area = (Int(bounds.max_x) - bounds.min_x) * (Int(bounds.max_y) - bounds.min_y)
-  spacing = (area.ceil_div(countertop.size) - 1).isqrt() + 1
+  average = (area.ceil_div(countertop.size) - 1).isqrt() + 1
+  mirrored = places.map(((x, y)) => (y, x))
+  spacing = max(row_spacing(places, average), row_spacing(mirrored, average))
   if spacing > 10_000 { fail :too_few_readings }
 
   view = covered_view(places, bounds, spacing) else fail :too_few_readings
@@ -154,6 +156,17 @@ fn bounds_of(places: [(Int, Int)]) -> View? {
   (min_x, max_x) = (try i16.of(try xs.min()), try i16.of(try xs.max()))
   (min_y, max_y) = (try i16.of(try ys.min()), try i16.of(try ys.max()))
   if min_x < max_x and min_y < max_y { View { min_x, max_x, min_y, max_y } } else { none }
+}
+
+fn row_spacing(places: [(Int, Int)], average: Int) -> Int {
+  var gaps = List<Int>()
+  for _, strip in places.group_by(((x, _)) => x.floor_div(average)) {
+    gaps.append(gaps_in(strip.map(((_, y)) => y).sorted()))
+  }
+
+  wide = gaps.filter(gap => gap > average).sorted()
+  is_spread = wide.size * (average + 1) > gaps.filter(gap => gap <= average).sum()
+  if is_spread { wide[wide.size / 2] + 1 } else { average }
 }
 
 fn covered_view(places: [(Int, Int)], bounds: View, spacing: Int) -> View? {

@@ -1,4 +1,4 @@
-import parcel { Counter, Miss, NoClass, Parcel, ShippingClass, calibrate, measure }
+import parcel { Counter, Miss, NoClass, Parcel, Point, ShippingClass, calibrate, measure }
 import random
 import ../demo/prices
 import ../demo/sensor { Block, Sensor }
@@ -58,6 +58,23 @@ test "nor is it if the empty counter was scanned several times over" {
   (frame, envelope) = (overhead.scan([]), Block { length: 354.0, width: 200.0, height: 15.0 })
   found = measure(overhead.scan([envelope]), calibrate(frame + frame + frame + frame))
   expect found.quote(100, prices.classes).class.name == "Post small"
+}
+
+test "an envelope that's too thick isn't a letter at the low end of a countertop that slopes" {
+  overhead = Sensor { spacing: 5.0 }
+  envelope = Block { length: 100.0, width: 200.0, height: 26.0, x: 320.0 }
+  found = measure(sloping(overhead.scan([envelope])), calibrate(sloping(overhead.scan([]))))
+  expect found.quote(100, prices.classes).class.name == "Post small"
+}
+
+// By less than a degree, which leaves the countertop within its clearance.
+fn sloping(scan: [Point]) -> List<Point> { scan.map(p => Point { ..p, z: p.z + p.x / 80 }) }
+
+test "nor does a noisy sensor make a thin envelope thick enough for a courier" {
+  overhead = Sensor { spacing: 5.0, noise: 4.0 }
+  envelope = Block { length: 300.0, width: 200.0, height: 9.0 }
+  found = measure(overhead.scan([envelope]), calibrate(overhead.scan([])))
+  expect found.quote(100, prices.classes[3..]) fails NoClass { .. }
 }
 
 // The proofs start from the measured box. This starts from the carton that was really there.

@@ -81,16 +81,7 @@ test "whatever shape a scan has, a parcel is refused at its edge and measured in
   expect (Int(view.max_x) - view.min_x) * (Int(view.max_y) - view.min_y) >= 800 * 600 / 3
 }
 
-// Each class but the last is a millimeter too small for the carton, or needs a millimeter more.
-fn classes_around(length: Size, width: Size, height: Size, room: Size) -> List<ShippingClass> {
-  limits: List<Limit> = [
-    :max_longest_side(length - 1),
-    :max_sides(length + room, width - 1, width - 1),
-    :min_sides(length + 1, 0, 0),
-    :min_sides(width + 1, width + 1, 0),
-    :max_sides(length + room, width + room, height + room),
-  ]
-
+fn priced_in_order(limits: [Limit]) -> List<ShippingClass> {
   List.filled_by(limits.size, i => ShippingClass {
     name: "{limits[i]}",
     price: i,
@@ -119,6 +110,50 @@ test "whatever the sensor, a carton gets no class that it misses, and does get o
   (x, y) = middle_of(counter)
   ray = (x + between(edit rng, -0.01, 0.01), y + between(edit rng, -0.01, 0.01))
   found = measure(overhead.scan([on_ray(carton, ray)]), counter)
-  classes = classes_around(length, width, height, room: 60)
-  expect found.quote(1, classes).class == classes[classes.size - 1]
+
+  // Each but the last is a millimeter too small for the carton, or needs a millimeter more.
+  classes = priced_in_order([
+    :max_longest_side(length - 1),
+    :max_sides(length + 60, width - 1, width - 1),
+    :min_sides(length + 1, 0, 0),
+    :min_sides(width + 1, width + 1, 0),
+    :max_sides(length + 60, width + 60, height + 60),
+  ])
+
+  expect found.quote(1, classes).class == classes[4]
+}
+
+test "on any countertop that's accepted, a carton gets no class whose height it misses" (
+  seed: u32,
+) {
+  var rng = random.new(seed)
+
+  // The noise and the slope share the clearance.
+  clearance = rng.between(1, 12)
+  noise = rng.between(0, clearance)
+  (fall_x, fall_y) = (rng.between(-100, 100), rng.between(-100, 100))
+  run = max(fall_x.abs() * 410 + fall_y.abs() * 310, 1)
+  overhead = Sensor { spacing: 10.0, noise: F64(noise), seed }
+  height = rng.between(40, 60)
+  carton = Block {
+    length: 100.0,
+    width: 100.0,
+    height: F64(height) + between(edit rng, -0.9, 0.9),
+    x: between(edit rng, -290.0, 290.0),
+    y: between(edit rng, -190.0, 190.0),
+  }
+
+  scans = [overhead.scan([]), overhead.scan([carton])].map(scan => scan.map(p => {
+    Point { ..p, z: p.z + i16((clearance - noise) * (fall_x * p.x + fall_y * p.y) / run) }
+  }))
+
+  // The first is out by less than a millimeter, and the second has room to spare.
+  missed: Limit = if carton.height > F64(height) {
+    :max_sides(200, 200, height)
+  } else {
+    :min_sides(height, height, height)
+  }
+
+  classes = priced_in_order([missed, :max_sides(200, 200, height + 2 * clearance + 3)])
+  expect measure(scans[1], calibrate(scans[0], clearance)).quote(1, classes).class == classes[1]
 }

@@ -59,7 +59,7 @@ That prints `300 x 200 x 80 mm: Small`. demo/main.stet goes further, with a nois
 | `clearance` | 5 mm | Anything no higher than this is countertop |
 | `speck_neighbors`, `speck_reach` | 3, and 3 spacings | A point needs this many others within this reach on all three axes, or it's a speck |
 | `edge_band` | 2 spacings | A point this close to the side of the view touches the edge. The view narrows toward the sensor |
-| `side_margin`, `height_margin` | 2 spacings + 1 mm, and 2 mm | A class has to fit even if the measured sides are off by this much |
+| `side_margin`, `height_margin` | 2 spacings + 1 mm, and 2 mm | A class has to fit even if the measured sides are off by this much. If the countertop is noisy or slopes, calibration raises the second to 1 mm more than its worst reading is off by |
 
 The package can't measure what the sensor doesn't see, such as black film that returns no reading.
 

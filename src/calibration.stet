@@ -28,7 +28,9 @@ pub fn counter_from(empty_scan: [Point], clearance: Distance) -> Counter fails C
   bounds = bounds_of(places) else fail :too_few_readings
   spacing = spacing_of(places, bounds) else fail :too_few_readings
   view = covered_view(places, bounds, spacing) else fail :too_few_readings
-  counter = Counter { ..Counter(depth, view, spacing), clearance }
+  usual = Counter(depth, view, spacing)
+  height_margin = max(usual.height_margin, height_error(countertop, depth))
+  counter = Counter { ..usual, clearance, height_margin }
 
   // A second surface is refused even if it's lower, since the first may then be a large parcel's
   // lid, and every height would come out too small.
@@ -38,22 +40,35 @@ pub fn counter_from(empty_scan: [Point], clearance: Distance) -> Counter fails C
   counter
 }
 
+// The depth of a reading.
+type Depth = Int where 1 <= it <= 32_767
+
+// A height is taken from `depth`, so slope and noise put it off by as much as they do the
+// countertop's own readings. Those and the parcel's top are each rounded by half a millimeter.
+fn height_error(countertop: [Point], depth: Depth) -> Distance {
+  proved require every point in countertop { point.z >= 1 }
+
+  var error: Distance = 0
+  for point in countertop { error = max(error, (point.z - depth).abs() + 1) }
+
+  error
+}
+
 // Finds the median a bit at a time, by counting the readings that are at least so deep. Of two in
 // the middle, it's the deeper.
-simd fn median_depth(scan: [Point]) -> Distance? {
+simd fn median_depth(scan: [Point]) -> Depth? {
   simd512.enable()
   var depths = List.filled(scan.size.round_up(lanes), i16(0))
   for i, point in scan { depths[i] = point.z }
-  readings = count_from(depths, 1)
-  if readings == 0 { return none }
-
+  half = max(count_from(depths, 1).ceil_div(2), 1)
   var median: Distance = 0
   for bit in reverse 0..15 {
     trial = median | (1 << bit)
-    if count_from(depths, i16(trial)) >= readings - readings / 2 { median = trial }
+    if count_from(depths, i16(trial)) >= half { median = trial }
   }
 
-  median
+  // It's still 0 if there are no readings.
+  Depth.of(median)
 }
 
 inline fn count_from(depths: [i16], least: i16) -> Int {

@@ -144,7 +144,9 @@ pub fn calibrate(empty_scan: [Point], clearance: Int) -> Counter fails Calibrati
   if spacing > 10_000 { fail :too_few_readings }
 
   view = covered_view(places, bounds, spacing) else fail :too_few_readings
-  counter = Counter { ..Counter(depth, view, spacing), clearance }
+  unevenness = countertop.map(point => (point.z - depth).abs()).max() else panic("it has readings")
+  height_margin = max(unevenness + 1, 2)
+  counter = Counter { ..Counter(depth, view, spacing), clearance, height_margin }
   others = readings.filter(point => (point.z - depth).abs() > clearance)
   left = without_specks(others, counter.speck_reach, counter.speck_neighbors)
   if not left.is_empty() { fail :not_empty_and_level }

@@ -175,6 +175,24 @@ pub fn Parcel.quote(self, grams: Size, classes: [ShippingClass]) -> Quote fails 
     }
   }
 
+  // A class is passed over only for a limit that's missed within the counter's own margins.
+  claim every class in classes {
+    (across, up) = (@counter.side_margin, @counter.height_margin)
+    (length, width, height) = (@box.length, @box.width, @box.height)
+    if fails or class.price < result.class.price {
+      any limit in class.limits {
+        not meets(limit, length + across, width + across, height + up, grams)
+          or not meets(
+            limit,
+            max(length - across, 0),
+            max(width - across, 0),
+            max(height - up, 0),
+            grams,
+          )
+      }
+    }
+  }
+
   claim if succeeds and result.bulge is some(found) {
     classes.has(found.class)
       and found.class.price < result.class.price

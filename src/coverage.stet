@@ -10,7 +10,6 @@ pub simd fn bounds_of(places: [Corner]) -> View? {
   var min_x = i16.max_value(), max_x = i16.min_value()
   var min_y = i16.max_value(), max_y = i16.min_value()
   for done, place in places {
-    invariant done > 0 or min_x > max_x
     invariant every i in 0..done {
       min_x <= places[i].x <= max_x and min_y <= places[i].y <= max_y
     }

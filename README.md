@@ -40,7 +40,7 @@ That prints `300 x 200 x 80 mm: Small`. demo/main.stet goes further, with a nois
 | Call | What it gives | It fails with |
 |-|-|-|
 | `calibrate(empty_scan)` | A `Counter`: the countertop's depth, the view, and settings that suit the sensor | `:too_few_readings`, `:not_empty_and_level` |
-| `Counter(depth, view, spacing)` | The same, from numbers that you know | |
+| `Counter(depth, view, spacing)` | The same, from numbers that you know. The sensor has to see all of the view | |
 | `measure(scan, counter)` | A `Parcel`, with its `box` and its retained `points()` | `:no_parcel`, `:touches_edge` |
 | `found.quote(grams, classes)`, on a Parcel | The `box`, the `class`, the `misses` that rule out cheaper classes, and the `bulge` | `NoClass`, which has `misses` and a `bulge` too |
 
@@ -61,7 +61,12 @@ That prints `300 x 200 x 80 mm: Small`. demo/main.stet goes further, with a nois
 | `edge_band` | 2 spacings | A point this close to the side of the view touches the edge. The view narrows toward the sensor |
 | `side_margin`, `height_margin` | 2 spacings + 1 mm, and 2 mm | A class has to fit even if the measured sides are off by this much. If the countertop is noisy or slopes, calibration raises the second to 1 mm more than its worst reading is off by |
 
-The package can't measure what the sensor doesn't see, such as black film that returns no reading.
+The package can't measure what the sensor doesn't see, and **gives too small a box with no warning** for:
+- black film that returns no reading, or a frame that's cut short. Pass whole frames, cropped just as the empty scan was.
+- the far side of a tube or a padded bag that's away from the middle. That can be more than the margin.
+- any part that's no higher than the clearance, such as the thin envelope around a lump.
+
+Calibrate again whenever the sensor moves, since `measure` can't tell.
 
 ## What's proved
 
@@ -86,7 +91,8 @@ These hold for every scan, counter and table. The claims are in parcel.stet, apa
 
 ## Where the proofs stop
 
-- They start from the `Counter`. Nothing proves that its settings suit your sensor, or that the scan shows the whole parcel.
+- They start from the `Counter`. Nothing proves that its view is where the scan really ends, that its margins suit your sensor, or that the scan shows the whole parcel.
+- Classes and bulges are judged by the one reported box. An odd shape may fit a cheaper class when it's turned another way, and a new scan of a parcel that's been pressed in may just miss the bulge's class.
 - "Inside" means what `box.contains` says, and "at the edge" what `is_clear_of_edge` says. Tests check both by other geometry.
 - They're about the source, and take the claims of Stet's own library as given. The scripts in test/ compare the built code, on its real threads and vectors, with the plain version.
 - They say nothing of time, or of running out of memory.
@@ -97,7 +103,7 @@ These hold for every scan, counter and table. The claims are in parcel.stet, apa
 - The settings that calibration gives, and which scans it refuses. These are compared with the plain version.
 - Which class or face wins a tie, and that a bulge names the cheapest class that it reaches.
 - The amount of each miss, beyond its being more than 0, and the corners.
-- That the default margins cover a real carton. That was tried only on a simulated sensor.
+- That with a calibrated counter, a parcel at the scan's real edge is refused, and the margins cover a carton. That was tried only on simulated sensors: tilted by up to 15 degrees, turned, noisy, with a distorting lens or widely spaced rows, and over a sloping countertop.
 
 ## Speed
 
@@ -113,6 +119,8 @@ bench/busy_counter.stet measures and quotes 400 different scans of 39,000 points
 | With a pause before each scan, when more cores don't help | 200 µs |
 | Before it was tuned | 300 µs, or 530 µs with the pauses |
 
+That includes one calibration, which takes about 1 ms for 30,000 points and 12 ms for 300,000.
+
 bench/main.stet repeats one scan, so it's in the cache. About a quarter of the points are parcel.
 
 | Points | `measure` | If they're shuffled | The plain version | `quote` |
@@ -127,6 +135,7 @@ It's fastest when a point's neighbors are beside it in the scan. So scans that a
 
 | Step | In src/ |
 |-|-|
+| Calibration finds the countertop, the spacing, and the view that the readings cover | calibration.stet, coverage.stet |
 | Each core reads stripes of the scan, drops the countertop, and keeps the points that have neighbors in their own stripe | stripes.stet, patches.stet |
 | The few that are left are looked up in the other stripes | doubts.stet |
 | Or, if the scan isn't in rows, it's sorted into a grid | bands.stet, sorting.stet, grid.stet |

@@ -81,6 +81,86 @@ test "whatever shape a scan has, a parcel is refused at its edge and measured in
   expect (Int(view.max_x) - view.min_x) * (Int(view.max_y) - view.min_y) >= 800 * 600 / 3
 }
 
+// A flat block that's near a side of the view, or near a corner.
+fn near_the_edge(edit rng: Rng, counter: Counter) -> Block {
+  view = counter.view
+  (length, width) = (between(edit rng, 70.0, 110.0), between(edit rng, 70.0, 110.0))
+  ray = (
+    near_an_end(edit rng, view.min_x, view.max_x, length, counter),
+    near_an_end(edit rng, view.min_y, view.max_y, width, counter),
+  )
+
+  on_ray(Block { length, width, height: between(edit rng, 8.0, 30.0) }, ray)
+}
+
+fn near_an_end(edit rng: Rng, from: i16, to: i16, size: F64, counter: Counter) -> F64 {
+  room = if rng.chance(0.8) { F64(counter.edge_band) * between(edit rng, 0.7, 2.5) } else { 100.0 }
+  inset = room + size / 2.0
+  (if rng.chance(0.5) { F64(from) + inset } else { F64(to) - inset }) / F64(counter.depth)
+}
+
+test "wherever a frame ends, a parcel that loses a reading to that gets no quote" (seed: u32) {
+  var rng = random.new(seed)
+  overhead = any_sensor(edit rng)
+  counter = calibrate(any_empty_scan(edit rng, overhead))
+  block = near_the_edge(edit rng, counter)
+  frame = overhead.scan([block])
+  exact = Sensor { ..overhead, noise: 0.0, dropouts: 0.0 }
+  (places, seen) = (exact.scan([]), exact.scan([block]))
+
+  // The frame lacks its end or its start, or is cropped along a line at any angle.
+  for cut in 0..8 {
+    (dx, dy) = if cut < 5 {
+      (rng.between(-1, 1), rng.between(-1, 1))
+    } else {
+      (rng.between(-9, 9), rng.between(-9, 9))
+    }
+
+    ranks = List.filled_by(frame.size, i => match cut {
+      0 => i
+      1 => -i
+      else => dx * places[i].x + dy * places[i].y
+    })
+
+    indexes = List.filled_by(frame.size, i => i)
+    end = indexes.filter(i => seen[i].z < 995).map(i => ranks[i]).max() else panic("it's in view")
+    expect not is_measured(indexes.filter(i => ranks[i] < end).map(i => frame[i]), counter)
+  }
+}
+
+fn is_measured(scan: [Point], counter: Counter) -> Bool {
+  _ = measure(scan, counter) catch _ { return false }
+  true
+}
+
+test "a frame that lacks over ten spacings of any side gets no quote" (seed: u32) {
+  var rng = random.new(seed)
+  overhead = any_sensor(edit rng)
+  counter = calibrate(any_empty_scan(edit rng, overhead))
+  frame = overhead.scan([on_ray(small_carton, middle_of(counter))])
+  expect is_measured(frame, counter)
+
+  // The edge band is two spacings.
+  (view, band, gap) = (counter.view, counter.edge_band, 5 * counter.edge_band + 1)
+  (x, y) = (rng.between(view.min_x, view.max_x - gap), rng.between(view.min_y, view.max_y - gap))
+  for side in 0..4 {
+    notched = frame.filter(point => {
+      if point.z == 0 { return true }
+      (across, down) = (point.x * counter.depth / point.z, point.y * counter.depth / point.z)
+      not match side {
+        0 => across <= view.min_x + band and y <= down <= y + gap
+        1 => across >= view.max_x - band and y <= down <= y + gap
+        2 => down <= view.min_y + band and x <= across <= x + gap
+        else => down >= view.max_y - band and x <= across <= x + gap
+      }
+    })
+
+    expect not is_measured(notched, counter)
+  }
+}
+
+const small_carton = Block { length: 150.0, width: 100.0, height: 32.0 }
+
 fn priced_in_order(limits: [Limit]) -> List<ShippingClass> {
   List.filled_by(limits.size, i => ShippingClass {
     name: "{limits[i]}",

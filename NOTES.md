@@ -1,8 +1,7 @@
 # Notes
 
 ## Open questions
-- **Should a parcel be refused unless there's countertop all around it?** `measure` judges the edge by the calibrated view, and never looks at the countertop's readings. So these get a quote that's too cheap, with no warning. Asking for countertop would catch them, but would refuse a counter with a dark mat, and a caller that sends only the parcel's points.
-  - A frame that's cut short, or cropped more than the empty scan was. With its last 40% missing, a carton of 560 x 400 mm measures 558 x 252.
+- **Should a parcel be refused unless there's countertop all around it?** `measure` only looks for it along the sides of the view. So these get a quote that's too cheap, with no warning. Asking for countertop would catch them, but would refuse a counter with a dark mat, and a caller that sends only the parcel's points.
   - A parcel that's partly in black film, which returns no reading.
   - A sensor that has moved since it was calibrated. If it's 10 mm higher, a parcel of 32 mm goes as a letter.
 - **Should the margin allow for round parcels?** It covers the gaps between readings. But the far side of a tube or a padded bag curves out of sight when it's away from the middle. A tube of 250 mm that's 100 mm off center measures 239, where the margin is 5 mm. A larger `side_margin` covers that, and costs cartons more.
@@ -21,6 +20,8 @@
 5. I never pay for a dearer class when a cheaper one fits.
 6. A parcel that touches the scan's edge gets no quote.
 7. If I press in the bulge that I'm shown, the box fits the cheaper class that I was promised.
+8. A parcel that's cut off by the real edge of its frame gets no quote from a calibrated counter.
+9. A whole frame from a sensor that hasn't moved never gets `:countertop_not_found`.
 
 ## Other rules
 - Everything that's retained goes in one box, so a pen that's left beside the parcel makes it larger. So do four or more specks close together, and stray readings that trail from a rim.

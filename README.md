@@ -41,7 +41,7 @@ That prints `300 x 200 x 80 mm: Small`. demo/main.stet goes further, with a nois
 |-|-|-|
 | `calibrate(empty_scan)` | A `Counter`: the countertop's depth, the view, and settings that suit the sensor | `:too_few_readings`, `:not_empty_and_level` |
 | `Counter(depth, view, spacing)` | The same, from numbers that you know. The sensor has to see all of the view | |
-| `measure(scan, counter)` | A `Parcel`, with its `box` and its retained `points()` | `:no_parcel`, `:touches_edge` |
+| `measure(scan, counter)` | A `Parcel`, with its `box` and its retained `points()` | `:no_parcel`, `:touches_edge`, `:countertop_not_found` |
 | `found.quote(grams, classes)`, on a Parcel | The `box`, the `class`, the `misses` that rule out cheaper classes, and the `bulge` | `NoClass`, which has `misses` and a `bulge` too |
 
 **Points** are whole millimeters from a sensor that looks straight down: x and y are 0 directly below it, and z is the depth. Level them first if it's tilted. A depth of 0 or less means that there was no reading.
@@ -60,9 +60,14 @@ That prints `300 x 200 x 80 mm: Small`. demo/main.stet goes further, with a nois
 | `speck_neighbors`, `speck_reach` | 3, and 3 spacings | A point needs this many others within this reach on all three axes, or it's a speck |
 | `edge_band` | 2 spacings | A point this close to the side of the view touches the edge. The view narrows toward the sensor |
 | `side_margin`, `height_margin` | 2 spacings + 1 mm, and 2 mm | A class has to fit even if the measured sides are off by this much. If the countertop is noisy or slopes, calibration raises the second to 1 mm more than its worst reading is off by |
+| `border` | From calibration, and otherwise `none` | What a scan has to show of the countertop, as below |
+
+**The countertop** has to show along all four sides of the view, or a scan that would be measured gets `:countertop_not_found`. To send only a parcel's points, turn that off with `Counter { ..counter, border: none }`. It's off for a counter that's built from known numbers.
+- **The largest gap that's let through is ten spacings** from one reading to the next, or 40 mm at a spacing of 4. A reading counts if it's in the outer three quarters of the edge band, or further out.
+- If shorter gaps meet at a corner, a parcel that reaches that corner is refused too.
 
 The package can't measure what the sensor doesn't see, and **gives too small a box with no warning** for:
-- black film that returns no reading, or a frame that's cut short. Pass whole frames, cropped just as the empty scan was.
+- black film that returns no reading, or an end that lies in rows that were lost from the middle of a frame, if they leave no more than the largest gap.
 - the far side of a tube or a padded bag that's away from the middle. That can be more than the margin.
 - any part that's no higher than the clearance, such as the thin envelope around a lump.
 
@@ -74,10 +79,10 @@ These hold for every scan, counter and table. The claims are in parcel.stet, apa
 
 **Measuring**
 - The retained points are the scan's own, in order, less the lost readings, the countertop and the specks, as the settings above define those.
-- A scan gets `:no_parcel` just if none are left, and `:touches_edge` just if one is at the edge. Any other scan is measured.
+- A scan gets `:no_parcel` just if none are left, and `:touches_edge` just if one is at the edge. Any other scan is measured, unless the counter has a `border` to check.
 - Every retained point lies inside the reported box, and a millimeter off any side would leave one out.
 - The heading is the first of the 1,024 with the smallest footprint, before its sides are rounded.
-- The points, the box and the refusals are the same as those of the plain version in tests/plain.stet.
+- The points, the box and those two refusals are the same as those of the plain version in tests/plain.stet.
 
 **Quoting**
 - The chosen class meets every size and weight limit, for any sides within the margins of the reported box.
@@ -101,6 +106,7 @@ These hold for every scan, counter and table. The claims are in parcel.stet, apa
 ## What's only tested
 
 - The settings that calibration gives, and which scans it refuses. These are compared with the plain version.
+- Which scans get `:countertop_not_found`. That's compared with the plain version, and tried on whole frames and on ones that are cut anywhere.
 - Which class or face wins a tie, and that a bulge names the cheapest class that it reaches.
 - The amount of each miss, beyond its being more than 0, and the corners.
 - That with a calibrated counter, a parcel at the scan's real edge is refused, and the margins cover a carton. That was tried only on simulated sensors: tilted by up to 15 degrees, turned, noisy, with a distorting lens or widely spaced rows, and over a sloping countertop.
@@ -137,6 +143,7 @@ It's fastest when a point's neighbors are beside it in the scan. So scans that a
 |-|-|
 | Calibration finds the countertop, the spacing, and the view that the readings cover | calibration.stet, coverage.stet |
 | Each core reads stripes of the scan, drops the countertop, and keeps the points that have neighbors in their own stripe | stripes.stet, patches.stet |
+| It also notes the countertop along the view's sides, which is judged once they're all done | sighting.stet, border.stet |
 | The few that are left are looked up in the other stripes | doubts.stet |
 | Or, if the scan isn't in rows, it's sorted into a grid | bands.stet, sorting.stet, grid.stet |
 | A polygon of extremes rules out all but the outline | polygon.stet, outline.stet |

@@ -7,6 +7,7 @@ pub module
 // safe.
 must not panic
 
+import ./src/border { shows_countertop }
 import ./src/bulge { find_bulge, is_enough, is_smallest, lists_what_sticks_out }
 import ./src/calibration { counter_from }
 import ./src/classes { Shipment, are_misses, cheapest, fits, meets, missed_limits }
@@ -19,7 +20,8 @@ import ./src/outline { is_outline }
 import ./src/points
 import ./src/polygon { Corner }
 import ./src/search { snuggest_heading }
-import ./src/specks { retained }
+import ./src/sighting { Sighting }
+import ./src/specks { sift }
 import ./src/upright { between_is_inside, enclose, is_snug }
 
 part src/proofs/parcel
@@ -27,6 +29,7 @@ part src/proofs/parcel
 pub type Point = points.Point
 
 pub type Counter = counter.Counter
+pub type Border = counter.Border
 pub type View = counter.View
 pub type Distance = counter.Distance
 pub type Spacing = counter.Spacing
@@ -54,13 +57,15 @@ pub fn calibrate(empty_scan: [Point], clearance: Distance = default_clearance) -
   counter_from(empty_scan, clearance)
 }
 
-pub type ScanError = no_parcel | touches_edge
+pub type ScanError = no_parcel | touches_edge | countertop_not_found
 
 ScanError is Shown {
   fn text(self) -> Text {
     match self {
       :no_parcel => "there's no parcel on the counter"
       :touches_edge => "the parcel touches the edge of the scan, so some of it may be out of sight"
+      :countertop_not_found =>
+        "the countertop isn't where it should be: scan again, and calibrate again if this persists"
     }
   }
 }
@@ -97,9 +102,11 @@ pub fn measure(scan: [Point], counter: Counter) -> Parcel fails ScanError {
   // Only the countertop and isolated specks are thrown away.
   claim if succeeds { result.retained() == left }
 
-  // A scan is refused just if nothing is left, or something that's left is at the edge.
+  // A scan is refused if nothing is left, or something that's left is at the edge. With no border
+  // to check, any other is measured.
   claim (fails :no_parcel) == left.is_empty()
   claim (fails :touches_edge) == any point in left { not is_clear_of_edge(point, counter) }
+  claim if fails :countertop_not_found { counter.border is not none }
 
   claim if succeeds {
     result.counter == counter and is_box_of(result.box, left, counter.depth)
@@ -107,10 +114,16 @@ pub fn measure(scan: [Point], counter: Counter) -> Parcel fails ScanError {
 
   claim terminates
 
-  cloud = retained(scan, sieve_for(counter))
+  var sighting = counter.border.map(_ => Sighting(counter))
+  cloud = sift(scan, sieve_for(counter), edit sighting)
   proof sieve_follows_counter(scan, counter)
   if cloud.size() == 0 { fail :no_parcel }
   if touches_edge(cloud, counter) { fail :touches_edge }
+  if counter.border is some(border)
+      and sighting is some(seen)
+      and not shows_countertop(seen, border, cloud) {
+    fail :countertop_not_found
+  }
 
   // The box around the outline, raised to the cloud's top, is the box around the cloud.
   top = cloud.top()

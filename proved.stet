@@ -4,15 +4,17 @@ import ./parcel { Counter, Point, measure, retained_points }
 import ./src/footprint { only_one_box }
 import ./tests/plain
 
-// They refuse the same scans for the same reasons, and otherwise give the same points and box.
+// They refuse the same scans for the same reasons, and otherwise give the same points and box. The
+// countertop's check is compared only by tests, and this shows that it changes no other answer.
 pub fn measures_as_plain(scan: [Point], counter: Counter) -> Bool {
   claim result
 
-  expected = plain.measure(scan, counter)
+  expected = plain.measure_unchecked(scan, counter)
   found = measure(scan, counter) catch problem {
     return match problem {
       :no_parcel => expected is :no_parcel
       :touches_edge => expected is :touches_edge
+      :countertop_not_found => counter.border is not none and expected is :measured(_, _)
     }
   }
 

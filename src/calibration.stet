@@ -2,7 +2,7 @@
 
 import masks
 import cpu/simd512
-import ./counter { Counter, Distance, Sieve, sieve_for }
+import ./counter { Border, Counter, Distance, Sieve, sieve_for }
 import ./coverage { bounds_of, covered_view, spacing_of }
 import ./points { Point, lanes }
 import ./polygon { Corner }
@@ -30,7 +30,8 @@ pub fn counter_from(empty_scan: [Point], clearance: Distance) -> Counter fails C
   view = covered_view(places, bounds, spacing) else fail :too_few_readings
   usual = Counter(depth, view, spacing)
   height_margin = max(usual.height_margin, height_error(countertop, depth))
-  counter = Counter { ..usual, clearance, height_margin }
+  border = Border { longest_gap: 10 * spacing }
+  counter = Counter { ..usual, clearance, height_margin, border }
 
   // A second surface is refused even if it's lower, since the first may then be a large parcel's
   // lid, and every height would come out too small.

@@ -31,6 +31,14 @@ pub data Counter {
   // has to fit even so.
   side_margin: Distance,
   height_margin: Distance = 2,
+  // If there is one, a scan is measured only if it shows the countertop along the view's sides.
+  border: Border? = none,
+}
+
+// What a scan has to show of the countertop along the four sides of the view.
+pub data Border {
+  // The longest stretch of a side that may have none.
+  longest_gap: Size,
 }
 
 // The millimeters between neighboring readings on the countertop, rounded up. If rows and columns

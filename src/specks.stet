@@ -13,13 +13,22 @@ import ./points { Point, lanes }
 import ./polygon { Corner }
 import ./scratch
 import ./shares { Share, are_dealt, batches_are_shares, in_scan_order, raised_of, same_raised }
+import ./sighting { Sighting }
 import ./stripes { read_shares }
 
 // Returns a cloud that keeps just the points that pass the sieve.
 pub fn retained(scan: [Point], sieve: Sieve) -> Cloud {
   claim result.kept() == sifted(scan, sieve)
 
-  var shares = read_shares(scan, sieve)
+  var no_sighting: Sighting? = none
+  sift(scan, sieve, edit no_sighting)
+}
+
+// It also notes the countertop along the view's sides, if it's given a sighting to add to.
+pub fn sift(scan: [Point], sieve: Sieve, edit sighting: Sighting?) -> Cloud {
+  claim result.kept() == sifted(scan, sieve)
+
+  var shares = read_shares(scan, sieve, edit sighting)
   spec (raised, as_read) = (raised_in(scan, sieve.deepest), shares)
   if not has_few_doubts(shares) {
     keep_all_but_specks(edit shares, sieve)

@@ -10,12 +10,13 @@ import ./patches { Patcher }
 import ./points { Point, lanes, picked_from_row }
 import ./shares { Share, are_dealt, batches_have_turns, most_shares, raised_of, round, rounds }
 import ./shares { stripe_size }
+import ./sighting { Sighting }
 
 part proofs/stripes
 
 type ShareCount = Int where 1 <= it <= most_shares
 
-pub fn read_shares(scan: [Point], sieve: Sieve) -> List<Share> {
+pub fn read_shares(scan: [Point], sieve: Sieve, edit sighting: Sighting?) -> List<Share> {
   spec raised = raised_in(scan, sieve.deepest)
   claim are_dealt(result) and raised_of(result) == raised
   claim every share in result {
@@ -27,19 +28,41 @@ pub fn read_shares(scan: [Point], sieve: Sieve) -> List<Share> {
 
   // The thread that will free a share allocates it too. It then gets the same memory for each scan,
   // and that's still in the cache of the core that fills it.
-  var shares = List.filled_by(share_count, _ => share_with_room(scan.size.ceil_div(share_count)))
-  shares.parallel_each((number, edit share) => {
+  var jobs = List.filled_by(share_count, _ => Job(scan.size.ceil_div(share_count), sighting))
+
+  jobs.parallel_each((number, edit job) => {
     invariant every done in 0..number {
-      shares[done].is_ready() and has_read(shares[done], scan, sieve, done, share_count)
+      jobs[done].share.is_ready() and has_read(jobs[done].share, scan, sieve, done, share_count)
     }
 
-    invariant every later in number..share_count { shares[later] == Share {} }
+    invariant every later in number..share_count { jobs[later].share == Share {} }
+    invariant every each_job in jobs { each_job.sighting?.counter == sighting?.counter }
 
-    share = read_share(scan, sieve, number, share_count, replace(edit share, Share {}))
+    share = replace(edit job.share, Share {})
+    job.share = read_share(scan, sieve, number, share_count, share, edit job.sighting)
   })
+
+  spec filled = jobs
+  var shares = List<Share>()
+  for done, job in take jobs {
+    invariant sighting?.counter == (old sighting)?.counter
+    invariant shares.size == done and every i in 0..done { shares[i] == filled[i].share }
+
+    if edit sighting is some(whole) and job.sighting is some(part) { whole.add(part) }
+    shares.push(take job.share)
+  }
 
   proof stripes_make_scan(shares, scan, sieve)
   shares
+}
+
+// What one core fills in.
+data Job { share: Share, sighting: Sighting? }
+
+fn Job.new(points: Size, whole: Sighting?) -> Job {
+  claim result.share == Share {} and result.sighting?.counter == whole?.counter
+
+  Job { share: share_with_room(points), sighting: whole.map(it => Sighting(it.counter)) }
 }
 
 // Whether a share has the raised points of its own stripes, a patch for each, and keeps only those
@@ -89,10 +112,12 @@ simd fn read_share(
   number: Size,
   share_count: ShareCount,
   take share: Share,
+  edit sighting: Sighting?,
 ) -> Share {
   require number < share_count
   proved require share == Share {}
   claim result.is_ready() and has_read(result, scan, sieve, number, share_count)
+  claim sighting?.counter == (old sighting)?.counter
 
   simd512.enable()
   (turns, width) = even_stripes(scan.size, share_count)
@@ -112,6 +137,8 @@ simd fn read_share(
     patcher.add(raised, size, at => {
       for row in 0..2 { prefetch(next, lookahead + 2 * at + row * lanes) }
     })
+
+    if edit sighting is some(part) { part.look_at(stripe, edit raised) }
   }
 
   patcher.finish()

@@ -16,6 +16,7 @@ fn outcome(scan: [Point], counter: Counter) -> plain.Outcome {
     return match e {
       :no_parcel => :no_parcel
       :touches_edge => :touches_edge
+      :countertop_not_found => :countertop_not_found
     }
   }
 

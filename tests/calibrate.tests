@@ -1,13 +1,17 @@
-import parcel { Counter, Distance, Point, View, calibrate, measure }
+import parcel { Counter, Distance, Point, Spacing, View, calibrate, measure }
 import random
 import ../demo/sensor { Block, Sensor }
 import ./plain
 
 const clean = Sensor { spacing: 10.0 }
 
-test "a clean scan gives the sensor's own settings" {
-  expect calibrate(clean.scan([])) == Counter(sensor.depth, sensor.view, 10)
+fn expect_usual_settings(empty_scan: [Point], spacing: Spacing) {
+  counter = calibrate(empty_scan)
+  expect counter.border?.longest_gap == 10 * spacing
+  expect Counter { ..counter, border: none } == Counter(sensor.depth, sensor.view, spacing)
 }
+
+test "a clean scan gives the sensor's own settings" { expect_usual_settings(clean.scan([]), 10) }
 
 const dirty = Sensor { ..clean, noise: 3.0, dust: 0.002, dropouts: 0.05 }
 
@@ -91,13 +95,13 @@ test "a mat that returns no readings is in view, unless it lies across the edge"
 
 test "the spacing is that of the rows or the columns, whichever are further apart" {
   overhead = each(Sensor { spacing: 2.0, row_stretch: 5.0 }, Sensor { ..clean, row_stretch: 0.2 })
-  expect calibrate(overhead.scan([])) == Counter(sensor.depth, sensor.view, 11)
+  expect_usual_settings(overhead.scan([]), 11)
 }
 
 test "the gaps across a mat aren't taken for the spacing" {
   // A third of the view has readings, so each has a square of 17 mm to itself.
   scan = clean.scan([]).filter(p => p.x.abs() > 320 or p.y.abs() > 240)
-  expect calibrate(scan) == Counter(sensor.depth, sensor.view, 17)
+  expect_usual_settings(scan, 17)
 }
 
 test "a noisy sensor needs more clearance" {

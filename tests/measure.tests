@@ -1,4 +1,4 @@
-import parcel { Counter, Point, View, measure }
+import parcel { Counter, Point, View, calibrate, measure }
 import random
 import ../demo/sensor { Block, Sensor, Shape }
 import ./plain
@@ -10,6 +10,7 @@ fn outcome(scan: [Point], counter: Counter) -> plain.Outcome {
     return match e {
       :no_parcel => :no_parcel
       :touches_edge => :touches_edge
+      :countertop_not_found => :countertop_not_found
     }
   }
 
@@ -102,6 +103,28 @@ test "a small parcel of any shape, in a scan that four cores share, matches it t
   var scan = overhead.scan([block])
   if rng.chance(0.2) { rng.shuffle(edit scan) }
   counter = Counter { ..counter_for(rng.between(3, 9)), speck_neighbors: u8(rng.below(6)) }
+  expect outcome(scan, counter) == plain.measure(scan, counter)
+}
+
+test "so do frames with gaps along their sides, and a parcel near a corner" (seed: u32) {
+  var rng = random.new(seed)
+  overhead = Sensor { spacing: 7.5, noise: F64(rng.below(4)), roll: F64(rng.below(3)), seed }
+  counter = calibrate(overhead.scan([]))
+  (x, y) = (rng.between(0, 1) * 2 - 1, rng.between(0, 1) * 2 - 1)
+  block = Block {
+    length: 60.0,
+    width: 60.0,
+    height: 20.0,
+    x: F64(x * (counter.view.max_x - rng.between(50, 70))),
+    y: F64(y * (counter.view.max_y - rng.between(48, 68))),
+  }
+
+  var scan = Sensor { ..overhead, dust: 0.002, dropouts: 0.1 }.scan([block])
+  (corner, start, gap) = (rng.between(620, 700), rng.between(-400, 400), rng.between(0, 90))
+  scan.retain(
+    p => x * p.x + y * p.y < corner and (p.y * y > -250 or not (start < p.x < start + gap))
+  )
+  if rng.chance(0.3) { rng.shuffle(edit scan) }
   expect outcome(scan, counter) == plain.measure(scan, counter)
 }
 

@@ -4,7 +4,7 @@
 
 import ../parcel { retained_points }
 import ../src/calibration { CalibrationError }
-import ../src/counter { Counter, View, is_clear_of_edge }
+import ../src/counter { Border, Counter, View, is_clear_of_edge }
 import ../src/footprint { from_above, furthest, is_box_of, is_first_smallest, is_lengthwise }
 import ../src/footprint { is_smaller, is_snuggest, smaller_is_ordered, span, toward, furthest_is }
 import ../src/points { Point }
@@ -13,12 +13,28 @@ import ../src/upright { Heading, UprightBox, is_snug }
 
 part proofs/plain
 
-pub type Outcome = measured(List<Point>, UprightBox) | no_parcel | touches_edge
+pub type Outcome =
+  | measured(List<Point>, UprightBox)
+  | no_parcel
+  | touches_edge
+  | countertop_not_found
 
 pub fn measure(scan: [Point], counter: Counter) -> Outcome {
+  outcome = measure_unchecked(scan, counter)
+  if outcome is :measured(points, _)
+      and counter.border is some(border)
+      and not shows_countertop(scan, points, counter, border) {
+    return :countertop_not_found
+  }
+
+  outcome
+}
+
+pub fn measure_unchecked(scan: [Point], counter: Counter) -> Outcome {
   spec left = retained_points(scan, counter)
   claim (result is :no_parcel) == left.is_empty()
   claim (result is :touches_edge) == any point in left { not is_clear_of_edge(point, counter) }
+  claim result is not :countertop_not_found
   claim if result is :measured(kept, box) { kept == left and is_box_of(box, left, counter.depth) }
 
   raised = scan.filter(point => point.z > 0 and counter.depth - point.z > counter.clearance)
@@ -36,6 +52,45 @@ pub fn is_at_edge(point: Point, counter: Counter) -> Bool {
   view = counter.view
   gaps = [x - view.min_x * z, view.max_x * z - x, y - view.min_y * z, view.max_y * z - y]
   gaps.any(gap => gap <= counter.edge_band * counter.depth)
+}
+
+fn shows_countertop(scan: [Point], parcel: [Point], counter: Counter, border: Border) -> Bool {
+  countertop = scan.filter(p => p.z > 0 and (p.z - counter.depth).abs() <= counter.clearance)
+  band = counter.edge_band * 3 / 4
+  all = countertop.map(point => insets_of(point, counter))
+  sides = List.filled_by(4, side => all.filter(insets => insets[side] <= band))
+  view = counter.view
+  for side, readings in sides {
+    (start, length) = if side < 2 {
+      (2, Int(view.max_y) - view.min_y)
+    } else {
+      (0, Int(view.max_x) - view.min_x)
+    }
+
+    stops = (readings.map(insets => insets[start]) + [0, length]).sorted()
+    if gaps_in(stops).any(gap => gap > border.longest_gap) { return false }
+  }
+
+  // At each corner, how far the readings along one side stop short of the other.
+  for (one, other) in [(0, 2), (0, 3), (1, 2), (1, 3)] {
+    bare_one = sides[other].map(insets => insets[one]).min() else Int.max_value() / 2
+    bare_other = sides[one].map(insets => insets[other]).min() else Int.max_value() / 2
+    slack = counter.edge_band - band
+    is_reached = parcel
+      .map(point => insets_of(point, counter))
+      .any(insets => insets[one] <= bare_one + slack and insets[other] <= bare_other + slack)
+    if is_reached and max(bare_one, bare_other) > counter.edge_band { return false }
+  }
+
+  true
+}
+
+// How far a reading's ray is inside the sides at `min_x`, `max_x`, `min_y` and `max_y`.
+fn insets_of(point: Point, counter: Counter) -> [Int; 4] {
+  View { min_x, max_x, min_y, max_y } = counter.view
+  x = (point.x * counter.depth / point.z).clamp(min_x, max_x)
+  y = (point.y * counter.depth / point.z).clamp(min_y, max_y)
+  [x - min_x, max_x - x, y - min_y, max_y - y]
 }
 
 pub fn without_specks(points: [Point], reach: Int, neighbors: Int) -> List<Point> {
@@ -146,7 +201,8 @@ pub fn calibrate(empty_scan: [Point], clearance: Int) -> Counter fails Calibrati
   view = covered_view(places, bounds, spacing) else fail :too_few_readings
   unevenness = countertop.map(point => (point.z - depth).abs()).max() else panic("it has readings")
   height_margin = max(unevenness + 1, 2)
-  counter = Counter { ..Counter(depth, view, spacing), clearance, height_margin }
+  border = Border { longest_gap: 10 * spacing }
+  counter = Counter { ..Counter(depth, view, spacing), clearance, height_margin, border }
   others = readings.filter(point => (point.z - depth).abs() > clearance)
   left = without_specks(others, counter.speck_reach, counter.speck_neighbors)
   if not left.is_empty() { fail :not_empty_and_level }

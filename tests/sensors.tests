@@ -159,6 +159,18 @@ test "a frame that lacks over ten spacings of any side gets no quote" (seed: u32
   }
 }
 
+test "checking the countertop changes no answer for a whole frame, wherever the parcel is" (
+  seed: u32,
+) {
+  var rng = random.new(seed)
+  overhead = Sensor { ..any_sensor(edit rng), noise: flaw(edit rng, 5.0).abs() }
+  counter = calibrate(any_empty_scan(edit rng, overhead))
+  later = Sensor { ..overhead, dust: 0.002, dropouts: flaw(edit rng, 0.2).abs(), seed: seed / 2 }
+  var frame = later.scan([near_the_edge(edit rng, counter)])
+  if rng.chance(0.3) { rng.shuffle(edit frame) }
+  expect is_measured(frame, counter) == is_measured(frame, Counter { ..counter, border: none })
+}
+
 const small_carton = Block { length: 150.0, width: 100.0, height: 32.0 }
 
 fn priced_in_order(limits: [Limit]) -> List<ShippingClass> {

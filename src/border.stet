@@ -1,0 +1,65 @@
+// Decides whether a scan shows the countertop along all four sides of the view.
+
+import ./cloud { Cloud }
+import ./counter { Border }
+import ./sighting { Sighting, band_of, place_of }
+
+// `parcel` is what was retained of the scan.
+pub fn shows_countertop(sighting: Sighting, border: Border, parcel: Cloud) -> Bool {
+  for side in 0..4 {
+    if has_gap(sighting.along(side), border.longest_gap) { return false }
+  }
+
+  not reaches_cut_corner(parcel, sighting)
+}
+
+// Whether it's ever more than `longest` from one reading to the next, or to an end of the side.
+fn has_gap(seen: [u8], longest: Size) -> Bool {
+  require seen.size > 0
+
+  var rest = seen[1..]
+  while rest.size > longest {
+    decreases rest.size
+
+    next = rest[..longest].find_last(1) else return true
+    rest = rest[next + 1..]
+  }
+
+  false
+}
+
+// Gaps that are short enough to let through may still meet at a corner, where the frame's edge then
+// cuts across the view. A parcel that comes as far as the last readings of both sides may run off
+// it there.
+fn reaches_cut_corner(parcel: Cloud, sighting: Sighting) -> Bool {
+  counter = sighting.counter
+  rounding = counter.edge_band - band_of(counter)
+  for x_end in 0..2 {
+    for y_end in 0..2 {
+      (along_x, along_y) = (sighting.along(2 + y_end), sighting.along(x_end))
+      (bare_x, bare_y) = (bare_at(x_end, along_x), bare_at(y_end, along_y))
+
+      // Calibration lets a whole frame's readings stop this far from a corner.
+      if max(bare_x, bare_y) <= counter.edge_band { continue }
+      is_reached = parcel.points().any(point => {
+        (x, y) = place_of(point, counter)
+        distance_to(x_end, x, along_x) <= bare_x + rounding
+          and distance_to(y_end, y, along_y) <= bare_y + rounding
+      })
+
+      if is_reached { return true }
+    }
+  }
+
+  false
+}
+
+// How much of a side is bare at its start, which is end 0, or at its other end.
+fn bare_at(end: Int, seen: [u8]) -> Size {
+  nearest = (if end == 0 { seen.find(1) } else { seen.find_last(1) }) else return seen.size
+  distance_to(end, nearest, seen)
+}
+
+fn distance_to(end: Int, position: Size, side: [u8]) -> Int {
+  if end == 0 { position } else { side.size - 1 - position }
+}

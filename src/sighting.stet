@@ -1,0 +1,150 @@
+// Notes where a scan shows the countertop along the four sides of the view. Each core does that for
+// a stripe that it has just read, since a second pass over the whole scan would cost far more.
+
+import masks
+import ./batches { Batch }
+import ./columns { Columns, first }
+import ./counter { Counter, Distance, View }
+import ./points { Point, first_lanes, lanes }
+import ./scratch
+
+// The sides at `min_x`, `max_x`, `min_y` and `max_y`, in that order.
+pub type ViewSide = Int where 0 <= it < 4
+
+// The countertop has to be a little further out than a parcel may come. Otherwise a frame could end
+// on a row that rounding puts within the edge band for the one, and clear of it for the other.
+pub fn band_of(counter: Counter) -> Distance { counter.edge_band * 3 / 4 }
+
+// Where a reading's ray meets the countertop, from the corner at `min_x` and `min_y`. One that's
+// outside the view counts for the nearest place on its sides. Vectors can only divide floats, and
+// these give the exact whole part as long as the view and the depth are within 4 meters.
+pub inline fn place_of(point: Point, counter: Counter) -> (u16, u16) {
+  (view, depth, z) = (counter.view, F32(counter.depth), F32(point.z))
+  (
+    offset_between(F32(point.x) * depth / z, view.min_x, view.max_x),
+    offset_between(F32(point.y) * depth / z, view.min_y, view.max_y),
+  )
+}
+
+inline fn offset_between(position: F32, from: i16, to: i16) -> u16 {
+  require from <= to
+
+  u16.wrap(i16(position.to_int_clamped(-32_768, 32_767)).clamp(from, to)) -% u16.wrap(from)
+}
+
+// `seen` has a byte for each millimeter of each side, which is 1 if the countertop was seen there.
+pub type Sighting { pub readonly counter: Counter, middle: Middle, seen: List<u8> }
+  where seen.size == start_of(4, counter.view)
+
+pub fn Sighting.new(counter: Counter) -> Sighting {
+  claim result.counter == counter
+
+  Sighting {
+    counter,
+    middle: Middle(counter),
+    seen: scratch.filled(start_of(4, counter.view), u8(0)),
+  }
+}
+
+// Where a side starts in `seen`.
+inline fn start_of(side: Int, view: View) -> Int {
+  require 0 <= side <= 4
+
+  min(side, 2) * (Int(view.max_y) - view.min_y + 1)
+    + max(side - 2, 0) * (Int(view.max_x) - view.min_x + 1)
+}
+
+// What was seen along a side, from its lower end.
+pub inline fn Sighting.along(self, side: ViewSide) -> [u8] {
+  claim result.size > 0
+
+  @seen[start_of(side, @counter.view)..start_of(side + 1, @counter.view)]
+}
+
+pub simd fn Sighting.add(edit self, other: Sighting) {
+  require other.counter == @counter
+  claim @counter == old @counter
+
+  for at, mark in other.seen { @seen[at] |= mark }
+}
+
+// Most of a stripe is in the middle, which is quick to tell. The rest is packed into `outer`, to
+// fill whole vectors.
+pub inline fn Sighting.look_at(edit self, stripe: [Point], edit outer: Columns) {
+  proved require first + stripe.size + lanes <= outer.xs.size
+  claim @counter == old @counter and outer.xs.size == old outer.xs.size
+  claim every i in 0..first { outer.zs[i] == (old outer.zs)[i] }
+
+  middle = @middle
+  var end = first
+  for chunk in 0..stripe.size / lanes {
+    invariant first <= end <= first + chunk * lanes and outer.xs.size == old outer.xs.size
+
+    points = stripe.chunk(chunk, lanes)
+    outside = ~masks.bitmask_x32(k => middle.x.has(points[k].x) & middle.y.has(points[k].y))
+    if outside != 0 { end = outer.append(end, outside, k => points[k]) }
+  }
+
+  left = stripe.size % lanes
+  if left > 0 {
+    var last = [Point { x: 0, y: 0, z: 0 }; lanes]
+    last[..left].copy_from(stripe[stripe.size - left..])
+    end = outer.append(end, first_lanes(left), k => last[k])
+  }
+
+  for at in first..end by lanes { @note(outer.batch_at(at, first_lanes(end - at))) }
+}
+
+inline fn Sighting.note(edit self, batch: Batch) {
+  claim @counter == old @counter
+
+  counter = @counter
+  (view, band) = (counter.view, u16(band_of(counter)))
+  (width, height) = (u16(Int(view.max_x) - view.min_x), u16(Int(view.max_y) - view.min_y))
+  var xs = [u16(0); lanes], ys = [u16(0); lanes]
+  for k in 0..lanes { (xs[k], ys[k]) = place_of(batch.at(k), counter) }
+  countertop = batch.select(point => is_within(point, counter.depth, counter.clearance))
+  @mark(0, ys, countertop & masks.bitmask_x32(k => xs[k] <= band))
+  @mark(1, ys, countertop & masks.bitmask_x32(k => width - xs[k] <= band))
+  @mark(2, xs, countertop & masks.bitmask_x32(k => ys[k] <= band))
+  @mark(3, xs, countertop & masks.bitmask_x32(k => height - ys[k] <= band))
+}
+
+inline fn is_within(point: Point, depth: Distance, distance: Distance) -> Bool {
+  (point.z > 0) & ((i32(point.z) - i32(depth)).abs() <= i32(distance))
+}
+
+inline fn Sighting.mark(edit self, side: ViewSide, positions: [u16; lanes], chosen: u32) {
+  edit seen = @seen[start_of(side, @counter.view)..]
+  var left = chosen
+  while left != 0 {
+    decreases left
+
+    seen[positions[left.trailing_zeros()]] = 1
+    left &= left - 1
+  }
+}
+
+// A rectangle in which no reading of the countertop is along a side, however deep it is.
+type Middle { x: Stretch, y: Stretch }
+
+fn Middle.new(counter: Counter) -> Middle {
+  View { min_x, max_x, min_y, max_y } = counter.view
+  Middle { x: between_bands(min_x, max_x, counter), y: between_bands(min_y, max_y, counter) }
+}
+
+// Unlike a Range in columns.stet, it may be empty.
+type Stretch { start: u16, size: u16 }
+
+inline fn Stretch.has(self, value: i16) -> Bool { u16.wrap(value) -% @start < @size }
+
+fn between_bands(from: i16, to: i16, counter: Counter) -> Stretch {
+  (depth, reach) = (max(counter.depth, 1), counter.clearance)
+  (near, far) = (max(depth - reach, 1), depth + reach)
+
+  // A place is rounded toward 0, which may take it up to a millimeter into the band.
+  (low, high) = (from + band_of(counter) + 1, to - band_of(counter) - 1)
+  start = max(max(low * near, low * far).ceil_div(depth), -32_767)
+  end = min(min(high * near, high * far).floor_div(depth), 32_767)
+  Stretch { start: u16.wrap(start), size: u16(max(end - start + 1, 0)) }
+}

@@ -1,7 +1,7 @@
 // The proofs start from a Counter. These start from a sensor and the parcel that was really there,
 // and know nothing of how calibration works.
 
-import parcel { Counter, Limit, Point, ShippingClass, calibrate, measure }
+import parcel { Counter, Distance, Limit, Point, ShippingClass, calibrate, measure }
 import random { Rng }
 import ../demo/sensor { Block, Sensor }
 
@@ -215,6 +215,16 @@ test "whatever the sensor, a carton gets no class that it misses, and does get o
   expect found.quote(1, classes).class == classes[4]
 }
 
+// Noise may move the median by a millimeter, which puts the worst readings beyond the clearance.
+fn accepted(empty_scan: [Point], clearance: Distance) -> Counter? {
+  calibrate(empty_scan, clearance) catch problem {
+    depths = empty_scan.map(point => Int(point.z)).filter(z => z > 0).sorted()
+    expect problem == :not_empty_and_level
+    expect depths.any(z => (z - depths[depths.size / 2]).abs() > clearance)
+    none
+  }
+}
+
 test "on any countertop that's accepted, a carton gets no class whose height it misses" (
   seed: u32,
 ) {
@@ -247,5 +257,6 @@ test "on any countertop that's accepted, a carton gets no class whose height it 
   }
 
   classes = priced_in_order([missed, :max_sides(200, 200, height + 2 * clearance + 3)])
-  expect measure(scans[1], calibrate(scans[0], clearance)).quote(1, classes).class == classes[1]
+  counter = accepted(scans[0], clearance) else return
+  expect measure(scans[1], counter).quote(1, classes).class == classes[1]
 }

@@ -40,6 +40,8 @@ pub data Sensor {
   roll: F64 = 0.0,
   // How much its lens pushes the corners out, or pulls them in if this is less than 0.
   distortion: F64 = 0.0,
+  // How much higher it hangs than a meter.
+  raised: F64 = 0.0,
   seed: Int = 1,
 }
 
@@ -66,14 +68,15 @@ pub fn Sensor.scan(self, blocks: [Block]) -> List<Point> {
   rows = whole(F64(view.max_y - view.min_y) / row_spacing) + 1
   columns = whole(F64(view.max_x - view.min_x) / @spacing) + 1
   turns = blocks.map(block => (block.degrees.to_radians().cos(), block.degrees.to_radians().sin()))
-  var surface = List.filled(columns, F64(depth))
+  base = F64(depth) + @raised
+  var surface = List.filled(columns, base)
   points.reserve_exact(rows * columns)
   for row in 0..rows {
     down = F64(view.min_y) + F64(row) * row_spacing
     for column in 0..columns {
       (x, y) = @ray(F64(view.min_x) + F64(column) * @spacing, down)
-      var z = F64(depth)
-      for i, block in blocks { z = min(z, block.hit_depth(turns[i], x, y) else z) }
+      var z = base
+      for i, block in blocks { z = min(z, block.hit_depth(turns[i], x, y, base) else z) }
 
       (beside, before) = (surface[max(column - 1, 0)], replace(edit surface[column], z))
       step = if (beside - z).abs() > (before - z).abs() { beside - z } else { before - z }
@@ -90,20 +93,21 @@ pub fn Sensor.scan(self, blocks: [Block]) -> List<Point> {
 }
 
 // The depth at which a ray enters the block, if the ray moves by x and y for each unit of depth.
-fn Block.hit_depth(self, turn: (F64, F64), x: F64, y: F64) -> F64? {
+// The countertop is at `base`.
+fn Block.hit_depth(self, turn: (F64, F64), x: F64, y: F64, base: F64) -> F64? {
   (cos, sin) = turn
   (slope_along, middle_along) = (x * cos + y * sin, @x * cos + @y * sin)
   (slope_across, middle_across) = (y * cos - x * sin, @y * cos - @x * sin)
   along = depths_between(slope_along, middle_along, @length)
   across = depths_between(slope_across, middle_across, @width)
-  var z = max(F64(depth) - @height, max(along.0, across.0))
-  leaves = min(F64(depth), min(along.1, across.1))
+  var z = max(base - @height, max(along.0, across.0))
+  leaves = min(base, min(along.1, across.1))
 
   // A round shape is found by stepping down the ray.
   while z <= leaves {
     u = 2.0 * (slope_along * z - middle_along) / @length
     v = 2.0 * (slope_across * z - middle_across) / @width
-    if @shape.has(u, v, 2.0 * (F64(depth) - z) / @height - 1.0) { return z }
+    if @shape.has(u, v, 2.0 * (base - z) / @height - 1.0) { return z }
     z += 1.0
   }
 

@@ -22,6 +22,11 @@ pub data Block {
   shape: Shape = :cuboid,
 }
 
+// How much deeper the countertop is for each millimeter of x and of y. What's on it goes with it.
+pub data Countertop { fall_x: F64 = 0.0, fall_y: F64 = 0.0 }
+
+fn Countertop.drop_at(self, x: F64, y: F64) -> F64 { @fall_x * x + @fall_y * y }
+
 pub data Sensor {
   // The millimeters between readings on the countertop.
   spacing: F64,
@@ -62,7 +67,7 @@ fn turned(x: F64, y: F64, degrees: F64) -> (F64, F64) {
 }
 
 // Casts a ray for each reading, row by row.
-pub fn Sensor.scan(self, blocks: [Block]) -> List<Point> {
+pub fn Sensor.scan(self, blocks: [Block], countertop: Countertop = Countertop {}) -> List<Point> {
   var rng = random.new(@seed), points = List<Point>()
   row_spacing = @spacing * @row_stretch
   rows = whole(F64(view.max_y - view.min_y) / row_spacing) + 1
@@ -77,6 +82,7 @@ pub fn Sensor.scan(self, blocks: [Block]) -> List<Point> {
       (x, y) = @ray(F64(view.min_x) + F64(column) * @spacing, down)
       var z = base
       for i, block in blocks { z = min(z, block.hit_depth(turns[i], x, y, base) else z) }
+      z += countertop.drop_at(x * z, y * z)
 
       (beside, before) = (surface[max(column - 1, 0)], replace(edit surface[column], z))
       step = if (beside - z).abs() > (before - z).abs() { beside - z } else { before - z }

@@ -3,7 +3,7 @@
 
 import parcel { Counter, Distance, Limit, Point, ShippingClass, calibrate, measure }
 import random { Rng }
-import ../demo/sensor { Block, Sensor }
+import ../demo/sensor { Block, Countertop, Sensor }
 
 fn between(edit rng: Rng, low: F64, high: F64) -> F64 { low + (high - low) * rng.float() }
 
@@ -169,6 +169,50 @@ test "checking the countertop changes no answer for a whole frame, wherever the 
   var frame = later.scan([near_the_edge(edit rng, counter)])
   if rng.chance(0.3) { rng.shuffle(edit frame) }
   expect is_measured(frame, counter) == is_measured(frame, Counter { ..counter, border: none })
+}
+
+// It's off by no more than `most` anywhere that the sensor sees.
+fn any_slope(edit rng: Rng, overhead: Sensor, most: F64) -> Countertop {
+  (x, y) = (between(edit rng, -1.0, 1.0), between(edit rng, -1.0, 1.0))
+  places = Sensor { ..overhead, noise: 0.0 }.scan([])
+  run = places.map(p => (x * F64(p.x) + y * F64(p.y)).abs()).max() else panic("it has readings")
+  Countertop { fall_x: most * x / run, fall_y: most * y / run }
+}
+
+test "on any countertop, a sensor is refused if it's 2 mm off, and not if it's where it was" (
+  seed: u32,
+) {
+  var rng = random.new(seed)
+
+  // The noise and the slope share the usual clearance.
+  noise = flaw(edit rng, 5.0).abs()
+  overhead = Sensor { ..any_sensor(edit rng), noise, raised: flaw(edit rng, 0.5) }
+  countertop = any_slope(edit rng, overhead, flaw(edit rng, 5.0 - noise))
+  counter = accepted(overhead.scan([], countertop), 5) else return
+  carton = on_ray(small_carton, middle_of(counter))
+  later = Sensor { ..overhead, dust: 0.002, dropouts: flaw(edit rng, 0.2).abs(), seed: seed / 2 }
+  frame = later.scan([carton], countertop)
+  expect is_measured(frame, counter) == is_measured(frame, Counter { ..counter, border: none })
+
+  for way in [1.0, -1.0] {
+    moved = Sensor { ..later, raised: later.raised + way * (2.0 + flaw(edit rng, 10.0).abs()) }
+    expect not is_measured(moved.scan([carton], countertop), counter)
+  }
+}
+
+test "a sensor that's been knocked is refused, though it's as high as it was in the middle" (
+  seed: u32,
+) {
+  var rng = random.new(seed)
+  overhead = Sensor { spacing: 8.0, noise: flaw(edit rng, 2.0).abs(), seed }
+  drop = between(edit rng, 3.0, 5.0) * (if rng.chance(0.5) { 1.0 } else { -1.0 })
+  leaning = if rng.chance(0.5) {
+    Countertop { fall_x: drop / 400.0 }
+  } else {
+    Countertop { fall_y: drop / 300.0 }
+  }
+
+  expect not is_measured(overhead.scan([small_carton], leaning), calibrate(overhead.scan([])))
 }
 
 const small_carton = Block { length: 150.0, width: 100.0, height: 32.0 }

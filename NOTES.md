@@ -3,7 +3,6 @@
 ## Open questions
 - **Should a parcel be refused unless there's countertop all around it?** `measure` only looks for it along the sides of the view. So these get a quote that's too cheap, with no warning. Asking for countertop would catch them, but would refuse a counter with a dark mat, and a caller that sends only the parcel's points.
   - A parcel that's partly in black film, which returns no reading.
-  - A sensor that has moved since it was calibrated. If it's 10 mm higher, a parcel of 32 mm goes as a letter.
 - **Should the margin allow for round parcels?** It covers the gaps between readings. But the far side of a tube or a padded bag curves out of sight when it's away from the middle. A tube of 250 mm that's 100 mm off center measures 239, where the margin is 5 mm. A larger `side_margin` covers that, and costs cartons more.
 - **What about an envelope that's thinner than the clearance?** Only its lump is seen. One of 500 x 400 x 4 mm with a lump of 15 mm goes as a letter. A lower `clearance` sees it, if the sensor is quiet enough.
 - **What does the sensor send?** SPEC.md says only "points in millimeters". We take whole millimeters, measured from a sensor that looks straight down. If it's mounted at a tilt, the caller has to level the points first.

@@ -62,16 +62,18 @@ That prints `300 x 200 x 80 mm: Small`. demo/main.stet goes further, with a nois
 | `side_margin`, `height_margin` | 2 spacings + 1 mm, and 2 mm | A class has to fit even if the measured sides are off by this much. If the countertop is noisy or slopes, calibration raises the second to 1 mm more than its worst reading is off by |
 | `border` | From calibration, and otherwise `none` | What a scan has to show of the countertop, as below |
 
-**The countertop** has to show along all four sides of the view, or a scan that would be measured gets `:countertop_not_found`. To send only a parcel's points, turn that off with `Counter { ..counter, border: none }`. It's off for a counter that's built from known numbers.
+**The countertop** has to show along all four sides of the view, where calibration found it, or a scan that would be measured gets `:countertop_not_found`. To send only a parcel's points, turn that off with `Counter { ..counter, border: none }`. It's off for a counter that's built from known numbers.
 - **The largest gap that's let through is ten spacings** from one reading to the next, or 40 mm at a spacing of 4. A reading counts if it's in the outer three quarters of the edge band, or further out.
 - If shorter gaps meet at a corner, a parcel that reaches that corner is refused too.
+- **The largest move that's let through reads as 1 mm,** up or down, on the average of the four sides. Readings are rounded, so a sensor with no noise may have moved by just under 2 mm. No side may be over 2 mm deeper, as one is if the sensor was knocked out of level.
+- Noise isn't taken for a move, so those two limits grow to five times the noise that's left after averaging, if that's more. It takes a sensor that's both coarse and noisy, such as a spacing of 20 mm with depths off by over 4 mm. Far beyond that, a move of 2 mm may be let through.
 
 The package can't measure what the sensor doesn't see, and **gives too small a box with no warning** for:
 - black film that returns no reading, or an end that lies in rows that were lost from the middle of a frame, if they leave no more than the largest gap.
 - the far side of a tube or a padded bag that's away from the middle. That can be more than the margin.
 - any part that's no higher than the clearance, such as the thin envelope around a lump.
 
-Calibrate again whenever the sensor moves, since `measure` can't tell.
+Calibrate again whenever the sensor moves, or you crop its frames differently.
 
 ## What's proved
 
@@ -106,7 +108,7 @@ These hold for every scan, counter and table. The claims are in parcel.stet, apa
 ## What's only tested
 
 - The settings that calibration gives, and which scans it refuses. These are compared with the plain version.
-- Which scans get `:countertop_not_found`. That's compared with the plain version, and tried on whole frames and on ones that are cut anywhere.
+- Which scans get `:countertop_not_found`. That's compared with the plain version, and tried on whole frames, on ones that are cut anywhere, and on sensors that have moved.
 - Which class or face wins a tie, and that a bulge names the cheapest class that it reaches.
 - The amount of each miss, beyond its being more than 0, and the corners.
 - That with a calibrated counter, a parcel at the scan's real edge is refused, and the margins cover a carton. That was tried only on simulated sensors: tilted by up to 15 degrees, turned, noisy, with a distorting lens or widely spaced rows, and over a sloping countertop.
@@ -141,7 +143,7 @@ It's fastest when a point's neighbors are beside it in the scan. So scans that a
 
 | Step | In src/ |
 |-|-|
-| Calibration finds the countertop, the spacing, and the view that the readings cover | calibration.stet, coverage.stet |
+| Calibration finds the countertop, the spacing, the view that the readings cover, and their noise | calibration.stet, coverage.stet, surface.stet |
 | Each core reads stripes of the scan, drops the countertop, and keeps the points that have neighbors in their own stripe | stripes.stet, patches.stet |
 | It also notes the countertop along the view's sides, which is judged once they're all done | sighting.stet, border.stet |
 | The few that are left are looked up in the other stripes | doubts.stet |

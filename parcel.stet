@@ -30,6 +30,8 @@ pub type Point = points.Point
 
 pub type Counter = counter.Counter
 pub type Border = counter.Border
+pub type Level = counter.Level
+pub type Micrometers = counter.Micrometers
 pub type View = counter.View
 pub type Distance = counter.Distance
 pub type Spacing = counter.Spacing

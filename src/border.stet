@@ -1,8 +1,10 @@
-// Decides whether a scan shows the countertop along all four sides of the view.
+// Decides whether a scan shows the countertop along all four sides of the view, where calibration
+// found it.
 
 import ./cloud { Cloud }
-import ./counter { Border }
+import ./counter { Border, Level }
 import ./sighting { Sighting, band_of, place_of }
+import ./surface { noise_limit }
 
 // `parcel` is what was retained of the scan.
 pub fn shows_countertop(sighting: Sighting, border: Border, parcel: Cloud) -> Bool {
@@ -10,7 +12,24 @@ pub fn shows_countertop(sighting: Sighting, border: Border, parcel: Cloud) -> Bo
     if has_gap(sighting.along(side), border.longest_gap) { return false }
   }
 
-  not reaches_cut_corner(parcel, sighting)
+  levels = sighting.levels() else return false
+  not has_moved(levels, border) and not reaches_cut_corner(parcel, sighting)
+}
+
+// A move of 2 mm has to be told from none, so the line is halfway between, on the average of the
+// four sides. A sensor that's been knocked out of level may keep its average, but then has a side
+// that's deeper. One side that's nearer may only have something thin lying on it.
+fn has_moved(levels: [Level; 4], border: Border) -> Bool {
+  var shifts = 0.0, variances = 0.0
+  for side in 0..4 {
+    (now, before) = (levels[side], border.levels[side])
+    shift = F64(now.depth - before.depth)
+    variance = F64(border.noise).powi(2) * (1.0 / F64(now.readings) + 1.0 / F64(before.readings))
+    if shift > 2000.0 and shift > noise_limit(variance) { return true }
+    (shifts, variances) = (shifts + shift, variances + variance)
+  }
+
+  shifts.abs() / 4.0 > 1000.0 and shifts.abs() > noise_limit(variances)
 }
 
 // Whether it's ever more than `longest` from one reading to the next, or to an end of the side.

@@ -6,7 +6,9 @@ import ./counter { Border, Counter, Distance, Sieve, sieve_for }
 import ./coverage { bounds_of, covered_view, spacing_of }
 import ./points { Point, lanes }
 import ./polygon { Corner }
-import ./specks { retained }
+import ./sighting { Sighting }
+import ./specks { retained, sift }
+import ./surface { Surface }
 
 pub type CalibrationError = too_few_readings | not_empty_and_level
 
@@ -30,15 +32,19 @@ pub fn counter_from(empty_scan: [Point], clearance: Distance) -> Counter fails C
   view = covered_view(places, bounds, spacing) else fail :too_few_readings
   usual = Counter(depth, view, spacing)
   height_margin = max(usual.height_margin, height_error(countertop, depth))
-  border = Border { longest_gap: 10 * spacing }
-  counter = Counter { ..usual, clearance, height_margin, border }
+  counter = Counter { ..usual, clearance, height_margin }
 
   // A second surface is refused even if it's lower, since the first may then be a large parcel's
   // lid, and every height would come out too small.
   others = empty_scan.filter(point => (point.z > 0) & ((point.z < nearest) | (point.z > furthest)))
   left = retained(others, Sieve { ..sieve_for(counter), deepest: i16.max_value() })
   if left.size() > 0 { fail :not_empty_and_level }
-  counter
+
+  var sighting: Sighting? = Sighting(counter)
+  _ = sift(empty_scan, sieve_for(counter), edit sighting)
+  levels = sighting?.levels() else fail :too_few_readings
+  noise = Surface(countertop, places, bounds, spacing).noise()
+  Counter { ..counter, border: Border { longest_gap: 10 * spacing, levels, noise } }
 }
 
 // The depth of a reading.
@@ -84,6 +90,8 @@ inline fn count_from(depths: [i16], least: i16) -> Int {
 
 // Returns where each reading's ray meets the countertop, or none if one is beyond a Point's range.
 simd fn places_of(readings: [Point], depth: Distance) -> List<Corner>? {
+  claim if result is some(places) { places.size == readings.size }
+
   simd512.enable()
   var places = List.filled(readings.size, Corner { x: 0, y: 0 }), all_fit = true
   for i, point in readings {

@@ -39,6 +39,20 @@ pub data Counter {
 pub data Border {
   // The longest stretch of a side that may have none.
   longest_gap: Size,
+  // Where calibration found it, along the sides at `min_x`, `max_x`, `min_y` and `max_y`.
+  levels: [Level; 4],
+  // The standard deviation of a reading's depth.
+  noise: Micrometers,
+}
+
+// The average depth of some readings.
+pub data Level { depth: Micrometers, readings: Size } where readings > 0
+
+pub type Micrometers = Size
+
+// Rounds a length that's no longer than a Point can express.
+pub fn micrometers(millimeters: F64) -> Micrometers {
+  (1000.0 * millimeters).round().to_int_clamped(0, 32_767_000)
 }
 
 // The millimeters between neighboring readings on the countertop, rounded up. If rows and columns

@@ -4,8 +4,8 @@
 import masks
 import ./batches { Batch }
 import ./columns { Columns, first }
-import ./counter { Counter, Distance, View }
-import ./points { Point, first_lanes, lanes }
+import ./counter { Counter, Distance, Level, View, micrometers }
+import ./points { Point, first_lanes, has_lane, lanes }
 import ./scratch
 
 // The sides at `min_x`, `max_x`, `min_y` and `max_y`, in that order.
@@ -14,6 +14,10 @@ pub type ViewSide = Int where 0 <= it < 4
 // The countertop has to be a little further out than a parcel may come. Otherwise a frame could end
 // on a row that rounding puts within the edge band for the one, and clear of it for the other.
 pub fn band_of(counter: Counter) -> Distance { counter.edge_band * 3 / 4 }
+
+// The depths that go into a level reach a little beyond the clearance. Otherwise a move would push
+// part of the noise out of them, and seem smaller than it is.
+fn reach_of(counter: Counter) -> Distance { min(counter.clearance + 2, 32_767) }
 
 // Where a reading's ray meets the countertop, from the corner at `min_x` and `min_y`. One that's
 // outside the view counts for the nearest place on its sides. Vectors can only divide floats, and
@@ -33,8 +37,20 @@ inline fn offset_between(position: F32, from: i16, to: i16) -> u16 {
 }
 
 // `seen` has a byte for each millimeter of each side, which is 1 if the countertop was seen there.
-pub type Sighting { pub readonly counter: Counter, middle: Middle, seen: List<u8> }
-  where seen.size == start_of(4, counter.view)
+pub type Sighting {
+  pub readonly counter: Counter,
+  middle: Middle,
+  seen: List<u8>,
+  tallies: [Tally; 4] = [Tally {}; 4],
+} where seen.size == start_of(4, counter.view)
+
+// The readings along a side, and their depths added up. These are whole numbers, which floats add
+// exactly and so in any order.
+data Tally { count: F64 = 0.0, total: F64 = 0.0 }
+
+inline fn Tally.add(edit self, other: Tally) {
+  (@count, @total) = (@count + other.count, @total + other.total)
+}
 
 pub fn Sighting.new(counter: Counter) -> Sighting {
   claim result.counter == counter
@@ -61,11 +77,23 @@ pub inline fn Sighting.along(self, side: ViewSide) -> [u8] {
   @seen[start_of(side, @counter.view)..start_of(side + 1, @counter.view)]
 }
 
+// How deep the countertop is along each side, or none if one has no readings.
+pub fn Sighting.levels(self) -> [Level; 4]? {
+  [try @level(0), try @level(1), try @level(2), try @level(3)]
+}
+
+fn Sighting.level(self, side: ViewSide) -> Level? {
+  Tally { count, total } = @tallies[side]
+  readings = try count.to_int(1, 1 << 48)
+  Level { depth: micrometers(total / count), readings }
+}
+
 pub simd fn Sighting.add(edit self, other: Sighting) {
   require other.counter == @counter
   claim @counter == old @counter
 
   for at, mark in other.seen { @seen[at] |= mark }
+  for side in 0..4 { @tallies[side].add(other.tallies[side]) }
 }
 
 // Most of a stripe is in the middle, which is quick to tell. The rest is packed into `outer`, to
@@ -104,10 +132,28 @@ inline fn Sighting.note(edit self, batch: Batch) {
   var xs = [u16(0); lanes], ys = [u16(0); lanes]
   for k in 0..lanes { (xs[k], ys[k]) = place_of(batch.at(k), counter) }
   countertop = batch.select(point => is_within(point, counter.depth, counter.clearance))
-  @mark(0, ys, countertop & masks.bitmask_x32(k => xs[k] <= band))
-  @mark(1, ys, countertop & masks.bitmask_x32(k => width - xs[k] <= band))
-  @mark(2, xs, countertop & masks.bitmask_x32(k => ys[k] <= band))
-  @mark(3, xs, countertop & masks.bitmask_x32(k => height - ys[k] <= band))
+  nearby = batch.select(point => is_within(point, counter.depth, reach_of(counter)))
+  sides = [
+    masks.bitmask_x32(k => xs[k] <= band),
+    masks.bitmask_x32(k => width - xs[k] <= band),
+    masks.bitmask_x32(k => ys[k] <= band),
+    masks.bitmask_x32(k => height - ys[k] <= band),
+  ]
+
+  for side in 0..4 {
+    if sides[side] == 0 { continue }
+    @mark(side, if side < 2 { ys } else { xs }, sides[side] & countertop)
+    @tallies[side].add(tally_of(batch, sides[side] & nearby))
+  }
+}
+
+inline fn tally_of(batch: Batch, chosen: u32) -> Tally {
+  var total = i32(0)
+  for k in 0..lanes {
+    total += if has_lane(chosen, k) { batch.zs[k] } else { 0 }
+  }
+
+  Tally { count: F64(chosen.count_ones()), total: F64(total) }
 }
 
 inline fn is_within(point: Point, depth: Distance, distance: Distance) -> Bool {
@@ -139,7 +185,7 @@ type Stretch { start: u16, size: u16 }
 inline fn Stretch.has(self, value: i16) -> Bool { u16.wrap(value) -% @start < @size }
 
 fn between_bands(from: i16, to: i16, counter: Counter) -> Stretch {
-  (depth, reach) = (max(counter.depth, 1), counter.clearance)
+  (depth, reach) = (max(counter.depth, 1), reach_of(counter))
   (near, far) = (max(depth - reach, 1), depth + reach)
 
   // A place is rounded toward 0, which may take it up to a millimeter into the band.

@@ -1,6 +1,6 @@
 import parcel { Counter, Point, View, calibrate, measure }
 import random
-import ../demo/sensor { Block, Sensor, Shape }
+import ../demo/sensor { Block, Countertop, Sensor, Shape }
 import ./plain
 
 fn counter_for(spacing: Int) -> Counter { Counter(sensor.depth, sensor.view, spacing) }
@@ -106,7 +106,7 @@ test "a small parcel of any shape, in a scan that four cores share, matches it t
   expect outcome(scan, counter) == plain.measure(scan, counter)
 }
 
-test "so do frames with gaps along their sides, and a parcel near a corner" (seed: u32) {
+test "so do frames with gaps, from a sensor that may have moved a little" (seed: u32) {
   var rng = random.new(seed)
   overhead = Sensor { spacing: 7.5, noise: F64(rng.below(4)), roll: F64(rng.below(3)), seed }
   counter = calibrate(overhead.scan([]))
@@ -119,7 +119,9 @@ test "so do frames with gaps along their sides, and a parcel near a corner" (see
     y: F64(y * (counter.view.max_y - rng.between(48, 68))),
   }
 
-  var scan = Sensor { ..overhead, dust: 0.002, dropouts: 0.1 }.scan([block])
+  raised = if rng.chance(0.6) { 0.0 } else { F64(rng.between(-15, 15)) / 10.0 }
+  countertop = Countertop { fall_x: if rng.chance(0.8) { 0.0 } else { 0.005 } }
+  var scan = Sensor { ..overhead, dust: 0.002, dropouts: 0.1, raised }.scan([block], countertop)
   (corner, start, gap) = (rng.between(620, 700), rng.between(-400, 400), rng.between(0, 90))
   scan.retain(
     p => x * p.x + y * p.y < corner and (p.y * y > -250 or not (start < p.x < start + gap))

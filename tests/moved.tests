@@ -21,3 +21,19 @@ test "it measures rightly once it's calibrated again" {
   moved = Sensor { ..overhead, raised: 10.0 }
   expect answer(moved.scan([carton]), calibrate(moved.scan([]))) == "32 mm high, Parcel"
 }
+
+test "a move of 1 mm is let through" {
+  moved = Sensor { ..overhead, raised: each(1.0, -1.0) }
+  expect measure(moved.scan([carton]), calibrate(overhead.scan([]))) succeeds
+}
+
+test "a thin envelope at one side of the view isn't taken for a move" {
+  thin = Block { length: 229.0, width: 324.0, height: 4.0, x: 300.0 }
+  expect measure(overhead.scan([carton, thin]), calibrate(overhead.scan([]))) succeeds
+}
+
+test "nor is noise, even if there are too few readings to average it out" (seed: u32) {
+  rough = Sensor { spacing: 20.0, noise: 11.0, seed }
+  counter = calibrate(rough.scan([]), clearance: 12)
+  expect measure(Sensor { ..rough, seed: Int(seed) + 1 }.scan([carton]), counter) succeeds
+}

@@ -4,7 +4,7 @@
 
 import ../parcel { retained_points }
 import ../src/calibration { CalibrationError }
-import ../src/counter { Border, Counter, View, is_clear_of_edge }
+import ../src/counter { Border, Counter, Level, View, is_clear_of_edge }
 import ../src/footprint { from_above, furthest, is_box_of, is_first_smallest, is_lengthwise }
 import ../src/footprint { is_smaller, is_snuggest, smaller_is_ordered, span, toward, furthest_is }
 import ../src/points { Point }
@@ -71,6 +71,8 @@ fn shows_countertop(scan: [Point], parcel: [Point], counter: Counter, border: Bo
     if gaps_in(stops).any(gap => gap > border.longest_gap) { return false }
   }
 
+  if has_moved(levels_in(scan, counter) else return false, border) { return false }
+
   // At each corner, how far the readings along one side stop short of the other.
   for (one, other) in [(0, 2), (0, 3), (1, 2), (1, 3)] {
     bare_one = sides[other].map(insets => insets[one]).min() else Int.max_value() / 2
@@ -84,6 +86,35 @@ fn shows_countertop(scan: [Point], parcel: [Point], counter: Counter, border: Bo
 
   true
 }
+
+fn levels_in(scan: [Point], counter: Counter) -> [Level; 4]? {
+  nearby = scan.filter(p => p.z > 0 and (p.z - counter.depth).abs() <= counter.clearance + 2)
+  var levels = List<Level>()
+  for side in 0..4 {
+    along = nearby.filter(point => insets_of(point, counter)[side] <= counter.edge_band * 3 / 4)
+    if along.is_empty() { return none }
+    depth = mean(along.map(point => Int(point.z)))
+    levels.push(Level { depth: whole(1000.0 * depth), readings: along.size })
+  }
+
+  [levels[0], levels[1], levels[2], levels[3]]
+}
+
+// The average is over 1 mm off, or a side is over 2 mm deeper, and it's five times the noise.
+fn has_moved(levels: [Level; 4], border: Border) -> Bool {
+  shifts = List.filled_by(4, side => F64(levels[side].depth - border.levels[side].depth))
+  variances = List.filled_by(4, side => {
+    F64(border.noise).powi(2)
+      * (1.0 / F64(levels[side].readings) + 1.0 / F64(border.levels[side].readings))
+  })
+
+  (shifts.sum() / 4.0).abs() > max(1000.0, 5.0 * (variances.sum() / 16.0).sqrt())
+    or [0, 1, 2, 3].any(side => shifts[side] > max(2000.0, 5.0 * variances[side].sqrt()))
+}
+
+fn mean(numbers: [Int]) -> F64 { F64(numbers.sum()) / F64(numbers.size) }
+
+fn whole(number: F64) -> Int { number.round().to_int() else panic("it's finite") }
 
 // How far a reading's ray is inside the sides at `min_x`, `max_x`, `min_y` and `max_y`.
 fn insets_of(point: Point, counter: Counter) -> [Int; 4] {
@@ -201,12 +232,37 @@ pub fn calibrate(empty_scan: [Point], clearance: Int) -> Counter fails Calibrati
   view = covered_view(places, bounds, spacing) else fail :too_few_readings
   unevenness = countertop.map(point => (point.z - depth).abs()).max() else panic("it has readings")
   height_margin = max(unevenness + 1, 2)
-  border = Border { longest_gap: 10 * spacing }
-  counter = Counter { ..Counter(depth, view, spacing), clearance, height_margin, border }
+  counter = Counter { ..Counter(depth, view, spacing), clearance, height_margin }
   others = readings.filter(point => (point.z - depth).abs() > clearance)
   left = without_specks(others, counter.speck_reach, counter.speck_neighbors)
   if not left.is_empty() { fail :not_empty_and_level }
-  counter
+
+  var cells = Map<(Int, Int), List<Int>>()
+  for i, (x, y) in places {
+    cell = ((x - bounds.min_x) / spacing, (y - bounds.min_y) / spacing)
+    cells.get_or_insert(cell, []).push(countertop[i].z)
+  }
+
+  levels = levels_in(empty_scan, counter) else fail :too_few_readings
+  Counter {
+    ..counter,
+    border: Border { longest_gap: 10 * spacing, levels, noise: noise_in(cells) },
+  }
+}
+
+// Each cell has the depths of its readings.
+fn noise_in(cells: Map<(Int, Int), List<Int>>) -> Int {
+  var squares = 0.0, weights = 0.0
+  for (x, y), b in cells {
+    for (dx, dy) in [(1, 0), (0, 1)] {
+      a = cells.get((x - dx, y - dy)) else continue
+      c = cells.get((x + dx, y + dy)) else continue
+      squares += (mean(a) - 2.0 * mean(b) + mean(c)).powi(2)
+      weights += 1.0 / F64(a.size) + 4.0 / F64(b.size) + 1.0 / F64(c.size)
+    }
+  }
+
+  if weights == 0.0 { 0 } else { whole(1000.0 * (squares / weights).sqrt()) }
 }
 
 fn bounds_of(places: [(Int, Int)]) -> View? {

@@ -34,6 +34,8 @@ pub data Sensor {
   row_stretch: F64 = 1.0,
   // The most that a depth is off by.
   noise: F64 = 0.0,
+  // The standard deviation of bell-shaped noise, on top of that.
+  bell_noise: F64 = 0.0,
   // The share of readings that hit dust, and the share that are lost.
   dust: F64 = 0.0,
   dropouts: F64 = 0.0,
@@ -89,6 +91,7 @@ pub fn Sensor.scan(self, blocks: [Block], countertop: Countertop = Countertop {}
       if @strays > 0.0 and step.abs() > 10.0 and rng.chance(@strays) { z += step * rng.float() }
 
       z += @noise * (2.0 * rng.float() - 1.0)
+      if @bell_noise > 0.0 { z += @bell_noise * rng.normal() }
       if rng.chance(@dust) { z *= 0.2 + 0.7 * rng.float() }
       if rng.chance(@dropouts) { z = 0.0 }
       points.push(Point { x: i16(whole(x * z)), y: i16(whole(y * z)), z: i16(whole(z)) })

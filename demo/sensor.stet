@@ -23,9 +23,17 @@ pub data Block {
 }
 
 // How much deeper the countertop is for each millimeter of x and of y. What's on it goes with it.
-pub data Countertop { fall_x: F64 = 0.0, fall_y: F64 = 0.0 }
+pub data Countertop { fall_x: F64 = 0.0, fall_y: F64 = 0.0, hollow: Hollow? = none }
 
-fn Countertop.drop_at(self, x: F64, y: F64) -> F64 { @fall_x * x + @fall_y * y }
+// A square that's deeper than the rest by `drop`, with its middle at x and y.
+pub data Hollow { x: F64, y: F64, side: F64, drop: F64 }
+
+fn Countertop.drop_at(self, x: F64, y: F64) -> F64 {
+  fall = @fall_x * x + @fall_y * y
+  hollow = @hollow else return fall
+  is_inside = max((x - hollow.x).abs(), (y - hollow.y).abs()) <= hollow.side / 2.0
+  if is_inside { fall + hollow.drop } else { fall }
+}
 
 pub data Sensor {
   // The millimeters between readings on the countertop.

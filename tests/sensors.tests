@@ -3,7 +3,7 @@
 
 import parcel { Counter, Distance, Limit, Point, ShippingClass, calibrate, measure }
 import random { Rng }
-import ../demo/sensor { Block, Countertop, Sensor }
+import ../demo/sensor { Block, Countertop, Hollow, Sensor }
 
 fn between(edit rng: Rng, low: F64, high: F64) -> F64 { low + (high - low) * rng.float() }
 
@@ -303,4 +303,82 @@ test "on any countertop that's accepted, a carton gets no class whose height it 
   classes = priced_in_order([missed, :max_sides(200, 200, height + 2 * clearance + 3)])
   counter = accepted(scans[0], clearance) else return
   expect measure(scans[1], counter).quote(1, classes).class == classes[1]
+}
+
+// Its noise is evenly spread or bell-shaped, and seldom beyond `most`.
+fn with_noise(edit rng: Rng, overhead: Sensor, most: F64) -> Sensor {
+  if rng.chance(0.5) {
+    Sensor { ..overhead, noise: most }
+  } else {
+    Sensor { ..overhead, noise: 0.0, bell_noise: most / 4.0 }
+  }
+}
+
+test "over a level countertop, a box gets a class with 2 mm to spare, whatever the noise" (
+  seed: u32,
+) {
+  var rng = random.new(seed)
+  clearance = rng.between(2, 12)
+  quiet = Sensor { ..any_sensor(edit rng), raised: flaw(edit rng, 0.5) }
+  overhead = with_noise(edit rng, quiet, flaw(edit rng, F64(clearance - 1)).abs())
+  var empty_scan = any_empty_scan(edit rng, overhead)
+  for _ in 0..rng.below(20) {
+    edit stray = empty_scan[rng.below(empty_scan.size)]
+    if stray.z > 0 {
+      stray.z = i16(sensor.depth + rng.between(-clearance, clearance))
+    }
+  }
+
+  counter = accepted(empty_scan, clearance) else return
+  found = measure(overhead.scan([on_ray(small_carton, middle_of(counter))]), counter)
+  height = found.box.height
+  classes = priced_in_order([:max_sides(900, 900, height + 1), :max_sides(900, 900, height + 2)])
+  expect found.quote(1, classes).class == classes[1]
+}
+
+test "in a hollow or on a hump, a carton gets no class whose height it misses" (seed: u32) {
+  var rng = random.new(seed)
+
+  // The noise, the slope and the hollow share the clearance.
+  clearance = rng.between(3, 12)
+  noise = flaw(edit rng, F64(clearance - 1)).abs()
+  overhead = with_noise(edit rng, Sensor { spacing: 10.0, seed }, noise)
+  fall = flaw(edit rng, F64(clearance - 1) - noise)
+  drop = (F64(clearance - 1) - noise - fall.abs()) * (if rng.chance(0.8) { 1.0 } else { -1.0 })
+
+  // With noise, a top needs more than a few readings.
+  side = (if noise == 0.0 { 35.0 } else { 70.0 }) + flaw(edit rng, 100.0).abs()
+  (x, y) = (between(edit rng, -270.0, 270.0), between(edit rng, -170.0, 170.0))
+  hollow = Hollow { x, y, side: side + 1.0 + flaw(edit rng, 100.0).abs(), drop }
+  countertop = Countertop { ..any_slope(edit rng, overhead, fall), hollow }
+  counter = accepted(overhead.scan([], countertop), clearance) else return
+
+  height = rng.between(28, 32)
+  carton = Block {
+    length: side,
+    width: side,
+    height: F64(height) + between(edit rng, -0.9, 0.9),
+    x,
+    y,
+  }
+
+  later = Sensor { ..overhead, seed: seed / 2 }
+
+  // With no margin on the sides, only the height decides.
+  found = measure(later.scan([carton], countertop), Counter { ..counter, side_margin: 0 })
+
+  // The margin against a minimum goes by the worst reading, and a noisy hump may not have shown it.
+  if carton.height <= F64(height) and drop < 0.0 and noise > 0.0 { return }
+
+  // The first is out by less than a millimeter, and the second has room to spare.
+  (length, width) = (found.box.length, found.box.width)
+  missed: Limit = if carton.height > F64(height) {
+    :max_sum_of_sides(length + width + height)
+  } else {
+    :min_sides(length, width, height)
+  }
+
+  classes =
+    priced_in_order([missed, :max_sum_of_sides(length + width + height + 2 * clearance + 3)])
+  expect found.quote(1, classes).class == classes[1]
 }

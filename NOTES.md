@@ -21,6 +21,7 @@
 7. If I press in the bulge that I'm shown, the box fits the cheaper class that I was promised.
 8. A parcel that's cut off by the real edge of its frame gets no quote from a calibrated counter.
 9. A whole frame from a sensor that hasn't moved never gets `:countertop_not_found`.
+10. A carton never gets a class whose maximum or minimum height it misses, on any countertop that calibration accepts.
 
 ## Other rules
 - Everything that's retained goes in one box, so a pen that's left beside the parcel makes it larger. So do four or more specks close together, and stray readings that trail from a rim.
@@ -31,5 +32,5 @@
 - If classes tie on price, the first in the table wins. A class with no limits takes anything.
 - A bulge is only as deep as it takes to reach some cheaper class. If that reaches several, it names the cheapest.
 - Calibration refuses a scan that shows a second surface, even a lower one such as the floor, since it can't tell a countertop from a large parcel's lid. Crop the floor out, or give the numbers to `Counter`.
-- The height margin goes by the countertop's worst reading, so one stray that's within the clearance raises it for every parcel.
+- Against a minimum, one stray that's within the clearance raises the height margin for every parcel. Against a maximum it takes four or more close together, and only a countertop that's deeper counts, since a hump can't make a parcel read low.
 - The view is a rectangle whose sides run along x and y. Calibration cuts it down until it has readings all along each side, so a sensor that's turned or tilted loses some of what it sees. So does a dark mat that lies across the edge, and if no view is left, that's `:too_few_readings`.

@@ -59,7 +59,8 @@ That prints `300 x 200 x 80 mm: Small`. demo/main.stet goes further, with a nois
 | `clearance` | 5 mm | Anything no higher than this is countertop |
 | `speck_neighbors`, `speck_reach` | 3, and 3 spacings | A point needs this many others within this reach on all three axes, or it's a speck |
 | `edge_band` | 2 spacings | A point this close to the side of the view touches the edge. The view narrows toward the sensor |
-| `side_margin`, `height_margin` | 2 spacings + 1 mm, and 2 mm | A class has to fit even if the measured sides are off by this much. If the countertop is noisy or slopes, calibration raises the second to 1 mm more than its worst reading is off by |
+| `side_margin`, `height_margin` | 2 spacings + 1 mm, and 2 mm | A class has to fit even if the measured sides are off by this much. If the countertop slopes or has hollows, calibration raises the second to 1 mm more than its lowest part is off by. Noise and lone strays add nothing |
+| `noise_margin` | 0 mm | Against a minimum, this takes the place of `height_margin` if it's larger. Calibration makes it 1 mm more than the countertop's worst reading is off by |
 | `border` | From calibration, and otherwise `none` | What a scan has to show of the countertop, as below |
 
 **The countertop** has to show along all four sides of the view, where calibration found it, or a scan that would be measured gets `:countertop_not_found`. To send only a parcel's points, turn that off with `Counter { ..counter, border: none }`. It's off for a counter that's built from known numbers.
@@ -72,6 +73,8 @@ The package can't measure what the sensor doesn't see, and **gives too small a b
 - black film that returns no reading, or an end that lies in rows that were lost from the middle of a frame, if they leave no more than the largest gap.
 - the far side of a tube or a padded bag that's away from the middle. That can be more than the margin.
 - any part that's no higher than the clearance, such as the thin envelope around a lump.
+- a top that's seen by only a few readings, which may read low by the noise. A larger top reads high by it, which is why `height_margin` leaves noise out.
+- a parcel that sits in a hollow that calibration couldn't make out: one under a dark mat, or less than about four spacings wide.
 
 Calibrate again whenever the sensor moves, or you crop its frames differently.
 

@@ -190,6 +190,15 @@ pub fn Parcel.quote(self, grams: Size, classes: [ShippingClass]) -> Quote fails 
     }
   }
 
+  // It does too if every side is smaller by its margin, and the height by as much as noise adds.
+  claim if succeeds {
+    (across, down) = (@counter.side_margin, max(@counter.height_margin, @counter.noise_margin))
+    (length, width) = (max(@box.length - across, 0), max(@box.width - across, 0))
+    every limit in result.class.limits {
+      meets(limit, length, width, max(@box.height - down, 0), grams)
+    }
+  }
+
   // A class is passed over only for a limit that's missed within the counter's own margins.
   claim every class in classes {
     (across, up) = (@counter.side_margin, @counter.height_margin)
@@ -201,7 +210,7 @@ pub fn Parcel.quote(self, grams: Size, classes: [ShippingClass]) -> Quote fails 
             limit,
             max(length - across, 0),
             max(width - across, 0),
-            max(height - up, 0),
+            max(height - max(up, @counter.noise_margin), 0),
             grams,
           )
       }
@@ -263,6 +272,7 @@ fn Parcel.shipment(self, grams: Size) -> Shipment {
     height: @box.height,
     side_margin: @counter.side_margin,
     height_margin: @counter.height_margin,
+    noise_margin: @counter.noise_margin,
     grams,
   }
 }

@@ -30,9 +30,7 @@ pub fn counter_from(empty_scan: [Point], clearance: Distance) -> Counter fails C
   bounds = bounds_of(places) else fail :too_few_readings
   spacing = spacing_of(places, bounds) else fail :too_few_readings
   view = covered_view(places, bounds, spacing) else fail :too_few_readings
-  usual = Counter(depth, view, spacing)
-  height_margin = max(usual.height_margin, height_error(countertop, depth))
-  counter = Counter { ..usual, clearance, height_margin }
+  counter = Counter { ..Counter(depth, view, spacing), clearance }
 
   // A second surface is refused even if it's lower, since the first may then be a large parcel's
   // lid, and every height would come out too small.
@@ -43,15 +41,25 @@ pub fn counter_from(empty_scan: [Point], clearance: Distance) -> Counter fails C
   var sighting: Sighting? = Sighting(counter)
   _ = sift(empty_scan, sieve_for(counter), edit sighting)
   levels = sighting?.levels() else fail :too_few_readings
-  noise = Surface(countertop, places, bounds, spacing).noise()
-  Counter { ..counter, border: Border { longest_gap: 10 * spacing, levels, noise } }
+  surface = Surface(countertop, places, bounds, spacing, depth)
+  noise = surface.noise()
+
+  // A height is taken from `depth`, so a parcel reads low by as much as the countertop under it is
+  // deeper. Noise only raises its top. That and the countertop are each rounded by half a
+  // millimeter.
+  Counter {
+    ..counter,
+    height_margin: max(counter.height_margin, surface.deepest_hollow(depth, noise) + 1),
+    noise_margin: height_error(countertop, depth),
+    border: Border { longest_gap: 10 * spacing, levels, noise },
+  }
 }
 
 // The depth of a reading.
 type Depth = Int where 1 <= it <= 32_767
 
-// A height is taken from `depth`, so slope and noise put it off by as much as they do the
-// countertop's own readings. Those and the parcel's top are each rounded by half a millimeter.
+// Slope and noise together can put a height off by as much as they do the countertop's own
+// readings, and rounding adds a millimeter.
 fn height_error(countertop: [Point], depth: Depth) -> Distance {
   proved require every point in countertop { point.z >= 1 }
 

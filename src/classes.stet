@@ -24,13 +24,15 @@ pub type Limit =
   | max_length_plus_girth(Size)
   | max_volumetric_grams(Size, Divisor)
 
-// What's known of a parcel. Its true sides may differ from these by the margins, either way.
+// What's known of a parcel. Its true sides may differ from these by the margins, either way. The
+// noise margin only counts downward, where it's the larger.
 pub data Shipment {
   length: Side,
   width: Side,
   height: Side,
   side_margin: Distance,
   height_margin: Distance,
+  noise_margin: Distance = 0,
   grams: Size,
 }
 
@@ -124,7 +126,7 @@ internal inline fn Limit.missed_by(self, shipment: Shipment) -> Int {
       least = descending(
         max(shipment.length - across, 0),
         max(shipment.width - across, 0),
-        max(shipment.height - up, 0),
+        max(shipment.height - max(up, shipment.noise_margin), 0),
       )
 
       overhang(descending(a, b, c), least)
@@ -199,7 +201,7 @@ pub spec fn safely_meets(limit: Limit, s: Shipment) -> Bool {
       limit,
       max(s.length - across, 0),
       max(s.width - across, 0),
-      max(s.height - up, 0),
+      max(s.height - max(up, s.noise_margin), 0),
       s.grams,
     )
 }
@@ -231,7 +233,8 @@ pub proof fn never_turned_away(limit: Limit, shipment: Shipment, x: Int, y: Int,
   require safely_meets(limit, shipment)
   require x >= 0, (x - shipment.length).abs() <= shipment.side_margin
   require y >= 0, (y - shipment.width).abs() <= shipment.side_margin
-  require z >= 0, (z - shipment.height).abs() <= shipment.height_margin
+  require z >= 0, z - shipment.height <= shipment.height_margin
+  require shipment.height - z <= max(shipment.height_margin, shipment.noise_margin)
   claim meets(limit, x, y, z, shipment.grams)
 
   (across, up) = (shipment.side_margin, shipment.height_margin)

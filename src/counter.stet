@@ -31,6 +31,9 @@ pub data Counter {
   // has to fit even so.
   side_margin: Distance,
   height_margin: Distance = 2,
+  // How much too high noise may make a parcel read, slope included. Against a minimum, this takes
+  // the place of `height_margin` if it's larger.
+  noise_margin: Distance = 0,
   // If there is one, a scan is measured only if it shows the countertop along the view's sides.
   border: Border? = none,
 }

@@ -1,6 +1,6 @@
 // Tells a sensor's noise from the shape of the countertop, by averaging its readings in squares.
 
-import ./counter { Micrometers, Spacing, View, micrometers }
+import ./counter { Distance, Micrometers, Spacing, View, micrometers }
 import ./coverage { are_within }
 import ./points { Point }
 import ./polygon { Corner }
@@ -8,30 +8,38 @@ import ./polygon { Corner }
 // Noise is further off than this less than once in a million times.
 pub fn noise_limit(variance: F64) -> F64 { 5.0 * variance.sqrt() }
 
-// The cells are in rows, and each is a spacing wide.
+// The cells are in rows. Each is a spacing wide, until they're merged.
 pub type Surface { columns: Extent, rows: Extent, cells: List<Cell> }
   where cells.size == columns * rows
 
 type Extent = Int where 1 <= it <= 65_536
 
-// The readings in a square, and their depths added up. These are whole numbers, which floats add
-// exactly and so in any order.
-data Cell { count: F64 = 0.0, total: F64 = 0.0 }
+// The readings in a square, their depths added up, and how many are over a millimeter deeper than
+// the countertop. These are whole numbers, which floats add exactly and so in any order.
+data Cell { count: F64 = 0.0, total: F64 = 0.0, deep: F64 = 0.0 }
 
 fn Cell.depth(self) -> F64 { @total / @count }
 
 // `places` has where each reading's ray meets the countertop.
-pub fn Surface.new(readings: [Point], places: [Corner], bounds: View, spacing: Spacing) -> Surface {
+pub fn Surface.new(
+  readings: [Point],
+  places: [Corner],
+  bounds: View,
+  spacing: Spacing,
+  depth: Distance,
+) -> Surface {
   require readings.size == places.size
   proved require are_within(places, bounds)
 
-  (left, bottom) = (Int(bounds.min_x), Int(bounds.min_y))
+  // The first readings are in the middle of their cells, so rounding doesn't move them out.
+  (left, bottom) = (bounds.min_x - spacing / 2, bounds.min_y - spacing / 2)
   (columns, rows) = ((bounds.max_x - left) / spacing + 1, (bounds.max_y - bottom) / spacing + 1)
   var cells = List.filled(columns * rows, Cell {})
   for i, place in places {
     edit cell = cells[(place.y - bottom) / spacing * columns + (place.x - left) / spacing]
     cell.count += 1.0
     cell.total += F64(readings[i].z)
+    cell.deep += if readings[i].z > depth + 1 { 1.0 } else { 0.0 }
   }
 
   Surface { columns, rows, cells }
@@ -63,4 +71,54 @@ pub fn Surface.noise(self) -> Micrometers {
   }
 
   if expected == 0.0 { 0 } else { micrometers((squares / expected).sqrt()) }
+}
+
+// How far below `depth` the countertop's lowest part is, in whole millimeters. It tries squares
+// from 2 to 32 spacings wide, since a small one fits in a small hollow, and a large one has less
+// noise. Each counts only for what its noise can't explain.
+pub fn Surface.deepest_hollow(self, depth: Distance, noise: Micrometers) -> Int {
+  claim 0 <= result < 32_767
+
+  variance = (F64(noise) / 1000.0).powi(2)
+  var deepest = F64(depth), surface = copy self
+  for _ in 0..5 {
+    for row in 0..surface.rows {
+      for column in 0..surface.columns {
+        square = surface.square_at(column, row)
+
+        // As with specks, three readings together may still be strays.
+        if square.deep > 3.0 and 2.0 * square.deep > square.count {
+          deepest = max(deepest, square.depth() - noise_limit(variance / square.count))
+        }
+      }
+    }
+
+    surface = surface.merged()
+  }
+
+  (deepest - F64(depth)).ceil().to_int_clamped(0, 32_766)
+}
+
+// The four cells from this one on, added up.
+inline fn Surface.square_at(self, column: Int, row: Int) -> Cell {
+  require 0 <= column < @columns and 0 <= row < @rows
+
+  var square = Cell {}
+  for corner in 0..4 {
+    cell = @at(column + corner % 2, row + corner / 2)
+    square = Cell {
+      count: square.count + cell.count,
+      total: square.total + cell.total,
+      deep: square.deep + cell.deep,
+    }
+  }
+
+  square
+}
+
+// Its cells are twice as wide.
+fn Surface.merged(self) -> Surface {
+  (columns, rows) = ((@columns + 1) / 2, (@rows + 1) / 2)
+  cells = List.filled_by(columns * rows, i => @square_at(i % columns * 2, i / columns * 2))
+  Surface { columns, rows, cells }
 }

@@ -85,8 +85,13 @@ fn plain_bulge(found: Parcel, cheaper: [ShippingClass], counter: Counter) -> Bul
 
 fn takes(class: ShippingClass, sides: [Int], counter: Counter) -> Bool {
   margins = [counter.side_margin, counter.side_margin, counter.height_margin]
+  below = [
+    counter.side_margin,
+    counter.side_margin,
+    max(counter.height_margin, counter.noise_margin),
+  ]
   meets_all(class, List.filled_by(3, i => sides[i] + margins[i]))
-    and meets_all(class, List.filled_by(3, i => max(sides[i] - margins[i], 0)))
+    and meets_all(class, List.filled_by(3, i => max(sides[i] - below[i], 0)))
 }
 
 fn meets_all(class: ShippingClass, sides: [Int]) -> Bool {
@@ -134,7 +139,8 @@ test "bulges match a search that goes a millimeter at a time" (seed: u32) {
 
   usual = Counter(sensor.depth, sensor.view, 5)
   (side_margin, height_margin) = (rng.below(3), rng.below(3))
-  counter = Counter { ..usual, speck_neighbors: 0, side_margin, height_margin }
+  noise_margin = rng.below(5)
+  counter = Counter { ..usual, speck_neighbors: 0, side_margin, height_margin, noise_margin }
   found = measure(scan, counter)
   var classes = List.filled_by(rng.between(1, 5), index => {
     limits: List<Limit> = [

@@ -1,6 +1,6 @@
 import parcel { Counter, Distance, Point, Spacing, View, calibrate, measure }
 import random
-import ../demo/sensor { Block, Sensor }
+import ../demo/sensor { Block, Countertop, Hollow, Sensor }
 import ./plain
 
 const clean = Sensor { spacing: 10.0 }
@@ -8,7 +8,8 @@ const clean = Sensor { spacing: 10.0 }
 fn expect_usual_settings(empty_scan: [Point], spacing: Spacing) {
   counter = calibrate(empty_scan)
   expect counter.border?.longest_gap == 10 * spacing
-  expect Counter { ..counter, border: none } == Counter(sensor.depth, sensor.view, spacing)
+  expect Counter { ..counter, border: none }
+    == Counter { ..Counter(sensor.depth, sensor.view, spacing), noise_margin: 1 }
 }
 
 test "a clean scan gives the sensor's own settings" { expect_usual_settings(clean.scan([]), 10) }
@@ -159,4 +160,12 @@ test "crooked sensors match the plain version" (seed: u32) {
   (row_stretch, dropouts) = (0.3 + 2.0 * rng.float(), 0.2 * rng.float())
   crooked = Sensor { spacing: 30.0, row_stretch, noise: 2.0, dropouts, tilt, roll, seed }
   expect_as_plain(crooked.scan([]), 5)
+}
+
+test "so do uneven countertops" (seed: u32) {
+  var rng = random.new(seed)
+  (x, y, side) = (F64(rng.between(-400, 400)), F64(rng.between(-300, 300)), F64(rng.below(400)))
+  hollow = Hollow { x, y, side, drop: F64(rng.between(-5, 5)) }
+  countertop = Countertop { fall_x: F64(rng.below(3)) / 400.0, hollow }
+  expect_as_plain(Sensor { spacing: 20.0, noise: F64(rng.below(5)), seed }.scan([], countertop), 12)
 }

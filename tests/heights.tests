@@ -1,7 +1,7 @@
 // The height margins that calibration gives a noisy sensor, or an uneven countertop.
 
-import parcel { Point, ShippingClass, calibrate }
-import ../demo/sensor { Block, Countertop, Sensor }
+import parcel { Counter, Point, ShippingClass, calibrate }
+import ../demo/sensor { Block, Countertop, Hollow, Sensor }
 import ./shop { answer, overhead }
 
 const noisy = Sensor { ..overhead, noise: 3.0 }
@@ -32,4 +32,29 @@ test "a slope still counts against a maximum" {
   packet = Block { length: 100.0, width: 100.0, height: 26.0, x: 320.0 }
   expect answer(overhead.scan([packet], sloping), calibrate(overhead.scan([], sloping)))
     == "23 mm high, Parcel"
+}
+
+test "a margin that's set by hand counts both ways" {
+  counter = Counter {
+    ..each(Counter(sensor.depth, sensor.view, 4), calibrate(overhead.scan([]))),
+    height_margin: 6,
+  }
+
+  thick = ShippingClass { name: "Thick", price: 100, limits: [:min_sides(100, 100, 15)] }
+  expect answer(envelope_seen_by(overhead, 20.0), counter, shop.classes + [thick])
+    == "20 mm high, Parcel"
+}
+
+test "strays add nothing against a maximum, unless four lie together" {
+  (strays, margin) = each((3, 2), (4, 5))
+  var empty_scan = overhead.scan([])
+  for i in 0..strays { empty_scan[74 * 201 + 99 + i % 2 + i / 2 * 201].z = 1004 }
+  counter = calibrate(empty_scan)
+  expect (counter.height_margin, counter.noise_margin) == (margin, 5)
+}
+
+test "a hollow of three readings by three counts, though rounding shifts them" {
+  hollow = Hollow { x: 61.0, y: -29.0, side: 36.0, drop: 8.0 }
+  empty_scan = Sensor { spacing: 10.0 }.scan([], Countertop { hollow })
+  expect calibrate(empty_scan, clearance: 12).height_margin == 9
 }

@@ -230,24 +230,50 @@ pub fn calibrate(empty_scan: [Point], clearance: Int) -> Counter fails Calibrati
   if spacing > 10_000 { fail :too_few_readings }
 
   view = covered_view(places, bounds, spacing) else fail :too_few_readings
-  unevenness = countertop.map(point => (point.z - depth).abs()).max() else panic("it has readings")
-  height_margin = max(unevenness + 1, 2)
-  counter = Counter { ..Counter(depth, view, spacing), clearance, height_margin }
+  worst = countertop.map(point => (point.z - depth).abs()).max() else panic("it has readings")
+  counter = Counter { ..Counter(depth, view, spacing), clearance, noise_margin: worst + 1 }
   others = readings.filter(point => (point.z - depth).abs() > clearance)
   left = without_specks(others, counter.speck_reach, counter.speck_neighbors)
   if not left.is_empty() { fail :not_empty_and_level }
 
   var cells = Map<(Int, Int), List<Int>>()
   for i, (x, y) in places {
-    cell = ((x - bounds.min_x) / spacing, (y - bounds.min_y) / spacing)
+    cell = ((x - bounds.min_x + spacing / 2) / spacing, (y - bounds.min_y + spacing / 2) / spacing)
     cells.get_or_insert(cell, []).push(countertop[i].z)
   }
 
   levels = levels_in(empty_scan, counter) else fail :too_few_readings
+  noise = noise_in(cells)
   Counter {
     ..counter,
-    border: Border { longest_gap: 10 * spacing, levels, noise: noise_in(cells) },
+    height_margin: max(deepest_hollow(cells, depth, F64(noise) / 1000.0) + 1, 2),
+    border: Border { longest_gap: 10 * spacing, levels, noise },
   }
+}
+
+// The squares of each size overlap by half. One counts if four or more of its readings, and most of
+// them, are at least 2 mm too deep.
+fn deepest_hollow(cells: Map<(Int, Int), List<Int>>, depth: Int, noise: F64) -> Int {
+  var deepest = 0
+  for step in [1, 2, 4, 8, 16] {
+    var squares = Map<(Int, Int), List<Int>>()
+    for (x, y), depths in cells {
+      for left in max(x / step - 1, 0)..=x / step {
+        for bottom in max(y / step - 1, 0)..=y / step {
+          squares.get_or_insert((left, bottom), []).extend(depths)
+        }
+      }
+    }
+
+    for _, depths in squares {
+      deep = depths.count(z => z >= depth + 2)
+      if deep < 4 or 2 * deep <= depths.size { continue }
+      surely = mean(depths) - 5.0 * (noise * noise / F64(depths.size)).sqrt()
+      deepest = max(deepest, whole(surely.ceil()) - depth)
+    }
+  }
+
+  deepest
 }
 
 // Each cell has the depths of its readings.

@@ -15,7 +15,7 @@ pub proof fn maximum_is_met(limit: Limit, s: Shipment) {
   volume_grows(
     max(s.length - across, 0),
     max(s.width - across, 0),
-    max(s.height - up, 0),
+    max(s.height - max(up, s.noise_margin), 0),
     s.length + across,
     s.width + across,
     s.height + up,

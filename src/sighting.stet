@@ -20,20 +20,24 @@ pub fn band_of(counter: Counter) -> Distance { counter.edge_band * 3 / 4 }
 fn reach_of(counter: Counter) -> Distance { min(counter.clearance + 2, 32_767) }
 
 // Where a reading's ray meets the countertop, from the corner at `min_x` and `min_y`. One that's
-// outside the view counts for the nearest place on its sides. Vectors can only divide floats, and
-// these give the exact whole part as long as the view and the depth are within 4 meters.
+// outside the view counts for the nearest place on its sides.
 pub inline fn place_of(point: Point, counter: Counter) -> (u16, u16) {
-  (view, depth, z) = (counter.view, F32(counter.depth), F32(point.z))
+  View { min_x, max_x, min_y, max_y } = counter.view
   (
-    offset_between(F32(point.x) * depth / z, view.min_x, view.max_x),
-    offset_between(F32(point.y) * depth / z, view.min_y, view.max_y),
+    u16(projected(point.x, point.z, counter.depth).clamp(min_x, max_x) - min_x),
+    u16(projected(point.y, point.z, counter.depth).clamp(min_y, max_y) - min_y),
   )
 }
 
-inline fn offset_between(position: F32, from: i16, to: i16) -> u16 {
-  require from <= to
-
-  u16.wrap(i16(position.to_int_clamped(-32_768, 32_767)).clamp(from, to)) -% u16.wrap(from)
+// It's `coordinate * depth / z` for a reading, unless that's beyond a Point's range. Vectors can
+// only divide floats, and wide ones are too slow here. Narrow ones may be out by one, which the
+// remainder shows.
+inline fn projected(coordinate: i16, z: i16, depth: Distance) -> i32 {
+  product = i32(coordinate.abs()) * i32(depth)
+  guess = i32((F32(product) * (1.0 / F32(z))).to_int_clamped(0, 32_768))
+  left = product - guess * z
+  whole = guess + (if left < 0 { -1 } else if left >= z { 1 } else { 0 })
+  if coordinate < 0 { -whole } else { whole }
 }
 
 // `seen` has a byte for each millimeter of each side, which is 1 if the countertop was seen there.

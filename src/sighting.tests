@@ -1,0 +1,33 @@
+import random
+
+fn expect_exact(coordinate: i16, z: i16, depth: Distance) {
+  if z <= 0 { return }
+  expect projected(coordinate, z, depth).clamp(-32_768, 32_767)
+    == (coordinate * depth / z).clamp(-32_768, 32_767)
+}
+
+test "a ray's place is exact" (coordinate: i16, z: i16, depth: Distance) {
+  expect_exact(coordinate, z, depth)
+}
+
+test "it is even far away, where a float can't tell one millimeter from the next" {
+  for z in 32_700..=32_767 {
+    for coordinate in -32_768..-32_700 { expect_exact(i16(coordinate), i16(z), 32_767) }
+  }
+}
+
+test "no reading in the middle is within a band" (seed: u32) {
+  var rng = random.new(seed)
+  (min_x, depth) = (rng.between(-900, 300), rng.between(100, 2000))
+  view = View { min_x: i16(min_x), max_x: i16(min_x + rng.between(1, 1500)), min_y: -9, max_y: 9 }
+  counter = Counter { ..Counter(depth, view, rng.between(1, 12)), clearance: rng.below(50) }
+  z = i16(depth + rng.between(-1, 1) * reach_of(counter))
+
+  // The ends of the middle are the likeliest to be wrong.
+  middle = Middle(counter)
+  if middle.x.size == 0 { return }
+  for x in [middle.x.start, middle.x.start +% (middle.x.size - 1)] {
+    (place, _) = place_of(Point { x: i16.wrap(x), y: 0, z }, counter)
+    expect band_of(counter) < place < Int(view.max_x) - view.min_x - band_of(counter)
+  }
+}

@@ -1,6 +1,6 @@
 // Runs built code, with its real vector instructions, on a full frame of 641 by 481 readings.
 
-import parcel { Point }
+import parcel { Counter, Point }
 import random
 import ../demo/prices
 import ../demo/sensor { Block, Sensor }
@@ -27,6 +27,10 @@ fn main() {
   quote = found.quote(1500, prices.classes)
   check(quote.class.name == "Post medium" and quote.bulge?.depth == 18, "the quote")
 
+  check(lacks_countertop(scan[..scan.size * 6 / 10], counter), "a frame that's cut short")
+  moved = Sensor { spacing: 1.25, noise: 1.5, raised: 2.0, seed: 2 }.scan([carton])
+  check(lacks_countertop(moved, counter), "a sensor that has moved")
+
   // In this order, the points have to be sorted into a grid.
   var rng = random.new(1)
   rng.shuffle(edit scan)
@@ -36,9 +40,14 @@ fn main() {
 
   // The plain version compares every pair of points, so it gets a smaller frame.
   smaller = Sensor { spacing: 4.0, noise: 1.5, dust: 0.01, dropouts: 0.01 }.scan([carton, knot])
-  strict = parcel.Counter { ..counter, speck_reach: 5, speck_neighbors: 4 }
+  strict = Counter { ..counter, speck_reach: 5, speck_neighbors: 4 }
   measured = parcel.measure(smaller, strict)
   check(plain.measure(smaller, strict) == :measured(measured.points(), measured.box), "the specks")
+}
+
+fn lacks_countertop(scan: [Point], counter: Counter) -> Bool {
+  _ = parcel.measure(scan, counter) catch e { return e is :countertop_not_found }
+  false
 }
 
 fn in_order(points: [Point]) -> List<Point> {

@@ -1,15 +1,8 @@
 # Notes
 
 ## Open questions
-- **Should a parcel be refused unless there's countertop all around it?** `measure` only looks for it along the sides of the view. So these get a quote that's too cheap, with no warning. Asking for countertop would catch them, but would refuse a counter with a dark mat, and a caller that sends only the parcel's points.
-  - A parcel that's partly in black film, which returns no reading.
-- **Should the margin allow for round parcels?** It covers the gaps between readings. But the far side of a tube or a padded bag curves out of sight when it's away from the middle. A tube of 250 mm that's 100 mm off center measures 239, where the margin is 5 mm. A larger `side_margin` covers that, and costs cartons more.
-- **What about an envelope that's thinner than the clearance?** Only its lump is seen. One of 500 x 400 x 4 mm with a lump of 15 mm goes as a letter. A lower `clearance` sees it, if the sensor is quiet enough.
-- **What does the sensor send?** SPEC.md says only "points in millimeters". We take whole millimeters, measured from a sensor that looks straight down. If it's mounted at a tilt, the caller has to level the points first.
-- **What is "safely"?** We take it that a class has to fit even if each side is off by the counter's margin. The reported sides don't include that margin.
-- **What is "the bulge"?** We take it to be the smallest part of the parcel that, pressed in from one face of the box, would bring it into a cheaper class. More than a quarter of the points doesn't count as a bulge. So the whole end of a plain carton that's too long does count, and so may the noise on a flat lid that's just too high.
-- **Should a bulge have something to spare?** Its depth is just enough for the box that was reported. A new scan may turn the box a little and find it a millimeter or two longer. With their bulges' points taken out, about one in ten of the benchmark's parcels then missed the promised class.
-- **Should the box be turned to suit a class?** We report the box with the smallest footprint, and judge every class by it, since its sides are the ones that go on the label. An odd shape might fit a cheaper class in another box. A right triangle of 320 x 220 mm fits a letter's 353 x 250, but usually gets a box of about 385 x 180 and pays more.
+- **Should the margin against a minimum allow for noise that calibration didn't see?** It goes by the empty scan's worst reading, and a parcel's top may have a worse one. That's rare, and takes bell-shaped noise or a small, noisy hump, but it breaks rule 10. With noise of 1.8 mm on a hump of 3 mm, a carton of 28.1 mm once read 38 and met a minimum of 29. A larger `noise_margin` covers that, and turns more thin parcels away from such classes.
+- **What about a sensor that's too coarse and noisy to show a move of 2 mm?** Rule 9 wins, so the move may be let through. At a spacing of 10 mm with depths off by up to 11 mm, that happened one time in three. With the usual clearance and a spacing of up to 20 mm, it never did in hundreds of tries. Calibration could refuse such a sensor instead.
 
 ## Rules that must always hold
 1. No part of my parcel that the scan kept lies outside the reported box.
@@ -30,7 +23,9 @@
 - A parcel that's exactly at a limit, with its margins, meets it. For a minimum size, the margins are taken off instead of added.
 - The weight has no margin, and any weight from 0 g is accepted.
 - If classes tie on price, the first in the table wins. A class with no limits takes anything.
+- A bulge is the smallest part of the parcel that, pressed in from one face of the box, would bring it into a cheaper class. More than a quarter of the points doesn't count. So the whole end of a plain carton that's too long does count, and so may the noise on a flat lid that's just too high.
 - A bulge is only as deep as it takes to reach some cheaper class. If that reaches several, it names the cheapest.
 - Calibration refuses a scan that shows a second surface, even a lower one such as the floor, since it can't tell a countertop from a large parcel's lid. Crop the floor out, or give the numbers to `Counter`.
 - Against a minimum, one stray that's within the clearance raises the height margin for every parcel. Against a maximum it takes four or more close together, and only a countertop that's deeper counts, since a hump can't make a parcel read low.
 - The view is a rectangle whose sides run along x and y. Calibration cuts it down until it has readings all along each side, so a sensor that's turned or tilted loses some of what it sees. So does a dark mat that lies across the edge, and if no view is left, that's `:too_few_readings`.
+- A side that's nearer than it was, by no more than the clearance, isn't a move unless it shifts the average of the four. So a thin envelope at the edge of the view seldom stops a quote.

@@ -40,17 +40,17 @@ That prints `300 x 200 x 80 mm: Small`. demo/main.stet goes further, with a nois
 | Call | What it gives | It fails with |
 |-|-|-|
 | `calibrate(empty_scan)` | A `Counter`: the countertop's depth, the view, and settings that suit the sensor | `:too_few_readings`, `:not_empty_and_level` |
-| `Counter(depth, view, spacing)` | The same, from numbers that you know. The sensor has to see all of the view | |
+| `Counter(depth, view, spacing)` | The same, from numbers that you know, with no check of the countertop. The sensor has to see all of the view | |
 | `measure(scan, counter)` | A `Parcel`, with its `box` and its retained `points()` | `:no_parcel`, `:touches_edge`, `:countertop_not_found` |
 | `found.quote(grams, classes)`, on a Parcel | The `box`, the `class`, the `misses` that rule out cheaper classes, and the `bulge` | `NoClass`, which has `misses` and a `bulge` too |
 
 **Points** are whole millimeters from a sensor that looks straight down: x and y are 0 directly below it, and z is the depth. Level them first if it's tilted. A depth of 0 or less means that there was no reading.
 
-**The box** has the smallest footprint among 1,024 headings over a quarter turn. It has `length`, `width` and `height`, `contains(point)`, and `corners()` for drawing.
+**The box** has the smallest footprint among 1,024 headings over a quarter turn. It has `length`, `width` and `height`, `contains(point)`, and `corners()` for drawing. Every class is judged by this one box, so an odd shape may pay more than it would in another. A right triangle of 320 x 220 mm fits a letter's 353 x 250, but usually gets a box of about 385 x 180.
 
-**Limits** are `max_grams`, `max_sides`, `min_sides`, `max_longest_side`, `max_longest_plus_shortest`, `max_sum_of_sides`, `max_length_plus_girth` and `max_volumetric_grams`, in grams and millimeters. The parcel may be turned onto any face to meet them.
+**Limits** are `max_grams`, `max_sides`, `min_sides`, `max_longest_side`, `max_longest_plus_shortest`, `max_sum_of_sides`, `max_length_plus_girth` and `max_volumetric_grams`, in grams and millimeters. The parcel may be turned onto any face to meet them. A class fits safely if it does even when each side is off by its margin. The reported sides don't include the margins.
 
-**A bulge** says that if one `face` of the box were pressed in by `depth` millimeters, the box would fit a cheaper `class`, and lists the `points` that stick out. There's none if the weight is to blame, or if that would take more than one face or more than a quarter of the points. The `misses` still say which limits were missed, and by how much.
+**A bulge** says that if one `face` of the box were pressed in by `depth` millimeters, the box would fit a cheaper `class`, and lists the `points` that stick out. There's none if the weight is to blame, or if that would take more than one face or more than a quarter of the points. The `misses` still say which limits were missed, and by how much. The depth has nothing to spare, so about one in ten new scans of a parcel that's been pressed in just misses the class.
 
 **Settings** can be changed, as in `Counter { ..counter, side_margin: 3 }`. The spacing is the distance between readings on the countertop, in whichever direction it's greater.
 
@@ -66,11 +66,12 @@ That prints `300 x 200 x 80 mm: Small`. demo/main.stet goes further, with a nois
 **The countertop** has to show along all four sides of the view, where calibration found it, or a scan that would be measured gets `:countertop_not_found`. To send only a parcel's points, turn that off with `Counter { ..counter, border: none }`. It's off for a counter that's built from known numbers.
 - **The largest gap that's let through is ten spacings** from one reading to the next, or 40 mm at a spacing of 4. A reading counts if it's in the outer three quarters of the edge band, or further out.
 - If shorter gaps meet at a corner, a parcel that reaches that corner is refused too.
-- **The largest move that's let through reads as 1 mm,** up or down, on the average of the four sides. Readings are rounded, so a sensor with no noise may have moved by just under 2 mm. No side may be over 2 mm deeper, as one is if the sensor was knocked out of level.
+- **The largest move that's let through reads as 1 mm,** up or down, on the average of the four sides. Readings are rounded, so a sensor with no noise may have moved by just under 2 mm. That isn't added to the height margin. No side may be over 2 mm deeper, as one is if the sensor was knocked out of level.
 - Noise isn't taken for a move, so those two limits grow to five times the noise that's left after averaging, if that's more. It takes a sensor that's both coarse and noisy, such as a spacing of 20 mm with depths off by over 4 mm. Far beyond that, a move of 2 mm may be let through.
 
 The package can't measure what the sensor doesn't see, and **gives too small a box with no warning** for:
-- black film that returns no reading, or an end that lies in rows that were lost from the middle of a frame, if they leave no more than the largest gap.
+- black film that returns no reading.
+- an end that's hidden in a gap that's let through, as when a few rows are lost from the middle of a frame.
 - the far side of a tube or a padded bag that's away from the middle. That can be more than the margin.
 - any part that's no higher than the clearance, such as the thin envelope around a lump.
 - a top that's seen by only a few readings, which may read low by the noise. A larger top reads high by it, which is why `height_margin` leaves noise out.
@@ -102,7 +103,7 @@ These hold for every scan, counter and table. The claims are in parcel.stet, apa
 ## Where the proofs stop
 
 - They start from the `Counter`. Nothing proves that its view is where the scan really ends, that its margins suit your sensor, or that the scan shows the whole parcel.
-- Classes and bulges are judged by the one reported box. An odd shape may fit a cheaper class when it's turned another way, and a new scan of a parcel that's been pressed in may just miss the bulge's class.
+- Classes and bulges are judged by the one reported box, and not by the parcel that was really there.
 - "Inside" means what `box.contains` says, and "at the edge" what `is_clear_of_edge` says. Tests check both by other geometry.
 - They're about the source, and take the claims of Stet's own library as given. The scripts in test/ compare the built code, on its real threads and vectors, with the plain version.
 - They say nothing of time, or of running out of memory.
@@ -114,7 +115,7 @@ These hold for every scan, counter and table. The claims are in parcel.stet, apa
 - Which scans get `:countertop_not_found`. That's compared with the plain version, and tried on whole frames, on ones that are cut anywhere, and on sensors that have moved.
 - Which class or face wins a tie, and that a bulge names the cheapest class that it reaches.
 - The amount of each miss, beyond its being more than 0, and the corners.
-- That with a calibrated counter, a parcel at the scan's real edge is refused, and the margins cover a carton. That was tried only on simulated sensors: tilted by up to 15 degrees, turned, noisy, with a distorting lens or widely spaced rows, and over a sloping countertop.
+- That with a calibrated counter, a parcel at the scan's real edge is refused, and the margins cover a carton. That was tried only on simulated sensors: tilted by up to 15 degrees, turned, noisy, with a distorting lens or widely spaced rows, and over a countertop with a slope or a hollow. NOTES.md has the rare noise that the margin against a minimum doesn't cover.
 
 ## Speed
 
@@ -124,21 +125,21 @@ bench/busy_counter.stet measures and quotes 400 different scans of 39,000 points
 
 | | A scan |
 |-|-:|
-| On four cores | 55 µs |
-| On one core | 80 µs |
-| On four cores, without AVX-512 | 75 µs |
-| With a pause before each scan, when more cores don't help | 200 µs |
+| On four cores | 63 µs |
+| On one core | 105 µs |
+| On four cores, without AVX-512 | 100 µs |
+| With a pause before each scan, when more cores don't help | 220 µs |
 | Before it was tuned | 300 µs, or 530 µs with the pauses |
 
-That includes one calibration, which takes about 1 ms for 30,000 points and 12 ms for 300,000.
+That includes one calibration, which takes about 2 ms for 30,000 points and 17 ms for 300,000. Checking the countertop is a fifth to a third of these times, and a counter with no `border` skips it.
 
 bench/main.stet repeats one scan, so it's in the cache. About a quarter of the points are parcel.
 
 | Points | `measure` | If they're shuffled | The plain version | `quote` |
 |-:|-:|-:|-:|-:|
-| 4,941 | 7 µs | 16 µs | 2.4 ms | 1 µs |
-| 30,351 | 22 µs | 94 µs | 72 ms | 6 µs |
-| 308,321 | 110 µs | 850 µs | not timed | 20 µs |
+| 4,941 | 10 µs | 20 µs | 2.6 ms | 1 µs |
+| 30,351 | 25 µs | 80 µs | 64 ms | 4 µs |
+| 308,321 | 130 µs | 740 µs | not timed | 18 µs |
 
 It's fastest when a point's neighbors are beside it in the scan. So scans that are much coarser than the calibration's take about as long as shuffled ones. bench/unusual.stet times odder input: two million points of pure noise take 0.2 seconds.
 
@@ -146,7 +147,7 @@ It's fastest when a point's neighbors are beside it in the scan. So scans that a
 
 | Step | In src/ |
 |-|-|
-| Calibration finds the countertop, the spacing, the view that the readings cover, and their noise | calibration.stet, coverage.stet, surface.stet |
+| Calibration finds the countertop, its hollows, the noise, the spacing, and the view that the readings cover | calibration.stet, coverage.stet, surface.stet |
 | Each core reads stripes of the scan, drops the countertop, and keeps the points that have neighbors in their own stripe | stripes.stet, patches.stet |
 | It also notes the countertop along the view's sides, which is judged once they're all done | sighting.stet, border.stet |
 | The few that are left are looked up in the other stripes | doubts.stet |

@@ -16,6 +16,7 @@ part proofs/stripes
 
 type ShareCount = Int where 1 <= it <= most_shares
 
+// If there's a sighting, what the scan shows along the view's sides is added to it.
 pub fn read_shares(scan: [Point], sieve: Sieve, edit sighting: Sighting?) -> List<Share> {
   spec raised = raised_in(scan, sieve.deepest)
   claim are_dealt(result) and raised_of(result) == raised
@@ -29,7 +30,6 @@ pub fn read_shares(scan: [Point], sieve: Sieve, edit sighting: Sighting?) -> Lis
   // The thread that will free a share allocates it too. It then gets the same memory for each scan,
   // and that's still in the cache of the core that fills it.
   var jobs = List.filled_by(share_count, _ => Job(scan.size.ceil_div(share_count), sighting))
-
   jobs.parallel_each((number, edit job) => {
     invariant every done in 0..number {
       jobs[done].share.is_ready() and has_read(jobs[done].share, scan, sieve, done, share_count)

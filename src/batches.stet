@@ -45,6 +45,7 @@ pub inline fn Batch.push_corners(self, chosen: u32, edit corners: List<Corner>) 
 
   var left = chosen
   while left != 0 {
+    // Each chosen lane is still to come, or has been added.
     invariant every k in 0..lanes {
       if has_bit32(chosen, k) {
         has_bit32(left, k) or corners.has(@corner(k))

@@ -235,8 +235,6 @@ inline fn Grid.run(self, cell: Int, cells: Int, z: i16) -> (Int, Int) {
   claim @is_run(result.0, result.1, cell, cells, z)
 
   (start, end) = (@starts[cell], @starts[cell + cells])
-  prove start <= end
-
   if not @is_by_depth { return (start, end) }
 
   zs = @sorted.points.zs[first + start..first + end]

@@ -65,7 +65,6 @@ fn survey(shares: [Share], reach: Distance) -> Findings {
   })
 
   findings.parallel_each((number, edit found) => {
-    invariant findings.size == shares.size
     invariant every done in 0..number {
       are_counts_in(findings[done].neighbors, shares, done, reach)
     }

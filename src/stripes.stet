@@ -183,7 +183,6 @@ inline fn copy_raised(
   var end = first, at = 0
   while at + lanes <= stripe.size {
     invariant 0 <= at <= stripe.size and first <= end <= first + at
-    invariant every i in 0..first { raised.zs[i] == 0 }
     invariant raised.all()[first..end] == raised_in(stripe[..at], deepest)
 
     ahead = at + lookahead

@@ -55,8 +55,6 @@ pub spec fn has_same_points(batches: [Batch], others: [Batch]) -> Bool {
 pub proof fn same_points(batches: [Batch], others: [Batch]) {
   require has_same_points(batches, others)
   claim points_in(batches, :filled) == points_in(others, :filled)
-
-  flat_map_same(batches, batch => batch.points(:filled), others, batch => batch.points(:filled))
 }
 
 // Each picked lane's point is in the list.

@@ -175,9 +175,11 @@ proof fn ends_are_further(
   position_steps(point, side, trial, first + trials_per_sector - trial)
   position_steps(to, side, trial, first + trials_per_sector - trial)
   if y <= from_y {
+    // Beyond the edge's start, that end stays further as the heading turns.
     mul_monotonic(y, from_y, trial - first)
   } else {
     if y >= to_y {
+      // The same goes for its other end, turning back.
       mul_monotonic(to_y, y, first + trials_per_sector - trial)
     } else {
       prove (to_y - from_y) * (x - from_x) <= (to_x - from_x) * (y - from_y)

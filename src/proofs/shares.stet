@@ -97,15 +97,7 @@ proof fn round_count(shares: [Share], end: Int, turn: Int, pick: Pick, test: fn(
     round_count(shares, end - 1, turn, pick, test)
     round_next(shares, end - 1, turn, pick)
     next_turn(share, turn, pick)
-    until_next(shares, end - 1, turn + 1, pick)
   }
-}
-
-proof fn until_next(shares: [Share], number: Int, turns: Int, pick: Pick) {
-  require 0 <= number < shares.size
-  claim by_share_until(shares[..number + 1], turns, pick)
-    == by_share_until(shares[..number], turns, pick)
-      + points_in(shares[number].batches[..shares[number].end_of(turns)], pick)
 }
 
 pub proof fn neighbors_by_share(shares: [Share], reach: Int) {

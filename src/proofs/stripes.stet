@@ -108,6 +108,8 @@ proof fn stripe_is_part(batches: [Batch], scan: [Point], stripe: Int, width: Int
   start = (stripe * width).clamp(0, scan.size)
   end = min(start + max(width, 0), scan.size)
   middle = raised_in(scan[start..end], sieve.deepest)
+
+  // A point's neighbors in its stripe are among those in the whole scan.
   prove raised_in(scan, sieve.deepest)
     == raised_in(scan[..start], sieve.deepest) + middle + raised_in(scan[end..], sieve.deepest)
 }

@@ -1,8 +1,7 @@
 # Notes
 
 ## Open questions
-- **Should the margin against a minimum allow for noise that calibration didn't see?** It goes by the empty scan's worst reading, and a parcel's top may have a worse one. That's rare, and takes bell-shaped noise or a small, noisy hump, but it breaks rule 10. With noise of 1.8 mm on a hump of 3 mm, a carton of 28.1 mm once read 38 and met a minimum of 29. A larger `noise_margin` covers that, and turns more thin parcels away from such classes.
-- **What about a sensor that's too coarse and noisy to show a move of 2 mm?** Rule 9 wins, so the move may be let through. At a spacing of 10 mm with depths off by up to 11 mm, that happened one time in three. With the usual clearance and a spacing of up to 20 mm, it never did in hundreds of tries. Calibration could refuse such a sensor instead.
+None.
 
 ## Rules that must always hold
 1. No part of my parcel that the scan kept lies outside the reported box.
@@ -14,7 +13,9 @@
 7. If I press in the bulge that I'm shown, the box fits the cheaper class that I was promised.
 8. A parcel that's cut off by the real edge of its frame gets no quote from a calibrated counter.
 9. A whole frame from a sensor that hasn't moved never gets `:countertop_not_found`.
-10. A carton never gets a class whose maximum or minimum height it misses, on any countertop that calibration accepts.
+10. A carton never gets a class whose maximum or minimum height it misses, on any countertop that calibration accepts. README.md's limits have the one exception, against a minimum.
+11. At any accepted tilt, on a scale or a bare counter, a carton never gets a class whose maximum it misses.
+12. While the scale is in place, none of it is charged for, and a lone carton that stands on the countertop gets no quote.
 
 ## Other rules
 - Everything that's retained goes in one box, so a pen that's left beside the parcel makes it larger. So do four or more specks close together, and stray readings that trail from a rim.
@@ -29,3 +30,7 @@
 - Against a minimum, one stray that's within the clearance raises the height margin for every parcel. Against a maximum it takes four or more close together, and only a countertop that's deeper counts, since a hump can't make a parcel read low.
 - The view is a rectangle whose sides run along x and y. Calibration cuts it down until it has readings all along each side, so a sensor that's turned or tilted loses some of what it sees. So does a dark mat that lies across the edge, and if no view is left, that's `:too_few_readings`.
 - A side that's nearer than it was, by no more than the clearance, isn't a move unless it shifts the average of the four. So a thin envelope at the edge of the view seldom stops a quote.
+- `calibrate_real` finds the sensor's tilt to a tenth of a degree, and refuses one over 10.0. Its counter takes scans as the sensor gives them, and answers in leveled millimeters.
+- A scale is the one raised thing in the empty scan, and is clear of the edge. Its plate is its highest part: flat, at least 100 x 100 mm, and 15 to 200 mm high. Heights, the clearance and the height margins are then the plate's.
+- A parcel is off the scale if the middle of its box isn't over the plate, if something beside the scale is over the clearance from both the countertop and the plate, or if what shows in the plate's place is 2 mm or more lower. Noise, dust, lost readings, strays along a rim and a nudge of less than the edge band don't count.
+- The other refusals come before `:off_scale`, except that a low packet beside the scale doesn't get `:no_parcel`.

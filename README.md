@@ -67,7 +67,7 @@ That prints `300 x 200 x 80 mm: Small`. demo/main.stet goes further, with a nois
 - **The largest gap that's let through is ten spacings** from one reading to the next, or 40 mm at a spacing of 4. A reading counts if it's in the outer three quarters of the edge band, or further out.
 - If shorter gaps meet at a corner, a parcel that reaches that corner is refused too.
 - **The largest move that's let through reads as 1 mm,** up or down, on the average of the four sides. Readings are rounded, so a sensor with no noise may have moved by just under 2 mm. That isn't added to the height margin. No side may be over 2 mm deeper, as one is if the sensor was knocked out of level.
-- Noise isn't taken for a move, so those two limits grow to five times the noise that's left after averaging, if that's more. It takes a sensor that's both coarse and noisy, such as a spacing of 20 mm with depths off by over 4 mm. Far beyond that, a move of 2 mm may be let through.
+- Noise isn't taken for a move, so those two limits grow to five times the noise that's left after averaging, if that's more. It takes a sensor that's both coarse and noisy, such as a spacing of 20 mm with depths off by over 4 mm. A very coarse, noisy sensor may miss a move of 2 mm. At a spacing of 10 mm with depths off by up to 11 mm, that happened one time in three.
 
 The package can't measure what the sensor doesn't see, and **gives too small a box with no warning** for:
 - black film that returns no reading.
@@ -76,6 +76,8 @@ The package can't measure what the sensor doesn't see, and **gives too small a b
 - any part that's no higher than the clearance, such as the thin envelope around a lump.
 - a top that's seen by only a few readings, which may read low by the noise. A larger top reads high by it, which is why `height_margin` leaves noise out.
 - a parcel that sits in a hollow that calibration couldn't make out: one under a dark mat, or less than about four spacings wide.
+
+The margin against a minimum doesn't cover a reading that's worse than any in the empty scan. That's rare, and takes bell-shaped noise or a small, noisy hump. A larger `noise_margin` covers it, and turns more thin parcels away from such classes.
 
 Calibrate again whenever the sensor moves, or you crop its frames differently.
 
@@ -115,7 +117,7 @@ These hold for every scan, counter and table. The claims are in parcel.stet, apa
 - Which scans get `:countertop_not_found`. That's compared with the plain version, and tried on whole frames, on ones that are cut anywhere, and on sensors that have moved.
 - Which class or face wins a tie, and that a bulge names the cheapest class that it reaches.
 - The amount of each miss, beyond its being more than 0, and the corners.
-- That with a calibrated counter, a parcel at the scan's real edge is refused, and the margins cover a carton. That was tried only on simulated sensors: tilted by up to 15 degrees, turned, noisy, with a distorting lens or widely spaced rows, and over a countertop with a slope or a hollow. NOTES.md has the rare noise that the margin against a minimum doesn't cover.
+- That with a calibrated counter, a parcel at the scan's real edge is refused, and the margins cover a carton. That was tried only on simulated sensors: tilted by up to 15 degrees, turned, noisy, with a distorting lens or widely spaced rows, and over a countertop with a slope or a hollow.
 
 ## Speed
 

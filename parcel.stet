@@ -22,6 +22,7 @@ import ./src/polygon { Corner }
 import ./src/search { snuggest_heading }
 import ./src/sighting { Sighting }
 import ./src/specks { sift }
+import ./src/tilt { leveled_scan }
 import ./src/upright { between_is_inside, enclose, is_snug }
 
 part src/proofs/parcel
@@ -35,6 +36,10 @@ pub type Micrometers = counter.Micrometers
 pub type View = counter.View
 pub type Distance = counter.Distance
 pub type Spacing = counter.Spacing
+pub type Tilt = tilt.Tilt
+pub type Tenths = tilt.Tenths
+pub type Shift = tilt.Shift
+pub type ShiftPart = tilt.ShiftPart
 pub type CalibrationError = calibration.CalibrationError
 
 pub type UprightBox = upright.UprightBox
@@ -81,9 +86,10 @@ pub type Parcel { pub readonly box: UprightBox, ends: FarEnds, cloud: Cloud, cou
   claim every point in @cloud.kept() { is_clear_of_edge(point, @counter) }
   claim is_fitted(@box, @ends, @cloud.kept())
 
-// What's left of a scan without its lost readings, its countertop and its isolated specks.
+// What's left of a leveled scan without its lost readings, its countertop and its isolated specks.
 pub spec fn retained_points(scan: [Point], counter: Counter) -> [Point] {
-  raised = scan.filter(point => point.z > 0 and counter.depth - point.z > counter.clearance)
+  raised = leveled_scan(scan, counter.tilt)
+    .filter(point => point.z > 0 and counter.depth - point.z > counter.clearance)
 
   // A point is near itself, so it needs one more than its neighbors.
   raised.filter(
@@ -117,7 +123,7 @@ pub fn measure(scan: [Point], counter: Counter) -> Parcel fails ScanError {
   claim terminates
 
   var sighting = counter.border.map(_ => Sighting(counter))
-  cloud = sift(scan, sieve_for(counter), edit sighting)
+  cloud = sift(scan, counter.tilt, sieve_for(counter), edit sighting)
   proof sieve_follows_counter(scan, counter)
   if cloud.size() == 0 { fail :no_parcel }
   if touches_edge(cloud, counter) { fail :touches_edge }

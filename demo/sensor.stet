@@ -51,6 +51,10 @@ pub data Sensor {
   strays: F64 = 0.0,
   // The degrees that it leans toward y. Its points are leveled, so it sees a trapezoid.
   tilt: F64 = 0.0,
+  // The degrees that it leans with its points left as it gives them, and which way, from x toward
+  // y.
+  lean: F64 = 0.0,
+  lean_toward: F64 = 0.0,
   // The degrees that its rows are turned from x.
   roll: F64 = 0.0,
   // How much its lens pushes the corners out, or pulls them in if this is less than 0.
@@ -68,6 +72,15 @@ pub fn Sensor.ray(self, across: F64, down: F64) -> (F64, F64) {
   (x, y) = turned(u * spread, v * spread, @roll)
   (ahead, aside) = turned(1.0, y, @tilt)
   (x / ahead, aside / ahead)
+}
+
+// Where a ray of a leaning sensor goes: how far it moves in x and y for each unit of true depth,
+// and the true depth for each unit of its own.
+pub fn Sensor.leaned(self, ray: (F64, F64)) -> (F64, F64, F64) {
+  (along, across) = turned(ray.0, ray.1, -@lean_toward)
+  (ahead, aside) = turned(1.0, along, @lean)
+  (x, y) = turned(aside, across, @lean_toward)
+  (x / ahead, y / ahead, ahead)
 }
 
 fn turned(x: F64, y: F64, degrees: F64) -> (F64, F64) {
@@ -89,10 +102,11 @@ pub fn Sensor.scan(self, blocks: [Block], countertop: Countertop = Countertop {}
   for row in 0..rows {
     down = F64(view.min_y) + F64(row) * row_spacing
     for column in 0..columns {
-      (x, y) = @ray(F64(view.min_x) + F64(column) * @spacing, down)
+      ray = @ray(F64(view.min_x) + F64(column) * @spacing, down)
+      (x, y, ahead) = @leaned(ray)
       var z = base
       for i, block in blocks { z = min(z, block.hit_depth(turns[i], x, y, base) else z) }
-      z += countertop.drop_at(x * z, y * z)
+      z = (z + countertop.drop_at(x * z, y * z)) / ahead
 
       (beside, before) = (surface[max(column - 1, 0)], replace(edit surface[column], z))
       step = if (beside - z).abs() > (before - z).abs() { beside - z } else { before - z }
@@ -102,7 +116,7 @@ pub fn Sensor.scan(self, blocks: [Block], countertop: Countertop = Countertop {}
       if @bell_noise > 0.0 { z += @bell_noise * rng.normal() }
       if rng.chance(@dust) { z *= 0.2 + 0.7 * rng.float() }
       if rng.chance(@dropouts) { z = 0.0 }
-      points.push(Point { x: i16(whole(x * z)), y: i16(whole(y * z)), z: i16(whole(z)) })
+      points.push(Point { x: i16(whole(ray.0 * z)), y: i16(whole(ray.1 * z)), z: i16(whole(z)) })
     }
   }
 

@@ -39,7 +39,7 @@ pub fn counter_from(empty_scan: [Point], clearance: Distance) -> Counter fails C
   if left.size() > 0 { fail :not_empty_and_level }
 
   var sighting: Sighting? = Sighting(counter)
-  _ = sift(empty_scan, sieve_for(counter), edit sighting)
+  _ = sift(empty_scan, counter.tilt, sieve_for(counter), edit sighting)
   levels = sighting?.levels() else fail :too_few_readings
   surface = Surface(countertop, places, bounds, spacing, depth)
   noise = surface.noise()

@@ -5,6 +5,7 @@ import ./batches { Bounds, lane_is_listed, next_selected, points_in }
 import ./cloud { Cloud }
 import ./points { Point }
 import ./shares { Share, by_share, by_share_has, patch_points, same_members }
+import ./tilt { Tilt }
 
 // A distance in millimeters, no longer than a Point can express.
 pub type Distance = Int where 0 <= it <= 32_767
@@ -36,6 +37,8 @@ pub data Counter {
   noise_margin: Distance = 0,
   // If there is one, a scan is measured only if it shows the countertop along the view's sides.
   border: Border? = none,
+  // Each scan is leveled by this first. The other settings are in leveled millimeters.
+  tilt: Tilt = Tilt {},
 }
 
 // What a scan has to show of the countertop along the four sides of the view.

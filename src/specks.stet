@@ -15,21 +15,24 @@ import ./scratch
 import ./shares { Share, are_dealt, batches_are_shares, in_scan_order, raised_of, same_raised }
 import ./sighting { Sighting }
 import ./stripes { read_shares }
+import ./tilt { Tilt, leveled_scan }
 
 // Returns a cloud that keeps just the points that pass the sieve.
 pub fn retained(scan: [Point], sieve: Sieve) -> Cloud {
   claim result.kept() == sifted(scan, sieve)
 
   var no_sighting: Sighting? = none
-  sift(scan, sieve, edit no_sighting)
+  sift(scan, Tilt {}, sieve, edit no_sighting)
 }
 
-// It also notes the countertop along the view's sides, if it's given a sighting to add to.
-pub fn sift(scan: [Point], sieve: Sieve, edit sighting: Sighting?) -> Cloud {
-  claim result.kept() == sifted(scan, sieve)
+// It levels the scan first. It also notes the countertop along the view's sides, if it's given a
+// sighting to add to.
+pub fn sift(scan: [Point], tilt: Tilt, sieve: Sieve, edit sighting: Sighting?) -> Cloud {
+  spec leveled = leveled_scan(scan, tilt)
+  claim result.kept() == sifted(leveled, sieve)
 
-  var shares = read_shares(scan, sieve, edit sighting)
-  spec (raised, as_read) = (raised_in(scan, sieve.deepest), shares)
+  var shares = read_shares(scan, tilt, sieve, edit sighting)
+  spec (raised, as_read) = (raised_in(leveled, sieve.deepest), shares)
   if not has_few_doubts(shares) {
     keep_all_but_specks(edit shares, sieve)
     proof same_raised(shares, as_read)

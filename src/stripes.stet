@@ -1,5 +1,5 @@
-// Reads a scan a stripe at a time on several cores, and removes the countertop. This is the only
-// pass over the whole scan, and it goes about as fast as the memory can deliver it.
+// Reads a scan a stripe at a time on several cores, levels it, and removes the countertop. This is
+// the only pass over the whole scan, and it goes about as fast as the memory can deliver it.
 
 import masks
 import cpu/simd512
@@ -10,15 +10,23 @@ import ./patches { Patcher }
 import ./points { Point, lanes, picked_from_row }
 import ./shares { Share, are_dealt, batches_have_turns, most_shares, raised_of, round, rounds }
 import ./shares { stripe_size }
+import ./scratch
 import ./sighting { Sighting }
+import ./tilt { Tilt, leveled_scan }
 
 part proofs/stripes
 
 type ShareCount = Int where 1 <= it <= most_shares
 
 // If there's a sighting, what the scan shows along the view's sides is added to it.
-pub fn read_shares(scan: [Point], sieve: Sieve, edit sighting: Sighting?) -> List<Share> {
-  spec raised = raised_in(scan, sieve.deepest)
+pub fn read_shares(
+  scan: [Point],
+  tilt: Tilt,
+  sieve: Sieve,
+  edit sighting: Sighting?,
+) -> List<Share> {
+  spec leveled = leveled_scan(scan, tilt)
+  spec raised = raised_in(leveled, sieve.deepest)
   claim are_dealt(result) and raised_of(result) == raised
   claim every share in result {
     share.is_ready() and keeps_no_speck(share.batches, raised, sieve)
@@ -32,14 +40,14 @@ pub fn read_shares(scan: [Point], sieve: Sieve, edit sighting: Sighting?) -> Lis
   var jobs = List.filled_by(share_count, _ => Job(scan.size.ceil_div(share_count), sighting))
   jobs.parallel_each((number, edit job) => {
     invariant every done in 0..number {
-      jobs[done].share.is_ready() and has_read(jobs[done].share, scan, sieve, done, share_count)
+      jobs[done].share.is_ready() and has_read(jobs[done].share, leveled, sieve, done, share_count)
     }
 
     invariant every later in number..share_count { jobs[later].share == Share {} }
     invariant every each_job in jobs { each_job.sighting?.counter == sighting?.counter }
 
     share = replace(edit job.share, Share {})
-    job.share = read_share(scan, sieve, number, share_count, share, edit job.sighting)
+    job.share = read_share(scan, tilt, sieve, number, share_count, share, edit job.sighting)
   })
 
   spec filled = jobs
@@ -52,7 +60,7 @@ pub fn read_shares(scan: [Point], sieve: Sieve, edit sighting: Sighting?) -> Lis
     shares.push(take job.share)
   }
 
-  proof stripes_make_scan(shares, scan, sieve)
+  proof stripes_make_scan(shares, leveled, sieve)
   shares
 }
 
@@ -108,28 +116,39 @@ fn share_with_room(points: Size) -> Share {
 // Reads the stripes of share `number`, out of `share_count`.
 simd fn read_share(
   scan: [Point],
+  tilt: Tilt,
   sieve: Sieve,
   number: Size,
   share_count: ShareCount,
   take share: Share,
   edit sighting: Sighting?,
 ) -> Share {
+  spec leveled = leveled_scan(scan, tilt)
   require number < share_count
   proved require share == Share {}
-  claim result.is_ready() and has_read(result, scan, sieve, number, share_count)
+  claim result.is_ready() and has_read(result, leveled, sieve, number, share_count)
   claim sighting?.counter == (old sighting)?.counter
 
   simd512.enable()
   (turns, width) = even_stripes(scan.size, share_count)
   var raised = Columns(width), patcher = Patcher(share, sieve)
+  var room = List<Point>()
+  if not tilt.is_level() { room = scratch.filled(width, Point { x: 0, y: 0, z: 0 }) }
+
   for turn in 0..turns {
     invariant every i in 0..first { raised.zs[i] == 0 }
     invariant patcher.is_sound() and patcher.sieve == sieve and patcher.share.patches.size == turn
     invariant every done in 0..turn {
-      is_from(patcher.share.turn(done), stripe_of(scan, done * share_count + number, width), sieve)
+      is_from(
+        patcher.share.turn(done),
+        stripe_of(leveled, done * share_count + number, width),
+        sieve,
+      )
     }
 
-    stripe = stripe_at(scan, turn * share_count + number, width)
+    as_given = stripe_at(scan, turn * share_count + number, width)
+    if not tilt.is_level() { tilt.level(as_given, edit room) }
+    stripe = if tilt.is_level() { as_given } else { room[..as_given.size] }
     next = stripe_at(scan, (turn + 1) * share_count + number, width)
     size = copy_raised(stripe, next, sieve.deepest, edit raised)
 

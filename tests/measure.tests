@@ -1,6 +1,7 @@
 import parcel { Counter, Point, View, calibrate, measure }
 import random
 import ../demo/sensor { Block, Countertop, Sensor, Shape }
+import ../src/tilt { Tilt }
 import ./plain
 
 fn counter_for(spacing: Int) -> Counter { Counter(sensor.depth, sensor.view, spacing) }
@@ -128,6 +129,18 @@ test "so do frames with gaps, from a sensor that may have moved a little" (seed:
   )
   if rng.chance(0.3) { rng.shuffle(edit scan) }
   expect outcome(scan, counter) == plain.measure(scan, counter)
+}
+
+test "so do a tilted sensor's scans, which are leveled first" (seed: u32) {
+  var rng = random.new(seed)
+  (lean, degrees) = (10.0 * rng.float(), 180.0 * rng.float())
+  tilt = Tilt.of(lean.to_radians().tan(), 0.0) else panic("it's accepted")
+  view = View { min_x: -200, max_x: 380, min_y: -270, max_y: 270 }
+  counter = Counter { ..Counter(sensor.depth, view, 9), tilt }
+  carton = Block { length: 120.0, width: 80.0, height: 40.0, x: 90.0, degrees }
+  scan = Sensor { spacing: 7.5, dust: 0.001, dropouts: 0.03, lean, seed }.scan([carton])
+  expect outcome(scan, counter) == plain.measure(scan, counter)
+  expect 40 <= measure(scan, counter).box.height <= 41
 }
 
 test "any points and settings match the plain version" (scan: List<Point>, counter: Counter) {

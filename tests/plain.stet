@@ -9,6 +9,7 @@ import ../src/footprint { from_above, furthest, is_box_of, is_first_smallest, is
 import ../src/footprint { is_smaller, is_snuggest, smaller_is_ordered, span, toward, furthest_is }
 import ../src/points { Point }
 import ../src/polygon { Corner }
+import ../src/tilt { Shift, Tilt }
 import ../src/upright { Heading, UprightBox, is_snug }
 
 part proofs/plain
@@ -23,7 +24,7 @@ pub fn measure(scan: [Point], counter: Counter) -> Outcome {
   outcome = measure_unchecked(scan, counter)
   if outcome is :measured(points, _)
       and counter.border is some(border)
-      and not shows_countertop(scan, points, counter, border) {
+      and not shows_countertop(leveled(scan, counter.tilt), points, counter, border) {
     return :countertop_not_found
   }
 
@@ -37,11 +38,27 @@ pub fn measure_unchecked(scan: [Point], counter: Counter) -> Outcome {
   claim result is not :countertop_not_found
   claim if result is :measured(kept, box) { kept == left and is_box_of(box, left, counter.depth) }
 
-  raised = scan.filter(point => point.z > 0 and counter.depth - point.z > counter.clearance)
+  raised = leveled(scan, counter.tilt)
+    .filter(point => point.z > 0 and counter.depth - point.z > counter.clearance)
   points = without_specks(raised, counter.speck_reach, counter.speck_neighbors)
   if points.is_empty() { return :no_parcel }
   if points.any(point => is_at_edge(point, counter)) { return :touches_edge }
   :measured(points, snug_box(points, counter.depth))
+}
+
+pub fn leveled(scan: [Point], tilt: Tilt) -> List<Point> {
+  scan.map(p => if p.z <= 0 {
+    p
+  } else {
+    Point { x: shifted(p.x, tilt.x, p), y: shifted(p.y, tilt.y, p), z: shifted(p.z, tilt.z, p) }
+  })
+}
+
+// It's rounded to the nearest millimeter that a Point can have.
+fn shifted(coordinate: Int, shift: Shift, point: Point) -> i16 {
+  exact =
+    65_536 * coordinate + Int(shift.x) * point.x + Int(shift.y) * point.y + Int(shift.z) * point.z
+  i16((exact + 32_768).floor_div(65_536).clamp(-32_768, 32_767))
 }
 
 // Distances here are multiplied by the countertop's depth, to keep them whole.

@@ -9,7 +9,7 @@ must not panic
 
 import ./src/border { shows_countertop }
 import ./src/bulge { find_bulge, is_enough, is_smallest, lists_what_sticks_out }
-import ./src/calibration { counter_from }
+import ./src/calibration { counter_from, real_counter_from }
 import ./src/classes { Shipment, are_misses, cheapest, fits, meets, missed_limits }
 import ./src/cloud { Cloud }
 import ./src/counter { default_clearance, is_clear_of_edge, neighbor_count, sieve_for, sifted }
@@ -62,6 +62,15 @@ pub fn calibrate(empty_scan: [Point], clearance: Distance = default_clearance) -
   claim terminates
 
   counter_from(empty_scan, clearance)
+}
+
+// The same for a sensor that may be tilted by up to 10 degrees. The counter takes scans just as the
+// sensor gives them, and answers in leveled millimeters.
+pub fn calibrate_real(empty_scan: [Point], clearance: Distance = default_clearance) -> Counter
+    fails CalibrationError {
+  claim terminates
+
+  real_counter_from(empty_scan, clearance)
 }
 
 pub type ScanError = no_parcel | touches_edge | countertop_not_found

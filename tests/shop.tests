@@ -1,7 +1,7 @@
 // A shop with a sensor that has a reading every 4 mm, and a table of two classes.
 
 import parcel { Counter, Point, ShippingClass, measure }
-import ../demo/sensor { Sensor }
+import ../demo/sensor { Block, Sensor }
 
 pub const overhead = Sensor { spacing: 4.0 }
 
@@ -14,4 +14,26 @@ pub const classes: List<ShippingClass> = [
 pub fn answer(scan: [Point], counter: Counter, offered: [ShippingClass] = classes) -> Text {
   quote = measure(scan, counter).quote(100, offered)
   "{quote.box.height} mm high, {quote.class.name}"
+}
+
+// Its depths are off by up to 1 mm, and it's tilted by so many degrees.
+pub fn leaning(lean: F64, lean_toward: F64 = 0.0) -> Sensor {
+  Sensor { ..overhead, noise: 1.0, lean, lean_toward }
+}
+
+// Where a sensor's axis meets the countertop.
+pub fn axis_of(seeing: Sensor) -> (F64, F64) {
+  (x, y, _) = seeing.leaned((0.0, 0.0))
+  (x * F64(sensor.depth), y * F64(sensor.depth))
+}
+
+// The blocks' places are from the sensor's axis. A scene with other blocks gets other noise.
+pub fn scene(seeing: Sensor, blocks: [Block]) -> List<Point> {
+  (x, y) = axis_of(seeing)
+  placed = blocks.map(block => Block { ..block, x: block.x + x, y: block.y + y })
+  Sensor { ..seeing, seed: seeing.seed + blocks.size }.scan(placed)
+}
+
+pub fn class_for(scan: [Point], counter: Counter) -> Text {
+  measure(scan, counter).quote(100, classes).class.name
 }

@@ -1,0 +1,106 @@
+// The readings of a level surface, such as the countertop, and what calibration learns from them.
+
+import masks
+import cpu/simd512
+import ./counter { Distance, Micrometers, Spacing, View }
+import ./coverage { are_within, bounds_of, covered_view, spacing_of }
+import ./points { Point, lanes }
+import ./polygon { Corner }
+import ./surface { Surface }
+
+// The depth of a reading.
+pub type Depth = Int where 1 <= it <= 32_767
+
+// `places` has where each reading's ray meets the surface.
+pub type Layer { depth: Depth, readings: List<Point>, places: List<Corner>, bounds: View }
+  claim @readings.size == @places.size and @places.size > 0 and are_within(@places, @bounds)
+  claim every point in @readings { point.z >= 1 }
+
+// It's none if the readings cover no area.
+pub fn Layer.of(take readings: List<Point>, depth: Depth) -> Layer? {
+  proved require every point in readings { point.z >= 1 }
+
+  places = try places_of(readings, depth)
+  bounds = try bounds_of(places)
+  Layer { depth, readings, places, bounds }
+}
+
+pub fn Layer.spacing(self) -> Spacing? { spacing_of(@places, @bounds) }
+
+pub fn Layer.view(self, spacing: Spacing) -> View? { covered_view(@places, @bounds, spacing) }
+
+// The standard deviation of a reading, how much deeper the lowest part is, and the most that slope
+// and noise together put a reading off.
+pub data Flatness { noise: Micrometers, hollow: Offset, worst: Offset }
+
+type Offset = Int where 0 <= it < 32_767
+
+pub fn Layer.flatness(self, spacing: Spacing) -> Flatness {
+  surface = Surface(@readings, @places, @bounds, spacing, @depth)
+  noise = surface.noise()
+  var worst: Offset = 0
+  for point in @readings { worst = max(worst, (point.z - @depth).abs()) }
+
+  Flatness { noise, hollow: surface.deepest_hollow(@depth, noise), worst }
+}
+
+// The readings that are no further from `depth` than `distance`.
+pub fn within(scan: [Point], depth: Distance, distance: Distance) -> List<Point> {
+  claim every point in result { point.z >= 1 }
+
+  (nearest, furthest) = depths_within(depth, distance)
+  scan.filter(point => (nearest <= point.z) & (point.z <= furthest))
+}
+
+pub fn depths_within(depth: Distance, distance: Distance) -> (i16, i16) {
+  (i16(max(depth - distance, 1)), i16(min(depth + distance, 32_767)))
+}
+
+// Finds the median a bit at a time, by counting the readings that are at least so deep. Of two in
+// the middle, it's the deeper.
+pub simd fn median_depth(scan: [Point]) -> Depth? {
+  simd512.enable()
+  var depths = List.filled(scan.size.round_up(lanes), i16(0))
+  for i, point in scan { depths[i] = point.z }
+  half = max(count_from(depths, 1).ceil_div(2), 1)
+  var median: Distance = 0
+  for bit in reverse 0..15 {
+    trial = median | (1 << bit)
+    if count_from(depths, i16(trial)) >= half { median = trial }
+  }
+
+  // It's still 0 if there are no readings.
+  Depth.of(median)
+}
+
+inline fn count_from(depths: [i16], least: i16) -> Int {
+  var count = 0
+  for chunk in 0..depths.size / lanes {
+    row = depths.chunk(chunk, lanes)
+    count += masks.bitmask_x32(k => row[k] >= least).count_ones()
+  }
+
+  count
+}
+
+// Returns where each reading's ray meets the countertop, or none if one is beyond a Point's range.
+simd fn places_of(readings: [Point], depth: Distance) -> List<Corner>? {
+  claim if result is some(places) { places.size == readings.size }
+
+  simd512.enable()
+  var places = List.filled(readings.size, Corner { x: 0, y: 0 }), all_fit = true
+  for i, point in readings {
+    (x, y) = (at_depth(point.x, point.z, depth), at_depth(point.y, point.z, depth))
+    places[i] = Corner { x: i16.wrap(x), y: i16.wrap(y) }
+    all_fit &= (i16.wrap(x) == x) & (i16.wrap(y) == y)
+  }
+
+  if all_fit { places } else { none }
+}
+
+// Noise moves a reading along its ray, so each is moved back to the countertop's depth. Vectors can
+// only divide floats, which give the exact whole part for numbers this small. Only a z of 0 is
+// clamped, and that's no reading.
+inline fn at_depth(coordinate: i16, z: i16, depth: Distance) -> i32 {
+  i32((F64(coordinate) * F64(depth) / F64(z)).to_int_clamped(-(1 << 30), 1 << 30))
+}

@@ -5,10 +5,10 @@ import parcel { Counter, Distance, Limit, Point, ShippingClass, calibrate, measu
 import random { Rng }
 import ../demo/sensor { Block, Countertop, Hollow, Sensor }
 
-fn between(edit rng: Rng, low: F64, high: F64) -> F64 { low + (high - low) * rng.float() }
+pub fn between(edit rng: Rng, low: F64, high: F64) -> F64 { low + (high - low) * rng.float() }
 
 // Half of the time it's 0, so that each flaw also comes up alone.
-fn flaw(edit rng: Rng, most: F64) -> F64 {
+pub fn flaw(edit rng: Rng, most: F64) -> F64 {
   if rng.chance(0.5) { 0.0 } else { between(edit rng, -most, most) }
 }
 
@@ -128,7 +128,7 @@ test "wherever a frame ends, a parcel that loses a reading to that gets no quote
   }
 }
 
-fn is_measured(scan: [Point], counter: Counter) -> Bool {
+pub fn is_measured(scan: [Point], counter: Counter) -> Bool {
   _ = measure(scan, counter) catch _ { return false }
   true
 }
@@ -217,7 +217,7 @@ test "a sensor that's been knocked is refused, though it's as high as it was in 
 
 const small_carton = Block { length: 150.0, width: 100.0, height: 32.0 }
 
-fn priced_in_order(limits: [Limit]) -> List<ShippingClass> {
+pub fn priced_in_order(limits: [Limit]) -> List<ShippingClass> {
   List.filled_by(limits.size, i => ShippingClass {
     name: "{limits[i]}",
     price: i,

@@ -19,13 +19,17 @@ import ./src/footprint { from_above, is_box_of, is_snuggest, same_heading }
 import ./src/outline { is_outline }
 import ./src/points
 import ./src/polygon { Corner }
+import ./src/scale
 import ./src/search { snuggest_heading }
 import ./src/sighting { Sighting }
 import ./src/specks { sift }
 import ./src/tilt { leveled_scan }
 import ./src/upright { between_is_inside, enclose, is_snug }
+import ./src/layer
 
 part src/proofs/parcel
+
+pub type Depth = layer.Depth
 
 pub type Point = points.Point
 
@@ -40,6 +44,7 @@ pub type Tilt = tilt.Tilt
 pub type Tenths = tilt.Tenths
 pub type Shift = tilt.Shift
 pub type ShiftPart = tilt.ShiftPart
+pub type Scale = scale.Scale
 pub type CalibrationError = calibration.CalibrationError
 
 pub type UprightBox = upright.UprightBox
@@ -64,13 +69,16 @@ pub fn calibrate(empty_scan: [Point], clearance: Distance = default_clearance) -
   counter_from(empty_scan, clearance)
 }
 
-// The same for a sensor that may be tilted by up to 10 degrees. The counter takes scans just as the
-// sensor gives them, and answers in leveled millimeters.
-pub fn calibrate_real(empty_scan: [Point], clearance: Distance = default_clearance) -> Counter
-    fails CalibrationError {
+// The same for a sensor that may be tilted by up to 10 degrees, and a counter that may have a
+// scale. The counter takes scans just as the sensor gives them, and answers in leveled millimeters.
+pub fn calibrate_real(
+  empty_scan: [Point],
+  clearance: Distance = default_clearance,
+  has_scale: Bool = false,
+) -> Counter fails CalibrationError {
   claim terminates
 
-  real_counter_from(empty_scan, clearance)
+  real_counter_from(empty_scan, clearance, has_scale)
 }
 
 pub type ScanError = no_parcel | touches_edge | countertop_not_found
@@ -95,10 +103,11 @@ pub type Parcel { pub readonly box: UprightBox, ends: FarEnds, cloud: Cloud, cou
   claim every point in @cloud.kept() { is_clear_of_edge(point, @counter) }
   claim is_fitted(@box, @ends, @cloud.kept())
 
-// What's left of a leveled scan without its lost readings, its countertop and its isolated specks.
+// What's left of a leveled scan without its lost readings, its isolated specks, and what's no
+// more than the clearance above the countertop or the scale's plate.
 pub spec fn retained_points(scan: [Point], counter: Counter) -> [Point] {
   raised = leveled_scan(scan, counter.tilt)
-    .filter(point => point.z > 0 and counter.depth - point.z > counter.clearance)
+    .filter(point => point.z > 0 and counter.base() - point.z > counter.clearance)
 
   // A point is near itself, so it needs one more than its neighbors.
   raised.filter(
@@ -126,7 +135,7 @@ pub fn measure(scan: [Point], counter: Counter) -> Parcel fails ScanError {
   claim if fails :countertop_not_found { counter.border is not none }
 
   claim if succeeds {
-    result.counter == counter and is_box_of(result.box, left, counter.depth)
+    result.counter == counter and is_box_of(result.box, left, counter.base())
   }
 
   claim terminates
@@ -146,7 +155,7 @@ pub fn measure(scan: [Point], counter: Counter) -> Parcel fails ScanError {
   top = cloud.top()
   lid = cloud.outline.map(corner => Point { x: corner.x, y: corner.y, z: top })
   proof lid_stands_in(lid, cloud.outline, cloud.kept(), top)
-  box = enclose(lid, snuggest_heading(cloud.outline), counter.depth)
+  box = enclose(lid, snuggest_heading(cloud.outline), counter.base())
   proof same_box(box, lid, cloud.kept())
   proof same_heading(box.heading, cloud.outline, cloud.kept())
   ends = FarEnds.of(lid, box.heading)

@@ -19,7 +19,7 @@ pub fn measures_as_plain(scan: [Point], counter: Counter) -> Bool {
   }
 
   proof if expected is :measured(_, box) {
-    only_one_box(found.box, box, retained_points(scan, counter), counter.depth)
+    only_one_box(found.box, box, retained_points(scan, counter), counter.base())
   }
 
   expected == :measured(found.points(), found.box)

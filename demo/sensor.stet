@@ -20,6 +20,10 @@ pub data Block {
   y: F64 = 0.0,
   degrees: F64 = 0.0,
   shape: Shape = :cuboid,
+  // How high its bottom is, if it stands on something else.
+  lift: F64 = 0.0,
+  // How much deeper it is for each millimeter of x from its middle.
+  fall: F64 = 0.0,
 }
 
 // How much deeper the countertop is for each millimeter of x and of y. What's on it goes with it.
@@ -105,7 +109,10 @@ pub fn Sensor.scan(self, blocks: [Block], countertop: Countertop = Countertop {}
       ray = @ray(F64(view.min_x) + F64(column) * @spacing, down)
       (x, y, ahead) = @leaned(ray)
       var z = base
-      for i, block in blocks { z = min(z, block.hit_depth(turns[i], x, y, base) else z) }
+      for i, block in blocks {
+        z = min(z, block.hit_depth(turns[i], x, y, base - block.lift) else z)
+      }
+
       z = (z + countertop.drop_at(x * z, y * z)) / ahead
 
       (beside, before) = (surface[max(column - 1, 0)], replace(edit surface[column], z))
@@ -124,7 +131,7 @@ pub fn Sensor.scan(self, blocks: [Block], countertop: Countertop = Countertop {}
 }
 
 // The depth at which a ray enters the block, if the ray moves by x and y for each unit of depth.
-// The countertop is at `base`.
+// Its bottom is at `base`.
 fn Block.hit_depth(self, turn: (F64, F64), x: F64, y: F64, base: F64) -> F64? {
   (cos, sin) = turn
   (slope_along, middle_along) = (x * cos + y * sin, @x * cos + @y * sin)
@@ -138,7 +145,7 @@ fn Block.hit_depth(self, turn: (F64, F64), x: F64, y: F64, base: F64) -> F64? {
   while z <= leaves {
     u = 2.0 * (slope_along * z - middle_along) / @length
     v = 2.0 * (slope_across * z - middle_across) / @width
-    if @shape.has(u, v, 2.0 * (base - z) / @height - 1.0) { return z }
+    if @shape.has(u, v, 2.0 * (base - z) / @height - 1.0) { return z + @fall * (x * z - @x) }
     z += 1.0
   }
 

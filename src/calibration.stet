@@ -3,12 +3,13 @@
 import ./counter { Border, Counter, Distance, Sieve, Spacing, sieve_for }
 import ./layer { Depth, Flatness, Layer, depths_within, median_depth, within }
 import ./plane { Plane, countertop_plane }
+import ./plate { find_scale, highest_plate, least_plate_side, lowest_plate }
 import ./points { Point }
 import ./sighting { Sighting }
 import ./specks { retained, sift }
 import ./tilt { Tenths, Tilt, most_tilt, tenths_of }
 
-pub type CalibrationError = too_few_readings | not_empty_and_level | too_tilted(Tenths)
+pub type CalibrationError = too_few_readings | not_empty_and_level | too_tilted(Tenths) | no_scale
 
 CalibrationError is Shown {
   fn text(self) -> Text {
@@ -16,6 +17,8 @@ CalibrationError is Shown {
       :too_few_readings => "the scan has too few readings to show a countertop"
       :not_empty_and_level => "the scan shows more than an empty, level countertop"
       :too_tilted(tenths) => "the sensor is tilted by {in_degrees(tenths)} degrees, and {in_degrees(most_tilt)} is the most"
+      :no_scale => "the scan shows no scale that's clear of the edge, with a flat plate on top that's at least "
+        + "{least_plate_side} x {least_plate_side} mm, and {lowest_plate} to {highest_plate} mm high"
     }
   }
 }
@@ -31,8 +34,8 @@ pub fn counter_from(empty_scan: [Point], clearance: Distance) -> Counter fails C
   completed(Counter { ..Counter(depth, view, spacing), clearance }, empty_scan, countertop, spacing)
 }
 
-// The same for a sensor that may be tilted.
-pub fn real_counter_from(empty_scan: [Point], clearance: Distance) -> Counter
+// The same for a sensor that may be tilted, and a counter that may have a scale.
+pub fn real_counter_from(empty_scan: [Point], clearance: Distance, has_scale: Bool) -> Counter
     fails CalibrationError {
   readings = empty_scan.filter(point => point.z > 0)
 
@@ -43,12 +46,22 @@ pub fn real_counter_from(empty_scan: [Point], clearance: Distance) -> Counter
   on_plane = plane.near(readings, clearance + 1).map(point => tilt.leveled(point))
   depth = median_depth(on_plane) else fail :too_few_readings
   countertop = Layer.of(within(scan, depth, clearance), depth) else fail :too_few_readings
-  as_given = readings.filter(point => (tilt.leveled(point).z - depth).abs() <= clearance)
+
+  // The rays that a scale stops count toward the spacing and the view too.
+  nearest = max(depth - clearance - (if has_scale { highest_plate } else { 0 }), 1)
+  as_given = readings.filter(point => nearest <= tilt.leveled(point).z <= depth + clearance)
   spacing = widest_spacing(as_given, depth, tilt) else fail :too_few_readings
-  view = countertop.view(spacing) else fail :too_few_readings
-  counter =
-    completed(Counter { ..Counter(depth, view, spacing), clearance }, scan, countertop, spacing)
-  leveled_by(counter, tilt)
+  in_sight = scan.filter(point => nearest <= point.z <= depth + clearance)
+  view = Layer.of(in_sight, depth)?.view(spacing) else fail :too_few_readings
+  bare = Counter { ..Counter(depth, view, spacing), clearance }
+  if not has_scale {
+    return leveled_by(completed(bare, scan, countertop, spacing), tilt)
+  }
+
+  (scale, plate) = find_scale(scan, bare, spacing, countertop.flatness(spacing).worst)
+  around = completed(bare, scan.filter(point => point.z >= depth - clearance), countertop, spacing)
+  counter = Counter { ..bare, border: around.border, scale: Frozen.of(scale) }
+  leveled_by(with_height_margins(counter, plate), tilt)
 }
 
 // A tilt that's too slight to move any reading counts as none, and so adds nothing to the margins.
@@ -96,15 +109,17 @@ fn completed(counter: Counter, scan: [Point], countertop: Layer, spacing: Spacin
   var sighting: Sighting? = Sighting(counter)
   _ = sift(scan, Tilt {}, sieve_for(counter), edit sighting)
   levels = sighting?.levels() else fail :too_few_readings
-  Flatness { noise, hollow, worst } = countertop.flatness(spacing)
+  flatness = countertop.flatness(spacing)
+  border = Border { longest_gap: 10 * spacing, levels, noise: flatness.noise }
+  with_height_margins(Counter { ..counter, border }, flatness)
+}
 
-  // A height is taken from `depth`, so a parcel reads low by as much as the countertop under it is
-  // deeper. Noise only raises its top. That and the countertop are each rounded by half a
-  // millimeter.
+// A height is taken from the base, so a parcel reads low by as much as what's under it is deeper.
+// Noise only raises its top. That and the base are each rounded by half a millimeter.
+fn with_height_margins(counter: Counter, base: Flatness) -> Counter {
   Counter {
     ..counter,
-    height_margin: max(counter.height_margin, hollow + 1),
-    noise_margin: worst + 1,
-    border: Border { longest_gap: 10 * spacing, levels, noise },
+    height_margin: max(counter.height_margin, base.hollow + 1),
+    noise_margin: base.worst + 1,
   }
 }

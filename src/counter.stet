@@ -4,6 +4,7 @@ import cpu/simd512
 import ./batches { Bounds, lane_is_listed, next_selected, points_in }
 import ./cloud { Cloud }
 import ./points { Point }
+import ./scale { Scale }
 import ./shares { Share, by_share, by_share_has, patch_points, same_members }
 import ./tilt { Tilt }
 
@@ -39,6 +40,13 @@ pub data Counter {
   border: Border? = none,
   // Each scan is leveled by this first. The other settings are in leveled millimeters.
   tilt: Tilt = Tilt {},
+  // If there is one, heights, the clearance and the height margins are from its plate.
+  scale: Frozen<Scale>? = none,
+}
+
+// The depth of what a parcel stands on: the scale's plate, or else the countertop.
+pub fn Counter.base(self) -> Distance {
+  if @scale is some(scale) { scale.depth } else { @depth }
 }
 
 // What a scan has to show of the countertop along the four sides of the view.
@@ -113,9 +121,9 @@ pub spec fn sifted(scan: [Point], sieve: Sieve) -> [Point] {
   raised.filter(point => has_company(point, raised, sieve))
 }
 
-// Keeps the points that stand above the countertop, and aren't specks.
+// Keeps the points that stand above the countertop or the plate, and aren't specks.
 pub fn sieve_for(counter: Counter) -> Sieve {
-  deepest = max(counter.depth - counter.clearance - 1, 0)
+  deepest = max(counter.base() - counter.clearance - 1, 0)
   Sieve { deepest, reach: counter.speck_reach, neighbors: counter.speck_neighbors }
 }
 

@@ -39,7 +39,7 @@ pub data UprightBox {
   // Where the length and the width start, as `heading.along` and `heading.across` give positions.
   start_along: i32,
   start_across: i32,
-  // The depth of the countertop, where the box stands.
+  // The depth of the countertop or the scale's plate, where the box stands.
   base: Distance,
 }
 

@@ -36,14 +36,15 @@ pub fn measure_unchecked(scan: [Point], counter: Counter) -> Outcome {
   claim (result is :no_parcel) == left.is_empty()
   claim (result is :touches_edge) == any point in left { not is_clear_of_edge(point, counter) }
   claim result is not :countertop_not_found
-  claim if result is :measured(kept, box) { kept == left and is_box_of(box, left, counter.depth) }
+  claim if result is :measured(kept, box) { kept == left and is_box_of(box, left, counter.base()) }
 
-  raised = leveled(scan, counter.tilt)
-    .filter(point => point.z > 0 and counter.depth - point.z > counter.clearance)
+  base = counter.scale?.depth else counter.depth
+  raised =
+    leveled(scan, counter.tilt).filter(point => point.z > 0 and base - point.z > counter.clearance)
   points = without_specks(raised, counter.speck_reach, counter.speck_neighbors)
   if points.is_empty() { return :no_parcel }
   if points.any(point => is_at_edge(point, counter)) { return :touches_edge }
-  :measured(points, snug_box(points, counter.depth))
+  :measured(points, snug_box(points, base))
 }
 
 pub fn leveled(scan: [Point], tilt: Tilt) -> List<Point> {

@@ -1,6 +1,6 @@
 // A shop with a sensor that has a reading every 4 mm, and a table of two classes.
 
-import parcel { Counter, Point, ShippingClass, measure }
+import parcel { Counter, Point, ShippingClass, calibrate_real, measure }
 import ../demo/sensor { Block, Sensor }
 
 pub const overhead = Sensor { spacing: 4.0 }
@@ -36,4 +36,20 @@ pub fn scene(seeing: Sensor, blocks: [Block]) -> List<Point> {
 
 pub fn class_for(scan: [Point], counter: Counter) -> Text {
   measure(scan, counter).quote(100, classes).class.name
+}
+
+pub const plate = Block { length: 320.0, width: 300.0, height: 50.0 }
+
+pub const scale: List<Block> = [
+  plate,
+  Block { length: 200.0, width: 60.0, height: 30.0, y: -180.0 },
+]
+
+// The scale, with these blocks on its plate.
+pub fn on_scale(blocks: [Block]) -> List<Block> {
+  scale + blocks.map(block => Block { ..block, lift: plate.height })
+}
+
+pub fn with_scale(seeing: Sensor, blocks: [Block] = scale) -> Counter {
+  calibrate_real(scene(seeing, blocks), has_scale: true)
 }

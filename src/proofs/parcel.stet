@@ -3,11 +3,11 @@ part of parcel
 proof fn sieve_follows_counter(scan: [Point], counter: Counter) {
   claim sifted(leveled_scan(scan, counter.tilt), sieve_for(counter))
     == retained_points(scan, counter)
-  claim every point in retained_points(scan, counter) { 0 < point.z <= counter.depth }
+  claim every point in retained_points(scan, counter) { 0 < point.z <= counter.base() }
 
   sieve = sieve_for(counter)
   raised = leveled_scan(scan, counter.tilt)
-    .filter(point => point.z > 0 and counter.depth - point.z > counter.clearance)
+    .filter(point => point.z > 0 and counter.base() - point.z > counter.clearance)
   prove every point in raised {
     raised.count(other => is_near(point, other, counter.speck_reach))
       == neighbor_count(point, raised, sieve.reach)

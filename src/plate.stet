@@ -1,0 +1,163 @@
+// Finds a scale and its plate in a leveled scan with no parcel.
+
+import ./calibration { CalibrationError }
+import ./cloud { Cloud }
+import ./counter { Counter, Distance, Sieve, Spacing, View, sieve_for, touches_edge }
+import ./layer { Depth, Flatness, Layer, median_depth, within }
+import ./plane { Plane }
+import ./points { Point }
+import ./raster { Raster }
+import ./scale { Scale }
+import ./search { snuggest_heading }
+import ./specks { retained }
+import ./upright { UprightBox, enclose }
+
+pub const least_plate_side = 100
+pub const lowest_plate = 15
+pub const highest_plate = 200
+
+// Returns the scale, and how flat its plate is. The counter is for the bare countertop, whose
+// readings are off by up to `noise`.
+pub fn find_scale(
+  scan: [Point],
+  counter: Counter,
+  spacing: Spacing,
+  noise: Distance,
+) -> (Scale, Flatness) fails CalibrationError {
+  (sieve, clearance) = (sieve_for(counter), counter.clearance)
+  thing = retained(scan, sieve)
+  solid = thing.points()
+  depth = plate_depth(solid, clearance, spacing, noise) else fail :no_scale
+  countertop = Depth.of(counter.depth) else fail :no_scale
+  if depth > countertop { fail :no_scale }
+  raster = Raster(counter.view, countertop, depth, spacing)
+
+  // Specks count here, since the readings down a steep wall are far apart.
+  raised = scan.filter(point => 0 < point.z <= sieve.deepest)
+  joined = joined_to(solid, raised, raster)
+  if solid.any(point => not joined[raster.cell_at(point)]) { fail :not_empty_and_level }
+  if touches_edge(thing, counter) { fail :no_scale }
+
+  // The plate is the highest part, so the empty scale leaves nothing to measure.
+  above = retained(scan, Sieve { ..sieve, deepest: max(depth - clearance - 1, 0) })
+  if above.size() > 0 { fail :no_scale }
+
+  top = retained(within(solid, depth, clearance), sieve)
+  outline = outline_of(top) else fail :no_scale
+  lower = retained(solid.filter(point => point.z > depth + clearance), sieve).points()
+  ground = within(scan, countertop, clearance)
+  insets = insets_of(outline, lower + ground, raster)
+
+  // At its rim, a plate's readings are mixed with those of its walls.
+  inner = top.points().filter(point => point.z > 0 and insets[raster.cell_at(point)] >= 2)
+  plane = Plane.through(inner) else fail :no_scale
+  middle = middle_of(outline) else fail :no_scale
+  height = (mean_depth(ground) - mean_depth(inner)).round()
+
+  // Each end of a side may fall just short of the next reading. A slope that runs on beyond the
+  // clearance isn't a flat plate with a lower part.
+  if min(outline.length, outline.width) + 2 * spacing < least_plate_side
+      or not (F64(lowest_plate) <= height <= F64(highest_plate))
+      or insets[raster.cell_at(Point { x: middle.0, y: middle.1, z: i16(depth) })] < 2
+      or retained(plane.near(lower, 1), sieve).size() > 0 {
+    fail :no_scale
+  }
+
+  flatness = (Layer.of(inner, depth) else fail :no_scale).flatness(spacing)
+  scale = Scale { height: countertop - depth, depth, middle }
+  (scale, Flatness { ..flatness, worst: worst_with_overhang(flatness, plane, outline, counter) })
+}
+
+// The median of the highest part. That starts below the highest few readings, which may be strays,
+// and is as thick as the noise.
+fn plate_depth(solid: [Point], clearance: Distance, spacing: Spacing, noise: Distance) -> Depth? {
+  depths = solid.map(point => point.z).sorted()
+  quarter = (least_plate_side / 2 / spacing) * (least_plate_side / 2 / spacing)
+  start = Int(try depths.get(min(quarter, depths.size / 2)))
+  end = start + max(2 * noise, clearance)
+  var depth = try median_depth(solid.filter(point => start <= point.z <= end))
+  for _ in 0..3 { depth = try median_depth(within(solid, depth, clearance)) }
+  depth
+}
+
+// Which cells can be reached from the first that's solid, by way of raised readings. A step may
+// skip one cell, whose reading was lost.
+fn joined_to(solid: [Point], raised: [Point], raster: Raster) -> List<Bool> {
+  claim result.size == raster.size()
+
+  var unseen = Set.of(raised.map(point => raster.cell_at(point)))
+  var joined = List.filled(raster.size(), false), pending = List<Size>()
+  if solid.map(point => raster.cell_at(point)).min() is some(first) { pending.push(first) }
+  while pending.pop() is some(cell) {
+    decreases pending.size + unseen.size
+
+    joined[cell] = true
+    for next in raster.around(cell, 2) {
+      if unseen.swap_remove(next) { pending.push(next) }
+    }
+  }
+
+  joined
+}
+
+// The snug box around the plate, as deep as any point.
+fn outline_of(top: Cloud) -> UprightBox? {
+  points = top.points()
+  if points.is_empty() or top.outline.is_empty() { return none }
+  enclose(points, snuggest_heading(top.outline), 32_767)
+}
+
+// How many cells in from the plate's rim each cell is, counting itself, up to `most_inset`. It's 0
+// off the plate. A plate needn't fill its outline, so a cell with a lower reading is off it too.
+fn insets_of(outline: UprightBox, lower: [Point], raster: Raster) -> List<u8> {
+  claim result.size == raster.size()
+
+  var insets = List.filled_by(raster.size(), cell => {
+    (x, y) = raster.middle_of(cell)
+    is_inside = i16.of(x) is some(across)
+      and i16.of(y) is some(down)
+      and outline.contains(Point { x: across, y: down, z: 32_767 })
+    u8(Int(is_inside))
+  })
+
+  for point in lower { insets[raster.cell_at(point)] = 0 }
+  for inset in u8(1)..most_inset {
+    for cell in 0..raster.size() {
+      if insets[cell] == inset and raster.around(cell, 1).all(other => insets[other] >= inset) {
+        insets[cell] = inset + 1
+      }
+    }
+  }
+
+  insets
+}
+
+const most_inset = 5
+
+fn mean_depth(points: [Point]) -> F64 { points.sum(point => F64(point.z)) / F64(points.size) }
+
+fn middle_of(box: UprightBox) -> (i16, i16)? {
+  corners = box.corners()
+  (x, y) = (corners.sum(corner => corner.0) / 4.0, corners.sum(corner => corner.1) / 4.0)
+  (i16(try x.round().to_int(-32_768, 32_767)), i16(try y.round().to_int(-32_768, 32_767)))
+}
+
+// A parcel that overhangs a sloping plate goes on rising, as far as the view reaches.
+fn worst_with_overhang(
+  flatness: Flatness,
+  plane: Plane,
+  outline: UprightBox,
+  counter: Counter,
+) -> Int {
+  claim 0 <= result < 32_767
+
+  View { min_x, max_x, min_y, max_y } = counter.view
+  in_view = min(plane.slope_x * F64(min_x), plane.slope_x * F64(max_x))
+    + min(plane.slope_y * F64(min_y), plane.slope_y * F64(max_y))
+  var on_plate = F64.infinity()
+  for (x, y) in outline.corners() {
+    on_plate = min(on_plate, plane.slope_x * x + plane.slope_y * y)
+  }
+
+  (F64(flatness.worst) + max(on_plate - in_view, 0.0)).round().to_int_clamped(0, 32_766)
+}

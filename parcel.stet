@@ -81,7 +81,7 @@ pub fn calibrate_real(
   real_counter_from(empty_scan, clearance, has_scale)
 }
 
-pub type ScanError = no_parcel | touches_edge | countertop_not_found
+pub type ScanError = no_parcel | touches_edge | countertop_not_found | off_scale
 
 ScanError is Shown {
   fn text(self) -> Text {
@@ -90,6 +90,7 @@ ScanError is Shown {
       :touches_edge => "the parcel touches the edge of the scan, so some of it may be out of sight"
       :countertop_not_found =>
         "the countertop isn't where it should be: scan again, and calibrate again if this persists"
+      :off_scale => "put the parcel on the scale with nothing beside it, and calibrate again if the scale has moved"
     }
   }
 }
@@ -129,10 +130,12 @@ pub fn measure(scan: [Point], counter: Counter) -> Parcel fails ScanError {
   claim if succeeds { result.retained() == left }
 
   // A scan is refused if nothing is left, or something that's left is at the edge. With no border
-  // to check, any other is measured.
+  // or scale to check, any other is measured.
   claim (fails :no_parcel) == left.is_empty()
   claim (fails :touches_edge) == any point in left { not is_clear_of_edge(point, counter) }
   claim if fails :countertop_not_found { counter.border is not none }
+  claim if fails :off_scale { counter.scale is not none }
+  claim if succeeds and counter.scale is some(weighing) { weighing.is_under(result.box) }
 
   claim if succeeds {
     result.counter == counter and is_box_of(result.box, left, counter.base())
@@ -158,6 +161,7 @@ pub fn measure(scan: [Point], counter: Counter) -> Parcel fails ScanError {
   box = enclose(lid, snuggest_heading(cloud.outline), counter.base())
   proof same_box(box, lid, cloud.kept())
   proof same_heading(box.heading, cloud.outline, cloud.kept())
+  if counter.scale is some(weighing) and not weighing.is_under(box) { fail :off_scale }
   ends = FarEnds.of(lid, box.heading)
   proof same_ends(ends, box.heading, lid, cloud.kept())
   Parcel { box, ends, cloud, counter }

@@ -15,6 +15,7 @@ pub fn measures_as_plain(scan: [Point], counter: Counter) -> Bool {
       :no_parcel => expected is :no_parcel
       :touches_edge => expected is :touches_edge
       :countertop_not_found => counter.border is not none and expected is :measured(_, _)
+      :off_scale => counter.scale is not none
     }
   }
 

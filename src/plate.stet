@@ -7,7 +7,7 @@ import ./layer { Depth, Flatness, Layer, median_depth, within }
 import ./plane { Plane }
 import ./points { Point }
 import ./raster { Raster }
-import ./scale { Scale }
+import ./scale { Cell, Scale, slack }
 import ./search { snuggest_heading }
 import ./specks { retained }
 import ./upright { UprightBox, enclose }
@@ -51,7 +51,7 @@ pub fn find_scale(
   // At its rim, a plate's readings are mixed with those of its walls.
   inner = top.points().filter(point => point.z > 0 and insets[raster.cell_at(point)] >= 2)
   plane = Plane.through(inner) else fail :no_scale
-  middle = middle_of(outline) else fail :no_scale
+  middle = outline.middle() else fail :no_scale
   height = (mean_depth(ground) - mean_depth(inner)).round()
 
   // Each end of a side may fall just short of the next reading. A slope that runs on beyond the
@@ -64,7 +64,8 @@ pub fn find_scale(
   }
 
   flatness = (Layer.of(inner, depth) else fail :no_scale).flatness(spacing)
-  scale = Scale { height: countertop - depth, depth, middle }
+  cells = insets.map(inset => Cell { inset })
+  scale = Scale(countertop - depth, middle, raster, cells)
   (scale, Flatness { ..flatness, worst: worst_with_overhang(flatness, plane, outline, counter) })
 }
 
@@ -107,8 +108,8 @@ fn outline_of(top: Cloud) -> UprightBox? {
   enclose(points, snuggest_heading(top.outline), 32_767)
 }
 
-// How many cells in from the plate's rim each cell is, counting itself, up to `most_inset`. It's 0
-// off the plate. A plate needn't fill its outline, so a cell with a lower reading is off it too.
+// Each cell's inset. A plate needn't fill its outline, so a cell with a lower reading is off it
+// too.
 fn insets_of(outline: UprightBox, lower: [Point], raster: Raster) -> List<u8> {
   claim result.size == raster.size()
 
@@ -121,7 +122,7 @@ fn insets_of(outline: UprightBox, lower: [Point], raster: Raster) -> List<u8> {
   })
 
   for point in lower { insets[raster.cell_at(point)] = 0 }
-  for inset in u8(1)..most_inset {
+  for inset in u8(1)..=slack {
     for cell in 0..raster.size() {
       if insets[cell] == inset and raster.around(cell, 1).all(other => insets[other] >= inset) {
         insets[cell] = inset + 1
@@ -132,15 +133,7 @@ fn insets_of(outline: UprightBox, lower: [Point], raster: Raster) -> List<u8> {
   insets
 }
 
-const most_inset = 5
-
 fn mean_depth(points: [Point]) -> F64 { points.sum(point => F64(point.z)) / F64(points.size) }
-
-fn middle_of(box: UprightBox) -> (i16, i16)? {
-  corners = box.corners()
-  (x, y) = (corners.sum(corner => corner.0) / 4.0, corners.sum(corner => corner.1) / 4.0)
-  (i16(try x.round().to_int(-32_768, 32_767)), i16(try y.round().to_int(-32_768, 32_767)))
-}
 
 // A parcel that overhangs a sloping plate goes on rising, as far as the view reaches.
 fn worst_with_overhang(

@@ -2,11 +2,45 @@
 
 import ./counter { Distance }
 import ./layer { Depth }
+import ./points { Point }
+import ./raster { Raster }
+import ./upright { UprightBox }
 
-pub data Scale {
+pub type Scale {
   // How far its plate is above the countertop, and below the sensor.
-  height: Distance,
-  depth: Depth,
+  pub readonly height: Distance,
+  pub readonly depth: Depth,
   // The x and y of the plate's middle.
+  pub readonly middle: (i16, i16),
+  internal raster: Raster,
+  internal cells: List<Cell>,
+} where cells.size == raster.size()
+
+internal fn Scale.new(
+  height: Distance,
   middle: (i16, i16),
+  raster: Raster,
+  take cells: List<Cell>,
+) -> Scale {
+  require cells.size == raster.size()
+
+  Scale { height, depth: raster.depth, middle, raster, cells }
+}
+
+internal data Cell {
+  // How many cells in from the plate's rim it is, counting itself, up to `slack + 1`. It's 0 off
+  // the plate.
+  inset: u8,
+}
+
+// How many cells a rim may seem to shift by: two for a nudge of up to the edge band, one for where
+// the readings happen to fall, and one for a stray.
+pub const slack = 4
+
+// Whether the middle of the box is over the plate. The box also has to reach further onto the plate
+// than a nudge could uncover, or a thin carton could stand on the countertop there.
+pub fn Scale.is_under(self, box: UprightBox) -> Bool {
+  (x, y) = box.middle() else return false
+  inset = Int(@cells[@raster.cell_at(Point { x, y, z: i16(@depth) })].inset)
+  inset > 0 and 2 * (inset - slack) * @raster.side + box.width >= 0
 }

@@ -70,6 +70,13 @@ pub fn UprightBox.corners(self) -> List<(F64, F64)> {
   })
 }
 
+// The x and y of its middle, or none if that's beyond a Point's range.
+internal fn UprightBox.middle(self) -> (i16, i16)? {
+  corners = @corners()
+  (x, y) = (corners.sum(corner => corner.0) / 4.0, corners.sum(corner => corner.1) / 4.0)
+  (i16(try x.round().to_int(-32_768, 32_767)), i16(try y.round().to_int(-32_768, 32_767)))
+}
+
 // The box starts at a point, and a millimeter off any side would leave a point out.
 pub spec fn is_snug(box: UprightBox, points: [Point]) -> Bool {
   shorter = UprightBox { ..box, length: max(box.length - 1, 0) }

@@ -17,6 +17,7 @@ fn outcome(scan: [Point], counter: Counter) -> plain.Outcome {
       :no_parcel => :no_parcel
       :touches_edge => :touches_edge
       :countertop_not_found => :countertop_not_found
+      :off_scale => :off_scale
     }
   }
 

@@ -19,6 +19,7 @@ pub type Outcome =
   | no_parcel
   | touches_edge
   | countertop_not_found
+  | off_scale
 
 pub fn measure(scan: [Point], counter: Counter) -> Outcome {
   outcome = measure_unchecked(scan, counter)
@@ -28,6 +29,10 @@ pub fn measure(scan: [Point], counter: Counter) -> Outcome {
     return :countertop_not_found
   }
 
+  if outcome is :measured(_, box) and counter.scale is some(scale) and not scale.is_under(box) {
+    return :off_scale
+  }
+
   outcome
 }
 
@@ -35,7 +40,7 @@ pub fn measure_unchecked(scan: [Point], counter: Counter) -> Outcome {
   spec left = retained_points(scan, counter)
   claim (result is :no_parcel) == left.is_empty()
   claim (result is :touches_edge) == any point in left { not is_clear_of_edge(point, counter) }
-  claim result is not :countertop_not_found
+  claim result is not :countertop_not_found and result is not :off_scale
   claim if result is :measured(kept, box) { kept == left and is_box_of(box, left, counter.base()) }
 
   base = counter.scale?.depth else counter.depth

@@ -131,7 +131,9 @@ pub fn measure(scan: [Point], counter: Counter) -> Parcel fails ScanError {
 
   // A scan is refused if nothing is left, or something that's left is at the edge. With no border
   // or scale to check, any other is measured.
-  claim (fails :no_parcel) == left.is_empty()
+  claim if counter.scale is none { (fails :no_parcel) == left.is_empty() }
+  claim if fails :no_parcel { left.is_empty() }
+  claim if left.is_empty() { fails }
   claim (fails :touches_edge) == any point in left { not is_clear_of_edge(point, counter) }
   claim if fails :countertop_not_found { counter.border is not none }
   claim if fails :off_scale { counter.scale is not none }
@@ -143,16 +145,23 @@ pub fn measure(scan: [Point], counter: Counter) -> Parcel fails ScanError {
 
   claim terminates
 
-  var sighting = counter.border.map(_ => Sighting(counter))
+  var sighting: Sighting? = none
+  if counter.border is not none or counter.scale is not none { sighting = Sighting(counter) }
   cloud = sift(scan, counter.tilt, sieve_for(counter), edit sighting)
   proof sieve_follows_counter(scan, counter)
-  if cloud.size() == 0 { fail :no_parcel }
+
+  // A packet beside the scale may be too low to be retained.
+  has_other =
+    sighting is some(seen) and seen.watch is some(watch) and watch.shows_something_low(counter)
+  if cloud.size() == 0 and not has_other { fail :no_parcel }
   if touches_edge(cloud, counter) { fail :touches_edge }
   if counter.border is some(border)
       and sighting is some(seen)
       and not shows_countertop(seen, border, cloud) {
     fail :countertop_not_found
   }
+
+  if has_other { fail :off_scale }
 
   // The box around the outline, raised to the cloud's top, is the box around the cloud.
   top = cloud.top()

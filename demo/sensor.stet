@@ -113,12 +113,13 @@ pub fn Sensor.scan(self, blocks: [Block], countertop: Countertop = Countertop {}
         z = min(z, block.hit_depth(turns[i], x, y, base - block.lift) else z)
       }
 
-      z = (z + countertop.drop_at(x * z, y * z)) / ahead
+      z += countertop.drop_at(x * z, y * z)
 
       (beside, before) = (surface[max(column - 1, 0)], replace(edit surface[column], z))
       step = if (beside - z).abs() > (before - z).abs() { beside - z } else { before - z }
       if @strays > 0.0 and step.abs() > 10.0 and rng.chance(@strays) { z += step * rng.float() }
 
+      z /= ahead
       z += @noise * (2.0 * rng.float() - 1.0)
       if @bell_noise > 0.0 { z += @bell_noise * rng.normal() }
       if rng.chance(@dust) { z *= 0.2 + 0.7 * rng.float() }

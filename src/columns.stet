@@ -3,7 +3,7 @@
 import masks { Lane32 }
 import ./batches { Batch, Bounds, Pick, points_in, points_in_next }
 import ./counter { Distance, is_neighbor, neighbor_count }
-import ./points { Point, append_lanes, lanes, lanes_of, picked_by_test }
+import ./points { Point, append_lanes, first_lanes, lanes, lanes_of, picked_by_test }
 import ./scratch
 
 part proofs/columns
@@ -86,6 +86,31 @@ pub inline fn Columns.append(
   _ = append_lanes(xs, selected, edit @xs, end)
   _ = append_lanes(ys, selected, edit @ys, end)
   append_lanes(zs, selected, edit @zs, end)
+}
+
+// Writes the points that pass a test from position `first` on, and returns where they end.
+pub inline fn Columns.fill_from(edit self, points: [Point], test: fn(Point) -> Bool) -> Int {
+  proved require first + points.size + lanes <= @xs.size
+  claim @xs.size == old @xs.size and first <= result <= first + points.size
+  claim every i in 0..first { @zs[i] == (old @zs)[i] }
+
+  var end = first
+  for chunk in 0..points.size / lanes {
+    invariant first <= end <= first + chunk * lanes and @xs.size == old @xs.size
+
+    row = points.chunk(chunk, lanes)
+    passed = masks.bitmask_x32(k => test(row[k]))
+    if passed != 0 { end = @append(end, passed, k => row[k]) }
+  }
+
+  left = points.size % lanes
+  if left > 0 {
+    var last = [Point { x: 0, y: 0, z: 0 }; lanes]
+    last[..left].copy_from(points[points.size - left..])
+    end = @append(end, masks.bitmask_x32(k => test(last[k])) & first_lanes(left), k => last[k])
+  }
+
+  end
 }
 
 // Clears what an earlier use left after the last point.

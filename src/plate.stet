@@ -64,7 +64,13 @@ pub fn find_scale(
   }
 
   flatness = (Layer.of(inner, depth) else fail :no_scale).flatness(spacing)
-  cells = insets.map(inset => Cell { inset })
+  var cells = insets.map(inset => Cell { inset })
+  for point in raised {
+    cell = raster.cell_at(point)
+    if point.z <= depth + clearance or not joined[cell] { continue }
+    raster.each_around(cell, slack, near => { cells[near].top = min(cells[near].top, point.z) })
+  }
+
   scale = Scale(countertop - depth, middle, raster, cells)
   (scale, Flatness { ..flatness, worst: worst_with_overhang(flatness, plane, outline, counter) })
 }
@@ -93,9 +99,9 @@ fn joined_to(solid: [Point], raised: [Point], raster: Raster) -> List<Bool> {
     decreases pending.size + unseen.size
 
     joined[cell] = true
-    for next in raster.around(cell, 2) {
+    raster.each_around(cell, 2, next => {
       if unseen.swap_remove(next) { pending.push(next) }
-    }
+    })
   }
 
   joined
@@ -124,7 +130,7 @@ fn insets_of(outline: UprightBox, lower: [Point], raster: Raster) -> List<u8> {
   for point in lower { insets[raster.cell_at(point)] = 0 }
   for inset in u8(1)..=slack {
     for cell in 0..raster.size() {
-      if insets[cell] == inset and raster.around(cell, 1).all(other => insets[other] >= inset) {
+      if insets[cell] == inset and not raster.any_around(cell, 1, other => insets[other] < inset) {
         insets[cell] = inset + 1
       }
     }

@@ -1,5 +1,6 @@
 // Points, and the lanes in which vectors work on them.
 
+import masks { Lane32 }
 import cpu/filters
 
 part proofs/points
@@ -22,6 +23,17 @@ pub inline fn first_lanes(count: Size) -> u32 {
   claim every k in 0..lanes { has_bit32(result, k) == (k < count) }
 
   u32((u64(1) << min(count, lanes)) - 1)
+}
+
+// Calls `visit` with each lane that has a bit in the mask.
+pub inline fn each_lane(mask: u32, visit: fn(Lane32)) {
+  var left = mask
+  while left != 0 {
+    decreases left
+
+    visit(left.trailing_zeros())
+    left &= left - 1
+  }
 }
 
 // The low 16 bits of each lane's position, if the first is at `start`.

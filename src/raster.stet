@@ -73,18 +73,26 @@ pub fn Raster.middle_of(self, cell: Size) -> (Int, Int) {
   ((cell % @columns + @left) * @side + @side / 2, (cell / @columns + @bottom) * @side + @side / 2)
 }
 
-// The cells that are no more than `reach` columns and rows from one, with itself.
-pub fn Raster.around(self, cell: Size, reach: u8) -> List<Size> {
+// Whether a test passes for any cell that's no more than `reach` columns and rows from this one.
+pub inline fn Raster.any_around(self, cell: Size, reach: u8, test: fn(Size) -> Bool) -> Bool {
   require cell < @size()
-  claim every other in result { other < @size() }
 
   (column, row) = (cell % @columns, cell / @columns)
-  var cells = List<Size>()
   for y in max(row - reach, 0)..min(row + reach + 1, @rows) {
     for x in max(column - reach, 0)..min(column + reach + 1, @columns) {
-      cells.push(y * @columns + x)
+      if test(y * @columns + x) { return true }
     }
   }
 
-  cells
+  false
+}
+
+// Calls `visit` with each of those cells.
+pub inline fn Raster.each_around(self, cell: Size, reach: u8, visit: fn(Size)) {
+  require cell < @size()
+
+  _ = @any_around(cell, reach, other => {
+    visit(other)
+    false
+  })
 }

@@ -31,6 +31,8 @@ internal data Cell {
   // How many cells in from the plate's rim it is, counting itself, up to `slack + 1`. It's 0 off
   // the plate.
   inset: u8,
+  // The least depth of the scale's lower parts within `slack` cells, if there are any.
+  top: i16 = i16.max_value(),
 }
 
 // How many cells a rim may seem to shift by: two for a nudge of up to the edge band, one for where

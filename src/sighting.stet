@@ -1,12 +1,14 @@
 // Notes where a scan shows the countertop along the four sides of the view. Each core does that for
 // a stripe that it has just read, since a second pass over the whole scan would cost far more.
+// If there's a scale, it keeps a watch on that too.
 
 import masks
 import ./batches { Batch }
 import ./columns { Columns, first }
 import ./counter { Counter, Distance, Level, View, micrometers }
-import ./points { Point, first_lanes, has_lane, lanes }
+import ./points { Point, each_lane, first_lanes, has_lane, lanes }
 import ./scratch
+import ./watch { Watch }
 
 // The sides at `min_x`, `max_x`, `min_y` and `max_y`, in that order.
 pub type ViewSide = Int where 0 <= it < 4
@@ -46,6 +48,7 @@ pub type Sighting {
   middle: Middle,
   seen: List<u8>,
   tallies: [Tally; 4] = [Tally {}; 4],
+  pub readonly watch: Watch?,
 } where seen.size == start_of(4, counter.view)
 
 // The readings along a side, and their depths added up. These are whole numbers, which floats add
@@ -63,6 +66,7 @@ pub fn Sighting.new(counter: Counter) -> Sighting {
     counter,
     middle: Middle(counter),
     seen: scratch.filled(start_of(4, counter.view), u8(0)),
+    watch: counter.scale.map(scale => Watch(scale, counter)),
   }
 }
 
@@ -93,11 +97,12 @@ fn Sighting.level(self, side: ViewSide) -> Level? {
 }
 
 pub simd fn Sighting.add(edit self, other: Sighting) {
-  require other.counter == @counter
+  proved require other.counter == @counter
   claim @counter == old @counter
 
   for at, mark in other.seen { @seen[at] |= mark }
   for side in 0..4 { @tallies[side].add(other.tallies[side]) }
+  if edit @watch is some(whole) and other.watch is some(part) { whole.add(part) }
 }
 
 // Most of a stripe is in the middle, which is quick to tell. The rest is packed into `outer`, to
@@ -108,23 +113,9 @@ pub inline fn Sighting.look_at(edit self, stripe: [Point], edit outer: Columns) 
   claim every i in 0..first { outer.zs[i] == (old outer.zs)[i] }
 
   middle = @middle
-  var end = first
-  for chunk in 0..stripe.size / lanes {
-    invariant first <= end <= first + chunk * lanes and outer.xs.size == old outer.xs.size
-
-    points = stripe.chunk(chunk, lanes)
-    outside = ~masks.bitmask_x32(k => middle.x.has(points[k].x) & middle.y.has(points[k].y))
-    if outside != 0 { end = outer.append(end, outside, k => points[k]) }
-  }
-
-  left = stripe.size % lanes
-  if left > 0 {
-    var last = [Point { x: 0, y: 0, z: 0 }; lanes]
-    last[..left].copy_from(stripe[stripe.size - left..])
-    end = outer.append(end, first_lanes(left), k => last[k])
-  }
-
+  end = outer.fill_from(stripe, point => not (middle.x.has(point.x) & middle.y.has(point.y)))
   for at in first..end by lanes { @note(outer.batch_at(at, first_lanes(end - at))) }
+  if edit @watch is some(watch) { watch.look_at(stripe, edit outer) }
 }
 
 inline fn Sighting.note(edit self, batch: Batch) {
@@ -166,13 +157,7 @@ inline fn is_within(point: Point, depth: Distance, distance: Distance) -> Bool {
 
 inline fn Sighting.mark(edit self, side: ViewSide, positions: [u16; lanes], chosen: u32) {
   edit seen = @seen[start_of(side, @counter.view)..]
-  var left = chosen
-  while left != 0 {
-    decreases left
-
-    seen[positions[left.trailing_zeros()]] = 1
-    left &= left - 1
-  }
+  each_lane(chosen, k => { seen[positions[k]] = 1 })
 }
 
 // A rectangle in which no reading of the countertop is along a side, however deep it is.

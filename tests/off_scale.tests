@@ -39,3 +39,55 @@ test "a thin carton can't stand in the place that a nudge uncovers" {
   thin = Block { length: 10.0, width: 200.0, height: 120.0, x: 156.0 }
   expect measure(scene(tilted, nudged(scale, -9.0) + [thin]), with_scale(tilted)) fails :off_scale
 }
+
+const low_packet = Block { ..carton, height: 20.0 }
+
+test "nor does a low packet, alone or beside a parcel that's on the scale" {
+  tilted = leaning(each(0.0, 3.0))
+  blocks = each(scale, on_scale([packet])) + [low_packet]
+  expect measure(scene(tilted, blocks), with_scale(tilted)) fails :off_scale
+}
+
+test "a pen is noticed, and so is the end of a bag that droops, even onto the keypad" {
+  tilted = leaning(each(0.0, 3.0))
+  other = each(
+    Block { length: 140.0, width: 9.0, height: 9.0, y: 200.0, shape: :tube },
+    Block { length: 140.0, width: 5.0, height: 8.0, x: -250.0, degrees: 30.0 },
+    Block { length: 30.0, width: 160.0, height: 30.0, x: 175.0 },
+    Block { length: 100.0, width: 40.0, height: 41.0, y: -170.0 },
+  )
+
+  expect measure(scene(tilted, on_scale([packet]) + [other]), with_scale(tilted)) fails :off_scale
+}
+
+test "a sheet that's within the clearance of the countertop or the plate isn't" {
+  tilted = leaning(3.0)
+  sheet = Block { length: 200.0, width: 100.0, height: 3.0, x: 200.0, lift: each(0.0, 44.0, 50.0) }
+  expect class_for(scene(tilted, on_scale([packet]) + [sheet]), with_scale(tilted)) == "Letter"
+}
+
+test "strays along every rim, dust and lost readings aren't something beside the scale" {
+  dirty = Sensor { ..leaning(3.0), strays: each(0.3, 1.0), dust: 0.002, dropouts: 0.1 }
+  counter = with_scale(each(leaning(3.0), dirty))
+  thin = Block { length: 500.0, width: 200.0, height: 3.0, degrees: 20.0 }
+  expect measure(
+    scene(dirty, on_scale([each(packet, Block { ..thin, height: 60.0 }), thin])),
+    counter,
+  ) succeeds
+  expect measure(scene(Sensor { ..dirty, seed: 9 }, nudged(scale, 7.0)), counter) fails :no_parcel
+}
+
+test "the other refusals come first" {
+  tilted = leaning(3.0)
+  counter = with_scale(tilted)
+  expect measure(scene(tilted, scale + [Block { ..carton, x: 360.0 }]), counter) fails :touches_edge
+
+  blocks = each(scale + [carton], scale + [low_packet], on_scale([packet]))
+  frame = scene(tilted, blocks)
+  expect measure(frame[..frame.size * 6 / 10], counter) fails :countertop_not_found
+
+  // The scale stays where it was.
+  (x, _) = shop.axis_of(tilted)
+  knocked = leaning(each(2.5, 3.5, 5.0))
+  expect measure(knocked.scan(nudged(blocks, x)), counter) fails :countertop_not_found
+}

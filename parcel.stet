@@ -161,7 +161,9 @@ pub fn measure(scan: [Point], counter: Counter) -> Parcel fails ScanError {
     fail :countertop_not_found
   }
 
-  if has_other { fail :off_scale }
+  if has_other or (sighting?.watch is some(watch) and watch.misses_plate(counter)) {
+    fail :off_scale
+  }
 
   // The box around the outline, raised to the cloud's top, is the box around the cloud.
   top = cloud.top()

@@ -66,6 +66,8 @@ pub type Micrometers = Size
 
 // Rounds a length that's no longer than a Point can express.
 pub fn micrometers(millimeters: F64) -> Micrometers {
+  claim result <= 32_767_000
+
   (1000.0 * millimeters).round().to_int_clamped(0, 32_767_000)
 }
 

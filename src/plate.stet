@@ -2,13 +2,15 @@
 
 import ./calibration { CalibrationError }
 import ./cloud { Cloud }
-import ./counter { Counter, Distance, Sieve, Spacing, View, sieve_for, touches_edge }
+import ./counter { Counter, Distance, Sieve, Spacing, View, micrometers, sieve_for, touches_edge }
+import ./coverage { bounds_of }
 import ./layer { Depth, Flatness, Layer, median_depth, within }
 import ./plane { Plane }
 import ./points { Point }
 import ./raster { Raster }
 import ./scale { Cell, Scale, slack }
 import ./search { snuggest_heading }
+import ./sighting { Tally }
 import ./specks { retained }
 import ./upright { UprightBox, enclose }
 
@@ -64,14 +66,10 @@ pub fn find_scale(
   }
 
   flatness = (Layer.of(inner, depth) else fail :no_scale).flatness(spacing)
-  var cells = insets.map(inset => Cell { inset })
-  for point in raised {
-    cell = raster.cell_at(point)
-    if point.z <= depth + clearance or not joined[cell] { continue }
-    raster.each_around(cell, slack, near => { cells[near].top = min(cells[near].top, point.z) })
-  }
-
-  scale = Scale(countertop - depth, middle, raster, cells)
+  parts = raised.filter(point => point.z > depth + clearance and joined[raster.cell_at(point)])
+  cells = cells_of(insets, inner, parts, raster)
+  bounds = bounds_of(top.outline) else fail :no_scale
+  scale = Scale(countertop - depth, middle, flatness.noise, bounds, raster, cells)
   (scale, Flatness { ..flatness, worst: worst_with_overhang(flatness, plane, outline, counter) })
 }
 
@@ -137,6 +135,33 @@ fn insets_of(outline: UprightBox, lower: [Point], raster: Raster) -> List<u8> {
   }
 
   insets
+}
+
+// A nudge may bring any part of the scale to a cell near it. So each cell allows for the highest of
+// the lower parts around it, and the deepest stretch of the plate.
+fn cells_of(insets: [u8], plate: [Point], parts: [Point], raster: Raster) -> List<Cell> {
+  require insets.size == raster.size()
+  claim result.size == raster.size()
+
+  var cells = insets.map(inset => Cell { inset })
+  for point in parts {
+    raster.each_around(raster.cell_at(point), slack, near => {
+      cells[near].top = min(cells[near].top, point.z)
+    })
+  }
+
+  var tallies = List.filled(raster.size(), Tally {})
+  for point in plate {
+    raster.each_around(raster.cell_at(point), 2, near => tallies[near].add(Tally.of(F64(point.z))))
+  }
+
+  for cell, tally in tallies {
+    if tally.count == 0.0 { continue }
+    level = i32(micrometers(tally.total / tally.count))
+    raster.each_around(cell, 2, near => { cells[near].level = max(cells[near].level, level) })
+  }
+
+  cells
 }
 
 fn mean_depth(points: [Point]) -> F64 { points.sum(point => F64(point.z)) / F64(points.size) }

@@ -66,6 +66,16 @@ pub inline fn Raster.cell_at(self, point: Point) -> Size {
   row * @columns + column
 }
 
+// The same raster in squares of 8 cells by 8.
+pub inline fn Raster.tile_count(self) -> Size { (@columns / 8 + 1) * (@rows / 8 + 1) }
+
+pub inline fn Raster.tile_at(self, point: Point) -> Size {
+  claim result < @tile_count()
+
+  (column, row) = @place_of(point)
+  (row >> 3) * (@columns / 8 + 1) + (column >> 3)
+}
+
 // The x and y of a cell's middle.
 pub fn Raster.middle_of(self, cell: Size) -> (Int, Int) {
   require cell < @size()

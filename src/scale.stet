@@ -1,6 +1,6 @@
 // A scale that stands on the countertop, as calibration found it.
 
-import ./counter { Distance }
+import ./counter { Distance, Micrometers, View }
 import ./layer { Depth }
 import ./points { Point }
 import ./raster { Raster }
@@ -12,19 +12,28 @@ pub type Scale {
   pub readonly depth: Depth,
   // The x and y of the plate's middle.
   pub readonly middle: (i16, i16),
+  // The standard deviation of a reading of the plate.
+  internal noise: Micrometers,
+  // The plate is within this, at its own depth.
+  internal bounds: View,
   internal raster: Raster,
   internal cells: List<Cell>,
+  // How many cells have an inset of 1.
+  internal rim: Size,
 } where cells.size == raster.size()
 
 internal fn Scale.new(
   height: Distance,
   middle: (i16, i16),
+  noise: Micrometers,
+  bounds: View,
   raster: Raster,
   take cells: List<Cell>,
 ) -> Scale {
   require cells.size == raster.size()
 
-  Scale { height, depth: raster.depth, middle, raster, cells }
+  rim = cells.count(cell => cell.inset == 1)
+  Scale { height, depth: raster.depth, middle, noise, bounds, raster, cells, rim }
 }
 
 internal data Cell {
@@ -33,7 +42,12 @@ internal data Cell {
   inset: u8,
   // The least depth of the scale's lower parts within `slack` cells, if there are any.
   top: i16 = i16.max_value(),
+  // How deep the plate may read here, on average, in micrometers.
+  level: i32 = 0,
 }
+
+// Whether it's plate however the scale is nudged.
+internal inline fn Cell.is_always_plate(self) -> Bool { @inset > slack }
 
 // How many cells a rim may seem to shift by: two for a nudge of up to the edge band, one for where
 // the readings happen to fall, and one for a stray.

@@ -51,11 +51,13 @@ pub type Sighting {
   pub readonly watch: Watch?,
 } where seen.size == start_of(4, counter.view)
 
-// The readings along a side, and their depths added up. These are whole numbers, which floats add
-// exactly and so in any order.
-data Tally { count: F64 = 0.0, total: F64 = 0.0 }
+// Some readings, and their depths added up. These are whole numbers, which floats add exactly and
+// so in any order.
+pub data Tally { count: F64 = 0.0, total: F64 = 0.0 }
 
-inline fn Tally.add(edit self, other: Tally) {
+pub inline fn Tally.of(depth: F64) -> Tally { Tally { count: 1.0, total: depth } }
+
+pub inline fn Tally.add(edit self, other: Tally) {
   (@count, @total) = (@count + other.count, @total + other.total)
 }
 

@@ -91,3 +91,50 @@ test "the other refusals come first" {
   knocked = leaning(each(2.5, 3.5, 5.0))
   expect measure(knocked.scan(nudged(blocks, x)), counter) fails :countertop_not_found
 }
+
+test "a carton that stands in the scale's place gets no quote, if any of that place shows" {
+  tilted = leaning(each(0.0, 3.0))
+  (length, width) = each((200.0, 150.0), (450.0, 200.0), (295.0, 275.0))
+  in_its_place = Block { length, width, height: 70.0 }
+  expect measure(scene(tilted, [in_its_place]), with_scale(tilted)) fails :off_scale
+}
+
+test "nor does a low packet there, but with nothing there it's no parcel" {
+  tilted = leaning(3.0)
+  expect measure(scene(tilted, [packet]), with_scale(tilted)) fails :off_scale
+  expect measure(scene(tilted, []), with_scale(tilted)) fails :no_parcel
+}
+
+test "a plate that's 2 mm lower is noticed, and one that's 1 mm lower isn't" {
+  tilted = Sensor { ..leaning(each(0.0, 3.0)), noise: each(0.0, 1.0, 3.0) }
+  counter = with_scale(tilted)
+  for drop in [1.0, 2.0, 8.0] {
+    sunk =
+      scene(tilted, on_scale([packet]).map(block => Block { ..block, lift: block.lift - drop }))
+    if drop < 2.0 {
+      expect measure(sunk, counter) succeeds
+    } else {
+      expect measure(sunk, counter) fails :off_scale
+    }
+  }
+}
+
+test "so is a part of it that's 2 mm lower, unless calibration saw that" {
+  tilted = leaning(3.0)
+  stepped = [Block { ..plate, height: 48.0 }, Block { ..plate, length: 250.0, x: -35.0 }]
+  scan = scene(tilted, stepped + [Block { ..packet, x: -35.0, lift: 50.0 }])
+  expect measure(scan, with_scale(tilted, [plate])) fails :off_scale
+  expect measure(scan, with_scale(tilted, stepped)) succeeds
+}
+
+test "a scale may be nudged by less than the edge band, and not by much more" {
+  tilted = leaning(each(0.0, 3.0))
+  counter = with_scale(tilted)
+  (x, y) = each((1.0, 0.0), (-1.0, 0.0), (0.0, 1.0), (0.0, -1.0), (0.7, -0.7))
+  near = F64(counter.edge_band) - 0.1
+  expect measure(scene(tilted, nudged(on_scale([packet]), near * x, near * y)), counter) succeeds
+  expect measure(
+    scene(tilted, nudged(on_scale([packet]), 45.0 * x, 45.0 * y)),
+    counter,
+  ) fails :off_scale
+}

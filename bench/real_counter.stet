@@ -1,0 +1,47 @@
+// Times a tilted sensor, with and without a scale, beside a level one that sees the same parcel.
+
+import parcel
+import extra/timing
+import ../demo/sensor { Block, Sensor }
+
+const scale: List<Block> = [
+  Block { length: 320.0, width: 300.0, height: 50.0 },
+  Block { length: 200.0, width: 60.0, height: 30.0, y: -180.0 },
+]
+
+const parcels: List<Block> = [
+  Block { length: 100.0, width: 100.0, height: 40.0 },
+  Block { length: 230.0, width: 160.0, height: 15.0 },
+  Block { length: 380.0, width: 260.0, height: 140.0, degrees: 20.0 },
+]
+
+fn time_parcel(spacing: F64, block: Block) {
+  level = Sensor { spacing, noise: 1.5, dust: 0.0005, dropouts: 0.01, strays: 0.25 }
+  tilted = Sensor { ..level, lean: 3.0 }
+  (as_ever, bare, weighing) = (
+    parcel.calibrate(level.scan([])),
+    parcel.calibrate_real(tilted.scan([])),
+    parcel.calibrate_real(tilted.scan(scale), has_scale: true),
+  )
+
+  (level_scan, bare_scan, weighing_scan) = (
+    timing.inputs([level.scan([block])]),
+    timing.inputs([tilted.scan([block])]),
+    timing.inputs([tilted.scan(scale + [Block { ..block, lift: 50.0 }])]),
+  )
+
+  report = timing.run(timing.Options { rounds: 20 }, (edit bench) => {
+    bench.time("level", level_scan, scan => parcel.measure(scan, as_ever).box)
+    bench.time("tilted", bare_scan, scan => parcel.measure(scan, bare).box)
+    bench.time("with a scale", weighing_scan, scan => parcel.measure(scan, weighing).box)
+  })
+
+  Console.print("A parcel of {block.length} x {block.width} mm, at a spacing of {spacing}")
+  Console.print(report.comparison_text("level"))
+}
+
+fn main() {
+  for spacing in [10.0, 4.0, 1.25] {
+    for block in parcels { time_parcel(spacing, block) }
+  }
+}

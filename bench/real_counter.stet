@@ -1,6 +1,8 @@
 // Times a tilted sensor, with and without a scale, beside a level one that sees the same parcel.
+//
+// An argument gives the number of different frames. With just 1, that stays in the cache.
 
-import parcel
+import parcel { Point }
 import extra/timing
 import ../demo/sensor { Block, Sensor }
 
@@ -15,6 +17,11 @@ const parcels: List<Block> = [
   Block { length: 380.0, width: 260.0, height: 140.0, degrees: 20.0 },
 ]
 
+fn frames(seeing: Sensor, blocks: [Block]) -> List<List<Point>> {
+  count = Env.args().first()?.to_int() else 16
+  List.filled_by(count, seed => Sensor { ..seeing, seed }.scan(blocks))
+}
+
 fn time_parcel(spacing: F64, block: Block) {
   level = Sensor { spacing, noise: 1.5, dust: 0.0005, dropouts: 0.01, strays: 0.25 }
   tilted = Sensor { ..level, lean: 3.0 }
@@ -24,16 +31,13 @@ fn time_parcel(spacing: F64, block: Block) {
     parcel.calibrate_real(tilted.scan(scale), has_scale: true),
   )
 
-  (level_scan, bare_scan, weighing_scan) = (
-    timing.inputs([level.scan([block])]),
-    timing.inputs([tilted.scan([block])]),
-    timing.inputs([tilted.scan(scale + [Block { ..block, lift: 50.0 }])]),
-  )
-
+  level_scans = timing.inputs(frames(level, [block]))
+  bare_scans = timing.inputs(frames(tilted, [block]))
+  weighing_scans = timing.inputs(frames(tilted, scale + [Block { ..block, lift: 50.0 }]))
   report = timing.run(timing.Options { rounds: 20 }, (edit bench) => {
-    bench.time("level", level_scan, scan => parcel.measure(scan, as_ever).box)
-    bench.time("tilted", bare_scan, scan => parcel.measure(scan, bare).box)
-    bench.time("with a scale", weighing_scan, scan => parcel.measure(scan, weighing).box)
+    bench.time("level", level_scans, scan => parcel.measure(scan, as_ever).box)
+    bench.time("tilted", bare_scans, scan => parcel.measure(scan, bare).box)
+    bench.time("with a scale", weighing_scans, scan => parcel.measure(scan, weighing).box)
   })
 
   Console.print("A parcel of {block.length} x {block.width} mm, at a spacing of {spacing}")

@@ -143,10 +143,10 @@ fn cells_of(insets: [u8], plate: [Point], parts: [Point], raster: Raster) -> Lis
   require insets.size == raster.size()
   claim result.size == raster.size()
 
-  var cells = insets.map(inset => Cell { inset })
+  var tops = List.filled(raster.size(), i16.max_value())
   for point in parts {
     raster.each_around(raster.cell_at(point), slack, near => {
-      cells[near].top = min(cells[near].top, point.z)
+      tops[near] = min(tops[near], point.z)
     })
   }
 
@@ -155,13 +155,19 @@ fn cells_of(insets: [u8], plate: [Point], parts: [Point], raster: Raster) -> Lis
     raster.each_around(raster.cell_at(point), 2, near => tallies[near].add(Tally.of(F64(point.z))))
   }
 
-  for cell, tally in tallies {
-    if tally.count == 0.0 { continue }
-    level = i32(micrometers(tally.total / tally.count))
-    raster.each_around(cell, 2, near => { cells[near].level = max(cells[near].level, level) })
-  }
+  List.filled_by(raster.size(), cell => {
+    inset = insets[cell]
+    if inset <= slack { return Cell { inset, depth: -i32(tops[cell]) } }
 
-  cells
+    // A dark patch has no readings to go by.
+    var deepest: F64? = none
+    raster.each_around(cell, 2, near => {
+      Tally { count, total } = tallies[near]
+      if count > 0.0 { deepest = max(deepest else 0.0, total / count) }
+    })
+
+    Cell { inset, depth: i32(micrometers(deepest else F64(raster.depth))) }
+  })
 }
 
 fn mean_depth(points: [Point]) -> F64 { points.sum(point => F64(point.z)) / F64(points.size) }

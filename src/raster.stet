@@ -24,10 +24,14 @@ pub fn Raster.new(view: View, countertop: Depth, depth: Depth, spacing: Spacing)
   claim result.depth == depth
 
   side = max(spacing, 2)
-  (left, right) =
-    (cell_of(view.min_x, depth, countertop, side), cell_of(view.max_x, depth, countertop, side))
-  (bottom, top) =
-    (cell_of(view.min_y, depth, countertop, side), cell_of(view.max_y, depth, countertop, side))
+  (left, right) = (
+    cell_along(view.min_x, depth, countertop, side),
+    cell_along(view.max_x, depth, countertop, side),
+  )
+  (bottom, top) = (
+    cell_along(view.min_y, depth, countertop, side),
+    cell_along(view.max_y, depth, countertop, side),
+  )
   Raster {
     depth,
     side,
@@ -38,7 +42,7 @@ pub fn Raster.new(view: View, countertop: Depth, depth: Depth, spacing: Spacing)
   }
 }
 
-fn cell_of(coordinate: i16, depth: Depth, countertop: Depth, side: CellSide) -> i16 {
+fn cell_along(coordinate: i16, depth: Depth, countertop: Depth, side: CellSide) -> i16 {
   require depth <= countertop
   claim -16_384 <= result < 16_384
 
@@ -47,10 +51,14 @@ fn cell_of(coordinate: i16, depth: Depth, countertop: Depth, side: CellSide) -> 
 
 pub inline fn Raster.size(self) -> Size { @columns * @rows }
 
+pub spec fn Raster.has(self, place: (i32, i32)) -> Bool {
+  0 <= place.0 < @columns and 0 <= place.1 < @rows
+}
+
 // The column and the row of a reading's ray. One that's outside the view counts for the nearest
 // cell.
 pub inline fn Raster.place_of(self, point: Point) -> (i32, i32) {
-  claim 0 <= result.0 < @columns and 0 <= result.1 < @rows
+  claim @has(result)
 
   scale = F32(@depth) / F32(@side) / F32(point.z)
   (
@@ -59,22 +67,30 @@ pub inline fn Raster.place_of(self, point: Point) -> (i32, i32) {
   )
 }
 
+pub inline fn Raster.cell_of(self, place: (i32, i32)) -> i32 {
+  proved require @has(place)
+  claim 0 <= result < @size()
+
+  place.1 * i32(@columns) + place.0
+}
+
 pub inline fn Raster.cell_at(self, point: Point) -> Size {
   claim result < @size()
 
-  (column, row) = @place_of(point)
-  row * @columns + column
+  @cell_of(@place_of(point))
 }
 
-// The same raster in squares of 8 cells by 8.
+// A tile is a square of 8 cells by 8, with a bit for each.
 pub inline fn Raster.tile_count(self) -> Size { (@columns / 8 + 1) * (@rows / 8 + 1) }
 
-pub inline fn Raster.tile_at(self, point: Point) -> Size {
-  claim result < @tile_count()
+pub inline fn Raster.tile_of(self, place: (i32, i32)) -> i32 {
+  proved require @has(place)
+  claim 0 <= result < @tile_count()
 
-  (column, row) = @place_of(point)
-  (row >> 3) * (@columns / 8 + 1) + (column >> 3)
+  (place.1 >> 3) * i32(@columns / 8 + 1) + (place.0 >> 3)
 }
+
+pub inline fn bit_of(place: (i32, i32)) -> i32 { (place.1 & 7) * 8 + (place.0 & 7) }
 
 // The x and y of a cell's middle.
 pub fn Raster.middle_of(self, cell: Size) -> (Int, Int) {
@@ -83,18 +99,33 @@ pub fn Raster.middle_of(self, cell: Size) -> (Int, Int) {
   ((cell % @columns + @left) * @side + @side / 2, (cell / @columns + @bottom) * @side + @side / 2)
 }
 
-// Whether a test passes for any cell that's no more than `reach` columns and rows from this one.
-pub inline fn Raster.any_around(self, cell: Size, reach: u8, test: fn(Size) -> Bool) -> Bool {
-  require cell < @size()
+// Whether a test passes for any place that's no more than `reach` columns and rows from this one.
+pub inline fn Raster.any_place_around(
+  self,
+  place: (i32, i32),
+  reach: u8,
+  test: fn((i32, i32)) -> Bool,
+) -> Bool {
+  proved require @has(place)
 
-  (column, row) = (cell % @columns, cell / @columns)
+  (column, row) = (Int(place.0), Int(place.1))
   for y in max(row - reach, 0)..min(row + reach + 1, @rows) {
     for x in max(column - reach, 0)..min(column + reach + 1, @columns) {
-      if test(y * @columns + x) { return true }
+      if test((i32(x), i32(y))) { return true }
     }
   }
 
   false
+}
+
+pub inline fn Raster.any_around(self, cell: Size, reach: u8, test: fn(Size) -> Bool) -> Bool {
+  require cell < @size()
+
+  @any_place_around(
+    (i32(cell % @columns), i32(cell / @columns)),
+    reach,
+    place => test(@cell_of(place)),
+  )
 }
 
 // Calls `visit` with each of those cells.

@@ -40,18 +40,18 @@ internal data Cell {
   // How many cells in from the plate's rim it is, counting itself, up to `slack + 1`. It's 0 off
   // the plate.
   inset: u8,
-  // The least depth of the scale's lower parts within `slack` cells, if there are any.
-  top: i16 = i16.max_value(),
-  // How deep the plate may read here, on average, in micrometers.
-  level: i32 = 0,
+  // If it's always plate, this is how deep that may read on average, in micrometers. If not, it's
+  // minus the least depth of the scale's lower parts within `slack` cells, in millimeters. One
+  // number has both so that a vector can fetch them at once.
+  depth: i32,
 }
-
-// Whether it's plate however the scale is nudged.
-internal inline fn Cell.is_always_plate(self) -> Bool { @inset > slack }
 
 // How many cells a rim may seem to shift by: two for a nudge of up to the edge band, one for where
 // the readings happen to fall, and one for a stray.
 pub const slack = 4
+
+// Whether it's plate however the scale is nudged.
+internal inline fn Cell.is_always_plate(self) -> Bool { @inset > slack }
 
 // Whether the middle of the box is over the plate. The box also has to reach further onto the plate
 // than a nudge could uncover, or a thin carton could stand on the countertop there.

@@ -171,9 +171,15 @@ fn Middle.new(counter: Counter) -> Middle {
 }
 
 // Unlike a Range in columns.stet, it may be empty.
-type Stretch { start: u16, size: u16 }
+pub type Stretch { start: u16, size: u16 }
 
-inline fn Stretch.has(self, value: i16) -> Bool { u16.wrap(value) -% @start < @size }
+// It stops at 32,767 either way, so that its size fits.
+pub fn Stretch.new(from: Int, to: Int) -> Stretch {
+  (start, end) = (max(from, -32_767), min(to, 32_767))
+  Stretch { start: u16.wrap(start), size: if start <= end { u16(end - start + 1) } else { 0 } }
+}
+
+pub inline fn Stretch.has(self, value: i16) -> Bool { u16.wrap(value) -% @start < @size }
 
 fn between_bands(from: i16, to: i16, counter: Counter) -> Stretch {
   (depth, reach) = (max(counter.depth, 1), reach_of(counter))
@@ -181,7 +187,5 @@ fn between_bands(from: i16, to: i16, counter: Counter) -> Stretch {
 
   // A place is rounded toward 0, which may take it up to a millimeter into the band.
   (low, high) = (from + band_of(counter) + 1, to - band_of(counter) - 1)
-  start = max(max(low * near, low * far).ceil_div(depth), -32_767)
-  end = min(min(high * near, high * far).floor_div(depth), 32_767)
-  Stretch { start: u16.wrap(start), size: u16(max(end - start + 1, 0)) }
+  Stretch(max(low * near, low * far).ceil_div(depth), min(high * near, high * far).floor_div(depth))
 }

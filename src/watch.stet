@@ -2,15 +2,18 @@
 // it has just read.
 
 import hint
+import masks
+import cpu/simd
 import cpu/simd512
 import ./batches { Batch }
 import ./columns { Columns, first }
 import ./counter { Counter, Distance, Sieve, sieve_for }
 import ./layer { depths_within }
-import ./points { Point, each_lane, first_lanes, lanes }
+import ./points { Point, each_lane, first_lanes, has_lane, lanes }
+import ./raster { bit_of }
 import ./scale { Scale }
 import ./scratch
-import ./sighting { Tally }
+import ./sighting { Stretch }
 import ./specks { retained }
 import ./surface { noise_limit }
 
@@ -19,32 +22,41 @@ pub type Watch {
   scale: Frozen<Scale>,
   countertop: Distance,
   clearance: Distance,
-  // A byte for each cell around the plate, which is 1 if it has a reading that isn't low.
-  covered: List<u8>,
-  // The low readings there that are above the countertop, and can't be the scale's.
+  tiles: List<Tile>,
+  // The low readings around the plate that are above the countertop, and can't be the scale's.
   beside: List<Point> = [],
   // The cells of the plate's rim in which the countertop shows.
   bare_rim: List<Size> = [],
   // The low readings where there should be plate, however it's nudged.
   instead: List<Point> = [],
-  // By how many micrometers the others there are too deep, if they aren't a parcel's.
-  tiles: List<Tally>,
-} where covered.size == scale.cells.size and tiles.size == scale.raster.tile_count()
+} where tiles.size == scale.raster.tile_count()
+
+// What's seen in a square of 64 cells.
+data Tile {
+  // A bit for each cell that has a reading that isn't low, unless it's always plate.
+  covered: u64 = 0,
+  // The readings at the plate's level where there's always plate, and by how many micrometers
+  // they're too deep in all. It would take over 2^37 of them to wrap.
+  count: Int = 0,
+  drop: Int = 0,
+}
+
+inline fn Tile.add(edit self, other: Tile) {
+  (@covered, @count, @drop) = (@covered | other.covered, @count +% other.count, @drop +% other.drop)
+}
 
 pub fn Watch.new(scale: Frozen<Scale>, counter: Counter) -> Watch {
   Watch {
     scale,
     countertop: counter.depth,
     clearance: counter.clearance,
-    covered: scratch.filled(scale.cells.size, u8(0)),
-    tiles: scratch.filled(scale.raster.tile_count(), Tally {}),
+    tiles: scratch.filled(scale.raster.tile_count(), Tile {}),
   }
 }
 
-pub simd fn Watch.add(edit self, other: Watch) {
-  require other.covered.size == @covered.size and other.tiles.size == @tiles.size
+pub fn Watch.add(edit self, other: Watch) {
+  require other.tiles.size == @tiles.size
 
-  for at, mark in other.covered { @covered[at] |= mark }
   for at, tile in other.tiles { @tiles[at].add(tile) }
   @beside.extend(other.beside)
   @bare_rim.extend(other.bare_rim)
@@ -60,58 +72,76 @@ pub simd fn Watch.look_at(edit self, stripe: [Point], edit packed: Columns) {
 
   hint.no_inline()
   simd512.enable()
+  simd.enable_gathers()
   (nearest, furthest) = depths_within(@countertop, @clearance)
-  (min_x, max_x) = @shadow(@scale.bounds.min_x, @scale.bounds.max_x)
-  (min_y, max_y) = @shadow(@scale.bounds.min_y, @scale.bounds.max_y)
+  (ground, bounds) = (Stretch(nearest, furthest), @scale.bounds)
+  (across, down) = (@shadow(bounds.min_x, bounds.max_x), @shadow(bounds.min_y, bounds.max_y))
   end = packed.fill_from(stripe, point => {
-    is_hidden = (min_x <= point.x) & (point.x <= max_x) & (min_y <= point.y) & (point.y <= max_y)
-    (point.z > 0) & ((point.z < nearest) | (point.z > furthest) | is_hidden)
+    (point.z > 0) & ((across.has(point.x) & down.has(point.y)) | (not ground.has(point.z)))
   })
 
   for at in first..end by lanes { @note(packed.batch_at(at, first_lanes(end - at)), nearest) }
 }
 
 // Where the rays through a stretch of the plate's cells may meet the countertop.
-inline fn Watch.shadow(self, from: i16, to: i16) -> (i16, i16) {
+inline fn Watch.shadow(self, from: i16, to: i16) -> Stretch {
   (nearest, furthest) = depths_within(@countertop, @clearance)
   (low, high) = (from - 2 * @scale.raster.side, to + 2 * @scale.raster.side)
-  (
-    i16((min(low * nearest, low * furthest) / @scale.depth).clamp(-32_768, 32_767)),
-    i16((max(high * nearest, high * furthest) / @scale.depth).clamp(-32_768, 32_767)),
+  Stretch(
+    min(low * nearest, low * furthest) / @scale.depth,
+    max(high * nearest, high * furthest) / @scale.depth,
   )
 }
 
 // The countertop's readings are no nearer than `ground`.
 inline fn Watch.note(edit self, batch: Batch, ground: i16) {
   raster = @scale.raster
-  var cells = [i32(0); lanes], tiles = [i32(0); lanes]
+  known = @scale.cells[..]
+  var cells = [u32(0); lanes], tiles = [i32(0); lanes], bits = [i32(0); lanes]
   for k in 0..lanes {
-    (cells[k], tiles[k]) = (i32(raster.cell_at(batch.at(k))), i32(raster.tile_at(batch.at(k))))
+    place = raster.place_of(batch.at(k))
+    (cells[k], tiles[k], bits[k]) =
+      (u32(raster.cell_of(place)), raster.tile_of(place), bit_of(place))
   }
 
+  var depths = [i32(0); lanes], drops = [i32(0); lanes]
+  for k in 0..lanes { depths[k] = known[Int(cells[k])].depth }
+  for k in 0..lanes { drops[k] = 1000 * i32(batch.zs[k]) -% depths[k] }
   (nearest, furthest) = depths_within(@scale.depth, @clearance)
   (high, low) =
     (batch.select(point => point.z < nearest), batch.select(point => point.z > furthest))
-  each_lane(high, k => { @covered[cells[k]] = 1 })
-  each_lane(batch.kept & ~high & ~low, k => {
-    cell = @scale.cells[cells[k]]
-    if cell.is_always_plate() {
-      @tiles[tiles[k]].add(Tally.of(F64(1000 * Int(batch.zs[k]) - cell.level)))
-    } else {
-      @covered[cells[k]] = 1
-    }
-  })
+  inner = masks.bitmask_x32(k => depths[k] > 0) & batch.kept
+  @tally(inner & ~high & ~low, tiles, drops)
+  edit seen = @tiles[..]
+  each_lane(batch.kept & ~inner & ~low, k => { seen[tiles[k]].covered |= u64(1) << (bits[k] & 63) })
+  if low == 0 { return }
 
-  each_lane(low, k => {
-    (point, cell) = (batch.at(k), @scale.cells[cells[k]])
-    if cell.is_always_plate() {
-      @instead.push(point)
-    } else if point.z >= ground {
-      if cell.inset == 1 { @bare_rim.push(cells[k]) }
-    } else if point.z + @clearance < cell.top {
-      @beside.push(point)
-    }
+  bare = batch.select(point => point.z >= ground)
+  clearance = i32(@clearance)
+  above = masks.bitmask_x32(k => i32(batch.zs[k]) + clearance < -depths[k])
+  each_lane(low & inner, k => @instead.push(batch.at(k)))
+  each_lane(low & ~bare & above, k => @beside.push(batch.at(k)))
+  each_lane(low & bare, k => {
+    if @scale.cells[cells[k]].inset == 1 { @bare_rim.push(cells[k]) }
   })
+}
+
+// Neighbors in a scan are mostly in the same tile, so they're added up a tile at a time.
+inline fn Watch.tally(edit self, chosen: u32, tiles: [i32; lanes], drops: [i32; lanes]) {
+  var left = chosen
+  while left != 0 {
+    decreases left
+
+    tile = tiles[left.trailing_zeros()]
+    together = masks.bitmask_x32(k => tiles[k] == tile) & left
+    var drop = i32(0)
+    for k in 0..lanes {
+      drop = drop +% if has_lane(together, k) { drops[k] } else { 0 }
+    }
+
+    @tiles[tile].add(Tile { count: together.count_ones(), drop })
+    left &= ~together
+  }
 }
 
 // Whether something that isn't the scale is above the countertop and below the plate. Strays hang
@@ -119,7 +149,9 @@ inline fn Watch.note(edit self, batch: Batch, ground: i16) {
 pub fn Watch.shows_something_low(self, counter: Counter) -> Bool {
   raster = @scale.raster
   var points = @beside.filter(point => {
-    not raster.any_around(raster.cell_at(point), 2, cell => @covered[cell] == 1)
+    not raster.any_place_around(raster.place_of(point), 2, place => {
+      (@tiles[raster.tile_of(place)].covered >> bit_of(place)) & 1 == 1
+    })
   })
 
   points.append(@instead.filter(point => point.z < @countertop - @clearance))
@@ -129,7 +161,7 @@ pub fn Watch.shows_something_low(self, counter: Counter) -> Bool {
 // Whether what shows in the plate's place is lower than it was. A nudge uncovers no more than half
 // of its rim, whichever way it's pushed or turned.
 pub fn Watch.misses_plate(self, counter: Counter) -> Bool {
-  var whole = Tally {}
+  var whole = Tile {}
   for tile in @tiles { whole.add(tile) }
   is_solid(@instead, counter)
     or @has_sunk(whole)
@@ -140,10 +172,9 @@ pub fn Watch.misses_plate(self, counter: Counter) -> Bool {
 // A drop of 2 mm has to be told from the 1 mm by which the sensor may have moved. The line is
 // nearer to that, since the cells' levels are on the deep side. As with specks, three readings
 // don't count.
-fn Watch.has_sunk(self, tally: Tally) -> Bool {
-  tally.count > 3.0
-    and tally.total > 1250.0 * tally.count
-    and tally.total > noise_limit(F64(@scale.noise).powi(2) * tally.count)
+fn Watch.has_sunk(self, tile: Tile) -> Bool {
+  (count, drop) = (F64(tile.count), F64(tile.drop))
+  count > 3.0 and drop > 1250.0 * count and drop > noise_limit(F64(@scale.noise).powi(2) * count)
 }
 
 // Whether the points are more than specks.

@@ -19,7 +19,7 @@ import ./src/footprint { from_above, is_box_of, is_snuggest, same_heading }
 import ./src/outline { is_outline }
 import ./src/points
 import ./src/polygon { Corner }
-import ./src/scale
+import ./src/scale { is_over_plate }
 import ./src/search { snuggest_heading }
 import ./src/sighting { Sighting }
 import ./src/specks { sift }
@@ -137,7 +137,7 @@ pub fn measure(scan: [Point], counter: Counter) -> Parcel fails ScanError {
   claim (fails :touches_edge) == any point in left { not is_clear_of_edge(point, counter) }
   claim if fails :countertop_not_found { counter.border is not none }
   claim if fails :off_scale { counter.scale is not none }
-  claim if succeeds and counter.scale is some(weighing) { weighing.is_under(result.box) }
+  claim if succeeds and counter.scale is some(weighing) { is_over_plate(result.box, weighing) }
 
   claim if succeeds {
     result.counter == counter and is_box_of(result.box, left, counter.base())
@@ -172,7 +172,7 @@ pub fn measure(scan: [Point], counter: Counter) -> Parcel fails ScanError {
   box = enclose(lid, snuggest_heading(cloud.outline), counter.base())
   proof same_box(box, lid, cloud.kept())
   proof same_heading(box.heading, cloud.outline, cloud.kept())
-  if counter.scale is some(weighing) and not weighing.is_under(box) { fail :off_scale }
+  if counter.scale is some(weighing) and not is_over_plate(box, weighing) { fail :off_scale }
   ends = FarEnds.of(lid, box.heading)
   proof same_ends(ends, box.heading, lid, cloud.kept())
   Parcel { box, ends, cloud, counter }

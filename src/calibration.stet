@@ -60,7 +60,7 @@ pub fn real_counter_from(empty_scan: [Point], clearance: Distance, has_scale: Bo
 
   (scale, plate) = find_scale(scan, bare, spacing, countertop.flatness(spacing).worst)
   around = completed(bare, scan.filter(point => point.z >= depth - clearance), countertop, spacing)
-  counter = Counter { ..bare, border: around.border, scale: Frozen.of(scale) }
+  counter = Counter { ..bare, border: around.border, scale }
   leveled_by(with_height_margins(counter, plate), tilt)
 }
 

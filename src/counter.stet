@@ -41,7 +41,7 @@ pub data Counter {
   // Each scan is leveled by this first. The other settings are in leveled millimeters.
   tilt: Tilt = Tilt {},
   // If there is one, heights, the clearance and the height margins are from its plate.
-  scale: Frozen<Scale>? = none,
+  scale: Scale? = none,
 }
 
 // The depth of what a parcel stands on: the scale's plate, or else the countertop.

@@ -8,7 +8,7 @@ import ./layer { Depth, Flatness, Layer, median_depth, within }
 import ./plane { Plane }
 import ./points { Point }
 import ./raster { Raster }
-import ./scale { Cell, Scale, slack }
+import ./scale { Cell, Plan, Scale, scale_with, slack }
 import ./search { snuggest_heading }
 import ./sighting { Tally }
 import ./specks { retained }
@@ -69,7 +69,15 @@ pub fn find_scale(
   parts = raised.filter(point => point.z > depth + clearance and joined[raster.cell_at(point)])
   cells = cells_of(insets, inner, parts, raster)
   bounds = bounds_of(top.outline) else fail :no_scale
-  scale = Scale(countertop - depth, middle, flatness.noise, bounds, raster, cells)
+  plan = Plan {
+    raster,
+    cells,
+    rim: insets.count(inset => inset == 1),
+    bounds,
+    noise: flatness.noise,
+  }
+
+  scale = scale_with(countertop - depth, middle, plan)
   (scale, Flatness { ..flatness, worst: worst_with_overhang(flatness, plane, outline, counter) })
 }
 

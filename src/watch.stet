@@ -11,7 +11,7 @@ import ./counter { Counter, Distance, Sieve, sieve_for }
 import ./layer { depths_within }
 import ./points { Point, each_lane, first_lanes, has_lane, lanes }
 import ./raster { bit_of }
-import ./scale { Scale }
+import ./scale { Plan, Scale, plan_of }
 import ./scratch
 import ./sighting { Stretch }
 import ./specks { retained }
@@ -19,7 +19,7 @@ import ./surface { noise_limit }
 
 // A reading is low if it's more than the clearance below the plate.
 pub type Watch {
-  scale: Frozen<Scale>,
+  plan: Frozen<Plan>,
   countertop: Distance,
   clearance: Distance,
   tiles: List<Tile>,
@@ -29,7 +29,7 @@ pub type Watch {
   bare_rim: List<Size> = [],
   // The low readings where there should be plate, however it's nudged.
   instead: List<Point> = [],
-} where tiles.size == scale.raster.tile_count()
+} where tiles.size == plan.raster.tile_count()
 
 // What's seen in a square of 64 cells.
 data Tile {
@@ -45,12 +45,13 @@ inline fn Tile.add(edit self, other: Tile) {
   (@covered, @count, @drop) = (@covered | other.covered, @count +% other.count, @drop +% other.drop)
 }
 
-pub fn Watch.new(scale: Frozen<Scale>, counter: Counter) -> Watch {
+pub fn Watch.new(scale: Scale, counter: Counter) -> Watch {
+  plan = plan_of(scale)
   Watch {
-    scale,
+    plan,
     countertop: counter.depth,
     clearance: counter.clearance,
-    tiles: scratch.filled(scale.raster.tile_count(), Tile {}),
+    tiles: scratch.filled(plan.raster.tile_count(), Tile {}),
   }
 }
 
@@ -74,7 +75,7 @@ pub simd fn Watch.look_at(edit self, stripe: [Point], edit packed: Columns) {
   simd512.enable()
   simd.enable_gathers()
   (nearest, furthest) = depths_within(@countertop, @clearance)
-  (ground, bounds) = (Stretch(nearest, furthest), @scale.bounds)
+  (ground, bounds) = (Stretch(nearest, furthest), @plan.bounds)
   (across, down) = (@shadow(bounds.min_x, bounds.max_x), @shadow(bounds.min_y, bounds.max_y))
   end = packed.fill_from(stripe, point => {
     (point.z > 0) & ((across.has(point.x) & down.has(point.y)) | (not ground.has(point.z)))
@@ -86,17 +87,17 @@ pub simd fn Watch.look_at(edit self, stripe: [Point], edit packed: Columns) {
 // Where the rays through a stretch of the plate's cells may meet the countertop.
 inline fn Watch.shadow(self, from: i16, to: i16) -> Stretch {
   (nearest, furthest) = depths_within(@countertop, @clearance)
-  (low, high) = (from - 2 * @scale.raster.side, to + 2 * @scale.raster.side)
+  (low, high) = (from - 2 * @plan.raster.side, to + 2 * @plan.raster.side)
   Stretch(
-    min(low * nearest, low * furthest) / @scale.depth,
-    max(high * nearest, high * furthest) / @scale.depth,
+    min(low * nearest, low * furthest) / @plan.raster.depth,
+    max(high * nearest, high * furthest) / @plan.raster.depth,
   )
 }
 
 // The countertop's readings are no nearer than `ground`.
 inline fn Watch.note(edit self, batch: Batch, ground: i16) {
-  raster = @scale.raster
-  known = @scale.cells[..]
+  raster = @plan.raster
+  known = @plan.cells[..]
   var cells = [u32(0); lanes], tiles = [i32(0); lanes], bits = [i32(0); lanes]
   for k in 0..lanes {
     place = raster.place_of(batch.at(k))
@@ -107,7 +108,7 @@ inline fn Watch.note(edit self, batch: Batch, ground: i16) {
   var depths = [i32(0); lanes], drops = [i32(0); lanes]
   for k in 0..lanes { depths[k] = known[Int(cells[k])].depth }
   for k in 0..lanes { drops[k] = 1000 * i32(batch.zs[k]) -% depths[k] }
-  (nearest, furthest) = depths_within(@scale.depth, @clearance)
+  (nearest, furthest) = depths_within(@plan.raster.depth, @clearance)
   (high, low) =
     (batch.select(point => point.z < nearest), batch.select(point => point.z > furthest))
   inner = masks.bitmask_x32(k => depths[k] > 0) & batch.kept
@@ -122,7 +123,7 @@ inline fn Watch.note(edit self, batch: Batch, ground: i16) {
   each_lane(low & inner, k => @instead.push(batch.at(k)))
   each_lane(low & ~bare & above, k => @beside.push(batch.at(k)))
   each_lane(low & bare, k => {
-    if @scale.cells[cells[k]].inset == 1 { @bare_rim.push(cells[k]) }
+    if @plan.cells[cells[k]].inset == 1 { @bare_rim.push(cells[k]) }
   })
 }
 
@@ -147,7 +148,7 @@ inline fn Watch.tally(edit self, chosen: u32, tiles: [i32; lanes], drops: [i32; 
 // Whether something that isn't the scale is above the countertop and below the plate. Strays hang
 // from the rim of anything higher, so a reading within two cells of that doesn't count.
 pub fn Watch.shows_something_low(self, counter: Counter) -> Bool {
-  raster = @scale.raster
+  raster = @plan.raster
   var points = @beside.filter(point => {
     not raster.any_place_around(raster.place_of(point), 2, place => {
       (@tiles[raster.tile_of(place)].covered >> bit_of(place)) & 1 == 1
@@ -166,7 +167,7 @@ pub fn Watch.misses_plate(self, counter: Counter) -> Bool {
   is_solid(@instead, counter)
     or @has_sunk(whole)
     or @tiles.any(tile => @has_sunk(tile))
-    or (4 * @bare_rim.size > 3 * @scale.rim and 4 * Set.of(@bare_rim).size > 3 * @scale.rim)
+    or (4 * @bare_rim.size > 3 * @plan.rim and 4 * Set.of(@bare_rim).size > 3 * @plan.rim)
 }
 
 // A drop of 2 mm has to be told from the 1 mm by which the sensor may have moved. The line is
@@ -174,7 +175,7 @@ pub fn Watch.misses_plate(self, counter: Counter) -> Bool {
 // don't count.
 fn Watch.has_sunk(self, tile: Tile) -> Bool {
   (count, drop) = (F64(tile.count), F64(tile.drop))
-  count > 3.0 and drop > 1250.0 * count and drop > noise_limit(F64(@scale.noise).powi(2) * count)
+  count > 3.0 and drop > 1250.0 * count and drop > noise_limit(F64(@plan.noise).powi(2) * count)
 }
 
 // Whether the points are more than specks.

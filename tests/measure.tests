@@ -1,4 +1,4 @@
-import parcel { Counter, Point, View, calibrate, measure }
+import parcel { Counter, Point, View, calibrate, calibrate_real, measure }
 import random
 import ../demo/sensor { Block, Countertop, Sensor, Shape }
 import ../src/tilt { Tilt }
@@ -144,7 +144,49 @@ test "so do a tilted sensor's scans, which are leveled first" (seed: u32) {
   expect 40 <= measure(scan, counter).box.height <= 41
 }
 
-test "any points and settings match the plain version" (scan: List<Point>, counter: Counter) {
+test "any points and settings match the plain version" (scan: List<Point>, settings: Counter) {
+  // Only calibration can make a scale, so that's tried below.
+  counter = Counter { ..settings, scale: none }
+  expect outcome(scan, counter) == plain.measure(scan, counter)
+}
+
+test "so does whatever is on a scale or around it, with any points and settings" (
+  seed: u32,
+  points: List<Point>,
+  settings: Counter,
+) {
+  var rng = random.new(seed)
+  overhead = Sensor {
+    spacing: 7.5,
+    noise: F64(rng.below(3)),
+    strays: 0.2,
+    lean: F64(rng.below(6)),
+    seed,
+  }
+
+  plate = Block { length: 200.0, width: 170.0, height: 50.0, degrees: F64(rng.below(90)) }
+  keypad = Block { ..plate, length: 280.0, width: 60.0, height: 25.0 }
+  var counter = calibrate_real(overhead.scan([plate, keypad]), has_scale: true)
+  if rng.chance(0.2) {
+    counter = Counter { ..settings, tilt: counter.tilt, scale: counter.scale }
+  }
+
+  (x, lift) = (F64(rng.below(2) * rng.between(-40, 40)), F64(rng.below(2) * rng.between(-8, 0)))
+  var blocks = [plate, keypad].filter(_ => rng.chance(0.9)).map(block => Block { ..block, x, lift })
+  for reach in [60, 200] {
+    if rng.chance(0.3) { continue }
+    blocks.push(Block {
+      length: F64(rng.between(10, 190)),
+      width: F64(rng.between(10, 160)),
+      height: F64(rng.between(1, 70)),
+      x: F64(rng.between(-reach, reach)),
+      y: F64(rng.between(-reach, reach)),
+      lift: if reach == 60 { 50.0 } else { 0.0 },
+    })
+  }
+
+  var scan = Sensor { ..overhead, dust: 0.002, dropouts: 0.05 }.scan(blocks) + points
+  if rng.chance(0.3) { rng.shuffle(edit scan) }
   expect outcome(scan, counter) == plain.measure(scan, counter)
 }
 

@@ -1,6 +1,7 @@
 // The slow and obvious way to measure a parcel, which the fast code has to match. It uses the
-// package's types, and none of its functions but a Counter's constructor. Its claims are in the
-// package's own words, so that proved.stet can show that the two agree.
+// package's types, and none of its functions but a Counter's constructor and those that look a
+// place up in a scale's plan. Its claims are in the package's own words, so that proved.stet can
+// show that the two agree.
 
 import ../parcel { retained_points }
 import ../src/calibration { CalibrationError }
@@ -9,6 +10,7 @@ import ../src/footprint { from_above, furthest, is_box_of, is_first_smallest, is
 import ../src/footprint { is_smaller, is_snuggest, smaller_is_ordered, span, toward, furthest_is }
 import ../src/points { Point }
 import ../src/polygon { Corner }
+import ../src/scale { Cell, Plan, Scale, is_over_plate, plan_of }
 import ../src/tilt { Shift, Tilt }
 import ../src/upright { Heading, UprightBox, is_snug }
 
@@ -22,19 +24,76 @@ pub type Outcome =
   | off_scale
 
 pub fn measure(scan: [Point], counter: Counter) -> Outcome {
-  outcome = measure_unchecked(scan, counter)
-  if outcome is :measured(points, _)
-      and counter.border is some(border)
-      and not shows_countertop(leveled(scan, counter.tilt), points, counter, border) {
+  (outcome, readings) =
+    (measure_unchecked(scan, counter), leveled(scan, counter.tilt).filter(p => p.z > 0))
+  has_other = counter.scale is some(scale) and shows_something_low(readings, counter, scale)
+  if outcome is :touches_edge or (outcome is :no_parcel and not has_other) { return outcome }
+
+  points: [Point] = if outcome is :measured(kept, _) { kept } else { [] }
+  if counter.border is some(border) and not shows_countertop(readings, points, counter, border) {
     return :countertop_not_found
   }
 
-  if outcome is :measured(_, box) and counter.scale is some(scale) and not scale.is_under(box) {
-    return :off_scale
+  scale = counter.scale else return outcome
+  :measured(_, box) = outcome else return :off_scale
+  if has_other or misses_plate(readings, counter, scale) or not is_over_plate(box, scale) {
+    :off_scale
+  } else {
+    outcome
+  }
+}
+
+// Something is over the clearance from both the countertop and the plate. It's where the plate
+// should be, or else above the scale's lower parts and over two cells from anything higher.
+fn shows_something_low(readings: [Point], counter: Counter, scale: Scale) -> Bool {
+  (plan, clearance) = (plan_of(scale), counter.clearance)
+  var higher = Set<(Int, Int)>()
+  for point in readings {
+    if point.z - scale.depth <= clearance and not is_always_plate(point, plan) {
+      (column, row) = plan.raster.place_of(point)
+      for x in -2..=2 {
+        for y in -2..=2 { higher.add((column + x, row + y)) }
+      }
+    }
   }
 
-  outcome
+  low = readings.filter(point => {
+    (column, row) = plan.raster.place_of(point)
+    is_beside = -cell_under(point, plan).depth - point.z > clearance
+      and not higher.has((Int(column), Int(row)))
+    counter.depth - point.z > clearance
+      and point.z - scale.depth > clearance
+      and (is_always_plate(point, plan) or is_beside)
+  })
+
+  not without_specks(low, counter.speck_reach, counter.speck_neighbors).is_empty()
 }
+
+// Where there's always plate, something is over the clearance lower, or a square or all of it is
+// over 1.25 mm lower and that's five times the noise. Or over three quarters of the rim is
+// countertop.
+fn misses_plate(readings: [Point], counter: Counter, scale: Scale) -> Bool {
+  (plan, clearance) = (plan_of(scale), counter.clearance)
+  inner = readings.filter(point => is_always_plate(point, plan))
+  lower = inner.filter(point => point.z - scale.depth > clearance)
+  level = inner.filter(point => (point.z - scale.depth).abs() <= clearance)
+  squares =
+    level.group_by(point => (plan.raster.place_of(point).0 / 8, plan.raster.place_of(point).1 / 8))
+  bare_rim = readings
+    .filter(p => p.z - scale.depth > clearance and counter.depth - p.z <= clearance)
+    .filter(p => cell_under(p, plan).inset == 1)
+  not without_specks(lower, counter.speck_reach, counter.speck_neighbors).is_empty()
+    or (squares.values() + [level]).any(square => {
+      square.size > 3
+        and mean(square.map(point => 1000 * Int(point.z) - cell_under(point, plan).depth))
+          > max(1250.0, 5.0 * F64(plan.noise) / F64(square.size).sqrt())
+    })
+    or 4 * Set.of(bare_rim.map(point => plan.raster.cell_at(point))).size > 3 * plan.rim
+}
+
+fn cell_under(point: Point, plan: Plan) -> Cell { plan.cells[plan.raster.cell_at(point)] }
+
+fn is_always_plate(point: Point, plan: Plan) -> Bool { cell_under(point, plan).inset > 4 }
 
 pub fn measure_unchecked(scan: [Point], counter: Counter) -> Outcome {
   spec left = retained_points(scan, counter)

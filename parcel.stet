@@ -19,7 +19,7 @@ import ./src/footprint { from_above, is_box_of, is_snuggest, same_heading }
 import ./src/outline { is_outline }
 import ./src/points
 import ./src/polygon { Corner }
-import ./src/scale { is_over_plate }
+import ./src/scale { is_over_plate, reaches_plate }
 import ./src/search { snuggest_heading }
 import ./src/sighting { Sighting }
 import ./src/specks { sift }
@@ -172,7 +172,11 @@ pub fn measure(scan: [Point], counter: Counter) -> Parcel fails ScanError {
   box = enclose(lid, snuggest_heading(cloud.outline), counter.base())
   proof same_box(box, lid, cloud.kept())
   proof same_heading(box.heading, cloud.outline, cloud.kept())
-  if counter.scale is some(weighing) and not is_over_plate(box, weighing) { fail :off_scale }
+  if counter.scale is some(weighing)
+      and not (is_over_plate(box, weighing) and reaches_plate(cloud, weighing)) {
+    fail :off_scale
+  }
+
   ends = FarEnds.of(lid, box.heading)
   proof same_ends(ends, box.heading, lid, cloud.kept())
   Parcel { box, ends, cloud, counter }

@@ -56,6 +56,11 @@ pub fn Cloud.top(self) -> i16 {
   top
 }
 
+// Whether a kept point passes a test.
+pub inline fn Cloud.any(self, test: fn(Point) -> Bool) -> Bool {
+  @shares.any(share => share.batches.any(batch => batch.select(test) != 0))
+}
+
 pub simd fn Cloud.points(self) -> List<Point> {
   claim result == @kept()
 

@@ -54,12 +54,13 @@ pub fn find_scale(
   inner = top.points().filter(point => point.z > 0 and insets[raster.cell_at(point)] >= 2)
   plane = Plane.through(inner) else fail :no_scale
   middle = outline.middle() else fail :no_scale
-  height = (mean_depth(ground) - mean_depth(inner)).round()
+  height = mean_depth(ground) - mean_depth(inner)
 
-  // Each end of a side may fall just short of the next reading. A slope that runs on beyond the
+  // Each end of a side may fall just short of the next reading, and rounding may put a height most
+  // of a millimeter off. A slope that runs on beyond the
   // clearance isn't a flat plate with a lower part.
   if min(outline.length, outline.width) + 2 * spacing < least_plate_side
-      or not (F64(lowest_plate) <= height <= F64(highest_plate))
+      or not (F64(lowest_plate) - 0.75 <= height <= F64(highest_plate) + 0.75)
       or insets[raster.cell_at(Point { x: middle.0, y: middle.1, z: i16(depth) })] < 2
       or retained(plane.near(lower, 1), sieve).size() > 0 {
     fail :no_scale

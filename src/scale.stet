@@ -1,5 +1,6 @@
 // A scale that stands on the countertop, as calibration found it.
 
+import ./cloud { Cloud }
 import ./counter { Distance, Micrometers, View }
 import ./layer { Depth }
 import ./points { Point }
@@ -49,11 +50,28 @@ pub data Cell {
 // the readings happen to fall, and one for a stray.
 pub const slack = 4
 
-// Whether the middle of the box is over the plate. The box also has to reach further onto the plate
-// than a nudge could uncover, or a thin carton could stand on the countertop there.
+// Whether the middle of the box is over the plate.
 pub fn is_over_plate(box: UprightBox, scale: Scale) -> Bool {
   (x, y) = box.middle() else return false
+  inset_at(x, y, scale) > 0
+}
+
+// Whether a parcel reaches further onto the plate than a nudge could uncover. A thin carton may
+// stand on the countertop there, and strays from its rim may trail out over the plate. So it also
+// has to reach that far when each point is moved back up its ray to the top.
+pub fn reaches_plate(parcel: Cloud, scale: Scale) -> Bool {
+  // A small plate may not have that many cells of a coarse sensor.
+  (needed, top) = (min(slack, inset_at(scale.middle.0, scale.middle.1, scale)), Int(parcel.top()))
+  if not parcel.any(point => inset_at(point.x, point.y, scale) >= needed) { return false }
+  parcel.any(point => {
+    point.z > 0
+      and i16.of(point.x * top / point.z) is some(x)
+      and i16.of(point.y * top / point.z) is some(y)
+      and inset_at(x, y, scale) >= needed
+  })
+}
+
+pub fn inset_at(x: i16, y: i16, scale: Scale) -> u8 {
   raster = scale.plan.raster
-  inset = Int(scale.plan.cells[raster.cell_at(Point { x, y, z: i16(raster.depth) })].inset)
-  inset > 0 and 2 * (inset - slack) * raster.side + box.width >= 0
+  scale.plan.cells[raster.cell_at(Point { x, y, z: i16(raster.depth) })].inset
 }

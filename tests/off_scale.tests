@@ -1,8 +1,8 @@
 // Parcels that aren't on the scale, or not alone on the counter.
 
-import parcel { ScanError, measure }
+import parcel { Point, ScanError, measure }
 import ../demo/sensor { Block, Sensor }
-import ./shop { class_for, leaning, on_scale, plate, scale, scene, with_scale }
+import ./shop { class_for, leaning, on_scale, overhead, plate, scale, scene, with_scale }
 
 const packet = Block { length: 230.0, width: 160.0, height: 15.0 }
 const carton = Block { length: 100.0, width: 100.0, height: 70.0, x: 260.0 }
@@ -38,6 +38,18 @@ test "a thin carton can't stand in the place that a nudge uncovers" {
   tilted = leaning(each(0.0, 3.0))
   thin = Block { length: 10.0, width: 200.0, height: 120.0, x: 156.0 }
   expect measure(scene(tilted, nudged(scale, -9.0) + [thin]), with_scale(tilted)) fails :off_scale
+}
+
+test "nor can strays that trail from a tall one's rim put it on the plate" {
+  aside = [Block { ..plate, length: 200.0, x: 150.0 }]
+  tall = Block { length: 12.0, width: 150.0, height: 400.0, x: 44.0 }
+
+  // These are on the first rays that miss its lid.
+  strays = List.filled_by(5, i => Point { x: 78, y: i16(4 * i), z: 930 })
+  expect measure(
+    overhead.scan(aside + [tall]) + strays,
+    with_scale(overhead, aside),
+  ) fails :off_scale
 }
 
 const low_packet = Block { ..carton, height: 20.0 }

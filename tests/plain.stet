@@ -10,7 +10,7 @@ import ../src/footprint { from_above, furthest, is_box_of, is_first_smallest, is
 import ../src/footprint { is_smaller, is_snuggest, smaller_is_ordered, span, toward, furthest_is }
 import ../src/points { Point }
 import ../src/polygon { Corner }
-import ../src/scale { Cell, Plan, Scale, is_over_plate, plan_of }
+import ../src/scale { Cell, Plan, Scale, inset_at, plan_of }
 import ../src/tilt { Shift, Tilt }
 import ../src/upright { Heading, UprightBox, is_snug }
 
@@ -36,7 +36,7 @@ pub fn measure(scan: [Point], counter: Counter) -> Outcome {
 
   scale = counter.scale else return outcome
   :measured(_, box) = outcome else return :off_scale
-  if has_other or misses_plate(readings, counter, scale) or not is_over_plate(box, scale) {
+  if has_other or misses_plate(readings, counter, scale) or not is_on_plate(points, box, scale) {
     :off_scale
   } else {
     outcome
@@ -89,6 +89,17 @@ fn misses_plate(readings: [Point], counter: Counter, scale: Scale) -> Bool {
           > max(1250.0, 5.0 * F64(plan.noise) / F64(square.size).sqrt())
     })
     or 4 * Set.of(bare_rim.map(point => plan.raster.cell_at(point))).size > 3 * plan.rim
+}
+
+// The box's middle is over the plate. The points reach four cells onto it, or as far as its middle
+// is, both where they are and where their rays cross the top.
+fn is_on_plate(points: [Point], box: UprightBox, scale: Scale) -> Bool {
+  corners = box.corners()
+  (x, y) = (corners.sum(corner => corner.0) / 4.0, corners.sum(corner => corner.1) / 4.0)
+  (needed, top) = (min(inset_at(scale.middle.0, scale.middle.1, scale), 4), box.base - box.height)
+  inset_at(i16(whole(x)), i16(whole(y)), scale) > 0
+    and points.any(p => inset_at(p.x, p.y, scale) >= needed)
+    and points.any(p => inset_at(i16(p.x * top / p.z), i16(p.y * top / p.z), scale) >= needed)
 }
 
 fn cell_under(point: Point, plan: Plan) -> Cell { plan.cells[plan.raster.cell_at(point)] }

@@ -36,15 +36,16 @@ pub fn any_carton(edit rng: Rng, longest: Int) -> Block {
 
 fn whole_part(side: F64) -> Int { side.floor().to_int() else panic("it's finite") }
 
-// Each class but the last is less than a millimeter too small for the carton, on one side.
-pub fn expect_no_missed_maximum(scan: [Point], counter: Counter, carton: Block) {
+// Each class but the last is less than a millimeter too small for the carton, on one side. The last
+// has `room` above it.
+pub fn expect_no_missed_maximum(scan: [Point], counter: Counter, carton: Block, room: Int = 12) {
   (length, width, height) =
     (whole_part(carton.length), whole_part(carton.width), whole_part(carton.height))
   limits: List<Limit> = [
     :max_longest_side(length),
     :max_sides(900, width, width),
     :max_sides(900, 900, height),
-    :max_sides(length + 50, width + 50, height + 12),
+    :max_sides(length + 50, width + 50, height + room),
   ]
 
   classes = priced_in_order(limits)
@@ -79,8 +80,9 @@ test "at any tilt, that's reported, and a parcel is refused at the edge but not 
   tilted = any_leaning(edit rng)
   counter = calibrate_real(scene(tilted, []))
 
-  // With no noise, whole millimeters can hide a tenth of a degree: every depth may read the same.
-  hidden = if tilted.lean < 0.5 and tilted.noise < 0.5 { 0.1 } else { 0.0 }
+  // With no noise, whole millimeters can hide a tenth of a degree: every depth may read the same,
+  // or each row just a millimeter more than the last.
+  hidden = if tilted.noise < 0.5 { 0.1 } else { 0.0 }
   expect (counter.tilt.degrees() - tilted.lean).abs() < 0.08 + hidden
 
   carton = any_carton(edit rng, 200)

@@ -84,6 +84,17 @@ test "a plate may be small, large, low, high, round, turned, off to a side or on
   expect F64(with_scale(tilted, blocks).scale?.height else 0) == blocks[0].height
 }
 
+test "the lowest plate is found, though each row of readings is rounded the same way" {
+  tilted = Sensor {
+    spacing: 5.625,
+    lean: 10.0,
+    lean_toward: 180.0,
+    raised: F64(each(-5..5)) / 10.0,
+  }
+
+  expect with_scale(tilted, [Block { length: 158.0, width: 158.0, height: 15.0 }]) succeeds
+}
+
 test "it isn't a scale if it's too small, low or high, isn't flat on top, or is at the edge" {
   blocks: List<Block> = each(
     [Block { ..plate, width: 85.0 }],

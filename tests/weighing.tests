@@ -1,0 +1,196 @@
+// Any scale, under any sensor. These know what was really on the counter, and nothing of how the
+// package tells.
+
+import parcel { Counter, Point, ScanError, measure }
+import random { Rng }
+import ../demo/sensor { Block, Sensor }
+import ./real { any_carton, any_leaning, expect_no_missed_maximum }
+import ./sensors { between, flaw, is_measured }
+import ./shop { axis_of, scene, with_scale }
+
+// The plate is the first of the scale's blocks.
+data Shop { seeing: Sensor, scale: List<Block>, counter: Counter }
+
+fn any_shop(edit rng: Rng) -> Shop {
+  seeing = Sensor {
+    ..any_leaning(edit rng),
+    spacing: between(edit rng, 5.0, 8.0),
+    strays: flaw(edit rng, 1.0).abs(),
+  }
+
+  (length, width) = (between(edit rng, 100.0, 240.0), between(edit rng, 100.0, 180.0))
+  plate = Block {
+    length,
+    width: if rng.chance(0.2) { length } else { width },
+    height: if rng.chance(0.3) { 15.1 } else { between(edit rng, 15.1, 199.9) },
+    x: flaw(edit rng, 50.0),
+    degrees: flaw(edit rng, 90.0),
+  }
+
+  var scale: List<Block> = [
+    if plate.width == length { Block { ..plate, shape: :drum } } else { plate },
+  ]
+  if plate.height > 25.0 and rng.chance(0.7) {
+    keypad = Block {
+      ..plate,
+      length: 80.0,
+      width: 70.0,
+      height: between(edit rng, 12.0, plate.height - 12.0),
+    }
+
+    scale.push(from_middle(keypad, plate, length / 2.0 + 15.0, 0.0))
+  }
+
+  Shop { seeing, scale, counter: with_scale(seeing, scale) }
+}
+
+// Puts a block so far along and across another, from its middle.
+fn from_middle(block: Block, other: Block, along: F64, across: F64) -> Block {
+  (cos, sin) = (other.degrees.to_radians().cos(), other.degrees.to_radians().sin())
+  Block {
+    ..block,
+    x: other.x + along * cos - across * sin,
+    y: other.y + along * sin + across * cos,
+  }
+}
+
+// It's pushed, or turned about the plate's middle, so that no part moves as far as the edge band.
+fn Shop.nudged(self, edit rng: Rng) -> List<Block> {
+  (by, way) = (0.99 * F64(@counter.edge_band) * F64(rng.below(3)) / 2.0, 6.3 * rng.float())
+  if rng.chance(0.7) {
+    return @scale.map(block => Block {
+      ..block,
+      x: block.x + by * way.cos(),
+      y: block.y + by * way.sin(),
+    })
+  }
+
+  plate = @scale[0]
+  turned = Block {
+    ..plate,
+    degrees: plate.degrees
+      + (by / (plate.length / 2.0 + 55.0).hypot(plate.width / 2.0)).to_degrees(),
+  }
+
+  @scale.map(
+    block => from_middle(
+      Block { ..block, degrees: turned.degrees },
+      turned,
+      (block.x - plate.x).hypot(block.y - plate.y),
+      0.0,
+    )
+  )
+}
+
+fn Shop.scan(self, edit rng: Rng, blocks: [Block]) -> List<Point> {
+  later = Sensor {
+    ..@seeing,
+    dust: 0.0005,
+    dropouts: flaw(edit rng, 0.15).abs(),
+    seed: rng.below(1 << 32),
+  }
+
+  var scan = scene(later, blocks)
+  if rng.chance(0.2) { rng.shuffle(edit scan) }
+  scan
+}
+
+fn Shop.any_load(self, edit rng: Rng) -> Block {
+  plate = @scale[0]
+  Block {
+    ..any_carton(edit rng, 260),
+    x: plate.x + flaw(edit rng, 15.0),
+    y: flaw(edit rng, 15.0),
+    lift: plate.height,
+  }
+}
+
+test "a carton on a scale gets no class that it misses, and none of the scale is charged for" (
+  seed: u32,
+) {
+  var rng = random.new(seed)
+  shop = any_shop(edit rng)
+  plate = shop.scale[0]
+  expect (F64(shop.counter.scale?.height else 0) - plate.height).abs() <= 1.5
+
+  (scale, carton) = (shop.nudged(edit rng), shop.any_load(edit rng))
+  expect measure(shop.scan(edit rng, scale), shop.counter) fails :no_parcel
+
+  // Dust that's within reach of the lid is kept.
+  room = 12 + shop.counter.speck_reach
+  expect_no_missed_maximum(shop.scan(edit rng, scale + [carton]), shop.counter, carton, room)
+}
+
+test "a lone carton that stands on the countertop gets no quote, however close it is" (seed: u32) {
+  var rng = random.new(seed)
+  shop = any_shop(edit rng)
+  scale = shop.nudged(edit rng)
+  plate = scale[0]
+  carton = Block {
+    length: between(edit rng, 20.0, 250.0),
+    width: 8.0 + flaw(edit rng, 100.0).abs(),
+    height: if rng.chance(0.5) {
+      between(edit rng, 1.0, 300.0)
+    } else {
+      plate.height + between(edit rng, -10.0, 20.0)
+    },
+    degrees: plate.degrees,
+  }
+
+  across = (plate.width + carton.width) / 2.0 + flaw(edit rng, 40.0).abs()
+  placed =
+    from_middle(carton, plate, flaw(edit rng, 60.0), if rng.chance(0.5) { across } else { -across })
+  expect not is_measured(shop.scan(edit rng, scale + [placed]), shop.counter)
+}
+
+test "a pen is noticed anywhere that's in plain sight, and five spacings from the rest" (
+  seed: u32,
+) {
+  var rng = random.new(seed)
+  shop = any_shop(edit rng)
+  if shop.scale[0].height < 20.0 { return }
+  blocks = shop.scale + [shop.any_load(edit rng)]
+  spacing = F64(shop.counter.edge_band / 2)
+  pen = Block {
+    length: 12.0 * spacing,
+    width: spacing,
+    height: 10.0,
+    x: between(edit rng, -280.0, 280.0),
+    y: between(edit rng, -180.0, 180.0),
+    degrees: flaw(edit rng, 90.0),
+  }
+
+  // It's clear of the rest if a block that's so much larger, as the plate's level is seen, would
+  // hide none of their readings. The rest may reach a spacing beyond those.
+  exact = Sensor { ..shop.seeing, noise: 0.0, dropouts: 0.0, strays: 0.0 }
+  room_around = 12.0 * spacing * F64(shop.counter.depth) / F64(shop.counter.base())
+  (cos, sin) = (pen.degrees.to_radians().cos().abs(), pen.degrees.to_radians().sin().abs())
+  around = Block {
+    ..pen,
+    length: pen.length * cos + pen.width * sin + room_around,
+    width: pen.length * sin + pen.width * cos + room_around,
+    degrees: 0.0,
+  }
+
+  (bare, rest, room) = (scene(exact, []), scene(exact, blocks), scene(exact, [around]))
+  for i in 0..bare.size {
+    if rest[i] != bare[i] and room[i] != bare[i] { return }
+  }
+
+  expect not is_measured(shop.scan(edit rng, blocks + [pen]), shop.counter)
+}
+
+test "a carton gets no quote on a plate that's 2 mm lower, or in the scale's place" (seed: u32) {
+  var rng = random.new(seed)
+  shop = any_shop(edit rng)
+  plate = shop.scale[0]
+  small = Block { length: 30.0, width: 30.0, height: 20.0, x: plate.x, lift: plate.height }
+  standing = Block { ..small, height: plate.height + 20.0, lift: 0.0 }
+  expect measure(shop.scan(edit rng, [standing]), shop.counter) fails :off_scale
+
+  // Some of the plate has to show that's over six spacings from its rim.
+  if min(plate.length, plate.width) < 6.0 * F64(shop.counter.edge_band) + 60.0 { return }
+  drop = 2.0 + flaw(edit rng, 8.0).abs()
+  sunk = (shop.scale + [small]).map(block => Block { ..block, lift: block.lift - drop })
+  expect measure(shop.scan(edit rng, sunk), shop.counter) fails :off_scale
+}

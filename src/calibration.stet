@@ -78,6 +78,8 @@ fn tilt_of(countertop: Plane, readings: [Point]) -> Tilt fails CalibrationError 
 // The readings are in the sensor's own numbers, where its rays are evenly spread. If it's tilted,
 // they meet the countertop further apart on the far side, by the square of their depth.
 fn widest_spacing(readings: [Point], depth: Depth, tilt: Tilt) -> Spacing? {
+  proved require every point in readings { point.z >= 1 }
+
   even = try (try Layer.of(readings, depth)).spacing()
   if tilt.is_level() { return even }
   furthest = Int(try readings.map(point => point.z).max())

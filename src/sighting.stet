@@ -6,7 +6,8 @@ import masks
 import ./batches { Batch }
 import ./columns { Columns, first }
 import ./counter { Counter, Distance, Level, View, micrometers }
-import ./points { Point, each_lane, first_lanes, has_lane, lanes }
+import ./points { Point, first_lanes, has_lane, lanes }
+import ./scale { plan_of }
 import ./scratch
 import ./watch { Watch }
 
@@ -50,6 +51,7 @@ pub type Sighting {
   tallies: [Tally; 4] = [Tally {}; 4],
   pub readonly watch: Watch?,
 } where seen.size == start_of(4, counter.view)
+  claim @watch?.plan == @counter.scale.map(scale => plan_of(scale))
 
 // Some readings, and their depths added up. These are whole numbers, which floats add exactly and
 // so in any order.
@@ -158,8 +160,16 @@ inline fn is_within(point: Point, depth: Distance, distance: Distance) -> Bool {
 }
 
 inline fn Sighting.mark(edit self, side: ViewSide, positions: [u16; lanes], chosen: u32) {
+  proved require every at in positions { start_of(side, @counter.view) + at < @seen.size }
+
   edit seen = @seen[start_of(side, @counter.view)..]
-  each_lane(chosen, k => { seen[positions[k]] = 1 })
+  var left = chosen
+  while left != 0 {
+    decreases left
+
+    seen[positions[left.trailing_zeros()]] = 1
+    left &= left - 1
+  }
 }
 
 // A rectangle in which no reading of the countertop is along a side, however deep it is.

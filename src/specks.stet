@@ -30,6 +30,7 @@ pub fn retained(scan: [Point], sieve: Sieve) -> Cloud {
 pub fn sift(scan: [Point], tilt: Tilt, sieve: Sieve, edit sighting: Sighting?) -> Cloud {
   spec leveled = leveled_scan(scan, tilt)
   claim result.kept() == sifted(leveled, sieve)
+  claim sighting?.counter == (old sighting)?.counter
 
   var shares = read_shares(scan, tilt, sieve, edit sighting)
   spec (raised, as_read) = (raised_in(leveled, sieve.deepest), shares)

@@ -28,6 +28,7 @@ pub fn read_shares(
   spec leveled = leveled_scan(scan, tilt)
   spec raised = raised_in(leveled, sieve.deepest)
   claim are_dealt(result) and raised_of(result) == raised
+  claim sighting?.counter == (old sighting)?.counter
   claim every share in result {
     share.is_ready() and keeps_no_speck(share.batches, raised, sieve)
   }

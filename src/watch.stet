@@ -19,7 +19,7 @@ import ./surface { noise_limit }
 
 // A reading is low if it's more than the clearance below the plate.
 pub type Watch {
-  plan: Frozen<Plan>,
+  pub readonly plan: Frozen<Plan>,
   countertop: Distance,
   clearance: Distance,
   tiles: List<Tile>,
@@ -46,6 +46,8 @@ inline fn Tile.add(edit self, other: Tile) {
 }
 
 pub fn Watch.new(scale: Scale, counter: Counter) -> Watch {
+  claim result.plan == plan_of(scale)
+
   plan = plan_of(scale)
   Watch {
     plan,
@@ -56,7 +58,8 @@ pub fn Watch.new(scale: Scale, counter: Counter) -> Watch {
 }
 
 pub fn Watch.add(edit self, other: Watch) {
-  require other.tiles.size == @tiles.size
+  proved require other.plan == @plan
+  claim @plan == old @plan
 
   for at, tile in other.tiles { @tiles[at].add(tile) }
   @beside.extend(other.beside)
@@ -68,7 +71,7 @@ pub fn Watch.add(edit self, other: Watch) {
 // packed into `packed`, to fill whole vectors.
 pub simd fn Watch.look_at(edit self, stripe: [Point], edit packed: Columns) {
   proved require first + stripe.size + lanes <= packed.xs.size
-  claim packed.xs.size == old packed.xs.size
+  claim @plan == old @plan and packed.xs.size == old packed.xs.size
   claim every i in 0..first { packed.zs[i] == (old packed.zs)[i] }
 
   hint.no_inline()
@@ -113,13 +116,12 @@ inline fn Watch.note(edit self, batch: Batch, ground: i16) {
     (batch.select(point => point.z < nearest), batch.select(point => point.z > furthest))
   inner = masks.bitmask_x32(k => depths[k] > 0) & batch.kept
   @tally(inner & ~high & ~low, tiles, drops)
-  edit seen = @tiles[..]
-  each_lane(batch.kept & ~inner & ~low, k => { seen[tiles[k]].covered |= u64(1) << (bits[k] & 63) })
+  @cover(batch.kept & ~inner & ~low, tiles, bits)
   if low == 0 { return }
 
   bare = batch.select(point => point.z >= ground)
   clearance = i32(@clearance)
-  above = masks.bitmask_x32(k => i32(batch.zs[k]) + clearance < -depths[k])
+  above = masks.bitmask_x32(k => -(i32(batch.zs[k]) + clearance) > depths[k])
   each_lane(low & inner, k => @instead.push(batch.at(k)))
   each_lane(low & ~bare & above, k => @beside.push(batch.at(k)))
   each_lane(low & bare, k => {
@@ -127,8 +129,23 @@ inline fn Watch.note(edit self, batch: Batch, ground: i16) {
   })
 }
 
+inline fn Watch.cover(edit self, chosen: u32, tiles: [i32; lanes], bits: [i32; lanes]) {
+  proved require every tile in tiles { 0 <= tile < @tiles.size }
+
+  var left = chosen
+  while left != 0 {
+    decreases left
+
+    lane = left.trailing_zeros()
+    @tiles[tiles[lane]].covered |= u64(1) << (bits[lane] & 63)
+    left &= left - 1
+  }
+}
+
 // Neighbors in a scan are mostly in the same tile, so they're added up a tile at a time.
 inline fn Watch.tally(edit self, chosen: u32, tiles: [i32; lanes], drops: [i32; lanes]) {
+  proved require every tile in tiles { 0 <= tile < @tiles.size }
+
   var left = chosen
   while left != 0 {
     decreases left

@@ -11,7 +11,7 @@ import ../src/footprint { is_smaller, is_snuggest, smaller_is_ordered, span, tow
 import ../src/points { Point }
 import ../src/polygon { Corner }
 import ../src/scale { Cell, Plan, Scale, inset_at, plan_of }
-import ../src/tilt { Shift, Tilt }
+import ../src/tilt { Shift, Tilt, leveled_scan }
 import ../src/upright { Heading, UprightBox, is_snug }
 
 part proofs/plain
@@ -123,6 +123,8 @@ pub fn measure_unchecked(scan: [Point], counter: Counter) -> Outcome {
 }
 
 pub fn leveled(scan: [Point], tilt: Tilt) -> List<Point> {
+  claim result == leveled_scan(scan, tilt)
+
   scan.map(p => if p.z <= 0 {
     p
   } else {

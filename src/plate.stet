@@ -37,7 +37,8 @@ pub fn find_scale(
   // Specks count here, since the readings down a steep wall are far apart.
   raised = scan.filter(point => 0 < point.z <= sieve.deepest)
   joined = joined_to(solid, raised, raster)
-  if solid.any(point => not joined[raster.cell_at(point)]) { fail :not_empty_and_level }
+  others = raised.filter(point => not joined[raster.cell_at(point)])
+  if retained(others, sieve).size() > 0 { fail :not_empty_and_level }
   if touches_edge(thing, counter) { fail :no_scale }
 
   // The plate is the highest part, so the empty scale leaves nothing to measure.
@@ -70,13 +71,12 @@ pub fn find_scale(
   parts = raised.filter(point => point.z > depth + clearance and joined[raster.cell_at(point)])
   cells = cells_of(insets, inner, parts, raster)
   bounds = bounds_of(top.outline) else fail :no_scale
-  plan = Plan {
-    raster,
-    cells,
-    rim: insets.count(inset => inset == 1),
-    bounds,
-    noise: flatness.noise,
+  var rim = List<Size>()
+  for cell, inset in insets {
+    if inset == 1 { rim.push(cell) }
   }
+
+  plan = Plan { raster, cells, rim, bounds, noise: flatness.noise }
 
   scale = scale_with(countertop - depth, middle, plan)
   (scale, Flatness { ..flatness, worst: worst_with_overhang(flatness, plane, outline, counter) })
@@ -94,24 +94,18 @@ fn plate_depth(solid: [Point], clearance: Distance, spacing: Spacing, noise: Dis
   depth
 }
 
-// Which cells can be reached from the first that's solid, by way of raised readings. A step may
-// skip one cell, whose reading was lost.
+// Which cells can be reached from the middle one that's solid, by way of raised readings. A step
+// may skip one cell, whose reading was lost.
 fn joined_to(solid: [Point], raised: [Point], raster: Raster) -> List<Bool> {
   claim result.size == raster.size()
 
-  var unseen = Set.of(raised.map(point => raster.cell_at(point)))
-  var joined = List.filled(raster.size(), false), pending = List<Size>()
-  if solid.map(point => raster.cell_at(point)).min() is some(first) { pending.push(first) }
-  while pending.pop() is some(cell) {
-    decreases pending.size + unseen.size
-
-    joined[cell] = true
-    raster.each_around(cell, 2, next => {
-      if unseen.swap_remove(next) { pending.push(next) }
-    })
+  var is_raised = List.filled(raster.size(), false), start = List<Size>()
+  for point in raised { is_raised[raster.cell_at(point)] = true }
+  if solid.map(point => raster.cell_at(point)).sorted().get(solid.size / 2) is some(cell) {
+    start.push(cell)
   }
 
-  joined
+  raster.joined(start, 2, place => is_raised[raster.cell_of(place)])
 }
 
 // The snug box around the plate, as deep as any point.

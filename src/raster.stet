@@ -137,3 +137,34 @@ pub inline fn Raster.each_around(self, cell: Size, reach: u8, visit: fn(Size)) {
     false
   })
 }
+
+// Which cells can be reached from those in `start`, in steps of up to `reach` to places that are
+// open.
+pub inline fn Raster.joined(
+  self,
+  take start: List<Size>,
+  reach: u8,
+  is_open: fn((i32, i32)) -> Bool,
+) -> List<Bool> {
+  proved require every cell in start { cell < @size() }
+  claim result.size == @size()
+
+  var joined = List.filled(@size(), false), pending = start
+  for cell in pending { joined[cell] = true }
+  while pending.pop() is some(cell) {
+    invariant joined.size == @size() and every other in pending { other < @size() }
+    decreases pending.size + joined.count(is_joined => not is_joined)
+
+    _ = @any_place_around((i32(cell % @columns), i32(cell / @columns)), reach, place => {
+      next = @cell_of(place)
+      if not joined[next] and is_open(place) {
+        joined[next] = true
+        pending.push(next)
+      }
+
+      false
+    })
+  }
+
+  joined
+}

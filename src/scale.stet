@@ -28,13 +28,13 @@ pub fn plan_of(scale: Scale) -> Frozen<Plan> { scale.plan }
 pub data Plan {
   raster: Raster,
   cells: List<Cell>,
-  // How many cells have an inset of 1.
-  rim: Size,
+  // The cells that have an inset of 1.
+  rim: List<Size>,
   // The plate is within this, at its own depth.
   bounds: View,
   // The standard deviation of a reading of the plate.
   noise: Micrometers,
-} where cells.size == raster.size()
+} where cells.size == raster.size() and rim.all(cell => cell < raster.size())
 
 pub data Cell {
   // How many cells in from the plate's rim it is, counting itself. It's 0 off the plate, and stops

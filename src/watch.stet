@@ -167,13 +167,35 @@ inline fn Watch.tally(edit self, chosen: u32, tiles: [i32; lanes], drops: [i32; 
 pub fn Watch.shows_something_low(self, counter: Counter) -> Bool {
   raster = @plan.raster
   var points = @beside.filter(point => {
-    not raster.any_place_around(raster.place_of(point), 2, place => {
-      (@tiles[raster.tile_of(place)].covered >> bit_of(place)) & 1 == 1
-    })
+    not raster.any_place_around(raster.place_of(point), 2, place => @is_covered(place))
   })
 
   points.append(@instead.filter(point => point.z < @countertop - @clearance))
-  is_solid(points, counter)
+  is_solid(points, counter) or @shows_other_wall(counter)
+}
+
+// The wall of a tall thing beside the scale is that close to its own top. So it counts if the top
+// is apart from the plate and what's on that. A wall has twice the neighbors that it takes not to
+// be a speck, which strays seldom do, and so most scans need no search.
+fn Watch.shows_other_wall(self, counter: Counter) -> Bool {
+  neighbors = counter.speck_neighbors.saturating_mul(2)
+  if @beside.size <= neighbors { return false }
+  dense = retained(@beside, Sieve { deepest: 32_767, reach: counter.speck_reach, neighbors })
+  if dense.size() == 0 { return false }
+
+  raster = @plan.raster
+  on_scale = raster.joined(@plan.rim, 1, place => @is_covered(place))
+  apart = dense.points().filter(point => {
+    not raster.any_around(raster.cell_at(point), 2, cell => on_scale[cell])
+  })
+
+  is_solid(apart, counter)
+}
+
+inline fn Watch.is_covered(self, place: (i32, i32)) -> Bool {
+  proved require @plan.raster.has(place)
+
+  (@tiles[@plan.raster.tile_of(place)].covered >> bit_of(place)) & 1 == 1
 }
 
 // Whether what shows in the plate's place is lower than it was. A nudge uncovers no more than half
@@ -184,7 +206,7 @@ pub fn Watch.misses_plate(self, counter: Counter) -> Bool {
   is_solid(@instead, counter)
     or @has_sunk(whole)
     or @tiles.any(tile => @has_sunk(tile))
-    or (4 * @bare_rim.size > 3 * @plan.rim and 4 * Set.of(@bare_rim).size > 3 * @plan.rim)
+    or (4 * @bare_rim.size > 3 * @plan.rim.size and 4 * Set.of(@bare_rim).size > 3 * @plan.rim.size)
 }
 
 // A drop of 2 mm has to be told from the 1 mm by which the sensor may have moved. The line is

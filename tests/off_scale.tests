@@ -60,6 +60,12 @@ test "nor does a low packet, alone or beside a parcel that's on the scale" {
   expect measure(scene(tilted, blocks), with_scale(tilted)) fails :off_scale
 }
 
+test "a carton beside that parcel is noticed by its wall, even if it's as high as the plate" {
+  tilted = Sensor { ..leaning(each(0.0, 3.0)), strays: each(0.0, 0.3) }
+  other = Block { ..carton, height: each(50.0, 70.0, 150.0), degrees: each(0.0, 10.0) }
+  expect measure(scene(tilted, on_scale([packet]) + [other]), with_scale(tilted)) fails :off_scale
+}
+
 test "a pen is noticed, and so is the end of a bag that droops, even onto the keypad" {
   tilted = leaning(each(0.0, 3.0))
   other = each(

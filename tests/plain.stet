@@ -44,29 +44,46 @@ pub fn measure(scan: [Point], counter: Counter) -> Outcome {
 }
 
 // Something is over the clearance from both the countertop and the plate. It's where the plate
-// should be, or else above the scale's lower parts and over two cells from anything higher.
+// should be, or else above the scale's lower parts and over two cells from anything higher. If it's
+// dense, it only has to be that far from what's joined to the plate.
 fn shows_something_low(readings: [Point], counter: Counter, scale: Scale) -> Bool {
   (plan, clearance) = (plan_of(scale), counter.clearance)
-  var higher = Set<(Int, Int)>()
-  for point in readings {
-    if point.z - scale.depth <= clearance and not is_always_plate(point, plan) {
-      (column, row) = plan.raster.place_of(point)
-      for x in -2..=2 {
-        for y in -2..=2 { higher.add((column + x, row + y)) }
-      }
+  (reach, neighbors) = (counter.speck_reach, Int(counter.speck_neighbors))
+  higher = readings.filter(p => p.z - scale.depth <= clearance and not is_always_plate(p, plan))
+  low = readings.filter(p => p.z - scale.depth > clearance and counter.depth - p.z > clearance)
+  instead = low.filter(p => is_always_plate(p, plan))
+  beside = low.filter(p => -cell_under(p, plan).depth - p.z > clearance)
+
+  covered = Set.of(higher.map(p => place_under(p, plan)))
+  var joined =
+    Set.of(plan.rim.map(cell => (cell % plan.raster.columns, cell / plan.raster.columns)))
+  loop {
+    more = around(joined, 1).intersection(covered)
+    if joined.has_all(more) { break }
+    joined.add_all(more)
+  }
+
+  (near_higher, near_joined) = (around(covered, 2), around(joined, 2))
+  apart = beside.filter(p => not near_higher.has(place_under(p, plan)))
+  walls = without_specks(beside, reach, min(2 * neighbors, 255))
+    .filter(p => not near_joined.has(place_under(p, plan)))
+  [instead + apart, walls].any(points => not without_specks(points, reach, neighbors).is_empty())
+}
+
+fn around(places: Set<(Int, Int)>, reach: Int) -> Set<(Int, Int)> {
+  var near = Set<(Int, Int)>()
+  for (column, row) in places {
+    for x in -reach..=reach {
+      for y in -reach..=reach { near.add((column + x, row + y)) }
     }
   }
 
-  low = readings.filter(point => {
-    (column, row) = plan.raster.place_of(point)
-    is_beside = -cell_under(point, plan).depth - point.z > clearance
-      and not higher.has((Int(column), Int(row)))
-    counter.depth - point.z > clearance
-      and point.z - scale.depth > clearance
-      and (is_always_plate(point, plan) or is_beside)
-  })
+  near
+}
 
-  not without_specks(low, counter.speck_reach, counter.speck_neighbors).is_empty()
+fn place_under(point: Point, plan: Plan) -> (Int, Int) {
+  (column, row) = plan.raster.place_of(point)
+  (column, row)
 }
 
 // Where there's always plate, something is over the clearance lower, or a square or all of it is
@@ -78,7 +95,7 @@ fn misses_plate(readings: [Point], counter: Counter, scale: Scale) -> Bool {
   lower = inner.filter(point => point.z - scale.depth > clearance)
   level = inner.filter(point => (point.z - scale.depth).abs() <= clearance)
   squares =
-    level.group_by(point => (plan.raster.place_of(point).0 / 8, plan.raster.place_of(point).1 / 8))
+    level.group_by(point => (place_under(point, plan).0 / 8, place_under(point, plan).1 / 8))
   bare_rim = readings
     .filter(p => p.z - scale.depth > clearance and counter.depth - p.z <= clearance)
     .filter(p => cell_under(p, plan).inset == 1)
@@ -88,7 +105,7 @@ fn misses_plate(readings: [Point], counter: Counter, scale: Scale) -> Bool {
         and mean(square.map(point => 1000 * Int(point.z) - cell_under(point, plan).depth))
           > max(1250.0, 5.0 * F64(plan.noise) / F64(square.size).sqrt())
     })
-    or 4 * Set.of(bare_rim.map(point => plan.raster.cell_at(point))).size > 3 * plan.rim
+    or 4 * Set.of(bare_rim.map(point => plan.raster.cell_at(point))).size > 3 * plan.rim.size
 }
 
 // The box's middle is over the plate. The points reach four cells onto it, or as far as its middle

@@ -41,7 +41,7 @@ fn any_shop(edit rng: Rng) -> Shop {
     scale.push(from_middle(keypad, plate, length / 2.0 + 15.0, 0.0))
   }
 
-  Shop { seeing, scale, counter: with_scale(seeing, scale) }
+  Shop { seeing, scale, counter: with_scale(Sensor { ..seeing, dust: 0.0005 }, scale) }
 }
 
 // Puts a block so far along and across another, from its middle.

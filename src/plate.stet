@@ -58,8 +58,8 @@ pub fn find_scale(
   height = mean_depth(ground) - mean_depth(inner)
 
   // Each end of a side may fall just short of the next reading, and rounding may put a height most
-  // of a millimeter off. A slope that runs on beyond the
-  // clearance isn't a flat plate with a lower part.
+  // of a millimeter off. A slope that runs on beyond the clearance isn't a flat plate with a lower
+  // part.
   if min(outline.length, outline.width) + 2 * spacing < least_plate_side
       or not (F64(lowest_plate) - 0.75 <= height <= F64(highest_plate) + 0.75)
       or insets[raster.cell_at(Point { x: middle.0, y: middle.1, z: i16(depth) })] < 2
@@ -77,7 +77,6 @@ pub fn find_scale(
   }
 
   plan = Plan { raster, cells, rim, bounds, noise: flatness.noise }
-
   scale = scale_with(countertop - depth, middle, plan)
   (scale, Flatness { ..flatness, worst: worst_with_overhang(flatness, plane, outline, counter) })
 }

@@ -1,6 +1,6 @@
 // Runs built code, with its real vector instructions, on a full frame of 641 by 481 readings.
 
-import parcel { Counter, Point }
+import parcel { Counter, Point, ScanError }
 import random
 import ../demo/prices
 import ../demo/sensor { Block, Sensor }
@@ -13,6 +13,7 @@ fn check(is_right: Bool, what: Str) {
 }
 
 fn main() {
+  check_real_counter()
   counter = parcel.calibrate(Sensor { spacing: 1.25, noise: 1.5 }.scan([]))
   carton = Block { length: 380.0, width: 260.0, height: 140.0, degrees: 20.0 }
   knot = Block { length: 40.0, width: 40.0, height: 175.0, x: 60.0, y: -30.0 }
@@ -45,9 +46,65 @@ fn main() {
   check(plain.measure(smaller, strict) == :measured(measured.points(), measured.box), "the specks")
 }
 
+const scale: List<Block> = [
+  Block { length: 320.0, width: 300.0, height: 50.0 },
+  Block { length: 200.0, width: 60.0, height: 30.0, y: -180.0 },
+]
+
+fn check_real_counter() {
+  fine = Sensor {
+    spacing: 1.25,
+    noise: 1.0,
+    dropouts: 0.01,
+    strays: 0.25,
+    lean: 5.0,
+    lean_toward: 315.0,
+  }
+
+  counter = parcel.calibrate_real(fine.scan(scale), has_scale: true)
+  check(counter.tilt.degrees() == 5.0 and counter.scale?.height == 50, "the tilt and the plate")
+
+  packet = Block { length: 230.0, width: 160.0, height: 15.0, lift: 50.0 }
+  pen = Block { length: 140.0, width: 9.0, height: 9.0, x: 300.0, shape: :tube }
+  later = Sensor { ..fine, dust: 0.0005, seed: 2 }
+  var scan = later.scan(scale + [packet]), rng = random.new(1)
+  found = parcel.measure(scan, counter)
+  check(
+    15 <= found.box.height <= 17 and found.quote(100, prices.classes).class.price == 210,
+    "the packet",
+  )
+  rng.shuffle(edit scan)
+  check(parcel.measure(scan, counter).box == found.box, "the packet in a shuffled scan")
+  check(refusal(later.scan(scale + [packet, pen]), counter) == :off_scale, "a pen")
+
+  // The plain version gets smaller frames.
+  coarse = Sensor { ..later, spacing: 4.0 }
+  weighing = parcel.calibrate_real(coarse.scan(scale), has_scale: true)
+  frame = coarse.scan(scale + [packet])
+  measured = parcel.measure(frame, weighing)
+  check(
+    plain.measure(frame, weighing) == :measured(measured.points(), measured.box),
+    "the leveled points",
+  )
+
+  sunk = (scale + [packet]).map(block => Block { ..block, lift: block.lift - 2.0 })
+  carton = Block { length: 100.0, width: 100.0, height: 70.0, x: 260.0 }
+  for blocks in [sunk, scale + [carton], scale + [packet, carton], [Block { ..carton, x: 0.0 }]] {
+    off = coarse.scan(blocks)
+    check(
+      refusal(off, weighing) == :off_scale and plain.measure(off, weighing) is :off_scale,
+      "{blocks}",
+    )
+  }
+}
+
+fn refusal(scan: [Point], counter: Counter) -> ScanError? {
+  _ = parcel.measure(scan, counter) catch e { return e }
+  none
+}
+
 fn lacks_countertop(scan: [Point], counter: Counter) -> Bool {
-  _ = parcel.measure(scan, counter) catch e { return e is :countertop_not_found }
-  false
+  refusal(scan, counter) == :countertop_not_found
 }
 
 fn in_order(points: [Point]) -> List<Point> {

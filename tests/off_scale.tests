@@ -78,6 +78,17 @@ test "a pen is noticed, and so is the end of a bag that droops, even onto the ke
   expect measure(scene(tilted, on_scale([packet]) + [other]), with_scale(tilted)) fails :off_scale
 }
 
+test "so is the smallest thing that README.md gives, however it falls among the readings" {
+  tilted = leaning(3.0)
+  counter = with_scale(tilted)
+
+  // The plate hides the countertop up to x = 171, and this starts three spacings beyond that.
+  for shift in 0..4 {
+    small = Block { length: 10.0, width: 10.0, height: 8.0, x: 192.0 + F64(shift), y: F64(shift) }
+    expect measure(scene(tilted, on_scale([packet]) + [small]), counter) fails :off_scale
+  }
+}
+
 test "a sheet that's within the clearance of the countertop or the plate isn't" {
   tilted = leaning(3.0)
   sheet = Block { length: 200.0, width: 100.0, height: 3.0, x: 200.0, lift: each(0.0, 44.0, 50.0) }

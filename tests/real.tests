@@ -37,7 +37,7 @@ pub fn any_carton(edit rng: Rng, longest: Int) -> Block {
 fn whole_part(side: F64) -> Int { side.floor().to_int() else panic("it's finite") }
 
 // Each class but the last is less than a millimeter too small for the carton, on one side. The last
-// has `room` above it.
+// has `room` above it, and more beside it.
 pub fn expect_no_missed_maximum(scan: [Point], counter: Counter, carton: Block, room: Int = 12) {
   (length, width, height) =
     (whole_part(carton.length), whole_part(carton.width), whole_part(carton.height))
@@ -45,7 +45,7 @@ pub fn expect_no_missed_maximum(scan: [Point], counter: Counter, carton: Block, 
     :max_longest_side(length),
     :max_sides(900, width, width),
     :max_sides(900, 900, height),
-    :max_sides(length + 50, width + 50, height + room),
+    :max_sides(length + 38 + room, width + 38 + room, height + room),
   ]
 
   classes = priced_in_order(limits)

@@ -116,9 +116,24 @@ test "a carton on a scale gets no class that it misses, and none of the scale is
   (scale, carton) = (shop.nudged(edit rng), shop.any_load(edit rng))
   expect measure(shop.scan(edit rng, scale), shop.counter) fails :no_parcel
 
-  // Dust that's within reach of the lid is kept.
-  room = 12 + shop.counter.speck_reach
+  // Dust that's within reach of the carton is kept.
+  room = 12 + 2 * shop.counter.speck_reach
   expect_no_missed_maximum(shop.scan(edit rng, scale + [carton]), shop.counter, carton, room)
+}
+
+test "noise isn't taken for a lower plate, however little of it shows" (seed: u32) {
+  var rng = random.new(seed)
+  quiet = Sensor { ..any_leaning(edit rng), noise: 0.0, spacing: 7.0 }
+  seeing = if rng.chance(0.5) {
+    Sensor { ..quiet, noise: between(edit rng, 2.0, 3.5) }
+  } else {
+    Sensor { ..quiet, bell_noise: between(edit rng, 0.5, 0.9) }
+  }
+
+  plate = Block { length: 320.0, width: 300.0, height: 50.0 }
+  shop = Shop { seeing, scale: [plate], counter: with_scale(seeing, [plate]) }
+  carton = Block { ..any_carton(edit rng, 300), width: between(edit rng, 100.0, 280.0), lift: 50.0 }
+  expect is_measured(scene(seeing, shop.nudged(edit rng) + [carton]), shop.counter)
 }
 
 test "a lone carton that stands on the countertop gets no quote, however close it is" (seed: u32) {
@@ -188,8 +203,9 @@ test "a carton gets no quote on a plate that's 2 mm lower, or in the scale's pla
   standing = Block { ..small, height: plate.height + 20.0, lift: 0.0 }
   expect measure(shop.scan(edit rng, [standing]), shop.counter) fails :off_scale
 
-  // Some of the plate has to show that's over six spacings from its rim.
-  if min(plate.length, plate.width) < 6.0 * F64(shop.counter.edge_band) + 60.0 { return }
+  // Some of the plate has to show that's six spacings from its rim along both x and y.
+  slant = if plate.shape is :cuboid and plate.degrees == 0.0 { 1.0 } else { 1.42 }
+  if min(plate.length, plate.width) < 6.0 * slant * F64(shop.counter.edge_band) + 60.0 { return }
   drop = 2.0 + flaw(edit rng, 8.0).abs()
   sunk = (shop.scale + [small]).map(block => Block { ..block, lift: block.lift - drop })
   expect measure(shop.scan(edit rng, sunk), shop.counter) fails :off_scale

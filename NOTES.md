@@ -1,12 +1,12 @@
 # Notes
 
 ## Open questions
-None.
+- **Should a missing keypad show that the scale has gone?** The ticket only looks where the plate should be, so a carton that hides that place is taken to be on the scale even if the keypad's place is bare. It then reads low by the plate's height. Looking there too would catch more, and would refuse a scale whose keypad has been moved away.
 
 ## Rules that must always hold
 1. No part of my parcel that the scan kept lies outside the reported box.
 2. The box is snug: its sides are rounded up to whole millimeters and no further, and they're the same as the plain version's.
-3. Only the countertop and isolated specks are thrown away.
+3. Only the countertop and isolated specks are thrown away, and with a scale, what's no more than the clearance above its plate.
 4. The carrier never turns my parcel away: the chosen class meets every size and weight limit.
 5. I never pay for a dearer class when a cheaper one fits.
 6. A parcel that touches the scan's edge gets no quote.
@@ -30,7 +30,12 @@ None.
 - Against a minimum, one stray that's within the clearance raises the height margin for every parcel. Against a maximum it takes four or more close together, and only a countertop that's deeper counts, since a hump can't make a parcel read low.
 - The view is a rectangle whose sides run along x and y. Calibration cuts it down until it has readings all along each side, so a sensor that's turned or tilted loses some of what it sees. So does a dark mat that lies across the edge, and if no view is left, that's `:too_few_readings`.
 - A side that's nearer than it was, by no more than the clearance, isn't a move unless it shifts the average of the four. So a thin envelope at the edge of the view seldom stops a quote.
-- `calibrate_real` finds the sensor's tilt to a tenth of a degree, and refuses one over 10.0. Its counter takes scans as the sensor gives them, and answers in leveled millimeters.
-- A scale is the one raised thing in the empty scan, and is clear of the edge. Its plate is its highest part: flat, at least 100 x 100 mm, and 15 to 200 mm high. Heights, the clearance and the height margins are then the plate's.
-- A parcel is off the scale if the middle of its box isn't over the plate, if something beside the scale is over the clearance from both the countertop and the plate, or if what shows in the plate's place is 2 mm or more lower. Noise, dust, lost readings, strays along a rim and a nudge of less than the edge band don't count.
-- The other refusals come before `:off_scale`, except that a low packet beside the scale doesn't get `:no_parcel`.
+- A tilt is rounded to a tenth of a degree before it's judged, so 10.04 is accepted. That refusal comes before the others.
+- A plate may be three quarters of a millimeter outside its heights, and two spacings short of its sides, since the sensor can't tell. It may be round or turned.
+- To calibration, anything within about two spacings of the scale is part of it. A part that's within the clearance of the plate's height is plate, and a flat parcel that's left on the scale is taken for the plate.
+- A parcel also has to reach three or four spacings onto the plate, or it's off the scale. Otherwise a thin carton could stand on the countertop that a nudge uncovers.
+- Something that lies on the keypad counts as beside the scale, if it's more than the clearance above that and below the plate.
+- If the scale has gone, an empty counter gets `:no_parcel`, and a low packet in its place gets `:off_scale`.
+- Something low beside the scale gets `:countertop_not_found` if the frame is cut or the sensor has moved. So may the empty scale after a hard knock, which makes the countertop look raised.
+- If the plate slopes, the margin against a minimum allows for a parcel that overhangs it as far as the view reaches.
+- The allowance for a nudge and the plate's outline are fixed by calibration. Changing `edge_band` afterward doesn't change them.

@@ -40,11 +40,12 @@ That prints `300 x 200 x 80 mm: Small`. demo/main.stet goes further, with a nois
 | Call | What it gives | It fails with |
 |-|-|-|
 | `calibrate(empty_scan)` | A `Counter`: the countertop's depth, the view, and settings that suit the sensor | `:too_few_readings`, `:not_empty_and_level` |
-| `Counter(depth, view, spacing)` | The same, from numbers that you know, with no check of the countertop. The sensor has to see all of the view | |
-| `measure(scan, counter)` | A `Parcel`, with its `box` and its retained `points()` | `:no_parcel`, `:touches_edge`, `:countertop_not_found` |
+| `calibrate_real(empty_scan, has_scale: true)` | The same for a sensor that may be tilted, with or without a scale. See [A real counter](#a-real-counter) | Those, `:too_tilted` and `:no_scale` |
+| `Counter(depth, view, spacing)` | A `Counter` from numbers that you know, with no check of the countertop. The sensor has to see all of the view | |
+| `measure(scan, counter)` | A `Parcel`, with its `box` and its retained `points()` | `:no_parcel`, `:touches_edge`, `:countertop_not_found`, `:off_scale` |
 | `found.quote(grams, classes)`, on a Parcel | The `box`, the `class`, the `misses` that rule out cheaper classes, and the `bulge` | `NoClass`, which has `misses` and a `bulge` too |
 
-**Points** are whole millimeters from a sensor that looks straight down: x and y are 0 directly below it, and z is the depth. Level them first if it's tilted. A depth of 0 or less means that there was no reading.
+**Points** are whole millimeters from a sensor that looks straight down: x and y are 0 directly below it, and z is the depth. If it's tilted, use `calibrate_real`, or level them first. A depth of 0 or less means that there was no reading.
 
 **The box** has the smallest footprint among 1,024 headings over a quarter turn. It has `length`, `width` and `height`, `contains(point)`, and `corners()` for drawing. Every class is judged by this one box, so an odd shape may pay more than it would in another. A right triangle of 320 x 220 mm fits a letter's 353 x 250, but usually gets a box of about 385 x 180.
 
@@ -81,16 +82,46 @@ The margin against a minimum doesn't cover a reading that's worse than any in th
 
 Calibrate again whenever the sensor moves, or you crop its frames differently.
 
+## A real counter
+
+```stet
+counter = parcel.calibrate_real(empty_scan, clearance: 5, has_scale: true)
+Console.print("Tilted by {counter.tilt.degrees()} degrees")
+if counter.scale is some(scale) { Console.print("A plate {scale.height} mm high at {scale.middle}") }
+
+quote = parcel.measure(scan, counter).quote(grams, classes)  // The scan is as the sensor gives it.
+if quote.bulge is some(bulge) { draw(bulge.points.map(point => counter.tilt.unleveled(point))) }
+```
+
+**The tilt** may be in any direction, and up to 10.0 degrees. Retained points, corners, bulges and the counter's own numbers are in leveled whole millimeters, as from a sensor in the same place that looks straight down. `counter.tilt.unleveled(point)` turns a point back, to within a millimeter on each axis.
+- Leveling rounds each point again, so each margin is 1 mm larger, and the clearance needs that much to spare over the noise. The spacing is that of the far side, where the readings are furthest apart.
+- A tilt that's too slight to move any reading changes nothing. Without a scale, you then get the settings that `calibrate` gives.
+
+**The scale** is the one raised thing in the empty scan, and is clear of the edge. Its plate is its highest part: flat to within the clearance, at least 100 x 100 mm, and 15 to 200 mm high. Lower parts that adjoin it, such as a keypad, belong to it. Without such a scale calibration fails with `:no_scale`. A second thing, or a scale that wasn't asked for, is `:not_empty_and_level`.
+
+Heights, the clearance and the height margins are then from the plate. A parcel may overhang it or hide it, and gets `:off_scale` if:
+- the middle of its box isn't over the plate, to within a spacing or two.
+- something beside the scale is more than the clearance above the countertop, and more than the clearance below the plate. So is the wall of a taller thing, if the sensor sees it.
+- what shows where the plate should be is 2 mm or more lower.
+
+Noise, dust, lost readings, strays along a rim, and nudging the scale by less than the edge band don't cause that. The other refusals come first, except that something low beside the scale doesn't get `:no_parcel`.
+
+**The smallest thing that's noticed** is four readings within the speck reach of each other. That's two spacings by two, or 10 x 10 mm for a tilted sensor with a reading every 4 mm, and a pen that's one reading wide is enough. The distances below are along x and y, where the sensor's rays cross the plate's level.
+- It may be missed within three spacings of the plate or the parcel, where it looks like strays. It may be within five of the scale's walls and lower parts too, unless it's more than the clearance above them.
+- A drop is looked for from about six spacings inside the plate's rim. If it's within the clearance, it has to be of all that shows there or of a square of 16 spacings, and over five times the noise that's left after averaging. Nearer the rim, the countertop has to show along three quarters of it.
+- **A parcel that hides the scale's whole place is taken to be on it.** So is one that hides just the plate's place, or all but such a strip at its rim. If the scale has gone, that parcel is measured too low by the plate's height, with no warning.
+- A taller thing whose wall the sensor doesn't see goes in the box with the parcel, as on a bare counter.
+
 ## What's proved
 
-These hold for every scan, counter and table. The claims are in parcel.stet, apart from the match with the plain version, which is in proved.stet.
+These hold for every scan, counter and table. With a tilt they're of the leveled points, and with a scale heights are from its plate. The claims are in parcel.stet, apart from the match with the plain version, which is in proved.stet.
 
 **Measuring**
-- The retained points are the scan's own, in order, less the lost readings, the countertop and the specks, as the settings above define those.
-- A scan gets `:no_parcel` just if none are left, and `:touches_edge` just if one is at the edge. Any other scan is measured, unless the counter has a `border` to check.
+- The retained points are the scan's own, in order, less the lost readings, the specks, and what's no more than the clearance above the countertop or the plate, as the settings above define those.
+- A scan gets `:no_parcel` just if none are left, and `:touches_edge` just if one is at the edge. Any other scan is measured, unless the counter has a `border` or a scale to check. With a scale, one with no points left is still refused, but may get `:off_scale` or `:countertop_not_found` instead.
 - Every retained point lies inside the reported box, and a millimeter off any side would leave one out.
 - The heading is the first of the 1,024 with the smallest footprint, before its sides are rounded.
-- The points, the box and those two refusals are the same as those of the plain version in tests/plain.stet.
+- The points, the box and those two refusals are the same as those of the plain version in tests/plain.stet, apart from that exception.
 
 **Quoting**
 - The chosen class meets every size and weight limit, for any sides within the margins of the reported box.
@@ -100,20 +131,23 @@ These hold for every scan, counter and table. The claims are in parcel.stet, apa
 - There's a bulge whenever pressing in one face would do, with a quarter of the points or less. No other has fewer points, and none through that face is shallower.
 - The misses name just the limits that rule out the cheaper classes, or in a `NoClass`, every class.
 
-**Stopping.** No call panics, and `calibrate`, `measure` and `quote` always end. Many indexes are still tested as the code runs, but those tests can't fail. Your own `stet prove` checks that again, which takes about half a minute the first time.
+**Stopping.** No call panics, and `calibrate`, `calibrate_real`, `measure` and `quote` always end. Many indexes are still tested as the code runs, but those tests can't fail. Your own `stet prove` checks that again, which takes about half a minute the first time.
 
 ## Where the proofs stop
 
-- They start from the `Counter`. Nothing proves that its view is where the scan really ends, that its margins suit your sensor, or that the scan shows the whole parcel.
+- They start from the `Counter`. Nothing proves that its tilt and its scale are the real ones, that its view is where the scan really ends, that its margins suit your sensor, or that the scan shows the whole parcel.
 - Classes and bulges are judged by the one reported box, and not by the parcel that was really there.
-- "Inside" means what `box.contains` says, and "at the edge" what `is_clear_of_edge` says. Tests check both by other geometry.
+- "Inside" means what `box.contains` says, "at the edge" what `is_clear_of_edge` says, and "leveled" what `tilt.leveled` says. Tests check those by other geometry.
 - They're about the source, and take the claims of Stet's own library as given. The scripts in test/ compare the built code, on its real threads and vectors, with the plain version.
 - They say nothing of time, or of running out of memory.
 - Your own code still panics if it builds a value outside its type, such as a `View` with no area or a negative weight.
 
 ## What's only tested
 
-- The settings that calibration gives, and which scans it refuses. These are compared with the plain version.
+- The settings that calibration gives, and which scans it refuses. For `calibrate`, these are compared with the plain version. For `calibrate_real`, they're compared with the simulated sensors and scales that made the scans.
+- Which scans get `:off_scale`. That's compared with the plain version, and tried on simulated scales of many sizes that have been nudged, lowered or taken away.
+- That at any accepted tilt a carton gets no class whose maximum it misses, that none of the scale is charged for, and that a lone carton on the countertop gets no quote.
+- That a point turns back to within a millimeter.
 - Which scans get `:countertop_not_found`. That's compared with the plain version, and tried on whole frames, on ones that are cut anywhere, and on sensors that have moved.
 - Which class or face wins a tie, and that a bulge names the cheapest class that it reaches.
 - The amount of each miss, beyond its being more than 0, and the corners.
@@ -143,15 +177,27 @@ bench/main.stet repeats one scan, so it's in the cache. About a quarter of the p
 | 30,351 | 25 µs | 80 µs | 64 ms | 4 µs |
 | 308,321 | 130 µs | 740 µs | not timed | 18 µs |
 
+bench/real_counter.stet times `measure` on a counter from `calibrate_real`, against a level sensor's scans of the same parcel. It has three parcels and three sizes of scan, and a smaller parcel gives a larger ratio.
+
+| Times as long | Tilted | With a scale too |
+|-|-:|-:|
+| 30,351 points and a packet of 230 x 160 mm, on four cores | 1.3 | 2.2 |
+| All nine, on four cores or one | 1.2 to 1.7 | 2.0 to 3.2 |
+| One frame of 308,321 points that stays in the cache | 1.5 to 2.3 | 2.7 to 4.4 |
+
+`calibrate_real` takes about 10 ms for 30,000 points, and 150 ms for 300,000.
+
 It's fastest when a point's neighbors are beside it in the scan. So scans that are much coarser than the calibration's take about as long as shuffled ones. bench/unusual.stet times odder input: two million points of pure noise take 0.2 seconds.
 
 ## How it works
 
 | Step | In src/ |
 |-|-|
-| Calibration finds the countertop, its hollows, the noise, the spacing, and the view that the readings cover | calibration.stet, coverage.stet, surface.stet |
-| Each core reads stripes of the scan, drops the countertop, and keeps the points that have neighbors in their own stripe | stripes.stet, patches.stet |
+| Calibration finds the countertop, its hollows, the noise, the spacing, and the view that the readings cover | calibration.stet, layer.stet, coverage.stet, surface.stet |
+| For a real counter, it first finds the tilt from the countertop's plane, and then maps the scale in cells | plane.stet, tilt.stet, plate.stet, scale.stet, raster.stet |
+| Each core reads stripes of the scan, levels them, drops the countertop, and keeps the points that have neighbors in their own stripe | stripes.stet, patches.stet |
 | It also notes the countertop along the view's sides, which is judged once they're all done | sighting.stet, border.stet |
+| It does the same for what shows around a scale | watch.stet |
 | The few that are left are looked up in the other stripes | doubts.stet |
 | Or, if the scan isn't in rows, it's sorted into a grid | bands.stet, sorting.stet, grid.stet |
 | A polygon of extremes rules out all but the outline | polygon.stet, outline.stet |

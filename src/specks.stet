@@ -90,7 +90,6 @@ fn survey(shares: [Share], reach: Distance) -> Findings {
 
   for number in 1..shares.size {
     invariant are_totals(total.neighbors, shares, number, reach)
-    invariant has_parts(total.outline, shares, number)
 
     proof counted_next(shares, findings[number].neighbors, number, reach)
     add_counts(edit total.neighbors, findings[number].neighbors)

@@ -44,7 +44,6 @@ pub fn read_shares(
       jobs[done].share.is_ready() and has_read(jobs[done].share, leveled, sieve, done, share_count)
     }
 
-    invariant every later in number..share_count { jobs[later].share == Share {} }
     invariant every each_job in jobs { each_job.sighting?.counter == sighting?.counter }
 
     share = replace(edit job.share, Share {})
@@ -54,7 +53,6 @@ pub fn read_shares(
   spec filled = jobs
   var shares = List<Share>()
   for done, job in take jobs {
-    invariant sighting?.counter == (old sighting)?.counter
     invariant shares.size == done and every i in 0..done { shares[i] == filled[i].share }
 
     if edit sighting is some(whole) and job.sighting is some(part) { whole.add(part) }
@@ -137,7 +135,6 @@ simd fn read_share(
   if not tilt.is_level() { room = scratch.filled(width, Point { x: 0, y: 0, z: 0 }) }
 
   for turn in 0..turns {
-    invariant every i in 0..first { raised.zs[i] == 0 }
     invariant patcher.is_sound() and patcher.sieve == sieve and patcher.share.patches.size == turn
     invariant every done in 0..turn {
       is_from(
@@ -202,7 +199,6 @@ inline fn copy_raised(
 
   var end = first, at = 0
   while at + lanes <= stripe.size {
-    invariant 0 <= at <= stripe.size and first <= end <= first + at
     invariant raised.all()[first..end] == raised_in(stripe[..at], deepest)
 
     ahead = at + lookahead

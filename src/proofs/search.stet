@@ -170,10 +170,6 @@ proof fn ends_are_further(
 
   ((from_x, from_y), (to_x, to_y), (x, y)) =
     (turned(from, side), turned(to, side), turned(point, side))
-  position_steps(point, side, first, trial - first)
-  position_steps(from, side, first, trial - first)
-  position_steps(point, side, trial, first + trials_per_sector - trial)
-  position_steps(to, side, trial, first + trials_per_sector - trial)
   if y <= from_y {
     // Beyond the edge's start, that end stays further as the heading turns.
     mul_monotonic(y, from_y, trial - first)

@@ -1,6 +1,5 @@
 // Turns a tilted sensor's readings into those of one in the same place that looks straight down.
 
-import hint
 import cpu/simd512
 import ./points { Point, lanes }
 
@@ -75,7 +74,6 @@ internal simd fn Tilt.level(self, points: [Point], edit out: [Point]) {
   require points.size <= out.size
   claim out[..points.size] == leveled_scan(points, self)
 
-  hint.no_inline()
   simd512.enable()
   for chunk in 0..points.size / lanes {
     edit row = out[chunk * lanes..chunk * lanes + lanes]

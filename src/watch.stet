@@ -1,7 +1,6 @@
 // Notes what a scan shows around a scale. As with a sighting, each core does that for a stripe that
 // it has just read.
 
-import hint
 import masks
 import cpu/simd
 import cpu/simd512
@@ -74,7 +73,6 @@ pub simd fn Watch.look_at(edit self, stripe: [Point], edit packed: Columns) {
   claim @plan == old @plan and packed.xs.size == old packed.xs.size
   claim every i in 0..first { packed.zs[i] == (old packed.zs)[i] }
 
-  hint.no_inline()
   simd512.enable()
   simd.enable_gathers()
   (nearest, furthest) = depths_within(@countertop, @clearance)

@@ -1,12 +1,12 @@
 # Notes
 
 ## Open questions
-- **Should a missing keypad show that the scale has gone?** The ticket only looks where the plate should be, so a carton that hides that place is taken to be on the scale even if the keypad's place is bare. It then reads low by the plate's height. Looking there too would catch more, and would refuse a scale whose keypad has been moved away.
+- **What should a parcel that reaches into the marked place get?** The ticket doesn't say. Its readings there aren't retained, so it would be measured short, against rule 11. So it gets no quote, and nor does one within the edge band of the place, since the readings can't show where that one ends.
 
 ## Rules that must always hold
 1. No part of my parcel that the scan kept lies outside the reported box.
 2. The box is snug: its sides are rounded up to whole millimeters and no further, and they're the same as the plain version's.
-3. Only the countertop and isolated specks are thrown away, and with a scale, what's no more than the clearance above its plate.
+3. Only the countertop, isolated specks and the readings in the marked place are thrown away, and with a scale, what's no more than the clearance above its plate.
 4. The carrier never turns my parcel away: the chosen class meets every size and weight limit.
 5. I never pay for a dearer class when a cheaper one fits.
 6. A parcel that touches the scan's edge gets no quote.
@@ -16,6 +16,9 @@
 10. A carton never gets a class whose maximum or minimum height it misses, on any countertop that calibration accepts. README.md's limits have the one exception, against a minimum.
 11. At any accepted tilt, on a scale or a bare counter, a carton never gets a class whose maximum it misses.
 12. While the scale is in place, none of it is charged for, and a lone carton that stands on the countertop gets no quote.
+13. What stands in the marked place is never charged for.
+14. With no place marked, every answer is as it was before a place could be marked.
+15. A parcel that's cut off by the marked place gets no quote.
 
 ## Other rules
 - Everything that's retained goes in one box, so a pen that's left beside the parcel makes it larger. So do four or more specks close together, and stray readings that trail from a rim.
@@ -35,7 +38,10 @@
 - To calibration, anything within about two spacings of the scale is part of it. A part that's within the clearance of the plate's height is plate, and a flat parcel that's left on the scale is taken for the plate.
 - A parcel also has to reach three or four spacings onto the plate, or it's off the scale. Otherwise a thin carton could stand on the countertop that a nudge uncovers.
 - Something that lies on the keypad counts as beside the scale, if it's more than the clearance above that and below the plate.
-- If the scale has gone, an empty counter gets `:no_parcel`, and a low packet in its place gets `:off_scale`.
+- If the scale has gone, an empty counter gets `:no_parcel`, and a low packet in its place gets `:off_scale`. A missing keypad doesn't show that it has gone.
 - Something low beside the scale gets `:countertop_not_found` if the frame is cut or the sensor has moved. So may the empty scale after a hard knock, which makes the countertop look raised.
 - If the plate slopes, the margin against a minimum allows for a parcel that overhangs it as far as the view reaches.
 - The allowance for a nudge and the plate's outline are fixed by calibration. Changing `edge_band` afterward doesn't change them.
+- A reading in the marked place is nobody's neighbor, so up to three that stray out of it are specks.
+- A marked place that comes within about a spacing of the scale counts as overlapping it, since the sensor can't tell. One that takes in the whole scale gets `:no_scale`.
+- Marking a place doesn't widen the spacing, so a parcel elsewhere keeps its margins.

@@ -16,6 +16,7 @@ import ./src/counter { default_clearance, is_clear_of_edge, neighbor_count, siev
 import ./src/counter { touches_edge }
 import ./src/faces { FarEnds, is_fitted }
 import ./src/footprint { from_above, is_box_of, is_snuggest, same_heading }
+import ./src/marked
 import ./src/outline { is_outline }
 import ./src/points
 import ./src/polygon { Corner }
@@ -45,6 +46,7 @@ pub type Tenths = tilt.Tenths
 pub type Shift = tilt.Shift
 pub type ShiftPart = tilt.ShiftPart
 pub type Scale = scale.Scale
+pub type MarkedPlace = marked.MarkedPlace
 pub type CalibrationError = calibration.CalibrationError
 
 pub type UprightBox = upright.UprightBox
@@ -104,17 +106,29 @@ pub type Parcel { pub readonly box: UprightBox, ends: FarEnds, cloud: Cloud, cou
   claim every point in @cloud.kept() { is_clear_of_edge(point, @counter) }
   claim is_fitted(@box, @ends, @cloud.kept())
 
-// What's left of a leveled scan without its lost readings, its isolated specks, and what's no
-// more than the clearance above the countertop or the scale's plate.
+// What's left of a leveled scan without its lost readings, its isolated specks, what's in the
+// marked place, and what's no more than the clearance above the countertop or the scale's plate.
 pub spec fn retained_points(scan: [Point], counter: Counter) -> [Point] {
-  raised = leveled_scan(scan, counter.tilt)
-    .filter(point => point.z > 0 and counter.base() - point.z > counter.clearance)
+  raised = leveled_scan(scan, counter.tilt).filter(point => stands_out(point, counter))
 
   // A point is near itself, so it needs one more than its neighbors.
   raised.filter(
     point => raised.count(other => is_near(point, other, counter.speck_reach))
       > counter.speck_neighbors
   )
+}
+
+spec fn stands_out(point: Point, counter: Counter) -> Bool {
+  point.z > 0
+    and counter.base() - point.z > counter.clearance
+    and not is_by_marked_place(point, counter, 0)
+}
+
+// Whether a point is in the marked place, or no more than `distance` from it along x and y.
+pub spec fn is_by_marked_place(point: Point, counter: Counter, distance: Int) -> Bool {
+  counter.marked_place is some(place)
+    and place.min_x - distance <= point.x <= place.max_x + distance
+    and place.min_y - distance <= point.y <= place.max_y + distance
 }
 
 spec fn is_near(a: Point, b: Point, reach: Int) -> Bool {
@@ -126,7 +140,7 @@ spec fn is_near(a: Point, b: Point, reach: Int) -> Bool {
 pub fn measure(scan: [Point], counter: Counter) -> Parcel fails ScanError {
   spec left = retained_points(scan, counter)
 
-  // Only the countertop and isolated specks are thrown away.
+  // Only the countertop, isolated specks and what's in the marked place are thrown away.
   claim if succeeds { result.retained() == left }
 
   // A scan is refused if nothing is left, or something that's left is at the edge. With no border

@@ -3,6 +3,7 @@
 import cpu/simd512
 import ./batches { Bounds, lane_is_listed, next_selected, points_in }
 import ./cloud { Cloud }
+import ./marked { MarkedPlace, is_marked }
 import ./points { Point }
 import ./scale { Scale }
 import ./shares { Share, by_share, by_share_has, patch_points, same_members }
@@ -42,6 +43,8 @@ pub data Counter {
   tilt: Tilt = Tilt {},
   // If there is one, heights, the clearance and the height margins are from its plate.
   scale: Scale? = none,
+  // If there is one, no reading in it is retained.
+  marked_place: MarkedPlace? = none,
 }
 
 // The depth of what a parcel stands on: the scale's plate, or else the countertop.
@@ -90,13 +93,22 @@ pub fn Counter.new(depth: Distance, view: View, spacing: Spacing) -> Counter {
   }
 }
 
-// A point is kept if its depth is from 1 to `deepest`, and it has `neighbors` other such points
-// within `reach` millimeters on all three axes. A depth of 0 or less means no reading.
-pub data Sieve { deepest: Distance, reach: Distance, neighbors: u8 }
+// A point is raised if its depth is from 1 to `deepest`, and it's outside the marked place. It's
+// kept if it has `neighbors` other such points within `reach` millimeters on all three axes. A
+// depth of 0 or less means no reading.
+pub data Sieve {
+  deepest: Distance,
+  reach: Distance,
+  neighbors: u8,
+  marked_place: MarkedPlace? = none,
+}
 
-// The points of a scan whose depth is from 1 to `deepest`.
-pub spec fn raised_in(scan: [Point], deepest: Int) -> [Point] {
-  scan.filter(point => 1 <= point.z <= deepest)
+pub spec fn is_raised_for(point: Point, sieve: Sieve) -> Bool {
+  1 <= point.z <= sieve.deepest and not is_marked(point, sieve.marked_place)
+}
+
+pub spec fn raised_in(scan: [Point], sieve: Sieve) -> [Point] {
+  scan.filter(point => is_raised_for(point, sieve))
 }
 
 // Whether `other` is a reading that's within reach of the point, on all three axes.
@@ -119,14 +131,19 @@ pub spec fn has_company(point: Point, raised: [Point], sieve: Sieve) -> Bool {
 
 // The points of a scan that pass the sieve.
 pub spec fn sifted(scan: [Point], sieve: Sieve) -> [Point] {
-  raised = raised_in(scan, sieve.deepest)
+  raised = raised_in(scan, sieve)
   raised.filter(point => has_company(point, raised, sieve))
 }
 
-// Keeps the points that stand above the countertop or the plate, and aren't specks.
+// Keeps the points that stand above the countertop or the plate, outside the marked place, and
+// aren't specks.
 pub fn sieve_for(counter: Counter) -> Sieve {
-  deepest = max(counter.base() - counter.clearance - 1, 0)
-  Sieve { deepest, reach: counter.speck_reach, neighbors: counter.speck_neighbors }
+  Sieve {
+    deepest: max(counter.base() - counter.clearance - 1, 0),
+    reach: counter.speck_reach,
+    neighbors: counter.speck_neighbors,
+    marked_place: counter.marked_place,
+  }
 }
 
 // The sensor sees a pyramid with the view as its base, so a tall parcel leaves the scan sooner than

@@ -33,7 +33,7 @@ pub fn sift(scan: [Point], tilt: Tilt, sieve: Sieve, edit sighting: Sighting?) -
   claim sighting?.counter == (old sighting)?.counter
 
   var shares = read_shares(scan, tilt, sieve, edit sighting)
-  spec (raised, as_read) = (raised_in(leveled, sieve.deepest), shares)
+  spec (raised, as_read) = (raised_in(leveled, sieve), shares)
   if not has_few_doubts(shares) {
     keep_all_but_specks(edit shares, sieve)
     proof same_raised(shares, as_read)

@@ -5,7 +5,7 @@ import masks
 import cpu/simd512
 import ./batches { Batch, keeps_no_speck, points_in, points_in_join }
 import ./columns { Columns, first }
-import ./counter { Distance, Sieve, raised_in }
+import ./counter { Sieve, is_raised_for, raised_in }
 import ./patches { Patcher }
 import ./points { Point, lanes, picked_from_row }
 import ./shares { Share, are_dealt, batches_have_turns, most_shares, raised_of, round, rounds }
@@ -26,7 +26,7 @@ pub fn read_shares(
   edit sighting: Sighting?,
 ) -> List<Share> {
   spec leveled = leveled_scan(scan, tilt)
-  spec raised = raised_in(leveled, sieve.deepest)
+  spec raised = raised_in(leveled, sieve)
   claim are_dealt(result) and raised_of(result) == raised
   claim sighting?.counter == (old sighting)?.counter
   claim every share in result {
@@ -90,7 +90,7 @@ spec fn has_read(
 }
 
 spec fn is_from(batches: [Batch], stripe: [Point], sieve: Sieve) -> Bool {
-  raised = raised_in(stripe, sieve.deepest)
+  raised = raised_in(stripe, sieve)
   points_in(batches, :filled) == raised and keeps_no_speck(batches, raised, sieve)
 }
 
@@ -148,7 +148,7 @@ simd fn read_share(
     if not tilt.is_level() { tilt.level(as_given, edit room) }
     stripe = if tilt.is_level() { as_given } else { room[..as_given.size] }
     next = stripe_at(scan, (turn + 1) * share_count + number, width)
-    size = copy_raised(stripe, next, sieve.deepest, edit raised)
+    size = copy_raised(stripe, next, sieve, edit raised)
 
     // The memory would be idle during this, so it fetches more of the next stripe.
     patcher.add(raised, size, at => {
@@ -186,48 +186,47 @@ inline fn prefetch(points: [Point], at: Int) {
 }
 
 // Copies a stripe's raised points, and returns how many there are.
-inline fn copy_raised(
-  stripe: [Point],
-  next: [Point],
-  deepest: Distance,
-  edit raised: Columns,
-) -> Size {
+inline fn copy_raised(stripe: [Point], next: [Point], sieve: Sieve, edit raised: Columns) -> Size {
   proved require first + stripe.size + 2 * lanes <= raised.xs.size
   proved require every i in 0..first { raised.zs[i] == 0 }
   claim raised.xs.size == old raised.xs.size
-  claim result == raised_in(stripe, deepest).size and raised.holds(raised_in(stripe, deepest))
+  claim result == raised_in(stripe, sieve).size and raised.holds(raised_in(stripe, sieve))
 
   var end = first, at = 0
   while at + lanes <= stripe.size {
-    invariant raised.all()[first..end] == raised_in(stripe[..at], deepest)
+    invariant raised.all()[first..end] == raised_in(stripe[..at], sieve)
 
     ahead = at + lookahead
     if ahead < stripe.size { prefetch(stripe, ahead) } else { prefetch(next, ahead - stripe.size) }
-    end = append_raised(stripe[at..at + lanes], deepest, edit raised, end)
+    end = append_raised(stripe[at..at + lanes], sieve, edit raised, end)
     at += lanes
   }
 
   if at < stripe.size {
     var last = [Point { x: 0, y: 0, z: 0 }; lanes]
     last[..stripe.size - at].copy_from(stripe[at..])
-    prove raised_in(last[stripe.size - at..], deepest).size == 0
-    end = append_raised(last, deepest, edit raised, end)
+    prove raised_in(last[stripe.size - at..], sieve).size == 0
+    end = append_raised(last, sieve, edit raised, end)
   }
 
   raised.end_at(end)
   end - first
 }
 
-inline fn append_raised(points: [Point], deepest: Distance, edit raised: Columns, end: Int) -> Int {
+inline fn append_raised(points: [Point], sieve: Sieve, edit raised: Columns, end: Int) -> Int {
   require points.size == lanes
   proved require first <= end <= raised.xs.size - lanes
   claim raised.xs.size == old raised.xs.size and end <= result <= end + lanes
   claim every i in 0..first { raised.zs[i] == (old raised.zs)[i] }
-  claim raised.all()[first..result] == (old raised).all()[first..end] + raised_in(points, deepest)
+  claim raised.all()[first..result] == (old raised).all()[first..end] + raised_in(points, sieve)
 
   // A depth of 0 or less wraps to more than any Distance.
-  selected = masks.bitmask_x32(k => u16.wrap(points[k].z) -% 1 < u16(deepest))
-  proof picked_from_row(points, selected, point => 1 <= point.z <= deepest)
+  var selected = masks.bitmask_x32(k => u16.wrap(points[k].z) -% 1 < u16(sieve.deepest))
+  if selected != 0 and sieve.marked_place is some(place) {
+    selected &= ~masks.bitmask_x32(k => place.has(points[k]))
+  }
+
+  proof picked_from_row(points, selected, point => is_raised_for(point, sieve))
   if selected == 0 { return end }
   raised.append(end, selected, k => points[k])
 }

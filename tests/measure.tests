@@ -1,5 +1,5 @@
-import parcel { Counter, Point, View, calibrate, calibrate_real, measure }
-import random
+import parcel { Counter, MarkedPlace, Point, View, calibrate, calibrate_real, measure }
+import random { Rng }
 import ../demo/sensor { Block, Countertop, Sensor, Shape }
 import ../src/tilt { Tilt }
 import ./plain
@@ -142,6 +142,39 @@ test "so do a tilted sensor's scans, which are leveled first" (seed: u32) {
   scan = Sensor { spacing: 7.5, dust: 0.001, dropouts: 0.03, lean, seed }.scan([carton])
   expect outcome(scan, counter) == plain.measure(scan, counter)
   expect 40 <= measure(scan, counter).box.height <= 41
+}
+
+// It's somewhere in the view, or across its edge.
+fn any_place(edit rng: Rng) -> MarkedPlace {
+  (x, y) = (rng.between(-450, 350), rng.between(-350, 250))
+  (length, width) = (rng.below(200), rng.below(200))
+  MarkedPlace { min_x: i16(x), max_x: i16(x + length), min_y: i16(y), max_y: i16(y + width) }
+}
+
+// It's in the place, or up to 30 mm beyond it.
+fn any_block_by(edit rng: Rng, place: MarkedPlace) -> Block {
+  Block {
+    length: F64(rng.between(10, 120)),
+    width: F64(rng.between(10, 120)),
+    height: F64(rng.between(1, 70)),
+    x: F64(rng.between(Int(place.min_x) - 30, Int(place.max_x) + 30)),
+    y: F64(rng.between(Int(place.min_y) - 30, Int(place.max_y) + 30)),
+  }
+}
+
+test "so does whatever is in a marked place or around it" (seed: u32) {
+  var rng = random.new(seed)
+  overhead = Sensor { spacing: 7.5, noise: 2.0, dust: 0.002, dropouts: 0.03, strays: 0.3, seed }
+  marked_place = any_place(edit rng)
+  counter = Counter { ..counter_for(8), marked_place }
+  var blocks = List.filled_by(rng.below(3), _ => any_block_by(edit rng, marked_place))
+  if rng.chance(0.7) {
+    blocks.push(Block { length: 90.0, width: 60.0, height: 20.0 })
+  }
+
+  var scan = overhead.scan(blocks)
+  if rng.chance(0.3) { rng.shuffle(edit scan) }
+  expect outcome(scan, counter) == plain.measure(scan, counter)
 }
 
 test "any points and settings match the plain version" (scan: List<Point>, settings: Counter) {

@@ -5,7 +5,7 @@
 
 import ../parcel { retained_points }
 import ../src/calibration { CalibrationError }
-import ../src/counter { Border, Counter, Level, View, is_clear_of_edge }
+import ../src/counter { Border, Counter, Distance, Level, View, is_clear_of_edge }
 import ../src/footprint { from_above, furthest, is_box_of, is_first_smallest, is_lengthwise }
 import ../src/footprint { is_smaller, is_snuggest, smaller_is_ordered, span, toward, furthest_is }
 import ../src/points { Point }
@@ -131,8 +131,8 @@ pub fn measure_unchecked(scan: [Point], counter: Counter) -> Outcome {
   claim if result is :measured(kept, box) { kept == left and is_box_of(box, left, counter.base()) }
 
   base = counter.scale?.depth else counter.depth
-  raised =
-    leveled(scan, counter.tilt).filter(point => point.z > 0 and base - point.z > counter.clearance)
+  raised = leveled(scan, counter.tilt)
+    .filter(p => p.z > 0 and base - p.z > counter.clearance and not is_marked(p, counter))
   points = without_specks(raised, counter.speck_reach, counter.speck_neighbors)
   if points.is_empty() { return :no_parcel }
   if points.any(point => is_at_edge(point, counter)) { return :touches_edge }
@@ -154,6 +154,14 @@ fn shifted(coordinate: Int, shift: Shift, point: Point) -> i16 {
   exact =
     65_536 * coordinate + Int(shift.x) * point.x + Int(shift.y) * point.y + Int(shift.z) * point.z
   i16((exact + 32_768).floor_div(65_536).clamp(-32_768, 32_767))
+}
+
+// Whether a point is in the marked place, once that's grown by `border` all around.
+fn is_marked(point: Point, counter: Counter, border: Distance = 0) -> Bool {
+  place = counter.marked_place else return false
+  (x, y) = (Int(point.x), Int(point.y))
+  beyond = [place.min_x - x, x - place.max_x, place.min_y - y, y - place.max_y]
+  beyond.all(distance => distance <= border)
 }
 
 // Distances here are multiplied by the countertop's depth, to keep them whole.

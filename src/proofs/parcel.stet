@@ -6,8 +6,7 @@ proof fn sieve_follows_counter(scan: [Point], counter: Counter) {
   claim every point in retained_points(scan, counter) { 0 < point.z <= counter.base() }
 
   sieve = sieve_for(counter)
-  raised = leveled_scan(scan, counter.tilt)
-    .filter(point => point.z > 0 and counter.base() - point.z > counter.clearance)
+  raised = leveled_scan(scan, counter.tilt).filter(point => stands_out(point, counter))
   prove every point in raised {
     raised.count(other => is_near(point, other, counter.speck_reach))
       == neighbor_count(point, raised, sieve.reach)

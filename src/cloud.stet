@@ -2,11 +2,12 @@
 
 import cpu/simd512
 import ./batches { Batch, Bounds, kept_count_is_size, next_selected, points_in, points_in_join }
+import ./batches { lane_is_listed }
 import ./outline { is_outline, is_outline_of, outline_of_points }
 import ./points { Point, append_lanes, lanes, lanes_of, picked }
 import ./polygon { Corner }
 import ./shares { Share, are_dealt, by_share, by_share_next, in_scan_order, order_is_ignored }
-import ./shares { patch_points, round, round_next, rounds, same_members }
+import ./shares { by_share_has, patch_points, round, round_next, rounds, same_members }
 
 part proofs/cloud
 
@@ -59,6 +60,64 @@ pub fn Cloud.top(self) -> i16 {
 // Whether a kept point passes a test.
 pub inline fn Cloud.any(self, test: fn(Point) -> Bool) -> Bool {
   @shares.any(share => share.batches.any(batch => batch.select(test) != 0))
+}
+
+// The same, but it only looks in the patches whose bounds pass `may_have`.
+pub inline fn Cloud.any_where(self, may_have: fn(Bounds) -> Bool, test: fn(Point) -> Bool) -> Bool {
+  proved require every bounds: Bounds {
+    every point: Point {
+      if bounds.hold(point) and test(point) { may_have(bounds) }
+    }
+  }
+
+  claim result == any point in @kept() { test(point) }
+
+  proof same_members(@shares)
+  for number, share in @shares {
+    invariant every point in by_share(@shares[..number], :kept) { not test(point) }
+
+    if any_in_share(share, may_have, test) {
+      proof by_share_has(@shares, number)
+      return true
+    }
+  }
+
+  false
+}
+
+inline fn any_in_share(
+  share: Share,
+  may_have: fn(Bounds) -> Bool,
+  test: fn(Point) -> Bool,
+) -> Bool {
+  proved require share.is_sound()
+  proved require every bounds: Bounds {
+    every point: Point {
+      if bounds.hold(point) and test(point) { may_have(bounds) }
+    }
+  }
+
+  claim result == any point in points_in(share.batches, :kept) { test(point) }
+
+  for turn, patch in share.patches {
+    invariant every point in share.kept_until(turn) { not test(point) }
+
+    proof patch_points(share, turn)
+    if not may_have(patch.bounds) { continue }
+    batches = share.batches_in(patch)
+    for b, batch in batches {
+      invariant every point in points_in(batches[..b], :kept) { not test(point) }
+
+      passed = batch.select(test)
+      proof next_selected(batches, b, passed, test)
+      if passed != 0 {
+        proof lane_is_listed(share.batches, patch.start + b, passed.trailing_zeros(), :kept)
+        return true
+      }
+    }
+  }
+
+  false
 }
 
 pub simd fn Cloud.points(self) -> List<Point> {

@@ -1,12 +1,11 @@
 // The shop's counter as its sensor sees it: where the countertop is, and where the scan ends.
 
 import cpu/simd512
-import ./batches { Bounds, lane_is_listed, next_selected, points_in }
+import ./batches { Bounds }
 import ./cloud { Cloud }
 import ./marked { MarkedPlace, is_marked }
 import ./points { Point }
 import ./scale { Scale }
-import ./shares { Share, by_share, by_share_has, patch_points, same_members }
 import ./tilt { Tilt }
 
 // A distance in millimeters, no longer than a Point can express.
@@ -24,7 +23,8 @@ pub data Counter {
   view: View,
   // A point that's no higher than this is part of the countertop.
   clearance: Distance = default_clearance,
-  // A point that's this close to the side of the view touches the scan's edge.
+  // A point that's this close to the side of the view touches the scan's edge. It's the same for
+  // the marked place.
   edge_band: Distance,
   // A point is a speck unless it has `speck_neighbors` others within `speck_reach` on all three
   // axes.
@@ -160,46 +160,10 @@ pub simd fn touches_edge(cloud: Cloud, counter: Counter) -> Bool {
   claim result == any point in cloud.kept() { not is_clear_of_edge(point, counter) }
 
   simd512.enable()
-  proof same_members(cloud.shares)
-  for number, share in cloud.shares {
-    invariant are_clear(by_share(cloud.shares[..number], :kept), counter)
-
-    if share_touches_edge(share, counter) {
-      proof by_share_has(cloud.shares, number)
-      return true
-    }
-  }
-
-  false
-}
-
-spec fn are_clear(points: [Point], counter: Counter) -> Bool {
-  every point in points { is_clear_of_edge(point, counter) }
-}
-
-inline fn share_touches_edge(share: Share, counter: Counter) -> Bool {
-  proved require share.is_sound()
-  claim result == not are_clear(points_in(share.batches, :kept), counter)
-
-  for turn, patch in share.patches {
-    invariant are_clear(share.kept_until(turn), counter)
-
-    proof patch_points(share, turn)
-    if is_all_clear(patch.bounds, counter) { continue }
-    batches = share.batches_in(patch)
-    for b, batch in batches {
-      invariant are_clear(points_in(batches[..b], :kept), counter)
-
-      at_edge = batch.select(point => not is_clear(point, counter))
-      proof next_selected(batches, b, at_edge, point => not is_clear_of_edge(point, counter))
-      if at_edge != 0 {
-        proof lane_is_listed(share.batches, patch.start + b, at_edge.trailing_zeros(), :kept)
-        return true
-      }
-    }
-  }
-
-  false
+  cloud.any_where(
+    bounds => not is_all_clear(bounds, counter),
+    point => not is_clear(point, counter),
+  )
 }
 
 // At one depth, the clear part of the view is a rectangle, so two opposite corners decide.

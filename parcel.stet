@@ -13,7 +13,7 @@ import ./src/calibration { counter_from, real_counter_from }
 import ./src/classes { Shipment, are_misses, cheapest, fits, meets, missed_limits }
 import ./src/cloud { Cloud }
 import ./src/counter { default_clearance, is_clear_of_edge, neighbor_count, sieve_for, sifted }
-import ./src/counter { touches_edge }
+import ./src/counter { is_by_marked_place, touches_edge, touches_place }
 import ./src/faces { FarEnds, is_fitted }
 import ./src/footprint { from_above, is_box_of, is_snuggest, same_heading }
 import ./src/marked
@@ -83,13 +83,15 @@ pub fn calibrate_real(
   real_counter_from(empty_scan, clearance, has_scale)
 }
 
-pub type ScanError = no_parcel | touches_edge | countertop_not_found | off_scale
+pub type ScanError = no_parcel | touches_edge | touches_place | countertop_not_found | off_scale
 
 ScanError is Shown {
   fn text(self) -> Text {
     match self {
       :no_parcel => "there's no parcel on the counter"
       :touches_edge => "the parcel touches the edge of the scan, so some of it may be out of sight"
+      :touches_place =>
+        "keep the parcel clear of the marked place, and what stands there well inside it"
       :countertop_not_found =>
         "the countertop isn't where it should be: scan again, and calibrate again if this persists"
       :off_scale => "put the parcel on the scale with nothing beside it, and calibrate again if the scale has moved"
@@ -124,13 +126,6 @@ spec fn stands_out(point: Point, counter: Counter) -> Bool {
     and not is_by_marked_place(point, counter, 0)
 }
 
-// Whether a point is in the marked place, or no more than `distance` from it along x and y.
-pub spec fn is_by_marked_place(point: Point, counter: Counter, distance: Int) -> Bool {
-  counter.marked_place is some(place)
-    and place.min_x - distance <= point.x <= place.max_x + distance
-    and place.min_y - distance <= point.y <= place.max_y + distance
-}
-
 spec fn is_near(a: Point, b: Point, reach: Int) -> Bool {
   -reach <= a.x - b.x <= reach and -reach <= a.y - b.y <= reach and -reach <= a.z - b.z <= reach
 }
@@ -143,12 +138,20 @@ pub fn measure(scan: [Point], counter: Counter) -> Parcel fails ScanError {
   // Only the countertop, isolated specks and what's in the marked place are thrown away.
   claim if succeeds { result.retained() == left }
 
-  // A scan is refused if nothing is left, or something that's left is at the edge. With no border
-  // or scale to check, any other is measured.
+  // Nothing is charged for that's in the marked place, or that may run on into it.
+  claim if succeeds {
+    every point in result.retained() { not is_by_marked_place(point, counter, counter.edge_band) }
+  }
+
+  // A scan is refused if nothing is left, or something that's left is at the edge or by the marked
+  // place. With no border or scale to check, any other is measured.
   claim if counter.scale is none { (fails :no_parcel) == left.is_empty() }
   claim if fails :no_parcel { left.is_empty() }
   claim if left.is_empty() { fails }
   claim (fails :touches_edge) == any point in left { not is_clear_of_edge(point, counter) }
+  claim (fails :touches_place)
+    == ((every point in left { is_clear_of_edge(point, counter) })
+      and any point in left { is_by_marked_place(point, counter, counter.edge_band) })
   claim if fails :countertop_not_found { counter.border is not none }
   claim if fails :off_scale { counter.scale is not none }
   claim if succeeds and counter.scale is some(weighing) { is_over_plate(result.box, weighing) }
@@ -169,6 +172,7 @@ pub fn measure(scan: [Point], counter: Counter) -> Parcel fails ScanError {
     sighting is some(seen) and seen.watch is some(watch) and watch.shows_something_low(counter)
   if cloud.size() == 0 and not has_other { fail :no_parcel }
   if touches_edge(cloud, counter) { fail :touches_edge }
+  if touches_place(cloud, counter) { fail :touches_place }
   if counter.border is some(border)
       and sighting is some(seen)
       and not shows_countertop(seen, border, cloud) {

@@ -19,6 +19,7 @@ pub fn measures_as_plain(scan: [Point], counter: Counter) -> Bool {
     return match problem {
       :no_parcel => expected is :no_parcel
       :touches_edge => expected is :touches_edge
+      :touches_place => expected is :touches_place
       :countertop_not_found => counter.border is not none and may_be_refused
       :off_scale => counter.scale is not none and may_be_refused
     }

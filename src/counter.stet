@@ -189,3 +189,20 @@ inline fn is_clear(point: Point, counter: Counter) -> Bool {
     & ((y - band) * depth > view.min_y * z)
     & ((y + band) * depth < view.max_y * z)
 }
+
+// Whether a point is in the marked place, or no more than `distance` from it along x and y.
+pub spec fn is_by_marked_place(point: Point, counter: Counter, distance: Int) -> Bool {
+  counter.marked_place is some(place)
+    and place.min_x - distance <= point.x <= place.max_x + distance
+    and place.min_y - distance <= point.y <= place.max_y + distance
+}
+
+// The place is a hole in the scan, so a parcel that comes up to it may go on unseen.
+pub simd fn touches_place(cloud: Cloud, counter: Counter) -> Bool {
+  claim result
+    == any point in cloud.kept() { is_by_marked_place(point, counter, counter.edge_band) }
+
+  simd512.enable()
+  banded = (counter.marked_place else return false).widened(counter.edge_band)
+  cloud.any_where(bounds => banded.meets(bounds), point => banded.has(point))
+}

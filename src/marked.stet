@@ -1,5 +1,7 @@
 // A place on the counter that's set aside for something that stays there, such as a tape dispenser.
 
+import ./batches { Bounds }
+import ./counter { Distance }
 import ./points { Point }
 
 // A rectangle in leveled millimeters, from the spot straight below the sensor. Its sides count as
@@ -14,4 +16,20 @@ pub inline fn MarkedPlace.has(self, point: Point) -> Bool {
 
 pub fn is_marked(point: Point, marked_place: MarkedPlace?) -> Bool {
   marked_place is some(place) and place.has(point)
+}
+
+// Whether any point within these bounds could be in the place.
+internal inline fn MarkedPlace.meets(self, bounds: Bounds) -> Bool {
+  (low, high) = (bounds.low, bounds.high)
+  @min_x <= high.x and low.x <= @max_x and @min_y <= high.y and low.y <= @max_y
+}
+
+// It's larger by `distance` on every side, as far as a Point can reach.
+internal fn MarkedPlace.widened(self, distance: Distance) -> MarkedPlace {
+  MarkedPlace {
+    min_x: @min_x.saturating_sub(i16(distance)),
+    max_x: @max_x.saturating_add(i16(distance)),
+    min_y: @min_y.saturating_sub(i16(distance)),
+    max_y: @max_y.saturating_add(i16(distance)),
+  }
 }

@@ -11,6 +11,7 @@ fn outcome(scan: [Point], counter: Counter) -> plain.Outcome {
     return match e {
       :no_parcel => :no_parcel
       :touches_edge => :touches_edge
+      :touches_place => :touches_place
       :countertop_not_found => :countertop_not_found
       :off_scale => :off_scale
     }

@@ -5,7 +5,9 @@
 
 import ../parcel { retained_points }
 import ../src/calibration { CalibrationError }
-import ../src/counter { Border, Counter, Distance, Level, View, is_clear_of_edge }
+import ../src/counter {
+  Border, Counter, Distance, Level, View, is_by_marked_place, is_clear_of_edge,
+}
 import ../src/footprint { from_above, furthest, is_box_of, is_first_smallest, is_lengthwise }
 import ../src/footprint { is_smaller, is_snuggest, smaller_is_ordered, span, toward, furthest_is }
 import ../src/points { Point }
@@ -20,6 +22,7 @@ pub type Outcome =
   | measured(List<Point>, UprightBox)
   | no_parcel
   | touches_edge
+  | touches_place
   | countertop_not_found
   | off_scale
 
@@ -27,7 +30,9 @@ pub fn measure(scan: [Point], counter: Counter) -> Outcome {
   (outcome, readings) =
     (measure_unchecked(scan, counter), leveled(scan, counter.tilt).filter(p => p.z > 0))
   has_other = counter.scale is some(scale) and shows_something_low(readings, counter, scale)
-  if outcome is :touches_edge or (outcome is :no_parcel and not has_other) { return outcome }
+  if outcome is :touches_edge | :touches_place or (outcome is :no_parcel and not has_other) {
+    return outcome
+  }
 
   points: [Point] = if outcome is :measured(kept, _) { kept } else { [] }
   if counter.border is some(border) and not shows_countertop(readings, points, counter, border) {
@@ -127,6 +132,9 @@ pub fn measure_unchecked(scan: [Point], counter: Counter) -> Outcome {
   spec left = retained_points(scan, counter)
   claim (result is :no_parcel) == left.is_empty()
   claim (result is :touches_edge) == any point in left { not is_clear_of_edge(point, counter) }
+  claim (result is :touches_place)
+    == ((every point in left { is_clear_of_edge(point, counter) })
+      and any point in left { is_by_marked_place(point, counter, counter.edge_band) })
   claim result is not :countertop_not_found and result is not :off_scale
   claim if result is :measured(kept, box) { kept == left and is_box_of(box, left, counter.base()) }
 
@@ -136,6 +144,7 @@ pub fn measure_unchecked(scan: [Point], counter: Counter) -> Outcome {
   points = without_specks(raised, counter.speck_reach, counter.speck_neighbors)
   if points.is_empty() { return :no_parcel }
   if points.any(point => is_at_edge(point, counter)) { return :touches_edge }
+  if points.any(point => is_marked(point, counter, counter.edge_band)) { return :touches_place }
   :measured(points, snug_box(points, base))
 }
 

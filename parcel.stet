@@ -72,15 +72,18 @@ pub fn calibrate(empty_scan: [Point], clearance: Distance = default_clearance) -
 }
 
 // The same for a sensor that may be tilted by up to 10 degrees, and a counter that may have a
-// scale. The counter takes scans just as the sensor gives them, and answers in leveled millimeters.
+// scale, and a place that's marked for something else. The counter takes scans just as the sensor
+// gives them, and answers in leveled millimeters.
 pub fn calibrate_real(
   empty_scan: [Point],
   clearance: Distance = default_clearance,
   has_scale: Bool = false,
+  marked_place: MarkedPlace? = none,
 ) -> Counter fails CalibrationError {
+  claim if succeeds { result.marked_place == marked_place }
   claim terminates
 
-  real_counter_from(empty_scan, clearance, has_scale)
+  real_counter_from(empty_scan, clearance, has_scale, marked_place)
 }
 
 pub type ScanError = no_parcel | touches_edge | touches_place | countertop_not_found | off_scale

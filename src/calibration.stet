@@ -2,6 +2,7 @@
 
 import ./counter { Border, Counter, Distance, Sieve, Spacing, sieve_for }
 import ./layer { Depth, Flatness, Layer, depths_within, median_depth, within }
+import ./marked { MarkedPlace, is_marked }
 import ./plane { Plane, countertop_plane }
 import ./plate { find_scale, highest_plate, least_plate_side, lowest_plate }
 import ./points { Point }
@@ -34,26 +35,40 @@ pub fn counter_from(empty_scan: [Point], clearance: Distance) -> Counter fails C
   completed(Counter { ..Counter(depth, view, spacing), clearance }, empty_scan, countertop, spacing)
 }
 
-// The same for a sensor that may be tilted, and a counter that may have a scale.
-pub fn real_counter_from(empty_scan: [Point], clearance: Distance, has_scale: Bool) -> Counter
-    fails CalibrationError {
+// The same for a sensor that may be tilted, and a counter that may have a scale and a marked place.
+pub fn real_counter_from(
+  empty_scan: [Point],
+  clearance: Distance,
+  has_scale: Bool,
+  marked_place: MarkedPlace?,
+) -> Counter fails CalibrationError {
+  claim if succeeds { result.marked_place == marked_place }
+
   readings = empty_scan.filter(point => point.z > 0)
 
   // A reading may be rounded by a millimeter beyond the clearance.
-  plane = countertop_plane(readings, clearance + 1) else fail :too_few_readings
-  tilt = tilt_of(plane, readings)
-  scan = readings.map(point => tilt.leveled(point))
-  on_plane = plane.near(readings, clearance + 1).map(point => tilt.leveled(point))
+  unmarked = roughly_outside(marked_place, readings, clearance + 1)
+  plane = countertop_plane(unmarked, clearance + 1) else fail :too_few_readings
+  tilt = tilt_of(plane, unmarked)
+  scan =
+    readings.map(point => tilt.leveled(point)).filter(point => not is_marked(point, marked_place))
+  on_plane = plane.near(unmarked, clearance + 1).map(point => tilt.leveled(point))
   depth = median_depth(on_plane) else fail :too_few_readings
   countertop = Layer.of(within(scan, depth, clearance), depth) else fail :too_few_readings
 
-  // The rays that a scale stops count toward the spacing and the view too.
+  // The rays that a scale stops count toward the spacing and the view too. Those that end in the
+  // marked place count toward the spacing alone, since a later scan may have none there.
   nearest = max(depth - clearance - (if has_scale { highest_plate } else { 0 }), 1)
-  as_given = readings.filter(point => nearest <= tilt.leveled(point).z <= depth + clearance)
+  as_given = readings.filter(reading => {
+    point = tilt.leveled(reading)
+    point.z <= depth + clearance
+      and if is_marked(point, marked_place) { countertop.spans(point) } else { nearest <= point.z }
+  })
+
   spacing = widest_spacing(as_given, depth, tilt) else fail :too_few_readings
   in_sight = scan.filter(point => nearest <= point.z <= depth + clearance)
   view = Layer.of(in_sight, depth)?.view(spacing) else fail :too_few_readings
-  bare = Counter { ..Counter(depth, view, spacing), clearance }
+  bare = Counter { ..Counter(depth, view, spacing), clearance, marked_place }
   if not has_scale {
     return leveled_by(completed(bare, scan, countertop, spacing), tilt)
   }
@@ -62,6 +77,15 @@ pub fn real_counter_from(empty_scan: [Point], clearance: Distance, has_scale: Bo
   around = completed(bare, scan.filter(point => point.z >= depth - clearance), countertop, spacing)
   counter = Counter { ..bare, border: around.border, scale }
   leveled_by(with_height_margins(counter, plate), tilt)
+}
+
+// The place is in leveled millimeters, but what stands there mustn't sway the tilt. So a first
+// guess at the tilt, from all the readings, says which to leave out.
+fn roughly_outside(marked_place: MarkedPlace?, readings: [Point], distance: Int) -> List<Point> {
+  place = marked_place else return readings
+  plane = countertop_plane(readings, distance) else return readings
+  guess = Tilt.of(plane.slope_x, plane.slope_y) else Tilt {}
+  readings.filter(point => not place.has(guess.leveled(point)))
 }
 
 // A tilt that's too slight to move any reading counts as none, and so adds nothing to the margins.

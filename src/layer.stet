@@ -29,6 +29,14 @@ pub fn Layer.spacing(self) -> Spacing? { spacing_of(@places, @bounds) }
 
 pub fn Layer.view(self, spacing: Spacing) -> View? { covered_view(@places, @bounds, spacing) }
 
+// Whether a point is a reading whose ray meets the surface within its bounds.
+pub fn Layer.spans(self, point: Point) -> Bool {
+  z = Int(point.z)
+  z > 0
+    and @bounds.min_x * z <= point.x * @depth <= @bounds.max_x * z
+    and @bounds.min_y * z <= point.y * @depth <= @bounds.max_y * z
+}
+
 // The standard deviation of a reading, how much deeper the lowest part is, and the most that slope
 // and noise together put a reading off.
 pub data Flatness { noise: Micrometers, hollow: Offset, worst: Offset }

@@ -1,6 +1,6 @@
 // A place on the counter that's set aside for something that stays there, such as a tape dispenser.
 
-import ./batches { Bounds }
+import ./batches { Batch, Bounds }
 import ./counter { Distance }
 import ./points { Point }
 
@@ -16,6 +16,12 @@ pub inline fn MarkedPlace.has(self, point: Point) -> Bool {
 
 pub fn is_marked(point: Point, marked_place: MarkedPlace?) -> Bool {
   marked_place is some(place) and place.has(point)
+}
+
+// The batch keeps none of its points that are in the place.
+pub inline fn without_marked(batch: Batch, marked_place: MarkedPlace?) -> Batch {
+  marked = if marked_place is some(place) { batch.select(point => place.has(point)) } else { 0 }
+  Batch { ..batch, kept: batch.kept & ~marked }
 }
 
 // Whether any point within these bounds could be in the place.

@@ -6,6 +6,7 @@ import masks
 import ./batches { Batch }
 import ./columns { Columns, first }
 import ./counter { Counter, Distance, Level, View, micrometers }
+import ./marked { without_marked }
 import ./points { Point, first_lanes, has_lane, lanes }
 import ./scale { plan_of }
 import ./scratch
@@ -118,7 +119,10 @@ pub inline fn Sighting.look_at(edit self, stripe: [Point], edit outer: Columns) 
 
   middle = @middle
   end = outer.fill_from(stripe, point => not (middle.x.has(point.x) & middle.y.has(point.y)))
-  for at in first..end by lanes { @note(outer.batch_at(at, first_lanes(end - at))) }
+  for at in first..end by lanes {
+    @note(without_marked(outer.batch_at(at, first_lanes(end - at)), @counter.marked_place))
+  }
+
   if edit @watch is some(watch) { watch.look_at(stripe, edit outer) }
 }
 

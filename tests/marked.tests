@@ -1,8 +1,9 @@
 // A place that's marked for a tape dispenser. Things lie from the spot straight below the sensor.
 
-import parcel { Counter, MarkedPlace, Point, ScanError, measure }
-import ../demo/sensor { Block }
-import ./shop { class_for, overhead }
+import parcel { Counter, MarkedPlace, Point, ScanError, calibrate_real, measure }
+import random
+import ../demo/sensor { Block, Sensor }
+import ./shop { class_for, leaning, overhead }
 
 const corner = MarkedPlace { min_x: 250, max_x: 370, min_y: 130, max_y: 270 }
 
@@ -51,4 +52,92 @@ test "a packet that's too long for a letter can't hide its end in the place" {
 
 test "the scan's edge comes first" {
   expect measure(spot(249, 200) + spot(-395, 0), known) fails :touches_edge
+}
+
+const dispenser = Block { length: 60.0, width: 80.0, height: 60.0, x: 300.0, y: 190.0 }
+const carton = Block { length: 300.0, width: 200.0, height: 100.0 }
+
+// Its depths are off by up to 1 mm, and a scan with other blocks gets other noise.
+fn seen(blocks: [Block], lean: F64 = 0.0) -> List<Point> {
+  Sensor { ..leaning(lean), seed: 1 + blocks.size }.scan(blocks)
+}
+
+fn expect_carton_beside(others: [Block], counter: Counter, lean: F64 = 0.0) {
+  scan = seen(others + [carton], lean)
+  box = measure(scan, counter).box
+  expect (box.length - 300).abs() <= counter.side_margin
+  expect (box.width - 200).abs() <= counter.side_margin
+  expect (box.height - 100).abs() <= counter.height_margin
+  expect class_for(scan, counter) == "Parcel"
+}
+
+test "the dispenser stops calibration only if its place isn't marked, and is no parcel" {
+  expect calibrate_real(seen([dispenser])) fails :not_empty_and_level
+  counter = calibrate_real(seen([dispenser]), marked_place: corner)
+  expect_carton_beside([dispenser], counter)
+  expect measure(seen([dispenser]), counter) fails :no_parcel
+}
+
+test "it may be taken away, or swapped for a bottle" {
+  counter = calibrate_real(seen([dispenser]), marked_place: corner)
+  bottle = Block { length: 40.0, width: 40.0, height: 150.0, x: 290.0, y: 180.0 }
+  expect_carton_beside([], counter)
+  expect_carton_beside([bottle], counter)
+}
+
+test "the scan's edge and a thing that's elsewhere are treated as ever" {
+  counter = calibrate_real(seen([dispenser]), marked_place: corner)
+  expect measure(seen([dispenser, Block { ..carton, x: -300.0 }]), counter) fails :touches_edge
+
+  moved = Block { ..dispenser, x: -250.0, y: -190.0 }
+  box = measure(seen([moved, carton]), counter).box
+  expect box.length > 400 and box == measure(seen([moved, carton]), calibrate_real(seen([]))).box
+  expect calibrate_real(seen([moved]), marked_place: corner) fails :not_empty_and_level
+}
+
+test "the dispenser may come after calibration, and the scan's order doesn't matter" {
+  counter = calibrate_real(seen([]), marked_place: corner)
+  scan = seen([dispenser, Block { length: 324.0, width: 229.0, height: 18.0 }])
+  var shuffled = copy scan, rng = random.new(1)
+  rng.shuffle(edit shuffled)
+  expect class_for(scan, counter) == "Letter" and class_for(shuffled, counter) == "Letter"
+  expect measure(shuffled, counter).box == measure(scan, counter).box
+}
+
+const across_edge = MarkedPlace { min_x: 320, max_x: 450, min_y: 100, max_y: 350 }
+
+test "a place may lie across the edge, whenever the dispenser is there" {
+  at_edge = [Block { ..dispenser, x: 380.0 }]
+  counter = calibrate_real(seen(at_edge[..each(0, 1)]), marked_place: across_edge)
+  expect_carton_beside(at_edge[..each(0, 1)], counter)
+}
+
+test "a parcel elsewhere keeps its margins, however large the place and the thing are" {
+  lean = each(0.0, 3.0)
+  (marked_place, thing) = each(
+    (corner, dispenser),
+    (across_edge, Block { ..dispenser, x: 380.0 }),
+    (
+      MarkedPlace { min_x: 180, max_x: 900, min_y: -900, max_y: 900 },
+      Block { length: 400.0, width: 800.0, height: 150.0, x: 390.0, fall: -0.3 },
+    ),
+  )
+
+  counter = calibrate_real(seen([thing][..each(0, 1)], lean), marked_place: marked_place)
+  bare = calibrate_real(seen([], lean))
+  expect counter.tilt.degrees() == lean
+  expect (counter.side_margin, counter.height_margin) == (bare.side_margin, bare.height_margin)
+}
+
+test "a thin pad in the place isn't taken for a tilt, for noise, or for a sensor that has moved" {
+  side = MarkedPlace { min_x: 250, max_x: 450, min_y: -350, max_y: 350 }
+  pad = Block { length: 180.0, width: 680.0, height: 5.0, x: 350.0 }
+  counter = calibrate_real(overhead.scan([pad][..each(0, 1)]), marked_place: side)
+  expect counter.tilt.is_level() and counter.noise_margin == 1
+  expect_carton_beside([pad][..each(0, 1)], counter)
+}
+
+test "a place that takes in the whole scan leaves too few readings" {
+  all = MarkedPlace { min_x: -32_768, max_x: 32_767, min_y: -32_768, max_y: 32_767 }
+  expect calibrate_real(seen([]), marked_place: all) fails :too_few_readings
 }

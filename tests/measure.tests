@@ -167,7 +167,12 @@ test "so does whatever is in a marked place or around it" (seed: u32) {
   var rng = random.new(seed)
   overhead = Sensor { spacing: 7.5, noise: 2.0, dust: 0.002, dropouts: 0.03, strays: 0.3, seed }
   marked_place = any_place(edit rng)
-  counter = Counter { ..counter_for(8), marked_place }
+  counter = if rng.chance(0.5) {
+    Counter { ..counter_for(8), marked_place }
+  } else {
+    calibrate_real(overhead.scan([]), marked_place: marked_place)
+  }
+
   var blocks = List.filled_by(rng.below(3), _ => any_block_by(edit rng, marked_place))
   if rng.chance(0.7) {
     blocks.push(Block { length: 90.0, width: 60.0, height: 20.0 })

@@ -35,7 +35,8 @@ pub fn measure(scan: [Point], counter: Counter) -> Outcome {
   }
 
   points: [Point] = if outcome is :measured(kept, _) { kept } else { [] }
-  if counter.border is some(border) and not shows_countertop(readings, points, counter, border) {
+  unmarked = readings.filter(point => not is_marked(point, counter))
+  if counter.border is some(border) and not shows_countertop(unmarked, points, counter, border) {
     return :countertop_not_found
   }
 

@@ -10,7 +10,12 @@ import ./sighting { Sighting }
 import ./specks { retained, sift }
 import ./tilt { Tenths, Tilt, most_tilt, tenths_of }
 
-pub type CalibrationError = too_few_readings | not_empty_and_level | too_tilted(Tenths) | no_scale
+pub type CalibrationError =
+  | too_few_readings
+  | not_empty_and_level
+  | too_tilted(Tenths)
+  | no_scale
+  | place_overlaps_scale
 
 CalibrationError is Shown {
   fn text(self) -> Text {
@@ -20,6 +25,7 @@ CalibrationError is Shown {
       :too_tilted(tenths) => "the sensor is tilted by {in_degrees(tenths)} degrees, and {in_degrees(most_tilt)} is the most"
       :no_scale => "the scan shows no scale that's clear of the edge, with a flat plate on top that's at least "
         + "{least_plate_side} x {least_plate_side} mm, and {lowest_plate} to {highest_plate} mm high"
+      :place_overlaps_scale => "the marked place overlaps the scale"
     }
   }
 }

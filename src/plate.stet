@@ -19,7 +19,7 @@ pub const lowest_plate = 15
 pub const highest_plate = 200
 
 // Returns the scale, and how flat its plate is. The counter is for the bare countertop, whose
-// readings are off by up to `noise`.
+// readings are off by up to `noise`. The scan has none that are in its marked place.
 pub fn find_scale(
   scan: [Point],
   counter: Counter,
@@ -37,6 +37,10 @@ pub fn find_scale(
   // Specks count here, since the readings down a steep wall are far apart.
   raised = scan.filter(point => 0 < point.z <= sieve.deepest)
   joined = joined_to(solid, raised, raster)
+  if overlaps_place(solid.filter(point => joined[raster.cell_at(point)]), counter, spacing) {
+    fail :place_overlaps_scale
+  }
+
   others = raised.filter(point => not joined[raster.cell_at(point)])
   if retained(others, sieve).size() > 0 { fail :not_empty_and_level }
   if touches_edge(thing, counter) { fail :no_scale }
@@ -79,6 +83,13 @@ pub fn find_scale(
   plan = Plan { raster, cells, rim, bounds, noise: flatness.noise }
   scale = scale_with(countertop - depth, middle, plan)
   (scale, Flatness { ..flatness, worst: worst_with_overhang(flatness, plane, outline, counter) })
+}
+
+// The place's own readings are left out, so this goes by how close the scale's come to it. They may
+// stop a spacing short of it, and a millimeter more for rounding.
+fn overlaps_place(scale: [Point], counter: Counter, spacing: Spacing) -> Bool {
+  near = (counter.marked_place else return false).widened(spacing + 1)
+  scale.any(point => near.has(point))
 }
 
 // The median of the highest part. That starts below the highest few readings, which may be strays,

@@ -6,8 +6,9 @@ import cpu/simd
 import cpu/simd512
 import ./batches { Batch }
 import ./columns { Columns, first }
-import ./counter { Counter, Distance, Sieve, sieve_for }
+import ./counter { Counter, Distance, Sieve }
 import ./layer { depths_within }
+import ./marked { MarkedPlace, is_marked, without_marked }
 import ./points { Point, each_lane, first_lanes, has_lane, lanes }
 import ./raster { bit_of }
 import ./scale { Plan, Scale, plan_of }
@@ -21,6 +22,7 @@ pub type Watch {
   pub readonly plan: Frozen<Plan>,
   countertop: Distance,
   clearance: Distance,
+  marked_place: MarkedPlace?,
   tiles: List<Tile>,
   // The low readings around the plate that are above the countertop, and can't be the scale's.
   beside: List<Point> = [],
@@ -52,6 +54,7 @@ pub fn Watch.new(scale: Scale, counter: Counter) -> Watch {
     plan,
     countertop: counter.depth,
     clearance: counter.clearance,
+    marked_place: counter.marked_place,
     tiles: scratch.filled(plan.raster.tile_count(), Tile {}),
   }
 }
@@ -114,14 +117,18 @@ inline fn Watch.note(edit self, batch: Batch, ground: i16) {
     (batch.select(point => point.z < nearest), batch.select(point => point.z > furthest))
   inner = masks.bitmask_x32(k => depths[k] > 0) & batch.kept
   @tally(inner & ~high & ~low, tiles, drops)
-  @cover(batch.kept & ~inner & ~low, tiles, bits)
+
+  // What's in the marked place isn't beside the scale. A ray that gets there by way of the plate's
+  // place still shows that the plate has gone.
+  unmarked = without_marked(batch, @marked_place).kept
+  @cover(unmarked & ~inner & ~low, tiles, bits)
   if low == 0 { return }
 
   bare = batch.select(point => point.z >= ground)
   clearance = i32(@clearance)
   above = masks.bitmask_x32(k => -(i32(batch.zs[k]) + clearance) > depths[k])
   each_lane(low & inner, k => @instead.push(batch.at(k)))
-  each_lane(low & ~bare & above, k => @beside.push(batch.at(k)))
+  each_lane(low & ~bare & above & unmarked, k => @beside.push(batch.at(k)))
   each_lane(low & bare, k => {
     if @plan.cells[cells[k]].inset == 1 { @bare_rim.push(cells[k]) }
   })
@@ -168,7 +175,11 @@ pub fn Watch.shows_something_low(self, counter: Counter) -> Bool {
     not raster.any_place_around(raster.place_of(point), 2, place => @is_covered(place))
   })
 
-  points.append(@instead.filter(point => point.z < @countertop - @clearance))
+  points.append(
+    @instead.filter(
+      point => point.z < @countertop - @clearance and not is_marked(point, @marked_place)
+    )
+  )
   is_solid(points, counter) or @shows_other_wall(counter)
 }
 
@@ -217,6 +228,6 @@ fn Watch.has_sunk(self, tile: Tile) -> Bool {
 
 // Whether the points are more than specks.
 fn is_solid(points: [Point], counter: Counter) -> Bool {
-  points.size > counter.speck_neighbors
-    and retained(points, Sieve { ..sieve_for(counter), deepest: 32_767 }).size() > 0
+  sieve = Sieve { deepest: 32_767, reach: counter.speck_reach, neighbors: counter.speck_neighbors }
+  points.size > sieve.neighbors and retained(points, sieve).size() > 0
 }

@@ -1,9 +1,9 @@
 // A place that's marked for a tape dispenser. Things lie from the spot straight below the sensor.
 
-import parcel { Counter, MarkedPlace, Point, ScanError, calibrate_real, measure }
+import parcel { CalibrationError, Counter, MarkedPlace, Point, ScanError, calibrate_real, measure }
 import random
 import ../demo/sensor { Block, Sensor }
-import ./shop { class_for, leaning, overhead }
+import ./shop { class_for, leaning, on_scale, overhead, scale }
 
 const corner = MarkedPlace { min_x: 250, max_x: 370, min_y: 130, max_y: 270 }
 
@@ -137,7 +137,67 @@ test "a thin pad in the place isn't taken for a tilt, for noise, or for a sensor
   expect_carton_beside([pad][..each(0, 1)], counter)
 }
 
-test "a place that takes in the whole scan leaves too few readings" {
+test "a place that takes in the whole scan, or cuts it in two, leaves no view" {
   all = MarkedPlace { min_x: -32_768, max_x: 32_767, min_y: -32_768, max_y: 32_767 }
-  expect calibrate_real(seen([]), marked_place: all) fails :too_few_readings
+  strip = MarkedPlace { ..all, min_x: 0, max_x: 60 }
+  expect calibrate_real(seen([]), marked_place: each(all, strip)) fails :too_few_readings
+}
+
+const packet = Block { length: 230.0, width: 160.0, height: 15.0 }
+const reader = Block { ..dispenser, height: 20.0 }
+
+fn weighing(blocks: [Block], marked_place: MarkedPlace) -> Counter {
+  calibrate_real(seen(blocks, 3.0), has_scale: true, marked_place: marked_place)
+}
+
+test "what's in the place isn't beside the scale, and what's elsewhere is" {
+  counter = weighing(scale + [dispenser], corner)
+  scan = seen(on_scale([packet]) + [each(dispenser, reader)], 3.0)
+  expect 15 <= measure(scan, counter).box.height <= 17 and class_for(scan, counter) == "Letter"
+
+  moved = Block { ..reader, x: -250.0, y: 0.0 }
+  expect measure(seen(on_scale([packet]) + [moved], 3.0), counter) fails :off_scale
+  expect measure(seen(scale + [each(dispenser, reader)], 3.0), counter) fails :no_parcel
+}
+
+test "a place may not overlap the plate or the keypad, cut across them, or lie within them" {
+  marked_place = each(
+    MarkedPlace { min_x: 100, max_x: 370, min_y: 100, max_y: 270 },
+    MarkedPlace { min_x: 159, max_x: 370, min_y: 149, max_y: 270 },
+    MarkedPlace { min_x: -120, max_x: 120, min_y: -280, max_y: -200 },
+    MarkedPlace { min_x: 0, max_x: 60, min_y: -250, max_y: 250 },
+    MarkedPlace { min_x: 2, max_x: 2, min_y: 2, max_y: 2 },
+  )
+
+  expect weighing(scale, marked_place) fails :place_overlaps_scale
+  expect "{CalibrationError.place_overlaps_scale}" == "the marked place overlaps the scale"
+}
+
+test "so it is with the dispenser there, and a place that takes in the whole scale leaves none" {
+  overlapping = MarkedPlace { min_x: 100, max_x: 370, min_y: 100, max_y: 270 }
+  expect weighing(scale + [dispenser], overlapping) fails :place_overlaps_scale
+  around = MarkedPlace { min_x: -200, max_x: 200, min_y: -240, max_y: 200 }
+  expect weighing(scale, around) fails :no_scale
+}
+
+test "a place may come close to the scale, and so may what stands in it" {
+  close = MarkedPlace { min_x: 168, max_x: 280, min_y: -80, max_y: 80 }
+  blocks = [Block { ..dispenser, x: 200.0, y: 0.0, height: each(20.0, 50.0, 120.0) }]
+  counter = weighing(scale + blocks[..each(0, 1)], close)
+  expect class_for(seen(on_scale([packet]) + blocks, 3.0), counter) == "Letter"
+}
+
+test "a thing that's half out of the place isn't taken for the scale" {
+  expect weighing(scale + [Block { ..dispenser, x: 250.0 }], corner) fails :not_empty_and_level
+}
+
+test "the place still shows that the scale has gone, if the plate used to hide it" {
+  tall = Block { length: 100.0, width: 100.0, height: 200.0, x: 200.0 }
+  behind = MarkedPlace { min_x: 260, max_x: 350, min_y: -90, max_y: 90 }
+  counter = weighing([tall], behind)
+
+  // It hides all of the plate's place but what's seen against the marked one.
+  in_its_place = Block { length: 70.0, width: 130.0, height: 220.0, x: 170.0 }
+  expect measure(seen([in_its_place], 3.0), counter) fails :off_scale
+  expect measure(seen([Block { ..reader, y: 0.0 }], 3.0), counter) fails :no_parcel
 }

@@ -224,6 +224,13 @@ test "so does whatever is on a scale or around it, with any points and settings"
     })
   }
 
+  // Calibration would refuse some of these places.
+  if rng.chance(0.5) {
+    marked_place = any_place(edit rng)
+    counter = Counter { ..counter, marked_place }
+    blocks.push(any_block_by(edit rng, marked_place))
+  }
+
   var scan = Sensor { ..overhead, dust: 0.002, dropouts: 0.05 }.scan(blocks) + points
   if rng.chance(0.3) { rng.shuffle(edit scan) }
   expect outcome(scan, counter) == plain.measure(scan, counter)

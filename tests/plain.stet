@@ -5,9 +5,8 @@
 
 import ../parcel { retained_points }
 import ../src/calibration { CalibrationError }
-import ../src/counter {
-  Border, Counter, Distance, Level, View, is_by_marked_place, is_clear_of_edge,
-}
+import ../src/counter { Border, Counter, Distance, Level, View, is_by_marked_place }
+import ../src/counter { is_clear_of_edge }
 import ../src/footprint { from_above, furthest, is_box_of, is_first_smallest, is_lengthwise }
 import ../src/footprint { is_smaller, is_snuggest, smaller_is_ordered, span, toward, furthest_is }
 import ../src/points { Point }
@@ -29,13 +28,13 @@ pub type Outcome =
 pub fn measure(scan: [Point], counter: Counter) -> Outcome {
   (outcome, readings) =
     (measure_unchecked(scan, counter), leveled(scan, counter.tilt).filter(p => p.z > 0))
-  has_other = counter.scale is some(scale) and shows_something_low(readings, counter, scale)
+  unmarked = readings.filter(point => not is_marked(point, counter))
+  has_other = counter.scale is some(scale) and shows_something_low(unmarked, counter, scale)
   if outcome is :touches_edge | :touches_place or (outcome is :no_parcel and not has_other) {
     return outcome
   }
 
   points: [Point] = if outcome is :measured(kept, _) { kept } else { [] }
-  unmarked = readings.filter(point => not is_marked(point, counter))
   if counter.border is some(border) and not shows_countertop(unmarked, points, counter, border) {
     return :countertop_not_found
   }

@@ -8,10 +8,7 @@ import ./surface { noise_limit }
 
 // `parcel` is what was retained of the scan.
 pub fn shows_countertop(sighting: Sighting, border: Border, parcel: Cloud) -> Bool {
-  for side in 0..4 {
-    if has_gap(sighting.along(side), border.longest_gap) { return false }
-  }
-
+  if has_any_gap(sighting, border.longest_gap) { return false }
   levels = sighting.levels() else return false
   not has_moved(levels, border) and not reaches_cut_corner(parcel, sighting)
 }
@@ -30,6 +27,14 @@ fn has_moved(levels: [Level; 4], border: Border) -> Bool {
   }
 
   shifts.abs() / 4.0 > 1000.0 and shifts.abs() > noise_limit(variances)
+}
+
+pub fn has_any_gap(sighting: Sighting, longest: Size) -> Bool {
+  for side in 0..4 {
+    if has_gap(sighting.along(side), longest) { return true }
+  }
+
+  false
 }
 
 // Whether it's ever more than `longest` from one reading to the next, or to an end of the side.

@@ -1,6 +1,7 @@
 // Works out a counter's settings from a scan with nothing on it.
 
-import ./counter { Border, Counter, Distance, Sieve, Spacing, sieve_for }
+import ./border { has_any_gap }
+import ./counter { Border, Counter, Distance, Sieve, Spacing, is_near_view, sieve_for }
 import ./layer { Depth, Flatness, Layer, depths_within, median_depth, within }
 import ./marked { MarkedPlace, is_marked }
 import ./plane { Plane, countertop_plane }
@@ -138,12 +139,32 @@ fn completed(counter: Counter, scan: [Point], countertop: Layer, spacing: Spacin
   left = retained(others, Sieve { ..sieve_for(counter), deepest: i16.max_value() })
   if left.size() > 0 { fail :not_empty_and_level }
 
+  near = sighting_near_view(scan, counter, spacing)
+  levels = (near else sighting_of(scan, counter))?.levels() else fail :too_few_readings
+  flatness = countertop.flatness(spacing)
+  border = Border {
+    longest_gap: 10 * spacing,
+    levels,
+    noise: flatness.noise,
+    looks_beyond: near is none,
+  }
+
+  with_height_margins(Counter { ..counter, border }, flatness)
+}
+
+fn sighting_of(scan: [Point], counter: Counter) -> Sighting? {
   var sighting: Sighting? = Sighting(counter)
   _ = sift(scan, Tilt {}, sieve_for(counter), edit sighting)
-  levels = sighting?.levels() else fail :too_few_readings
-  flatness = countertop.flatness(spacing)
-  border = Border { longest_gap: 10 * spacing, levels, noise: flatness.noise }
-  with_height_margins(Counter { ..counter, border }, flatness)
+  sighting
+}
+
+// A place across the edge may leave much of the scan beyond the view, and looking at all of that
+// would more than double the time to measure. This does without it, and is none if the place cut
+// nothing off, or a dark mat then leaves a gap.
+fn sighting_near_view(scan: [Point], counter: Counter, spacing: Spacing) -> Sighting? {
+  if (try counter.marked_place).is_within(counter.view) { return none }
+  sighting = try sighting_of(scan.filter(point => is_near_view(point, counter)), counter)
+  if has_any_gap(sighting, 3 * spacing) { none } else { sighting }
 }
 
 // A height is taken from the base, so a parcel reads low by as much as what's under it is deeper.

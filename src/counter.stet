@@ -60,6 +60,17 @@ pub data Border {
   levels: [Level; 4],
   // The standard deviation of a reading's depth.
   noise: Micrometers,
+  // Whether readings count even if they're further than the edge band beyond the view.
+  looks_beyond: Bool = true,
+}
+
+// Whether a point's x and y are in the view, or no further than the edge band beyond it.
+pub inline fn is_near_view(point: Point, counter: Counter) -> Bool {
+  (view, band) = (counter.view, i16(counter.edge_band))
+  (view.min_x.saturating_sub(band) <= point.x)
+    & (point.x <= view.max_x.saturating_add(band))
+    & (view.min_y.saturating_sub(band) <= point.y)
+    & (point.y <= view.max_y.saturating_add(band))
 }
 
 // The average depth of some readings.

@@ -1,7 +1,7 @@
 // A place on the counter that's set aside for something that stays there, such as a tape dispenser.
 
 import ./batches { Batch, Bounds }
-import ./counter { Distance }
+import ./counter { Distance, View }
 import ./points { Point }
 
 // A rectangle in leveled millimeters, from the spot straight below the sensor. Its sides count as
@@ -28,6 +28,10 @@ pub inline fn without_marked(batch: Batch, marked_place: MarkedPlace?) -> Batch 
 internal inline fn MarkedPlace.meets(self, bounds: Bounds) -> Bool {
   (low, high) = (bounds.low, bounds.high)
   @min_x <= high.x and low.x <= @max_x and @min_y <= high.y and low.y <= @max_y
+}
+
+internal fn MarkedPlace.is_within(self, view: View) -> Bool {
+  view.min_x <= @min_x and @max_x <= view.max_x and view.min_y <= @min_y and @max_y <= view.max_y
 }
 
 // It's larger by `distance` on every side, as far as a Point can reach.

@@ -5,7 +5,7 @@
 import masks
 import ./batches { Batch }
 import ./columns { Columns, first }
-import ./counter { Counter, Distance, Level, View, micrometers }
+import ./counter { Counter, Distance, Level, View, is_near_view, micrometers }
 import ./marked { without_marked }
 import ./points { Point, first_lanes, has_lane, lanes }
 import ./scale { plan_of }
@@ -117,8 +117,13 @@ pub inline fn Sighting.look_at(edit self, stripe: [Point], edit outer: Columns) 
   claim @counter == old @counter and outer.xs.size == old outer.xs.size
   claim every i in 0..first { outer.zs[i] == (old outer.zs)[i] }
 
-  middle = @middle
-  end = outer.fill_from(stripe, point => not (middle.x.has(point.x) & middle.y.has(point.y)))
+  (middle, counter) = (@middle, @counter)
+  end = if counter.border?.looks_beyond != false {
+    outer.fill_from(stripe, point => not middle.has(point))
+  } else {
+    outer.fill_from(stripe, point => (not middle.has(point)) & is_near_view(point, counter))
+  }
+
   for at in first..end by lanes {
     @note(without_marked(outer.batch_at(at, first_lanes(end - at)), @counter.marked_place))
   }
@@ -183,6 +188,8 @@ fn Middle.new(counter: Counter) -> Middle {
   View { min_x, max_x, min_y, max_y } = counter.view
   Middle { x: between_bands(min_x, max_x, counter), y: between_bands(min_y, max_y, counter) }
 }
+
+inline fn Middle.has(self, point: Point) -> Bool { @x.has(point.x) & @y.has(point.y) }
 
 // Unlike a Range in columns.stet, it may be empty.
 pub type Stretch { start: u16, size: u16 }

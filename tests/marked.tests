@@ -112,6 +112,28 @@ test "a place may lie across the edge, whenever the dispenser is there" {
   expect_carton_beside(at_edge[..each(0, 1)], counter)
 }
 
+test "a cut frame and a sensor that has moved are still refused" {
+  counter = calibrate_real(seen([]), marked_place: each(corner, across_edge))
+  frame = seen([carton])
+  expect measure(frame[..frame.size * 6 / 10], counter) fails :countertop_not_found
+  expect measure(frame.filter(p => p.x < 300), counter) fails :countertop_not_found
+
+  moved = Sensor { ..leaning(0.0), raised: each(2.0, -2.0) }
+  expect measure(moved.scan([carton]), counter) fails :countertop_not_found
+}
+
+// It reaches beyond the view that's left by a place across the edge.
+fn with_dark_mat(scan: [Point]) -> List<Point> {
+  scan.filter(p => p.z < 990 or p.x.abs() > 350 or p.y.abs() > 80)
+}
+
+test "what's far beyond a view that's cut down is looked at only if a dark mat calls for it" {
+  expect calibrate_real(seen([]), marked_place: corner).border?.looks_beyond == true
+  expect calibrate_real(seen([]), marked_place: across_edge).border?.looks_beyond == false
+  counter = calibrate_real(with_dark_mat(seen([])), marked_place: across_edge)
+  expect class_for(with_dark_mat(seen([carton])), counter) == "Parcel"
+}
+
 test "a parcel elsewhere keeps its margins, however large the place and the thing are" {
   lean = each(0.0, 3.0)
   (marked_place, thing) = each(

@@ -183,7 +183,13 @@ pub fn is_at_edge(point: Point, counter: Counter) -> Bool {
   gaps.any(gap => gap <= counter.edge_band * counter.depth)
 }
 
-fn shows_countertop(scan: [Point], parcel: [Point], counter: Counter, border: Border) -> Bool {
+fn shows_countertop(
+  whole_scan: [Point],
+  parcel: [Point],
+  counter: Counter,
+  border: Border,
+) -> Bool {
+  scan = whole_scan.filter(p => border.looks_beyond or beyond(p, counter.view) <= counter.edge_band)
   countertop = scan.filter(p => p.z > 0 and (p.z - counter.depth).abs() <= counter.clearance)
   band = counter.edge_band * 3 / 4
   all = countertop.map(point => insets_of(point, counter))
@@ -214,6 +220,11 @@ fn shows_countertop(scan: [Point], parcel: [Point], counter: Counter, border: Bo
   }
 
   true
+}
+
+fn beyond(point: Point, view: View) -> Int {
+  (x, y) = (Int(point.x), Int(point.y))
+  max(max(view.min_x - x, x - view.max_x), max(view.min_y - y, y - view.max_y))
 }
 
 fn levels_in(scan: [Point], counter: Counter) -> [Level; 4]? {

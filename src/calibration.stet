@@ -73,7 +73,11 @@ pub fn real_counter_from(
   })
 
   spacing = widest_spacing(as_given, depth, tilt) else fail :too_few_readings
-  in_sight = scan.filter(point => nearest <= point.z <= depth + clearance)
+
+  // A reading that's right beside the place may be in it next time, so the view can't rest on that.
+  unsure = marked_place.map(place => place.widened(1))
+  in_sight =
+    scan.filter(point => nearest <= point.z <= depth + clearance and not is_marked(point, unsure))
   view = Layer.of(in_sight, depth)?.view(spacing) else fail :too_few_readings
   bare = Counter { ..Counter(depth, view, spacing), clearance, marked_place }
   if not has_scale {
@@ -86,13 +90,19 @@ pub fn real_counter_from(
   leveled_by(with_height_margins(counter, plate), tilt)
 }
 
-// The place is in leveled millimeters, but what stands there mustn't sway the tilt. So a first
-// guess at the tilt, from all the readings, says which to leave out.
+// The place is in leveled millimeters, but what stands there mustn't sway the tilt. So a guess at
+// the tilt says which readings to leave out, and those that are left give a better guess. The first
+// guess is that the sensor is level.
 fn roughly_outside(marked_place: MarkedPlace?, readings: [Point], distance: Int) -> List<Point> {
   place = marked_place else return readings
-  plane = countertop_plane(readings, distance) else return readings
-  guess = Tilt.of(plane.slope_x, plane.slope_y) else Tilt {}
-  readings.filter(point => not place.has(guess.leveled(point)))
+  var outside = readings.filter(point => not place.has(point))
+  for _ in 0..2 {
+    plane = countertop_plane(outside, distance) else break
+    guess = Tilt.nearest_to(plane.slope_x, plane.slope_y) else break
+    outside = readings.filter(point => not place.has(guess.leveled(point)))
+  }
+
+  outside
 }
 
 // A tilt that's too slight to move any reading counts as none, and so adds nothing to the margins.

@@ -34,6 +34,13 @@ pub fn Tilt.of(slope_x: F64, slope_y: F64) -> Tilt? {
   }
 }
 
+// The same, but slopes that are too steep give `most_tilt`, in their direction.
+internal fn Tilt.nearest_to(slope_x: F64, slope_y: F64) -> Tilt? {
+  steepest = (F64(most_tilt) / 10.0).to_radians().tan()
+  share = steepest / max(slope_x.hypot(slope_y), steepest)
+  Tilt.of(share * slope_x, share * slope_y)
+}
+
 pub fn tenths_of(slope_x: F64, slope_y: F64) -> Tenths {
   (10.0 * slope_x.hypot(slope_y).atan().to_degrees()).round().to_int_clamped(0, 900)
 }

@@ -159,6 +159,23 @@ test "a thin pad in the place isn't taken for a tilt, for noise, or for a sensor
   expect_carton_beside([pad][..each(0, 1)], counter)
 }
 
+test "nor does it push the greatest tilt over the limit, though a greater one is refused" {
+  marked_place = MarkedPlace { min_x: 197, max_x: 339, min_y: -189, max_y: 10 }
+  pad = Block { length: 64.0, width: 192.0, height: 5.9, x: 267.0, y: -89.0 }
+  steep = Sensor { spacing: 7.9, lean: 10.0, lean_toward: 114.5 }
+  counter = calibrate_real(steep.scan([pad]), marked_place: marked_place)
+  expect counter.tilt.degrees() == 10.0
+  expect calibrate_real(seen([pad], 12.0), marked_place: marked_place) fails :too_tilted(120)
+}
+
+test "a thing that fills most of the scan isn't taken for the countertop, even if its top slopes" {
+  (lean, fall) = (each(0.0, 3.0), each(0.0, 0.1, -0.1, 0.3, -0.3))
+  marked_place = MarkedPlace { min_x: -60, max_x: 900, min_y: -900, max_y: 900 }
+  thing = Block { length: 520.0, width: 800.0, height: 120.0, x: 230.0, fall }
+  counter = calibrate_real(seen([thing], lean), marked_place: marked_place)
+  expect counter.tilt.degrees() == lean and counter.depth == 1000
+}
+
 test "a place that takes in the whole scan, or cuts it in two, leaves no view" {
   all = MarkedPlace { min_x: -32_768, max_x: 32_767, min_y: -32_768, max_y: 32_767 }
   strip = MarkedPlace { ..all, min_x: 0, max_x: 60 }

@@ -1,6 +1,6 @@
 // Runs built code, with its real vector instructions, on a full frame of 641 by 481 readings.
 
-import parcel { Counter, Point, ScanError }
+import parcel { Counter, MarkedPlace, Point, ScanError }
 import random
 import ../demo/prices
 import ../demo/sensor { Block, Sensor }
@@ -14,6 +14,7 @@ fn check(is_right: Bool, what: Str) {
 
 fn main() {
   check_real_counter()
+  check_marked_place()
   counter = parcel.calibrate(Sensor { spacing: 1.25, noise: 1.5 }.scan([]))
   carton = Block { length: 380.0, width: 260.0, height: 140.0, degrees: 20.0 }
   knot = Block { length: 40.0, width: 40.0, height: 175.0, x: 60.0, y: -30.0 }
@@ -96,6 +97,39 @@ fn check_real_counter() {
       "{blocks}",
     )
   }
+}
+
+fn check_marked_place() {
+  fine = Sensor { spacing: 1.25, noise: 1.0, dropouts: 0.01, strays: 0.25, lean: 3.0 }
+  marked_place = MarkedPlace { min_x: 320, max_x: 500, min_y: 100, max_y: 350 }
+  dispenser = Block { length: 60.0, width: 80.0, height: 60.0, x: 420.0, y: 190.0 }
+  packet = Block { length: 230.0, width: 160.0, height: 15.0, lift: 50.0 }
+  for seeing in [fine, Sensor { ..fine, spacing: 4.0 }] {
+    empty_scan = seeing.scan(copy scale + [dispenser])
+    counter = parcel.calibrate_real(empty_scan, has_scale: true, marked_place: marked_place)
+    check(refusal(empty_scan, counter) == :no_parcel, "the dispenser alone")
+
+    reader = Block { ..dispenser, height: 20.0, x: 360.0 }
+    var scan = Sensor { ..seeing, seed: 2 }.scan(copy scale + [reader, packet]), rng = random.new(1)
+    found = parcel.measure(scan, counter)
+    check(
+      found.box.length <= 230 + counter.side_margin and 15 <= found.box.height <= 17,
+      "the packet beside a card reader",
+    )
+
+    // The plain version only gets the smaller frame.
+    if seeing != fine {
+      check(plain.measure(scan, counter) == :measured(found.points(), found.box), "its points")
+    }
+
+    rng.shuffle(edit scan)
+    check(parcel.measure(scan, counter).box == found.box, "its box in a shuffled scan")
+  }
+
+  corner = MarkedPlace { min_x: 250, max_x: 370, min_y: 130, max_y: 270 }
+  bare = parcel.calibrate_real(fine.scan([]), marked_place: corner)
+  reaching = Block { ..packet, x: 150.0, y: 120.0, lift: 0.0 }
+  check(refusal(fine.scan([reaching]), bare) == :touches_place, "a packet that's partly in a place")
 }
 
 fn refusal(scan: [Point], counter: Counter) -> ScanError? {

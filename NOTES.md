@@ -44,4 +44,5 @@
 - The allowance for a nudge and the plate's outline are fixed by calibration. Changing `edge_band` afterward doesn't change them.
 - A reading in the marked place is nobody's neighbor, so up to three that stray out of it are specks.
 - A marked place that comes within about a spacing of the scale counts as overlapping it, since the sensor can't tell. One that takes in the whole scale gets `:no_scale`.
-- Marking a place doesn't widen the spacing, so a parcel elsewhere keeps its margins.
+- Marking a place doesn't widen the spacing, so a parcel elsewhere keeps its margins. A thing in it that returns no readings at calibration may, as a dark mat does.
+- If a place reaches beyond the view, the countertop has to show within the edge band of the view's sides, and further out doesn't count. That's unless calibration found a dark mat there, so one that's laid across a side later calls for calibrating again.

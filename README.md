@@ -40,9 +40,9 @@ That prints `300 x 200 x 80 mm: Small`. demo/main.stet goes further, with a nois
 | Call | What it gives | It fails with |
 |-|-|-|
 | `calibrate(empty_scan)` | A `Counter`: the countertop's depth, the view, and settings that suit the sensor | `:too_few_readings`, `:not_empty_and_level` |
-| `calibrate_real(empty_scan, has_scale: true)` | The same for a sensor that may be tilted, with or without a scale. See [A real counter](#a-real-counter) | Those, `:too_tilted` and `:no_scale` |
+| `calibrate_real(empty_scan, has_scale: true)` | The same for a sensor that may be tilted, with or without a scale. See [A real counter](#a-real-counter), and [A marked place](#a-marked-place) for a thing that stays there | Those, `:too_tilted`, `:no_scale` and `:place_overlaps_scale` |
 | `Counter(depth, view, spacing)` | A `Counter` from numbers that you know, with no check of the countertop. The sensor has to see all of the view | |
-| `measure(scan, counter)` | A `Parcel`, with its `box` and its retained `points()` | `:no_parcel`, `:touches_edge`, `:countertop_not_found`, `:off_scale` |
+| `measure(scan, counter)` | A `Parcel`, with its `box` and its retained `points()` | `:no_parcel`, `:touches_edge`, `:touches_place`, `:countertop_not_found`, `:off_scale` |
 | `found.quote(grams, classes)`, on a Parcel | The `box`, the `class`, the `misses` that rule out cheaper classes, and the `bulge` | `NoClass`, which has `misses` and a `bulge` too |
 
 **Points** are whole millimeters from a sensor that looks straight down: x and y are 0 directly below it, and z is the depth. If it's tilted, use `calibrate_real`, or level them first. A depth of 0 or less means that there was no reading.
@@ -59,7 +59,7 @@ That prints `300 x 200 x 80 mm: Small`. demo/main.stet goes further, with a nois
 |-|-|-|
 | `clearance` | 5 mm | Anything no higher than this is countertop |
 | `speck_neighbors`, `speck_reach` | 3, and 3 spacings | A point needs this many others within this reach on all three axes, or it's a speck |
-| `edge_band` | 2 spacings | A point this close to the side of the view touches the edge. The view narrows toward the sensor |
+| `edge_band` | 2 spacings | A point this close to the side of the view touches the edge. The view narrows toward the sensor. It's the same for a marked place |
 | `side_margin`, `height_margin` | 2 spacings + 1 mm, and 2 mm | A class has to fit even if the measured sides are off by this much. If the countertop slopes or has hollows, calibration raises the second to 1 mm more than its lowest part is off by. Noise and lone strays add nothing |
 | `noise_margin` | 0 mm | Against a minimum, this takes the place of `height_margin` if it's larger. Calibration makes it 1 mm more than the countertop's worst reading is off by |
 | `border` | From calibration, and otherwise `none` | What a scan has to show of the countertop, as below |
@@ -74,6 +74,7 @@ The package can't measure what the sensor doesn't see, and **gives too small a b
 - black film that returns no reading.
 - an end that's hidden in a gap that's let through, as when a few rows are lost from the middle of a frame.
 - the far side of a tube or a padded bag that's away from the middle. That can be more than the margin.
+- an end that's hidden behind what stands in a marked place, if the place doesn't take in the countertop that it hides.
 - any part that's no higher than the clearance, such as the thin envelope around a lump.
 - a top that's seen by only a few readings, which may read low by the noise. A larger top reads high by it, which is why `height_margin` leaves noise out.
 - a parcel that sits in a hollow that calibration couldn't make out: one under a dark mat, or less than about four spacings wide.
@@ -109,19 +110,37 @@ Noise, dust, lost readings, strays along a rim, and nudging the scale by less th
 **The smallest thing that's noticed** is four readings within the speck reach of each other. That's two spacings by two, or 10 x 10 mm for a tilted sensor with a reading every 4 mm, and a pen that's one reading wide is enough. The distances below are along x and y, where the sensor's rays cross the plate's level.
 - It may be missed within three spacings of the plate or the parcel, where it looks like strays. It may be within five of the scale's walls and lower parts too, unless it's more than the clearance above them.
 - A drop is looked for from about six spacings inside the plate's rim. If it's within the clearance, it has to be of all that shows there or of a square of 16 spacings, and over five times the noise that's left after averaging. Nearer the rim, the countertop has to show along three quarters of it.
-- **A parcel that hides the scale's whole place is taken to be on it.** So is one that hides just the plate's place, or all but such a strip at its rim. If the scale has gone, that parcel is measured too low by the plate's height, with no warning.
+- **A parcel that hides the scale's whole place is taken to be on it.** So is one that hides just the plate's place, or all but such a strip at its rim. If the scale has gone, that parcel is measured too low by the plate's height, with no warning, even if the keypad's place is bare.
 - A taller thing whose wall the sensor doesn't see goes in the box with the parcel, as on a bare counter.
+
+## A marked place
+
+A tape dispenser or a card reader can stay on the counter, if you mark a place for it.
+
+```stet
+place = parcel.MarkedPlace { min_x: 250, max_x: 370, min_y: 130, max_y: 270 }
+counter = parcel.calibrate_real(empty_scan, has_scale: true, marked_place: place)
+```
+
+It's in leveled millimeters from the spot straight below the sensor, and its sides count as inside. No reading whose x and y are in it is retained, at any height. What stands there doesn't stop calibration or a quote, and isn't beside the scale. It needn't be there at calibration, and may be taken away or swapped afterward. To move the place itself, calibrate again.
+
+**The place should take in the countertop that the thing hides from the sensor,** with two spacings to spare all around for noise and strays. That's on its far side from the sensor, and grows with its height: under a sensor at 1,000 mm, a thing that's 150 mm high and reaches x = 310 hides up to 310 x 1000 / 850, or 365. Allow for the tallest thing that will stand there. In a place that's too small, a thing may hide a parcel's end or the view's side, and strays from its rim may stop a quote or go in the box.
+
+- **A parcel that reaches into the place gets `:touches_place`,** since it would be measured short. So does one within the edge band of it, and a thing that sticks out of it. `:touches_edge` comes first.
+- Calibration fails with `:place_overlaps_scale` if the place overlaps the scale, or comes within about a spacing of it. Leave more than the edge band, so that a parcel can use the whole plate.
+- A place may lie across the edge of the scan. As with a dark mat, the view is then cut down to a rectangle that ends short of it, so check `counter.view`. If that leaves the scale at the edge it's `:no_scale`, and a place that cuts the scan in two gets `:too_few_readings`.
 
 ## What's proved
 
 These hold for every scan, counter and table. With a tilt they're of the leveled points, and with a scale heights are from its plate. The claims are in parcel.stet, apart from the match with the plain version, which is in proved.stet.
 
 **Measuring**
-- The retained points are the scan's own, in order, less the lost readings, the specks, and what's no more than the clearance above the countertop or the plate, as the settings above define those.
-- A scan gets `:no_parcel` just if none are left, and `:touches_edge` just if one is at the edge. Any other scan is measured, unless the counter has a `border` or a scale to check. With a scale, one with no points left is still refused, but may get `:off_scale` or `:countertop_not_found` instead.
+- The retained points are the scan's own, in order, less the lost readings, those in the marked place, the specks, and what's no more than the clearance above the countertop or the plate, as the settings above define those.
+- A scan gets `:no_parcel` just if none are left, and `:touches_edge` just if one is at the edge. Otherwise it gets `:touches_place` just if one is within the edge band of the marked place. Any other scan is measured, unless the counter has a `border` or a scale to check. With a scale, one with no points left is still refused, but may get `:off_scale` or `:countertop_not_found` instead.
+- No point of a measured parcel is in the marked place, or within the edge band of it. `calibrate_real` gives its counter the place that you marked.
 - Every retained point lies inside the reported box, and a millimeter off any side would leave one out.
 - The heading is the first of the 1,024 with the smallest footprint, before its sides are rounded.
-- The points, the box and those two refusals are the same as those of the plain version in tests/plain.stet, apart from that exception.
+- The points, the box and those three refusals are the same as those of the plain version in tests/plain.stet, apart from that exception.
 
 **Quoting**
 - The chosen class meets every size and weight limit, for any sides within the margins of the reported box.
@@ -147,6 +166,7 @@ These hold for every scan, counter and table. With a tilt they're of the leveled
 - The settings that calibration gives, and which scans it refuses. For `calibrate`, these are compared with the plain version. For `calibrate_real`, they're compared with the simulated sensors and scales that made the scans.
 - Which scans get `:off_scale`. That's compared with the plain version, and tried on simulated scales of many sizes that have been nudged, lowered or taken away.
 - That at any accepted tilt a carton gets no class whose maximum it misses, that none of the scale is charged for, and that a lone carton on the countertop gets no quote.
+- That what stands in a marked place, with the countertop that it hides, doesn't stop calibration, change a parcel's box or get it refused. Also that a carton that's partly in the place gets no class whose maximum it misses. Those were tried on simulated places and things of many sizes.
 - That a point turns back to within a millimeter.
 - Which scans get `:countertop_not_found`. That's compared with the plain version, and tried on whole frames, on ones that are cut anywhere, and on sensors that have moved.
 - Which class or face wins a tie, and that a bulge names the cheapest class that it reaches.
@@ -187,6 +207,8 @@ bench/real_counter.stet times `measure` on a counter from `calibrate_real`, agai
 
 `calibrate_real` takes about 10 ms for 30,000 points, and 150 ms for 300,000.
 
+bench/marked_place.stet times `measure` with a place and a thing in it, against the same counter with neither. A dispenser in a corner or across the edge takes about as long, and a thing that fills two fifths of the scan takes up to 1.6 times as long. If a dark mat lies across the side of a view that the place has cut down, all the readings beyond that have to be checked. With two fifths of the view cut off, that takes 1.5 to 2.9 times as long.
+
 It's fastest when a point's neighbors are beside it in the scan. So scans that are much coarser than the calibration's take about as long as shuffled ones. bench/unusual.stet times odder input: two million points of pure noise take 0.2 seconds.
 
 ## How it works
@@ -195,7 +217,7 @@ It's fastest when a point's neighbors are beside it in the scan. So scans that a
 |-|-|
 | Calibration finds the countertop, its hollows, the noise, the spacing, and the view that the readings cover | calibration.stet, layer.stet, coverage.stet, surface.stet |
 | For a real counter, it first finds the tilt from the countertop's plane, and then maps the scale in cells | plane.stet, tilt.stet, plate.stet, scale.stet, raster.stet |
-| Each core reads stripes of the scan, levels them, drops the countertop, and keeps the points that have neighbors in their own stripe | stripes.stet, patches.stet |
+| Each core reads stripes of the scan, levels them, drops the countertop and the marked place, and keeps the points that have neighbors in their own stripe | stripes.stet, marked.stet, patches.stet |
 | It also notes the countertop along the view's sides, which is judged once they're all done | sighting.stet, border.stet |
 | It does the same for what shows around a scale | watch.stet |
 | The few that are left are looked up in the other stripes | doubts.stet |

@@ -207,7 +207,7 @@ bench/real_counter.stet times `measure` on a counter from `calibrate_real`, agai
 
 `calibrate_real` takes about 10 ms for 30,000 points, and 150 ms for 300,000.
 
-bench/marked_place.stet times `measure` with a place and a thing in it, against the same counter with neither. A dispenser in a corner or across the edge takes about as long, and a thing that fills two fifths of the scan takes up to 1.6 times as long. If a dark mat lies across the side of a view that the place has cut down, all the readings beyond that have to be checked. With two fifths of the view cut off, that takes 1.5 to 2.9 times as long.
+bench/marked_place.stet times `measure` with a place and a thing in it, against the same counter with neither. A dispenser in a corner or across the edge takes about as long, and a thing that fills two fifths of the scan takes up to 1.6 times as long. If a dark mat lies across the side of a view that the place has cut down, all the readings beyond that have to be checked. With two fifths of the view cut off, that takes 1.4 to 2.9 times as long.
 
 It's fastest when a point's neighbors are beside it in the scan. So scans that are much coarser than the calibration's take about as long as shuffled ones. bench/unusual.stet times odder input: two million points of pure noise take 0.2 seconds.
 

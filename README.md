@@ -135,19 +135,24 @@ It's in leveled millimeters from the spot straight below the sensor, and its sid
 These hold for every scan, counter and table. With a tilt they're of the leveled points, and with a scale heights are from its plate. The claims are in parcel.stet, apart from the match with the plain version, which is in proved.stet.
 
 **Measuring**
-- The retained points are the scan's own, in order, less the lost readings, those in the marked place, the specks, and what's no more than the clearance above the countertop or the plate, as the settings above define those.
-- A scan gets `:no_parcel` just if none are left, and `:touches_edge` just if one is at the edge. Otherwise it gets `:touches_place` just if one is within the edge band of the marked place. Any other scan is measured, unless the counter has a `border` or a scale to check. With a scale, one with no points left is still refused, but may get `:off_scale` or `:countertop_not_found` instead.
-- No point of a measured parcel is in the marked place, or within the edge band of it. `calibrate_real` gives its counter the place that you marked.
+- Only these are thrown away: lost readings, specks, readings in the marked place, and what's no more than the clearance above the countertop or the plate. The rest of the scan's points are retained, in order.
 - Every retained point lies inside the reported box, and a millimeter off any side would leave one out.
-- The heading is the first of the 1,024 with the smallest footprint, before its sides are rounded.
-- The points, the box and those three refusals are the same as those of the plain version in tests/plain.stet, apart from that exception.
+- The box has the smallest footprint of the 1,024 headings, before its sides are rounded. If several tie, it's the first.
+- A measured parcel has the same points and box as in the plain version, which is tests/plain.stet.
+- `calibrate_real` gives its counter the place that you marked.
+
+**Refusing**
+- A scan gets `:touches_edge` just if a retained point is at the edge.
+- Otherwise it gets `:touches_place` just if a retained point is within the edge band of the marked place.
+- A scan with no retained points is refused, and no other gets `:no_parcel`. With a scale, the refusal may be `:off_scale` or `:countertop_not_found` instead.
+- Any other scan is measured, unless it gets `:countertop_not_found` or `:off_scale`. The first takes a counter with a `border`, and the second one with a scale. **When those two are given is only tested.** Every calibrated counter has a `border`, so it isn't proved that one accepts a good scan, or refuses a cut frame.
 
 **Quoting**
 - The chosen class meets every size and weight limit, for any sides within the margins of the reported box.
 - No cheaper class does, and a quote is refused only if no class does.
 - A quote's bulge names a cheaper class, which the box fits once it's pressed in by that depth. In a `NoClass` it's the same, but may name any class in the table.
 - A bulge lists just the retained points that would then stick out. That's at least one, and no more than a quarter.
-- There's a bulge whenever pressing in one face would do, with a quarter of the points or less. No other has fewer points, and none through that face is shallower.
+- There's a bulge whenever pressing in one face would reach such a class, and no more than a quarter of the points stick out. The one that's given has the fewest points, and is no deeper than it has to be.
 - The misses name just the limits that rule out the cheaper classes, or in a `NoClass`, every class.
 
 **Stopping.** No call panics, and `calibrate`, `calibrate_real`, `measure` and `quote` always end. Many indexes are still tested as the code runs, but those tests can't fail. Your own `stet prove` checks that again, which takes about half a minute the first time.
@@ -156,6 +161,7 @@ These hold for every scan, counter and table. With a tilt they're of the leveled
 
 - They start from the `Counter`. Nothing proves that its tilt and its scale are the real ones, that its view is where the scan really ends, that its margins suit your sensor, or that the scan shows the whole parcel.
 - Classes and bulges are judged by the one reported box, and not by the parcel that was really there.
+- Of the marked place, they cover only the readings that land in it or beside it. A thing that stands there can still hide part of a parcel, or leave strays outside it.
 - "Inside" means what `box.contains` says, "at the edge" what `is_clear_of_edge` says, and "leveled" what `tilt.leveled` says. Tests check those by other geometry.
 - They're about the source, and take the claims of Stet's own library as given. The scripts in test/ compare the built code, on its real threads and vectors, with the plain version.
 - They say nothing of time, or of running out of memory.

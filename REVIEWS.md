@@ -50,3 +50,61 @@ A parcel is refused, or may pay more:
 - **A black dispenser widens the margins.** If the ticket's dispenser returns no readings at calibration, the side margin is 11 mm, not 9.
 
 Speed: a thing that fills three fifths of a scan of 308,321 points, beside a scale, takes 2.0 to 2.2 times as long on one core. The ticket allows twice. README.md gives another such case, with a dark mat, which I didn't time.
+
+## 2027-01-07, a second review, of d561c59
+
+The code is the same, so the two bugs above are still open. `S` and the classes are as above. Calibration scans have seed 1 and later ones seed 2, unless it says otherwise. "The ticket's scale" is `scale` in tests/shop.stet. On "the mat", each reading with z over 994 and with x and y from -220 to 220 is lost.
+
+**Tried,** through callers that aren't committed, and mostly with no marked place:
+- 16,000 random counters with cartons of known size, most with a scale. The sensors were 0.6 to 3 m up, turned, distorting or wide-angled, with readings 0.7 to 20 mm apart, uneven rows, several frames, or a clearance of 2 to 13 mm.
+- 5,800 scales that were nudged, with a keypad or a body in the plate's shadow, and 2,000 sensors with a carton whose ends fall just short of a reading.
+- Thin envelopes, slopes, dark mats, parts of a scale near the clearance, things left on the counter at calibration, and settings that are changed afterward.
+- README.md's three samples in a new project, by `stet add`. All compile, and the first prints what it should.
+- 400 scans measured from several threads at once, which gave the same answers, and a scan of 5.3 million points: 1.5 s to calibrate, and 4 to 11 ms to measure.
+
+Nothing panicked or was slow.
+
+### Bugs
+
+**1. On a slope that calibration accepts, an envelope that's thicker than the clearance loses its low end, and goes too cheaply with no warning.** It's 400 mm long, so it should go as Parcel, or get no quote (rule 11). README.md's gap is for a part that's no higher than the clearance, and all of this one is higher than that above what it lies on.
+
+| Calibration | Envelope | The program |
+|-|-|-|
+| `calibrate`, over `Countertop { fall_x: 0.01 }` | 400 x 230 x 7 at x = 150 | 291 x 222 x 8, Letter. At x = -150 it's 397 long, and Parcel |
+| `calibrate`, with `lean: 0.5` | 400 x 230 x 7 at x = 170 | 307 x 222 x 8, Letter |
+| `calibrate_real`, with a plate of 320 x 300 x 50 and `fall: 0.025` | 400 x 230 x 10 at x = 100, with `lift: 47.5` and the same fall | 313 x 226 x 13, Letter |
+| The same with `fall: 0.01` | 400 x 230 x 6 at x = 0, with `lift: 50.0` and the same fall | 336 x 226 x 9, Letter |
+
+**2. Beside a round plate on a dark mat, a lone carton on the countertop gets a quote, and is 50 mm too low.**
+- Input: a `:drum` of 300 x 300 x 50 at (0, 0) on the mat, calibrated with `has_scale: true`. Then a carton of 200 x 60 x 70 stands on the mat at (0, 182), clear of the plate.
+- Right answer: `:off_scale` (rules 11 and 12), as it gets with no mat. A round plate and a dark mat in the middle are both allowed.
+- The program: 194 x 57 x 21, and Letter. That's with five calibration seeds of six, on all four sides of the plate. At other angles it was refused.
+
+**3. `calibrate_real` can take a board on the counter for a tilt.** It should fail with `:not_empty_and_level`, as `calibrate` does on both of these scans.
+- A board of 420 x 600 x 8 at x = 200, under a level sensor, is accepted as a tilt of 0.9 degrees, with a height margin of 6 mm. A packet of 200 x 150 x 20 at x = -220 then goes as Parcel, and not Letter. Once the board has gone, it gets `:countertop_not_found`. Boards of 6 and 7 mm are accepted too.
+- One of 450 x 650 x 20 at x = 180 gets `:too_few_readings`, with 20 seeds of 20, so the clerk isn't told to clear the counter. So do ones that are 40 and 100 mm high. This looks like the first review's bug 1, but takes no place and no tilt.
+
+**4. A scale gets `:no_scale` if its plate is about the clearance above a body that shows more than the plate.** README.md says that a lower part belongs to the scale, and NOTES.md that one within the clearance is plate, so either way it should be accepted.
+- Input: a plate of 200 x 200 x 50 on a body of 320 x 300 x 44, with `noise: 2.0`. Or the body is 44.5 high, with `S`.
+- The program: `:no_scale` with 10 seeds of 10. With a body that's 43 or 46 high, it's accepted.
+
+**5. With a scale, a whole frame can get `:countertop_not_found`,** which rule 9 rules out. The clerk is told to calibrate again, and not to move the packet.
+- Input: the ticket's scale, and a packet of 100 x 100 x 20 on the countertop at x = 350, with or without a parcel on the plate.
+- Right answer: `:off_scale`, as it gets at x = 330, or `:touches_edge`, as it gets if it's 70 mm high.
+- It also happened once when a scale near the edge was nudged toward it, by less than the edge band.
+
+### For the owner to decide
+
+README.md names these only in part, or not at all.
+
+A parcel gets too cheap a class, with no warning:
+- **The scale has gone, on a dark mat.** After calibration with the ticket's scale on the mat, a carton of 200 x 150 x 70 in its place measures 21 high, and goes as Letter. It hides only a third of the plate's place. README.md warns only of a parcel that hides it all.
+- **A bulge low on a side is hidden by the parcel's own top,** even in the middle of the counter. A carton of 300 x 200 x 300, with handles that stick out 30 mm at each end from 100 to 140 mm up, measures 298 long, not 360. README.md names only tubes and padded bags away from the middle.
+- **An envelope that's just under the clearance is seen in patches.** With `bell_noise: 1.0` as its only noise, one of 450 x 320 x 3 or 3.5 went as Letter in 4 scans of 12, once with a box of 0 x 0 x 6. NOTES.md says that it gets `:no_parcel`.
+
+A parcel is refused, or may pay more:
+- **A body that's just below the plate is taken for it.** With bug 4's plate on a body that's 45 high, the plate is reported as 46. A packet of 230 x 160 x 20 then measures 25 high and goes as Parcel. Without the body it's a Letter.
+- **One speck that's within the speck reach of a lid is kept.** One that's 11 mm above an envelope of 324 x 229 x 18 makes it a Parcel.
+- **A smaller `edge_band` can refuse a whole frame.** With `lean: 5.0, lean_toward: 30.0`, setting it to 4 gives `:countertop_not_found`.
+
+Each of these came up just once, and I didn't narrow it down: `:off_scale` for an empty scale with strays and a reading every 0.8 mm, the same for a parcel on a nudged scale under a wide-angled sensor, and a carton that was 1 mm longer than its box and margin under a sensor that was coarse, tilted by 14 degrees and distorting.

@@ -21,6 +21,12 @@ pub fn leaning(lean: F64, lean_toward: F64 = 0.0) -> Sensor {
   Sensor { ..overhead, noise: 1.0, lean, lean_toward }
 }
 
+// What that sensor sees of blocks whose places are from the spot straight below it. A scan with
+// more blocks gets other noise.
+pub fn noisy_scan(blocks: [Block], seed: Int, lean: F64 = 0.0) -> List<Point> {
+  Sensor { ..leaning(lean), seed: seed + blocks.size }.scan(blocks)
+}
+
 // Where a sensor's axis meets the countertop.
 pub fn axis_of(seeing: Sensor) -> (F64, F64) {
   (x, y, _) = seeing.leaned((0.0, 0.0))

@@ -172,7 +172,7 @@ test "checking the countertop changes no answer for a whole frame, wherever the 
 }
 
 // It's off by no more than `most` anywhere that the sensor sees.
-fn any_slope(edit rng: Rng, overhead: Sensor, most: F64) -> Countertop {
+pub fn any_slope(edit rng: Rng, overhead: Sensor, most: F64) -> Countertop {
   (x, y) = (between(edit rng, -1.0, 1.0), between(edit rng, -1.0, 1.0))
   places = Sensor { ..overhead, noise: 0.0 }.scan([])
   run = places.map(p => (x * F64(p.x) + y * F64(p.y)).abs()).max() else panic("it has readings")

@@ -2,9 +2,11 @@
 // sensor.
 
 import parcel { Counter, Point, calibrate, calibrate_real, measure }
-import ../demo/sensor { Block, Sensor }
-import ./sensors { is_measured }
-import ./shop { class_for, noisy_scan, plate }
+import random { Rng }
+import ../demo/sensor { Block, Countertop, Hollow, Sensor }
+import ./real { any_leaning, expect_no_missed_maximum }
+import ./sensors { any_slope, between, flaw, is_measured }
+import ./shop { class_for, noisy_scan, plate, scene }
 
 const packet = Block { length: 230.0, width: 160.0, height: 15.0 }
 const long = Block { length: 400.0, width: 230.0, height: 7.0, x: 170.0 }
@@ -19,14 +21,16 @@ fn expect_no_letter(scan: [Point], counter: Counter) {
   expect not is_measured(scan, counter) or class_for(scan, counter) == "Parcel"
 }
 
-test "a long envelope isn't a letter under a leaning sensor that isn't leveled" (seed: u32) {
+test "a long envelope isn't a letter under a leaning sensor that isn't leveled" {
+  seed = each(0..8)
   counter = calibrate(noisy_scan([], seed, 0.5))
   expect_no_letter(noisy_scan([long], seed, 0.5), counter)
   expect class_for(noisy_scan([packet], seed, 0.5), counter) == "Letter"
-  expect measure(noisy_scan([], Int(seed) + 1, 0.5), counter) fails :no_parcel
+  expect measure(noisy_scan([], seed + 1, 0.5), counter) fails :no_parcel
 }
 
-test "nor is it on a sloping plate" (seed: u32) {
+test "nor is it on a sloping plate" {
+  seed = each(0..8)
   for (fall, height, x) in [(0.01, 6.0, 0.0), (0.025, 10.0, 100.0)] {
     sloping = Block { ..plate, fall }
     counter = calibrate_real(noisy_scan([sloping], seed), has_scale: true)
@@ -35,7 +39,8 @@ test "nor is it on a sloping plate" (seed: u32) {
   }
 }
 
-test "with no slope, the thinnest envelopes are quoted" (seed: u32) {
+test "with no slope, the thinnest envelopes are quoted" {
+  seed = each(0..8)
   thin = Block { length: 324.0, width: 229.0, height: 6.0 }
   counter = calibrate(noisy_scan([], seed))
   expect class_for(noisy_scan([long], seed), counter) == "Parcel"
@@ -43,4 +48,75 @@ test "with no slope, the thinnest envelopes are quoted" (seed: u32) {
 
   weighing = calibrate_real(noisy_scan([plate], seed), has_scale: true)
   expect class_for(noisy_scan(lying_on(plate, thin), seed), weighing) == "Letter"
+}
+
+// It's a millimeter or more thicker than the clearance, and often not much more.
+fn any_flat_parcel(edit rng: Rng, clearance: Int) -> Block {
+  Block {
+    length: F64(rng.between(150, 420)) + 0.01,
+    width: F64(rng.between(70, 149)) + 0.01,
+    height: F64(clearance) + 1.01 + 20.0 * rng.float().powi(3),
+    degrees: flaw(edit rng, 90.0),
+  }
+}
+
+// With little noise, a slighter slope may give just the readings of a level surface.
+fn least_fall(seeing: Sensor) -> F64 {
+  if seeing.noise < 1.0 { 1.25 } else { 0.0 }
+}
+
+// What it lies on is never more than `drop` below the base. With that and 4 mm to spare over the
+// clearance, it has to be quoted.
+fn expect_whole_or_refused(scan: [Point], counter: Counter, flat: Block, drop: F64) {
+  _ = measure(scan, counter) catch e {
+    expect e is :touches_edge or flat.height < F64(counter.clearance + 4) + drop
+    return
+  }
+
+  expect_no_missed_maximum(scan, counter, flat, room: 60)
+}
+
+test "on any sloping countertop, a flat parcel gets no class whose maximum it misses" (seed: u32) {
+  var rng = random.new(seed)
+  (clearance, noise) = (rng.between(4, 12), flaw(edit rng, 2.0).abs())
+  seeing = Sensor { spacing: 8.0, noise, raised: flaw(edit rng, 0.5), seed }
+  drop = between(edit rng, least_fall(seeing), F64(clearance - 1) - noise)
+  countertop = any_slope(edit rng, seeing, drop)
+  counter = calibrate(seeing.scan([], countertop), clearance)
+  for _ in 0..4 {
+    (x, y) = (between(edit rng, -200.0, 200.0), between(edit rng, -120.0, 120.0))
+    flat = Block { ..any_flat_parcel(edit rng, clearance), x, y }
+    scan = Sensor { ..seeing, seed: rng.below(1 << 32) }.scan([flat], countertop)
+    expect_whole_or_refused(scan, counter, flat, drop)
+  }
+}
+
+test "nor does it on any sloping plate, however far it overhangs" (seed: u32) {
+  var rng = random.new(seed)
+  seeing = Sensor { ..any_leaning(edit rng), spacing: 6.0 }
+  length = between(edit rng, 150.0, 340.0)
+  way = if rng.chance(0.5) { 1.0 } else { -1.0 }
+  fall = way * between(edit rng, least_fall(seeing), 8.0 - 2.0 * seeing.noise) / length
+  sloping = Block { ..plate, length, width: between(edit rng, 150.0, 300.0), fall }
+  counter = calibrate_real(scene(seeing, [sloping]), has_scale: true)
+  for _ in 0..3 {
+    flat = Block { ..any_flat_parcel(edit rng, 5), x: flaw(edit rng, 0.4 * length) }
+    drop = fall.abs() * (flat.x.abs() + flat.length.hypot(flat.width) / 2.0)
+    expect_whole_or_refused(scene(seeing, lying_on(sloping, flat)), counter, flat, drop)
+  }
+}
+
+test "neither noise, a hollow nor a tilt that's leveled stops a thin envelope's quote" (seed: u32) {
+  var rng = random.new(seed)
+  (seeing, thin) = (any_leaning(edit rng), Block { ..packet, height: 7.0 })
+  expect measure(scene(seeing, [thin]), calibrate_real(scene(seeing, []))) succeeds
+
+  // Without noise, a tilted sensor's rounding can't be told from a plate's slope.
+  noisy = Sensor { ..seeing, spacing: 4.0, noise: 1.0 }
+  expect measure(scene(noisy, lying_on(plate, thin)), shop.with_scale(noisy, [plate])) succeeds
+
+  (x, y) = (between(edit rng, -400.0, 400.0), between(edit rng, 200.0, 300.0))
+  uneven = Countertop { hollow: Hollow { x, y, side: between(edit rng, 0.0, 180.0), drop: 2.0 } }
+  level = Sensor { ..seeing, lean: 0.0 }
+  expect measure(level.scan([thin], uneven), calibrate(level.scan([], uneven))) succeeds
 }

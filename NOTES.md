@@ -1,7 +1,7 @@
 # Notes
 
 ## Open questions
-- **What should a parcel that reaches into the marked place get?** The ticket doesn't say. Its readings there aren't retained, so it would be measured short, against rule 11. So it gets no quote, and nor does one within the edge band of the place, since the readings can't show where that one ends.
+- **Should a parcel that's within a millimeter of the clearance be refused on every counter?** Rounding can hide part of one, and a very slight slope can't be told from none. A counter with no slope has to keep its answers, so it's quoted there, and rule 16 holds only within README.md's limits.
 
 ## Rules that must always hold
 1. No part of my parcel that the scan kept lies outside the reported box.
@@ -17,8 +17,9 @@
 11. At any accepted tilt, on a scale or a bare counter, a carton never gets a class whose maximum it misses.
 12. While the scale is in place, none of it is charged for, and a lone carton that stands on the countertop gets no quote.
 13. What stands in the marked place is never charged for.
-14. With no place marked, every answer is as it was before a place could be marked.
-15. A parcel that's cut off by the marked place gets no quote.
+14. With no place marked, every answer is as it was before a place could be marked, except where another of these rules calls for a change.
+15. A parcel that reaches into the marked place, or comes within the edge band of it, gets no quote.
+16. On any slope that calibration accepts, a flat parcel that's thicker than the clearance never gets a class whose maximum it misses.
 
 ## Other rules
 - Everything that's retained goes in one box, so a pen that's left beside the parcel makes it larger. So do four or more specks close together, and stray readings that trail from a rim.
@@ -40,6 +41,8 @@
 - Something that lies on the keypad counts as beside the scale, if it's more than the clearance above that and below the plate.
 - If the scale has gone, an empty counter gets `:no_parcel`, and a low packet in its place gets `:off_scale`. A missing keypad doesn't show that it has gone.
 - Something low beside the scale gets `:countertop_not_found` if the frame is cut or the sensor has moved. So may the empty scale after a hard knock, which makes the countertop look raised.
+- A hollow that's less than half as long and half as wide as the scan isn't a slope. A plate with a step in it may count as one, and so may a level plate under a tilted sensor that has almost no noise.
+- A thin parcel with a lump is still `:too_thin`, unless the lump is at least half of it.
 - If the plate slopes, the margin against a minimum allows for a parcel that overhangs it as far as the view reaches.
 - The allowance for a nudge and the plate's outline are fixed by calibration. Changing `edge_band` afterward doesn't change them.
 - A reading in the marked place is nobody's neighbor, so up to three that stray out of it are specks.

@@ -42,7 +42,7 @@ That prints `300 x 200 x 80 mm: Small`. demo/main.stet goes further, with a nois
 | `calibrate(empty_scan)` | A `Counter`: the countertop's depth, the view, and settings that suit the sensor | `:too_few_readings`, `:not_empty_and_level` |
 | `calibrate_real(empty_scan, has_scale: true)` | The same for a sensor that may be tilted, with or without a scale. See [A real counter](#a-real-counter), and [A marked place](#a-marked-place) for a thing that stays there | Those, `:too_tilted`, `:no_scale` and `:place_overlaps_scale` |
 | `Counter(depth, view, spacing)` | A `Counter` from numbers that you know, with no check of the countertop. The sensor has to see all of the view | |
-| `measure(scan, counter)` | A `Parcel`, with its `box` and its retained `points()` | `:no_parcel`, `:touches_edge`, `:touches_place`, `:countertop_not_found`, `:off_scale` |
+| `measure(scan, counter)` | A `Parcel`, with its `box` and its retained `points()` | `:no_parcel`, `:touches_edge`, `:touches_place`, `:countertop_not_found`, `:off_scale`, `:too_thin` |
 | `found.quote(grams, classes)`, on a Parcel | The `box`, the `class`, the `misses` that rule out cheaper classes, and the `bulge` | `NoClass`, which has `misses` and a `bulge` too |
 
 **Points** are whole millimeters from a sensor that looks straight down: x and y are 0 directly below it, and z is the depth. If it's tilted, use `calibrate_real`, or level them first. A depth of 0 or less means that there was no reading.
@@ -63,6 +63,12 @@ That prints `300 x 200 x 80 mm: Small`. demo/main.stet goes further, with a nois
 | `side_margin`, `height_margin` | 2 spacings + 1 mm, and 2 mm | A class has to fit even if the measured sides are off by this much. If the countertop slopes or has hollows, calibration raises the second to 1 mm more than its lowest part is off by. Noise and lone strays add nothing |
 | `noise_margin` | 0 mm | Against a minimum, this takes the place of `height_margin` if it's larger. Calibration makes it 1 mm more than the countertop's worst reading is off by |
 | `border` | From calibration, and otherwise `none` | What a scan has to show of the countertop, as below |
+| `slope` | From calibration, and otherwise `none` | How the countertop or the plate slopes, as below |
+
+**On a slope,** a thin parcel's low end may dip under the clearance, since heights are taken from one depth. So a parcel gets `:too_thin` if most of its points would be no more than 2 mm over the clearance at its lowest end. The other refusals come first.
+- **The thinnest parcel that's quoted on a slope is 3 mm thicker than the clearance, plus as much as its low end lies below that depth.** So it's usually 8 mm on the high half, and 12 mm if it reaches 400 mm down a slope of 1 in 100. One that's a millimeter thinner may be quoted too.
+- A slope counts if it falls by over half a millimeter across the view, and noise can't explain it. With a reading every 4 mm that's off by up to 1 mm, a plate has to fall by about that much from side to side. With no noise, a fall of about a millimeter may not show at all.
+- `calibrate_real` levels a sloping countertop, which leaves only a plate's slope.
 
 **The countertop** has to show along all four sides of the view, where calibration found it, or a scan that would be measured gets `:countertop_not_found`. To send only a parcel's points, turn that off with `Counter { ..counter, border: none }`. It's off for a counter that's built from known numbers.
 - **The largest gap that's let through is ten spacings** from one reading to the next, or 40 mm at a spacing of 4. A reading counts if it's in the outer three quarters of the edge band, or further out.
@@ -76,6 +82,7 @@ The package can't measure what the sensor doesn't see, and **gives too small a b
 - the far side of a tube or a padded bag that's away from the middle. That can be more than the margin.
 - an end that's hidden behind what stands in a marked place, if the place doesn't take in the countertop that it hides.
 - any part that's no higher than the clearance, such as the thin envelope around a lump.
+- an envelope that's just under the clearance, which noise may show in patches. Rounding may do the same to one that's up to about a millimeter over it, unless calibration found a slope.
 - a top that's seen by only a few readings, which may read low by the noise. A larger top reads high by it, which is why `height_margin` leaves noise out.
 - a parcel that sits in a hollow that calibration couldn't make out: one under a dark mat, or less than about four spacings wide.
 
@@ -145,7 +152,7 @@ These hold for every scan, counter and table. With a tilt they're of the leveled
 - A scan gets `:touches_edge` just if a retained point is at the edge.
 - Otherwise it gets `:touches_place` just if a retained point is within the edge band of the marked place.
 - A scan with no retained points is refused, and no other gets `:no_parcel`. With a scale, the refusal may be `:off_scale` or `:countertop_not_found` instead.
-- Any other scan is measured, unless it gets `:countertop_not_found` or `:off_scale`. The first takes a counter with a `border`, and the second one with a scale. **When those two are given is only tested.** Every calibrated counter has a `border`, so it isn't proved that one accepts a good scan, or refuses a cut frame.
+- Any other scan is measured, unless it gets `:countertop_not_found`, `:off_scale` or `:too_thin`. The first takes a counter with a `border`, the second one with a scale, and the third one with a `slope`. **When those three are given is only tested.** Every calibrated counter has a `border`, so it isn't proved that one accepts a good scan, or refuses a cut frame.
 
 **Quoting**
 - The chosen class meets every size and weight limit, for any sides within the margins of the reported box.
@@ -159,7 +166,7 @@ These hold for every scan, counter and table. With a tilt they're of the leveled
 
 ## Where the proofs stop
 
-- They start from the `Counter`. Nothing proves that its tilt and its scale are the real ones, that its view is where the scan really ends, that its margins suit your sensor, or that the scan shows the whole parcel.
+- They start from the `Counter`. Nothing proves that its tilt, its slope and its scale are the real ones, that its view is where the scan really ends, that its margins suit your sensor, or that the scan shows the whole parcel.
 - Classes and bulges are judged by the one reported box, and not by the parcel that was really there.
 - Of the marked place, they cover only the readings that land in it or beside it. A thing that stands there can still hide part of a parcel, or leave strays outside it.
 - "Inside" means what `box.contains` says, "at the edge" what `is_clear_of_edge` says, and "leveled" what `tilt.leveled` says. Tests check those by other geometry.
@@ -173,6 +180,7 @@ These hold for every scan, counter and table. With a tilt they're of the leveled
 - Which scans get `:off_scale`. That's compared with the plain version, and tried on simulated scales of many sizes that have been nudged, lowered or taken away.
 - That at any accepted tilt a carton gets no class whose maximum it misses, that none of the scale is charged for, and that a lone carton on the countertop gets no quote.
 - That what stands in a marked place, with the countertop that it hides, doesn't stop calibration, change a parcel's box or get it refused. Also that a carton that's partly in the place gets no class whose maximum it misses. Those were tried on simulated places and things of many sizes.
+- Which scans get `:too_thin`, and that on a slope a flat parcel gets no class whose maximum it misses. The first is compared with the plain version, and both are tried on simulated countertops and plates.
 - That a point turns back to within a millimeter.
 - Which scans get `:countertop_not_found`. That's compared with the plain version, and tried on whole frames, on ones that are cut anywhere, and on sensors that have moved.
 - Which class or face wins a tie, and that a bulge names the cheapest class that it reaches.
@@ -230,6 +238,7 @@ It's fastest when a point's neighbors are beside it in the scan. So scans that a
 | Or, if the scan isn't in rows, it's sorted into a grid | bands.stet, sorting.stet, grid.stet |
 | A polygon of extremes rules out all but the outline | polygon.stet, outline.stet |
 | Vectors try 1,024 headings on the outline, and the box is fitted to the best | search.stet, upright.stet |
+| On a slope, vectors count the points that would be too low at the parcel's lowest end | slope.stet |
 | A quote picks the class, and then counts what would stick out of each face | classes.stet, bulge.stet, faces.stet |
 
 The points are held as batches.stet, shares.stet and cloud.stet describe. footprint.stet says which box they should get, and each module's lemmas are in src/proofs/. To read a module without its proofs, run `stet doc FILE --code`.

@@ -23,6 +23,7 @@ import ./src/polygon { Corner }
 import ./src/scale { is_over_plate, reaches_plate }
 import ./src/search { snuggest_heading }
 import ./src/sighting { Sighting }
+import ./src/slope { is_too_thin }
 import ./src/specks { sift }
 import ./src/tilt { leveled_scan }
 import ./src/upright { between_is_inside, enclose, is_snug }
@@ -46,6 +47,8 @@ pub type Tenths = tilt.Tenths
 pub type Shift = tilt.Shift
 pub type ShiftPart = tilt.ShiftPart
 pub type Scale = scale.Scale
+pub type Slope = slope.Slope
+pub type SlopePart = slope.SlopePart
 pub type MarkedPlace = marked.MarkedPlace
 pub type CalibrationError = calibration.CalibrationError
 
@@ -86,7 +89,13 @@ pub fn calibrate_real(
   real_counter_from(empty_scan, clearance, has_scale, marked_place)
 }
 
-pub type ScanError = no_parcel | touches_edge | touches_place | countertop_not_found | off_scale
+pub type ScanError =
+  | no_parcel
+  | touches_edge
+  | touches_place
+  | countertop_not_found
+  | off_scale
+  | too_thin
 
 ScanError is Shown {
   fn text(self) -> Text {
@@ -98,6 +107,7 @@ ScanError is Shown {
       :countertop_not_found =>
         "the countertop isn't where it should be: scan again, and calibrate again if this persists"
       :off_scale => "put the parcel on the scale with nothing beside it, and calibrate again if the scale has moved"
+      :too_thin => "the parcel is too thin to be seen whole on this slope: measure it by hand, or level what it lies on and calibrate again"
     }
   }
 }
@@ -147,7 +157,7 @@ pub fn measure(scan: [Point], counter: Counter) -> Parcel fails ScanError {
   }
 
   // A scan is refused if nothing is left, or something that's left is at the edge or by the marked
-  // place. With no border or scale to check, any other is measured.
+  // place. With no border, scale or slope to check, any other is measured.
   claim if counter.scale is none { (fails :no_parcel) == left.is_empty() }
   claim if fails :no_parcel { left.is_empty() }
   claim if left.is_empty() { fails }
@@ -157,6 +167,7 @@ pub fn measure(scan: [Point], counter: Counter) -> Parcel fails ScanError {
       and any point in left { is_by_marked_place(point, counter, counter.edge_band) })
   claim if fails :countertop_not_found { counter.border is not none }
   claim if fails :off_scale { counter.scale is not none }
+  claim if fails :too_thin { counter.slope is not none }
   claim if succeeds and counter.scale is some(weighing) { is_over_plate(result.box, weighing) }
 
   claim if succeeds {
@@ -198,6 +209,7 @@ pub fn measure(scan: [Point], counter: Counter) -> Parcel fails ScanError {
     fail :off_scale
   }
 
+  if is_too_thin(cloud, counter) { fail :too_thin }
   ends = FarEnds.of(lid, box.heading)
   proof same_ends(ends, box.heading, lid, cloud.kept())
   Parcel { box, ends, cloud, counter }

@@ -5,8 +5,8 @@ import ./src/footprint { only_one_box }
 import ./tests/plain
 
 // They refuse the same scans for the same reasons, and otherwise give the same points and box. The
-// checks of the countertop and the scale are compared only by tests, and this shows that they
-// change no other answer.
+// checks of the countertop, the scale and the slope are compared only by tests, and this shows that
+// they change no other answer.
 pub fn measures_as_plain(scan: [Point], counter: Counter) -> Bool {
   claim result
 
@@ -22,6 +22,7 @@ pub fn measures_as_plain(scan: [Point], counter: Counter) -> Bool {
       :touches_place => expected is :touches_place
       :countertop_not_found => counter.border is not none and may_be_refused
       :off_scale => counter.scale is not none and may_be_refused
+      :too_thin => counter.slope is not none and expected is :measured(_, _)
     }
   }
 

@@ -8,6 +8,7 @@ import ./plane { Plane, countertop_plane }
 import ./plate { find_scale, highest_plate, least_plate_side, lowest_plate }
 import ./points { Point }
 import ./sighting { Sighting }
+import ./slope { Slope }
 import ./specks { retained, sift }
 import ./tilt { Tenths, Tilt, most_tilt, tenths_of }
 
@@ -81,13 +82,25 @@ pub fn real_counter_from(
   view = Layer.of(in_sight, depth)?.view(spacing) else fail :too_few_readings
   bare = Counter { ..Counter(depth, view, spacing), clearance, marked_place }
   if not has_scale {
-    return leveled_by(completed(bare, scan, countertop, spacing), tilt)
+    // All that leveling leaves of the countertop's slope is rounding.
+    counter = leveled_by(completed(bare, scan, countertop, spacing), tilt)
+    return if tilt.is_level() { counter } else { Counter { ..counter, slope: none } }
   }
 
-  (scale, plate) = find_scale(scan, bare, spacing, countertop.flatness(spacing).worst)
+  (scale, plate, flatness) = find_scale(scan, bare, spacing, countertop.flatness(spacing).worst)
   around = completed(bare, scan.filter(point => point.z >= depth - clearance), countertop, spacing)
-  counter = Counter { ..bare, border: around.border, scale }
-  leveled_by(with_height_margins(counter, plate), tilt)
+  top = plane_as_given(plate, readings, tilt) else fail :no_scale
+  slopes = (top.slope_x - plane.slope_x, top.slope_y - plane.slope_y)
+  slope = Slope.of(slopes, plate, flatness.noise, view)
+  counter = Counter { ..bare, border: around.border, scale, slope }
+  leveled_by(with_height_margins(counter, flatness), tilt)
+}
+
+// Leveling rounds whole stretches of a plate the same way, which would look like a slope. So this
+// goes by its readings as the sensor gave them.
+fn plane_as_given(plate: [Point], readings: [Point], tilt: Tilt) -> Plane? {
+  on_plate = Set.of(plate)
+  Plane.through(readings.filter(point => on_plate.has(tilt.leveled(point))))
 }
 
 // The place is in leveled millimeters, but what stands there mustn't sway the tilt. So a guess at
@@ -159,7 +172,7 @@ fn completed(counter: Counter, scan: [Point], countertop: Layer, spacing: Spacin
     looks_beyond: near is none,
   }
 
-  with_height_margins(Counter { ..counter, border }, flatness)
+  with_height_margins(Counter { ..counter, border, slope: flatness.slope }, flatness)
 }
 
 fn sighting_of(scan: [Point], counter: Counter) -> Sighting? {

@@ -57,6 +57,20 @@ pub fn Cloud.top(self) -> i16 {
   top
 }
 
+// Whether over half of the kept points pass a test.
+pub inline fn Cloud.most(self, test: fn(Point) -> Bool) -> Bool {
+  var needed = @size() / 2 + 1
+  for share in @shares {
+    for batch in share.batches {
+      passed = batch.select(test).count_ones()
+      if passed >= needed { return true }
+      needed -= passed
+    }
+  }
+
+  false
+}
+
 // Whether a kept point passes a test.
 pub inline fn Cloud.any(self, test: fn(Point) -> Bool) -> Bool {
   @shares.any(share => share.batches.any(batch => batch.select(test) != 0))

@@ -6,6 +6,7 @@ import ./cloud { Cloud }
 import ./marked { MarkedPlace, is_marked }
 import ./points { Point }
 import ./scale { Scale }
+import ./slope { Slope }
 import ./tilt { Tilt }
 
 // A distance in millimeters, no longer than a Point can express.
@@ -45,6 +46,8 @@ pub data Counter {
   scale: Scale? = none,
   // If there is one, no reading in it is retained.
   marked_place: MarkedPlace? = none,
+  // If what a parcel stands on has one, a parcel that's too thin to be seen whole is refused.
+  slope: Slope? = none,
 }
 
 // The depth of what a parcel stands on: the scale's plate, or else the countertop.

@@ -6,6 +6,7 @@ import ./counter { Distance, Micrometers, Spacing, View }
 import ./coverage { are_within, bounds_of, covered_view, spacing_of }
 import ./points { Point, lanes }
 import ./polygon { Corner }
+import ./slope { Slope }
 import ./surface { Surface }
 
 // The depth of a reading.
@@ -37,9 +38,9 @@ pub fn Layer.spans(self, point: Point) -> Bool {
     and @bounds.min_y * z <= point.y * @depth <= @bounds.max_y * z
 }
 
-// The standard deviation of a reading, how much deeper the lowest part is, and the most that slope
-// and noise together put a reading off.
-pub data Flatness { noise: Micrometers, hollow: Offset, worst: Offset }
+// The standard deviation of a reading, how much deeper the lowest part is, the most that slope and
+// noise together put a reading off, and the slope itself.
+pub data Flatness { noise: Micrometers, hollow: Offset, worst: Offset, slope: Slope? }
 
 type Offset = Int where 0 <= it < 32_767
 
@@ -49,7 +50,9 @@ pub fn Layer.flatness(self, spacing: Spacing) -> Flatness {
   var worst: Offset = 0
   for point in @readings { worst = max(worst, (point.z - @depth).abs()) }
 
-  Flatness { noise, hollow: surface.deepest_hollow(@depth, noise), worst }
+  (step_x, step_y) = surface.steps()
+  slope = Slope.of((step_x / F64(spacing), step_y / F64(spacing)), @readings, noise, @bounds)
+  Flatness { noise, hollow: surface.deepest_hollow(@depth, noise), worst, slope }
 }
 
 // The readings that are no further from `depth` than `distance`.

@@ -18,14 +18,14 @@ pub const least_plate_side = 100
 pub const lowest_plate = 15
 pub const highest_plate = 200
 
-// Returns the scale, and how flat its plate is. The counter is for the bare countertop, whose
-// readings are off by up to `noise`. The scan has none that are in its marked place.
+// Returns the scale, its plate's readings, and how flat they are. The counter is for the bare
+// countertop, whose readings are off by up to `noise`. The scan has none in its marked place.
 pub fn find_scale(
   scan: [Point],
   counter: Counter,
   spacing: Spacing,
   noise: Distance,
-) -> (Scale, Flatness) fails CalibrationError {
+) -> (Scale, List<Point>, Flatness) fails CalibrationError {
   (sieve, clearance) = (sieve_for(counter), counter.clearance)
   thing = retained(scan, sieve)
   solid = thing.points()
@@ -82,7 +82,8 @@ pub fn find_scale(
 
   plan = Plan { raster, cells, rim, bounds, noise: flatness.noise }
   scale = scale_with(countertop - depth, middle, plan)
-  (scale, Flatness { ..flatness, worst: worst_with_overhang(flatness, plane, outline, counter) })
+  worst = worst_with_overhang(flatness, plane, outline, counter)
+  (scale, inner, Flatness { ..flatness, worst })
 }
 
 // The place's own readings are left out, so this goes by how close the scale's come to it. They may

@@ -73,6 +73,32 @@ pub fn Surface.noise(self) -> Micrometers {
   if expected == 0.0 { 0 } else { micrometers((squares / expected).sqrt()) }
 }
 
+// How much deeper it is from one column to the next, and from one row to the next.
+pub fn Surface.steps(self) -> (F64, F64) {
+  (
+    median_step(@rows, @columns, (row, column) => @at(column, row)),
+    median_step(@columns, @rows, (column, row) => @at(column, row)),
+  )
+}
+
+// Fits a step to each line of cells, by least squares. A slope shows in most of them, and a hollow
+// doesn't.
+inline fn median_step(lines: Extent, length: Extent, cell_in: fn(Int, Int) -> Cell) -> F64 {
+  var steps = List<F64>()
+  for line in 0..lines {
+    var count = 0.0, x = 0.0, xx = 0.0, z = 0.0, xz = 0.0
+    for position in 0..length {
+      (cell, at) = (cell_in(line, position), F64(position))
+      (count, x, xx) = (count + cell.count, x + at * cell.count, xx + at * at * cell.count)
+      (z, xz) = (z + cell.total, xz + at * cell.total)
+    }
+
+    if count * xx > x * x { steps.push((count * xz - x * z) / (count * xx - x * x)) }
+  }
+
+  steps.sorted_by(step => step).get(steps.size / 2) else 0.0
+}
+
 // How far below `depth` the countertop's lowest part is, in whole millimeters. It tries squares
 // from 2 to 32 spacings wide, since a small one fits in a small hollow, and a large one has less
 // noise. Each counts only for what its noise can't explain.

@@ -19,6 +19,7 @@ fn outcome(scan: [Point], counter: Counter) -> plain.Outcome {
       :touches_place => :touches_place
       :countertop_not_found => :countertop_not_found
       :off_scale => :off_scale
+      :too_thin => :too_thin
     }
   }
 

@@ -14,6 +14,7 @@ fn outcome(scan: [Point], counter: Counter) -> plain.Outcome {
       :touches_place => :touches_place
       :countertop_not_found => :countertop_not_found
       :off_scale => :off_scale
+      :too_thin => :too_thin
     }
   }
 
@@ -143,6 +144,23 @@ test "so do a tilted sensor's scans, which are leveled first" (seed: u32) {
   scan = Sensor { spacing: 7.5, dust: 0.001, dropouts: 0.03, lean, seed }.scan([carton])
   expect outcome(scan, counter) == plain.measure(scan, counter)
   expect 40 <= measure(scan, counter).box.height <= 41
+}
+
+test "so do thin parcels on a slope" (seed: u32) {
+  var rng = random.new(seed)
+  overhead = Sensor { spacing: 15.0, noise: rng.float(), seed }
+  sloping = Countertop {
+    fall_x: F64(rng.between(-6, 6)) / 1000.0,
+    fall_y: F64(rng.between(-5, 5)) / 1000.0,
+  }
+
+  counter = calibrate(overhead.scan([], sloping))
+  (x, y) = (F64(rng.between(-200, 200)), F64(rng.between(-150, 150)))
+  for height in 6..10 {
+    scan =
+      overhead.scan([Block { length: 300.0, width: 200.0, height: F64(height), x, y }], sloping)
+    expect outcome(scan, counter) == plain.measure(scan, counter)
+  }
 }
 
 // It's somewhere in the view, or across its edge.

@@ -12,6 +12,7 @@ import ../src/footprint { is_smaller, is_snuggest, smaller_is_ordered, span, tow
 import ../src/points { Point }
 import ../src/polygon { Corner }
 import ../src/scale { Cell, Plan, Scale, inset_at, plan_of }
+import ../src/slope { Slope }
 import ../src/tilt { Shift, Tilt, leveled_scan }
 import ../src/upright { Heading, UprightBox, is_snug }
 
@@ -24,6 +25,7 @@ pub type Outcome =
   | touches_place
   | countertop_not_found
   | off_scale
+  | too_thin
 
 pub fn measure(scan: [Point], counter: Counter) -> Outcome {
   (outcome, readings) =
@@ -39,13 +41,29 @@ pub fn measure(scan: [Point], counter: Counter) -> Outcome {
     return :countertop_not_found
   }
 
-  scale = counter.scale else return outcome
   :measured(_, box) = outcome else return :off_scale
-  if has_other or misses_plate(readings, counter, scale) or not is_on_plate(points, box, scale) {
-    :off_scale
+  if counter.scale is some(scale)
+      and (has_other
+        or misses_plate(readings, counter, scale)
+        or not is_on_plate(points, box, scale)) {
+    return :off_scale
+  }
+
+  if counter.slope is some(slope) and is_too_thin(points, counter, slope) {
+    :too_thin
   } else {
     outcome
   }
+}
+
+// Most of the points are no more than 2 mm over the clearance, once they've slid down the slope as
+// far as any of them is. Heights here are in ten-thousandths of a millimeter.
+fn is_too_thin(points: [Point], counter: Counter, slope: Slope) -> Bool {
+  drops = points.map(p => Int(slope.x) * p.x + Int(slope.y) * p.y)
+  lowest = drops.max() else panic("there are points")
+  heights =
+    List.filled_by(points.size, i => 10_000 * (counter.base() - points[i].z) - (lowest - drops[i]))
+  2 * heights.count(height => height <= 10_000 * (counter.clearance + 2)) > points.size
 }
 
 // Something is over the clearance from both the countertop and the plate. It's where the plate
@@ -388,7 +406,44 @@ pub fn calibrate(empty_scan: [Point], clearance: Int) -> Counter fails Calibrati
     ..counter,
     height_margin: max(deepest_hollow(cells, depth, F64(noise) / 1000.0) + 1, 2),
     border: Border { longest_gap: 10 * spacing, levels, noise },
+    slope: slope_in(cells, spacing, countertop, bounds, F64(noise) / 1000.0),
   }
+}
+
+// It counts if it falls by over half a millimeter, and explains over four times the noise.
+fn slope_in(
+  cells: Map<(Int, Int), List<Int>>,
+  spacing: Int,
+  countertop: [Point],
+  bounds: View,
+  noise: F64,
+) -> Slope? {
+  var rows = Map<Int, List<(Int, Int)>>(), columns = Map<Int, List<(Int, Int)>>()
+  for (column, row), depths in cells {
+    rows.get_or_insert(row, []).append(depths.map(z => (column, z)))
+    columns.get_or_insert(column, []).append(depths.map(z => (row, z)))
+  }
+
+  (x, y) = (median_slope(rows.values(), spacing), median_slope(columns.values(), spacing))
+  fall = x.abs() * (Int(bounds.max_x) - bounds.min_x) + y.abs() * (Int(bounds.max_y) - bounds.min_y)
+  drops = countertop.map(p => x * p.x + y * p.y)
+  middle = mean(drops)
+  explained = drops.sum(drop => (F64(drop) - middle).powi(2)).sqrt() / 10_000.0
+  if fall > 5000 and explained > 4.0 * noise { Slope { x: i16(x), y: i16(y) } } else { none }
+}
+
+// Each line has its readings' cells along it, and their depths.
+fn median_slope(lines: [List<(Int, Int)>], spacing: Int) -> Int {
+  var slopes = List<Int>()
+  for line in lines {
+    (cells, depths) = (line.sum(((at, _)) => at), line.sum(((_, z)) => z))
+    spread = line.size * line.sum(((at, _)) => at * at) - cells * cells
+    if spread == 0 { continue }
+    step = F64(line.size * line.sum(((at, z)) => at * z) - cells * depths) / F64(spread)
+    slopes.push(whole(10_000.0 * (step / F64(spacing))).clamp(-10_000, 10_000))
+  }
+
+  slopes.sorted().get(slopes.size / 2) else 0
 }
 
 // The squares of each size overlap by half. One counts if four or more of its readings, and most of

@@ -27,7 +27,14 @@ pub data Block {
 }
 
 // How much deeper the countertop is for each millimeter of x and of y. What's on it goes with it.
-pub data Countertop { fall_x: F64 = 0.0, fall_y: F64 = 0.0, hollow: Hollow? = none }
+pub data Countertop { fall_x: F64 = 0.0, fall_y: F64 = 0.0, hollow: Hollow? = none, mat: Mat? = none }
+
+// A square of the countertop that returns no readings, with its middle at x and y.
+pub data Mat { x: F64 = 0.0, y: F64 = 0.0, side: F64 }
+
+fn Countertop.is_dark_at(self, x: F64, y: F64) -> Bool {
+  @mat is some(mat) and max((x - mat.x).abs(), (y - mat.y).abs()) <= mat.side / 2.0
+}
 
 // A square that's deeper than the rest by `drop`, with its middle at x and y.
 pub data Hollow { x: F64, y: F64, side: F64, drop: F64 }
@@ -113,6 +120,7 @@ pub fn Sensor.scan(self, blocks: [Block], countertop: Countertop = Countertop {}
         z = min(z, block.hit_depth(turns[i], x, y, base - block.lift) else z)
       }
 
+      is_dark = z == base and countertop.is_dark_at(x * z, y * z)
       z += countertop.drop_at(x * z, y * z)
 
       (beside, before) = (surface[max(column - 1, 0)], replace(edit surface[column], z))
@@ -123,7 +131,7 @@ pub fn Sensor.scan(self, blocks: [Block], countertop: Countertop = Countertop {}
       z += @noise * (2.0 * rng.float() - 1.0)
       if @bell_noise > 0.0 { z += @bell_noise * rng.normal() }
       if rng.chance(@dust) { z *= 0.2 + 0.7 * rng.float() }
-      if rng.chance(@dropouts) { z = 0.0 }
+      if rng.chance(@dropouts) or is_dark { z = 0.0 }
       points.push(Point { x: i16(whole(ray.0 * z)), y: i16(whole(ray.1 * z)), z: i16(whole(z)) })
     }
   }

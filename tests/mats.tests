@@ -1,0 +1,30 @@
+// A scale on a dark mat, which returns no readings.
+
+import parcel { Counter, Point, calibrate_real, measure }
+import ../demo/sensor { Block, Countertop, Mat, Sensor }
+import ./shop { class_for, leaning, plate }
+
+const packet = Block { length: 230.0, width: 160.0, height: 15.0, lift: 50.0 }
+
+// A scan with more blocks gets other noise.
+fn on_mat(blocks: [Block], seed: Int, dropouts: F64 = 0.0) -> List<Point> {
+  seeing = Sensor { ..leaning(0.0), dropouts, seed: seed + blocks.size }
+  seeing.scan(blocks, Countertop { mat: Mat { side: 440.0 } })
+}
+
+fn weighing(blocks: [Block], seed: Int) -> Counter {
+  calibrate_real(on_mat(blocks, seed + 100), has_scale: true)
+}
+
+test "a carton in the scale's place gets no quote, and one on the scale does" {
+  seed = each(0..6)
+  counter = weighing([plate], seed)
+  carton = Block { length: 200.0, width: 150.0, height: 70.0 }
+  expect measure(on_mat([carton], seed), counter) fails :off_scale
+  expect measure(on_mat([], seed), counter) fails :no_parcel
+
+  large = Block { ..packet, length: 450.0, width: 400.0, height: 100.0 }
+  expect class_for(on_mat([plate, packet], seed), counter) == "Letter"
+  expect class_for(on_mat([plate, packet], seed, dropouts: 0.05), counter) == "Letter"
+  expect class_for(on_mat([plate, large], seed), counter) == "Parcel"
+}

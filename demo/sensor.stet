@@ -27,7 +27,12 @@ pub data Block {
 }
 
 // How much deeper the countertop is for each millimeter of x and of y. What's on it goes with it.
-pub data Countertop { fall_x: F64 = 0.0, fall_y: F64 = 0.0, hollow: Hollow? = none, mat: Mat? = none }
+pub data Countertop {
+  fall_x: F64 = 0.0,
+  fall_y: F64 = 0.0,
+  hollow: Hollow? = none,
+  mat: Mat? = none,
+}
 
 // A square of the countertop that returns no readings, with its middle at x and y.
 pub data Mat { x: F64 = 0.0, y: F64 = 0.0, side: F64 }

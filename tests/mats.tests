@@ -28,3 +28,23 @@ test "a carton in the scale's place gets no quote, and one on the scale does" {
   expect class_for(on_mat([plate, packet], seed, dropouts: 0.05), counter) == "Letter"
   expect class_for(on_mat([plate, large], seed), counter) == "Parcel"
 }
+
+test "scattered lost readings refuse nothing, even if half are lost and the scale is nudged" {
+  (seed, nudge) = (each(0..4), each(0.0, 7.0))
+  blocks = [plate, packet].map(block => Block { ..block, x: nudge, y: -nudge })
+  expect class_for(on_mat(blocks, seed, dropouts: 0.5), weighing([plate], seed)) == "Letter"
+}
+
+test "nor does black tape, a black label, or a dark patch of the plate that calibration saw" {
+  counter = weighing([plate], 1)
+  scan = on_mat([plate, Block { ..packet, length: 450.0, width: 400.0, height: 100.0 }], 1)
+  taped = scan.filter(p => p.z > 950 or min(p.x.abs(), p.y.abs()) > 24)
+  labeled = scan.filter(p => max(p.x.abs(), p.y.abs()) > 110)
+  expect class_for(taped, counter) == "Parcel" and class_for(labeled, counter) == "Parcel"
+
+  patchy = [on_mat([plate], 1), on_mat([plate, packet], 1)].map(frame => {
+    frame.filter(p => p.x.abs() > 154 or not (100 < p.y.abs() < 145))
+  })
+
+  expect class_for(patchy[1], calibrate_real(patchy[0], has_scale: true)) == "Letter"
+}

@@ -1,7 +1,7 @@
 // A shop with a sensor that has a reading every 4 mm, and a table of two classes.
 
 import parcel { Counter, Point, ShippingClass, calibrate_real, measure }
-import ../demo/sensor { Block, Sensor }
+import ../demo/sensor { Block, Countertop, Sensor }
 
 pub const overhead = Sensor { spacing: 4.0 }
 
@@ -34,10 +34,14 @@ pub fn axis_of(seeing: Sensor) -> (F64, F64) {
 }
 
 // The blocks' places are from the sensor's axis. A scene with other blocks gets other noise.
-pub fn scene(seeing: Sensor, blocks: [Block]) -> List<Point> {
+pub fn scene(
+  seeing: Sensor,
+  blocks: [Block],
+  countertop: Countertop = Countertop {},
+) -> List<Point> {
   (x, y) = axis_of(seeing)
   placed = blocks.map(block => Block { ..block, x: block.x + x, y: block.y + y })
-  Sensor { ..seeing, seed: seeing.seed + blocks.size }.scan(placed)
+  Sensor { ..seeing, seed: seeing.seed + blocks.size }.scan(placed, countertop)
 }
 
 pub fn class_for(scan: [Point], counter: Counter) -> Text {

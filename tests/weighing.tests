@@ -1,15 +1,20 @@
 // Any scale, under any sensor. These know what was really on the counter, and nothing of how the
 // package tells.
 
-import parcel { Counter, Point, ScanError, measure }
+import parcel { Counter, Point, ScanError, calibrate_real, measure }
 import random { Rng }
-import ../demo/sensor { Block, Sensor }
+import ../demo/sensor { Block, Countertop, Mat, Sensor }
 import ./real { any_carton, any_leaning, expect_no_missed_maximum }
 import ./sensors { between, flaw, is_measured }
 import ./shop { axis_of, scene, with_scale }
 
 // The plate is the first of the scale's blocks.
-data Shop { seeing: Sensor, scale: List<Block>, counter: Counter }
+data Shop {
+  seeing: Sensor,
+  scale: List<Block>,
+  counter: Counter,
+  countertop: Countertop = Countertop {},
+}
 
 fn any_shop(edit rng: Rng) -> Shop {
   seeing = Sensor {
@@ -42,6 +47,14 @@ fn any_shop(edit rng: Rng) -> Shop {
   }
 
   Shop { seeing, scale, counter: with_scale(Sensor { ..seeing, dust: 0.0005 }, scale) }
+}
+
+// The same shop, calibrated with a dark mat under its scale.
+fn Shop.on_mat(self, edit rng: Rng) -> Shop {
+  (x, y) = axis_of(@seeing)
+  countertop = Countertop { mat: Mat { x, y, side: between(edit rng, 440.0, 500.0) } }
+  counter = calibrate_real(scene(@seeing, @scale, countertop), has_scale: true)
+  Shop { ..self, counter, countertop }
 }
 
 // Puts a block so far along and across another, from its middle.
@@ -90,7 +103,7 @@ fn Shop.scan(self, edit rng: Rng, blocks: [Block]) -> List<Point> {
     seed: rng.below(1 << 32),
   }
 
-  var scan = scene(later, blocks)
+  var scan = scene(later, blocks, @countertop)
   if rng.chance(0.2) { rng.shuffle(edit scan) }
   scan
 }
@@ -209,4 +222,29 @@ test "a carton gets no quote on a plate that's 2 mm lower, or in the scale's pla
   drop = 2.0 + flaw(edit rng, 8.0).abs()
   sunk = (shop.scale + [small]).map(block => Block { ..block, lift: block.lift - drop })
   expect measure(shop.scan(edit rng, sunk), shop.counter) fails :off_scale
+}
+
+test "on a dark mat, a carton is quoted on the scale, and not in its place" (seed: u32) {
+  var rng = random.new(seed)
+  shop = any_shop(edit rng).on_mat(edit rng)
+  loaded = shop.nudged(edit rng) + [shop.any_load(edit rng)]
+  expect measure(shop.scan(edit rng, loaded), shop.counter) succeeds
+
+  // It's of any length. On either side it leaves five spacings of the plate's place in sight, along
+  // both x and y, even if its lid is seen from aside.
+  plate = shop.scale[0]
+  (above, base) = (between(edit rng, 8.0, 60.0), F64(shop.counter.base()))
+  slant = if plate.shape is :cuboid and plate.degrees == 0.0 { 1.0 } else { 1.42 }
+  in_sight = 5.0 * slant * F64(shop.counter.edge_band) + above / 2.0
+  width = (plate.width - in_sight) * (base - above) / base
+  if width < 20.0 { return }
+  carton = Block {
+    ..plate,
+    length: between(edit rng, 30.0, 300.0),
+    width: between(edit rng, 20.0, width),
+    height: plate.height + above,
+    shape: :cuboid,
+  }
+
+  expect measure(shop.scan(edit rng, [carton]), shop.counter) fails :off_scale
 }

@@ -20,6 +20,7 @@
 14. With no place marked, every answer is as it was before a place could be marked, except where another of these rules calls for a change.
 15. A parcel that reaches into the marked place, or comes within the edge band of it, gets no quote.
 16. On any slope that calibration accepts, a flat parcel that's thicker than the clearance never gets a class whose maximum it misses.
+17. With a scale, a dark mat never gets a quote for a lone carton that stands on it, within README.md's limits.
 
 ## Other rules
 - Everything that's retained goes in one box, so a pen that's left beside the parcel makes it larger. So do four or more specks close together, and stray readings that trail from a rim.

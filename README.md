@@ -111,12 +111,14 @@ Heights, the clearance and the height margins are then from the plate. A parcel 
 - the middle of its box isn't over the plate, to within a spacing or two.
 - something beside the scale is more than the clearance above the countertop, and more than the clearance below the plate. So is the wall of a taller thing, if the sensor sees it.
 - what shows where the plate should be is 2 mm or more lower.
+- too much of the plate's place returns no readings, as when the scale has been taken off a dark mat. Black film can cause that too.
 
-Noise, dust, lost readings, strays along a rim, and nudging the scale by less than the edge band don't cause that. The other refusals come first, except that something low beside the scale doesn't get `:no_parcel`.
+Noise, dust, scattered lost readings, strays along a rim, and nudging the scale by less than the edge band don't cause that. The other refusals come first, except that something low beside the scale doesn't get `:no_parcel`.
 
 **The smallest thing that's noticed** is four readings within the speck reach of each other. That's two spacings by two, or 10 x 10 mm for a tilted sensor with a reading every 4 mm, and a pen that's one reading wide is enough. The distances below are along x and y, where the sensor's rays cross the plate's level.
 - It may be missed within three spacings of the plate or the parcel, where it looks like strays. It may be within five of the scale's walls and lower parts too, unless it's more than the clearance above them.
 - A drop is looked for from about six spacings inside the plate's rim. If it's within the clearance, it has to be of all that shows there or of a square of 16 spacings, and over five times the noise that's left after averaging. Nearer the rim, the countertop has to show along three quarters of it.
+- **Of the plate's place, a fifth of a band inside its rim may return no readings,** and so may all the rest. The band is from one to four spacings in, and a stretch counts if it's dark right across, for three spacings or more. One that was dark at calibration doesn't count. So on a dark mat, a carton that reaches into four fifths of that band is taken to be on the scale, and so is one beside a scale that has moved but still covers that much.
 - **A parcel that hides the scale's whole place is taken to be on it.** So is one that hides just the plate's place, or all but such a strip at its rim. If the scale has gone, that parcel is measured too low by the plate's height, with no warning, even if the keypad's place is bare.
 - A taller thing whose wall the sensor doesn't see goes in the box with the parcel, as on a bare counter.
 
@@ -177,7 +179,7 @@ These hold for every scan, counter and table. With a tilt they're of the leveled
 ## What's only tested
 
 - The settings that calibration gives, and which scans it refuses. For `calibrate`, these are compared with the plain version. For `calibrate_real`, they're compared with the simulated sensors and scales that made the scans.
-- Which scans get `:off_scale`. That's compared with the plain version, and tried on simulated scales of many sizes that have been nudged, lowered or taken away.
+- Which scans get `:off_scale`. That's compared with the plain version, and tried on simulated scales of many sizes that have been nudged, lowered or taken away, also from a dark mat.
 - That at any accepted tilt a carton gets no class whose maximum it misses, that none of the scale is charged for, and that a lone carton on the countertop gets no quote.
 - That what stands in a marked place, with the countertop that it hides, doesn't stop calibration, change a parcel's box or get it refused. Also that a carton that's partly in the place gets no class whose maximum it misses. Those were tried on simulated places and things of many sizes.
 - Which scans get `:too_thin`, and that on a slope a flat parcel gets no class whose maximum it misses. The first is compared with the plain version, and both are tried on simulated countertops and plates.

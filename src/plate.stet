@@ -80,7 +80,8 @@ pub fn find_scale(
     if inset == 1 { rim.push(cell) }
   }
 
-  plan = Plan { raster, cells, rim, bounds, noise: flatness.noise }
+  ring = ring_of(insets, cells_near(top.points(), raster), raster)
+  plan = Plan { raster, cells, rim, ring, bounds, noise: flatness.noise }
   scale = scale_with(countertop - depth, middle, plan)
   worst = worst_with_overhang(flatness, plane, outline, counter)
   (scale, inner, Flatness { ..flatness, worst })
@@ -149,6 +150,34 @@ fn insets_of(outline: UprightBox, lower: [Point], raster: Raster) -> List<u8> {
   }
 
   insets
+}
+
+// Which cells have one of the points in them, or next to them. Scattered lost readings leave none
+// out.
+fn cells_near(points: [Point], raster: Raster) -> List<Bool> {
+  claim result.size == raster.size()
+
+  var is_near = List.filled(raster.size(), false)
+  for point in points {
+    raster.each_around(raster.cell_at(point), 1, cell => { is_near[cell] = true })
+  }
+
+  is_near
+}
+
+// A nudge may uncover two cells, so the ring is the third, or the last that a small plate has. It
+// leaves out a dark patch of the plate.
+fn ring_of(insets: [u8], shows_plate: [Bool], raster: Raster) -> List<(i32, i32)> {
+  require insets.size == raster.size() and shows_plate.size == raster.size()
+  claim every place in result { raster.has(place) }
+
+  wanted = min(insets.max() else never, slack - 1)
+  var ring = List<(i32, i32)>()
+  for cell, inset in insets {
+    if inset == wanted and shows_plate[cell] { ring.push(raster.place_of_cell(cell)) }
+  }
+
+  ring
 }
 
 // A nudge may bring any part of the scale to a cell near it. So each cell allows for the highest of

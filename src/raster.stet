@@ -51,7 +51,7 @@ fn cell_along(coordinate: i16, depth: Depth, countertop: Depth, side: CellSide) 
 
 pub inline fn Raster.size(self) -> Size { @columns * @rows }
 
-pub spec fn Raster.has(self, place: (i32, i32)) -> Bool {
+pub fn Raster.has(self, place: (i32, i32)) -> Bool {
   0 <= place.0 < @columns and 0 <= place.1 < @rows
 }
 
@@ -78,6 +78,13 @@ pub inline fn Raster.cell_at(self, point: Point) -> Size {
   claim result < @size()
 
   @cell_of(@place_of(point))
+}
+
+pub inline fn Raster.place_of_cell(self, cell: Size) -> (i32, i32) {
+  require cell < @size()
+  claim @has(result)
+
+  (i32(cell % @columns), i32(cell / @columns))
 }
 
 // A tile is a square of 8 cells by 8, with a bit for each.
@@ -121,11 +128,7 @@ pub inline fn Raster.any_place_around(
 pub inline fn Raster.any_around(self, cell: Size, reach: u8, test: fn(Size) -> Bool) -> Bool {
   require cell < @size()
 
-  @any_place_around(
-    (i32(cell % @columns), i32(cell / @columns)),
-    reach,
-    place => test(@cell_of(place)),
-  )
+  @any_place_around(@place_of_cell(cell), reach, place => test(@cell_of(place)))
 }
 
 // Calls `visit` with each of those cells.
@@ -155,7 +158,7 @@ pub inline fn Raster.joined(
     invariant joined.size == @size() and every other in pending { other < @size() }
     decreases pending.size + joined.count(is_joined => not is_joined)
 
-    _ = @any_place_around((i32(cell % @columns), i32(cell / @columns)), reach, place => {
+    _ = @any_place_around(@place_of_cell(cell), reach, place => {
       next = @cell_of(place)
       if not joined[next] and is_open(place) {
         joined[next] = true

@@ -30,11 +30,17 @@ pub data Plan {
   cells: List<Cell>,
   // The cells that have an inset of 1.
   rim: List<Size>,
+  // The columns and rows of a ring of cells inside the rim. Each has readings of the plate in it or
+  // next to it, however the scale is nudged.
+  ring: List<(i32, i32)>,
   // The plate is within this, at its own depth.
   bounds: View,
   // The standard deviation of a reading of the plate.
   noise: Micrometers,
-} where cells.size == raster.size() and rim.all(cell => cell < raster.size())
+}
+  where cells.size == raster.size()
+    and rim.all(cell => cell < raster.size())
+    and ring.all(place => raster.has(place))
 
 pub data Cell {
   // How many cells in from the plate's rim it is, counting itself. It's 0 off the plate, and stops

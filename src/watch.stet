@@ -36,6 +36,8 @@ pub type Watch {
 data Tile {
   // A bit for each cell that has a reading that isn't low, unless it's always plate.
   covered: u64 = 0,
+  // A bit for each cell that has a low reading.
+  uncovered: u64 = 0,
   // The readings at the plate's level where there's always plate, and by how many micrometers
   // they're too deep in all. It would take over 2^37 of them to wrap.
   count: Int = 0,
@@ -43,7 +45,8 @@ data Tile {
 }
 
 inline fn Tile.add(edit self, other: Tile) {
-  (@covered, @count, @drop) = (@covered | other.covered, @count +% other.count, @drop +% other.drop)
+  (@covered, @uncovered) = (@covered | other.covered, @uncovered | other.uncovered)
+  (@count, @drop) = (@count +% other.count, @drop +% other.drop)
 }
 
 pub fn Watch.new(scale: Scale, counter: Counter) -> Watch {
@@ -121,12 +124,13 @@ inline fn Watch.note(edit self, batch: Batch, ground: i16) {
   // What's in the marked place isn't beside the scale. A ray that gets there by way of the plate's
   // place still shows that the plate has gone.
   unmarked = without_marked(batch, @marked_place).kept
-  @cover(unmarked & ~inner & ~low, tiles, bits)
+  @mark(unmarked & ~inner & ~low, tiles, bits, (edit tile, bit) => { tile.covered |= bit })
   if low == 0 { return }
 
   bare = batch.select(point => point.z >= ground)
   clearance = i32(@clearance)
   above = masks.bitmask_x32(k => -(i32(batch.zs[k]) + clearance) > depths[k])
+  @mark(low, tiles, bits, (edit tile, bit) => { tile.uncovered |= bit })
   each_lane(low & inner, k => @instead.push(batch.at(k)))
   each_lane(low & ~bare & above & unmarked, k => @beside.push(batch.at(k)))
   each_lane(low & bare, k => {
@@ -134,7 +138,14 @@ inline fn Watch.note(edit self, batch: Batch, ground: i16) {
   })
 }
 
-inline fn Watch.cover(edit self, chosen: u32, tiles: [i32; lanes], bits: [i32; lanes]) {
+// Calls `set` with each chosen lane's tile, and its cell's bit.
+inline fn Watch.mark(
+  edit self,
+  chosen: u32,
+  tiles: [i32; lanes],
+  bits: [i32; lanes],
+  set: fn(edit Tile, u64),
+) {
   proved require every tile in tiles { 0 <= tile < @tiles.size }
 
   var left = chosen
@@ -142,7 +153,7 @@ inline fn Watch.cover(edit self, chosen: u32, tiles: [i32; lanes], bits: [i32; l
     decreases left
 
     lane = left.trailing_zeros()
-    @tiles[tiles[lane]].covered |= u64(1) << (bits[lane] & 63)
+    set(edit @tiles[tiles[lane]], u64(1) << (bits[lane] & 63))
     left &= left - 1
   }
 }
@@ -207,8 +218,15 @@ inline fn Watch.is_covered(self, place: (i32, i32)) -> Bool {
   (@tiles[@plan.raster.tile_of(place)].covered >> bit_of(place)) & 1 == 1
 }
 
-// Whether what shows in the plate's place is lower than it was. A nudge uncovers no more than half
-// of its rim, whichever way it's pushed or turned.
+inline fn Watch.has_reading(self, place: (i32, i32)) -> Bool {
+  proved require @plan.raster.has(place)
+
+  tile = @tiles[@plan.raster.tile_of(place)]
+  ((tile.covered | tile.uncovered) >> bit_of(place)) & 1 == 1
+}
+
+// Whether what shows in the plate's place is lower than it was, or too little shows. A nudge
+// uncovers no more than half of its rim, whichever way it's pushed or turned.
 pub fn Watch.misses_plate(self, counter: Counter) -> Bool {
   var whole = Tile {}
   for tile in @tiles { whole.add(tile) }
@@ -216,6 +234,17 @@ pub fn Watch.misses_plate(self, counter: Counter) -> Bool {
     or @has_sunk(whole)
     or @tiles.any(tile => @has_sunk(tile))
     or (4 * @bare_rim.size > 3 * @plan.rim.size and 4 * Set.of(@bare_rim).size > 3 * @plan.rim.size)
+    or @has_gone_dark()
+}
+
+// Lost readings may be a mat where the plate was. A carton that stands there leaves the outside of
+// that place in sight, so only the ring counts. A fifth is less than one side of a square plate,
+// and more than a strip of black tape.
+fn Watch.has_gone_dark(self) -> Bool {
+  raster = @plan.raster
+  dark =
+    @plan.ring.count(place => not raster.any_place_around(place, 1, near => @has_reading(near)))
+  5 * dark > @plan.ring.size
 }
 
 // A drop of 2 mm has to be told from the 1 mm by which the sensor may have moved. The line is

@@ -1,6 +1,6 @@
 import parcel { Counter, MarkedPlace, Point, View, calibrate, calibrate_real, measure }
 import random { Rng }
-import ../demo/sensor { Block, Countertop, Sensor, Shape }
+import ../demo/sensor { Block, Countertop, Mat, Sensor, Shape }
 import ../src/tilt { Tilt }
 import ./plain
 
@@ -249,7 +249,9 @@ test "so does whatever is on a scale or around it, with any points and settings"
     blocks.push(any_block_by(edit rng, marked_place))
   }
 
-  var scan = Sensor { ..overhead, dust: 0.002, dropouts: 0.05 }.scan(blocks) + points
+  var countertop = Countertop {}
+  if rng.chance(0.3) { countertop.mat = Mat { side: F64(rng.between(100, 450)) } }
+  var scan = Sensor { ..overhead, dust: 0.002, dropouts: 0.05 }.scan(blocks, countertop) + points
   if rng.chance(0.3) { rng.shuffle(edit scan) }
   expect outcome(scan, counter) == plain.measure(scan, counter)
 }

@@ -111,7 +111,7 @@ fn place_under(point: Point, plan: Plan) -> (Int, Int) {
 
 // Where there's always plate, something is over the clearance lower, or a square or all of it is
 // over 1.25 mm lower and that's five times the noise. Or over three quarters of the rim is
-// countertop.
+// countertop, or over a fifth of the ring has no reading within a cell.
 fn misses_plate(readings: [Point], counter: Counter, scale: Scale) -> Bool {
   (plan, clearance) = (plan_of(scale), counter.clearance)
   inner = readings.filter(point => is_always_plate(point, plan))
@@ -122,6 +122,11 @@ fn misses_plate(readings: [Point], counter: Counter, scale: Scale) -> Bool {
   bare_rim = readings
     .filter(p => p.z - scale.depth > clearance and counter.depth - p.z <= clearance)
     .filter(p => cell_under(p, plan).inset == 1)
+  seen = readings.filter(p => p.z - scale.depth > clearance or not is_marked(p, counter))
+  lit = around(
+    Set.of(seen.filter(p => cell_under(p, plan).inset > 0).map(p => place_under(p, plan))),
+    1,
+  )
   not without_specks(lower, counter.speck_reach, counter.speck_neighbors).is_empty()
     or (squares.values() + [level]).any(square => {
       square.size > 3
@@ -129,6 +134,7 @@ fn misses_plate(readings: [Point], counter: Counter, scale: Scale) -> Bool {
           > max(1250.0, 5.0 * F64(plan.noise) / F64(square.size).sqrt())
     })
     or 4 * Set.of(bare_rim.map(point => plan.raster.cell_at(point))).size > 3 * plan.rim.size
+    or 5 * plan.ring.count(((column, row)) => not lit.has((Int(column), Int(row)))) > plan.ring.size
 }
 
 // The box's middle is over the plate. The points reach four cells onto it, or as far as its middle

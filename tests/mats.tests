@@ -48,3 +48,11 @@ test "nor does black tape, a black label, or a dark patch of the plate that cali
 
   expect class_for(patchy[1], calibrate_real(patchy[0], has_scale: true)) == "Letter"
 }
+
+test "a carton that stands beside a round plate gets no quote" {
+  (seed, round) = (each(0..6), Block { ..plate, length: 300.0, shape: :drum })
+  counter = weighing([round], seed)
+  carton = Block { length: 200.0, width: 60.0, height: 70.0, y: 182.0 }
+  expect measure(on_mat([round, carton], seed), counter) fails :off_scale
+  expect class_for(on_mat([round, packet], seed), counter) == "Letter"
+}

@@ -2,9 +2,10 @@
 
 import parcel { Counter, Point, calibrate_real, measure }
 import ../demo/sensor { Block, Countertop, Mat, Sensor }
-import ./shop { class_for, leaning, plate }
+import ./shop { class_for, leaning, noisy_scan, plate }
 
 const packet = Block { length: 230.0, width: 160.0, height: 15.0, lift: 50.0 }
+const round = Block { ..plate, length: 300.0, shape: :drum }
 
 // A scan with more blocks gets other noise.
 fn on_mat(blocks: [Block], seed: Int, dropouts: F64 = 0.0) -> List<Point> {
@@ -50,9 +51,25 @@ test "nor does black tape, a black label, or a dark patch of the plate that cali
 }
 
 test "a carton that stands beside a round plate gets no quote" {
-  (seed, round) = (each(0..6), Block { ..plate, length: 300.0, shape: :drum })
+  seed = each(0..6)
   counter = weighing([round], seed)
   carton = Block { length: 200.0, width: 60.0, height: 70.0, y: 182.0 }
   expect measure(on_mat([round, carton], seed), counter) fails :off_scale
   expect class_for(on_mat([round, packet], seed), counter) == "Letter"
+}
+
+test "nor does one in the corner of a mat that's no larger than that plate" {
+  seeing = Sensor { ..leaning(0.0), seed: each(0..6) }
+  snug = Countertop { mat: Mat { side: 316.0 } }
+  counter = calibrate_real(seeing.scan([round], snug), has_scale: true)
+  carton = Block { length: 30.0, width: 30.0, height: 70.0, x: 125.0, y: 125.0 }
+  expect measure(seeing.scan([round, carton], snug), counter) fails :off_scale
+}
+
+test "with no mat, a dark strip from the plate's rim to its middle is still plate" {
+  scans = [noisy_scan([plate], 1), noisy_scan([plate, packet], 1)].map(scan => {
+    scan.filter(p => (p.z - 950).abs() > 2 or p.x < -30 or p.y.abs() > 30)
+  })
+
+  expect class_for(scans[1], calibrate_real(scans[0], has_scale: true)) == "Letter"
 }

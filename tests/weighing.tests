@@ -248,3 +248,23 @@ test "on a dark mat, a carton is quoted on the scale, and not in its place" (see
 
   expect measure(shop.scan(edit rng, [carton]), shop.counter) fails :off_scale
 }
+
+test "nor is one quoted that stands on the mat beside a plate of any shape" (seed: u32) {
+  var rng = random.new(seed)
+  var bare = any_shop(edit rng)
+
+  // It's round, or has an arm that's as high.
+  plate = Block { ..bare.scale[0], length: 240.0, width: 240.0, height: 50.0, shape: :drum }
+  arm = from_middle(Block { ..plate, width: 80.0, shape: :cuboid }, plate, 60.0 * rng.float(), 0.0)
+  bare.scale = copy [plate, arm][..rng.between(1, 2)]
+  shop = bare.on_mat(edit rng)
+  for _ in 0..4 {
+    (way, distance) = (between(edit rng, 0.5, 5.8), between(edit rng, 136.0, 150.0))
+    small = Block { ..plate, length: 30.0, width: 30.0, height: between(edit rng, 58.0, 120.0) }
+    carton = from_middle(small, plate, distance * way.cos(), distance * way.sin())
+    expect not is_measured(shop.scan(edit rng, shop.scale + [carton]), shop.counter)
+  }
+
+  loaded = shop.nudged(edit rng) + [shop.any_load(edit rng)]
+  expect measure(shop.scan(edit rng, loaded), shop.counter) succeeds
+}

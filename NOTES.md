@@ -37,6 +37,7 @@
 - A side that's nearer than it was, by no more than the clearance, isn't a move unless it shifts the average of the four. So a thin envelope at the edge of the view seldom stops a quote.
 - A tilt is rounded to a tenth of a degree before it's judged, so 10.04 is accepted. That refusal comes before the others.
 - A plate may be three quarters of a millimeter outside its heights, and two spacings short of its sides, since the sensor can't tell. It may be round or turned.
+- A dark patch of the plate is plate, unless it joins a dark mat at the rim. Then a parcel's middle can't be over it, and it's `:no_scale` if it takes in the plate's middle.
 - To calibration, anything within about two spacings of the scale is part of it. A part that's within the clearance of the plate's height is plate, and a flat parcel that's left on the scale is taken for the plate.
 - A parcel also has to reach three or four spacings onto the plate, or it's off the scale. Otherwise a thin carton could stand on the countertop that a nudge uncovers.
 - Something that lies on the keypad counts as beside the scale, if it's more than the clearance above that and below the plate.

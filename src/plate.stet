@@ -12,7 +12,7 @@ import ./scale { Cell, Plan, Scale, scale_with, slack }
 import ./search { snuggest_heading }
 import ./sighting { Tally }
 import ./specks { retained }
-import ./upright { UprightBox, enclose }
+import ./upright { Heading, UprightBox, enclose }
 
 pub const least_plate_side = 100
 pub const lowest_plate = 15
@@ -53,7 +53,8 @@ pub fn find_scale(
   outline = outline_of(top) else fail :no_scale
   lower = retained(solid.filter(point => point.z > depth + clearance), sieve).points()
   ground = within(scan, countertop, clearance)
-  insets = insets_of(outline, lower + ground, raster)
+  mat = mat_around(top.points(), lower + ground, raster) else fail :no_scale
+  insets = insets_of(outline, lower + ground, mat, raster)
 
   // At its rim, a plate's readings are mixed with those of its walls.
   inner = top.points().filter(point => point.z > 0 and insets[raster.cell_at(point)] >= 2)
@@ -127,17 +128,47 @@ fn outline_of(top: Cloud) -> UprightBox? {
   enclose(points, snuggest_heading(top.outline), 32_767)
 }
 
-// Each cell's inset. A plate needn't fill its outline, so a cell with a lower reading is off it
-// too.
-fn insets_of(outline: UprightBox, lower: [Point], raster: Raster) -> List<u8> {
+// Which cells may be a dark mat. That's any stretch with no readings that reaches out of the
+// octagon around the plate, as a dark patch of the plate itself doesn't.
+fn mat_around(plate: [Point], lower: [Point], raster: Raster) -> List<Bool>? {
+  claim if result is some(mat) { mat.size == raster.size() }
+
+  if plate.is_empty() { return none }
+  square = enclose(plate, Heading { dx: 1, dy: 0 }, 32_767)
+  diamond = enclose(plate, Heading { dx: 1, dy: 1 }, 32_767)
+  is_lit = cells_near(plate + lower, raster)
+  var start = List<Size>()
+  for cell in 0..raster.size() {
+    if is_lit[cell] or (has_cell(square, cell, raster) and has_cell(diamond, cell, raster)) {
+      continue
+    }
+
+    start.push(cell)
+  }
+
+  // These stop a cell short of any reading.
+  is_dark = raster.joined(start, 1, place => not is_lit[raster.cell_of(place)])
+  List.filled_by(raster.size(), cell => raster.any_around(cell, 1, near => is_dark[near]))
+}
+
+// Whether the cell's middle is in a box that's as deep as any point.
+fn has_cell(box: UprightBox, cell: Size, raster: Raster) -> Bool {
+  require cell < raster.size()
+
+  (x, y) = raster.middle_of(cell)
+  i16.of(x) is some(across)
+    and i16.of(y) is some(down)
+    and box.contains(Point { x: across, y: down, z: 32_767 })
+}
+
+// Each cell's inset. A plate needn't fill its outline, so a cell that has a lower reading, or may
+// be a mat, is off it too.
+fn insets_of(outline: UprightBox, lower: [Point], mat: [Bool], raster: Raster) -> List<u8> {
+  require mat.size == raster.size()
   claim result.size == raster.size()
 
   var insets = List.filled_by(raster.size(), cell => {
-    (x, y) = raster.middle_of(cell)
-    is_inside = i16.of(x) is some(across)
-      and i16.of(y) is some(down)
-      and outline.contains(Point { x: across, y: down, z: 32_767 })
-    u8(Int(is_inside))
+    u8(Int(has_cell(outline, cell, raster) and not mat[cell]))
   })
 
   for point in lower { insets[raster.cell_at(point)] = 0 }

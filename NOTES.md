@@ -31,7 +31,7 @@
 - If classes tie on price, the first in the table wins. A class with no limits takes anything.
 - A bulge is the smallest part of the parcel that, pressed in from one face of the box, would bring it into a cheaper class. More than a quarter of the points doesn't count. So the whole end of a plain carton that's too long does count, and so may the noise on a flat lid that's just too high.
 - A bulge is only as deep as it takes to reach some cheaper class. If that reaches several, it names the cheapest.
-- Calibration refuses a scan that shows a second surface, even a lower one such as the floor, since it can't tell a countertop from a large parcel's lid. Crop the floor out, or give the numbers to `Counter`.
+- Calibration refuses a scan that shows a second surface, even a lower one such as the floor, since it can't tell a countertop from a large parcel's lid. That comes before a view that's too small, or a missing scale. Crop the floor out, or give the numbers to `Counter`.
 - Against a minimum, one stray that's within the clearance raises the height margin for every parcel. Against a maximum it takes four or more close together, and only a countertop that's deeper counts, since a hump can't make a parcel read low.
 - The view is a rectangle whose sides run along x and y. Calibration cuts it down until it has readings all along each side, so a sensor that's turned or tilted loses some of what it sees. So does a dark mat that lies across the edge, and if no view is left, that's `:too_few_readings`.
 - A side that's nearer than it was, by no more than the clearance, isn't a move unless it shifts the average of the four. So a thin envelope at the edge of the view seldom stops a quote.
@@ -39,6 +39,7 @@
 - A plate may be three quarters of a millimeter outside its heights, and two spacings short of its sides, since the sensor can't tell. It may be round or turned.
 - A dark patch of the plate is plate, unless it joins a dark mat at the rim. Then a parcel's middle can't be over it, and it's `:no_scale` if it takes in the plate's middle.
 - To calibration, anything within about two spacings of the scale is part of it. A part that's within the clearance of the plate's height is plate, and a flat parcel that's left on the scale is taken for the plate.
+- So a board that lies against the scale is part of it, and gets `:no_scale` if it reaches the edge. It's `:not_empty_and_level` instead if it also fills over a fifth of the scan.
 - A parcel also has to reach three or four spacings onto the plate, or it's off the scale. Otherwise a thin carton could stand on the countertop that a nudge uncovers.
 - Something that lies on the keypad counts as beside the scale, if it's more than the clearance above that and below the plate.
 - If the scale has gone, an empty counter gets `:no_parcel`, and a low packet in its place gets `:off_scale`. A missing keypad doesn't show that it has gone.

@@ -104,6 +104,7 @@ if quote.bulge is some(bulge) { draw(bulge.points.map(point => counter.tilt.unle
 **The tilt** may be in any direction, and up to 10.0 degrees. Retained points, corners, bulges and the counter's own numbers are in leveled whole millimeters, as from a sensor in the same place that looks straight down. `counter.tilt.unleveled(point)` turns a point back, to within a millimeter on each axis.
 - Leveling rounds each point again, so each margin is 1 mm larger, and the clearance needs that much to spare over the noise. The spacing is that of the far side, where the readings are furthest apart.
 - A tilt that's too slight to move any reading changes nothing. Without a scale, you then get the settings that `calibrate` gives.
+- **The thinnest board that calibration notices is 1 mm thicker than the clearance,** or 2 mm if the sensor is tilted, coarse, or off by over 1 mm. It gets `:not_empty_and_level`. A thinner one that's wide may be taken for a slight tilt, with wider height margins. One that fills the whole scan is taken for the countertop.
 
 **The scale** is the one raised thing in the empty scan, and is clear of the edge. Its plate is its highest part: flat to within the clearance, at least 100 x 100 mm, and 15 to 200 mm high. Lower parts that adjoin it, such as a keypad, belong to it. Without such a scale calibration fails with `:no_scale`. A second thing, or a scale that wasn't asked for, is `:not_empty_and_level`.
 
@@ -179,6 +180,7 @@ These hold for every scan, counter and table. With a tilt they're of the leveled
 ## What's only tested
 
 - The settings that calibration gives, and which scans it refuses. For `calibrate`, these are compared with the plain version. For `calibrate_real`, they're compared with the simulated sensors and scales that made the scans.
+- That a board is refused, and that a tray in the marked place doesn't change the tilt. Those were tried on simulated boards and trays of many sizes.
 - Which scans get `:off_scale`. That's compared with the plain version, and tried on simulated scales of many sizes that have been nudged, lowered or taken away, also from a dark mat.
 - That at any accepted tilt a carton gets no class whose maximum it misses, that none of the scale is charged for, and that a lone carton on the countertop gets no quote.
 - That what stands in a marked place, with the countertop that it hides, doesn't stop calibration, change a parcel's box or get it refused. Also that a carton that's partly in the place gets no class whose maximum it misses. Those were tried on simulated places and things of many sizes.

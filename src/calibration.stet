@@ -2,7 +2,8 @@
 
 import ./border { has_any_gap }
 import ./counter { Border, Counter, Distance, Sieve, Spacing, is_near_view, sieve_for }
-import ./layer { Depth, Flatness, Layer, depths_within, median_depth, within }
+import ./counter { default_neighbors, speck_reach_for }
+import ./layer { Depth, Flatness, Layer, median_depth, within }
 import ./marked { MarkedPlace, is_marked }
 import ./plane { Plane, countertop_plane }
 import ./plate { find_scale, highest_plate, least_plate_side, lowest_plate }
@@ -39,6 +40,7 @@ pub fn counter_from(empty_scan: [Point], clearance: Distance) -> Counter fails C
   depth = median_depth(empty_scan) else fail :too_few_readings
   countertop = Layer.of(within(empty_scan, depth, clearance), depth) else fail :too_few_readings
   spacing = countertop.spacing() else fail :too_few_readings
+  check_empty(empty_scan, depth - clearance, depth + clearance, spacing)
   view = countertop.view(spacing) else fail :too_few_readings
   completed(Counter { ..Counter(depth, view, spacing), clearance }, empty_scan, countertop, spacing)
 }
@@ -75,6 +77,9 @@ pub fn real_counter_from(
 
   spacing = widest_spacing(as_given, depth, tilt) else fail :too_few_readings
 
+  // What's raised may be the scale, which is judged later.
+  check_empty(scan, if has_scale { 1 } else { depth - clearance }, depth + clearance, spacing)
+
   // A reading that's right beside the place may be in it next time, so the view can't rest on that.
   unsure = marked_place.map(place => place.widened(1))
   in_sight =
@@ -106,7 +111,7 @@ fn plane_as_given(plate: [Point], readings: [Point], tilt: Tilt) -> Plane? {
 // The place is in leveled millimeters, but what stands there mustn't sway the tilt. So a guess at
 // the tilt says which readings to leave out, and those that are left give a better guess. The first
 // guess is that the sensor is level.
-fn roughly_outside(marked_place: MarkedPlace?, readings: [Point], distance: Int) -> List<Point> {
+fn roughly_outside(marked_place: MarkedPlace?, readings: [Point], distance: Size) -> List<Point> {
   place = marked_place else return readings
   var outside = readings.filter(point => not place.has(point))
   for _ in 0..2 {
@@ -152,16 +157,19 @@ fn leveled_by(counter: Counter, tilt: Tilt) -> Counter fails CalibrationError {
   }
 }
 
-// Adds the border and the height margins, if a leveled scan shows nothing but the countertop.
+// Fails if a leveled scan has more than specks outside these depths. A second surface is refused
+// even if it's lower, since the first may then be a large parcel's lid, and every height would come
+// out too small. This comes before the view, which a second surface may leave nothing of.
+fn check_empty(scan: [Point], nearest: Int, furthest: Int, spacing: Spacing)
+    fails CalibrationError {
+  others = scan.filter(point => (point.z > 0) & ((point.z < nearest) | (point.z > furthest)))
+  sieve = Sieve { deepest: 32_767, reach: speck_reach_for(spacing), neighbors: default_neighbors }
+  if retained(others, sieve).size() > 0 { fail :not_empty_and_level }
+}
+
+// Adds the border, the slope and the height margins, from a leveled scan of the countertop.
 fn completed(counter: Counter, scan: [Point], countertop: Layer, spacing: Spacing) -> Counter
     fails CalibrationError {
-  // A second surface is refused even if it's lower, since the first may then be a large parcel's
-  // lid, and every height would come out too small.
-  (nearest, furthest) = depths_within(counter.depth, counter.clearance)
-  others = scan.filter(point => (point.z > 0) & ((point.z < nearest) | (point.z > furthest)))
-  left = retained(others, Sieve { ..sieve_for(counter), deepest: i16.max_value() })
-  if left.size() > 0 { fail :not_empty_and_level }
-
   near = sighting_near_view(scan, counter, spacing)
   levels = (near else sighting_of(scan, counter))?.levels() else fail :too_few_readings
   flatness = countertop.flatness(spacing)

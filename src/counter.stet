@@ -17,6 +17,7 @@ pub data View { min_x: i16, max_x: i16, min_y: i16, max_y: i16 }
   where min_x < max_x and min_y < max_y
 
 pub const default_clearance = 5
+pub const default_neighbors = 3
 
 pub data Counter {
   // How far the countertop is below the sensor.
@@ -30,7 +31,7 @@ pub data Counter {
   // A point is a speck unless it has `speck_neighbors` others within `speck_reach` on all three
   // axes.
   speck_reach: Distance,
-  speck_neighbors: u8 = 3,
+  speck_neighbors: u8 = default_neighbors,
   // How far the true length and width, and the true height, may be from the measured ones. A class
   // has to fit even so.
   side_margin: Distance,
@@ -99,13 +100,15 @@ pub fn Counter.new(depth: Distance, view: View, spacing: Spacing) -> Counter {
     view,
     // This holds the outermost readings, even if they're noisy.
     edge_band: 2 * spacing,
-    // The end of a rod that's one reading wide still finds its three neighbors.
-    speck_reach: 3 * spacing,
+    speck_reach: speck_reach_for(spacing),
     // Each end of a side may fall just short of the next reading, and is rounded by half a
     // millimeter.
     side_margin: 2 * spacing + 1,
   }
 }
+
+// The end of a rod that's one reading wide still finds its three neighbors.
+pub fn speck_reach_for(spacing: Spacing) -> Distance { 3 * spacing }
 
 // A point is raised if its depth is from 1 to `deepest`, and it's outside the marked place. It's
 // kept if it has `neighbors` other such points within `reach` millimeters on all three axes. A

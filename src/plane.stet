@@ -1,6 +1,7 @@
 // Finds the plane of the countertop in a sensor's own numbers, whatever stands on it.
 
 import ./points { Point }
+import ./surface { median_of, noise_limit }
 
 // Its depth is `depth` where x and y are 0, and grows by the slopes.
 pub data Plane { depth: F64, slope_x: F64, slope_y: F64 }
@@ -36,7 +37,7 @@ pub fn Plane.through(points: [Point]) -> Plane? {
 
 // A scale may hide most of the countertop, but is clear of the edge. So the countertop is the plane
 // that most of the scan's outermost readings are on, to within `distance`.
-pub fn countertop_plane(readings: [Point], distance: Int) -> Plane? {
+pub fn countertop_plane(readings: [Point], distance: Size) -> Plane? {
   outermost = ends_of_strips(readings, point => point.x, point => point.y)
     + ends_of_strips(readings, point => point.y, point => point.x)
 
@@ -50,10 +51,62 @@ pub fn countertop_plane(readings: [Point], distance: Int) -> Plane? {
     }
   }
 
-  var plane = try Plane.through(most)
+  plane = try (try Plane.through(most)).refitted(readings, distance)
+  off_step(plane, readings, outermost, distance) else plane
+}
+
+fn Plane.refitted(self, readings: [Point], distance: Int) -> Plane? {
+  var plane = self
   for _ in 0..3 { plane = try Plane.through(plane.near(readings, distance)) }
   plane
 }
+
+// A plane may run from the countertop up to the top of a board, and be near both. It then slopes
+// otherwise than most small patches of its own readings do. This returns the one of those two
+// surfaces that has more of the outermost readings, or none if there's no such step.
+fn off_step(plane: Plane, readings: [Point], outermost: [Point], distance: Size) -> Plane? {
+  near = plane.near(readings, distance)
+  patches = patches_of(near)
+  along_x = try Estimate.of(patches.map(patch => patch.slope_x))
+  along_y = try Estimate.of(patches.map(patch => patch.slope_y))
+  if along_x.allows(plane.slope_x) and along_y.allows(plane.slope_y) { return none }
+
+  // This can't reach both surfaces, even with some noise.
+  reach = distance.ceil_div(3)
+  parallel = Plane { depth: 0.0, slope_x: along_x.median, slope_y: along_y.median }
+  levels = outermost.map(p => Plane { ..parallel, depth: F64(p.z) - parallel.depth_at(p.x, p.y) })
+  likeliest = try levels.max_by(level => level.near(outermost, reach).size)
+  surface = try likeliest.refitted(readings, reach)
+
+  // A shallow hollow or rounding may sway the patches too, but leaves next to nothing so far off.
+  others = near.size - surface.near(near, distance - 1).size
+  if others > near.size / 200 { surface } else { none }
+}
+
+// The planes of eight patches by eight.
+fn patches_of(readings: [Point]) -> List<Plane> {
+  var patches = List<Plane>()
+  for strip in readings.sorted_by(p => (p.x, p.y, p.z)).chunks(readings.size / 8 + 1) {
+    for patch in strip.sorted_by(p => (p.y, p.x, p.z)).chunks(strip.size / 8 + 1) {
+      if Plane.through(patch) is some(plane) { patches.push(plane) }
+    }
+  }
+
+  patches
+}
+
+// The median of some numbers, and the variance of that.
+data Estimate { median: F64, variance: F64 }
+
+fn Estimate.of(numbers: [F64]) -> Estimate? {
+  median = try median_of(numbers)
+  deviation = try median_of(numbers.map(number => (number - median).abs()))
+
+  // The factor is the one for bell-shaped noise.
+  Estimate { median, variance: 3.5 * deviation * deviation / F64(numbers.size) }
+}
+
+fn Estimate.allows(self, number: F64) -> Bool { (number - @median).abs() <= noise_limit(@variance) }
 
 const strip_count = 16
 

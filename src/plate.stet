@@ -43,7 +43,11 @@ pub fn find_scale(
 
   others = raised.filter(point => not joined[raster.cell_at(point)])
   if retained(others, sieve).size() > 0 { fail :not_empty_and_level }
-  if touches_edge(thing, counter) { fail :no_scale }
+  if touches_edge(thing, counter) {
+    // So much that's lower than the plate is a board that lies against the scale, and not its body.
+    is_board = 5 * solid.count(point => point.z > depth + clearance) > scan.size
+    fail if is_board { :not_empty_and_level } else { :no_scale }
+  }
 
   // The plate is the highest part, so the empty scale leaves nothing to measure.
   above = retained(scan, Sieve { ..sieve, deepest: max(depth - clearance - 1, 0) })

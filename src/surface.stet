@@ -8,6 +8,10 @@ import ./polygon { Corner }
 // Noise is further off than this less than once in a million times.
 pub fn noise_limit(variance: F64) -> F64 { 5.0 * variance.sqrt() }
 
+pub fn median_of(numbers: [F64]) -> F64? {
+  numbers.sorted_by(number => number).get(numbers.size / 2)
+}
+
 // The cells are in rows. Each is a spacing wide, until they're merged.
 pub type Surface { columns: Extent, rows: Extent, cells: List<Cell> }
   where cells.size == columns * rows
@@ -96,7 +100,7 @@ inline fn median_step(lines: Extent, length: Extent, cell_in: fn(Int, Int) -> Ce
     if count * xx > x * x { steps.push((count * xz - x * z) / (count * xx - x * x)) }
   }
 
-  steps.sorted_by(step => step).get(steps.size / 2) else 0.0
+  median_of(steps) else 0.0
 }
 
 // How far below `depth` the countertop's lowest part is, in whole millimeters. It tries squares

@@ -393,12 +393,12 @@ pub fn calibrate(empty_scan: [Point], clearance: Int) -> Counter fails Calibrati
   spacing = max(row_spacing(places, average), row_spacing(mirrored, average))
   if spacing > 10_000 { fail :too_few_readings }
 
+  others = readings.filter(point => (point.z - depth).abs() > clearance)
+  if not without_specks(others, 3 * spacing, 3).is_empty() { fail :not_empty_and_level }
+
   view = covered_view(places, bounds, spacing) else fail :too_few_readings
   worst = countertop.map(point => (point.z - depth).abs()).max() else panic("it has readings")
   counter = Counter { ..Counter(depth, view, spacing), clearance, noise_margin: worst + 1 }
-  others = readings.filter(point => (point.z - depth).abs() > clearance)
-  left = without_specks(others, counter.speck_reach, counter.speck_neighbors)
-  if not left.is_empty() { fail :not_empty_and_level }
 
   var cells = Map<(Int, Int), List<Int>>()
   for i, (x, y) in places {

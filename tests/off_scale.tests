@@ -121,6 +121,26 @@ test "the other refusals come first" {
   expect measure(knocked.scan(nudged(blocks, x)), counter) fails :countertop_not_found
 }
 
+test "a low packet at the edge of the view only has to be moved" {
+  seeing = Sensor { ..leaning(0.0), seed: each(0..4) }
+  blocks = [plate, Block { ..low_packet, x: 350.0 }, Block { ..packet, lift: 50.0 }]
+  expect measure(scene(seeing, blocks[..each(2, 3)]), with_scale(seeing, [plate])) fails :off_scale
+}
+
+test "a cut frame isn't put down to a low packet, nor is a countertop that seems to have risen" {
+  seeing = Sensor { ..leaning(0.0), seed: each(0..4) }
+  counter = with_scale(seeing, [plate])
+  for x in [260.0, 350.0] {
+    frame = scene(seeing, [plate, Block { ..low_packet, x }])
+    expect measure(frame.filter(p => p.y <= 200), counter) fails :countertop_not_found
+  }
+
+  for sunk in 2..=10 {
+    frame = scene(Sensor { ..seeing, raised: F64(-sunk) }, [plate, Block { ..packet, lift: 50.0 }])
+    expect measure(frame, counter) fails :countertop_not_found
+  }
+}
+
 test "a carton that stands in the scale's place gets no quote, if any of that place shows" {
   tilted = leaning(each(0.0, 3.0))
   (length, width) = each((200.0, 150.0), (450.0, 200.0), (295.0, 275.0))

@@ -36,7 +36,7 @@ fn any_empty_scan(edit rng: Rng, overhead: Sensor) -> List<Point> {
 }
 
 // A place on one of the four sides of what a sensor would see if it were mounted true.
-fn on_the_rim(edit rng: Rng) -> (F64, F64) {
+pub fn on_the_rim(edit rng: Rng) -> (F64, F64) {
   (side, along) = (if rng.chance(0.5) { 1.0 } else { -1.0 }, between(edit rng, -1.0, 1.0))
   if rng.chance(0.5) { (400.0 * side, 300.0 * along) } else { (400.0 * along, 300.0 * side) }
 }

@@ -5,7 +5,7 @@ import parcel { Counter, Point, ScanError, calibrate_real, measure }
 import random { Rng }
 import ../demo/sensor { Block, Countertop, Mat, Sensor }
 import ./real { any_carton, any_leaning, expect_no_missed_maximum }
-import ./sensors { between, flaw, is_measured }
+import ./sensors { between, flaw, is_measured, on_the_rim }
 import ./shop { axis_of, scene, with_scale }
 
 // The plate is the first of the scale's blocks.
@@ -267,4 +267,47 @@ test "nor is one quoted that stands on the mat beside a plate of any shape" (see
 
   loaded = shop.nudged(edit rng) + [shop.any_load(edit rng)]
   expect measure(shop.scan(edit rng, loaded), shop.counter) succeeds
+}
+
+// It lies across a side or a corner of the view, and is often too low to be retained. It never
+// reads as within the clearance, since such a sheet can't be told from a move.
+fn Shop.any_thing_at_edge(self, edit rng: Rng) -> Block {
+  (x, y) = on_the_rim(edit rng)
+  Block {
+    length: between(edit rng, 20.0, 700.0),
+    width: between(edit rng, 20.0, 200.0),
+    height: 7.0 + (@scale[0].height + 5.0) * rng.float().powi(rng.between(1, 4)),
+    x,
+    y,
+    degrees: 90.0 * F64(rng.below(2)) + flaw(edit rng, 45.0),
+  }
+}
+
+fn expect_countertop_found_unless_moved(seed: u32) {
+  var rng = random.new(seed)
+  shop = any_shop(edit rng)
+  var blocks =
+    shop.nudged(edit rng) + List.filled_by(rng.between(1, 4), _ => shop.any_thing_at_edge(edit rng))
+  if rng.chance(0.7) { blocks.push(shop.any_load(edit rng)) }
+  expect refusal(shop.scan(edit rng, blocks), shop.counter) != :countertop_not_found
+
+  by = between(edit rng, 3.0, 15.0) * (if rng.chance(0.5) { 1.0 } else { -1.0 })
+  moved = Sensor { ..shop.seeing, raised: shop.seeing.raised + by }
+  expect refusal(scene(moved, blocks), shop.counter)
+    is some(:countertop_not_found | :touches_edge | :no_parcel)
+}
+
+test "whatever lies at the edge, a whole frame finds the countertop unless the sensor has moved" (
+  seed: u32,
+) {
+  expect_countertop_found_unless_moved(seed)
+}
+
+test "a sensor that has sunk by nearly the clearance isn't taken for things along three sides" {
+  expect_countertop_found_unless_moved(6446)
+}
+
+fn refusal(scan: [Point], counter: Counter) -> ScanError? {
+  _ = measure(scan, counter) catch e { return e }
+  none
 }

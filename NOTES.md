@@ -2,6 +2,7 @@
 
 ## Open questions
 - **Should a parcel that's within a millimeter of the clearance be refused on every counter?** Rounding can hide part of one, and a very slight slope can't be told from none. A counter with no slope has to keep its answers, so it's quoted there, and rule 16 holds only within README.md's limits.
+- **Should rule 9 cover a wide sheet that's within the clearance, at the edge of the view?** Its readings can't be told from a sensor that has moved, so it still gets `:countertop_not_found` if it raises the average of the four sides by over 1 mm. With no scale, so does a thing that hides a side from within too small a marked place.
 
 ## Rules that must always hold
 1. No part of my parcel that the scan kept lies outside the reported box.
@@ -43,7 +44,7 @@
 - A parcel also has to reach three or four spacings onto the plate, or it's off the scale. Otherwise a thin carton could stand on the countertop that a nudge uncovers.
 - Something that lies on the keypad counts as beside the scale, if it's more than the clearance above that and below the plate.
 - If the scale has gone, an empty counter gets `:no_parcel`, and a low packet in its place gets `:off_scale`. A missing keypad doesn't show that it has gone.
-- Something low beside the scale gets `:countertop_not_found` if the frame is cut or the sensor has moved. So may the empty scale after a hard knock, which makes the countertop look raised.
+- Something low beside the scale gets `:countertop_not_found` if the frame is cut, the sensor has moved, or nine tenths of every side is hidden. So may the empty scale after a hard knock, which makes the countertop look raised.
 - A hollow that's less than half as long and half as wide as the scan isn't a slope. A plate with a step in it may count as one, and so may a level plate under a tilted sensor that has almost no noise.
 - A thin parcel with a lump is still `:too_thin`, unless the lump is at least half of it.
 - If the plate slopes, the margin against a minimum allows for a parcel that overhangs it as far as the view reaches.

@@ -111,10 +111,11 @@ if quote.bulge is some(bulge) { draw(bulge.points.map(point => counter.tilt.unle
 Heights, the clearance and the height margins are then from the plate. A parcel may overhang it or hide it, and gets `:off_scale` if:
 - the middle of its box isn't over the plate, to within a spacing or two.
 - something beside the scale is more than the clearance above the countertop, and more than the clearance below the plate. So is the wall of a taller thing, if the sensor sees it.
+- something hides the countertop at a side of the view, and isn't retained. That may be a scale that's been nudged to the very edge. A cut frame or a sensor that has moved still gets `:countertop_not_found`.
 - what shows where the plate should be is 2 mm or more lower.
 - too much of the plate's place returns no readings, as when the scale has been taken off a dark mat. Black film can cause that too.
 
-Noise, dust, scattered lost readings, strays along a rim, and nudging the scale by less than the edge band don't cause that. The other refusals come first, except that something low beside the scale doesn't get `:no_parcel`.
+Noise, dust, scattered lost readings, strays along a rim, and nudging the scale by less than the edge band don't otherwise cause that. The other refusals come first, apart from `:too_thin`, but something low beside the scale doesn't get `:no_parcel`.
 
 **The smallest thing that's noticed** is four readings within the speck reach of each other. That's two spacings by two, or 10 x 10 mm for a tilted sensor with a reading every 4 mm, and a pen that's one reading wide is enough. The distances below are along x and y, where the sensor's rays cross the plate's level.
 - It may be missed within three spacings of the plate or the parcel, where it looks like strays. It may be within five of the scale's walls and lower parts too, unless it's more than the clearance above them.

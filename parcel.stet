@@ -7,7 +7,7 @@ pub module
 // safe.
 must not panic
 
-import ./src/border { shows_countertop }
+import ./src/border { is_only_hidden, shows_countertop }
 import ./src/bulge { find_bulge, is_enough, is_smallest, lists_what_sticks_out }
 import ./src/calibration { counter_from, real_counter_from }
 import ./src/classes { Shipment, are_misses, cheapest, fits, meets, missed_limits }
@@ -190,6 +190,10 @@ pub fn measure(scan: [Point], counter: Counter) -> Parcel fails ScanError {
   if counter.border is some(border)
       and sighting is some(seen)
       and not shows_countertop(seen, border, cloud) {
+    if counter.scale is not none and is_only_hidden(scan, counter, border, cloud) {
+      fail :off_scale
+    }
+
     fail :countertop_not_found
   }
 

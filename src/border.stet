@@ -2,8 +2,10 @@
 // found it.
 
 import ./cloud { Cloud }
-import ./counter { Border, Level }
-import ./sighting { Sighting, band_of, place_of }
+import ./counter { Border, Counter, Level }
+import ./points { Point }
+import ./sighting { Sighting, along_sides, band_of, on_countertop, place_of, sighting_of }
+import ./specks { is_solid }
 import ./surface { noise_limit }
 
 // `parcel` is what was retained of the scan.
@@ -11,6 +13,44 @@ pub fn shows_countertop(sighting: Sighting, border: Border, parcel: Cloud) -> Bo
   if has_any_gap(sighting, border.longest_gap) { return false }
   levels = sighting.levels() else return false
   not has_moved(levels, border) and not reaches_cut_corner(parcel, sighting)
+}
+
+// Whether a scan that doesn't show the countertop is whole, and from a sensor that hasn't moved, so
+// that things along the view's sides are to blame. With a scale, those may be too low to be
+// retained. This reads the scan again, which is only done for one that's refused.
+pub fn is_only_hidden(scan: [Point], counter: Counter, border: Border, parcel: Cloud) -> Bool {
+  outer = along_sides(scan, counter)
+  raised = outer.filter(point => counter.depth - point.z > counter.clearance)
+  if not is_solid(raised, counter) { return false }
+
+  (hidden, bare) =
+    (raised.map(point => on_countertop(point, counter)), Counter { ..counter, scale: none })
+  whole = sighting_of(outer + hidden, bare) else return false
+  if has_any_gap(whole, border.longest_gap) or reaches_cut_corner(parcel, whole) { return false }
+
+  // Noise puts part of a thin thing within the clearance, so the squares that it's in are left out.
+  squares = Set.of(hidden.map(point => square_of(point, border)))
+  clear = outer.filter(point => not squares.has(square_of(on_countertop(point, counter), border)))
+  has_stayed(sighting_of(clear, bare) else return false, border)
+}
+
+fn square_of(point: Point, border: Border) -> (Int, Int) {
+  side = border.longest_gap + 1
+  (Int(point.x).floor_div(side), Int(point.y).floor_div(side))
+}
+
+// A side that has under a tenth of its readings left tells nothing. So that the average can't hide
+// a move, one that does tell has to be within 2 mm of where it was.
+fn has_stayed(sighting: Sighting, border: Border) -> Bool {
+  var levels = border.levels, is_found = false
+  for side in 0..4 {
+    if sighting.level(side) is some(now) and 10 * now.readings >= levels[side].readings {
+      is_found |= (now.depth - levels[side].depth).abs() <= 2000
+      levels[side] = now
+    }
+  }
+
+  is_found and not has_moved(levels, border)
 }
 
 // A move of 2 mm has to be told from none, so the line is halfway between, on the average of the

@@ -1,16 +1,16 @@
 // Works out a counter's settings from a scan with nothing on it.
 
 import ./border { has_any_gap }
-import ./counter { Border, Counter, Distance, Sieve, Spacing, is_near_view, sieve_for }
+import ./counter { Border, Counter, Distance, Sieve, Spacing, is_near_view }
 import ./counter { default_neighbors, speck_reach_for }
 import ./layer { Depth, Flatness, Layer, median_depth, within }
 import ./marked { MarkedPlace, is_marked }
 import ./plane { Plane, countertop_plane }
 import ./plate { find_scale, highest_plate, least_plate_side, lowest_plate }
 import ./points { Point }
-import ./sighting { Sighting }
+import ./sighting { Sighting, sighting_of }
 import ./slope { Slope }
-import ./specks { retained, sift }
+import ./specks { retained }
 import ./tilt { Tenths, Tilt, most_tilt, tenths_of }
 
 pub type CalibrationError =
@@ -181,12 +181,6 @@ fn completed(counter: Counter, scan: [Point], countertop: Layer, spacing: Spacin
   }
 
   with_height_margins(Counter { ..counter, border, slope: flatness.slope }, flatness)
-}
-
-fn sighting_of(scan: [Point], counter: Counter) -> Sighting? {
-  var sighting: Sighting? = Sighting(counter)
-  _ = sift(scan, Tilt {}, sieve_for(counter), edit sighting)
-  sighting
 }
 
 // A place across the edge may leave much of the scan beyond the view, and looking at all of that

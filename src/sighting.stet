@@ -3,13 +3,16 @@
 // If there's a scale, it keeps a watch on that too.
 
 import masks
+import cpu/simd512
 import ./batches { Batch }
 import ./columns { Columns, first }
-import ./counter { Counter, Distance, Level, View, is_near_view, micrometers }
+import ./counter { Counter, Distance, Level, View, is_near_view, micrometers, sieve_for }
 import ./marked { without_marked }
-import ./points { Point, first_lanes, has_lane, lanes }
+import ./points { Point, each_lane, first_lanes, has_lane, lanes }
 import ./scale { plan_of }
 import ./scratch
+import ./specks { sift }
+import ./tilt { Tilt }
 import ./watch { Watch }
 
 // The sides at `min_x`, `max_x`, `min_y` and `max_y`, in that order.
@@ -31,6 +34,37 @@ pub inline fn place_of(point: Point, counter: Counter) -> (u16, u16) {
     u16(projected(point.x, point.z, counter.depth).clamp(min_x, max_x) - min_x),
     u16(projected(point.y, point.z, counter.depth).clamp(min_y, max_y) - min_y),
   )
+}
+
+// The reading that a ray would give if nothing were in its way. Like a leveled one, it stops at the
+// end of a Point's range.
+pub inline fn on_countertop(point: Point, counter: Counter) -> Point {
+  Point {
+    x: i16(projected(point.x, point.z, counter.depth).clamp(-32_768, 32_767)),
+    y: i16(projected(point.y, point.z, counter.depth).clamp(-32_768, 32_767)),
+    z: i16(counter.depth),
+  }
+}
+
+// Levels a scan, and returns the readings whose rays go to a side of the view, at any depth.
+pub simd fn along_sides(scan: [Point], counter: Counter) -> List<Point> {
+  simd512.enable()
+  (view, band) = (counter.view, band_of(counter))
+  middle = Middle {
+    x: Stretch(view.min_x + band + 1, view.max_x - band - 1),
+    y: Stretch(view.min_y + band + 1, view.max_y - band - 1),
+  }
+
+  var outer = List<Point>(), row = [Point { x: 0, y: 0, z: 0 }; lanes]
+  for at in 0..scan.size by lanes {
+    given = scan[at..].first_items(lanes)
+    counter.tilt.level(given, edit row)
+    chosen =
+      masks.bitmask_x32(k => (row[k].z > 0) & (not middle.has(on_countertop(row[k], counter))))
+    each_lane(chosen & first_lanes(given.size), k => outer.push(row[k]))
+  }
+
+  outer
 }
 
 // It's `coordinate * depth / z` for a reading, unless that's beyond a Point's range. Vectors can
@@ -75,6 +109,13 @@ pub fn Sighting.new(counter: Counter) -> Sighting {
   }
 }
 
+// What a scan shows that has been leveled already.
+pub fn sighting_of(scan: [Point], counter: Counter) -> Sighting? {
+  var sighting: Sighting? = Sighting(counter)
+  _ = sift(scan, Tilt {}, sieve_for(counter), edit sighting)
+  sighting
+}
+
 // Where a side starts in `seen`.
 inline fn start_of(side: Int, view: View) -> Int {
   require 0 <= side <= 4
@@ -95,7 +136,7 @@ pub fn Sighting.levels(self) -> [Level; 4]? {
   [try @level(0), try @level(1), try @level(2), try @level(3)]
 }
 
-fn Sighting.level(self, side: ViewSide) -> Level? {
+pub fn Sighting.level(self, side: ViewSide) -> Level? {
   Tally { count, total } = @tallies[side]
   readings = try count.to_int(1, 1 << 48)
   Level { depth: micrometers(total / count), readings }

@@ -4,7 +4,7 @@
 import ./bands { keep_all_but_specks }
 import ./batches { is_settled, kept_by_test, points_in }
 import ./cloud { Cloud }
-import ./counter { Distance, Sieve, has_company, raised_in, sifted }
+import ./counter { Counter, Distance, Sieve, has_company, raised_in, sifted }
 import ./doubts { are_counts_in, are_totals, counted_next, doubt_count, has_few_doubts, is_pending }
 import ./doubts { listed_is_pending, neighbors_in, settle_doubts, totals_are_verdicts }
 import ./outline { has_parts, is_outline_of, is_outline_part, outline_in, part_added }
@@ -23,6 +23,12 @@ pub fn retained(scan: [Point], sieve: Sieve) -> Cloud {
 
   var no_sighting: Sighting? = none
   sift(scan, Tilt {}, sieve, edit no_sighting)
+}
+
+// Whether the points are more than specks.
+pub fn is_solid(points: [Point], counter: Counter) -> Bool {
+  sieve = Sieve { deepest: 32_767, reach: counter.speck_reach, neighbors: counter.speck_neighbors }
+  points.size > sieve.neighbors and retained(points, sieve).size() > 0
 }
 
 // It levels the scan first. It also notes the countertop along the view's sides, if it's given a

@@ -14,7 +14,7 @@ import ./raster { bit_of }
 import ./scale { Plan, Scale, plan_of }
 import ./scratch
 import ./sighting { Stretch }
-import ./specks { retained }
+import ./specks { is_solid, retained }
 import ./surface { noise_limit }
 
 // A reading is low if it's more than the clearance below the plate.
@@ -253,10 +253,4 @@ fn Watch.has_gone_dark(self) -> Bool {
 fn Watch.has_sunk(self, tile: Tile) -> Bool {
   (count, drop) = (F64(tile.count), F64(tile.drop))
   count > 3.0 and drop > 1250.0 * count and drop > noise_limit(F64(@plan.noise).powi(2) * count)
-}
-
-// Whether the points are more than specks.
-fn is_solid(points: [Point], counter: Counter) -> Bool {
-  sieve = Sieve { deepest: 32_767, reach: counter.speck_reach, neighbors: counter.speck_neighbors }
-  points.size > sieve.neighbors and retained(points, sieve).size() > 0
 }

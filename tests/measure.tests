@@ -256,6 +256,22 @@ test "so does whatever is on a scale or around it, with any points and settings"
   expect outcome(scan, counter) == plain.measure(scan, counter)
 }
 
+test "so does a low thing at the edge, in a frame that may be cut or from a sensor that has moved" (
+  seed: u32,
+) {
+  var rng = random.new(seed)
+  overhead = Sensor { spacing: 15.0, noise: F64(rng.below(3)), lean: F64(rng.below(3)), seed }
+  plate = Block { length: 200.0, width: 170.0, height: 50.0 }
+  counter = calibrate_real(overhead.scan([plate]), has_scale: true)
+  load = Block { length: 90.0, width: 60.0, height: 20.0, lift: 50.0 }
+  (width, height) = (F64(rng.between(50, 700)), F64(rng.between(4, 20)))
+  low = Block { length: 100.0, width, height, x: 380.0, y: F64(rng.between(-300, 300)) }
+  later = Sensor { ..overhead, dust: 0.002, raised: F64(rng.below(2) * rng.between(-7, 3)) }
+  corner = rng.between(450, 1000)
+  scan = later.scan([plate, load, low]).filter(p => p.x + p.y < corner)
+  expect outcome(scan, counter) == plain.measure(scan, counter)
+}
+
 test "the largest parcel that points can describe" {
   view = View { min_x: -32_768, max_x: 32_767, min_y: -32_768, max_y: 32_767 }
   counter = Counter {

@@ -37,8 +37,9 @@ pub fn measure(scan: [Point], counter: Counter) -> Outcome {
   }
 
   points: [Point] = if outcome is :measured(kept, _) { kept } else { [] }
-  if counter.border is some(border) and not shows_countertop(unmarked, points, counter, border) {
-    return :countertop_not_found
+  if counter.border is some(border) and not shows_countertop(readings, points, counter, border) {
+    is_hidden = counter.scale is not none and is_only_hidden(readings, points, counter, border)
+    return if is_hidden { :off_scale } else { :countertop_not_found }
   }
 
   :measured(_, box) = outcome else return :off_scale
@@ -207,13 +208,59 @@ pub fn is_at_edge(point: Point, counter: Counter) -> Bool {
   gaps.any(gap => gap <= counter.edge_band * counter.depth)
 }
 
-fn shows_countertop(
-  whole_scan: [Point],
-  parcel: [Point],
-  counter: Counter,
-  border: Border,
-) -> Bool {
-  scan = whole_scan.filter(p => border.looks_beyond or beyond(p, counter.view) <= counter.edge_band)
+fn shows_countertop(readings: [Point], parcel: [Point], counter: Counter, border: Border) -> Bool {
+  scan = looked_at(readings, counter, border)
+  is_whole(scan, parcel, counter, border)
+    and not has_moved(levels_in(scan, counter) else return false, border)
+}
+
+// More than specks are raised along the sides, and the frame is whole with the countertop that they
+// hide. Outside the squares that have any of that, the sides that have a tenth of their readings
+// show no move, and one of them is within 2 mm.
+fn is_only_hidden(readings: [Point], parcel: [Point], counter: Counter, border: Border) -> Bool {
+  raised = readings.filter(
+    p => counter.depth - p.z > counter.clearance
+      and insets_of(p, counter).any(inset => inset <= counter.edge_band * 3 / 4)
+  )
+  hidden = raised.map(p => behind(p, counter))
+  size = border.longest_gap + 1
+  squares = Set.of(hidden.map(p => (Int(p.x).floor_div(size), Int(p.y).floor_div(size))))
+  clear = looked_at(readings, counter, border).filter(point => {
+    p = behind(point, counter)
+    not squares.has((Int(p.x).floor_div(size), Int(p.y).floor_div(size)))
+  })
+
+  var levels = border.levels, shifts = List<Int>()
+  for side in 0..4 {
+    level = level_in(clear, side, counter) else continue
+    if 10 * level.readings >= border.levels[side].readings {
+      levels[side] = level
+      shifts.push(level.depth - border.levels[side].depth)
+    }
+  }
+
+  not without_specks(raised, counter.speck_reach, counter.speck_neighbors).is_empty()
+    and is_whole(looked_at(readings + hidden, counter, border), parcel, counter, border)
+    and shifts.any(shift => shift.abs() <= 2000)
+    and not has_moved(levels, border)
+}
+
+fn behind(point: Point, counter: Counter) -> Point {
+  Point {
+    x: i16((point.x * counter.depth / point.z).clamp(-32_768, 32_767)),
+    y: i16((point.y * counter.depth / point.z).clamp(-32_768, 32_767)),
+    z: i16(counter.depth),
+  }
+}
+
+fn looked_at(readings: [Point], counter: Counter, border: Border) -> List<Point> {
+  readings.filter(
+    p => not is_marked(p, counter)
+      and (border.looks_beyond or beyond(p, counter.view) <= counter.edge_band)
+  )
+}
+
+fn is_whole(scan: [Point], parcel: [Point], counter: Counter, border: Border) -> Bool {
   countertop = scan.filter(p => p.z > 0 and (p.z - counter.depth).abs() <= counter.clearance)
   band = counter.edge_band * 3 / 4
   all = countertop.map(point => insets_of(point, counter))
@@ -229,8 +276,6 @@ fn shows_countertop(
     stops = (readings.map(insets => insets[start]) + [0, length]).sorted()
     if gaps_in(stops).any(gap => gap > border.longest_gap) { return false }
   }
-
-  if has_moved(levels_in(scan, counter) else return false, border) { return false }
 
   // At each corner, how far the readings along one side stop short of the other.
   for (one, other) in [(0, 2), (0, 3), (1, 2), (1, 3)] {
@@ -252,16 +297,15 @@ fn beyond(point: Point, view: View) -> Int {
 }
 
 fn levels_in(scan: [Point], counter: Counter) -> [Level; 4]? {
-  nearby = scan.filter(p => p.z > 0 and (p.z - counter.depth).abs() <= counter.clearance + 2)
-  var levels = List<Level>()
-  for side in 0..4 {
-    along = nearby.filter(point => insets_of(point, counter)[side] <= counter.edge_band * 3 / 4)
-    if along.is_empty() { return none }
-    depth = mean(along.map(point => Int(point.z)))
-    levels.push(Level { depth: whole(1000.0 * depth), readings: along.size })
-  }
+  levels = List.filled_by(4, side => level_in(scan, side, counter))
+  [try levels[0], try levels[1], try levels[2], try levels[3]]
+}
 
-  [levels[0], levels[1], levels[2], levels[3]]
+fn level_in(scan: [Point], side: Int, counter: Counter) -> Level? {
+  nearby = scan.filter(p => p.z > 0 and (p.z - counter.depth).abs() <= counter.clearance + 2)
+  along = nearby.filter(point => insets_of(point, counter)[side] <= counter.edge_band * 3 / 4)
+  if along.is_empty() { return none }
+  Level { depth: whole(1000.0 * mean(along.map(point => Int(point.z)))), readings: along.size }
 }
 
 // The average is over 1 mm off, or a side is over 2 mm deeper, and it's five times the noise.

@@ -57,14 +57,22 @@ pub fn Cloud.top(self) -> i16 {
   top
 }
 
-// Whether over half of the kept points pass a test.
-pub inline fn Cloud.most(self, test: fn(Point) -> Bool) -> Bool {
+// Whether over half of the kept points pass a test. It only looks in the patches whose bounds pass
+// `may_have`.
+pub inline fn Cloud.most_where(
+  self,
+  may_have: fn(Bounds) -> Bool,
+  test: fn(Point) -> Bool,
+) -> Bool {
   var needed = @size() / 2 + 1
   for share in @shares {
-    for batch in share.batches {
-      passed = batch.select(test).count_ones()
-      if passed >= needed { return true }
-      needed -= passed
+    for patch in share.patches {
+      if not may_have(patch.bounds) { continue }
+      for batch in share.batches_in(patch) {
+        passed = batch.select(test).count_ones()
+        if passed >= needed { return true }
+        needed -= passed
+      }
     }
   }
 

@@ -55,5 +55,9 @@ pub simd fn is_too_thin(parcel: Cloud, counter: Counter) -> Bool {
   lowest = parcel.outline.max_by(corner => slope.drop_at(corner.x, corner.y)) else return false
   limit =
     i32(counter.base() - counter.clearance - spare) * millimeter - slope.drop_at(lowest.x, lowest.y)
-  parcel.most(point => i32(point.z) * millimeter - slope.drop_at(point.x, point.y) >= limit)
+  highest = parcel.outline.min_by(corner => slope.drop_at(corner.x, corner.y)) else return false
+  parcel.most_where(
+    bounds => i32(bounds.high.z) * millimeter - slope.drop_at(highest.x, highest.y) >= limit,
+    point => i32(point.z) * millimeter - slope.drop_at(point.x, point.y) >= limit,
+  )
 }

@@ -242,8 +242,10 @@ pub fn Watch.misses_plate(self, counter: Counter) -> Bool {
 // and more than a strip of black tape.
 fn Watch.has_gone_dark(self) -> Bool {
   raster = @plan.raster
-  dark =
-    @plan.ring.count(place => not raster.any_place_around(place, 1, near => @has_reading(near)))
+  dark = @plan.ring.count(place => {
+    not @has_reading(place) and not raster.any_place_around(place, 1, near => @has_reading(near))
+  })
+
   5 * dark > @plan.ring.size
 }
 

@@ -3,7 +3,7 @@
 import parcel { Counter, MarkedPlace, Point, ScanError }
 import random
 import ../demo/prices
-import ../demo/sensor { Block, Sensor }
+import ../demo/sensor { Block, Countertop, Mat, Sensor }
 import ../tests/plain
 
 data Wrong { what: Text }
@@ -15,6 +15,7 @@ fn check(is_right: Bool, what: Str) {
 fn main() {
   check_real_counter()
   check_marked_place()
+  check_awkward_counter()
   counter = parcel.calibrate(Sensor { spacing: 1.25, noise: 1.5 }.scan([]))
   carton = Block { length: 380.0, width: 260.0, height: 140.0, degrees: 20.0 }
   knot = Block { length: 40.0, width: 40.0, height: 175.0, x: 60.0, y: -30.0 }
@@ -130,6 +131,28 @@ fn check_marked_place() {
   bare = parcel.calibrate_real(fine.scan([]), marked_place: corner)
   reaching = Block { ..packet, x: 150.0, y: 120.0, lift: 0.0 }
   check(refusal(fine.scan([reaching]), bare) == :touches_place, "a packet that's partly in a place")
+}
+
+// Its plate slopes, and stands on a dark mat.
+fn check_awkward_counter() {
+  fine = Sensor { spacing: 1.25, noise: 1.0, dropouts: 0.01, strays: 0.25, lean: 2.0 }
+  (plate, dark) = (Block { ..scale[0], fall: 0.01 }, Countertop { mat: Mat { side: 440.0 } })
+  counter = parcel.calibrate_real(fine.scan([plate], dark), has_scale: true)
+  later = Sensor { ..fine, seed: 2 }
+
+  packet = Block { length: 230.0, width: 160.0, height: 15.0, lift: 50.0, fall: 0.01 }
+  envelope = Block { ..packet, length: 400.0, height: 6.0 }
+  check(refusal(later.scan([plate, packet], dark), counter) is none, "a packet on a slope")
+  check(refusal(later.scan([plate, envelope], dark), counter) == :too_thin, "an envelope there")
+
+  carton = Block { length: 280.0, width: 260.0, height: 70.0 }
+  low = Block { length: 100.0, width: 100.0, height: 20.0, x: 400.0 }
+  check(refusal(later.scan([carton], dark), counter) == :off_scale, "a carton on the mat")
+  check(refusal(later.scan([plate, low], dark), counter) == :off_scale, "a packet at the edge")
+
+  board = Block { length: 420.0, width: 700.0, height: 8.0, x: 240.0 }
+  _ = parcel.calibrate_real(fine.scan([board])) catch :not_empty_and_level { return }
+  fail Wrong { what: "a board" }
 }
 
 fn refusal(scan: [Point], counter: Counter) -> ScanError? {

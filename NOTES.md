@@ -24,8 +24,8 @@
 17. With a scale, a dark mat never gets a quote for a lone carton that stands on it, within README.md's limits.
 
 ## Other rules
-- Everything that's retained goes in one box, so a pen that's left beside the parcel makes it larger. So do four or more specks close together, and stray readings that trail from a rim.
-- A parcel that's no higher than the clearance isn't seen, and gets `:no_parcel`.
+- Everything that's retained goes in one box, so a pen that's left beside the parcel makes it larger. So do four or more specks close together, one speck that's within the speck reach of a lid, and stray readings that trail from a rim.
+- A parcel that's no higher than the clearance isn't seen, and gets `:no_parcel`. One that's just under it may be seen in patches, and measured too small.
 - The length is never less than the width. If headings tie for the smallest footprint, the first that's tried wins.
 - A parcel that's exactly at a limit, with its margins, meets it. For a minimum size, the margins are taken off instead of added.
 - The weight has no margin, and any weight from 0 g is accepted.
@@ -39,7 +39,7 @@
 - A tilt is rounded to a tenth of a degree before it's judged, so 10.04 is accepted. That refusal comes before the others.
 - A plate may be three quarters of a millimeter outside its heights, and two spacings short of its sides, since the sensor can't tell. It may be round or turned.
 - A dark patch of the plate is plate, unless it joins a dark mat at the rim. Then a parcel's middle can't be over it, and it's `:no_scale` if it takes in the plate's middle.
-- To calibration, anything within about two spacings of the scale is part of it. A part that's within the clearance of the plate's height is plate, and a flat parcel that's left on the scale is taken for the plate.
+- To calibration, anything within about two spacings of the scale is part of it. A part that's well within the clearance of the plate's height is plate, and a flat parcel that's left on the scale is taken for the plate. A body that's about the clearance below the plate may be taken for it, or get `:no_scale`.
 - So a board that lies against the scale is part of it, and gets `:no_scale` if it reaches the edge. It's `:not_empty_and_level` instead if it also fills over a fifth of the scan.
 - A parcel also has to reach three or four spacings onto the plate, or it's off the scale. Otherwise a thin carton could stand on the countertop that a nudge uncovers.
 - Something that lies on the keypad counts as beside the scale, if it's more than the clearance above that and below the plate.
@@ -51,5 +51,5 @@
 - The allowance for a nudge and the plate's outline are fixed by calibration. Changing `edge_band` afterward doesn't change them.
 - A reading in the marked place is nobody's neighbor, so up to three that stray out of it are specks.
 - A marked place that comes within about a spacing of the scale counts as overlapping it, since the sensor can't tell. One that takes in the whole scale gets `:no_scale`.
-- Marking a place doesn't widen the spacing, so a parcel elsewhere keeps its margins. A thing in it that returns no readings at calibration may, as a dark mat does.
+- Marking a place doesn't widen the spacing, so a parcel elsewhere keeps its margins, unless the place lies across the edge under a tilted sensor. A thing in it that returns no readings at calibration may widen them too, as a dark mat does.
 - If a place reaches beyond the view, the countertop has to show within the edge band of the view's sides, and further out doesn't count. That's unless calibration found a dark mat there, so one that's laid across a side later calls for calibrating again.

@@ -58,7 +58,7 @@ That prints `300 x 200 x 80 mm: Small`. demo/main.stet goes further, with a nois
 | Setting | Default | Meaning |
 |-|-|-|
 | `clearance` | 5 mm | Anything no higher than this is countertop |
-| `speck_neighbors`, `speck_reach` | 3, and 3 spacings | A point needs this many others within this reach on all three axes, or it's a speck |
+| `speck_neighbors`, `speck_reach` | 3, and 3 spacings | A point needs this many others within this reach on all three axes, or it's a speck. So a speck that's this close above a lid is kept, and raises the box |
 | `edge_band` | 2 spacings | A point this close to the side of the view touches the edge. The view narrows toward the sensor. It's the same for a marked place |
 | `side_margin`, `height_margin` | 2 spacings + 1 mm, and 2 mm | A class has to fit even if the measured sides are off by this much. If the countertop slopes or has hollows, calibration raises the second to 1 mm more than its lowest part is off by. Noise and lone strays add nothing |
 | `noise_margin` | 0 mm | Against a minimum, this takes the place of `height_margin` if it's larger. Calibration makes it 1 mm more than the countertop's worst reading is off by |
@@ -80,6 +80,7 @@ The package can't measure what the sensor doesn't see, and **gives too small a b
 - black film that returns no reading.
 - an end that's hidden in a gap that's let through, as when a few rows are lost from the middle of a frame.
 - the far side of a tube or a padded bag that's away from the middle. That can be more than the margin.
+- a handle or a bulge low on a side, which the parcel's own top can hide, even in the middle of the counter.
 - an end that's hidden behind what stands in a marked place, if the place doesn't take in the countertop that it hides.
 - any part that's no higher than the clearance, such as the thin envelope around a lump.
 - an envelope that's just under the clearance, which noise may show in patches. Rounding may do the same to one that's up to about a millimeter over it, unless calibration found a slope.
@@ -106,7 +107,7 @@ if quote.bulge is some(bulge) { draw(bulge.points.map(point => counter.tilt.unle
 - A tilt that's too slight to move any reading changes nothing. Without a scale, you then get the settings that `calibrate` gives.
 - **The thinnest board that calibration notices is 1 mm thicker than the clearance,** or 2 mm if the sensor is tilted, coarse, or off by over 1 mm. It gets `:not_empty_and_level`. A thinner one that's wide may be taken for a slight tilt, with wider height margins. One that fills the whole scan is taken for the countertop.
 
-**The scale** is the one raised thing in the empty scan, and is clear of the edge. Its plate is its highest part: flat to within the clearance, at least 100 x 100 mm, and 15 to 200 mm high. Lower parts that adjoin it, such as a keypad, belong to it. Without such a scale calibration fails with `:no_scale`. A second thing, or a scale that wasn't asked for, is `:not_empty_and_level`.
+**The scale** is the one raised thing in the empty scan, and is clear of the edge. Its plate is its highest part: flat to within the clearance, at least 100 x 100 mm, and 15 to 200 mm high. Lower parts that adjoin it, such as a keypad, belong to it. Without such a scale calibration fails with `:no_scale`. A second thing, or a scale that wasn't asked for, is `:not_empty_and_level`. A scale whose body is about the clearance below its plate may get `:no_scale`, or have its body taken for the plate, so that parcels read too high.
 
 Heights, the clearance and the height margins are then from the plate. A parcel may overhang it or hide it, and gets `:off_scale` if:
 - the middle of its box isn't over the plate, to within a spacing or two.
@@ -139,7 +140,7 @@ It's in leveled millimeters from the spot straight below the sensor, and its sid
 
 - **A parcel that reaches into the place gets `:touches_place`,** since it would be measured short. So does one within the edge band of it, and a thing that sticks out of it. `:touches_edge` comes first.
 - Calibration fails with `:place_overlaps_scale` if the place overlaps the scale, or comes within about a spacing of it. Leave more than the edge band, so that a parcel can use the whole plate.
-- A place may lie across the edge of the scan. As with a dark mat, the view is then cut down to a rectangle that ends short of it, so check `counter.view`. If that leaves the scale at the edge it's `:no_scale`, and a place that cuts the scan in two gets `:too_few_readings`.
+- A place may lie across the edge of the scan. As with a dark mat, the view is then cut down to a rectangle that ends short of it, so check `counter.view`. Under a tilted sensor, the side margin may grow by a few millimeters too. If the view leaves the scale at the edge it's `:no_scale`, and a place that cuts the scan in two gets `:too_few_readings`.
 
 ## What's proved
 
@@ -187,7 +188,7 @@ These hold for every scan, counter and table. With a tilt they're of the leveled
 - That what stands in a marked place, with the countertop that it hides, doesn't stop calibration, change a parcel's box or get it refused. Also that a carton that's partly in the place gets no class whose maximum it misses. Those were tried on simulated places and things of many sizes.
 - Which scans get `:too_thin`, and that on a slope a flat parcel gets no class whose maximum it misses. The first is compared with the plain version, and both are tried on simulated countertops and plates.
 - That a point turns back to within a millimeter.
-- Which scans get `:countertop_not_found`. That's compared with the plain version, and tried on whole frames, on ones that are cut anywhere, and on sensors that have moved.
+- Which scans get `:countertop_not_found`. That's compared with the plain version, and tried on whole frames, also with things at the edge beside a scale, on ones that are cut anywhere, and on sensors that have moved.
 - Which class or face wins a tie, and that a bulge names the cheapest class that it reaches.
 - The amount of each miss, beyond its being more than 0, and the corners.
 - That with a calibrated counter, a parcel at the scan's real edge is refused, and the margins cover a carton. That was tried only on simulated sensors: tilted by up to 15 degrees, turned, noisy, with a distorting lens or widely spaced rows, and over a countertop with a slope or a hollow.
@@ -224,7 +225,9 @@ bench/real_counter.stet times `measure` on a counter from `calibrate_real`, agai
 | All nine, on four cores or one | 1.2 to 1.7 | 2.0 to 3.2 |
 | One frame of 308,321 points that stays in the cache | 1.5 to 2.3 | 2.7 to 4.4 |
 
-`calibrate_real` takes about 10 ms for 30,000 points, and 150 ms for 300,000.
+Add up to a tenth to the last column for the check of a dark mat, and as much on a slope. With a scale, a frame that doesn't show the countertop is read twice, so refusing it takes about three times as long.
+
+`calibrate_real` takes about 14 ms for 30,000 points, and 200 ms for 300,000.
 
 bench/marked_place.stet times `measure` with a place and a thing in it, against the same counter with neither. A dispenser in a corner or across the edge takes about as long, and a thing that fills two fifths of the scan takes up to 1.6 times as long. If a dark mat lies across the side of a view that the place has cut down, all the readings beyond that have to be checked. With two fifths of the view cut off, that takes 1.4 to 2.9 times as long.
 

@@ -40,12 +40,12 @@
 - A plate may be three quarters of a millimeter outside its heights, and two spacings short of its sides, since the sensor can't tell. It may be round or turned.
 - A dark patch of the plate is plate, unless it joins a dark mat at the rim. Then a parcel's middle can't be over it, and it's `:no_scale` if it takes in the plate's middle.
 - To calibration, anything within about two spacings of the scale is part of it. A part that's well within the clearance of the plate's height is plate, and a flat parcel that's left on the scale is taken for the plate. A body that's about the clearance below the plate may be taken for it, or get `:no_scale`.
-- So a board that lies against the scale is part of it, and gets `:no_scale` if it reaches the edge. It's `:not_empty_and_level` instead if it also fills over a fifth of the scan.
+- A board that lies against the scale is part of it, and gets `:no_scale` if it reaches the edge. It's `:not_empty_and_level` instead if it also fills over a fifth of the scan.
 - A parcel also has to reach three or four spacings onto the plate, or it's off the scale. Otherwise a thin carton could stand on the countertop that a nudge uncovers.
 - Something that lies on the keypad counts as beside the scale, if it's more than the clearance above that and below the plate.
 - If the scale has gone, an empty counter gets `:no_parcel`, and a low packet in its place gets `:off_scale`. A missing keypad doesn't show that it has gone.
 - Something low beside the scale gets `:countertop_not_found` if the frame is cut, the sensor has moved, or nine tenths of every side is hidden. So may the empty scale after a hard knock, which makes the countertop look raised.
-- A hollow that's less than half as long and half as wide as the scan isn't a slope. A plate with a step in it may count as one, and so may a level plate under a tilted sensor that has almost no noise.
+- A hollow that's less than half as long and half as wide as the scan seldom counts as a slope. A plate with a step in it may count as one, and so may a level plate, if the sensor is tilted and has almost no noise or a hollow sways the tilt.
 - A thin parcel with a lump is still `:too_thin`, unless the lump is at least half of it.
 - If the plate slopes, the margin against a minimum allows for a parcel that overhangs it as far as the view reaches.
 - The allowance for a nudge and the plate's outline are fixed by calibration. Changing `edge_band` afterward doesn't change them.

@@ -67,7 +67,7 @@ That prints `300 x 200 x 80 mm: Small`. demo/main.stet goes further, with a nois
 
 **On a slope,** a thin parcel's low end may dip under the clearance, since heights are taken from one depth. So a parcel gets `:too_thin` if most of its points would be no more than 2 mm over the clearance at its lowest end. The other refusals come first.
 - **The thinnest parcel that's quoted on a slope is 3 mm thicker than the clearance, plus as much as its low end lies below that depth.** So it's usually 8 mm on the high half, and 12 mm if it reaches 400 mm down a slope of 1 in 100. One that's a millimeter thinner may be quoted too.
-- A slope counts if it falls by over half a millimeter across the view, and noise can't explain it. With a reading every 4 mm that's off by up to 1 mm, a plate has to fall by about that much from side to side. With no noise, a fall of about a millimeter may not show at all.
+- A slope counts if it falls by over half a millimeter across the view, and noise can't explain it. With a reading every 4 mm that's off by up to 1 mm, a plate has to fall by up to half a millimeter from side to side. With no noise, a fall of about a millimeter may not show at all.
 - `calibrate_real` levels a sloping countertop, which leaves only a plate's slope.
 
 **The countertop** has to show along all four sides of the view, where calibration found it, or a scan that would be measured gets `:countertop_not_found`. To send only a parcel's points, turn that off with `Counter { ..counter, border: none }`. It's off for a counter that's built from known numbers.
@@ -121,7 +121,7 @@ Noise, dust, scattered lost readings, strays along a rim, and nudging the scale 
 **The smallest thing that's noticed** is four readings within the speck reach of each other. That's two spacings by two, or 10 x 10 mm for a tilted sensor with a reading every 4 mm, and a pen that's one reading wide is enough. The distances below are along x and y, where the sensor's rays cross the plate's level.
 - It may be missed within three spacings of the plate or the parcel, where it looks like strays. It may be within five of the scale's walls and lower parts too, unless it's more than the clearance above them.
 - A drop is looked for from about six spacings inside the plate's rim. If it's within the clearance, it has to be of all that shows there or of a square of 16 spacings, and over five times the noise that's left after averaging. Nearer the rim, the countertop has to show along three quarters of it.
-- **Of the plate's place, a fifth of a band inside its rim may return no readings,** and so may all the rest. The band is from one to four spacings in, and a stretch counts if it's dark right across, for three spacings or more. One that was dark at calibration doesn't count. So on a dark mat, a carton that reaches into four fifths of that band is taken to be on the scale, and so is one beside a scale that has moved but still covers that much.
+- **Of the plate's place, a fifth of a band inside its rim may return no readings,** and so may all the rest. The band is from one to four spacings in, and a stretch counts if it's dark right across, for three spacings or more. One that was dark at calibration doesn't count. So on a dark mat, a carton that reaches into four fifths of that band is taken to be on the scale, and so is one that stands in a strip that a moved scale leaves, if the two cover that much.
 - **A parcel that hides the scale's whole place is taken to be on it.** So is one that hides just the plate's place, or all but such a strip at its rim. If the scale has gone, that parcel is measured too low by the plate's height, with no warning, even if the keypad's place is bare.
 - A taller thing whose wall the sensor doesn't see goes in the box with the parcel, as on a bare counter.
 

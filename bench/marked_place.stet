@@ -48,8 +48,8 @@ fn frames(seeing: Sensor, blocks: [Block]) -> List<List<Point>> {
   List.filled_by(count, seed => Sensor { ..seeing, seed }.scan(blocks))
 }
 
-fn time_counter(spacing: F64, lean: F64, has_scale: Bool) {
-  seeing = Sensor { spacing, lean, noise: 1.5, dust: 0.0005, dropouts: 0.01, strays: 0.25 }
+fn time_counter(spacing: F64, tilt: F64, has_scale: Bool) {
+  seeing = Sensor { spacing, tilt, noise: 1.5, dust: 0.0005, dropouts: 0.01, strays: 0.25 }
   plate = Block { length: 260.0, width: 300.0, height: 50.0, x: -100.0 }
   scale: List<Block> = if has_scale { [plate] } else { [] }
   lift = if has_scale { plate.height } else { 0.0 }
@@ -71,7 +71,7 @@ fn time_counter(spacing: F64, lean: F64, has_scale: Bool) {
   })
 
   Console.print(
-    "A spacing of {spacing}, a tilt of {lean}, and {scale.size.with_noun("scale", "scales")}"
+    "A spacing of {spacing}, a tilt of {tilt}, and {scale.size.with_noun("scale", "scales")}"
   )
   Console.print(report.comparison_text("no place"))
 }

@@ -24,7 +24,7 @@ fn frames(seeing: Sensor, blocks: [Block]) -> List<List<Point>> {
 
 fn time_parcel(spacing: F64, block: Block) {
   level = Sensor { spacing, noise: 1.5, dust: 0.0005, dropouts: 0.01, strays: 0.25 }
-  tilted = Sensor { ..level, lean: 3.0 }
+  tilted = Sensor { ..level, tilt: 3.0 }
   (as_ever, bare, weighing) = (
     parcel.calibrate(level.scan([])),
     parcel.calibrate_real(tilted.scan([])),

@@ -65,12 +65,12 @@ pub data Sensor {
   dropouts: F64 = 0.0,
   // The share of readings at a rim that land somewhere between its two sides.
   strays: F64 = 0.0,
-  // The degrees that it leans toward y. Its points are leveled, so it sees a trapezoid.
+  // The degrees that it's tilted by, and which way, from x toward y. Its points aren't leveled.
   tilt: F64 = 0.0,
-  // The degrees that it leans with its points left as it gives them, and which way, from x toward
-  // y.
-  lean: F64 = 0.0,
-  lean_toward: F64 = 0.0,
+  tilt_toward: F64 = 0.0,
+  // The degrees that it's aimed toward y. It allows for that itself, so its points are level, and
+  // only cover a trapezoid.
+  keystone: F64 = 0.0,
   // The degrees that its rows are turned from x.
   roll: F64 = 0.0,
   // How much its lens pushes the corners out, or pulls them in if this is less than 0.
@@ -86,16 +86,16 @@ pub fn Sensor.ray(self, across: F64, down: F64) -> (F64, F64) {
   (u, v) = (across / F64(depth), down / F64(depth))
   spread = 1.0 + @distortion * (u * u + v * v)
   (x, y) = turned(u * spread, v * spread, @roll)
-  (ahead, aside) = turned(1.0, y, @tilt)
+  (ahead, aside) = turned(1.0, y, @keystone)
   (x / ahead, aside / ahead)
 }
 
-// Where a ray of a leaning sensor goes: how far it moves in x and y for each unit of true depth,
+// Where a ray of a tilted sensor goes: how far it moves in x and y for each unit of true depth,
 // and the true depth for each unit of its own.
-pub fn Sensor.leaned(self, ray: (F64, F64)) -> (F64, F64, F64) {
-  (along, across) = turned(ray.0, ray.1, -@lean_toward)
-  (ahead, aside) = turned(1.0, along, @lean)
-  (x, y) = turned(aside, across, @lean_toward)
+pub fn Sensor.true_ray(self, ray: (F64, F64)) -> (F64, F64, F64) {
+  (along, across) = turned(ray.0, ray.1, -@tilt_toward)
+  (ahead, aside) = turned(1.0, along, @tilt)
+  (x, y) = turned(aside, across, @tilt_toward)
   (x / ahead, y / ahead, ahead)
 }
 
@@ -119,7 +119,7 @@ pub fn Sensor.scan(self, blocks: [Block], countertop: Countertop = Countertop {}
     down = F64(view.min_y) + F64(row) * row_spacing
     for column in 0..columns {
       ray = @ray(F64(view.min_x) + F64(column) * @spacing, down)
-      (x, y, ahead) = @leaned(ray)
+      (x, y, ahead) = @true_ray(ray)
       var z = base
       for i, block in blocks {
         z = min(z, block.hit_depth(turns[i], x, y, base - block.lift) else z)

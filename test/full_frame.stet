@@ -59,8 +59,8 @@ fn check_real_counter() {
     noise: 1.0,
     dropouts: 0.01,
     strays: 0.25,
-    lean: 5.0,
-    lean_toward: 315.0,
+    tilt: 5.0,
+    tilt_toward: 315.0,
   }
 
   counter = parcel.calibrate_real(fine.scan(scale), has_scale: true)
@@ -101,7 +101,7 @@ fn check_real_counter() {
 }
 
 fn check_marked_place() {
-  fine = Sensor { spacing: 1.25, noise: 1.0, dropouts: 0.01, strays: 0.25, lean: 3.0 }
+  fine = Sensor { spacing: 1.25, noise: 1.0, dropouts: 0.01, strays: 0.25, tilt: 3.0 }
   marked_place = MarkedPlace { min_x: 320, max_x: 500, min_y: 100, max_y: 350 }
   dispenser = Block { length: 60.0, width: 80.0, height: 60.0, x: 420.0, y: 190.0 }
   packet = Block { length: 230.0, width: 160.0, height: 15.0, lift: 50.0 }
@@ -135,7 +135,7 @@ fn check_marked_place() {
 
 // Its plate slopes, and stands on a dark mat.
 fn check_awkward_counter() {
-  fine = Sensor { spacing: 1.25, noise: 1.0, dropouts: 0.01, strays: 0.25, lean: 2.0 }
+  fine = Sensor { spacing: 1.25, noise: 1.0, dropouts: 0.01, strays: 0.25, tilt: 2.0 }
   (plate, dark) = (Block { ..scale[0], fall: 0.01 }, Countertop { mat: Mat { side: 440.0 } })
   counter = parcel.calibrate_real(fine.scan([plate], dark), has_scale: true)
   later = Sensor { ..fine, seed: 2 }

@@ -4,7 +4,7 @@
 import parcel { Counter, MarkedPlace, calibrate_real, measure }
 import random { Rng }
 import ../demo/sensor { Block, Sensor }
-import ./real { any_carton, any_leaning, expect_no_missed_maximum }
+import ./real { any_carton, any_tilted_sensor, expect_no_missed_maximum }
 import ./sensors { between, flaw, is_measured }
 import ./shop { axis_of }
 
@@ -56,7 +56,7 @@ fn at_axis(block: Block, seeing: Sensor) -> Block {
 
 test "what stands in the place changes nothing, whatever stood there at calibration" (seed: u32) {
   var rng = random.new(seed)
-  seeing = any_leaning(edit rng)
+  seeing = any_tilted_sensor(edit rng)
   marked_place = any_place(edit rng, seeing)
   plate = at_axis(Block { length: 200.0, width: 160.0, height: 50.0 }, seeing)
   has_scale = rng.chance(0.5)
@@ -87,7 +87,7 @@ test "what stands in the place changes nothing, whatever stood there at calibrat
 
 test "a carton by the place, or partly in it, gets no class whose maximum it misses" (seed: u32) {
   var rng = random.new(seed)
-  seeing = any_leaning(edit rng)
+  seeing = any_tilted_sensor(edit rng)
   (x, y) = axis_of(seeing)
   (min_x, min_y) = (whole(x + between(edit rng, -150.0, 50.0)), whole(y - 100.0 * rng.float()))
   marked_place = MarkedPlace { min_x, max_x: min_x + 100, min_y, max_y: min_y + 100 }

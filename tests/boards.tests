@@ -3,7 +3,7 @@
 import parcel { MarkedPlace, calibrate, calibrate_real }
 import random { Rng }
 import ../demo/sensor { Block, Sensor }
-import ./real { any_leaning }
+import ./real { any_tilted_sensor }
 import ./sensors { between, flaw }
 import ./shop { axis_of, class_for, noisy_scan, overhead, plate, scene, with_scale }
 
@@ -31,7 +31,7 @@ test "a tray in the marked place changes neither the tilt nor the margin" {
 test "nor does it stop calibration" {
   marked_place = MarkedPlace { min_x: 120, max_x: 700, min_y: -400, max_y: 400 }
   tray = Block { length: 400.0, width: 700.0, height: 25.0, x: 340.0 }
-  scan = Sensor { ..overhead, lean: 9.0 }.scan([tray])
+  scan = Sensor { ..overhead, tilt: 9.0 }.scan([tray])
   expect calibrate_real(scan, marked_place: marked_place).tilt.degrees() == 9.0
 }
 
@@ -54,15 +54,15 @@ fn any_board(edit rng: Rng) -> Block {
 
 // A board may still sway the tilt by a tenth or two, and at the limit that refusal comes first.
 fn any_sensor(edit rng: Rng) -> Sensor {
-  seeing = any_leaning(edit rng)
-  Sensor { ..seeing, lean: min(seeing.lean, 9.7) }
+  seeing = any_tilted_sensor(edit rng)
+  Sensor { ..seeing, tilt: min(seeing.tilt, 9.7) }
 }
 
 test "any board has to be cleared away, wherever it lies and under any sensor" (seed: u32) {
   var rng = random.new(seed)
   (seeing, board) = (any_sensor(edit rng), any_board(edit rng))
   expect calibrate_real(scene(seeing, [board])) fails :not_empty_and_level
-  expect calibrate(Sensor { ..seeing, lean: 0.0 }.scan([board])) fails :not_empty_and_level
+  expect calibrate(Sensor { ..seeing, tilt: 0.0 }.scan([board])) fails :not_empty_and_level
 }
 
 test "so does one that lies against a scale, or under it" (seed: u32) {
@@ -74,7 +74,7 @@ test "so does one that lies against a scale, or under it" (seed: u32) {
 
 test "any tray in a place along any side leaves the tilt and the margin as they are" (seed: u32) {
   var rng = random.new(seed)
-  seeing = any_leaning(edit rng)
+  seeing = any_tilted_sensor(edit rng)
   (x, y) = axis_of(seeing)
   (is_along_x, way) = (rng.chance(0.5), if rng.chance(0.5) { 1.0 } else { -1.0 })
   start = (if is_along_x { x } else { y }) + way * between(edit rng, -60.0, 200.0)

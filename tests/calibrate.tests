@@ -69,13 +69,13 @@ test "a tilted sensor is refused" {
 }
 
 test "a parcel that hangs out of the narrow end of a leveled scan is refused" {
-  leaning = Sensor { spacing: 5.0, tilt: 10.0 }
+  crooked = Sensor { spacing: 5.0, keystone: 10.0 }
   overhanging = Block { length: 500.0, width: 100.0, height: 20.0, x: 350.0, y: -40.0 }
-  expect measure(leaning.scan([overhanging]), calibrate(leaning.scan([]))) fails :touches_edge
+  expect measure(crooked.scan([overhanging]), calibrate(crooked.scan([]))) fails :touches_edge
 }
 
 test "a view that's cut to fit a scan keeps most of it" {
-  crooked = each(Sensor { ..clean, tilt: 10.0 }, Sensor { ..clean, roll: 3.0 })
+  crooked = each(Sensor { ..clean, keystone: 10.0 }, Sensor { ..clean, roll: 3.0 })
   view = calibrate(crooked.scan([])).view
   expect view.max_x - view.min_x >= 750 and view.max_y - view.min_y >= 550
 }
@@ -156,9 +156,9 @@ test "rough countertops at any depth match the plain version" (seed: u32) {
 
 test "crooked sensors match the plain version" (seed: u32) {
   var rng = random.new(seed)
-  (tilt, roll) = (F64(rng.between(-20, 20)), F64(rng.between(-45, 45)))
+  (keystone, roll) = (F64(rng.between(-20, 20)), F64(rng.between(-45, 45)))
   (row_stretch, dropouts) = (0.3 + 2.0 * rng.float(), 0.2 * rng.float())
-  crooked = Sensor { spacing: 30.0, row_stretch, noise: 2.0, dropouts, tilt, roll, seed }
+  crooked = Sensor { spacing: 30.0, row_stretch, noise: 2.0, dropouts, keystone, roll, seed }
   expect_as_plain(crooked.scan([]), 5)
 }
 

@@ -3,7 +3,7 @@
 import parcel { CalibrationError, Counter, MarkedPlace, Point, ScanError, calibrate_real, measure }
 import random
 import ../demo/sensor { Block, Sensor }
-import ./shop { class_for, leaning, on_scale, overhead, scale }
+import ./shop { class_for, noisy_sensor, on_scale, overhead, scale }
 
 const corner = MarkedPlace { min_x: 250, max_x: 370, min_y: 130, max_y: 270 }
 
@@ -58,12 +58,12 @@ const dispenser = Block { length: 60.0, width: 80.0, height: 60.0, x: 300.0, y: 
 const carton = Block { length: 300.0, width: 200.0, height: 100.0 }
 
 // Its depths are off by up to 1 mm, and a scan with other blocks gets other noise.
-fn seen(blocks: [Block], lean: F64 = 0.0) -> List<Point> {
-  Sensor { ..leaning(lean), seed: 1 + blocks.size }.scan(blocks)
+fn seen(blocks: [Block], tilt: F64 = 0.0) -> List<Point> {
+  Sensor { ..noisy_sensor(tilt), seed: 1 + blocks.size }.scan(blocks)
 }
 
-fn expect_carton_beside(others: [Block], counter: Counter, lean: F64 = 0.0) {
-  scan = seen(others + [carton], lean)
+fn expect_carton_beside(others: [Block], counter: Counter, tilt: F64 = 0.0) {
+  scan = seen(others + [carton], tilt)
   box = measure(scan, counter).box
   expect (box.length - 300).abs() <= counter.side_margin
   expect (box.width - 200).abs() <= counter.side_margin
@@ -118,7 +118,7 @@ test "a cut frame and a sensor that has moved are still refused" {
   expect measure(frame[..frame.size * 6 / 10], counter) fails :countertop_not_found
   expect measure(frame.filter(p => p.x < 300), counter) fails :countertop_not_found
 
-  moved = Sensor { ..leaning(0.0), raised: each(2.0, -2.0) }
+  moved = Sensor { ..noisy_sensor(0.0), raised: each(2.0, -2.0) }
   expect measure(moved.scan([carton]), counter) fails :countertop_not_found
 }
 
@@ -135,7 +135,7 @@ test "what's far beyond a view that's cut down is looked at only if a dark mat c
 }
 
 test "a parcel elsewhere keeps its margins, however large the place and the thing are" {
-  lean = each(0.0, 3.0)
+  tilt = each(0.0, 3.0)
   (marked_place, thing) = each(
     (corner, dispenser),
     (across_edge, Block { ..dispenser, x: 380.0 }),
@@ -145,9 +145,9 @@ test "a parcel elsewhere keeps its margins, however large the place and the thin
     ),
   )
 
-  counter = calibrate_real(seen([thing][..each(0, 1)], lean), marked_place: marked_place)
-  bare = calibrate_real(seen([], lean))
-  expect counter.tilt.degrees() == lean
+  counter = calibrate_real(seen([thing][..each(0, 1)], tilt), marked_place: marked_place)
+  bare = calibrate_real(seen([], tilt))
+  expect counter.tilt.degrees() == tilt
   expect (counter.side_margin, counter.height_margin) == (bare.side_margin, bare.height_margin)
 }
 
@@ -162,18 +162,18 @@ test "a thin pad in the place isn't taken for a tilt, for noise, or for a sensor
 test "nor does it push the greatest tilt over the limit, though a greater one is refused" {
   marked_place = MarkedPlace { min_x: 197, max_x: 339, min_y: -189, max_y: 10 }
   pad = Block { length: 64.0, width: 192.0, height: 5.9, x: 267.0, y: -89.0 }
-  steep = Sensor { spacing: 7.9, lean: 10.0, lean_toward: 114.5 }
+  steep = Sensor { spacing: 7.9, tilt: 10.0, tilt_toward: 114.5 }
   counter = calibrate_real(steep.scan([pad]), marked_place: marked_place)
   expect counter.tilt.degrees() == 10.0
   expect calibrate_real(seen([pad], 12.0), marked_place: marked_place) fails :too_tilted(120)
 }
 
 test "a thing that fills most of the scan isn't taken for the countertop, even if its top slopes" {
-  (lean, fall) = (each(0.0, 3.0), each(0.0, 0.1, -0.1, 0.3, -0.3))
+  (tilt, fall) = (each(0.0, 3.0), each(0.0, 0.1, -0.1, 0.3, -0.3))
   marked_place = MarkedPlace { min_x: -60, max_x: 900, min_y: -900, max_y: 900 }
   thing = Block { length: 520.0, width: 800.0, height: 120.0, x: 230.0, fall }
-  counter = calibrate_real(seen([thing], lean), marked_place: marked_place)
-  expect counter.tilt.degrees() == lean and counter.depth == 1000
+  counter = calibrate_real(seen([thing], tilt), marked_place: marked_place)
+  expect counter.tilt.degrees() == tilt and counter.depth == 1000
 }
 
 test "a place that takes in the whole scan, or cuts it in two, leaves no view" {

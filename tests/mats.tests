@@ -2,14 +2,14 @@
 
 import parcel { Counter, Point, calibrate_real, measure }
 import ../demo/sensor { Block, Countertop, Mat, Sensor }
-import ./shop { class_for, leaning, noisy_scan, plate }
+import ./shop { class_for, noisy_sensor, noisy_scan, plate }
 
 const packet = Block { length: 230.0, width: 160.0, height: 15.0, lift: 50.0 }
 const round = Block { ..plate, length: 300.0, shape: :drum }
 
 // A scan with more blocks gets other noise.
 fn on_mat(blocks: [Block], seed: Int, dropouts: F64 = 0.0) -> List<Point> {
-  seeing = Sensor { ..leaning(0.0), dropouts, seed: seed + blocks.size }
+  seeing = Sensor { ..noisy_sensor(0.0), dropouts, seed: seed + blocks.size }
   seeing.scan(blocks, Countertop { mat: Mat { side: 440.0 } })
 }
 
@@ -59,7 +59,7 @@ test "a carton that stands beside a round plate gets no quote" {
 }
 
 test "nor does one in the corner of a mat that's no larger than that plate" {
-  seeing = Sensor { ..leaning(0.0), seed: each(0..6) }
+  seeing = Sensor { ..noisy_sensor(0.0), seed: each(0..6) }
   snug = Countertop { mat: Mat { side: 316.0 } }
   counter = calibrate_real(seeing.scan([round], snug), has_scale: true)
   carton = Block { length: 30.0, width: 30.0, height: 70.0, x: 125.0, y: 125.0 }

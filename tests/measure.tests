@@ -136,12 +136,12 @@ test "so do frames with gaps, from a sensor that may have moved a little" (seed:
 
 test "so do a tilted sensor's scans, which are leveled first" (seed: u32) {
   var rng = random.new(seed)
-  (lean, degrees) = (10.0 * rng.float(), 180.0 * rng.float())
-  tilt = Tilt.of(lean.to_radians().tan(), 0.0) else panic("it's accepted")
+  (tilt, degrees) = (10.0 * rng.float(), 180.0 * rng.float())
+  leveling = Tilt.of(tilt.to_radians().tan(), 0.0) else panic("it's accepted")
   view = View { min_x: -200, max_x: 380, min_y: -270, max_y: 270 }
-  counter = Counter { ..Counter(sensor.depth, view, 9), tilt }
+  counter = Counter { ..Counter(sensor.depth, view, 9), tilt: leveling }
   carton = Block { length: 120.0, width: 80.0, height: 40.0, x: 90.0, degrees }
-  scan = Sensor { spacing: 7.5, dust: 0.001, dropouts: 0.03, lean, seed }.scan([carton])
+  scan = Sensor { spacing: 7.5, dust: 0.001, dropouts: 0.03, tilt, seed }.scan([carton])
   expect outcome(scan, counter) == plain.measure(scan, counter)
   expect 40 <= measure(scan, counter).box.height <= 41
 }
@@ -217,7 +217,7 @@ test "so does whatever is on a scale or around it, with any points and settings"
     spacing: 7.5,
     noise: F64(rng.below(3)),
     strays: 0.2,
-    lean: F64(rng.below(6)),
+    tilt: F64(rng.below(6)),
     seed,
   }
 
@@ -260,7 +260,7 @@ test "so does a low thing at the edge, in a frame that may be cut or from a sens
   seed: u32,
 ) {
   var rng = random.new(seed)
-  overhead = Sensor { spacing: 15.0, noise: F64(rng.below(3)), lean: F64(rng.below(3)), seed }
+  overhead = Sensor { spacing: 15.0, noise: F64(rng.below(3)), tilt: F64(rng.below(3)), seed }
   plate = Block { length: 200.0, width: 170.0, height: 50.0 }
   counter = calibrate_real(overhead.scan([plate]), has_scale: true)
   load = Block { length: 90.0, width: 60.0, height: 20.0, lift: 50.0 }

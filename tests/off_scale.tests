@@ -2,7 +2,7 @@
 
 import parcel { Point, ScanError, measure }
 import ../demo/sensor { Block, Sensor }
-import ./shop { class_for, leaning, on_scale, overhead, plate, scale, scene, with_scale }
+import ./shop { class_for, noisy_sensor, on_scale, overhead, plate, scale, scene, with_scale }
 
 const packet = Block { length: 230.0, width: 160.0, height: 15.0 }
 const carton = Block { length: 100.0, width: 100.0, height: 70.0, x: 260.0 }
@@ -12,7 +12,7 @@ fn nudged(blocks: [Block], x: F64, y: F64 = 0.0) -> List<Block> {
 }
 
 test "a carton that stands on the countertop gets no quote" {
-  tilted = leaning(each(0.0, 3.0))
+  tilted = noisy_sensor(each(0.0, 3.0))
   expect measure(scene(tilted, scale + [carton]), with_scale(tilted)) fails :off_scale
 }
 
@@ -22,20 +22,20 @@ test "the clerk is told what to do about it" {
 }
 
 test "a parcel may overhang, so long as its middle is over the plate" {
-  tilted = leaning(each(0.0, 3.0))
+  tilted = noisy_sensor(each(0.0, 3.0))
   counter = with_scale(tilted)
   expect class_for(scene(tilted, on_scale([Block { ..packet, x: 150.0 }])), counter) == "Letter"
   expect measure(scene(tilted, on_scale([Block { ..packet, x: 168.0 }])), counter) fails :off_scale
 }
 
 test "a round plate has no corners to stand on" {
-  (tilted, round) = (leaning(3.0), Block { ..plate, width: 320.0, shape: :drum })
+  (tilted, round) = (noisy_sensor(3.0), Block { ..plate, width: 320.0, shape: :drum })
   in_corner = Block { length: 30.0, width: 30.0, height: 70.0, x: 135.0, y: 135.0 }
   expect measure(scene(tilted, [round, in_corner]), with_scale(tilted, [round])) fails :off_scale
 }
 
 test "a thin carton can't stand in the place that a nudge uncovers" {
-  tilted = leaning(each(0.0, 3.0))
+  tilted = noisy_sensor(each(0.0, 3.0))
   thin = Block { length: 10.0, width: 200.0, height: 120.0, x: 156.0 }
   expect measure(scene(tilted, nudged(scale, -9.0) + [thin]), with_scale(tilted)) fails :off_scale
 }
@@ -55,19 +55,19 @@ test "nor can strays that trail from a tall one's rim put it on the plate" {
 const low_packet = Block { ..carton, height: 20.0 }
 
 test "nor does a low packet, alone or beside a parcel that's on the scale" {
-  tilted = leaning(each(0.0, 3.0))
+  tilted = noisy_sensor(each(0.0, 3.0))
   blocks = each(scale, on_scale([packet])) + [low_packet]
   expect measure(scene(tilted, blocks), with_scale(tilted)) fails :off_scale
 }
 
 test "a carton beside that parcel is noticed by its wall, even if it's as high as the plate" {
-  tilted = Sensor { ..leaning(each(0.0, 3.0)), strays: each(0.0, 0.3) }
+  tilted = Sensor { ..noisy_sensor(each(0.0, 3.0)), strays: each(0.0, 0.3) }
   other = Block { ..carton, height: each(50.0, 70.0, 150.0), degrees: each(0.0, 10.0) }
   expect measure(scene(tilted, on_scale([packet]) + [other]), with_scale(tilted)) fails :off_scale
 }
 
 test "a pen is noticed, and so is the end of a bag that droops, even onto the keypad" {
-  tilted = leaning(each(0.0, 3.0))
+  tilted = noisy_sensor(each(0.0, 3.0))
   other = each(
     Block { length: 140.0, width: 9.0, height: 9.0, y: 200.0, shape: :tube },
     Block { length: 140.0, width: 5.0, height: 8.0, x: -250.0, degrees: 30.0 },
@@ -79,7 +79,7 @@ test "a pen is noticed, and so is the end of a bag that droops, even onto the ke
 }
 
 test "so is the smallest thing that README.md gives, however it falls among the readings" {
-  tilted = leaning(3.0)
+  tilted = noisy_sensor(3.0)
   counter = with_scale(tilted)
 
   // The plate hides the countertop up to x = 171, and this starts three spacings beyond that.
@@ -90,14 +90,14 @@ test "so is the smallest thing that README.md gives, however it falls among the 
 }
 
 test "a sheet that's within the clearance of the countertop or the plate isn't" {
-  tilted = leaning(3.0)
+  tilted = noisy_sensor(3.0)
   sheet = Block { length: 200.0, width: 100.0, height: 3.0, x: 200.0, lift: each(0.0, 44.0, 50.0) }
   expect class_for(scene(tilted, on_scale([packet]) + [sheet]), with_scale(tilted)) == "Letter"
 }
 
 test "strays along every rim, dust and lost readings aren't something beside the scale" {
-  dirty = Sensor { ..leaning(3.0), strays: each(0.3, 1.0), dust: 0.002, dropouts: 0.1 }
-  counter = with_scale(each(leaning(3.0), dirty))
+  dirty = Sensor { ..noisy_sensor(3.0), strays: each(0.3, 1.0), dust: 0.002, dropouts: 0.1 }
+  counter = with_scale(each(noisy_sensor(3.0), dirty))
   thin = Block { length: 500.0, width: 200.0, height: 3.0, degrees: 20.0 }
   expect measure(
     scene(dirty, on_scale([each(packet, Block { ..thin, height: 60.0 }), thin])),
@@ -107,7 +107,7 @@ test "strays along every rim, dust and lost readings aren't something beside the
 }
 
 test "the other refusals come first" {
-  tilted = leaning(3.0)
+  tilted = noisy_sensor(3.0)
   counter = with_scale(tilted)
   expect measure(scene(tilted, scale + [Block { ..carton, x: 360.0 }]), counter) fails :touches_edge
 
@@ -117,18 +117,18 @@ test "the other refusals come first" {
 
   // The scale stays where it was.
   (x, _) = shop.axis_of(tilted)
-  knocked = leaning(each(2.5, 3.5, 5.0))
+  knocked = noisy_sensor(each(2.5, 3.5, 5.0))
   expect measure(knocked.scan(nudged(blocks, x)), counter) fails :countertop_not_found
 }
 
 test "a low packet at the edge of the view only has to be moved" {
-  seeing = Sensor { ..leaning(0.0), seed: each(0..4) }
+  seeing = Sensor { ..noisy_sensor(0.0), seed: each(0..4) }
   blocks = [plate, Block { ..low_packet, x: 350.0 }, Block { ..packet, lift: 50.0 }]
   expect measure(scene(seeing, blocks[..each(2, 3)]), with_scale(seeing, [plate])) fails :off_scale
 }
 
 test "a cut frame isn't put down to a low packet, nor is a countertop that seems to have risen" {
-  seeing = Sensor { ..leaning(0.0), seed: each(0..4) }
+  seeing = Sensor { ..noisy_sensor(0.0), seed: each(0..4) }
   counter = with_scale(seeing, [plate])
   for x in [260.0, 350.0] {
     frame = scene(seeing, [plate, Block { ..low_packet, x }])
@@ -142,20 +142,20 @@ test "a cut frame isn't put down to a low packet, nor is a countertop that seems
 }
 
 test "a carton that stands in the scale's place gets no quote, if any of that place shows" {
-  tilted = leaning(each(0.0, 3.0))
+  tilted = noisy_sensor(each(0.0, 3.0))
   (length, width) = each((200.0, 150.0), (450.0, 200.0), (295.0, 275.0))
   in_its_place = Block { length, width, height: 70.0 }
   expect measure(scene(tilted, [in_its_place]), with_scale(tilted)) fails :off_scale
 }
 
 test "nor does a low packet there, but with nothing there it's no parcel" {
-  tilted = leaning(3.0)
+  tilted = noisy_sensor(3.0)
   expect measure(scene(tilted, [packet]), with_scale(tilted)) fails :off_scale
   expect measure(scene(tilted, []), with_scale(tilted)) fails :no_parcel
 }
 
 test "a plate that's 2 mm lower is noticed, and one that's 1 mm lower isn't" {
-  tilted = Sensor { ..leaning(each(0.0, 3.0)), noise: each(0.0, 1.0, 3.0) }
+  tilted = Sensor { ..noisy_sensor(each(0.0, 3.0)), noise: each(0.0, 1.0, 3.0) }
   counter = with_scale(tilted)
   for drop in [1.0, 2.0, 8.0] {
     sunk =
@@ -169,7 +169,7 @@ test "a plate that's 2 mm lower is noticed, and one that's 1 mm lower isn't" {
 }
 
 test "so is a part of it that's 2 mm lower, unless calibration saw that" {
-  tilted = leaning(3.0)
+  tilted = noisy_sensor(3.0)
   stepped = [Block { ..plate, height: 48.0 }, Block { ..plate, length: 250.0, x: -35.0 }]
   scan = scene(tilted, stepped + [Block { ..packet, x: -35.0, lift: 50.0 }])
   expect measure(scan, with_scale(tilted, [plate])) fails :off_scale
@@ -177,7 +177,7 @@ test "so is a part of it that's 2 mm lower, unless calibration saw that" {
 }
 
 test "a scale may be nudged by less than the edge band, and not by much more" {
-  tilted = leaning(each(0.0, 3.0))
+  tilted = noisy_sensor(each(0.0, 3.0))
   counter = with_scale(tilted)
   (x, y) = each((1.0, 0.0), (-1.0, 0.0), (0.0, 1.0), (0.0, -1.0), (0.7, -0.7))
   near = F64(counter.edge_band) - 0.1

@@ -8,17 +8,17 @@ import ./sensors { between, flaw, is_measured, priced_in_order }
 import ./shop { axis_of, scene }
 
 // A slight tilt rounds a whole lid the same way, and a great one spreads the far readings.
-pub fn any_leaning(edit rng: Rng) -> Sensor {
+pub fn any_tilted_sensor(edit rng: Rng) -> Sensor {
   Sensor {
     spacing: between(edit rng, 6.0, 12.0),
     noise: flaw(edit rng, 2.0).abs(),
     dropouts: flaw(edit rng, 0.05).abs(),
-    lean: match rng.below(3) {
+    tilt: match rng.below(3) {
       0 => between(edit rng, 0.0, 0.2)
       1 => 10.0
       else => between(edit rng, 0.0, 10.0)
     },
-    lean_toward: if rng.chance(0.5) { 45.0 * F64(rng.below(8)) } else { 360.0 * rng.float() },
+    tilt_toward: if rng.chance(0.5) { 45.0 * F64(rng.below(8)) } else { 360.0 * rng.float() },
     raised: flaw(edit rng, 0.5),
     seed: rng.below(1 << 32),
   }
@@ -54,7 +54,7 @@ pub fn expect_no_missed_maximum(scan: [Point], counter: Counter, carton: Block, 
 
 test "at any tilt, a carton gets no class whose maximum it misses, wherever it lies" (seed: u32) {
   var rng = random.new(seed)
-  tilted = any_leaning(edit rng)
+  tilted = any_tilted_sensor(edit rng)
   (x, y) = (between(edit rng, -230.0, 230.0), between(edit rng, -140.0, 140.0))
   carton = Block { ..any_carton(edit rng, 120), x, y }
 
@@ -77,19 +77,19 @@ test "at any tilt, that's reported, and a parcel is refused at the edge but not 
   seed: u32,
 ) {
   var rng = random.new(seed)
-  tilted = any_leaning(edit rng)
+  tilted = any_tilted_sensor(edit rng)
   counter = calibrate_real(scene(tilted, []))
 
   // With no noise, whole millimeters can hide a tenth of a degree: every depth may read the same,
   // or each row just a millimeter more than the last.
   hidden = if tilted.noise < 0.5 { 0.1 } else { 0.0 }
-  expect (counter.tilt.degrees() - tilted.lean).abs() < 0.08 + hidden
+  expect (counter.tilt.degrees() - tilted.tilt).abs() < 0.08 + hidden
 
   carton = any_carton(edit rng, 200)
   expect is_measured(scene(Sensor { ..tilted, dust: 0.001 }, [carton]), counter)
 
   (side, along) = (if rng.chance(0.5) { 1.0 } else { -1.0 }, between(edit rng, -1.0, 1.0))
-  (x, y, _) = tilted.leaned(
+  (x, y, _) = tilted.true_ray(
     if rng.chance(0.5) { (0.4 * side, 0.3 * along) } else { (0.4 * along, 0.3 * side) }
   )
 

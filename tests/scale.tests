@@ -3,20 +3,22 @@
 import parcel { CalibrationError, Point, ShippingClass, calibrate_real, measure }
 import random
 import ../demo/sensor { Block, Sensor }
-import ./shop { axis_of, class_for, leaning, on_scale, overhead, plate, scale, scene, with_scale }
+import ./shop {
+  axis_of, class_for, noisy_sensor, on_scale, overhead, plate, scale, scene, with_scale,
+}
 
 const packet = Block { length: 230.0, width: 160.0, height: 15.0 }
 
 test "calibration reports the plate's height and middle" {
-  tilted = leaning(each(0.0, 3.0))
+  tilted = noisy_sensor(each(0.0, 3.0))
   counter = with_scale(tilted)
   found = counter.scale else panic("it has one")
-  expect counter.tilt.degrees() == tilted.lean and found.height == 50
+  expect counter.tilt.degrees() == tilted.tilt and found.height == 50
   expect (F64(found.middle.0) - axis_of(tilted).0).abs() <= 2.0 and found.middle.1.abs() <= 2
 }
 
 test "heights are from the plate, also if the scale is nudged or the scan is shuffled" {
-  tilted = leaning(each(0.0, 3.0))
+  tilted = noisy_sensor(each(0.0, 3.0))
   counter = with_scale(tilted)
   nudge = each(0.0, 5.0)
   var scan = scene(tilted, on_scale([packet]).map(block => Block { ..block, x: block.x + nudge }))
@@ -30,7 +32,7 @@ test "heights are from the plate, also if the scale is nudged or the scan is shu
 }
 
 test "a thicker packet is a parcel, a carton may hide the scale, and the empty scale is no parcel" {
-  tilted = leaning(each(0.0, 3.0))
+  tilted = noisy_sensor(each(0.0, 3.0))
   counter = with_scale(tilted)
   expect class_for(scene(tilted, on_scale([Block { ..packet, height: 26.0 }])), counter) == "Parcel"
 
@@ -41,7 +43,7 @@ test "a thicker packet is a parcel, a carton may hide the scale, and the empty s
 }
 
 test "a bulge's points turn back into readings of the lump" {
-  tilted = leaning(each(0.0, 3.0))
+  tilted = noisy_sensor(each(0.0, 3.0))
   counter = with_scale(tilted)
   envelope = Block { length: 324.0, width: 229.0, height: 12.0 }
   scan = scene(tilted, on_scale([envelope, Block { length: 40.0, width: 40.0, height: 32.0 }]))
@@ -56,7 +58,7 @@ test "a bulge's points turn back into readings of the lump" {
 }
 
 test "calibration refuses a scale that's missing, one that wasn't asked for, and anything else" {
-  tilted = leaning(each(0.0, 3.0))
+  tilted = noisy_sensor(each(0.0, 3.0))
   expect with_scale(tilted, []) fails :no_scale
   expect "{CalibrationError.no_scale}".starts_with("the scan shows no scale")
   expect calibrate_real(scene(tilted, scale)) fails :not_empty_and_level
@@ -80,15 +82,15 @@ test "a plate may be small, large, low, high, round, turned, off to a side or on
     [Block { ..plate, length: 120.0, width: 120.0 }, Block { ..plate, height: 41.0 }],
   )
 
-  tilted = leaning(each(0.0, 3.0))
+  tilted = noisy_sensor(each(0.0, 3.0))
   expect F64(with_scale(tilted, blocks).scale?.height else 0) == blocks[0].height
 }
 
 test "the lowest plate is found, though each row of readings is rounded the same way" {
   tilted = Sensor {
     spacing: 5.625,
-    lean: 10.0,
-    lean_toward: 180.0,
+    tilt: 10.0,
+    tilt_toward: 180.0,
     raised: F64(each(-5..5)) / 10.0,
   }
 
@@ -107,7 +109,7 @@ test "it isn't a scale if it's too small, low or high, isn't flat on top, or is 
     [Block { ..plate, x: 250.0 }],
   )
 
-  expect with_scale(leaning(each(0.0, 3.0)), blocks) fails :no_scale
+  expect with_scale(noisy_sensor(each(0.0, 3.0)), blocks) fails :no_scale
 }
 
 test "a sloping plate counts against a maximum, and against a minimum where a parcel overhangs" {

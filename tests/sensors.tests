@@ -20,7 +20,7 @@ fn any_sensor(edit rng: Rng) -> Sensor {
     row_stretch,
     noise: flaw(edit rng, 2.0).abs(),
     dropouts: flaw(edit rng, 0.05).abs(),
-    tilt: flaw(edit rng, 15.0),
+    keystone: flaw(edit rng, 15.0),
     roll: flaw(edit rng, 45.0),
     distortion: flaw(edit rng, 0.4),
     seed: rng.below(1 << 32),
@@ -206,13 +206,13 @@ test "a sensor that's been knocked is refused, though it's as high as it was in 
   var rng = random.new(seed)
   overhead = Sensor { spacing: 8.0, noise: flaw(edit rng, 2.0).abs(), seed }
   drop = between(edit rng, 3.0, 5.0) * (if rng.chance(0.5) { 1.0 } else { -1.0 })
-  leaning = if rng.chance(0.5) {
+  askew = if rng.chance(0.5) {
     Countertop { fall_x: drop / 400.0 }
   } else {
     Countertop { fall_y: drop / 300.0 }
   }
 
-  expect not is_measured(overhead.scan([small_carton], leaning), calibrate(overhead.scan([])))
+  expect not is_measured(overhead.scan([small_carton], askew), calibrate(overhead.scan([])))
 }
 
 const small_carton = Block { length: 150.0, width: 100.0, height: 32.0 }

@@ -17,19 +17,19 @@ pub fn answer(scan: [Point], counter: Counter, offered: [ShippingClass] = classe
 }
 
 // Its depths are off by up to 1 mm, and it's tilted by so many degrees.
-pub fn leaning(lean: F64, lean_toward: F64 = 0.0) -> Sensor {
-  Sensor { ..overhead, noise: 1.0, lean, lean_toward }
+pub fn noisy_sensor(tilt: F64, tilt_toward: F64 = 0.0) -> Sensor {
+  Sensor { ..overhead, noise: 1.0, tilt, tilt_toward }
 }
 
 // What that sensor sees of blocks whose places are from the spot straight below it. A scan with
 // more blocks gets other noise.
-pub fn noisy_scan(blocks: [Block], seed: Int, lean: F64 = 0.0) -> List<Point> {
-  Sensor { ..leaning(lean), seed: seed + blocks.size }.scan(blocks)
+pub fn noisy_scan(blocks: [Block], seed: Int, tilt: F64 = 0.0) -> List<Point> {
+  Sensor { ..noisy_sensor(tilt), seed: seed + blocks.size }.scan(blocks)
 }
 
 // Where a sensor's axis meets the countertop.
 pub fn axis_of(seeing: Sensor) -> (F64, F64) {
-  (x, y, _) = seeing.leaned((0.0, 0.0))
+  (x, y, _) = seeing.true_ray((0.0, 0.0))
   (x * F64(sensor.depth), y * F64(sensor.depth))
 }
 

@@ -4,7 +4,7 @@
 import parcel { Counter, Point, calibrate, calibrate_real, measure }
 import random { Rng }
 import ../demo/sensor { Block, Countertop, Hollow, Sensor }
-import ./real { any_leaning, expect_no_missed_maximum }
+import ./real { any_tilted_sensor, expect_no_missed_maximum }
 import ./sensors { any_slope, between, flaw, is_measured }
 import ./shop { class_for, noisy_scan, plate, scene }
 
@@ -21,7 +21,7 @@ fn expect_no_letter(scan: [Point], counter: Counter) {
   expect not is_measured(scan, counter) or class_for(scan, counter) == "Parcel"
 }
 
-test "a long envelope isn't a letter under a leaning sensor that isn't leveled" {
+test "a long envelope isn't a letter under a tilted sensor that isn't leveled" {
   seed = each(0..8)
   counter = calibrate(noisy_scan([], seed, 0.5))
   expect_no_letter(noisy_scan([long], seed, 0.5), counter)
@@ -93,7 +93,7 @@ test "on any sloping countertop, a flat parcel gets no class whose maximum it mi
 
 test "nor does it on any sloping plate, however far it overhangs" (seed: u32) {
   var rng = random.new(seed)
-  seeing = Sensor { ..any_leaning(edit rng), spacing: 6.0 }
+  seeing = Sensor { ..any_tilted_sensor(edit rng), spacing: 6.0 }
   length = between(edit rng, 150.0, 340.0)
   way = if rng.chance(0.5) { 1.0 } else { -1.0 }
   fall = way * between(edit rng, least_fall(seeing), 8.0 - 2.0 * seeing.noise) / length
@@ -108,7 +108,7 @@ test "nor does it on any sloping plate, however far it overhangs" (seed: u32) {
 
 test "neither noise, a hollow nor a tilt that's leveled stops a thin envelope's quote" (seed: u32) {
   var rng = random.new(seed)
-  (seeing, thin) = (any_leaning(edit rng), Block { ..packet, height: 7.0 })
+  (seeing, thin) = (any_tilted_sensor(edit rng), Block { ..packet, height: 7.0 })
   expect measure(scene(seeing, [thin]), calibrate_real(scene(seeing, []))) succeeds
 
   // Without noise, a tilted sensor's rounding can't be told from a plate's slope.
@@ -117,6 +117,6 @@ test "neither noise, a hollow nor a tilt that's leveled stops a thin envelope's 
 
   (x, y) = (between(edit rng, -400.0, 400.0), between(edit rng, 200.0, 300.0))
   uneven = Countertop { hollow: Hollow { x, y, side: between(edit rng, 0.0, 180.0), drop: 2.0 } }
-  level = Sensor { ..seeing, lean: 0.0 }
+  level = Sensor { ..seeing, tilt: 0.0 }
   expect measure(level.scan([thin], uneven), calibrate(level.scan([], uneven))) succeeds
 }

@@ -3,15 +3,15 @@
 import parcel { CalibrationError, Point, calibrate, calibrate_real, measure }
 import random
 import ../demo/sensor { Block, Sensor }
-import ./shop { class_for, leaning, overhead, scene }
+import ./shop { class_for, noisy_sensor, overhead, scene }
 
 const carton = Block { length: 300.0, width: 200.0, height: 100.0 }
 const envelope = Block { length: 324.0, width: 229.0, height: 18.0 }
 
 test "calibration finds the tilt, and parcels measure as they are" {
-  tilted = leaning(each(0.5, 3.0, 10.0), each(0.0, 90.0, 45.0))
+  tilted = noisy_sensor(each(0.5, 3.0, 10.0), each(0.0, 90.0, 45.0))
   counter = calibrate_real(scene(tilted, []))
-  expect counter.tilt.degrees() == tilted.lean
+  expect counter.tilt.degrees() == tilted.tilt
 
   found = measure(scene(tilted, [carton]), counter)
   expect (found.box.length - 300).abs() <= counter.side_margin
@@ -23,8 +23,10 @@ test "calibration finds the tilt, and parcels measure as they are" {
 }
 
 test "a tilt of over 10.0 degrees is refused, and the text gives it" {
-  (lean, tenths) = each((10.1, 101), (12.0, 120), (40.0, 400))
-  expect calibrate_real(scene(leaning(lean, each(0.0, 90.0, 45.0)), [])) fails :too_tilted(tenths)
+  (tilt, tenths) = each((10.1, 101), (12.0, 120), (40.0, 400))
+  expect calibrate_real(scene(noisy_sensor(tilt, each(0.0, 90.0, 45.0)), [])) fails :too_tilted(
+    tenths
+  )
   expect "{CalibrationError.too_tilted(120)}"
     == "the sensor is tilted by 12.0 degrees, and 10.0 is the most"
 }
@@ -45,16 +47,16 @@ test "noise isn't taken for a tilt" {
 }
 
 test "the edge, a knock and a cut frame are refused as ever" {
-  tilted = leaning(3.0)
+  tilted = noisy_sensor(3.0)
   (counter, frame) = (calibrate_real(scene(tilted, [])), scene(tilted, [carton]))
   expect measure(scene(tilted, []), counter) fails :no_parcel
   expect measure(scene(tilted, [Block { ..carton, x: 300.0 }]), counter) fails :touches_edge
-  expect measure(scene(leaning(3.5), [carton]), counter) fails :countertop_not_found
+  expect measure(scene(noisy_sensor(3.5), [carton]), counter) fails :countertop_not_found
   expect measure(frame[..frame.size * 6 / 10], counter) fails :countertop_not_found
 }
 
 test "a box's corners are from straight below the sensor" {
-  tilted = leaning(10.0, 45.0)
+  tilted = noisy_sensor(10.0, 45.0)
   scan = tilted.scan([Block { ..carton, x: 150.0, y: 110.0 }])
   for (x, y) in measure(scan, calibrate_real(tilted.scan([]))).box.corners() {
     expect ((x - 150.0).abs() - 150.0).abs() < 5.0 and ((y - 110.0).abs() - 100.0).abs() < 5.0
@@ -68,18 +70,18 @@ test "anything on the counter is refused, however large it is and wherever it li
     Block { ..carton, x: 350.0 },
   )
 
-  expect calibrate_real(scene(leaning(3.0), [thing])) fails :not_empty_and_level
+  expect calibrate_real(scene(noisy_sensor(3.0), [thing])) fails :not_empty_and_level
 }
 
 test "a scan that shows no area is refused" {
   expect calibrate_real([]) fails :too_few_readings
   expect calibrate_real([Point { x: 0, y: 0, z: 0 }]) fails :too_few_readings
-  expect calibrate_real(scene(leaning(3.0), []).filter(p => p.y == 0)) fails :too_few_readings
+  expect calibrate_real(scene(noisy_sensor(3.0), []).filter(p => p.y == 0)) fails :too_few_readings
 }
 
 test "the order of the empty scan doesn't matter" (seed: u32) {
   var rng = random.new(seed)
-  tilted = leaning(10.0 * rng.float(), 360.0 * rng.float())
+  tilted = noisy_sensor(10.0 * rng.float(), 360.0 * rng.float())
   var empty_scan = Sensor { ..tilted, spacing: 15.0, dropouts: 0.05, seed }.scan([])
   counter = calibrate_real(empty_scan)
   rng.shuffle(edit empty_scan)

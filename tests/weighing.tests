@@ -4,7 +4,7 @@
 import parcel { Counter, Point, ScanError, calibrate_real, measure }
 import random { Rng }
 import ../demo/sensor { Block, Countertop, Mat, Sensor }
-import ./real { any_carton, any_leaning, expect_no_missed_maximum }
+import ./real { any_carton, any_tilted_sensor, expect_no_missed_maximum }
 import ./sensors { between, flaw, is_measured, on_the_rim }
 import ./shop { axis_of, scene, with_scale }
 
@@ -18,7 +18,7 @@ data Shop {
 
 fn any_shop(edit rng: Rng) -> Shop {
   seeing = Sensor {
-    ..any_leaning(edit rng),
+    ..any_tilted_sensor(edit rng),
     spacing: between(edit rng, 5.0, 8.0),
     strays: flaw(edit rng, 1.0).abs(),
   }
@@ -136,7 +136,7 @@ test "a carton on a scale gets no class that it misses, and none of the scale is
 
 test "noise isn't taken for a lower plate, however little of it shows" (seed: u32) {
   var rng = random.new(seed)
-  quiet = Sensor { ..any_leaning(edit rng), noise: 0.0, spacing: 7.0 }
+  quiet = Sensor { ..any_tilted_sensor(edit rng), noise: 0.0, spacing: 7.0 }
   seeing = if rng.chance(0.5) {
     Sensor { ..quiet, noise: between(edit rng, 2.0, 3.5) }
   } else {

@@ -5,17 +5,12 @@
 import parcel { MarkedPlace, Point }
 import extra/timing
 import ../demo/sensor { Block, Sensor }
+import ../demo/things { corner_place, dispenser }
 
 data Layout { name: Text, place: MarkedPlace, thing: Block }
 
-const dispenser = Block { length: 60.0, width: 80.0, height: 60.0, x: 300.0, y: 190.0 }
-
 const layouts: List<Layout> = [
-  Layout {
-    name: "in a corner",
-    place: MarkedPlace { min_x: 250, max_x: 370, min_y: 130, max_y: 270 },
-    thing: dispenser,
-  },
+  Layout { name: "in a corner", place: corner_place, thing: dispenser },
   Layout {
     name: "across the edge",
     place: MarkedPlace { min_x: 320, max_x: 500, min_y: 100, max_y: 350 },

@@ -5,15 +5,11 @@
 import parcel { Point }
 import extra/timing
 import ../demo/sensor { Block, Sensor }
-
-const scale: List<Block> = [
-  Block { length: 320.0, width: 300.0, height: 50.0 },
-  Block { length: 200.0, width: 60.0, height: 30.0, y: -180.0 },
-]
+import ../demo/things { on_scale, packet, scale }
 
 const parcels: List<Block> = [
   Block { length: 100.0, width: 100.0, height: 40.0 },
-  Block { length: 230.0, width: 160.0, height: 15.0 },
+  packet,
   Block { length: 380.0, width: 260.0, height: 140.0, degrees: 20.0 },
 ]
 
@@ -33,7 +29,7 @@ fn time_parcel(spacing: F64, block: Block) {
 
   level_scans = timing.inputs(frames(level, [block]))
   bare_scans = timing.inputs(frames(tilted, [block]))
-  weighing_scans = timing.inputs(frames(tilted, scale + [Block { ..block, lift: 50.0 }]))
+  weighing_scans = timing.inputs(frames(tilted, on_scale([block])))
   report = timing.run(timing.Options { rounds: 20 }, (edit bench) => {
     bench.time("level", level_scans, scan => parcel.measure(scan, as_ever).box)
     bench.time("tilted", bare_scans, scan => parcel.measure(scan, bare).box)

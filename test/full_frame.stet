@@ -4,6 +4,7 @@ import parcel { Counter, MarkedPlace, Point, ScanError }
 import random
 import ../demo/prices
 import ../demo/sensor { Block, Countertop, Mat, Sensor }
+import ../demo/things { corner_place, dispenser, lifted, on_scale, packet, plate, scale }
 import ../tests/plain
 
 data Wrong { what: Text }
@@ -48,11 +49,6 @@ fn main() {
   check(plain.measure(smaller, strict) == :measured(measured.points(), measured.box), "the specks")
 }
 
-const scale: List<Block> = [
-  Block { length: 320.0, width: 300.0, height: 50.0 },
-  Block { length: 200.0, width: 60.0, height: 30.0, y: -180.0 },
-]
-
 fn check_real_counter() {
   fine = Sensor {
     spacing: 1.25,
@@ -66,10 +62,9 @@ fn check_real_counter() {
   counter = parcel.calibrate_real(fine.scan(scale), has_scale: true)
   check(counter.tilt.degrees() == 5.0 and counter.scale?.height == 50, "the tilt and the plate")
 
-  packet = Block { length: 230.0, width: 160.0, height: 15.0, lift: 50.0 }
   pen = Block { length: 140.0, width: 9.0, height: 9.0, x: 300.0, shape: :tube }
   later = Sensor { ..fine, dust: 0.0005, seed: 2 }
-  var scan = later.scan(scale + [packet]), rng = random.new(1)
+  var scan = later.scan(on_scale([packet])), rng = random.new(1)
   found = parcel.measure(scan, counter)
   check(
     15 <= found.box.height <= 17 and found.quote(100, prices.classes).class.price == 210,
@@ -77,21 +72,26 @@ fn check_real_counter() {
   )
   rng.shuffle(edit scan)
   check(parcel.measure(scan, counter).box == found.box, "the packet in a shuffled scan")
-  check(refusal(later.scan(scale + [packet, pen]), counter) == :off_scale, "a pen")
+  check(refusal(later.scan(on_scale([packet]) + [pen]), counter) == :off_scale, "a pen")
 
   // The plain version gets smaller frames.
   coarse = Sensor { ..later, spacing: 4.0 }
   weighing = parcel.calibrate_real(coarse.scan(scale), has_scale: true)
-  frame = coarse.scan(scale + [packet])
+  frame = coarse.scan(on_scale([packet]))
   measured = parcel.measure(frame, weighing)
   check(
     plain.measure(frame, weighing) == :measured(measured.points(), measured.box),
     "the leveled points",
   )
 
-  sunk = (scale + [packet]).map(block => Block { ..block, lift: block.lift - 2.0 })
+  sunk = on_scale([packet]).map(block => Block { ..block, lift: block.lift - 2.0 })
   carton = Block { length: 100.0, width: 100.0, height: 70.0, x: 260.0 }
-  for blocks in [sunk, scale + [carton], scale + [packet, carton], [Block { ..carton, x: 0.0 }]] {
+  for blocks in [
+    sunk,
+    scale + [carton],
+    on_scale([packet]) + [carton],
+    [Block { ..carton, x: 0.0 }],
+  ] {
     off = coarse.scan(blocks)
     check(
       refusal(off, weighing) == :off_scale and plain.measure(off, weighing) is :off_scale,
@@ -103,15 +103,14 @@ fn check_real_counter() {
 fn check_marked_place() {
   fine = Sensor { spacing: 1.25, noise: 1.0, dropouts: 0.01, strays: 0.25, tilt: 3.0 }
   marked_place = MarkedPlace { min_x: 320, max_x: 500, min_y: 100, max_y: 350 }
-  dispenser = Block { length: 60.0, width: 80.0, height: 60.0, x: 420.0, y: 190.0 }
-  packet = Block { length: 230.0, width: 160.0, height: 15.0, lift: 50.0 }
+  at_edge = Block { ..dispenser, x: 420.0 }
   for seeing in [fine, Sensor { ..fine, spacing: 4.0 }] {
-    empty_scan = seeing.scan(copy scale + [dispenser])
+    empty_scan = seeing.scan(copy scale + [at_edge])
     counter = parcel.calibrate_real(empty_scan, has_scale: true, marked_place: marked_place)
     check(refusal(empty_scan, counter) == :no_parcel, "the dispenser alone")
 
     reader = Block { ..dispenser, height: 20.0, x: 360.0 }
-    var scan = Sensor { ..seeing, seed: 2 }.scan(copy scale + [reader, packet]), rng = random.new(1)
+    var scan = Sensor { ..seeing, seed: 2 }.scan(on_scale([packet]) + [reader]), rng = random.new(1)
     found = parcel.measure(scan, counter)
     check(
       found.box.length <= 230 + counter.side_margin and 15 <= found.box.height <= 17,
@@ -127,28 +126,27 @@ fn check_marked_place() {
     check(parcel.measure(scan, counter).box == found.box, "its box in a shuffled scan")
   }
 
-  corner = MarkedPlace { min_x: 250, max_x: 370, min_y: 130, max_y: 270 }
-  bare = parcel.calibrate_real(fine.scan([]), marked_place: corner)
-  reaching = Block { ..packet, x: 150.0, y: 120.0, lift: 0.0 }
+  bare = parcel.calibrate_real(fine.scan([]), marked_place: corner_place)
+  reaching = Block { ..packet, x: 150.0, y: 120.0 }
   check(refusal(fine.scan([reaching]), bare) == :touches_place, "a packet that's partly in a place")
 }
 
 // Its plate slopes, and stands on a dark mat.
 fn check_awkward_counter() {
   fine = Sensor { spacing: 1.25, noise: 1.0, dropouts: 0.01, strays: 0.25, tilt: 2.0 }
-  (plate, dark) = (Block { ..scale[0], fall: 0.01 }, Countertop { mat: Mat { side: 440.0 } })
-  counter = parcel.calibrate_real(fine.scan([plate], dark), has_scale: true)
+  (sloping, dark) = (Block { ..plate, fall: 0.01 }, Countertop { mat: Mat { side: 440.0 } })
+  counter = parcel.calibrate_real(fine.scan([sloping], dark), has_scale: true)
   later = Sensor { ..fine, seed: 2 }
 
-  packet = Block { length: 230.0, width: 160.0, height: 15.0, lift: 50.0, fall: 0.01 }
-  envelope = Block { ..packet, length: 400.0, height: 6.0 }
-  check(refusal(later.scan([plate, packet], dark), counter) is none, "a packet on a slope")
-  check(refusal(later.scan([plate, envelope], dark), counter) == :too_thin, "an envelope there")
+  load = Block { ..lifted(packet), fall: 0.01 }
+  envelope = Block { ..load, length: 400.0, height: 6.0 }
+  check(refusal(later.scan([sloping, load], dark), counter) is none, "a packet on a slope")
+  check(refusal(later.scan([sloping, envelope], dark), counter) == :too_thin, "an envelope there")
 
   carton = Block { length: 280.0, width: 260.0, height: 70.0 }
   low = Block { length: 100.0, width: 100.0, height: 20.0, x: 400.0 }
   check(refusal(later.scan([carton], dark), counter) == :off_scale, "a carton on the mat")
-  check(refusal(later.scan([plate, low], dark), counter) == :off_scale, "a packet at the edge")
+  check(refusal(later.scan([sloping, low], dark), counter) == :off_scale, "a packet at the edge")
 
   board = Block { length: 420.0, width: 700.0, height: 8.0, x: 240.0 }
   _ = parcel.calibrate_real(fine.scan([board])) catch :not_empty_and_level { return }

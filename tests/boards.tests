@@ -3,9 +3,10 @@
 import parcel { MarkedPlace, calibrate, calibrate_real }
 import random { Rng }
 import ../demo/sensor { Block, Sensor }
+import ../demo/things { packet, plate }
 import ./real { any_tilted_sensor }
 import ./sensors { between, flaw }
-import ./shop { axis_of, class_for, noisy_scan, overhead, plate, scene, with_scale }
+import ./shop { axis_of, class_for, noisy_scan, overhead, scene, with_scale }
 
 test "a board over half of the counter has to be cleared away" {
   board = each(
@@ -24,8 +25,8 @@ test "a tray in the marked place changes neither the tilt nor the margin" {
   counter = calibrate_real(noisy_scan([tray], seed, 6.0), marked_place: marked_place)
   expect (counter.tilt.degrees(), counter.height_margin) == (6.0, 3)
 
-  packet = Block { length: 230.0, width: 160.0, height: 18.0 }
-  expect class_for(noisy_scan([tray, packet], seed, 6.0), counter) == "Letter"
+  thicker = Block { ..packet, height: 18.0 }
+  expect class_for(noisy_scan([tray, thicker], seed, 6.0), counter) == "Letter"
 }
 
 test "nor does it stop calibration" {

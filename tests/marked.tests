@@ -3,11 +3,10 @@
 import parcel { CalibrationError, Counter, MarkedPlace, Point, ScanError, calibrate_real, measure }
 import random
 import ../demo/sensor { Block, Sensor }
-import ./shop { class_for, noisy_sensor, on_scale, overhead, scale }
+import ../demo/things { corner_place, dispenser, on_scale, packet, scale }
+import ./shop { class_for, noisy_sensor, overhead }
 
-const corner = MarkedPlace { min_x: 250, max_x: 370, min_y: 130, max_y: 270 }
-
-const known = Counter { ..Counter(sensor.depth, sensor.view, 4), marked_place: corner }
+const known = Counter { ..Counter(sensor.depth, sensor.view, 4), marked_place: corner_place }
 
 // Four readings in one spot are more than a speck.
 fn spot(x: i16, y: i16, z: i16 = 990) -> List<Point> { List.filled(4, Point { x, y, z }) }
@@ -54,7 +53,6 @@ test "the scan's edge comes first" {
   expect measure(spot(249, 200) + spot(-395, 0), known) fails :touches_edge
 }
 
-const dispenser = Block { length: 60.0, width: 80.0, height: 60.0, x: 300.0, y: 190.0 }
 const carton = Block { length: 300.0, width: 200.0, height: 100.0 }
 
 // Its depths are off by up to 1 mm, and a scan with other blocks gets other noise.
@@ -73,30 +71,30 @@ fn expect_carton_beside(others: [Block], counter: Counter, tilt: F64 = 0.0) {
 
 test "the dispenser stops calibration only if its place isn't marked, and is no parcel" {
   expect calibrate_real(seen([dispenser])) fails :not_empty_and_level
-  counter = calibrate_real(seen([dispenser]), marked_place: corner)
+  counter = calibrate_real(seen([dispenser]), marked_place: corner_place)
   expect_carton_beside([dispenser], counter)
   expect measure(seen([dispenser]), counter) fails :no_parcel
 }
 
 test "it may be taken away, or swapped for a bottle" {
-  counter = calibrate_real(seen([dispenser]), marked_place: corner)
+  counter = calibrate_real(seen([dispenser]), marked_place: corner_place)
   bottle = Block { length: 40.0, width: 40.0, height: 150.0, x: 290.0, y: 180.0 }
   expect_carton_beside([], counter)
   expect_carton_beside([bottle], counter)
 }
 
 test "the scan's edge and a thing that's elsewhere are treated as ever" {
-  counter = calibrate_real(seen([dispenser]), marked_place: corner)
+  counter = calibrate_real(seen([dispenser]), marked_place: corner_place)
   expect measure(seen([dispenser, Block { ..carton, x: -300.0 }]), counter) fails :touches_edge
 
   moved = Block { ..dispenser, x: -250.0, y: -190.0 }
   box = measure(seen([moved, carton]), counter).box
   expect box.length > 400 and box == measure(seen([moved, carton]), calibrate_real(seen([]))).box
-  expect calibrate_real(seen([moved]), marked_place: corner) fails :not_empty_and_level
+  expect calibrate_real(seen([moved]), marked_place: corner_place) fails :not_empty_and_level
 }
 
 test "the dispenser may come after calibration, and the scan's order doesn't matter" {
-  counter = calibrate_real(seen([]), marked_place: corner)
+  counter = calibrate_real(seen([]), marked_place: corner_place)
   scan = seen([dispenser, Block { length: 324.0, width: 229.0, height: 18.0 }])
   var shuffled = copy scan, rng = random.new(1)
   rng.shuffle(edit shuffled)
@@ -113,7 +111,7 @@ test "a place may lie across the edge, whenever the dispenser is there" {
 }
 
 test "a cut frame and a sensor that has moved are still refused" {
-  counter = calibrate_real(seen([]), marked_place: each(corner, across_edge))
+  counter = calibrate_real(seen([]), marked_place: each(corner_place, across_edge))
   frame = seen([carton])
   expect measure(frame[..frame.size * 6 / 10], counter) fails :countertop_not_found
   expect measure(frame.filter(p => p.x < 300), counter) fails :countertop_not_found
@@ -128,7 +126,7 @@ fn with_dark_mat(scan: [Point]) -> List<Point> {
 }
 
 test "what's far beyond a view that's cut down is looked at only if a dark mat calls for it" {
-  expect calibrate_real(seen([]), marked_place: corner).border?.looks_beyond == true
+  expect calibrate_real(seen([]), marked_place: corner_place).border?.looks_beyond == true
   expect calibrate_real(seen([]), marked_place: across_edge).border?.looks_beyond == false
   counter = calibrate_real(with_dark_mat(seen([])), marked_place: across_edge)
   expect class_for(with_dark_mat(seen([carton])), counter) == "Parcel"
@@ -137,7 +135,7 @@ test "what's far beyond a view that's cut down is looked at only if a dark mat c
 test "a parcel elsewhere keeps its margins, however large the place and the thing are" {
   tilt = each(0.0, 3.0)
   (marked_place, thing) = each(
-    (corner, dispenser),
+    (corner_place, dispenser),
     (across_edge, Block { ..dispenser, x: 380.0 }),
     (
       MarkedPlace { min_x: 180, max_x: 900, min_y: -900, max_y: 900 },
@@ -182,7 +180,6 @@ test "a place that takes in the whole scan, or cuts it in two, leaves no view" {
   expect calibrate_real(seen([]), marked_place: each(all, strip)) fails :too_few_readings
 }
 
-const packet = Block { length: 230.0, width: 160.0, height: 15.0 }
 const reader = Block { ..dispenser, height: 20.0 }
 
 fn weighing(blocks: [Block], marked_place: MarkedPlace) -> Counter {
@@ -190,7 +187,7 @@ fn weighing(blocks: [Block], marked_place: MarkedPlace) -> Counter {
 }
 
 test "what's in the place isn't beside the scale, and what's elsewhere is" {
-  counter = weighing(scale + [dispenser], corner)
+  counter = weighing(scale + [dispenser], corner_place)
   scan = seen(on_scale([packet]) + [each(dispenser, reader)], 3.0)
   expect 15 <= measure(scan, counter).box.height <= 17 and class_for(scan, counter) == "Letter"
 
@@ -227,7 +224,10 @@ test "a place may come close to the scale, and so may what stands in it" {
 }
 
 test "a thing that's half out of the place isn't taken for the scale" {
-  expect weighing(scale + [Block { ..dispenser, x: 250.0 }], corner) fails :not_empty_and_level
+  expect weighing(
+    scale + [Block { ..dispenser, x: 250.0 }],
+    corner_place,
+  ) fails :not_empty_and_level
 }
 
 test "the place still shows that the scale has gone, if the plate used to hide it" {

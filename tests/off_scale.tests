@@ -2,9 +2,9 @@
 
 import parcel { Point, ScanError, measure }
 import ../demo/sensor { Block, Sensor }
-import ./shop { class_for, noisy_sensor, on_scale, overhead, plate, scale, scene, with_scale }
+import ../demo/things { on_scale, packet, plate, scale }
+import ./shop { class_for, noisy_sensor, overhead, scene, with_scale }
 
-const packet = Block { length: 230.0, width: 160.0, height: 15.0 }
 const carton = Block { length: 100.0, width: 100.0, height: 70.0, x: 260.0 }
 
 fn nudged(blocks: [Block], x: F64, y: F64 = 0.0) -> List<Block> {

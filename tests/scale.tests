@@ -3,11 +3,8 @@
 import parcel { CalibrationError, Point, ShippingClass, calibrate_real, measure }
 import random
 import ../demo/sensor { Block, Sensor }
-import ./shop {
-  axis_of, class_for, noisy_sensor, on_scale, overhead, plate, scale, scene, with_scale,
-}
-
-const packet = Block { length: 230.0, width: 160.0, height: 15.0 }
+import ../demo/things { on_scale, packet, plate, scale }
+import ./shop { axis_of, class_for, noisy_sensor, overhead, scene, with_scale }
 
 test "calibration reports the plate's height and middle" {
   tilted = noisy_sensor(each(0.0, 3.0))

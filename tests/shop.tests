@@ -2,6 +2,7 @@
 
 import parcel { Counter, Point, ShippingClass, calibrate_real, measure }
 import ../demo/sensor { Block, Countertop, Sensor }
+import ../demo/things { scale }
 
 pub const overhead = Sensor { spacing: 4.0 }
 
@@ -46,18 +47,6 @@ pub fn scene(
 
 pub fn class_for(scan: [Point], counter: Counter) -> Text {
   measure(scan, counter).quote(100, classes).class.name
-}
-
-pub const plate = Block { length: 320.0, width: 300.0, height: 50.0 }
-
-pub const scale: List<Block> = [
-  plate,
-  Block { length: 200.0, width: 60.0, height: 30.0, y: -180.0 },
-]
-
-// The scale, with these blocks on its plate.
-pub fn on_scale(blocks: [Block]) -> List<Block> {
-  scale + blocks.map(block => Block { ..block, lift: plate.height })
 }
 
 pub fn with_scale(seeing: Sensor, blocks: [Block] = scale) -> Counter {

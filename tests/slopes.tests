@@ -4,11 +4,11 @@
 import parcel { Counter, Point, calibrate, calibrate_real, measure }
 import random { Rng }
 import ../demo/sensor { Block, Countertop, Hollow, Sensor }
+import ../demo/things { packet, plate }
 import ./real { any_tilted_sensor, expect_no_missed_maximum }
 import ./sensors { any_slope, between, flaw, is_measured }
-import ./shop { class_for, noisy_scan, plate, scene }
+import ./shop { class_for, noisy_scan, scene }
 
-const packet = Block { length: 230.0, width: 160.0, height: 15.0 }
 const long = Block { length: 400.0, width: 230.0, height: 7.0, x: 170.0 }
 
 // The plate, with the block on it. An overhang goes on at the same slope.

@@ -4,6 +4,7 @@
 import parcel { Counter, Point, ScanError, calibrate_real, measure }
 import random { Rng }
 import ../demo/sensor { Block, Countertop, Mat, Sensor }
+import ../demo/things
 import ./real { any_carton, any_tilted_sensor, expect_no_missed_maximum }
 import ./sensors { between, flaw, is_measured, on_the_rim }
 import ./shop { axis_of, scene, with_scale }
@@ -143,8 +144,7 @@ test "noise isn't taken for a lower plate, however little of it shows" (seed: u3
     Sensor { ..quiet, bell_noise: between(edit rng, 0.5, 0.9) }
   }
 
-  plate = Block { length: 320.0, width: 300.0, height: 50.0 }
-  shop = Shop { seeing, scale: [plate], counter: with_scale(seeing, [plate]) }
+  shop = Shop { seeing, scale: [things.plate], counter: with_scale(seeing, [things.plate]) }
   carton = Block { ..any_carton(edit rng, 300), width: between(edit rng, 100.0, 280.0), lift: 50.0 }
   expect is_measured(scene(seeing, shop.nudged(edit rng) + [carton]), shop.counter)
 }

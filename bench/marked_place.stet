@@ -2,10 +2,11 @@
 //
 // An argument gives the number of different frames. With just 1, that stays in the cache.
 
-import parcel { MarkedPlace, Point }
+import parcel { MarkedPlace }
 import extra/timing
 import ../demo/sensor { Block, Sensor }
 import ../demo/things { corner_place, dispenser }
+import ./frames { frames_of }
 
 data Layout { name: Text, place: MarkedPlace, thing: Block }
 
@@ -38,11 +39,6 @@ const layouts: List<Layout> = [
   },
 ]
 
-fn frames(seeing: Sensor, blocks: [Block]) -> List<List<Point>> {
-  count = Env.args().first()?.to_int() else 16
-  List.filled_by(count, seed => Sensor { ..seeing, seed }.scan(blocks))
-}
-
 fn time_counter(spacing: F64, tilt: F64, has_scale: Bool) {
   seeing = Sensor { spacing, tilt, noise: 1.5, dust: 0.0005, dropouts: 0.01, strays: 0.25 }
   plate = Block { length: 260.0, width: 300.0, height: 50.0, x: -100.0 }
@@ -52,12 +48,12 @@ fn time_counter(spacing: F64, tilt: F64, has_scale: Bool) {
 
   empty_scan = seeing.scan(scale)
   unmarked = parcel.calibrate_real(empty_scan, has_scale: has_scale)
-  unmarked_scans = timing.inputs(frames(seeing, blocks))
+  unmarked_scans = timing.inputs(frames_of(seeing, blocks))
   counters = layouts.map(layout => {
     parcel.calibrate_real(empty_scan, has_scale: has_scale, marked_place: layout.place)
   })
 
-  scans = layouts.map(layout => timing.inputs(frames(seeing, copy blocks + [layout.thing])))
+  scans = layouts.map(layout => timing.inputs(frames_of(seeing, copy blocks + [layout.thing])))
   report = timing.run(timing.Options { time_per_case: 200ms, rounds: 20 }, (edit bench) => {
     bench.time("no place", unmarked_scans, scan => parcel.measure(scan, unmarked).box)
     for i, layout in layouts {

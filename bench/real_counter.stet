@@ -2,21 +2,17 @@
 //
 // An argument gives the number of different frames. With just 1, that stays in the cache.
 
-import parcel { Point }
+import parcel
 import extra/timing
 import ../demo/sensor { Block, Sensor }
 import ../demo/things { on_scale, packet, scale }
+import ./frames { frames_of }
 
 const parcels: List<Block> = [
   Block { length: 100.0, width: 100.0, height: 40.0 },
   packet,
   Block { length: 380.0, width: 260.0, height: 140.0, degrees: 20.0 },
 ]
-
-fn frames(seeing: Sensor, blocks: [Block]) -> List<List<Point>> {
-  count = Env.args().first()?.to_int() else 16
-  List.filled_by(count, seed => Sensor { ..seeing, seed }.scan(blocks))
-}
 
 fn time_parcel(spacing: F64, block: Block) {
   level = Sensor { spacing, noise: 1.5, dust: 0.0005, dropouts: 0.01, strays: 0.25 }
@@ -27,9 +23,9 @@ fn time_parcel(spacing: F64, block: Block) {
     parcel.calibrate_real(tilted.scan(scale), has_scale: true),
   )
 
-  level_scans = timing.inputs(frames(level, [block]))
-  bare_scans = timing.inputs(frames(tilted, [block]))
-  weighing_scans = timing.inputs(frames(tilted, on_scale([block])))
+  level_scans = timing.inputs(frames_of(level, [block]))
+  bare_scans = timing.inputs(frames_of(tilted, [block]))
+  weighing_scans = timing.inputs(frames_of(tilted, on_scale([block])))
   report = timing.run(timing.Options { rounds: 20 }, (edit bench) => {
     bench.time("level", level_scans, scan => parcel.measure(scan, as_ever).box)
     bench.time("tilted", bare_scans, scan => parcel.measure(scan, bare).box)

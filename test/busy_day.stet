@@ -4,27 +4,13 @@
 import parcel { Counter, Point, View }
 import random
 import ../bench/day
+import ../tests/answers { outcome }
 import ../tests/plain
 
 data Wrong { what: Text }
 
 // The plain version takes too long on more points than this.
 const most_for_plain = 40_000
-
-fn outcome(scan: [Point], counter: Counter) -> plain.Outcome {
-  found = parcel.measure(scan, counter) catch e {
-    return match e {
-      :no_parcel => :no_parcel
-      :touches_edge => :touches_edge
-      :touches_place => :touches_place
-      :countertop_not_found => :countertop_not_found
-      :off_scale => :off_scale
-      :too_thin => :too_thin
-    }
-  }
-
-  :measured(found.points(), found.box)
-}
 
 // A finer calibration has a shorter reach, which leaves more of a scan's points in doubt.
 fn check_customers() {

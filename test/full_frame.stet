@@ -1,10 +1,11 @@
 // Runs built code, with its real vector instructions, on a full frame of 641 by 481 readings.
 
-import parcel { Counter, MarkedPlace, Point, ScanError }
+import parcel { Counter, MarkedPlace, Point }
 import random
 import ../demo/prices
 import ../demo/sensor { Block, Countertop, Mat, Sensor }
 import ../demo/things { corner_place, dispenser, lifted, on_scale, packet, plate, scale }
+import ../tests/answers { refusal }
 import ../tests/plain
 
 data Wrong { what: Text }
@@ -151,11 +152,6 @@ fn check_awkward_counter() {
   board = Block { length: 420.0, width: 700.0, height: 8.0, x: 240.0 }
   _ = parcel.calibrate_real(fine.scan([board])) catch :not_empty_and_level { return }
   fail Wrong { what: "a board" }
-}
-
-fn refusal(scan: [Point], counter: Counter) -> ScanError? {
-  _ = parcel.measure(scan, counter) catch e { return e }
-  none
 }
 
 fn lacks_countertop(scan: [Point], counter: Counter) -> Bool {

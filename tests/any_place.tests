@@ -4,8 +4,9 @@
 import parcel { Counter, MarkedPlace, calibrate_real, measure }
 import random { Rng }
 import ../demo/sensor { Block, Sensor }
+import ./answers { refusal }
 import ./real { any_carton, any_tilted_sensor, expect_no_missed_maximum }
-import ./sensors { between, flaw, is_measured }
+import ./sensors { between, flaw }
 import ./shop { axis_of }
 
 // It's toward a corner of what the sensor sees, and may lie across the edge.
@@ -80,7 +81,7 @@ test "what stands in the place changes nothing, whatever stood there at calibrat
   // Strays land up to a spacing from the thing's rim, which may be out of the place. They may then
   // stop a quote, but are never quoted.
   straying = Sensor { ..later, strays: rng.float() }
-  expect not is_measured(straying.scan(scale + [thing]), counter)
+  expect measure(straying.scan(scale + [thing]), counter) fails
   well_inside = any_thing(edit rng, marked_place, F64(counter.edge_band) / 2.0 + 3.0)
   expect measure(straying.scan(scale + [well_inside]), counter) fails :no_parcel
 }
@@ -101,7 +102,7 @@ test "a carton by the place, or partly in it, gets no class whose maximum it mis
     }
 
     scan = Sensor { ..seeing, seed }.scan([carton, thing])
-    if is_measured(scan, counter) { expect_no_missed_maximum(scan, counter, carton) }
+    if refusal(scan, counter) is none { expect_no_missed_maximum(scan, counter, carton) }
   }
 }
 

@@ -2,24 +2,10 @@ import parcel { Counter, MarkedPlace, Point, View, calibrate, calibrate_real, me
 import random { Rng }
 import ../demo/sensor { Block, Countertop, Mat, Sensor, Shape }
 import ../src/tilt { Tilt }
+import ./answers { outcome }
 import ./plain
 
 fn counter_for(spacing: Int) -> Counter { Counter(sensor.depth, sensor.view, spacing) }
-
-fn outcome(scan: [Point], counter: Counter) -> plain.Outcome {
-  found = measure(scan, counter) catch e {
-    return match e {
-      :no_parcel => :no_parcel
-      :touches_edge => :touches_edge
-      :touches_place => :touches_place
-      :countertop_not_found => :countertop_not_found
-      :off_scale => :off_scale
-      :too_thin => :too_thin
-    }
-  }
-
-  :measured(found.points(), found.box)
-}
 
 test "a carton is measured to within a reading at each end, however it's turned" {
   carton = Block { length: 300.0, width: 200.0, height: 120.0, x: 31.0, y: -17.0 }

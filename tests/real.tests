@@ -4,7 +4,8 @@
 import parcel { Counter, Limit, Point, calibrate_real, measure }
 import random { Rng }
 import ../demo/sensor { Block, Countertop, Hollow, Sensor }
-import ./sensors { between, flaw, is_measured, priced_in_order }
+import ./answers { refusal }
+import ./sensors { between, flaw, priced_in_order }
 import ./shop { axis_of, scene }
 
 // A slight tilt rounds a whole lid the same way, and a great one spreads the far readings.
@@ -64,13 +65,8 @@ test "at any tilt, a carton gets no class whose maximum it misses, wherever it l
   hollow = Hollow { x: placed.x, y: placed.y, side: 180.0, drop: flaw(edit rng, 2.5).abs() }
   counter = calibrate_real(tilted.scan([], Countertop { hollow }), clearance: 7)
   scan = Sensor { ..tilted, seed }.scan([placed], Countertop { hollow })
-  if measure_fails_at_edge(scan, counter) { return }
+  if refusal(scan, counter) == :touches_edge { return }
   expect_no_missed_maximum(scan, counter, carton)
-}
-
-fn measure_fails_at_edge(scan: [Point], counter: Counter) -> Bool {
-  _ = measure(scan, counter) catch e { return e is :touches_edge }
-  false
 }
 
 test "at any tilt, that's reported, and a parcel is refused at the edge but not in the middle" (
@@ -86,7 +82,7 @@ test "at any tilt, that's reported, and a parcel is refused at the edge but not 
   expect (counter.tilt.degrees() - tilted.tilt).abs() < 0.08 + hidden
 
   carton = any_carton(edit rng, 200)
-  expect is_measured(scene(Sensor { ..tilted, dust: 0.001 }, [carton]), counter)
+  expect measure(scene(Sensor { ..tilted, dust: 0.001 }, [carton]), counter) succeeds
 
   (side, along) = (if rng.chance(0.5) { 1.0 } else { -1.0 }, between(edit rng, -1.0, 1.0))
   (x, y, _) = tilted.true_ray(

@@ -4,6 +4,7 @@
 import parcel { Counter, Distance, Limit, Point, ShippingClass, calibrate, measure }
 import random { Rng }
 import ../demo/sensor { Block, Countertop, Hollow, Sensor }
+import ./answers { refusal }
 
 pub fn between(edit rng: Rng, low: F64, high: F64) -> F64 { low + (high - low) * rng.float() }
 
@@ -124,13 +125,8 @@ test "wherever a frame ends, a parcel that loses a reading to that gets no quote
 
     indexes = List.filled_by(frame.size, i => i)
     end = indexes.filter(i => seen[i].z < 995).map(i => ranks[i]).max() else panic("it's in view")
-    expect not is_measured(indexes.filter(i => ranks[i] < end).map(i => frame[i]), counter)
+    expect measure(indexes.filter(i => ranks[i] < end).map(i => frame[i]), counter) fails
   }
-}
-
-pub fn is_measured(scan: [Point], counter: Counter) -> Bool {
-  _ = measure(scan, counter) catch _ { return false }
-  true
 }
 
 test "a frame that lacks over ten spacings of any side gets no quote" (seed: u32) {
@@ -138,7 +134,7 @@ test "a frame that lacks over ten spacings of any side gets no quote" (seed: u32
   overhead = any_sensor(edit rng)
   counter = calibrate(any_empty_scan(edit rng, overhead))
   frame = overhead.scan([on_ray(small_carton, middle_of(counter))])
-  expect is_measured(frame, counter)
+  expect measure(frame, counter) succeeds
 
   // The edge band is two spacings.
   (view, band, gap) = (counter.view, counter.edge_band, 5 * counter.edge_band + 1)
@@ -155,8 +151,13 @@ test "a frame that lacks over ten spacings of any side gets no quote" (seed: u32
       }
     })
 
-    expect not is_measured(notched, counter)
+    expect measure(notched, counter) fails
   }
+}
+
+fn expect_border_refuses_nothing(frame: [Point], counter: Counter) {
+  unchecked = Counter { ..counter, border: none }
+  expect (refusal(frame, counter) is none) == (refusal(frame, unchecked) is none)
 }
 
 test "checking the countertop changes no answer for a whole frame, wherever the parcel is" (
@@ -168,7 +169,7 @@ test "checking the countertop changes no answer for a whole frame, wherever the 
   later = Sensor { ..overhead, dust: 0.002, dropouts: flaw(edit rng, 0.2).abs(), seed: seed / 2 }
   var frame = later.scan([near_the_edge(edit rng, counter)])
   if rng.chance(0.3) { rng.shuffle(edit frame) }
-  expect is_measured(frame, counter) == is_measured(frame, Counter { ..counter, border: none })
+  expect_border_refuses_nothing(frame, counter)
 }
 
 // It's off by no more than `most` anywhere that the sensor sees.
@@ -192,11 +193,11 @@ test "on any countertop, a sensor is refused if it's 2 mm off, and not if it's w
   carton = on_ray(small_carton, middle_of(counter))
   later = Sensor { ..overhead, dust: 0.002, dropouts: flaw(edit rng, 0.2).abs(), seed: seed / 2 }
   frame = later.scan([carton], countertop)
-  expect is_measured(frame, counter) == is_measured(frame, Counter { ..counter, border: none })
+  expect_border_refuses_nothing(frame, counter)
 
   for way in [1.0, -1.0] {
     moved = Sensor { ..later, raised: later.raised + way * (2.0 + flaw(edit rng, 10.0).abs()) }
-    expect not is_measured(moved.scan([carton], countertop), counter)
+    expect measure(moved.scan([carton], countertop), counter) fails
   }
 }
 
@@ -212,7 +213,7 @@ test "a sensor that's been knocked is refused, though it's as high as it was in 
     Countertop { fall_y: drop / 300.0 }
   }
 
-  expect not is_measured(overhead.scan([small_carton], askew), calibrate(overhead.scan([])))
+  expect measure(overhead.scan([small_carton], askew), calibrate(overhead.scan([]))) fails
 }
 
 const small_carton = Block { length: 150.0, width: 100.0, height: 32.0 }

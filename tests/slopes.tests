@@ -5,8 +5,9 @@ import parcel { Counter, Point, calibrate, calibrate_real, measure }
 import random { Rng }
 import ../demo/sensor { Block, Countertop, Hollow, Sensor }
 import ../demo/things { packet, plate }
+import ./answers { refusal }
 import ./real { any_tilted_sensor, expect_no_missed_maximum }
-import ./sensors { any_slope, between, flaw, is_measured }
+import ./sensors { any_slope, between, flaw }
 import ./shop { class_for, noisy_scan, scene }
 
 const long = Block { length: 400.0, width: 230.0, height: 7.0, x: 170.0 }
@@ -18,7 +19,7 @@ fn lying_on(under: Block, block: Block) -> List<Block> {
 }
 
 fn expect_no_letter(scan: [Point], counter: Counter) {
-  expect not is_measured(scan, counter) or class_for(scan, counter) == "Parcel"
+  expect refusal(scan, counter) is not none or class_for(scan, counter) == "Parcel"
 }
 
 test "a long envelope isn't a letter under a tilted sensor that isn't leveled" {

@@ -1,12 +1,13 @@
 // Any scale, under any sensor. These know what was really on the counter, and nothing of how the
 // package tells.
 
-import parcel { Counter, Point, ScanError, calibrate_real, measure }
+import parcel { Counter, Point, calibrate_real, measure }
 import random { Rng }
 import ../demo/sensor { Block, Countertop, Mat, Sensor }
 import ../demo/things
+import ./answers { refusal }
 import ./real { any_carton, any_tilted_sensor, expect_no_missed_maximum }
-import ./sensors { between, flaw, is_measured, on_the_rim }
+import ./sensors { between, flaw, on_the_rim }
 import ./shop { axis_of, scene, with_scale }
 
 // The plate is the first of the scale's blocks.
@@ -146,7 +147,7 @@ test "noise isn't taken for a lower plate, however little of it shows" (seed: u3
 
   shop = Shop { seeing, scale: [things.plate], counter: with_scale(seeing, [things.plate]) }
   carton = Block { ..any_carton(edit rng, 300), width: between(edit rng, 100.0, 280.0), lift: 50.0 }
-  expect is_measured(scene(seeing, shop.nudged(edit rng) + [carton]), shop.counter)
+  expect measure(scene(seeing, shop.nudged(edit rng) + [carton]), shop.counter) succeeds
 }
 
 test "a lone carton that stands on the countertop gets no quote, however close it is" (seed: u32) {
@@ -168,7 +169,7 @@ test "a lone carton that stands on the countertop gets no quote, however close i
   across = (plate.width + carton.width) / 2.0 + flaw(edit rng, 40.0).abs()
   placed =
     from_middle(carton, plate, flaw(edit rng, 60.0), if rng.chance(0.5) { across } else { -across })
-  expect not is_measured(shop.scan(edit rng, scale + [placed]), shop.counter)
+  expect measure(shop.scan(edit rng, scale + [placed]), shop.counter) fails
 }
 
 test "a pen is noticed anywhere that's in plain sight, and five spacings from the rest" (
@@ -205,7 +206,7 @@ test "a pen is noticed anywhere that's in plain sight, and five spacings from th
     if rest[i] != bare[i] and room[i] != bare[i] { return }
   }
 
-  expect not is_measured(shop.scan(edit rng, blocks + [pen]), shop.counter)
+  expect measure(shop.scan(edit rng, blocks + [pen]), shop.counter) fails
 }
 
 test "a carton gets no quote on a plate that's 2 mm lower, or in the scale's place" (seed: u32) {
@@ -262,7 +263,7 @@ test "nor is one quoted that stands on the mat beside a plate of any shape" (see
     (way, distance) = (between(edit rng, 0.5, 5.8), between(edit rng, 136.0, 150.0))
     small = Block { ..plate, length: 30.0, width: 30.0, height: between(edit rng, 58.0, 120.0) }
     carton = from_middle(small, plate, distance * way.cos(), distance * way.sin())
-    expect not is_measured(shop.scan(edit rng, shop.scale + [carton]), shop.counter)
+    expect measure(shop.scan(edit rng, shop.scale + [carton]), shop.counter) fails
   }
 
   loaded = shop.nudged(edit rng) + [shop.any_load(edit rng)]
@@ -305,9 +306,4 @@ test "whatever lies at the edge, a whole frame finds the countertop unless the s
 
 test "a sensor that has sunk by nearly the clearance isn't taken for things along three sides" {
   expect_countertop_found_unless_moved(6446)
-}
-
-fn refusal(scan: [Point], counter: Counter) -> ScanError? {
-  _ = measure(scan, counter) catch e { return e }
-  none
 }

@@ -5,7 +5,8 @@ import parcel { Counter, Point, calibrate, calibrate_real, measure }
 import random { Rng }
 import ../demo/sensor { Block, Countertop, Hollow, Sensor }
 import ../demo/things { packet, plate }
-import ./answers { refusal }
+import ./answers { outcome, refusal }
+import ./plain
 import ./real { any_tilted_sensor, expect_no_missed_maximum }
 import ./sensors { any_slope, between, flaw }
 import ./shop { class_for, noisy_scan, scene }
@@ -110,7 +111,15 @@ test "nor does it on any sloping plate, however far it overhangs" (seed: u32) {
 test "neither noise, a hollow nor a tilt that's leveled stops a thin envelope's quote" (seed: u32) {
   var rng = random.new(seed)
   (seeing, thin) = (any_tilted_sensor(edit rng), Block { ..packet, height: 7.0 })
-  expect measure(scene(seeing, [thin]), calibrate_real(scene(seeing, []))) succeeds
+  (empty_scan, scan) = (scene(seeing, []), scene(seeing, [thin]))
+  counter = calibrate_real(empty_scan)
+  if counter.tilt.is_level() and counter.slope is not none {
+    // This tilt wasn't leveled, as in the test below.
+    expect counter.slope == plain.calibrate(empty_scan, counter.clearance).slope
+    expect outcome(scan, counter) == plain.measure(scan, counter)
+  } else {
+    expect measure(scan, counter) succeeds
+  }
 
   // Without noise, a tilted sensor's rounding can't be told from a plate's slope.
   noisy = Sensor { ..seeing, spacing: 4.0, noise: 1.0 }
@@ -120,4 +129,19 @@ test "neither noise, a hollow nor a tilt that's leveled stops a thin envelope's 
   uneven = Countertop { hollow: Hollow { x, y, side: between(edit rng, 0.0, 180.0), drop: 2.0 } }
   level = Sensor { ..seeing, tilt: 0.0 }
   expect measure(level.scan([thin], uneven), calibrate(level.scan([], uneven))) succeeds
+}
+
+test "a tilt that's too slight to be leveled may still count as a slope" {
+  seeing = Sensor {
+    spacing: 11.645228568663804,
+    noise: 0.4654718408962806,
+    tilt: 0.03588701255086424,
+    tilt_toward: 132.0929994846508,
+    seed: 216_087_838,
+  }
+
+  counter = calibrate_real(scene(seeing, []))
+  expect counter == calibrate(scene(seeing, []))
+  expect measure(scene(seeing, [Block { ..packet, height: 7.0 }]), counter) fails :too_thin
+  expect class_for(scene(seeing, [Block { ..packet, height: 8.0 }]), counter) == "Letter"
 }

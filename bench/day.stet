@@ -3,6 +3,7 @@
 import parcel { Limit, Point, ShippingClass }
 import random { Rng }
 import ../demo/sensor { Block, Sensor, Shape }
+import ../tests/draws { between }
 
 const view_area = 800.0 * 600.0
 
@@ -101,5 +102,3 @@ pub fn classes() -> List<ShippingClass> {
     ShippingClass { name: "Carrier {carrier + 1}, size {size + 1}", price, limits }
   })
 }
-
-fn between(edit rng: Rng, low: F64, high: F64) -> F64 { low + (high - low) * rng.float() }

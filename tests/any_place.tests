@@ -5,8 +5,8 @@ import parcel { Counter, MarkedPlace, calibrate_real, measure }
 import random { Rng }
 import ../demo/sensor { Block, Sensor }
 import ./answers { refusal }
-import ./real { any_carton, any_tilted_sensor, expect_no_missed_maximum }
-import ./sensors { between, flaw }
+import ./draws { any_carton, any_tilted_sensor, between, flaw }
+import ./near_misses { expect_no_missed_maximum }
 import ./shop { axis_of }
 
 // It's toward a corner of what the sensor sees, and may lie across the edge.

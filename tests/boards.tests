@@ -4,8 +4,7 @@ import parcel { MarkedPlace, calibrate, calibrate_real }
 import random { Rng }
 import ../demo/sensor { Block, Sensor }
 import ../demo/things { packet, plate }
-import ./real { any_tilted_sensor }
-import ./sensors { between, flaw }
+import ./draws { any_tilted_sensor, between, flaw }
 import ./shop { axis_of, class_for, noisy_scan, overhead, scene, with_scale }
 
 test "a board over half of the counter has to be cleared away" {

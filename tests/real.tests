@@ -1,57 +1,13 @@
 // Like sensors.tests, these start from a sensor and what was really under it. Here it may be tilted
 // any way, and its scans are taken as it gives them.
 
-import parcel { Counter, Limit, Point, calibrate_real, measure }
-import random { Rng }
+import parcel { calibrate_real, measure }
+import random
 import ../demo/sensor { Block, Countertop, Hollow, Sensor }
 import ./answers { refusal }
-import ./sensors { between, flaw, priced_in_order }
+import ./draws { any_carton, any_tilted_sensor, between, flaw }
+import ./near_misses { expect_no_missed_maximum }
 import ./shop { axis_of, scene }
-
-// A slight tilt rounds a whole lid the same way, and a great one spreads the far readings.
-pub fn any_tilted_sensor(edit rng: Rng) -> Sensor {
-  Sensor {
-    spacing: between(edit rng, 6.0, 12.0),
-    noise: flaw(edit rng, 2.0).abs(),
-    dropouts: flaw(edit rng, 0.05).abs(),
-    tilt: match rng.below(3) {
-      0 => between(edit rng, 0.0, 0.2)
-      1 => 10.0
-      else => between(edit rng, 0.0, 10.0)
-    },
-    tilt_toward: if rng.chance(0.5) { 45.0 * F64(rng.below(8)) } else { 360.0 * rng.float() },
-    raised: flaw(edit rng, 0.5),
-    seed: rng.below(1 << 32),
-  }
-}
-
-// Its sides are just over whole millimeters, and it often lies along the rows.
-pub fn any_carton(edit rng: Rng, longest: Int) -> Block {
-  Block {
-    length: F64(rng.between(100, longest)) + 0.01,
-    width: F64(rng.between(70, 99)) + 0.01,
-    height: F64(rng.between(12, 40)) + between(edit rng, 0.01, 0.9),
-    degrees: if rng.chance(0.7) { 90.0 * F64(rng.below(2)) } else { 180.0 * rng.float() },
-  }
-}
-
-fn whole_part(side: F64) -> Int { side.floor().to_int() else panic("it's finite") }
-
-// Each class but the last is less than a millimeter too small for the carton, on one side. The last
-// has `room` above it, and more beside it.
-pub fn expect_no_missed_maximum(scan: [Point], counter: Counter, carton: Block, room: Int = 12) {
-  (length, width, height) =
-    (whole_part(carton.length), whole_part(carton.width), whole_part(carton.height))
-  limits: List<Limit> = [
-    :max_longest_side(length),
-    :max_sides(900, width, width),
-    :max_sides(900, 900, height),
-    :max_sides(length + 38 + room, width + 38 + room, height + room),
-  ]
-
-  classes = priced_in_order(limits)
-  expect measure(scan, counter).quote(1, classes).class == classes[3]
-}
 
 test "at any tilt, a carton gets no class whose maximum it misses, wherever it lies" (seed: u32) {
   var rng = random.new(seed)

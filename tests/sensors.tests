@@ -1,17 +1,12 @@
 // The proofs start from a Counter. These start from a sensor and the parcel that was really there,
 // and know nothing of how calibration works.
 
-import parcel { Counter, Distance, Limit, Point, ShippingClass, calibrate, measure }
+import parcel { Counter, Distance, Limit, Point, calibrate, measure }
 import random { Rng }
 import ../demo/sensor { Block, Countertop, Hollow, Sensor }
 import ./answers { refusal }
-
-pub fn between(edit rng: Rng, low: F64, high: F64) -> F64 { low + (high - low) * rng.float() }
-
-// Half of the time it's 0, so that each flaw also comes up alone.
-pub fn flaw(edit rng: Rng, most: F64) -> F64 {
-  if rng.chance(0.5) { 0.0 } else { between(edit rng, -most, most) }
-}
+import ./draws { any_slope, between, flaw, on_the_rim }
+import ./near_misses { priced_in_order }
 
 fn any_sensor(edit rng: Rng) -> Sensor {
   (wide, ratio) = (between(edit rng, 8.0, 14.0), 1.0 + flaw(edit rng, 5.0).abs())
@@ -34,12 +29,6 @@ fn any_empty_scan(edit rng: Rng, overhead: Sensor) -> List<Point> {
   List
     .filled_by(frames, frame => Sensor { ..overhead, seed: overhead.seed + frame }.scan([]))
     .join([])
-}
-
-// A place on one of the four sides of what a sensor would see if it were mounted true.
-pub fn on_the_rim(edit rng: Rng) -> (F64, F64) {
-  (side, along) = (if rng.chance(0.5) { 1.0 } else { -1.0 }, between(edit rng, -1.0, 1.0))
-  if rng.chance(0.5) { (400.0 * side, 300.0 * along) } else { (400.0 * along, 300.0 * side) }
 }
 
 // Moves a block until the middle of its lid is on a ray.
@@ -172,14 +161,6 @@ test "checking the countertop changes no answer for a whole frame, wherever the 
   expect_border_refuses_nothing(frame, counter)
 }
 
-// It's off by no more than `most` anywhere that the sensor sees.
-pub fn any_slope(edit rng: Rng, overhead: Sensor, most: F64) -> Countertop {
-  (x, y) = (between(edit rng, -1.0, 1.0), between(edit rng, -1.0, 1.0))
-  places = Sensor { ..overhead, noise: 0.0 }.scan([])
-  run = places.map(p => (x * F64(p.x) + y * F64(p.y)).abs()).max() else panic("it has readings")
-  Countertop { fall_x: most * x / run, fall_y: most * y / run }
-}
-
 test "on any countertop, a sensor is refused if it's 2 mm off, and not if it's where it was" (
   seed: u32,
 ) {
@@ -217,14 +198,6 @@ test "a sensor that's been knocked is refused, though it's as high as it was in 
 }
 
 const small_carton = Block { length: 150.0, width: 100.0, height: 32.0 }
-
-pub fn priced_in_order(limits: [Limit]) -> List<ShippingClass> {
-  List.filled_by(limits.size, i => ShippingClass {
-    name: "{limits[i]}",
-    price: i,
-    limits: [limits[i]],
-  })
-}
 
 test "whatever the sensor, a carton gets no class that it misses, and does get one with room" (
   seed: u32,

@@ -6,9 +6,9 @@ import random { Rng }
 import ../demo/sensor { Block, Countertop, Hollow, Sensor }
 import ../demo/things { packet, plate }
 import ./answers { outcome, refusal }
+import ./draws { any_slope, any_tilted_sensor, between, flaw }
+import ./near_misses { expect_no_missed_maximum }
 import ./plain
-import ./real { any_tilted_sensor, expect_no_missed_maximum }
-import ./sensors { any_slope, between, flaw }
 import ./shop { class_for, noisy_scan, scene }
 
 const long = Block { length: 400.0, width: 230.0, height: 7.0, x: 170.0 }

@@ -6,8 +6,8 @@ import random { Rng }
 import ../demo/sensor { Block, Countertop, Mat, Sensor }
 import ../demo/things
 import ./answers { refusal }
-import ./real { any_carton, any_tilted_sensor, expect_no_missed_maximum }
-import ./sensors { between, flaw, on_the_rim }
+import ./draws { any_carton, any_tilted_sensor, between, flaw, on_the_rim }
+import ./near_misses { expect_no_missed_maximum }
 import ./shop { axis_of, scene, with_scale }
 
 // The plate is the first of the scale's blocks.

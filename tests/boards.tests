@@ -5,7 +5,7 @@ import random { Rng }
 import ../demo/sensor { Block, Sensor }
 import ../demo/things { packet, plate }
 import ./draws { any_tilted_sensor, between, flaw }
-import ./shop { axis_of, class_for, noisy_scan, overhead, scene, with_scale }
+import ./shop { axis_of, class_for, noisy_sensor, overhead, scan_below, scan_on_axis, with_scale }
 
 test "a board over half of the counter has to be cleared away" {
   board = each(
@@ -14,18 +14,20 @@ test "a board over half of the counter has to be cleared away" {
     Block { length: 450.0, width: 650.0, height: 20.0, x: 180.0 },
   )
 
-  expect calibrate_real(noisy_scan([board], each(0..6))) fails :not_empty_and_level
+  expect calibrate_real(scan_below(noisy_sensor(seed: each(0..6)), [
+    board,
+  ])) fails :not_empty_and_level
 }
 
 test "a tray in the marked place changes neither the tilt nor the margin" {
-  seed = each(0..16)
+  seeing = noisy_sensor(6.0, seed: each(0..16))
   marked_place = MarkedPlace { min_x: 180, max_x: 600, min_y: -400, max_y: 400 }
   tray = Block { length: 300.0, width: 700.0, height: 20.0, x: 350.0 }
-  counter = calibrate_real(noisy_scan([tray], seed, 6.0), marked_place: marked_place)
+  counter = calibrate_real(scan_below(seeing, [tray]), marked_place: marked_place)
   expect (counter.tilt.degrees(), counter.height_margin) == (6.0, 3)
 
   thicker = Block { ..packet, height: 18.0 }
-  expect class_for(noisy_scan([tray, thicker], seed, 6.0), counter) == "Letter"
+  expect class_for(scan_below(seeing, [tray, thicker]), counter) == "Letter"
 }
 
 test "nor does it stop calibration" {
@@ -61,7 +63,7 @@ fn any_sensor(edit rng: Rng) -> Sensor {
 test "any board has to be cleared away, wherever it lies and under any sensor" (seed: u32) {
   var rng = random.new(seed)
   (seeing, board) = (any_sensor(edit rng), any_board(edit rng))
-  expect calibrate_real(scene(seeing, [board])) fails :not_empty_and_level
+  expect calibrate_real(scan_on_axis(seeing, [board])) fails :not_empty_and_level
   expect calibrate(Sensor { ..seeing, tilt: 0.0 }.scan([board])) fails :not_empty_and_level
 }
 

@@ -1,11 +1,8 @@
 import parcel { Bulge, Counter, Face, Limit, Parcel, Point, ShippingClass, measure }
 import random
 import ../demo/prices
-import ../demo/sensor { Block, Sensor }
-
-fn scanned(blocks: [Block]) -> Parcel {
-  measure(Sensor { spacing: 5.0 }.scan(blocks), Counter(sensor.depth, sensor.view, 5))
-}
+import ../demo/sensor { Block }
+import ./shop { scanned }
 
 const carton = Block { length: 400.0, width: 300.0, height: 140.0 }
 const knot = Block { length: 40.0, width: 40.0, height: 175.0, x: 60.0, y: -50.0 }

@@ -4,7 +4,7 @@ import parcel { CalibrationError, Counter, MarkedPlace, Point, ScanError, calibr
 import random
 import ../demo/sensor { Block, Sensor }
 import ../demo/things { corner_place, dispenser, on_scale, packet, scale }
-import ./shop { class_for, noisy_sensor, overhead }
+import ./shop { class_for, noisy_sensor, overhead, scan_below }
 
 const known = Counter { ..Counter(sensor.depth, sensor.view, 4), marked_place: corner_place }
 
@@ -55,13 +55,11 @@ test "the scan's edge comes first" {
 
 const carton = Block { length: 300.0, width: 200.0, height: 100.0 }
 
-// Its depths are off by up to 1 mm, and a scan with other blocks gets other noise.
-fn seen(blocks: [Block], tilt: F64 = 0.0) -> List<Point> {
-  Sensor { ..noisy_sensor(tilt), seed: 1 + blocks.size }.scan(blocks)
-}
+const level = noisy_sensor()
+const tilted = noisy_sensor(3.0)
 
-fn expect_carton_beside(others: [Block], counter: Counter, tilt: F64 = 0.0) {
-  scan = seen(others + [carton], tilt)
+fn expect_carton_beside(others: [Block], counter: Counter) {
+  scan = scan_below(level, others + [carton])
   box = measure(scan, counter).box
   expect (box.length - 300).abs() <= counter.side_margin
   expect (box.width - 200).abs() <= counter.side_margin
@@ -70,32 +68,40 @@ fn expect_carton_beside(others: [Block], counter: Counter, tilt: F64 = 0.0) {
 }
 
 test "the dispenser stops calibration only if its place isn't marked, and is no parcel" {
-  expect calibrate_real(seen([dispenser])) fails :not_empty_and_level
-  counter = calibrate_real(seen([dispenser]), marked_place: corner_place)
+  expect calibrate_real(scan_below(level, [dispenser])) fails :not_empty_and_level
+  counter = calibrate_real(scan_below(level, [dispenser]), marked_place: corner_place)
   expect_carton_beside([dispenser], counter)
-  expect measure(seen([dispenser]), counter) fails :no_parcel
+  expect measure(scan_below(level, [dispenser]), counter) fails :no_parcel
 }
 
 test "it may be taken away, or swapped for a bottle" {
-  counter = calibrate_real(seen([dispenser]), marked_place: corner_place)
+  counter = calibrate_real(scan_below(level, [dispenser]), marked_place: corner_place)
   bottle = Block { length: 40.0, width: 40.0, height: 150.0, x: 290.0, y: 180.0 }
   expect_carton_beside([], counter)
   expect_carton_beside([bottle], counter)
 }
 
 test "the scan's edge and a thing that's elsewhere are treated as ever" {
-  counter = calibrate_real(seen([dispenser]), marked_place: corner_place)
-  expect measure(seen([dispenser, Block { ..carton, x: -300.0 }]), counter) fails :touches_edge
+  counter = calibrate_real(scan_below(level, [dispenser]), marked_place: corner_place)
+  expect measure(
+    scan_below(level, [dispenser, Block { ..carton, x: -300.0 }]),
+    counter,
+  ) fails :touches_edge
 
   moved = Block { ..dispenser, x: -250.0, y: -190.0 }
-  box = measure(seen([moved, carton]), counter).box
-  expect box.length > 400 and box == measure(seen([moved, carton]), calibrate_real(seen([]))).box
-  expect calibrate_real(seen([moved]), marked_place: corner_place) fails :not_empty_and_level
+  box = measure(scan_below(level, [moved, carton]), counter).box
+  expect box.length > 400
+    and box
+      == measure(scan_below(level, [moved, carton]), calibrate_real(scan_below(level, []))).box
+  expect calibrate_real(
+    scan_below(level, [moved]),
+    marked_place: corner_place,
+  ) fails :not_empty_and_level
 }
 
 test "the dispenser may come after calibration, and the scan's order doesn't matter" {
-  counter = calibrate_real(seen([]), marked_place: corner_place)
-  scan = seen([dispenser, Block { length: 324.0, width: 229.0, height: 18.0 }])
+  counter = calibrate_real(scan_below(level, []), marked_place: corner_place)
+  scan = scan_below(level, [dispenser, Block { length: 324.0, width: 229.0, height: 18.0 }])
   var shuffled = copy scan, rng = random.new(1)
   rng.shuffle(edit shuffled)
   expect class_for(scan, counter) == "Letter" and class_for(shuffled, counter) == "Letter"
@@ -106,17 +112,17 @@ const across_edge = MarkedPlace { min_x: 320, max_x: 450, min_y: 100, max_y: 350
 
 test "a place may lie across the edge, whenever the dispenser is there" {
   at_edge = [Block { ..dispenser, x: 380.0 }]
-  counter = calibrate_real(seen(at_edge[..each(0, 1)]), marked_place: across_edge)
+  counter = calibrate_real(scan_below(level, at_edge[..each(0, 1)]), marked_place: across_edge)
   expect_carton_beside(at_edge[..each(0, 1)], counter)
 }
 
 test "a cut frame and a sensor that has moved are still refused" {
-  counter = calibrate_real(seen([]), marked_place: each(corner_place, across_edge))
-  frame = seen([carton])
+  counter = calibrate_real(scan_below(level, []), marked_place: each(corner_place, across_edge))
+  frame = scan_below(level, [carton])
   expect measure(frame[..frame.size * 6 / 10], counter) fails :countertop_not_found
   expect measure(frame.filter(p => p.x < 300), counter) fails :countertop_not_found
 
-  moved = Sensor { ..noisy_sensor(0.0), raised: each(2.0, -2.0) }
+  moved = Sensor { ..level, raised: each(2.0, -2.0) }
   expect measure(moved.scan([carton]), counter) fails :countertop_not_found
 }
 
@@ -126,10 +132,12 @@ fn with_dark_mat(scan: [Point]) -> List<Point> {
 }
 
 test "what's far beyond a view that's cut down is looked at only if a dark mat calls for it" {
-  expect calibrate_real(seen([]), marked_place: corner_place).border?.looks_beyond == true
-  expect calibrate_real(seen([]), marked_place: across_edge).border?.looks_beyond == false
-  counter = calibrate_real(with_dark_mat(seen([])), marked_place: across_edge)
-  expect class_for(with_dark_mat(seen([carton])), counter) == "Parcel"
+  expect calibrate_real(scan_below(level, []), marked_place: corner_place).border?.looks_beyond
+    == true
+  expect calibrate_real(scan_below(level, []), marked_place: across_edge).border?.looks_beyond
+    == false
+  counter = calibrate_real(with_dark_mat(scan_below(level, [])), marked_place: across_edge)
+  expect class_for(with_dark_mat(scan_below(level, [carton])), counter) == "Parcel"
 }
 
 test "a parcel elsewhere keeps its margins, however large the place and the thing are" {
@@ -143,8 +151,11 @@ test "a parcel elsewhere keeps its margins, however large the place and the thin
     ),
   )
 
-  counter = calibrate_real(seen([thing][..each(0, 1)], tilt), marked_place: marked_place)
-  bare = calibrate_real(seen([], tilt))
+  counter = calibrate_real(
+    scan_below(noisy_sensor(tilt), [thing][..each(0, 1)]),
+    marked_place: marked_place,
+  )
+  bare = calibrate_real(scan_below(noisy_sensor(tilt), []))
   expect counter.tilt.degrees() == tilt
   expect (counter.side_margin, counter.height_margin) == (bare.side_margin, bare.height_margin)
 }
@@ -163,37 +174,43 @@ test "nor does it push the greatest tilt over the limit, though a greater one is
   steep = Sensor { spacing: 7.9, tilt: 10.0, tilt_toward: 114.5 }
   counter = calibrate_real(steep.scan([pad]), marked_place: marked_place)
   expect counter.tilt.degrees() == 10.0
-  expect calibrate_real(seen([pad], 12.0), marked_place: marked_place) fails :too_tilted(120)
+  expect calibrate_real(
+    scan_below(noisy_sensor(12.0), [pad]),
+    marked_place: marked_place,
+  ) fails :too_tilted(120)
 }
 
 test "a thing that fills most of the scan isn't taken for the countertop, even if its top slopes" {
   (tilt, fall) = (each(0.0, 3.0), each(0.0, 0.1, -0.1, 0.3, -0.3))
   marked_place = MarkedPlace { min_x: -60, max_x: 900, min_y: -900, max_y: 900 }
   thing = Block { length: 520.0, width: 800.0, height: 120.0, x: 230.0, fall }
-  counter = calibrate_real(seen([thing], tilt), marked_place: marked_place)
+  counter = calibrate_real(scan_below(noisy_sensor(tilt), [thing]), marked_place: marked_place)
   expect counter.tilt.degrees() == tilt and counter.depth == 1000
 }
 
 test "a place that takes in the whole scan, or cuts it in two, leaves no view" {
   all = MarkedPlace { min_x: -32_768, max_x: 32_767, min_y: -32_768, max_y: 32_767 }
   strip = MarkedPlace { ..all, min_x: 0, max_x: 60 }
-  expect calibrate_real(seen([]), marked_place: each(all, strip)) fails :too_few_readings
+  expect calibrate_real(
+    scan_below(level, []),
+    marked_place: each(all, strip),
+  ) fails :too_few_readings
 }
 
 const reader = Block { ..dispenser, height: 20.0 }
 
 fn weighing(blocks: [Block], marked_place: MarkedPlace) -> Counter {
-  calibrate_real(seen(blocks, 3.0), has_scale: true, marked_place: marked_place)
+  calibrate_real(scan_below(tilted, blocks), has_scale: true, marked_place: marked_place)
 }
 
 test "what's in the place isn't beside the scale, and what's elsewhere is" {
   counter = weighing(scale + [dispenser], corner_place)
-  scan = seen(on_scale([packet]) + [each(dispenser, reader)], 3.0)
+  scan = scan_below(tilted, on_scale([packet]) + [each(dispenser, reader)])
   expect 15 <= measure(scan, counter).box.height <= 17 and class_for(scan, counter) == "Letter"
 
   moved = Block { ..reader, x: -250.0, y: 0.0 }
-  expect measure(seen(on_scale([packet]) + [moved], 3.0), counter) fails :off_scale
-  expect measure(seen(scale + [each(dispenser, reader)], 3.0), counter) fails :no_parcel
+  expect measure(scan_below(tilted, on_scale([packet]) + [moved]), counter) fails :off_scale
+  expect measure(scan_below(tilted, scale + [each(dispenser, reader)]), counter) fails :no_parcel
 }
 
 test "a place may not overlap the plate or the keypad, cut across them, or lie within them" {
@@ -220,7 +237,7 @@ test "a place may come close to the scale, and so may what stands in it" {
   close = MarkedPlace { min_x: 168, max_x: 280, min_y: -80, max_y: 80 }
   blocks = [Block { ..dispenser, x: 200.0, y: 0.0, height: each(20.0, 50.0, 120.0) }]
   counter = weighing(scale + blocks[..each(0, 1)], close)
-  expect class_for(seen(on_scale([packet]) + blocks, 3.0), counter) == "Letter"
+  expect class_for(scan_below(tilted, on_scale([packet]) + blocks), counter) == "Letter"
 }
 
 test "a thing that's half out of the place isn't taken for the scale" {
@@ -237,6 +254,6 @@ test "the place still shows that the scale has gone, if the plate used to hide i
 
   // It hides all of the plate's place but what's seen against the marked one.
   in_its_place = Block { length: 70.0, width: 130.0, height: 220.0, x: 170.0 }
-  expect measure(seen([in_its_place], 3.0), counter) fails :off_scale
-  expect measure(seen([Block { ..reader, y: 0.0 }], 3.0), counter) fails :no_parcel
+  expect measure(scan_below(tilted, [in_its_place]), counter) fails :off_scale
+  expect measure(scan_below(tilted, [Block { ..reader, y: 0.0 }]), counter) fails :no_parcel
 }

@@ -3,7 +3,7 @@
 import parcel { Point, ScanError, measure }
 import ../demo/sensor { Block, Sensor }
 import ../demo/things { on_scale, packet, plate, scale }
-import ./shop { class_for, noisy_sensor, overhead, scene, with_scale }
+import ./shop { class_for, noisy_sensor, overhead, scan_on_axis, with_scale }
 
 const carton = Block { length: 100.0, width: 100.0, height: 70.0, x: 260.0 }
 
@@ -13,7 +13,7 @@ fn nudged(blocks: [Block], x: F64, y: F64 = 0.0) -> List<Block> {
 
 test "a carton that stands on the countertop gets no quote" {
   tilted = noisy_sensor(each(0.0, 3.0))
-  expect measure(scene(tilted, scale + [carton]), with_scale(tilted)) fails :off_scale
+  expect measure(scan_on_axis(tilted, scale + [carton]), with_scale(tilted)) fails :off_scale
 }
 
 test "the clerk is told what to do about it" {
@@ -24,20 +24,30 @@ test "the clerk is told what to do about it" {
 test "a parcel may overhang, so long as its middle is over the plate" {
   tilted = noisy_sensor(each(0.0, 3.0))
   counter = with_scale(tilted)
-  expect class_for(scene(tilted, on_scale([Block { ..packet, x: 150.0 }])), counter) == "Letter"
-  expect measure(scene(tilted, on_scale([Block { ..packet, x: 168.0 }])), counter) fails :off_scale
+  expect class_for(scan_on_axis(tilted, on_scale([Block { ..packet, x: 150.0 }])), counter)
+    == "Letter"
+  expect measure(
+    scan_on_axis(tilted, on_scale([Block { ..packet, x: 168.0 }])),
+    counter,
+  ) fails :off_scale
 }
 
 test "a round plate has no corners to stand on" {
   (tilted, round) = (noisy_sensor(3.0), Block { ..plate, width: 320.0, shape: :drum })
   in_corner = Block { length: 30.0, width: 30.0, height: 70.0, x: 135.0, y: 135.0 }
-  expect measure(scene(tilted, [round, in_corner]), with_scale(tilted, [round])) fails :off_scale
+  expect measure(
+    scan_on_axis(tilted, [round, in_corner]),
+    with_scale(tilted, [round]),
+  ) fails :off_scale
 }
 
 test "a thin carton can't stand in the place that a nudge uncovers" {
   tilted = noisy_sensor(each(0.0, 3.0))
   thin = Block { length: 10.0, width: 200.0, height: 120.0, x: 156.0 }
-  expect measure(scene(tilted, nudged(scale, -9.0) + [thin]), with_scale(tilted)) fails :off_scale
+  expect measure(
+    scan_on_axis(tilted, nudged(scale, -9.0) + [thin]),
+    with_scale(tilted),
+  ) fails :off_scale
 }
 
 test "nor can strays that trail from a tall one's rim put it on the plate" {
@@ -57,13 +67,16 @@ const low_packet = Block { ..carton, height: 20.0 }
 test "nor does a low packet, alone or beside a parcel that's on the scale" {
   tilted = noisy_sensor(each(0.0, 3.0))
   blocks = each(scale, on_scale([packet])) + [low_packet]
-  expect measure(scene(tilted, blocks), with_scale(tilted)) fails :off_scale
+  expect measure(scan_on_axis(tilted, blocks), with_scale(tilted)) fails :off_scale
 }
 
 test "a carton beside that parcel is noticed by its wall, even if it's as high as the plate" {
   tilted = Sensor { ..noisy_sensor(each(0.0, 3.0)), strays: each(0.0, 0.3) }
   other = Block { ..carton, height: each(50.0, 70.0, 150.0), degrees: each(0.0, 10.0) }
-  expect measure(scene(tilted, on_scale([packet]) + [other]), with_scale(tilted)) fails :off_scale
+  expect measure(
+    scan_on_axis(tilted, on_scale([packet]) + [other]),
+    with_scale(tilted),
+  ) fails :off_scale
 }
 
 test "a pen is noticed, and so is the end of a bag that droops, even onto the keypad" {
@@ -75,7 +88,10 @@ test "a pen is noticed, and so is the end of a bag that droops, even onto the ke
     Block { length: 100.0, width: 40.0, height: 41.0, y: -170.0 },
   )
 
-  expect measure(scene(tilted, on_scale([packet]) + [other]), with_scale(tilted)) fails :off_scale
+  expect measure(
+    scan_on_axis(tilted, on_scale([packet]) + [other]),
+    with_scale(tilted),
+  ) fails :off_scale
 }
 
 test "so is the smallest thing that README.md gives, however it falls among the readings" {
@@ -85,14 +101,15 @@ test "so is the smallest thing that README.md gives, however it falls among the 
   // The plate hides the countertop up to x = 171, and this starts three spacings beyond that.
   for shift in 0..4 {
     small = Block { length: 10.0, width: 10.0, height: 8.0, x: 192.0 + F64(shift), y: F64(shift) }
-    expect measure(scene(tilted, on_scale([packet]) + [small]), counter) fails :off_scale
+    expect measure(scan_on_axis(tilted, on_scale([packet]) + [small]), counter) fails :off_scale
   }
 }
 
 test "a sheet that's within the clearance of the countertop or the plate isn't" {
   tilted = noisy_sensor(3.0)
   sheet = Block { length: 200.0, width: 100.0, height: 3.0, x: 200.0, lift: each(0.0, 44.0, 50.0) }
-  expect class_for(scene(tilted, on_scale([packet]) + [sheet]), with_scale(tilted)) == "Letter"
+  expect class_for(scan_on_axis(tilted, on_scale([packet]) + [sheet]), with_scale(tilted))
+    == "Letter"
 }
 
 test "strays along every rim, dust and lost readings aren't something beside the scale" {
@@ -100,19 +117,25 @@ test "strays along every rim, dust and lost readings aren't something beside the
   counter = with_scale(each(noisy_sensor(3.0), dirty))
   thin = Block { length: 500.0, width: 200.0, height: 3.0, degrees: 20.0 }
   expect measure(
-    scene(dirty, on_scale([each(packet, Block { ..thin, height: 60.0 }), thin])),
+    scan_on_axis(dirty, on_scale([each(packet, Block { ..thin, height: 60.0 }), thin])),
     counter,
   ) succeeds
-  expect measure(scene(Sensor { ..dirty, seed: 9 }, nudged(scale, 7.0)), counter) fails :no_parcel
+  expect measure(
+    scan_on_axis(Sensor { ..dirty, seed: 9 }, nudged(scale, 7.0)),
+    counter,
+  ) fails :no_parcel
 }
 
 test "the other refusals come first" {
   tilted = noisy_sensor(3.0)
   counter = with_scale(tilted)
-  expect measure(scene(tilted, scale + [Block { ..carton, x: 360.0 }]), counter) fails :touches_edge
+  expect measure(
+    scan_on_axis(tilted, scale + [Block { ..carton, x: 360.0 }]),
+    counter,
+  ) fails :touches_edge
 
   blocks = each(scale + [carton], scale + [low_packet], on_scale([packet]))
-  frame = scene(tilted, blocks)
+  frame = scan_on_axis(tilted, blocks)
   expect measure(frame[..frame.size * 6 / 10], counter) fails :countertop_not_found
 
   // The scale stays where it was.
@@ -122,21 +145,25 @@ test "the other refusals come first" {
 }
 
 test "a low packet at the edge of the view only has to be moved" {
-  seeing = Sensor { ..noisy_sensor(0.0), seed: each(0..4) }
+  seeing = noisy_sensor(seed: each(0..4))
   blocks = [plate, Block { ..low_packet, x: 350.0 }, Block { ..packet, lift: 50.0 }]
-  expect measure(scene(seeing, blocks[..each(2, 3)]), with_scale(seeing, [plate])) fails :off_scale
+  expect measure(
+    scan_on_axis(seeing, blocks[..each(2, 3)]),
+    with_scale(seeing, [plate]),
+  ) fails :off_scale
 }
 
 test "a cut frame isn't put down to a low packet, nor is a countertop that seems to have risen" {
-  seeing = Sensor { ..noisy_sensor(0.0), seed: each(0..4) }
+  seeing = noisy_sensor(seed: each(0..4))
   counter = with_scale(seeing, [plate])
   for x in [260.0, 350.0] {
-    frame = scene(seeing, [plate, Block { ..low_packet, x }])
+    frame = scan_on_axis(seeing, [plate, Block { ..low_packet, x }])
     expect measure(frame.filter(p => p.y <= 200), counter) fails :countertop_not_found
   }
 
   for sunk in 2..=10 {
-    frame = scene(Sensor { ..seeing, raised: F64(-sunk) }, [plate, Block { ..packet, lift: 50.0 }])
+    frame =
+      scan_on_axis(Sensor { ..seeing, raised: F64(-sunk) }, [plate, Block { ..packet, lift: 50.0 }])
     expect measure(frame, counter) fails :countertop_not_found
   }
 }
@@ -145,21 +172,21 @@ test "a carton that stands in the scale's place gets no quote, if any of that pl
   tilted = noisy_sensor(each(0.0, 3.0))
   (length, width) = each((200.0, 150.0), (450.0, 200.0), (295.0, 275.0))
   in_its_place = Block { length, width, height: 70.0 }
-  expect measure(scene(tilted, [in_its_place]), with_scale(tilted)) fails :off_scale
+  expect measure(scan_on_axis(tilted, [in_its_place]), with_scale(tilted)) fails :off_scale
 }
 
 test "nor does a low packet there, but with nothing there it's no parcel" {
   tilted = noisy_sensor(3.0)
-  expect measure(scene(tilted, [packet]), with_scale(tilted)) fails :off_scale
-  expect measure(scene(tilted, []), with_scale(tilted)) fails :no_parcel
+  expect measure(scan_on_axis(tilted, [packet]), with_scale(tilted)) fails :off_scale
+  expect measure(scan_on_axis(tilted, []), with_scale(tilted)) fails :no_parcel
 }
 
 test "a plate that's 2 mm lower is noticed, and one that's 1 mm lower isn't" {
   tilted = Sensor { ..noisy_sensor(each(0.0, 3.0)), noise: each(0.0, 1.0, 3.0) }
   counter = with_scale(tilted)
   for drop in [1.0, 2.0, 8.0] {
-    sunk =
-      scene(tilted, on_scale([packet]).map(block => Block { ..block, lift: block.lift - drop }))
+    sunk = scan_on_axis(tilted, on_scale([packet])
+      .map(block => Block { ..block, lift: block.lift - drop }))
     if drop < 2.0 {
       expect measure(sunk, counter) succeeds
     } else {
@@ -171,7 +198,7 @@ test "a plate that's 2 mm lower is noticed, and one that's 1 mm lower isn't" {
 test "so is a part of it that's 2 mm lower, unless calibration saw that" {
   tilted = noisy_sensor(3.0)
   stepped = [Block { ..plate, height: 48.0 }, Block { ..plate, length: 250.0, x: -35.0 }]
-  scan = scene(tilted, stepped + [Block { ..packet, x: -35.0, lift: 50.0 }])
+  scan = scan_on_axis(tilted, stepped + [Block { ..packet, x: -35.0, lift: 50.0 }])
   expect measure(scan, with_scale(tilted, [plate])) fails :off_scale
   expect measure(scan, with_scale(tilted, stepped)) succeeds
 }
@@ -181,9 +208,12 @@ test "a scale may be nudged by less than the edge band, and not by much more" {
   counter = with_scale(tilted)
   (x, y) = each((1.0, 0.0), (-1.0, 0.0), (0.0, 1.0), (0.0, -1.0), (0.7, -0.7))
   near = F64(counter.edge_band) - 0.1
-  expect measure(scene(tilted, nudged(on_scale([packet]), near * x, near * y)), counter) succeeds
   expect measure(
-    scene(tilted, nudged(on_scale([packet]), 45.0 * x, 45.0 * y)),
+    scan_on_axis(tilted, nudged(on_scale([packet]), near * x, near * y)),
+    counter,
+  ) succeeds
+  expect measure(
+    scan_on_axis(tilted, nudged(on_scale([packet]), 45.0 * x, 45.0 * y)),
     counter,
   ) fails :off_scale
 }

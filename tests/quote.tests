@@ -1,11 +1,8 @@
-import parcel { Counter, Miss, NoClass, Parcel, Point, ShippingClass, calibrate, measure }
+import parcel { Counter, Miss, NoClass, Point, ShippingClass, calibrate, measure }
 import random
 import ../demo/prices
 import ../demo/sensor { Block, Sensor }
-
-fn scanned(blocks: [Block]) -> Parcel {
-  measure(Sensor { spacing: 5.0 }.scan(blocks), Counter(sensor.depth, sensor.view, 5))
-}
+import ./shop { scanned }
 
 const carton = Block { length: 380.0, width: 280.0, height: 140.0, degrees: 20.0 }
 

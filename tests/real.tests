@@ -7,7 +7,7 @@ import ../demo/sensor { Block, Countertop, Hollow, Sensor }
 import ./answers { refusal }
 import ./draws { any_carton, any_tilted_sensor, between, flaw }
 import ./near_misses { expect_no_missed_maximum }
-import ./shop { axis_of, scene }
+import ./shop { axis_of, scan_on_axis }
 
 test "at any tilt, a carton gets no class whose maximum it misses, wherever it lies" (seed: u32) {
   var rng = random.new(seed)
@@ -30,7 +30,7 @@ test "at any tilt, that's reported, and a parcel is refused at the edge but not 
 ) {
   var rng = random.new(seed)
   tilted = any_tilted_sensor(edit rng)
-  counter = calibrate_real(scene(tilted, []))
+  counter = calibrate_real(scan_on_axis(tilted, []))
 
   // With no noise, whole millimeters can hide a tenth of a degree: every depth may read the same,
   // or each row just a millimeter more than the last.
@@ -38,7 +38,7 @@ test "at any tilt, that's reported, and a parcel is refused at the edge but not 
   expect (counter.tilt.degrees() - tilted.tilt).abs() < 0.08 + hidden
 
   carton = any_carton(edit rng, 200)
-  expect measure(scene(Sensor { ..tilted, dust: 0.001 }, [carton]), counter) succeeds
+  expect measure(scan_on_axis(Sensor { ..tilted, dust: 0.001 }, [carton]), counter) succeeds
 
   (side, along) = (if rng.chance(0.5) { 1.0 } else { -1.0 }, between(edit rng, -1.0, 1.0))
   (x, y, _) = tilted.true_ray(

@@ -4,7 +4,7 @@ import parcel { CalibrationError, Point, ShippingClass, calibrate_real, measure 
 import random
 import ../demo/sensor { Block, Sensor }
 import ../demo/things { on_scale, packet, plate, scale }
-import ./shop { axis_of, class_for, noisy_sensor, overhead, scene, with_scale }
+import ./shop { axis_of, class_for, noisy_sensor, overhead, scan_on_axis, with_scale }
 
 test "calibration reports the plate's height and middle" {
   tilted = noisy_sensor(each(0.0, 3.0))
@@ -18,7 +18,8 @@ test "heights are from the plate, also if the scale is nudged or the scan is shu
   tilted = noisy_sensor(each(0.0, 3.0))
   counter = with_scale(tilted)
   nudge = each(0.0, 5.0)
-  var scan = scene(tilted, on_scale([packet]).map(block => Block { ..block, x: block.x + nudge }))
+  var scan =
+    scan_on_axis(tilted, on_scale([packet]).map(block => Block { ..block, x: block.x + nudge }))
   if each(false, true) {
     var rng = random.new(1)
     rng.shuffle(edit scan)
@@ -31,19 +32,21 @@ test "heights are from the plate, also if the scale is nudged or the scan is shu
 test "a thicker packet is a parcel, a carton may hide the scale, and the empty scale is no parcel" {
   tilted = noisy_sensor(each(0.0, 3.0))
   counter = with_scale(tilted)
-  expect class_for(scene(tilted, on_scale([Block { ..packet, height: 26.0 }])), counter) == "Parcel"
+  expect class_for(scan_on_axis(tilted, on_scale([Block { ..packet, height: 26.0 }])), counter)
+    == "Parcel"
 
-  hiding = scene(tilted, on_scale([Block { length: 450.0, width: 400.0, height: 100.0 }]))
+  hiding = scan_on_axis(tilted, on_scale([Block { length: 450.0, width: 400.0, height: 100.0 }]))
   expect 100 <= measure(hiding, counter).box.height <= 102
   expect class_for(hiding, counter) == "Parcel"
-  expect measure(scene(Sensor { ..tilted, seed: 9 }, scale), counter) fails :no_parcel
+  expect measure(scan_on_axis(Sensor { ..tilted, seed: 9 }, scale), counter) fails :no_parcel
 }
 
 test "a bulge's points turn back into readings of the lump" {
   tilted = noisy_sensor(each(0.0, 3.0))
   counter = with_scale(tilted)
   envelope = Block { length: 324.0, width: 229.0, height: 12.0 }
-  scan = scene(tilted, on_scale([envelope, Block { length: 40.0, width: 40.0, height: 32.0 }]))
+  scan =
+    scan_on_axis(tilted, on_scale([envelope, Block { length: 40.0, width: 40.0, height: 32.0 }]))
   quote = measure(scan, counter).quote(100, shop.classes)
   bulge = quote.bulge else panic("it has a lump")
   expect quote.class.name == "Parcel" and bulge.face == :top and bulge.class.name == "Letter"
@@ -58,7 +61,7 @@ test "calibration refuses a scale that's missing, one that wasn't asked for, and
   tilted = noisy_sensor(each(0.0, 3.0))
   expect with_scale(tilted, []) fails :no_scale
   expect "{CalibrationError.no_scale}".starts_with("the scan shows no scale")
-  expect calibrate_real(scene(tilted, scale)) fails :not_empty_and_level
+  expect calibrate_real(scan_on_axis(tilted, scale)) fails :not_empty_and_level
 
   beside = Block { length: 100.0, width: 100.0, height: each(70.0, 50.0, 10.0), x: 260.0 }
   expect with_scale(tilted, scale + [beside]) fails :not_empty_and_level

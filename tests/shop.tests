@@ -1,6 +1,6 @@
 // A shop with a sensor that has a reading every 4 mm, and a table of two classes.
 
-import parcel { Counter, Point, ShippingClass, calibrate_real, measure }
+import parcel { Counter, Parcel, Point, ShippingClass, calibrate_real, measure }
 import ../demo/sensor { Block, Countertop, Sensor }
 import ../demo/things { scale }
 
@@ -18,14 +18,30 @@ pub fn answer(scan: [Point], counter: Counter, offered: [ShippingClass] = classe
 }
 
 // Its depths are off by up to 1 mm, and it's tilted by so many degrees.
-pub fn noisy_sensor(tilt: F64, tilt_toward: F64 = 0.0) -> Sensor {
-  Sensor { ..overhead, noise: 1.0, tilt, tilt_toward }
+pub fn noisy_sensor(tilt: F64 = 0.0, tilt_toward: F64 = 0.0, seed: Int = 1) -> Sensor {
+  Sensor { ..overhead, noise: 1.0, tilt, tilt_toward, seed }
 }
 
-// What that sensor sees of blocks whose places are from the spot straight below it. A scan with
-// more blocks gets other noise.
-pub fn noisy_scan(blocks: [Block], seed: Int, tilt: F64 = 0.0) -> List<Point> {
-  Sensor { ..noisy_sensor(tilt), seed: seed + blocks.size }.scan(blocks)
+// The blocks are placed from the spot straight below the sensor. A scan with more blocks gets other
+// noise.
+pub fn scan_below(
+  seeing: Sensor,
+  blocks: [Block],
+  countertop: Countertop = Countertop {},
+) -> List<Point> {
+  Sensor { ..seeing, seed: seeing.seed + blocks.size }.scan(blocks, countertop)
+}
+
+// The same, but they're placed from where the sensor's axis meets the countertop, so that they stay
+// in view however it's tilted.
+pub fn scan_on_axis(
+  seeing: Sensor,
+  blocks: [Block],
+  countertop: Countertop = Countertop {},
+) -> List<Point> {
+  (x, y) = axis_of(seeing)
+  placed = blocks.map(block => Block { ..block, x: block.x + x, y: block.y + y })
+  scan_below(seeing, placed, countertop)
 }
 
 // Where a sensor's axis meets the countertop.
@@ -34,21 +50,16 @@ pub fn axis_of(seeing: Sensor) -> (F64, F64) {
   (x * F64(sensor.depth), y * F64(sensor.depth))
 }
 
-// The blocks' places are from the sensor's axis. A scene with other blocks gets other noise.
-pub fn scene(
-  seeing: Sensor,
-  blocks: [Block],
-  countertop: Countertop = Countertop {},
-) -> List<Point> {
-  (x, y) = axis_of(seeing)
-  placed = blocks.map(block => Block { ..block, x: block.x + x, y: block.y + y })
-  Sensor { ..seeing, seed: seeing.seed + blocks.size }.scan(placed, countertop)
-}
-
 pub fn class_for(scan: [Point], counter: Counter) -> Text {
   measure(scan, counter).quote(100, classes).class.name
 }
 
+// A counter that's calibrated with these blocks on the sensor's axis as its scale.
 pub fn with_scale(seeing: Sensor, blocks: [Block] = scale) -> Counter {
-  calibrate_real(scene(seeing, blocks), has_scale: true)
+  calibrate_real(scan_on_axis(seeing, blocks), has_scale: true)
+}
+
+// The blocks as they're measured from exact readings that are 5 mm apart.
+pub fn scanned(blocks: [Block]) -> Parcel {
+  measure(Sensor { spacing: 5.0 }.scan(blocks), Counter(sensor.depth, sensor.view, 5))
 }

@@ -9,7 +9,7 @@ import ./answers { outcome, refusal }
 import ./draws { any_slope, any_tilted_sensor, between, flaw }
 import ./near_misses { expect_no_missed_maximum }
 import ./plain
-import ./shop { class_for, noisy_scan, scene }
+import ./shop { class_for, noisy_sensor, scan_below, scan_on_axis }
 
 const long = Block { length: 400.0, width: 230.0, height: 7.0, x: 170.0 }
 
@@ -24,32 +24,35 @@ fn expect_no_letter(scan: [Point], counter: Counter) {
 }
 
 test "a long envelope isn't a letter under a tilted sensor that isn't leveled" {
-  seed = each(0..8)
-  counter = calibrate(noisy_scan([], seed, 0.5))
-  expect_no_letter(noisy_scan([long], seed, 0.5), counter)
-  expect class_for(noisy_scan([packet], seed, 0.5), counter) == "Letter"
-  expect measure(noisy_scan([], seed + 1, 0.5), counter) fails :no_parcel
+  seeing = noisy_sensor(0.5, seed: each(0..8))
+  counter = calibrate(scan_below(seeing, []))
+  expect_no_letter(scan_below(seeing, [long]), counter)
+  expect class_for(scan_below(seeing, [packet]), counter) == "Letter"
+  expect measure(
+    scan_below(Sensor { ..seeing, seed: seeing.seed + 1 }, []),
+    counter,
+  ) fails :no_parcel
 }
 
 test "nor is it on a sloping plate" {
-  seed = each(0..8)
+  seeing = noisy_sensor(seed: each(0..8))
   for (fall, height, x) in [(0.01, 6.0, 0.0), (0.025, 10.0, 100.0)] {
     sloping = Block { ..plate, fall }
-    counter = calibrate_real(noisy_scan([sloping], seed), has_scale: true)
-    expect_no_letter(noisy_scan(lying_on(sloping, Block { ..long, height, x }), seed), counter)
-    expect class_for(noisy_scan(lying_on(sloping, packet), seed), counter) == "Letter"
+    counter = calibrate_real(scan_below(seeing, [sloping]), has_scale: true)
+    expect_no_letter(scan_below(seeing, lying_on(sloping, Block { ..long, height, x })), counter)
+    expect class_for(scan_below(seeing, lying_on(sloping, packet)), counter) == "Letter"
   }
 }
 
 test "with no slope, the thinnest envelopes are quoted" {
-  seed = each(0..8)
+  seeing = noisy_sensor(seed: each(0..8))
   thin = Block { length: 324.0, width: 229.0, height: 6.0 }
-  counter = calibrate(noisy_scan([], seed))
-  expect class_for(noisy_scan([long], seed), counter) == "Parcel"
-  expect class_for(noisy_scan([thin], seed), counter) == "Letter"
+  counter = calibrate(scan_below(seeing, []))
+  expect class_for(scan_below(seeing, [long]), counter) == "Parcel"
+  expect class_for(scan_below(seeing, [thin]), counter) == "Letter"
 
-  weighing = calibrate_real(noisy_scan([plate], seed), has_scale: true)
-  expect class_for(noisy_scan(lying_on(plate, thin), seed), weighing) == "Letter"
+  weighing = calibrate_real(scan_below(seeing, [plate]), has_scale: true)
+  expect class_for(scan_below(seeing, lying_on(plate, thin)), weighing) == "Letter"
 }
 
 // It's a millimeter or more thicker than the clearance, and often not much more.
@@ -100,18 +103,18 @@ test "nor does it on any sloping plate, however far it overhangs" (seed: u32) {
   way = if rng.chance(0.5) { 1.0 } else { -1.0 }
   fall = way * between(edit rng, least_fall(seeing), 8.0 - 2.0 * seeing.noise) / length
   sloping = Block { ..plate, length, width: between(edit rng, 150.0, 300.0), fall }
-  counter = calibrate_real(scene(seeing, [sloping]), has_scale: true)
+  counter = calibrate_real(scan_on_axis(seeing, [sloping]), has_scale: true)
   for _ in 0..3 {
     flat = Block { ..any_flat_parcel(edit rng, 5), x: flaw(edit rng, 0.4 * length) }
     drop = fall.abs() * (flat.x.abs() + flat.length.hypot(flat.width) / 2.0)
-    expect_whole_or_refused(scene(seeing, lying_on(sloping, flat)), counter, flat, drop)
+    expect_whole_or_refused(scan_on_axis(seeing, lying_on(sloping, flat)), counter, flat, drop)
   }
 }
 
 test "neither noise, a hollow nor a tilt that's leveled stops a thin envelope's quote" (seed: u32) {
   var rng = random.new(seed)
   (seeing, thin) = (any_tilted_sensor(edit rng), Block { ..packet, height: 7.0 })
-  (empty_scan, scan) = (scene(seeing, []), scene(seeing, [thin]))
+  (empty_scan, scan) = (scan_on_axis(seeing, []), scan_on_axis(seeing, [thin]))
   counter = calibrate_real(empty_scan)
   if counter.tilt.is_level() and counter.slope is not none {
     // This tilt wasn't leveled, as in the test below.
@@ -123,7 +126,10 @@ test "neither noise, a hollow nor a tilt that's leveled stops a thin envelope's 
 
   // Without noise, a tilted sensor's rounding can't be told from a plate's slope.
   noisy = Sensor { ..seeing, spacing: 4.0, noise: 1.0 }
-  expect measure(scene(noisy, lying_on(plate, thin)), shop.with_scale(noisy, [plate])) succeeds
+  expect measure(
+    scan_on_axis(noisy, lying_on(plate, thin)),
+    shop.with_scale(noisy, [plate]),
+  ) succeeds
 
   (x, y) = (between(edit rng, -400.0, 400.0), between(edit rng, 200.0, 300.0))
   uneven = Countertop { hollow: Hollow { x, y, side: between(edit rng, 0.0, 180.0), drop: 2.0 } }
@@ -140,8 +146,8 @@ test "a tilt that's too slight to be leveled may still count as a slope" {
     seed: 216_087_838,
   }
 
-  counter = calibrate_real(scene(seeing, []))
-  expect counter == calibrate(scene(seeing, []))
-  expect measure(scene(seeing, [Block { ..packet, height: 7.0 }]), counter) fails :too_thin
-  expect class_for(scene(seeing, [Block { ..packet, height: 8.0 }]), counter) == "Letter"
+  counter = calibrate_real(scan_on_axis(seeing, []))
+  expect counter == calibrate(scan_on_axis(seeing, []))
+  expect measure(scan_on_axis(seeing, [Block { ..packet, height: 7.0 }]), counter) fails :too_thin
+  expect class_for(scan_on_axis(seeing, [Block { ..packet, height: 8.0 }]), counter) == "Letter"
 }

@@ -8,7 +8,7 @@ import ../demo/things
 import ./answers { refusal }
 import ./draws { any_carton, any_tilted_sensor, between, flaw, on_the_rim }
 import ./near_misses { expect_no_missed_maximum }
-import ./shop { axis_of, scene, with_scale }
+import ./shop { axis_of, scan_on_axis, with_scale }
 
 // The plate is the first of the scale's blocks.
 data Shop {
@@ -55,7 +55,7 @@ fn any_shop(edit rng: Rng) -> Shop {
 fn Shop.on_mat(self, edit rng: Rng) -> Shop {
   (x, y) = axis_of(@seeing)
   countertop = Countertop { mat: Mat { x, y, side: between(edit rng, 440.0, 500.0) } }
-  counter = calibrate_real(scene(@seeing, @scale, countertop), has_scale: true)
+  counter = calibrate_real(scan_on_axis(@seeing, @scale, countertop), has_scale: true)
   Shop { ..self, counter, countertop }
 }
 
@@ -105,7 +105,7 @@ fn Shop.scan(self, edit rng: Rng, blocks: [Block]) -> List<Point> {
     seed: rng.below(1 << 32),
   }
 
-  var scan = scene(later, blocks, @countertop)
+  var scan = scan_on_axis(later, blocks, @countertop)
   if rng.chance(0.2) { rng.shuffle(edit scan) }
   scan
 }
@@ -147,7 +147,7 @@ test "noise isn't taken for a lower plate, however little of it shows" (seed: u3
 
   shop = Shop { seeing, scale: [things.plate], counter: with_scale(seeing, [things.plate]) }
   carton = Block { ..any_carton(edit rng, 300), width: between(edit rng, 100.0, 280.0), lift: 50.0 }
-  expect measure(scene(seeing, shop.nudged(edit rng) + [carton]), shop.counter) succeeds
+  expect measure(scan_on_axis(seeing, shop.nudged(edit rng) + [carton]), shop.counter) succeeds
 }
 
 test "a lone carton that stands on the countertop gets no quote, however close it is" (seed: u32) {
@@ -201,7 +201,8 @@ test "a pen is noticed anywhere that's in plain sight, and five spacings from th
     degrees: 0.0,
   }
 
-  (bare, rest, room) = (scene(exact, []), scene(exact, blocks), scene(exact, [around]))
+  (bare, rest, room) =
+    (scan_on_axis(exact, []), scan_on_axis(exact, blocks), scan_on_axis(exact, [around]))
   for i in 0..bare.size {
     if rest[i] != bare[i] and room[i] != bare[i] { return }
   }
@@ -294,7 +295,7 @@ fn expect_countertop_found_unless_moved(seed: u32) {
 
   by = between(edit rng, 3.0, 15.0) * (if rng.chance(0.5) { 1.0 } else { -1.0 })
   moved = Sensor { ..shop.seeing, raised: shop.seeing.raised + by }
-  expect refusal(scene(moved, blocks), shop.counter)
+  expect refusal(scan_on_axis(moved, blocks), shop.counter)
     is some(:countertop_not_found | :touches_edge | :no_parcel)
 }
 

@@ -111,30 +111,36 @@ test "nor does it on any sloping plate, however far it overhangs" (seed: u32) {
   }
 }
 
-test "neither noise, a hollow nor a tilt that's leveled stops a thin envelope's quote" (seed: u32) {
-  var rng = random.new(seed)
-  (seeing, thin) = (any_tilted_sensor(edit rng), Block { ..packet, height: 7.0 })
-  (empty_scan, scan) = (scan_on_axis(seeing, []), scan_on_axis(seeing, [thin]))
+const thin_packet = Block { ..packet, height: 7.0 }
+
+// A tilt that moves no reading isn't leveled, so it's judged as any other slope.
+fn expect_quoted_if_leveled(seeing: Sensor) {
+  (empty_scan, scan) = (scan_on_axis(seeing, []), scan_on_axis(seeing, [thin_packet]))
   counter = calibrate_real(empty_scan)
   if counter.tilt.is_level() and counter.slope is not none {
-    // This tilt wasn't leveled, as in the test below.
     expect counter.slope == plain.calibrate(empty_scan, counter.clearance).slope
     expect outcome(scan, counter) == plain.measure(scan, counter)
   } else {
     expect measure(scan, counter) succeeds
   }
+}
+
+test "neither noise, a hollow nor a tilt that's leveled stops a thin envelope's quote" (seed: u32) {
+  var rng = random.new(seed)
+  seeing = any_tilted_sensor(edit rng)
+  expect_quoted_if_leveled(seeing)
 
   // Without noise, a tilted sensor's rounding can't be told from a plate's slope.
   noisy = Sensor { ..seeing, spacing: 4.0, noise: 1.0 }
   expect measure(
-    scan_on_axis(noisy, lying_on(plate, thin)),
+    scan_on_axis(noisy, lying_on(plate, thin_packet)),
     shop.with_scale(noisy, [plate]),
   ) succeeds
 
   (x, y) = (between(edit rng, -400.0, 400.0), between(edit rng, 200.0, 300.0))
   uneven = Countertop { hollow: Hollow { x, y, side: between(edit rng, 0.0, 180.0), drop: 2.0 } }
   level = Sensor { ..seeing, tilt: 0.0 }
-  expect measure(level.scan([thin], uneven), calibrate(level.scan([], uneven))) succeeds
+  expect measure(level.scan([thin_packet], uneven), calibrate(level.scan([], uneven))) succeeds
 }
 
 test "a tilt that's too slight to be leveled may still count as a slope" {
@@ -146,8 +152,9 @@ test "a tilt that's too slight to be leveled may still count as a slope" {
     seed: 216_087_838,
   }
 
+  expect_quoted_if_leveled(seeing)
   counter = calibrate_real(scan_on_axis(seeing, []))
   expect counter == calibrate(scan_on_axis(seeing, []))
-  expect measure(scan_on_axis(seeing, [Block { ..packet, height: 7.0 }]), counter) fails :too_thin
+  expect measure(scan_on_axis(seeing, [thin_packet]), counter) fails :too_thin
   expect class_for(scan_on_axis(seeing, [Block { ..packet, height: 8.0 }]), counter) == "Letter"
 }

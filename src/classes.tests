@@ -68,7 +68,7 @@ test "a side meets a limit just if it's no longer than the longest for it" (
   expect_longest(limit, sides.0, sides.1, sides.2, grams)
 }
 
-test "that holds for every small box, where sides and limits often tie" {
+test "the longest side for a limit is exact for every small box, where ties are common" {
   for size in 0..24 {
     limits: List<Limit> = [
       :max_sides(size % 5, 4, size / 4),

@@ -28,7 +28,9 @@ test "any points have the same box as their outline" (
   )
 }
 
-test "so do lines, slabs and disks of any size, spread over many stripes" (seed: u32) {
+test "lines, slabs and disks of any size have the same box as their outline, over many stripes" (
+  seed: u32,
+) {
   var rng = random.new(seed), places = List<(Int, Int)>()
   (wide, tall) = ((1 << rng.between(0, 14)) - 1, (1 << rng.between(0, 14)) - 1)
   (slant, is_round) = (rng.between(-4, 4), rng.chance(0.5))

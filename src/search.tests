@@ -28,7 +28,7 @@ test "points with no area still have a heading" {
   expect heading_of([(7, 0), (7, 50), (7, 90)]) == (0, 512)
 }
 
-test "any points match the plain version" (first: Point, rest: List<Point>) {
+test "any points get the plain version's heading" (first: Point, rest: List<Point>) {
   points = [first] + rest
   expect heading_for(points) == plain.snuggest_heading(points)
 }

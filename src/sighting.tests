@@ -10,7 +10,7 @@ test "a ray's place is exact" (coordinate: i16, z: i16, depth: Distance) {
   expect_exact(coordinate, z, depth)
 }
 
-test "it is even far away, where a float can't tell one millimeter from the next" {
+test "a ray's place is exact even far away, where a float can't tell millimeters apart" {
   for z in 32_700..=32_767 {
     for coordinate in -32_768..-32_700 { expect_exact(i16(coordinate), i16(z), 32_767) }
   }

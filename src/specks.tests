@@ -42,7 +42,11 @@ test "asking for no neighbors keeps everything" (scan: List<Point>, reach: Dista
   expect kept(points, reach, 0) == points
 }
 
-test "any points match the plain version" (scan: List<Point>, reach: Distance, neighbors: u8) {
+test "any points lose the same specks as in the plain version" (
+  scan: List<Point>,
+  reach: Distance,
+  neighbors: u8,
+) {
   points = as_readings(scan)
   expect kept(points, reach, neighbors) == plain.without_specks(points, reach, neighbors)
 }

@@ -18,7 +18,7 @@ test "a side of 141.42 mm is rounded up" {
   expect sides(box) == (142, 1, 80)
 }
 
-test "the widest cloud that there can be" {
+test "the widest cloud that there can be gets the right box" {
   cloud = on_top([(-32_768, -32_768), (32_767, 32_767), (-32_768, 32_767), (32_767, -32_768)])
   expect sides(enclose(cloud, Heading { dx: 512, dy: -512 }, 1000)) == (92_681, 92_681, 80)
 }

@@ -55,7 +55,9 @@ fn at_axis(block: Block, seeing: Sensor) -> Block {
   Block { ..block, x, y }
 }
 
-test "what stands in the place changes nothing, whatever stood there at calibration" (seed: u32) {
+test "what stands in the marked place changes nothing, whatever stood there at calibration" (
+  seed: u32,
+) {
   var rng = random.new(seed)
   seeing = any_tilted_sensor(edit rng)
   marked_place = any_place(edit rng, seeing)
@@ -86,7 +88,9 @@ test "what stands in the place changes nothing, whatever stood there at calibrat
   expect measure(straying.scan(scale + [well_inside]), counter) fails :no_parcel
 }
 
-test "a carton by the place, or partly in it, gets no class whose maximum it misses" (seed: u32) {
+test "a carton by the marked place, or partly in it, gets no class whose maximum it misses" (
+  seed: u32,
+) {
   var rng = random.new(seed)
   seeing = any_tilted_sensor(edit rng)
   (x, y) = axis_of(seeing)
@@ -128,6 +132,6 @@ test "whole frames are measured, however a place across the edge falls among the
   expect_whole_frame_measured(seed)
 }
 
-test "they are if a column of readings that calibration saw slips into the place" {
+test "a whole frame is measured if a column that calibration saw slips into the marked place" {
   expect_whole_frame_measured(327_688)
 }

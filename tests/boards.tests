@@ -30,7 +30,7 @@ test "a tray in the marked place changes neither the tilt nor the margin" {
   expect class_for(scan_below(seeing, [tray, thicker]), counter) == "Letter"
 }
 
-test "nor does it stop calibration" {
+test "a tray in the marked place doesn't stop calibration" {
   marked_place = MarkedPlace { min_x: 120, max_x: 700, min_y: -400, max_y: 400 }
   tray = Block { length: 400.0, width: 700.0, height: 25.0, x: 340.0 }
   scan = Sensor { ..overhead, tilt: 9.0 }.scan([tray])
@@ -67,7 +67,7 @@ test "any board has to be cleared away, wherever it lies and under any sensor" (
   expect calibrate(Sensor { ..seeing, tilt: 0.0 }.scan([board])) fails :not_empty_and_level
 }
 
-test "so does one that lies against a scale, or under it" (seed: u32) {
+test "a board that lies against a scale, or under it, has to be cleared away" (seed: u32) {
   var rng = random.new(seed)
   (height, x) = (between(edit rng, 7.0, 30.0), between(edit rng, 150.0, 450.0))
   board = Block { length: 600.0, width: 900.0, height, x }

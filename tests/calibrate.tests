@@ -28,7 +28,7 @@ fn expect_settings_despite_dust(scan: [Point]) {
   expect 399 <= counter.view.max_x <= 400 and -300 <= counter.view.min_y <= -299
 }
 
-test "noise, isolated dust and lost readings hardly move them" (seed: u32) {
+test "noise, isolated dust and lost readings hardly move the settings" (seed: u32) {
   expect_settings_despite_dust(Sensor { ..dirty, seed }.scan([]))
 }
 
@@ -137,7 +137,7 @@ fn expect_as_plain(scan: [Point], clearance: Distance) {
   expect calibrate(scan, clearance) == expected
 }
 
-test "any points match the plain version" (scan: List<Point>, clearance: Distance) {
+test "any points calibrate as in the plain version" (scan: List<Point>, clearance: Distance) {
   expect_as_plain(scan, clearance)
 }
 
@@ -162,7 +162,7 @@ test "crooked sensors match the plain version" (seed: u32) {
   expect_as_plain(crooked.scan([]), 5)
 }
 
-test "so do uneven countertops" (seed: u32) {
+test "uneven countertops match the plain version" (seed: u32) {
   var rng = random.new(seed)
   (x, y, side) = (F64(rng.between(-400, 400)), F64(rng.between(-300, 300)), F64(rng.below(400)))
   hollow = Hollow { x, y, side, drop: F64(rng.between(-5, 5)) }

@@ -25,7 +25,7 @@ test "a packet that runs off a frame that's cut short gets no quote" {
   expect measure(start, counter) fails :countertop_not_found
 }
 
-test "the clerk is told what to do about it" {
+test "the clerk is told what to do when the countertop isn't found" {
   expect "{ScanError.countertop_not_found}".ends_with(
     "scan again, and calibrate again if this persists"
   )
@@ -48,7 +48,7 @@ test "a parcel's points alone are measured only with the check turned off" {
   expect answer(points, Counter(sensor.depth, sensor.view, 4)) == "32 mm high, Parcel"
 }
 
-test "the other refusals come first" {
+test ":no_parcel and :touches_edge come before :countertop_not_found" {
   (counter, aside) = (calibrate(overhead.scan([])), overhead.scan([Block { ..carton, x: 350.0 }]))
   expect measure([], counter) fails :no_parcel
   expect measure(aside, counter) fails :touches_edge

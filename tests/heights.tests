@@ -16,18 +16,18 @@ test "a noisy sensor sells a letter as a letter, and a thicker envelope as a par
   expect answer(envelope_seen_by(noisy, 26.0), counter) == "29 mm high, Parcel"
 }
 
-test "so does one whose noise is bell-shaped" {
+test "a sensor whose noise is bell-shaped sells a letter as a letter" {
   bell = Sensor { ..overhead, bell_noise: 1.0 }
   expect answer(envelope_seen_by(bell, 17.0), calibrate(bell.scan([]))).ends_with("Letter")
 }
 
-test "noise still counts against a minimum" {
+test "noise counts against a minimum height" {
   thick = ShippingClass { name: "Thick", price: 100, limits: [:min_sides(100, 100, 10)] }
   expect answer(envelope_seen_by(noisy, 9.0), calibrate(noisy.scan([])), shop.classes + [thick])
     == "12 mm high, Letter"
 }
 
-test "a slope still counts against a maximum" {
+test "a slope counts against a maximum height" {
   sloping = Countertop { fall_x: 0.01 }
   packet = Block { length: 100.0, width: 100.0, height: 26.0, x: 320.0 }
   expect answer(overhead.scan([packet], sloping), calibrate(overhead.scan([], sloping)))

@@ -49,7 +49,7 @@ test "a packet that's too long for a letter can't hide its end in the place" {
   expect "{ScanError.touches_place}".starts_with("keep the parcel clear of the marked place")
 }
 
-test "the scan's edge comes first" {
+test ":touches_edge comes before :touches_place" {
   expect measure(spot(249, 200) + spot(-395, 0), known) fails :touches_edge
 }
 
@@ -74,14 +74,14 @@ test "the dispenser stops calibration only if its place isn't marked, and is no 
   expect measure(scan_below(level, [dispenser]), counter) fails :no_parcel
 }
 
-test "it may be taken away, or swapped for a bottle" {
+test "the dispenser may be taken away, or swapped for a bottle" {
   counter = calibrate_real(scan_below(level, [dispenser]), marked_place: corner_place)
   bottle = Block { length: 40.0, width: 40.0, height: 150.0, x: 290.0, y: 180.0 }
   expect_carton_beside([], counter)
   expect_carton_beside([bottle], counter)
 }
 
-test "the scan's edge and a thing that's elsewhere are treated as ever" {
+test "a marked place changes nothing for the scan's edge, or for a thing that's elsewhere" {
   counter = calibrate_real(scan_below(level, [dispenser]), marked_place: corner_place)
   expect measure(
     scan_below(level, [dispenser, Block { ..carton, x: -300.0 }]),
@@ -168,7 +168,7 @@ test "a thin pad in the place isn't taken for a tilt, for noise, or for a sensor
   expect_carton_beside([pad][..each(0, 1)], counter)
 }
 
-test "nor does it push the greatest tilt over the limit, though a greater one is refused" {
+test "a thin pad in the place doesn't push the greatest tilt over the limit, or hide a worse one" {
   marked_place = MarkedPlace { min_x: 197, max_x: 339, min_y: -189, max_y: 10 }
   pad = Block { length: 64.0, width: 192.0, height: 5.9, x: 267.0, y: -89.0 }
   steep = Sensor { spacing: 7.9, tilt: 10.0, tilt_toward: 114.5 }
@@ -226,7 +226,7 @@ test "a place may not overlap the plate or the keypad, cut across them, or lie w
   expect "{CalibrationError.place_overlaps_scale}" == "the marked place overlaps the scale"
 }
 
-test "so it is with the dispenser there, and a place that takes in the whole scale leaves none" {
+test "a place with the dispenser in it may not overlap the scale, and one around it leaves none" {
   overlapping = MarkedPlace { min_x: 100, max_x: 370, min_y: 100, max_y: 270 }
   expect weighing(scale + [dispenser], overlapping) fails :place_overlaps_scale
   around = MarkedPlace { min_x: -200, max_x: 200, min_y: -240, max_y: 200 }

@@ -15,7 +15,7 @@ fn calibrated_on_mat(seeing: Sensor, blocks: [Block]) -> Counter {
   calibrate_real(scan_below(earlier, blocks, dark), has_scale: true)
 }
 
-test "a carton in the scale's place gets no quote, and one on the scale does" {
+test "on a mat, a carton in the scale's place gets no quote, and one on the scale does" {
   seeing = noisy_sensor(seed: each(0..6))
   counter = calibrated_on_mat(seeing, [plate])
   carton = Block { length: 200.0, width: 150.0, height: 70.0 }
@@ -35,7 +35,7 @@ test "scattered lost readings refuse nothing, even if half are lost and the scal
   expect class_for(scan_below(lossy, blocks, dark), calibrated_on_mat(seeing, [plate])) == "Letter"
 }
 
-test "nor does black tape, a black label, or a dark patch of the plate that calibration saw" {
+test "black tape, a black label and a dark patch of plate that calibration saw don't stop a quote" {
   seeing = noisy_sensor()
   counter = calibrated_on_mat(seeing, [plate])
   scan = scan_below(seeing, [plate, lifted(large)], dark)
@@ -51,7 +51,7 @@ test "nor does black tape, a black label, or a dark patch of the plate that cali
   expect class_for(patchy[1], calibrate_real(patchy[0], has_scale: true)) == "Letter"
 }
 
-test "a carton that stands beside a round plate gets no quote" {
+test "a carton that stands on a mat beside a round plate gets no quote" {
   seeing = noisy_sensor(seed: each(0..6))
   counter = calibrated_on_mat(seeing, [round])
   carton = Block { length: 200.0, width: 60.0, height: 70.0, y: 182.0 }
@@ -59,7 +59,7 @@ test "a carton that stands beside a round plate gets no quote" {
   expect class_for(scan_below(seeing, [round, lifted(packet)], dark), counter) == "Letter"
 }
 
-test "nor does one in the corner of a mat that's no larger than that plate" {
+test "a carton in the corner of a mat that's no larger than a round plate gets no quote" {
   seeing = noisy_sensor(seed: each(0..6))
   snug = Countertop { mat: Mat { side: 316.0 } }
   counter = calibrate_real(seeing.scan([round], snug), has_scale: true)

@@ -77,7 +77,9 @@ test "random scenes match the plain version, in rows or shuffled" (seed: u32) {
   expect outcome(scan, counter_for(20)) == plain.measure(scan, counter_for(20))
 }
 
-test "a small parcel of any shape, in a scan that four cores share, matches it too" (seed: u32) {
+test "a small parcel of any shape, in a scan that four cores share, matches the plain version" (
+  seed: u32,
+) {
   var rng = random.new(seed)
   block = Block {
     length: F64(rng.between(20, 300)),
@@ -96,7 +98,9 @@ test "a small parcel of any shape, in a scan that four cores share, matches it t
   expect outcome(scan, counter) == plain.measure(scan, counter)
 }
 
-test "so do frames with gaps, from a sensor that may have moved a little" (seed: u32) {
+test "frames with gaps match the plain version, from a sensor that may have moved a little" (
+  seed: u32,
+) {
   var rng = random.new(seed)
   overhead = Sensor { spacing: 7.5, noise: F64(rng.below(4)), roll: F64(rng.below(3)), seed }
   counter = calibrate(overhead.scan([]))
@@ -120,7 +124,7 @@ test "so do frames with gaps, from a sensor that may have moved a little" (seed:
   expect outcome(scan, counter) == plain.measure(scan, counter)
 }
 
-test "so do a tilted sensor's scans, which are leveled first" (seed: u32) {
+test "a tilted sensor's scans match the plain version" (seed: u32) {
   var rng = random.new(seed)
   (tilt, degrees) = (10.0 * rng.float(), 180.0 * rng.float())
   leveling = Tilt.of(tilt.to_radians().tan(), 0.0) else panic("it's accepted")
@@ -132,7 +136,7 @@ test "so do a tilted sensor's scans, which are leveled first" (seed: u32) {
   expect 40 <= measure(scan, counter).box.height <= 41
 }
 
-test "so do thin parcels on a slope" (seed: u32) {
+test "thin parcels on a slope match the plain version" (seed: u32) {
   var rng = random.new(seed)
   overhead = Sensor { spacing: 15.0, noise: rng.float(), seed }
   sloping = Countertop {
@@ -167,7 +171,7 @@ fn any_block_by(edit rng: Rng, place: MarkedPlace) -> Block {
   }
 }
 
-test "so does whatever is in a marked place or around it" (seed: u32) {
+test "whatever is in a marked place or around it matches the plain version" (seed: u32) {
   var rng = random.new(seed)
   overhead = Sensor { spacing: 7.5, noise: 2.0, dust: 0.002, dropouts: 0.03, strays: 0.3, seed }
   marked_place = any_place(edit rng)
@@ -193,7 +197,7 @@ test "any points and settings match the plain version" (scan: List<Point>, setti
   expect outcome(scan, counter) == plain.measure(scan, counter)
 }
 
-test "so does whatever is on a scale or around it, with any points and settings" (
+test "whatever is on a scale or around it matches the plain version, with any points and settings" (
   seed: u32,
   points: List<Point>,
   settings: Counter,
@@ -242,7 +246,7 @@ test "so does whatever is on a scale or around it, with any points and settings"
   expect outcome(scan, counter) == plain.measure(scan, counter)
 }
 
-test "so does a low thing at the edge, in a frame that may be cut or from a sensor that has moved" (
+test "a low thing at the edge matches the plain version, also in a cut frame or after a move" (
   seed: u32,
 ) {
   var rng = random.new(seed)
@@ -258,7 +262,7 @@ test "so does a low thing at the edge, in a frame that may be cut or from a sens
   expect outcome(scan, counter) == plain.measure(scan, counter)
 }
 
-test "the largest parcel that points can describe" {
+test "the largest parcel that points can describe is measured" {
   view = View { min_x: -32_768, max_x: 32_767, min_y: -32_768, max_y: 32_767 }
   counter = Counter {
     depth: 32_767,

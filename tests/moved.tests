@@ -11,13 +11,13 @@ test "a sensor that's now higher or lower gets no quote" {
   expect measure(moved.scan([carton]), calibrate(overhead.scan([]))) fails :countertop_not_found
 }
 
-test "noise doesn't hide that" {
+test "noise doesn't hide that a sensor has moved" {
   noisy = Sensor { ..overhead, noise: 3.0 }
   moved = Sensor { ..noisy, raised: 2.0, seed: 2 }
   expect measure(moved.scan([carton]), calibrate(noisy.scan([]))) fails :countertop_not_found
 }
 
-test "it measures rightly once it's calibrated again" {
+test "a sensor that has moved measures rightly once it's calibrated again" {
   moved = Sensor { ..overhead, raised: 10.0 }
   expect answer(moved.scan([carton]), calibrate(moved.scan([]))) == "32 mm high, Parcel"
 }
@@ -32,7 +32,9 @@ test "a thin envelope at one side of the view isn't taken for a move" {
   expect measure(overhead.scan([carton, thin]), calibrate(overhead.scan([]))) succeeds
 }
 
-test "nor is noise, even if there are too few readings to average it out" (seed: u32) {
+test "noise isn't taken for a move, even if there are too few readings to average it out" (
+  seed: u32,
+) {
   rough = Sensor { spacing: 20.0, noise: 11.0, seed }
   counter = calibrate(rough.scan([]), clearance: 12)
   expect measure(Sensor { ..rough, seed: Int(seed) + 1 }.scan([carton]), counter) succeeds

@@ -16,7 +16,7 @@ test "a carton that stands on the countertop gets no quote" {
   expect measure(scan_on_axis(tilted, scale + [carton]), with_scale(tilted)) fails :off_scale
 }
 
-test "the clerk is told what to do about it" {
+test "the clerk is told what to do when a parcel is off the scale" {
   expect "{ScanError.off_scale}"
     == "put the parcel on the scale with nothing beside it, and calibrate again if the scale has moved"
 }
@@ -50,7 +50,7 @@ test "a thin carton can't stand in the place that a nudge uncovers" {
   ) fails :off_scale
 }
 
-test "nor can strays that trail from a tall one's rim put it on the plate" {
+test "strays that trail from a tall carton's rim can't put it on the plate" {
   aside = [Block { ..plate, length: 200.0, x: 150.0 }]
   tall = Block { length: 12.0, width: 150.0, height: 400.0, x: 44.0 }
 
@@ -64,13 +64,13 @@ test "nor can strays that trail from a tall one's rim put it on the plate" {
 
 const low_packet = Block { ..carton, height: 20.0 }
 
-test "nor does a low packet, alone or beside a parcel that's on the scale" {
+test "a low packet on the countertop gets no quote, alone or beside a parcel that's on the scale" {
   tilted = noisy_sensor(each(0.0, 3.0))
   blocks = each(scale, on_scale([packet])) + [low_packet]
   expect measure(scan_on_axis(tilted, blocks), with_scale(tilted)) fails :off_scale
 }
 
-test "a carton beside that parcel is noticed by its wall, even if it's as high as the plate" {
+test "a carton beside a loaded scale is noticed by its wall, even if it's as high as the plate" {
   tilted = Sensor { ..noisy_sensor(each(0.0, 3.0)), strays: each(0.0, 0.3) }
   other = Block { ..carton, height: each(50.0, 70.0, 150.0), degrees: each(0.0, 10.0) }
   expect measure(
@@ -94,7 +94,7 @@ test "a pen is noticed, and so is the end of a bag that droops, even onto the ke
   ) fails :off_scale
 }
 
-test "so is the smallest thing that README.md gives, however it falls among the readings" {
+test "the smallest thing that README.md gives is noticed, however it falls among the readings" {
   tilted = noisy_sensor(3.0)
   counter = with_scale(tilted)
 
@@ -105,7 +105,7 @@ test "so is the smallest thing that README.md gives, however it falls among the 
   }
 }
 
-test "a sheet that's within the clearance of the countertop or the plate isn't" {
+test "a sheet that's within the clearance of the countertop or the plate doesn't stop a quote" {
   tilted = noisy_sensor(3.0)
   sheet = Block { length: 200.0, width: 100.0, height: 3.0, x: 200.0, lift: each(0.0, 44.0, 50.0) }
   expect class_for(scan_on_axis(tilted, on_scale([packet]) + [sheet]), with_scale(tilted))
@@ -126,7 +126,7 @@ test "strays along every rim, dust and lost readings aren't something beside the
   ) fails :no_parcel
 }
 
-test "the other refusals come first" {
+test ":touches_edge and :countertop_not_found come before :off_scale" {
   tilted = noisy_sensor(3.0)
   counter = with_scale(tilted)
   expect measure(
@@ -175,7 +175,7 @@ test "a carton that stands in the scale's place gets no quote, if any of that pl
   expect measure(scan_on_axis(tilted, [in_its_place]), with_scale(tilted)) fails :off_scale
 }
 
-test "nor does a low packet there, but with nothing there it's no parcel" {
+test "with the scale gone, a low packet gets :off_scale, and an empty counter gets :no_parcel" {
   tilted = noisy_sensor(3.0)
   expect measure(scan_on_axis(tilted, [packet]), with_scale(tilted)) fails :off_scale
   expect measure(scan_on_axis(tilted, []), with_scale(tilted)) fails :no_parcel
@@ -195,7 +195,7 @@ test "a plate that's 2 mm lower is noticed, and one that's 1 mm lower isn't" {
   }
 }
 
-test "so is a part of it that's 2 mm lower, unless calibration saw that" {
+test "a part of the plate that's 2 mm lower is noticed, unless calibration saw that" {
   tilted = noisy_sensor(3.0)
   stepped = [Block { ..plate, height: 48.0 }, Block { ..plate, length: 250.0, x: -35.0 }]
   scan = scan_on_axis(tilted, stepped + [Block { ..packet, x: -35.0, lift: 50.0 }])

@@ -50,7 +50,7 @@ test "an envelope that's too long isn't a letter, though its ends fall between a
   expect found.quote(100, prices.classes).class.name == "Post small"
 }
 
-test "nor is it if the empty counter was scanned several times over" {
+test "an envelope that's too long isn't a letter if the empty counter was scanned several times" {
   overhead = Sensor { spacing: 10.0 }
   (frame, envelope) = (overhead.scan([]), Block { length: 354.0, width: 200.0, height: 15.0 })
   found = measure(overhead.scan([envelope]), calibrate(frame + frame + frame + frame))
@@ -67,7 +67,7 @@ test "an envelope that's too thick isn't a letter at the low end of a countertop
 // By less than a degree, which leaves the countertop within its clearance.
 fn sloping(scan: [Point]) -> List<Point> { scan.map(p => Point { ..p, z: p.z + p.x / 80 }) }
 
-test "nor does a noisy sensor make a thin envelope thick enough for a courier" {
+test "a noisy sensor doesn't make a thin envelope thick enough for a courier" {
   overhead = Sensor { spacing: 5.0, noise: 4.0 }
   envelope = Block { length: 300.0, width: 200.0, height: 9.0 }
   found = measure(overhead.scan([envelope]), calibrate(overhead.scan([])))

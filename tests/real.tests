@@ -25,9 +25,7 @@ test "at any tilt, a carton gets no class whose maximum it misses, wherever it l
   expect_no_missed_maximum(scan, counter, carton)
 }
 
-test "at any tilt, that's reported, and a parcel is refused at the edge but not in the middle" (
-  seed: u32,
-) {
+test "any tilt is reported, and a parcel is refused at the edge but not in the middle" (seed: u32) {
   var rng = random.new(seed)
   tilted = any_tilted_sensor(edit rng)
   counter = calibrate_real(scan_on_axis(tilted, []))

@@ -67,7 +67,7 @@ test "calibration refuses a scale that's missing, one that wasn't asked for, and
   expect with_scale(tilted, scale + [beside]) fails :not_empty_and_level
 }
 
-test "so is the floor" {
+test "calibration with a scale refuses a scan that shows the floor" {
   scan = overhead.scan(scale)
     .map(p => if p.x > 350 { Point { x: 2 * p.x, y: 2 * p.y, z: 2000 } } else { p })
   expect calibrate_real(scan, has_scale: true) fails :not_empty_and_level
@@ -97,7 +97,7 @@ test "the lowest plate is found, though each row of readings is rounded the same
   expect with_scale(tilted, [Block { length: 158.0, width: 158.0, height: 15.0 }]) succeeds
 }
 
-test "it isn't a scale if it's too small, low or high, isn't flat on top, or is at the edge" {
+test "a thing isn't a scale if it's too small, low or high, isn't flat on top, or is at the edge" {
   blocks: List<Block> = each(
     [Block { ..plate, width: 85.0 }],
     [Block { ..plate, height: 14.0 }],

@@ -34,7 +34,7 @@ test "a long envelope isn't a letter under a tilted sensor that isn't leveled" {
   ) fails :no_parcel
 }
 
-test "nor is it on a sloping plate" {
+test "a long envelope isn't a letter on a sloping plate" {
   seeing = noisy_sensor(seed: each(0..8))
   for (fall, height, x) in [(0.01, 6.0, 0.0), (0.025, 10.0, 100.0)] {
     sloping = Block { ..plate, fall }
@@ -96,7 +96,7 @@ test "on any sloping countertop, a flat parcel gets no class whose maximum it mi
   }
 }
 
-test "nor does it on any sloping plate, however far it overhangs" (seed: u32) {
+test "on any sloping plate, a flat parcel gets no class whose maximum it misses" (seed: u32) {
   var rng = random.new(seed)
   seeing = Sensor { ..any_tilted_sensor(edit rng), spacing: 6.0 }
   length = between(edit rng, 150.0, 340.0)

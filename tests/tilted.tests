@@ -46,7 +46,7 @@ test "noise isn't taken for a tilt" {
   expect calibrate_real(empty_scan) == calibrate(empty_scan)
 }
 
-test "the edge, a knock and a cut frame are refused as ever" {
+test "under a tilted sensor, the edge, a knock and a cut frame are refused" {
   tilted = noisy_sensor(3.0)
   (counter, frame) = (calibrate_real(scan_on_axis(tilted, [])), scan_on_axis(tilted, [carton]))
   expect measure(scan_on_axis(tilted, []), counter) fails :no_parcel

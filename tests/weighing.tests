@@ -251,7 +251,7 @@ test "on a dark mat, a carton is quoted on the scale, and not in its place" (see
   expect measure(shop.scan(edit rng, [carton]), shop.counter) fails :off_scale
 }
 
-test "nor is one quoted that stands on the mat beside a plate of any shape" (seed: u32) {
+test "a carton that stands on a dark mat beside a plate of any shape gets no quote" (seed: u32) {
   var rng = random.new(seed)
   var bare = any_shop(edit rng)
 

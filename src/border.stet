@@ -4,7 +4,7 @@
 import ./cloud { Cloud }
 import ./counter { Border, Counter, Level }
 import ./points { Point }
-import ./sighting { Sighting, along_sides, band_of, on_countertop, place_of, sighting_of }
+import ./sighting { Sighting, along_sides, band_of, on_countertop, hit_in_view, sighting_of }
 import ./specks { is_solid }
 import ./surface { noise_limit }
 
@@ -106,7 +106,7 @@ fn reaches_cut_corner(parcel: Cloud, sighting: Sighting) -> Bool {
       // Calibration lets a whole frame's readings stop this far from a corner.
       if max(bare_x, bare_y) <= counter.edge_band { continue }
       is_reached = parcel.points().any(point => {
-        (x, y) = place_of(point, counter)
+        (x, y) = hit_in_view(point, counter)
         distance_to(x_end, x, along_x) <= bare_x + rounding
           and distance_to(y_end, y, along_y) <= bare_y + rounding
       })

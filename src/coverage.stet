@@ -1,50 +1,49 @@
-// Finds which part of the countertop a sensor's readings cover, and how closely.
+// Finds which part of the countertop a sensor's readings cover, and how closely. A hit is where a
+// reading's ray meets the countertop.
 
 import ./counter { Spacing, View }
 import ./polygon { Corner }
 
-// Returns the rectangle around the places, or none if it has no area.
-pub simd fn bounds_of(places: [Corner]) -> View? {
-  claim if result is some(bounds) { places.size > 0 and are_within(places, bounds) }
+// Returns the rectangle around the hits, or none if it has no area.
+pub simd fn bounds_of(hits: [Corner]) -> View? {
+  claim if result is some(bounds) { hits.size > 0 and are_within(hits, bounds) }
 
   var min_x = i16.max_value(), max_x = i16.min_value()
   var min_y = i16.max_value(), max_y = i16.min_value()
-  for done, place in places {
-    invariant every i in 0..done {
-      min_x <= places[i].x <= max_x and min_y <= places[i].y <= max_y
-    }
+  for done, hit in hits {
+    invariant every i in 0..done { min_x <= hits[i].x <= max_x and min_y <= hits[i].y <= max_y }
 
-    (min_x, max_x) = (min(min_x, place.x), max(max_x, place.x))
-    (min_y, max_y) = (min(min_y, place.y), max(max_y, place.y))
+    (min_x, max_x) = (min(min_x, hit.x), max(max_x, hit.x))
+    (min_y, max_y) = (min(min_y, hit.y), max(max_y, hit.y))
   }
 
   view_between(min_x, max_x, min_y, max_y)
 }
 
-pub spec fn are_within(places: [Corner], view: View) -> Bool {
-  every place in places {
-    view.min_x <= place.x <= view.max_x and view.min_y <= place.y <= view.max_y
+pub spec fn are_within(hits: [Corner], view: View) -> Bool {
+  every hit in hits {
+    view.min_x <= hit.x <= view.max_x and view.min_y <= hit.y <= view.max_y
   }
 }
 
 // Returns the distance between neighboring readings, in whichever direction it's greater. Their
 // number alone gives too little if the rows are far apart, or the scan has several frames.
-pub fn spacing_of(places: [Corner], bounds: View) -> Spacing? {
-  require places.size > 0
+pub fn spacing_of(hits: [Corner], bounds: View) -> Spacing? {
+  require hits.size > 0
 
   // The side of the square that each reading has to itself.
   area = (Int(bounds.max_x) - bounds.min_x) * (Int(bounds.max_y) - bounds.min_y)
-  average = try Spacing.of((area.ceil_div(places.size) - 1).isqrt() + 1)
+  average = try Spacing.of((area.ceil_div(hits.size) - 1).isqrt() + 1)
 
-  mirrored = places.map(place => Corner { x: place.y, y: place.x })
-  Spacing.of(max(row_spacing(places, average), row_spacing(mirrored, average)))
+  mirrored = hits.map(hit => Corner { x: hit.y, y: hit.x })
+  Spacing.of(max(row_spacing(hits, average), row_spacing(mirrored, average)))
 }
 
 // Goes down strips that are `average` wide, and looks at the gaps in y from one reading to the
 // next. Unless those that are wider than the average outweigh the rest, it returns the average.
-fn row_spacing(places: [Corner], average: Spacing) -> Int {
+fn row_spacing(hits: [Corner], average: Spacing) -> Int {
   // The strips are laid end to end, with more between them than any gap within one.
-  var positions = places.map(place => Int(place.x).floor_div(average) * 2 * widest_gap + place.y)
+  var positions = hits.map(hit => Int(hit.x).floor_div(average) * 2 * widest_gap + hit.y)
   positions.sort_by_int(position => position)
 
   var wide = List<Int>(), narrow_length = i128(0)
@@ -67,15 +66,15 @@ const widest_gap = 65_536
 // trapezoid, and a lens bends the sides. So this moves the barest side in, a spacing at a time,
 // until there are readings all along every side. Holes in the middle don't matter, since a parcel
 // is still seen over a mat that returns nothing.
-pub fn covered_view(places: [Corner], bounds: View, spacing: Spacing) -> View? {
-  proved require are_within(places, bounds)
+pub fn covered_view(hits: [Corner], bounds: View, spacing: Spacing) -> View? {
+  proved require are_within(hits, bounds)
 
   (first_x, first_y) = (Int(bounds.min_x), Int(bounds.min_y))
   var rows = List.filled(bounds.max_y - first_y + 1, Ends {})
   var columns = List.filled(bounds.max_x - first_x + 1, Ends {})
-  for place in places {
-    rows[place.y - first_y].include(place.x)
-    columns[place.x - first_x].include(place.y)
+  for hit in hits {
+    rows[hit.y - first_y].include(hit.x)
+    columns[hit.x - first_x].include(hit.y)
   }
 
   var view = bounds

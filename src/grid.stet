@@ -9,8 +9,8 @@ import ./columns { Nearby, beside_is_part, counts_split, first }
 import ./counter { Distance, Sieve, has_company, is_neighbor, neighbor_count }
 import ./points { Point, first_lanes, lanes, lowest_lane, ones_are_count }
 import ./scratch
-import ./sorting { KeyCount, Tagged, TaggedPoint, keys_below, more_keys_below, place_is_in_run }
-import ./sorting { place_of, places_are_all_taken, places_are_in_order }
+import ./sorting { KeyCount, Tagged, TaggedPoint, keys_below, more_keys_below, rank_is_in_run }
+import ./sorting { rank_of, ranks_are_all_taken, ranks_are_in_order }
 
 part proofs/grid
 

@@ -12,23 +12,23 @@ import ./surface { Surface }
 // The depth of a reading.
 pub type Depth = Int where 1 <= it <= 32_767
 
-// `places` has where each reading's ray meets the surface.
-pub type Layer { depth: Depth, readings: List<Point>, places: List<Corner>, bounds: View }
-  claim @readings.size == @places.size and @places.size > 0 and are_within(@places, @bounds)
+// `hits` has where each reading's ray meets the surface.
+pub type Layer { depth: Depth, readings: List<Point>, hits: List<Corner>, bounds: View }
+  claim @readings.size == @hits.size and @hits.size > 0 and are_within(@hits, @bounds)
   claim every point in @readings { point.z >= 1 }
 
 // It's none if the readings cover no area.
 pub fn Layer.of(take readings: List<Point>, depth: Depth) -> Layer? {
   proved require every point in readings { point.z >= 1 }
 
-  places = try places_of(readings, depth)
-  bounds = try bounds_of(places)
-  Layer { depth, readings, places, bounds }
+  hits = try hits_of(readings, depth)
+  bounds = try bounds_of(hits)
+  Layer { depth, readings, hits, bounds }
 }
 
-pub fn Layer.spacing(self) -> Spacing? { spacing_of(@places, @bounds) }
+pub fn Layer.spacing(self) -> Spacing? { spacing_of(@hits, @bounds) }
 
-pub fn Layer.view(self, spacing: Spacing) -> View? { covered_view(@places, @bounds, spacing) }
+pub fn Layer.view(self, spacing: Spacing) -> View? { covered_view(@hits, @bounds, spacing) }
 
 // Whether a point is a reading whose ray meets the surface within its bounds.
 pub fn Layer.spans(self, point: Point) -> Bool {
@@ -45,7 +45,7 @@ pub data Flatness { noise: Micrometers, hollow: Offset, worst: Offset, slope: Sl
 type Offset = Int where 0 <= it < 32_767
 
 pub fn Layer.flatness(self, spacing: Spacing) -> Flatness {
-  surface = Surface(@readings, @places, @bounds, spacing, @depth)
+  surface = Surface(@readings, @hits, @bounds, spacing, @depth)
   noise = surface.noise()
   var worst: Offset = 0
   for point in @readings { worst = max(worst, (point.z - @depth).abs()) }
@@ -95,18 +95,18 @@ inline fn count_from(depths: [i16], least: i16) -> Int {
 }
 
 // Returns where each reading's ray meets the countertop, or none if one is beyond a Point's range.
-simd fn places_of(readings: [Point], depth: Distance) -> List<Corner>? {
-  claim if result is some(places) { places.size == readings.size }
+simd fn hits_of(readings: [Point], depth: Distance) -> List<Corner>? {
+  claim if result is some(hits) { hits.size == readings.size }
 
   simd512.enable()
-  var places = List.filled(readings.size, Corner { x: 0, y: 0 }), all_fit = true
+  var hits = List.filled(readings.size, Corner { x: 0, y: 0 }), all_fit = true
   for i, point in readings {
     (x, y) = (at_depth(point.x, point.z, depth), at_depth(point.y, point.z, depth))
-    places[i] = Corner { x: i16.wrap(x), y: i16.wrap(y) }
+    hits[i] = Corner { x: i16.wrap(x), y: i16.wrap(y) }
     all_fit &= (i16.wrap(x) == x) & (i16.wrap(y) == y)
   }
 
-  if all_fit { places } else { none }
+  if all_fit { hits } else { none }
 }
 
 // Noise moves a reading along its ray, so each is moved back to the countertop's depth. Vectors can

@@ -31,18 +31,18 @@ test "any points have the same box as their outline" (
 test "lines, slabs and disks of any size have the same box as their outline, over many stripes" (
   seed: u32,
 ) {
-  var rng = random.new(seed), places = List<(Int, Int)>()
+  var rng = random.new(seed), spots = List<(Int, Int)>()
   (wide, tall) = ((1 << rng.between(0, 14)) - 1, (1 << rng.between(0, 14)) - 1)
   (slant, is_round) = (rng.between(-4, 4), rng.chance(0.5))
   for _ in 0..rng.between(1, 300) {
     x = rng.between(-wide, wide)
     half = if is_round { tall * (wide * wide - x * x).isqrt() / max(wide, 1) } else { tall }
-    places.push((x, rng.between(-half, half) + x * slant / 4))
+    spots.push((x, rng.between(-half, half) + x * slant / 4))
   }
 
-  if rng.chance(0.7) { places.sort_by(((x, y)) => (y, x)) }
+  if rng.chance(0.7) { spots.sort_by(((x, y)) => (y, x)) }
   var scan = List<Point>()
-  for (x, y) in places {
+  for (x, y) in spots {
     if rng.chance(0.03) { scan.grow_by(stripe_size, lost) }
     scan.push(Point { x: i16(x), y: i16(y), z: 900 })
   }

@@ -7,7 +7,7 @@ import ./coverage { bounds_of }
 import ./layer { Depth, Flatness, Layer, median_depth, within }
 import ./plane { Plane }
 import ./points { Point }
-import ./raster { Raster }
+import ./raster { Address, Raster }
 import ./scale { Cell, Plan, Scale, scale_with, slack }
 import ./search { snuggest_heading }
 import ./sighting { Tally }
@@ -122,7 +122,7 @@ fn joined_to(solid: [Point], raised: [Point], raster: Raster) -> List<Bool> {
     start.push(cell)
   }
 
-  raster.joined(start, 2, place => is_raised[raster.cell_of(place)])
+  raster.joined(start, 2, address => is_raised[raster.cell_of(address)])
 }
 
 // The snug box around the plate, as deep as any point.
@@ -151,7 +151,7 @@ fn mat_around(plate: [Point], lower: [Point], raster: Raster) -> List<Bool>? {
   }
 
   // These stop a cell short of any reading.
-  is_dark = raster.joined(start, 1, place => not is_lit[raster.cell_of(place)])
+  is_dark = raster.joined(start, 1, address => not is_lit[raster.cell_of(address)])
   List.filled_by(raster.size(), cell => raster.any_around(cell, 1, near => is_dark[near]))
 }
 
@@ -202,14 +202,14 @@ fn cells_near(points: [Point], raster: Raster) -> List<Bool> {
 
 // A nudge may uncover two cells, so the ring is the third, or the last that a small plate has. It
 // leaves out a dark patch of the plate.
-fn ring_of(insets: [u8], shows_plate: [Bool], raster: Raster) -> List<(i32, i32)> {
+fn ring_of(insets: [u8], shows_plate: [Bool], raster: Raster) -> List<Address> {
   require insets.size == raster.size() and shows_plate.size == raster.size()
-  claim every place in result { raster.has(place) }
+  claim every address in result { raster.has(address) }
 
   wanted = min(insets.max() else never, slack - 1)
-  var ring = List<(i32, i32)>()
+  var ring = List<Address>()
   for cell, inset in insets {
-    if inset == wanted and shows_plate[cell] { ring.push(raster.place_of_cell(cell)) }
+    if inset == wanted and shows_plate[cell] { ring.push(raster.address_of_cell(cell)) }
   }
 
   ring

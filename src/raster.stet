@@ -15,6 +15,9 @@ pub data Raster {
   rows: CellCount,
 }
 
+// A cell's column and row.
+pub type Address = (i32, i32)
+
 type CellSide = Int where 2 <= it <= 10_000
 type CellCount = Int where 1 <= it <= 32_768
 
@@ -51,13 +54,12 @@ fn cell_along(coordinate: i16, depth: Depth, countertop: Depth, side: CellSide) 
 
 pub inline fn Raster.size(self) -> Size { @columns * @rows }
 
-pub fn Raster.has(self, place: (i32, i32)) -> Bool {
-  0 <= place.0 < @columns and 0 <= place.1 < @rows
+pub fn Raster.has(self, address: Address) -> Bool {
+  0 <= address.0 < @columns and 0 <= address.1 < @rows
 }
 
-// The column and the row of a reading's ray. One that's outside the view counts for the nearest
-// cell.
-pub inline fn Raster.place_of(self, point: Point) -> (i32, i32) {
+// The cell that a reading's ray crosses. One that's outside the view counts for the nearest cell.
+pub inline fn Raster.address_of(self, point: Point) -> Address {
   claim @has(result)
 
   scale = F32(@depth) / F32(@side) / F32(point.z)
@@ -67,20 +69,20 @@ pub inline fn Raster.place_of(self, point: Point) -> (i32, i32) {
   )
 }
 
-pub inline fn Raster.cell_of(self, place: (i32, i32)) -> i32 {
-  proved require @has(place)
+pub inline fn Raster.cell_of(self, address: Address) -> i32 {
+  proved require @has(address)
   claim 0 <= result < @size()
 
-  place.1 * i32(@columns) + place.0
+  address.1 * i32(@columns) + address.0
 }
 
 pub inline fn Raster.cell_at(self, point: Point) -> Size {
   claim result < @size()
 
-  @cell_of(@place_of(point))
+  @cell_of(@address_of(point))
 }
 
-pub inline fn Raster.place_of_cell(self, cell: Size) -> (i32, i32) {
+pub inline fn Raster.address_of_cell(self, cell: Size) -> Address {
   require cell < @size()
   claim @has(result)
 
@@ -90,14 +92,14 @@ pub inline fn Raster.place_of_cell(self, cell: Size) -> (i32, i32) {
 // A tile is a square of 8 cells by 8, with a bit for each.
 pub inline fn Raster.tile_count(self) -> Size { (@columns / 8 + 1) * (@rows / 8 + 1) }
 
-pub inline fn Raster.tile_of(self, place: (i32, i32)) -> i32 {
-  proved require @has(place)
+pub inline fn Raster.tile_of(self, address: Address) -> i32 {
+  proved require @has(address)
   claim 0 <= result < @tile_count()
 
-  (place.1 >> 3) * i32(@columns / 8 + 1) + (place.0 >> 3)
+  (address.1 >> 3) * i32(@columns / 8 + 1) + (address.0 >> 3)
 }
 
-pub inline fn bit_of(place: (i32, i32)) -> i32 { (place.1 & 7) * 8 + (place.0 & 7) }
+pub inline fn bit_of(address: Address) -> i32 { (address.1 & 7) * 8 + (address.0 & 7) }
 
 // The x and y of a cell's middle.
 pub fn Raster.middle_of(self, cell: Size) -> (Int, Int) {
@@ -106,16 +108,16 @@ pub fn Raster.middle_of(self, cell: Size) -> (Int, Int) {
   ((cell % @columns + @left) * @side + @side / 2, (cell / @columns + @bottom) * @side + @side / 2)
 }
 
-// Whether a test passes for any place that's no more than `reach` columns and rows from this one.
-pub inline fn Raster.any_place_around(
+// Whether a test passes for any cell that's no more than `reach` columns and rows from this one.
+pub inline fn Raster.any_address_around(
   self,
-  place: (i32, i32),
+  address: Address,
   reach: u8,
-  test: fn((i32, i32)) -> Bool,
+  test: fn(Address) -> Bool,
 ) -> Bool {
-  proved require @has(place)
+  proved require @has(address)
 
-  (column, row) = (Int(place.0), Int(place.1))
+  (column, row) = (Int(address.0), Int(address.1))
   for y in max(row - reach, 0)..min(row + reach + 1, @rows) {
     for x in max(column - reach, 0)..min(column + reach + 1, @columns) {
       if test((i32(x), i32(y))) { return true }
@@ -128,7 +130,7 @@ pub inline fn Raster.any_place_around(
 pub inline fn Raster.any_around(self, cell: Size, reach: u8, test: fn(Size) -> Bool) -> Bool {
   require cell < @size()
 
-  @any_place_around(@place_of_cell(cell), reach, place => test(@cell_of(place)))
+  @any_address_around(@address_of_cell(cell), reach, address => test(@cell_of(address)))
 }
 
 // Calls `visit` with each of those cells.
@@ -141,13 +143,13 @@ pub inline fn Raster.each_around(self, cell: Size, reach: u8, visit: fn(Size)) {
   })
 }
 
-// Which cells can be reached from those in `start`, in steps of up to `reach` to places that are
+// Which cells can be reached from those in `start`, in steps of up to `reach` to cells that are
 // open.
 pub inline fn Raster.joined(
   self,
   take start: List<Size>,
   reach: u8,
-  is_open: fn((i32, i32)) -> Bool,
+  is_open: fn(Address) -> Bool,
 ) -> List<Bool> {
   proved require every cell in start { cell < @size() }
   claim result.size == @size()
@@ -158,9 +160,9 @@ pub inline fn Raster.joined(
     invariant joined.size == @size() and every other in pending { other < @size() }
     decreases pending.size + joined.count(is_joined => not is_joined)
 
-    _ = @any_place_around(@place_of_cell(cell), reach, place => {
-      next = @cell_of(place)
-      if not joined[next] and is_open(place) {
+    _ = @any_address_around(@address_of_cell(cell), reach, address => {
+      next = @cell_of(address)
+      if not joined[next] and is_open(address) {
         joined[next] = true
         pending.push(next)
       }

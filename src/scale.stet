@@ -4,7 +4,7 @@ import ./cloud { Cloud }
 import ./counter { Distance, Micrometers, View }
 import ./layer { Depth }
 import ./points { Point }
-import ./raster { Raster }
+import ./raster { Address, Raster }
 import ./upright { UprightBox }
 
 pub type Scale {
@@ -32,7 +32,7 @@ pub data Plan {
   rim: List<Size>,
   // The columns and rows of a ring of cells inside the rim. Each has readings of the plate in it or
   // next to it, however the scale is nudged.
-  ring: List<(i32, i32)>,
+  ring: List<Address>,
   // The plate is within this, at its own depth.
   bounds: View,
   // The standard deviation of a reading of the plate.
@@ -40,7 +40,7 @@ pub data Plan {
 }
   where cells.size == raster.size()
     and rim.all(cell => cell < raster.size())
-    and ring.all(place => raster.has(place))
+    and ring.all(address => raster.has(address))
 
 pub data Cell {
   // How many cells in from the plate's rim it is, counting itself. It's 0 off the plate, and stops

@@ -2,16 +2,16 @@ import random
 import ../tests/plain
 import ./points { Point }
 
-fn at_one_depth(places: [(i16, i16)]) -> List<Point> {
-  places.map(((x, y)) => Point { x, y, z: 900 })
+fn at_one_depth(spots: [(i16, i16)]) -> List<Point> {
+  spots.map(((x, y)) => Point { x, y, z: 900 })
 }
 
 fn heading_for(points: [Point]) -> Heading {
   snuggest_heading(points.map(point => Corner { x: point.x, y: point.y }))
 }
 
-fn heading_of(places: [(i16, i16)]) -> (Int, Int) {
-  heading = heading_for(at_one_depth(places))
+fn heading_of(spots: [(i16, i16)]) -> (Int, Int) {
+  heading = heading_for(at_one_depth(spots))
   (heading.dx, heading.dy)
 }
 

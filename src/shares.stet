@@ -76,12 +76,12 @@ pub spec fn Share.has_inner(self) -> Bool {
   @inner.is_empty() or every k in 0..sector_count { has_corner(@batches, @inner.corner(k)) }
 }
 
-// Whether it has the same points as another, in the same places, whichever of them are kept.
+// Whether it has the same points as another, at the same positions, whichever of them are kept.
 pub spec fn Share.has_points_of(self, other: Share) -> Bool {
-  has_same_points(@batches, other.batches) and has_same_places(@patches, other.patches)
+  has_same_points(@batches, other.batches) and has_same_spans(@patches, other.patches)
 }
 
-pub spec fn has_same_places(patches: [Patch], others: [Patch]) -> Bool {
+pub spec fn has_same_spans(patches: [Patch], others: [Patch]) -> Bool {
   patches.size == others.size and every turn in 0..patches.size {
     patches[turn].start == others[turn].start and patches[turn].end == others[turn].end
   }
@@ -96,7 +96,7 @@ pub inline fn Share.batches_in(self, patch: Patch) -> [Batch] {
 // Works out each patch's bounds afresh.
 pub inline fn Share.renew_bounds(edit self) {
   proved require is_tiled(@patches, @batches.size)
-  claim self == Share { ..old self, patches: @patches } and has_same_places(@patches, old @patches)
+  claim self == Share { ..old self, patches: @patches } and has_same_spans(@patches, old @patches)
   claim is_tiled(@patches, @batches.size)
   claim every patch in @patches { patch.bounds.are_of(@batches[patch.start..patch.end]) }
 
@@ -121,7 +121,7 @@ pub fn Share.keep(edit self, doubt: Doubt) {
   prove @batches == (old @batches).with_item_at(doubt.batch, @batches[doubt.batch])
   @kept += 1
   for turn in 0..@patches.size {
-    invariant has_same_places(@patches, old @patches)
+    invariant has_same_spans(@patches, old @patches)
     invariant every patch in @patches[..turn] {
       patch.bounds.are_of(@batches[patch.start..patch.end])
     }

@@ -27,8 +27,8 @@ pub fn band_of(counter: Counter) -> Distance { counter.edge_band * 3 / 4 }
 fn reach_of(counter: Counter) -> Distance { min(counter.clearance + 2, 32_767) }
 
 // Where a reading's ray meets the countertop, from the corner at `min_x` and `min_y`. One that's
-// outside the view counts for the nearest place on its sides.
-pub inline fn place_of(point: Point, counter: Counter) -> (u16, u16) {
+// outside the view counts for the nearest spot on its sides.
+pub inline fn hit_in_view(point: Point, counter: Counter) -> (u16, u16) {
   View { min_x, max_x, min_y, max_y } = counter.view
   (
     u16(projected(point.x, point.z, counter.depth).clamp(min_x, max_x) - min_x),
@@ -179,7 +179,7 @@ inline fn Sighting.note(edit self, batch: Batch) {
   (view, band) = (counter.view, u16(band_of(counter)))
   (width, height) = (u16(Int(view.max_x) - view.min_x), u16(Int(view.max_y) - view.min_y))
   var xs = [u16(0); lanes], ys = [u16(0); lanes]
-  for k in 0..lanes { (xs[k], ys[k]) = place_of(batch.at(k), counter) }
+  for k in 0..lanes { (xs[k], ys[k]) = hit_in_view(batch.at(k), counter) }
   countertop = batch.select(point => is_within(point, counter.depth, counter.clearance))
   nearby = batch.select(point => is_within(point, counter.depth, reach_of(counter)))
   sides = [
@@ -247,7 +247,7 @@ fn between_bands(from: i16, to: i16, counter: Counter) -> Stretch {
   (depth, reach) = (max(counter.depth, 1), reach_of(counter))
   (near, far) = (max(depth - reach, 1), depth + reach)
 
-  // A place is rounded toward 0, which may take it up to a millimeter into the band.
+  // A hit is rounded toward 0, which may take it up to a millimeter into the band.
   (low, high) = (from + band_of(counter) + 1, to - band_of(counter) - 1)
   Stretch(max(low * near, low * far).ceil_div(depth), min(high * near, high * far).floor_div(depth))
 }

@@ -6,11 +6,11 @@ fn expect_exact(coordinate: i16, z: i16, depth: Distance) {
     == (coordinate * depth / z).clamp(-32_768, 32_767)
 }
 
-test "a ray's place is exact" (coordinate: i16, z: i16, depth: Distance) {
+test "a ray's hit is exact" (coordinate: i16, z: i16, depth: Distance) {
   expect_exact(coordinate, z, depth)
 }
 
-test "a ray's place is exact even far away, where a float can't tell millimeters apart" {
+test "a ray's hit is exact even far away, where a float can't tell millimeters apart" {
   for z in 32_700..=32_767 {
     for coordinate in -32_768..-32_700 { expect_exact(i16(coordinate), i16(z), 32_767) }
   }
@@ -27,7 +27,7 @@ test "no reading in the middle is within a band" (seed: u32) {
   middle = Middle(counter)
   if middle.x.size == 0 { return }
   for x in [middle.x.start, middle.x.start +% (middle.x.size - 1)] {
-    (place, _) = place_of(Point { x: i16.wrap(x), y: 0, z }, counter)
-    expect band_of(counter) < place < Int(view.max_x) - view.min_x - band_of(counter)
+    (hit, _) = hit_in_view(Point { x: i16.wrap(x), y: 0, z }, counter)
+    expect band_of(counter) < hit < Int(view.max_x) - view.min_x - band_of(counter)
   }
 }

@@ -33,7 +33,7 @@ pub spec fn Tagged.is_reordered(self, from: Tagged, reach: Int) -> Bool {
 }
 
 // Where an item goes when they're sorted by key, with equal keys in reverse.
-pub spec fn place_of(keys: [u16], i: Int) -> Int {
+pub spec fn rank_of(keys: [u16], i: Int) -> Int {
   opaque
 
   require 0 <= i < keys.size
@@ -48,7 +48,7 @@ spec fn keys_at(keys: [u16], key: Int) -> Int { keys.count(other => other == key
 pub spec fn Tagged.is_sorted_from(self, from: Tagged, keys: [u16]) -> Bool {
   @tags.size == keys.size
     and from.tags.size == keys.size
-    and every i in 0..keys.size { @has_at(place_of(keys, i), from.all()[i], from.tags[i]) }
+    and every i in 0..keys.size { @has_at(rank_of(keys, i), from.all()[i], from.tags[i]) }
 }
 
 spec fn Tagged.has_at(self, index: Int, point: Point, tag: u16) -> Bool {
@@ -67,7 +67,7 @@ pub fn Tagged.sorted_by(self, keys: [u16], key_count: KeyCount) -> (Tagged, List
 
   var starts = ends_of(keys, key_count)
   var sorted = Tagged { points: Columns(keys.size), tags: scratch.filled(keys.size, u16(0)) }
-  proof places_are_apart(keys)
+  proof ranks_are_apart(keys)
   for i, key in keys {
     invariant every other in 0..=key_count {
       starts[other] == keys_below(keys, other) + keys_at(keys[i..], other)
@@ -75,22 +75,22 @@ pub fn Tagged.sorted_by(self, keys: [u16], key_count: KeyCount) -> (Tagged, List
 
     invariant sorted.points.holds(sorted.all())
     invariant every done in 0..i {
-      sorted.has_at(place_of(keys, done), @all()[done], @tags[done])
+      sorted.has_at(rank_of(keys, done), @all()[done], @tags[done])
     }
 
-    invariant every later in i..keys.size { sorted.all()[place_of(keys, later)].z == 0 }
+    invariant every later in i..keys.size { sorted.all()[rank_of(keys, later)].z == 0 }
 
     // Each point goes into a blank, so none is lost or repeated.
     invariant has_neighbors_of(sorted.all(), @all()[..i])
 
     to = starts[key] - 1
-    prove to == place_of(keys, i)
+    prove to == rank_of(keys, i)
     starts[key] = to
     proof blank_filled(sorted.all(), to, @all(), i)
     sorted.put(to, self, i)
   }
 
-  proof places_are_all_taken(keys)
+  proof ranks_are_all_taken(keys)
   prove every point in sorted.all() { point.z > 0 }
   (sorted, starts)
 }

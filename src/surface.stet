@@ -24,23 +24,23 @@ data Cell { count: F64 = 0.0, total: F64 = 0.0, deep: F64 = 0.0 }
 
 fn Cell.depth(self) -> F64 { @total / @count }
 
-// `places` has where each reading's ray meets the countertop.
+// `hits` has where each reading's ray meets the countertop.
 pub fn Surface.new(
   readings: [Point],
-  places: [Corner],
+  hits: [Corner],
   bounds: View,
   spacing: Spacing,
   depth: Distance,
 ) -> Surface {
-  require readings.size == places.size
-  proved require are_within(places, bounds)
+  require readings.size == hits.size
+  proved require are_within(hits, bounds)
 
   // The first readings are in the middle of their cells, so rounding doesn't move them out.
   (left, bottom) = (bounds.min_x - spacing / 2, bounds.min_y - spacing / 2)
   (columns, rows) = ((bounds.max_x - left) / spacing + 1, (bounds.max_y - bottom) / spacing + 1)
   var cells = List.filled(columns * rows, Cell {})
-  for i, place in places {
-    edit cell = cells[(place.y - bottom) / spacing * columns + (place.x - left) / spacing]
+  for i, hit in hits {
+    edit cell = cells[(hit.y - bottom) / spacing * columns + (hit.x - left) / spacing]
     cell.count += 1.0
     cell.total += F64(readings[i].z)
     cell.deep += if readings[i].z > depth + 1 { 1.0 } else { 0.0 }

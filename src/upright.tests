@@ -48,12 +48,12 @@ test "every point is inside the corners" (
   rest: List<(i16, i16)>,
   heading: Heading,
 ) {
-  places = [first] + rest
-  corners = enclose(on_top(places), heading, 1000).corners()
+  spots = [first] + rest
+  corners = enclose(on_top(spots), heading, 1000).corners()
   for i, (from_x, from_y) in corners {
     (to_x, to_y) = corners[(i + 1) % 4]
     (dx, dy) = (to_x - from_x, to_y - from_y)
-    for (x, y) in places {
+    for (x, y) in spots {
       // This is the distance to the left of the wall, times the wall's length.
       expect dx * (F64(y) - from_y) - dy * (F64(x) - from_x) >= -0.001
     }

@@ -10,7 +10,7 @@ import ./counter { Counter, Distance, Sieve }
 import ./layer { depths_within }
 import ./marked { MarkedPlace, is_marked, without_marked }
 import ./points { Point, each_lane, first_lanes, has_lane, lanes }
-import ./raster { bit_of }
+import ./raster { Address, bit_of }
 import ./scale { Plan, Scale, plan_of }
 import ./scratch
 import ./sighting { Stretch }
@@ -107,9 +107,9 @@ inline fn Watch.note(edit self, batch: Batch, ground: i16) {
   known = @plan.cells[..]
   var cells = [u32(0); lanes], tiles = [i32(0); lanes], bits = [i32(0); lanes]
   for k in 0..lanes {
-    place = raster.place_of(batch.at(k))
+    address = raster.address_of(batch.at(k))
     (cells[k], tiles[k], bits[k]) =
-      (u32(raster.cell_of(place)), raster.tile_of(place), bit_of(place))
+      (u32(raster.cell_of(address)), raster.tile_of(address), bit_of(address))
   }
 
   var depths = [i32(0); lanes], drops = [i32(0); lanes]
@@ -183,7 +183,7 @@ inline fn Watch.tally(edit self, chosen: u32, tiles: [i32; lanes], drops: [i32; 
 pub fn Watch.shows_something_low(self, counter: Counter) -> Bool {
   raster = @plan.raster
   var points = @beside.filter(point => {
-    not raster.any_place_around(raster.place_of(point), 2, place => @is_covered(place))
+    not raster.any_address_around(raster.address_of(point), 2, address => @is_covered(address))
   })
 
   points.append(
@@ -204,7 +204,7 @@ fn Watch.shows_other_wall(self, counter: Counter) -> Bool {
   if dense.size() == 0 { return false }
 
   raster = @plan.raster
-  on_scale = raster.joined(@plan.rim, 1, place => @is_covered(place))
+  on_scale = raster.joined(@plan.rim, 1, address => @is_covered(address))
   apart = dense.points().filter(point => {
     not raster.any_around(raster.cell_at(point), 2, cell => on_scale[cell])
   })
@@ -212,17 +212,17 @@ fn Watch.shows_other_wall(self, counter: Counter) -> Bool {
   is_solid(apart, counter)
 }
 
-inline fn Watch.is_covered(self, place: (i32, i32)) -> Bool {
-  proved require @plan.raster.has(place)
+inline fn Watch.is_covered(self, address: Address) -> Bool {
+  proved require @plan.raster.has(address)
 
-  (@tiles[@plan.raster.tile_of(place)].covered >> bit_of(place)) & 1 == 1
+  (@tiles[@plan.raster.tile_of(address)].covered >> bit_of(address)) & 1 == 1
 }
 
-inline fn Watch.has_reading(self, place: (i32, i32)) -> Bool {
-  proved require @plan.raster.has(place)
+inline fn Watch.has_reading(self, address: Address) -> Bool {
+  proved require @plan.raster.has(address)
 
-  tile = @tiles[@plan.raster.tile_of(place)]
-  ((tile.covered | tile.uncovered) >> bit_of(place)) & 1 == 1
+  tile = @tiles[@plan.raster.tile_of(address)]
+  ((tile.covered | tile.uncovered) >> bit_of(address)) & 1 == 1
 }
 
 // Whether what shows in the plate's place is lower than it was, or too little shows. A nudge
@@ -242,8 +242,9 @@ pub fn Watch.misses_plate(self, counter: Counter) -> Bool {
 // and more than a strip of black tape.
 fn Watch.has_gone_dark(self) -> Bool {
   raster = @plan.raster
-  dark = @plan.ring.count(place => {
-    not @has_reading(place) and not raster.any_place_around(place, 1, near => @has_reading(near))
+  dark = @plan.ring.count(address => {
+    not @has_reading(address)
+      and not raster.any_address_around(address, 1, near => @has_reading(near))
   })
 
   5 * dark > @plan.ring.size

@@ -1,6 +1,6 @@
 // The slow and obvious way to measure a parcel, which the fast code has to match. It uses the
 // package's types, and none of its functions but a Counter's constructor and those that look a
-// place up in a scale's plan. Its claims are in the package's own words, so that proved.stet can
+// cell up in a scale's plan. Its claims are in the package's own words, so that proved.stet can
 // show that the two agree.
 
 import ../parcel { retained_points }
@@ -78,7 +78,7 @@ fn shows_something_low(readings: [Point], counter: Counter, scale: Scale) -> Boo
   instead = low.filter(p => is_always_plate(p, plan))
   beside = low.filter(p => -cell_under(p, plan).depth - p.z > clearance)
 
-  covered = Set.of(higher.map(p => place_under(p, plan)))
+  covered = Set.of(higher.map(p => address_under(p, plan)))
   var joined =
     Set.of(plan.rim.map(cell => (cell % plan.raster.columns, cell / plan.raster.columns)))
   loop {
@@ -88,15 +88,15 @@ fn shows_something_low(readings: [Point], counter: Counter, scale: Scale) -> Boo
   }
 
   (near_higher, near_joined) = (around(covered, 2), around(joined, 2))
-  apart = beside.filter(p => not near_higher.has(place_under(p, plan)))
+  apart = beside.filter(p => not near_higher.has(address_under(p, plan)))
   walls = without_specks(beside, reach, min(2 * neighbors, 255))
-    .filter(p => not near_joined.has(place_under(p, plan)))
+    .filter(p => not near_joined.has(address_under(p, plan)))
   [instead + apart, walls].any(points => not without_specks(points, reach, neighbors).is_empty())
 }
 
-fn around(places: Set<(Int, Int)>, reach: Int) -> Set<(Int, Int)> {
+fn around(addresses: Set<(Int, Int)>, reach: Int) -> Set<(Int, Int)> {
   var near = Set<(Int, Int)>()
-  for (column, row) in places {
+  for (column, row) in addresses {
     for x in -reach..=reach {
       for y in -reach..=reach { near.add((column + x, row + y)) }
     }
@@ -105,8 +105,8 @@ fn around(places: Set<(Int, Int)>, reach: Int) -> Set<(Int, Int)> {
   near
 }
 
-fn place_under(point: Point, plan: Plan) -> (Int, Int) {
-  (column, row) = plan.raster.place_of(point)
+fn address_under(point: Point, plan: Plan) -> (Int, Int) {
+  (column, row) = plan.raster.address_of(point)
   (column, row)
 }
 
@@ -119,13 +119,13 @@ fn misses_plate(readings: [Point], counter: Counter, scale: Scale) -> Bool {
   lower = inner.filter(point => point.z - scale.depth > clearance)
   level = inner.filter(point => (point.z - scale.depth).abs() <= clearance)
   squares =
-    level.group_by(point => (place_under(point, plan).0 / 8, place_under(point, plan).1 / 8))
+    level.group_by(point => (address_under(point, plan).0 / 8, address_under(point, plan).1 / 8))
   bare_rim = readings
     .filter(p => p.z - scale.depth > clearance and counter.depth - p.z <= clearance)
     .filter(p => cell_under(p, plan).inset == 1)
   seen = readings.filter(p => p.z - scale.depth > clearance or not is_marked(p, counter))
   lit = around(
-    Set.of(seen.filter(p => cell_under(p, plan).inset > 0).map(p => place_under(p, plan))),
+    Set.of(seen.filter(p => cell_under(p, plan).inset > 0).map(p => address_under(p, plan))),
     1,
   )
   not without_specks(lower, counter.speck_reach, counter.speck_neighbors).is_empty()
@@ -429,23 +429,23 @@ pub fn calibrate(empty_scan: [Point], clearance: Int) -> Counter fails Calibrati
 
   depth = Int(readings.map(point => point.z).sorted()[readings.size / 2])
   countertop = readings.filter(point => (point.z - depth).abs() <= clearance)
-  places = countertop.map(point => (point.x * depth / point.z, point.y * depth / point.z))
-  bounds = bounds_of(places) else fail :too_few_readings
+  hits = countertop.map(point => (point.x * depth / point.z, point.y * depth / point.z))
+  bounds = bounds_of(hits) else fail :too_few_readings
   area = (Int(bounds.max_x) - bounds.min_x) * (Int(bounds.max_y) - bounds.min_y)
   average = (area.ceil_div(countertop.size) - 1).isqrt() + 1
-  mirrored = places.map(((x, y)) => (y, x))
-  spacing = max(row_spacing(places, average), row_spacing(mirrored, average))
+  mirrored = hits.map(((x, y)) => (y, x))
+  spacing = max(row_spacing(hits, average), row_spacing(mirrored, average))
   if spacing > 10_000 { fail :too_few_readings }
 
   others = readings.filter(point => (point.z - depth).abs() > clearance)
   if not without_specks(others, 3 * spacing, 3).is_empty() { fail :not_empty_and_level }
 
-  view = covered_view(places, bounds, spacing) else fail :too_few_readings
+  view = covered_view(hits, bounds, spacing) else fail :too_few_readings
   worst = countertop.map(point => (point.z - depth).abs()).max() else panic("it has readings")
   counter = Counter { ..Counter(depth, view, spacing), clearance, noise_margin: worst + 1 }
 
   var cells = Map<(Int, Int), List<Int>>()
-  for i, (x, y) in places {
+  for i, (x, y) in hits {
     cell = ((x - bounds.min_x + spacing / 2) / spacing, (y - bounds.min_y + spacing / 2) / spacing)
     cells.get_or_insert(cell, []).push(countertop[i].z)
   }
@@ -536,16 +536,16 @@ fn noise_in(cells: Map<(Int, Int), List<Int>>) -> Int {
   if weights == 0.0 { 0 } else { whole(1000.0 * (squares / weights).sqrt()) }
 }
 
-fn bounds_of(places: [(Int, Int)]) -> View? {
-  (xs, ys) = (places.map(((x, _)) => x), places.map(((_, y)) => y))
+fn bounds_of(hits: [(Int, Int)]) -> View? {
+  (xs, ys) = (hits.map(((x, _)) => x), hits.map(((_, y)) => y))
   (min_x, max_x) = (try i16.of(try xs.min()), try i16.of(try xs.max()))
   (min_y, max_y) = (try i16.of(try ys.min()), try i16.of(try ys.max()))
   if min_x < max_x and min_y < max_y { View { min_x, max_x, min_y, max_y } } else { none }
 }
 
-fn row_spacing(places: [(Int, Int)], average: Int) -> Int {
+fn row_spacing(hits: [(Int, Int)], average: Int) -> Int {
   var gaps = List<Int>()
-  for _, strip in places.group_by(((x, _)) => x.floor_div(average)) {
+  for _, strip in hits.group_by(((x, _)) => x.floor_div(average)) {
     gaps.append(gaps_in(strip.map(((_, y)) => y).sorted()))
   }
 
@@ -554,15 +554,15 @@ fn row_spacing(places: [(Int, Int)], average: Int) -> Int {
   if is_spread { wide[wide.size / 2] + 1 } else { average }
 }
 
-fn covered_view(places: [(Int, Int)], bounds: View, spacing: Int) -> View? {
+fn covered_view(hits: [(Int, Int)], bounds: View, spacing: Int) -> View? {
   var sides = [Int(bounds.min_x), bounds.max_x, bounds.min_y, bounds.max_y]
   while sides[0] < sides[1] and sides[2] < sides[3] {
     [min_x, max_x, min_y, max_y] = sides
     shares = [
-      bare_share(places.filter(p => p.0 <= min_x + spacing).map(p => p.1), min_y, max_y, spacing),
-      bare_share(places.filter(p => p.0 >= max_x - spacing).map(p => p.1), min_y, max_y, spacing),
-      bare_share(places.filter(p => p.1 <= min_y + spacing).map(p => p.0), min_x, max_x, spacing),
-      bare_share(places.filter(p => p.1 >= max_y - spacing).map(p => p.0), min_x, max_x, spacing),
+      bare_share(hits.filter(p => p.0 <= min_x + spacing).map(p => p.1), min_y, max_y, spacing),
+      bare_share(hits.filter(p => p.0 >= max_x - spacing).map(p => p.1), min_y, max_y, spacing),
+      bare_share(hits.filter(p => p.1 <= min_y + spacing).map(p => p.0), min_x, max_x, spacing),
+      bare_share(hits.filter(p => p.1 >= max_y - spacing).map(p => p.0), min_x, max_x, spacing),
     ]
 
     if shares == [0; 4] { return bounds_of([(min_x, min_y), (max_x, max_y)]) }

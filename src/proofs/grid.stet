@@ -27,7 +27,7 @@ proof fn sorted_by_depth(tagged: Tagged, keys: [u16], sorted: Tagged) {
   require every i in 0..keys.size { keys[i] == 32_767 - tagged.all()[i].z }
   claim is_deepest_first(sorted.all())
 
-  places_are_all_taken(keys)
+  ranks_are_all_taken(keys)
 }
 
 proof fn sorted_by_cell(
@@ -43,20 +43,20 @@ proof fn sorted_by_cell(
   claim are_starts(starts, sorted.all(), layout)
   claim if is_deepest_first(tagged.all()) { has_cells_by_depth(sorted.all(), layout) }
 
-  places_are_all_taken(cells)
+  ranks_are_all_taken(cells)
   prove every cell in 0..starts.size {
-    every i in 0..cells.size { (place_of(cells, i) < starts[cell]) == (cells[i] < cell) }
+    every i in 0..cells.size { (rank_of(cells, i) < starts[cell]) == (cells[i] < cell) }
   } by {
-    place_is_in_run(cells, i)
+    rank_is_in_run(cells, i)
     if cells[i] < cell { more_keys_below(cells, cells[i] + 1, cell) }
   }
 
   prove every i in 0..cells.size {
     every j in 0..i {
-      if cells[i] == cells[j] { place_of(cells, i) < place_of(cells, j) }
+      if cells[i] == cells[j] { rank_of(cells, i) < rank_of(cells, j) }
     }
   } by {
-    places_are_in_order(cells, i, j)
+    ranks_are_in_order(cells, i, j)
   }
 }
 

@@ -5,23 +5,23 @@ pub proof fn more_keys_below(keys: [u16], low: Int, high: Int) {
   claim 0 <= keys_below(keys, low) <= keys_below(keys, high) <= keys.size
 }
 
-pub proof fn place_is_in_run(keys: [u16], i: Int) {
+pub proof fn rank_is_in_run(keys: [u16], i: Int) {
   require 0 <= i < keys.size
   claim 0
     <= keys_below(keys, keys[i])
-    <= place_of(keys, i)
+    <= rank_of(keys, i)
     < keys_below(keys, keys[i] + 1)
     <= keys.size
 }
 
-pub proof fn places_are_in_order(keys: [u16], i: Int, j: Int) {
+pub proof fn ranks_are_in_order(keys: [u16], i: Int, j: Int) {
   require 0 <= i < keys.size, 0 <= j < keys.size
   claim if keys[i] < keys[j] or (keys[i] == keys[j] and i > j) {
-    place_of(keys, i) < place_of(keys, j)
+    rank_of(keys, i) < rank_of(keys, j)
   }
 
   if keys[i] < keys[j] {
-    place_is_in_run(keys, i)
+    rank_is_in_run(keys, i)
   } else {
     if i > j {
       prove keys[j + 1..] == keys[j + 1..i] + [keys[i]] + keys[i + 1..]
@@ -29,25 +29,25 @@ pub proof fn places_are_in_order(keys: [u16], i: Int, j: Int) {
   }
 }
 
-proof fn places_are_apart(keys: [u16]) {
-  claim every i in 0..keys.size { 0 <= place_of(keys, i) < keys.size }
+proof fn ranks_are_apart(keys: [u16]) {
+  claim every i in 0..keys.size { 0 <= rank_of(keys, i) < keys.size }
 
   claim every i in 0..keys.size {
-    every j in 0..keys.size { i == j or place_of(keys, i) != place_of(keys, j) }
+    every j in 0..keys.size { i == j or rank_of(keys, i) != rank_of(keys, j) }
   } by {
-    places_are_in_order(keys, i, j)
-    places_are_in_order(keys, j, i)
+    ranks_are_in_order(keys, i, j)
+    ranks_are_in_order(keys, j, i)
   }
 }
 
-pub proof fn places_are_all_taken(keys: [u16]) {
-  claim every place in 0..keys.size {
-    any i in 0..keys.size { place_of(keys, i) == place }
+pub proof fn ranks_are_all_taken(keys: [u16]) {
+  claim every rank in 0..keys.size {
+    any i in 0..keys.size { rank_of(keys, i) == rank }
   }
 
-  places_are_apart(keys)
-  places = range_list(0, keys.size).map(i => place_of(keys, i))
-  pigeonhole_in_range(places, place => place, 0, keys.size)
+  ranks_are_apart(keys)
+  ranks = range_list(0, keys.size).map(i => rank_of(keys, i))
+  pigeonhole_in_range(ranks, rank => rank, 0, keys.size)
 }
 
 // Blanks are nobody's neighbors, so a list with some can stand for one without.

@@ -17,19 +17,17 @@ import ./sorting { Tagged, TaggedPoint, tag_of }
 
 part proofs/bands
 
-import ./shares { Share }
-
 pub fn keep_all_but_specks(edit shares: [Share], sieve: Sieve) {
   proved require are_dealt(shares)
   claim have_points_of(shares, old shares)
   claim every share in shares { is_done(share, raised_of(old shares), sieve) }
 
-  borders = borders_of(shares)
+  boundaries = boundaries_of(shares)
   specks = parallel.filled_by(shares.size, band => {
-    specks_in_band(shares, borders[band], borders[band + 1] - 1, sieve)
+    specks_in_band(shares, boundaries[band], boundaries[band + 1] - 1, sieve)
   })
 
-  proof bands_cover(shares, borders, specks, sieve)
+  proof bands_cover(shares, boundaries, specks, sieve)
   raised: ProofOnly<List<Point>> = proof_only(raised_of(shares))
   shares.parallel_each((number, edit share) => {
     invariant have_points_of(shares, old shares)
@@ -50,7 +48,7 @@ pub spec fn is_done(share: Share, raised: [Point], sieve: Sieve) -> Bool {
 
 // Returns the y at which each band starts, and then where the last ends. A sample of the points
 // gives the bands about as many each.
-fn borders_of(shares: [Share]) -> List<Border> {
+fn boundaries_of(shares: [Share]) -> List<Boundary> {
   require 1 <= shares.size <= most_shares
   claim result.size == shares.size + 1 and result[0] == -32_768 and result[shares.size] == 32_768
 
@@ -65,11 +63,11 @@ fn borders_of(shares: [Share]) -> List<Border> {
   List.filled_by(shares.size + 1, band => {
     if band == 0 { return -32_768 }
     if band == shares.size or sample.is_empty() { return 32_768 }
-    Border(sample[sample.size * band / shares.size])
+    Boundary(sample[sample.size * band / shares.size])
   })
 }
 
-type Border = Int where -32_768 <= it <= 32_768
+type Boundary = Int where -32_768 <= it <= 32_768
 
 // Finds the specks whose y is from `low` to `high`. A speck's tag is the low 16 bits of its lane's
 // position in its share.

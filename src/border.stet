@@ -4,7 +4,9 @@
 import ./cloud { Cloud }
 import ./counter { Border, Counter, Level }
 import ./points { Point }
-import ./sighting { Sighting, along_sides, band_of, on_countertop, hit_in_view, sighting_of }
+import ./sighting {
+  Sighting, along_sides, countertop_band, on_countertop, hit_in_view, sighting_of,
+}
 import ./specks { is_solid }
 import ./surface { noise_limit }
 
@@ -97,7 +99,7 @@ fn has_gap(seen: [u8], longest: Size) -> Bool {
 // it there.
 fn reaches_cut_corner(parcel: Cloud, sighting: Sighting) -> Bool {
   counter = sighting.counter
-  rounding = counter.edge_band - band_of(counter)
+  rounding = counter.edge_band - countertop_band(counter)
   for x_end in 0..2 {
     for y_end in 0..2 {
       (along_x, along_y) = (sighting.along(2 + y_end), sighting.along(x_end))

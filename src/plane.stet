@@ -62,13 +62,13 @@ fn Plane.refitted(self, readings: [Point], distance: Int) -> Plane? {
 }
 
 // A plane may run from the countertop up to the top of a board, and be near both. It then slopes
-// otherwise than most small patches of its own readings do. This returns the one of those two
+// otherwise than most small facets of its own readings do. This returns the one of those two
 // surfaces that has more of the outermost readings, or none if there's no such step.
 fn off_step(plane: Plane, readings: [Point], outermost: [Point], distance: Size) -> Plane? {
   near = plane.near(readings, distance)
-  patches = patches_of(near)
-  along_x = try Estimate.of(patches.map(patch => patch.slope_x))
-  along_y = try Estimate.of(patches.map(patch => patch.slope_y))
+  facets = facets_of(near)
+  along_x = try Estimate.of(facets.map(facet => facet.slope_x))
+  along_y = try Estimate.of(facets.map(facet => facet.slope_y))
   if along_x.allows(plane.slope_x) and along_y.allows(plane.slope_y) { return none }
 
   // This can't reach both surfaces, even with some noise.
@@ -78,21 +78,21 @@ fn off_step(plane: Plane, readings: [Point], outermost: [Point], distance: Size)
   likeliest = try levels.max_by(level => level.near(outermost, reach).size)
   surface = try likeliest.refitted(readings, reach)
 
-  // A shallow hollow or rounding may sway the patches too, but leaves next to nothing so far off.
+  // A shallow hollow or rounding may sway the facets too, but leaves next to nothing so far off.
   others = near.size - surface.near(near, distance - 1).size
   if others > near.size / 200 { surface } else { none }
 }
 
-// The planes of eight patches by eight.
-fn patches_of(readings: [Point]) -> List<Plane> {
-  var patches = List<Plane>()
+// The planes of eight facets by eight.
+fn facets_of(readings: [Point]) -> List<Plane> {
+  var facets = List<Plane>()
   for strip in readings.sorted_by(p => (p.x, p.y, p.z)).chunks(readings.size / 8 + 1) {
-    for patch in strip.sorted_by(p => (p.y, p.x, p.z)).chunks(strip.size / 8 + 1) {
-      if Plane.through(patch) is some(plane) { patches.push(plane) }
+    for facet in strip.sorted_by(p => (p.y, p.x, p.z)).chunks(strip.size / 8 + 1) {
+      if Plane.through(facet) is some(plane) { facets.push(plane) }
     }
   }
 
-  patches
+  facets
 }
 
 // The median of some numbers, and the variance of that.

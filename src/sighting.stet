@@ -20,7 +20,7 @@ pub type ViewSide = Int where 0 <= it < 4
 
 // The countertop has to be a little further out than a parcel may come. Otherwise a frame could end
 // on a row that rounding puts within the edge band for the one, and clear of it for the other.
-pub fn band_of(counter: Counter) -> Distance { counter.edge_band * 3 / 4 }
+pub fn countertop_band(counter: Counter) -> Distance { counter.edge_band * 3 / 4 }
 
 // The depths that go into a level reach a little beyond the clearance. Otherwise a move would push
 // part of the noise out of them, and seem smaller than it is.
@@ -49,7 +49,7 @@ pub inline fn on_countertop(point: Point, counter: Counter) -> Point {
 // Levels a scan, and returns the readings whose rays go to a side of the view, at any depth.
 pub simd fn along_sides(scan: [Point], counter: Counter) -> List<Point> {
   simd512.enable()
-  (view, band) = (counter.view, band_of(counter))
+  (view, band) = (counter.view, countertop_band(counter))
   middle = Middle {
     x: Stretch(view.min_x + band + 1, view.max_x - band - 1),
     y: Stretch(view.min_y + band + 1, view.max_y - band - 1),
@@ -176,7 +176,7 @@ inline fn Sighting.note(edit self, batch: Batch) {
   claim @counter == old @counter
 
   counter = @counter
-  (view, band) = (counter.view, u16(band_of(counter)))
+  (view, band) = (counter.view, u16(countertop_band(counter)))
   (width, height) = (u16(Int(view.max_x) - view.min_x), u16(Int(view.max_y) - view.min_y))
   var xs = [u16(0); lanes], ys = [u16(0); lanes]
   for k in 0..lanes { (xs[k], ys[k]) = hit_in_view(batch.at(k), counter) }
@@ -248,6 +248,6 @@ fn between_bands(from: i16, to: i16, counter: Counter) -> Stretch {
   (near, far) = (max(depth - reach, 1), depth + reach)
 
   // A hit is rounded toward 0, which may take it up to a millimeter into the band.
-  (low, high) = (from + band_of(counter) + 1, to - band_of(counter) - 1)
+  (low, high) = (from + countertop_band(counter) + 1, to - countertop_band(counter) - 1)
   Stretch(max(low * near, low * far).ceil_div(depth), min(high * near, high * far).floor_div(depth))
 }

@@ -28,6 +28,6 @@ test "no reading in the middle is within a band" (seed: u32) {
   if middle.x.size == 0 { return }
   for x in [middle.x.start, middle.x.start +% (middle.x.size - 1)] {
     (hit, _) = hit_in_view(Point { x: i16.wrap(x), y: 0, z }, counter)
-    expect band_of(counter) < hit < Int(view.max_x) - view.min_x - band_of(counter)
+    expect countertop_band(counter) < hit < Int(view.max_x) - view.min_x - countertop_band(counter)
   }
 }

@@ -161,10 +161,17 @@ spec fn lists_specks(
     }
 }
 
-proof fn bands_cover(shares: [Share], borders: [Border], bands: [List<TaggedPoint>], sieve: Sieve) {
-  require borders.size == bands.size + 1, borders[0] == -32_768, borders[bands.size] == 32_768
+proof fn bands_cover(
+  shares: [Share],
+  boundaries: [Boundary],
+  bands: [List<TaggedPoint>],
+  sieve: Sieve,
+) {
+  require boundaries.size == bands.size + 1,
+    boundaries[0] == -32_768,
+    boundaries[bands.size] == 32_768
   require every band in 0..bands.size {
-    are_band_specks(bands[band], shares, borders[band], borders[band + 1] - 1, sieve)
+    are_band_specks(bands[band], shares, boundaries[band], boundaries[band + 1] - 1, sieve)
   }
 
   claim every share in shares { lists_specks(bands, share.batches, raised_of(shares), sieve) }
@@ -179,16 +186,16 @@ proof fn bands_cover(shares: [Share], borders: [Border], bands: [List<TaggedPoin
       }
     }
   } by {
-    band = band_at(borders, bands.size, share.batches[b].ys[k])
+    band = band_at(boundaries, bands.size, share.batches[b].ys[k])
     prove is_listed(bands[band], share.batches, b, k)
   }
 }
 
-spec fn band_at(borders: [Border], end: Int, y: Int) -> Int {
-  require 0 <= end < borders.size, borders[0] <= y < borders[end]
-  claim 0 <= result < end and borders[result] <= y < borders[result + 1]
+spec fn band_at(boundaries: [Boundary], end: Int, y: Int) -> Int {
+  require 0 <= end < boundaries.size, boundaries[0] <= y < boundaries[end]
+  claim 0 <= result < end and boundaries[result] <= y < boundaries[result + 1]
 
-  if borders[end - 1] <= y { end - 1 } else { band_at(borders, end - 1, y) }
+  if boundaries[end - 1] <= y { end - 1 } else { band_at(boundaries, end - 1, y) }
 }
 
 // No empty lane is kept, and no point is left out but a speck.

@@ -10,8 +10,8 @@ import ./points { Point }
 import ./raster { Address, Raster }
 import ./scale { Cell, Plan, Scale, scale_with, slack }
 import ./search { snuggest_heading }
-import ./sighting { Tally }
 import ./specks { retained }
+import ./tally { Tally }
 import ./upright { Heading, UprightBox, enclose }
 
 pub const least_plate_side = 100
@@ -240,8 +240,7 @@ fn cells_of(insets: [u8], plate: [Point], parts: [Point], raster: Raster) -> Lis
     // A dark patch has no readings to go by.
     var deepest: F64? = none
     raster.each_around(cell, 2, near => {
-      Tally { count, total } = tallies[near]
-      if count > 0.0 { deepest = max(deepest else 0.0, total / count) }
+      if tallies[near].count > 0.0 { deepest = max(deepest else 0.0, tallies[near].mean()) }
     })
 
     Cell { inset, depth: i32(micrometers(deepest else F64(raster.depth))) }

@@ -12,6 +12,8 @@ import ./points { Point, each_lane, first_lanes, has_lane, lanes }
 import ./scale { plan_of }
 import ./scratch
 import ./specks { sift }
+import ./stretch { Stretch }
+import ./tally { Tally }
 import ./tilt { Tilt }
 import ./watch { Watch }
 
@@ -88,16 +90,6 @@ pub type Sighting {
 } where seen.size == start_of(4, counter.view)
   claim @watch?.plan == @counter.scale.map(scale => plan_of(scale))
 
-// Some readings, and their depths added up. These are whole numbers, which floats add exactly and
-// so in any order.
-pub data Tally { count: F64 = 0.0, total: F64 = 0.0 }
-
-pub inline fn Tally.of(depth: F64) -> Tally { Tally { count: 1.0, total: depth } }
-
-pub inline fn Tally.add(edit self, other: Tally) {
-  (@count, @total) = (@count + other.count, @total + other.total)
-}
-
 pub fn Sighting.new(counter: Counter) -> Sighting {
   claim result.counter == counter
 
@@ -137,9 +129,9 @@ pub fn Sighting.levels(self) -> [Level; 4]? {
 }
 
 pub fn Sighting.level(self, side: ViewSide) -> Level? {
-  Tally { count, total } = @tallies[side]
-  readings = try count.to_int(1, 1 << 48)
-  Level { depth: micrometers(total / count), readings }
+  tally = @tallies[side]
+  readings = try tally.count.to_int(1, 1 << 48)
+  Level { depth: micrometers(tally.mean()), readings }
 }
 
 pub simd fn Sighting.add(edit self, other: Sighting) {
@@ -231,17 +223,6 @@ fn Middle.new(counter: Counter) -> Middle {
 }
 
 inline fn Middle.has(self, point: Point) -> Bool { @x.has(point.x) & @y.has(point.y) }
-
-// Unlike a Range in columns.stet, it may be empty.
-pub type Stretch { start: u16, size: u16 }
-
-// It stops at 32,767 either way, so that its size fits.
-pub fn Stretch.new(from: Int, to: Int) -> Stretch {
-  (start, end) = (max(from, -32_767), min(to, 32_767))
-  Stretch { start: u16.wrap(start), size: if start <= end { u16(end - start + 1) } else { 0 } }
-}
-
-pub inline fn Stretch.has(self, value: i16) -> Bool { u16.wrap(value) -% @start < @size }
 
 fn between_bands(from: i16, to: i16, counter: Counter) -> Stretch {
   (depth, reach) = (max(counter.depth, 1), reach_of(counter))

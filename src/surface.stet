@@ -4,6 +4,7 @@ import ./counter { Distance, Micrometers, Spacing, View, micrometers }
 import ./coverage { are_within }
 import ./points { Point }
 import ./polygon { Corner }
+import ./tally { Tally }
 
 // Noise is further off than this less than once in a million times.
 pub fn noise_limit(variance: F64) -> F64 { 5.0 * variance.sqrt() }
@@ -13,16 +14,18 @@ pub fn median_of(numbers: [F64]) -> F64? {
 }
 
 // The cells are in rows. Each is a spacing wide, until they're merged.
-pub type Surface { columns: Extent, rows: Extent, cells: List<Cell> }
+pub type Surface { columns: Extent, rows: Extent, cells: List<Sample> }
   where cells.size == columns * rows
 
 type Extent = Int where 1 <= it <= 65_536
 
-// The readings in a square, their depths added up, and how many are over a millimeter deeper than
-// the countertop. These are whole numbers, which floats add exactly and so in any order.
-data Cell { count: F64 = 0.0, total: F64 = 0.0, deep: F64 = 0.0 }
+// The readings in a square, and how many of them are over a millimeter deeper than the countertop.
+data Sample { depths: Tally = Tally {}, deep: F64 = 0.0 }
 
-fn Cell.depth(self) -> F64 { @total / @count }
+inline fn Sample.add(edit self, other: Sample) {
+  @depths.add(other.depths)
+  @deep += other.deep
+}
 
 // `hits` has where each reading's ray meets the countertop.
 pub fn Surface.new(
@@ -38,23 +41,22 @@ pub fn Surface.new(
   // The first readings are in the middle of their cells, so rounding doesn't move them out.
   (left, bottom) = (bounds.min_x - spacing / 2, bounds.min_y - spacing / 2)
   (columns, rows) = ((bounds.max_x - left) / spacing + 1, (bounds.max_y - bottom) / spacing + 1)
-  var cells = List.filled(columns * rows, Cell {})
+  var cells = List.filled(columns * rows, Sample {})
   for i, hit in hits {
     edit cell = cells[(hit.y - bottom) / spacing * columns + (hit.x - left) / spacing]
-    cell.count += 1.0
-    cell.total += F64(readings[i].z)
-    cell.deep += if readings[i].z > depth + 1 { 1.0 } else { 0.0 }
+    z = readings[i].z
+    cell.add(Sample { depths: Tally.of(F64(z)), deep: if z > depth + 1 { 1.0 } else { 0.0 } })
   }
 
   Surface { columns, rows, cells }
 }
 
 // There are no readings outside the bounds.
-inline fn Surface.at(self, column: Int, row: Int) -> Cell {
+inline fn Surface.at(self, column: Int, row: Int) -> Sample {
   if 0 <= column < @columns and 0 <= row < @rows {
     @cells[row * @columns + column]
   } else {
-    Cell {}
+    Sample {}
   }
 }
 
@@ -65,10 +67,11 @@ pub fn Surface.noise(self) -> Micrometers {
   for row in 0..@rows {
     for column in 0..@columns {
       for (across, down) in [(1, 0), (0, 1)] {
-        (before, cell, after) =
-          (@at(column - across, row - down), @at(column, row), @at(column + across, row + down))
+        before = @at(column - across, row - down).depths
+        cell = @at(column, row).depths
+        after = @at(column + across, row + down).depths
         if before.count * cell.count * after.count == 0.0 { continue }
-        squares += (before.depth() - 2.0 * cell.depth() + after.depth()).powi(2)
+        squares += (before.mean() - 2.0 * cell.mean() + after.mean()).powi(2)
         expected += 1.0 / before.count + 4.0 / cell.count + 1.0 / after.count
       }
     }
@@ -80,14 +83,14 @@ pub fn Surface.noise(self) -> Micrometers {
 // How much deeper it is from one column to the next, and from one row to the next.
 pub fn Surface.steps(self) -> (F64, F64) {
   (
-    median_step(@rows, @columns, (row, column) => @at(column, row)),
-    median_step(@columns, @rows, (column, row) => @at(column, row)),
+    median_step(@rows, @columns, (row, column) => @at(column, row).depths),
+    median_step(@columns, @rows, (column, row) => @at(column, row).depths),
   )
 }
 
 // Fits a step to each line of cells, by least squares. A slope shows in most of them, and a hollow
 // doesn't.
-inline fn median_step(lines: Extent, length: Extent, cell_in: fn(Int, Int) -> Cell) -> F64 {
+inline fn median_step(lines: Extent, length: Extent, cell_in: fn(Int, Int) -> Tally) -> F64 {
   var steps = List<F64>()
   for line in 0..lines {
     var count = 0.0, x = 0.0, xx = 0.0, z = 0.0, xz = 0.0
@@ -114,11 +117,11 @@ pub fn Surface.deepest_hollow(self, depth: Distance, noise: Micrometers) -> Int 
   for _ in 0..5 {
     for row in 0..surface.rows {
       for column in 0..surface.columns {
-        square = surface.square_at(column, row)
+        Sample { depths, deep } = surface.square_at(column, row)
 
         // As with specks, three readings together may still be strays.
-        if square.deep > 3.0 and 2.0 * square.deep > square.count {
-          deepest = max(deepest, square.depth() - noise_limit(variance / square.count))
+        if deep > 3.0 and 2.0 * deep > depths.count {
+          deepest = max(deepest, depths.mean() - noise_limit(variance / depths.count))
         }
       }
     }
@@ -130,19 +133,11 @@ pub fn Surface.deepest_hollow(self, depth: Distance, noise: Micrometers) -> Int 
 }
 
 // The four cells from this one on, added up.
-inline fn Surface.square_at(self, column: Int, row: Int) -> Cell {
+inline fn Surface.square_at(self, column: Int, row: Int) -> Sample {
   require 0 <= column < @columns and 0 <= row < @rows
 
-  var square = Cell {}
-  for corner in 0..4 {
-    cell = @at(column + corner % 2, row + corner / 2)
-    square = Cell {
-      count: square.count + cell.count,
-      total: square.total + cell.total,
-      deep: square.deep + cell.deep,
-    }
-  }
-
+  var square = Sample {}
+  for corner in 0..4 { square.add(@at(column + corner % 2, row + corner / 2)) }
   square
 }
 

@@ -13,8 +13,8 @@ import ./points { Point, each_lane, first_lanes, has_lane, lanes }
 import ./raster { Address, bit_of }
 import ./scale { Plan, Scale, plan_of }
 import ./scratch
-import ./sighting { Stretch }
 import ./specks { is_solid, retained }
+import ./stretch { Stretch }
 import ./surface { noise_limit }
 
 // A reading is low if it's more than the clearance below the plate.

@@ -6,6 +6,7 @@ import ./counter { Distance, Micrometers, Spacing, View }
 import ./coverage { are_within, bounds_of, covered_view, spacing_of }
 import ./points { Point, lanes }
 import ./polygon { Corner }
+import ./rays { projected }
 import ./slope { Slope }
 import ./surface { Surface }
 
@@ -94,24 +95,18 @@ inline fn count_from(depths: [i16], least: i16) -> Int {
   count
 }
 
-// Returns where each reading's ray meets the countertop, or none if one is beyond a Point's range.
+// Returns where each reading's ray meets the surface, or none if one is beyond a Point's range.
+// Noise only moves a reading along its ray, so it doesn't move these.
 simd fn hits_of(readings: [Point], depth: Distance) -> List<Corner>? {
   claim if result is some(hits) { hits.size == readings.size }
 
   simd512.enable()
   var hits = List.filled(readings.size, Corner { x: 0, y: 0 }), all_fit = true
   for i, point in readings {
-    (x, y) = (at_depth(point.x, point.z, depth), at_depth(point.y, point.z, depth))
+    (x, y) = (projected(point.x, point.z, depth), projected(point.y, point.z, depth))
     hits[i] = Corner { x: i16.wrap(x), y: i16.wrap(y) }
     all_fit &= (i16.wrap(x) == x) & (i16.wrap(y) == y)
   }
 
   if all_fit { hits } else { none }
-}
-
-// Noise moves a reading along its ray, so each is moved back to the countertop's depth. Vectors can
-// only divide floats, which give the exact whole part for numbers this small. Only a z of 0 is
-// clamped, and that's no reading.
-inline fn at_depth(coordinate: i16, z: i16, depth: Distance) -> i32 {
-  i32((F64(coordinate) * F64(depth) / F64(z)).to_int_clamped(-(1 << 30), 1 << 30))
 }

@@ -9,6 +9,7 @@ import ./columns { Columns, first }
 import ./counter { Counter, Distance, Level, View, is_near_view, micrometers, sieve_for }
 import ./marked { without_marked }
 import ./points { Point, each_lane, first_lanes, has_lane, lanes }
+import ./rays { projected }
 import ./scale { plan_of }
 import ./scratch
 import ./specks { sift }
@@ -67,17 +68,6 @@ pub simd fn along_sides(scan: [Point], counter: Counter) -> List<Point> {
   }
 
   outer
-}
-
-// It's `coordinate * depth / z` for a reading, unless that's beyond a Point's range. Vectors can
-// only divide floats, and wide ones are too slow here. Narrow ones may be out by one, which the
-// remainder shows.
-inline fn projected(coordinate: i16, z: i16, depth: Distance) -> i32 {
-  product = i32(coordinate.abs()) * i32(depth)
-  guess = i32((F32(product) * (1.0 / F32(z))).to_int_clamped(0, 32_768))
-  left = product - guess * z
-  whole = guess + (if left < 0 { -1 } else if left >= z { 1 } else { 0 })
-  if coordinate < 0 { -whole } else { whole }
 }
 
 // `seen` has a byte for each millimeter of each side, which is 1 if the countertop was seen there.

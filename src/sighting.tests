@@ -1,21 +1,5 @@
 import random
 
-fn expect_exact(coordinate: i16, z: i16, depth: Distance) {
-  if z <= 0 { return }
-  expect projected(coordinate, z, depth).clamp(-32_768, 32_767)
-    == (coordinate * depth / z).clamp(-32_768, 32_767)
-}
-
-test "a ray's hit is exact" (coordinate: i16, z: i16, depth: Distance) {
-  expect_exact(coordinate, z, depth)
-}
-
-test "a ray's hit is exact even far away, where a float can't tell millimeters apart" {
-  for z in 32_700..=32_767 {
-    for coordinate in -32_768..-32_700 { expect_exact(i16(coordinate), i16(z), 32_767) }
-  }
-}
-
 test "no reading in the middle is within a band" (seed: u32) {
   var rng = random.new(seed)
   (min_x, depth) = (rng.between(-900, 300), rng.between(100, 2000))

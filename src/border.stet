@@ -1,12 +1,14 @@
 // Decides whether a scan shows the countertop along all four sides of the view, where calibration
 // found it.
 
+import masks
+import cpu/simd512
 import ./cloud { Cloud }
 import ./counter { Border, Counter, Level }
-import ./points { Point }
-import ./sighting {
-  Sighting, along_sides, countertop_band, on_countertop, hit_in_view, sighting_of,
-}
+import ./points { Point, each_lane, first_lanes, lanes }
+import ./rays { projected }
+import ./sides { Middle, countertop_band, hit_in_view }
+import ./sighting { Sighting, sighting_of }
 import ./specks { is_solid }
 import ./surface { noise_limit }
 
@@ -34,6 +36,32 @@ pub fn is_only_hidden(scan: [Point], counter: Counter, border: Border, parcel: C
   squares = Set.of(hidden.map(point => square_of(point, border)))
   clear = outer.filter(point => not squares.has(square_of(on_countertop(point, counter), border)))
   has_stayed(sighting_of(clear, bare) else return false, border)
+}
+
+// Levels a scan, and returns the readings whose rays go to a side of the view, at any depth.
+simd fn along_sides(scan: [Point], counter: Counter) -> List<Point> {
+  simd512.enable()
+  middle = Middle(counter, 0)
+  var outer = List<Point>(), row = [Point { x: 0, y: 0, z: 0 }; lanes]
+  for at in 0..scan.size by lanes {
+    given = scan[at..].first_items(lanes)
+    counter.tilt.level(given, edit row)
+    chosen =
+      masks.bitmask_x32(k => (row[k].z > 0) & (not middle.has(on_countertop(row[k], counter))))
+    each_lane(chosen & first_lanes(given.size), k => outer.push(row[k]))
+  }
+
+  outer
+}
+
+// The reading that a ray would give if nothing were in its way. Like a leveled one, it stops at the
+// end of a Point's range.
+inline fn on_countertop(point: Point, counter: Counter) -> Point {
+  Point {
+    x: i16(projected(point.x, point.z, counter.depth).clamp(-32_768, 32_767)),
+    y: i16(projected(point.y, point.z, counter.depth).clamp(-32_768, 32_767)),
+    z: i16(counter.depth),
+  }
 }
 
 fn square_of(point: Point, border: Border) -> (Int, Int) {

@@ -3,72 +3,22 @@
 // If there's a scale, it keeps a watch on that too.
 
 import masks
-import cpu/simd512
 import ./batches { Batch }
 import ./columns { Columns, first }
 import ./counter { Counter, Distance, Level, View, is_near_view, micrometers, sieve_for }
 import ./marked { without_marked }
-import ./points { Point, each_lane, first_lanes, has_lane, lanes }
-import ./rays { projected }
+import ./points { Point, first_lanes, has_lane, lanes }
 import ./scale { plan_of }
 import ./scratch
+import ./sides { Middle, ViewSide, countertop_band, hit_in_view }
 import ./specks { sift }
-import ./stretch { Stretch }
 import ./tally { Tally }
 import ./tilt { Tilt }
 import ./watch { Watch }
 
-// The sides at `min_x`, `max_x`, `min_y` and `max_y`, in that order.
-pub type ViewSide = Int where 0 <= it < 4
-
-// The countertop has to be a little further out than a parcel may come. Otherwise a frame could end
-// on a row that rounding puts within the edge band for the one, and clear of it for the other.
-pub fn countertop_band(counter: Counter) -> Distance { counter.edge_band * 3 / 4 }
-
 // The depths that go into a level reach a little beyond the clearance. Otherwise a move would push
 // part of the noise out of them, and seem smaller than it is.
 fn reach_of(counter: Counter) -> Distance { min(counter.clearance + 2, 32_767) }
-
-// Where a reading's ray meets the countertop, from the corner at `min_x` and `min_y`. One that's
-// outside the view counts for the nearest spot on its sides.
-pub inline fn hit_in_view(point: Point, counter: Counter) -> (u16, u16) {
-  View { min_x, max_x, min_y, max_y } = counter.view
-  (
-    u16(projected(point.x, point.z, counter.depth).clamp(min_x, max_x) - min_x),
-    u16(projected(point.y, point.z, counter.depth).clamp(min_y, max_y) - min_y),
-  )
-}
-
-// The reading that a ray would give if nothing were in its way. Like a leveled one, it stops at the
-// end of a Point's range.
-pub inline fn on_countertop(point: Point, counter: Counter) -> Point {
-  Point {
-    x: i16(projected(point.x, point.z, counter.depth).clamp(-32_768, 32_767)),
-    y: i16(projected(point.y, point.z, counter.depth).clamp(-32_768, 32_767)),
-    z: i16(counter.depth),
-  }
-}
-
-// Levels a scan, and returns the readings whose rays go to a side of the view, at any depth.
-pub simd fn along_sides(scan: [Point], counter: Counter) -> List<Point> {
-  simd512.enable()
-  (view, band) = (counter.view, countertop_band(counter))
-  middle = Middle {
-    x: Stretch(view.min_x + band + 1, view.max_x - band - 1),
-    y: Stretch(view.min_y + band + 1, view.max_y - band - 1),
-  }
-
-  var outer = List<Point>(), row = [Point { x: 0, y: 0, z: 0 }; lanes]
-  for at in 0..scan.size by lanes {
-    given = scan[at..].first_items(lanes)
-    counter.tilt.level(given, edit row)
-    chosen =
-      masks.bitmask_x32(k => (row[k].z > 0) & (not middle.has(on_countertop(row[k], counter))))
-    each_lane(chosen & first_lanes(given.size), k => outer.push(row[k]))
-  }
-
-  outer
-}
 
 // `seen` has a byte for each millimeter of each side, which is 1 if the countertop was seen there.
 pub type Sighting {
@@ -85,7 +35,7 @@ pub fn Sighting.new(counter: Counter) -> Sighting {
 
   Sighting {
     counter,
-    middle: Middle(counter),
+    middle: Middle(counter, reach_of(counter)),
     seen: scratch.filled(start_of(4, counter.view), u8(0)),
     watch: counter.scale.map(scale => Watch(scale, counter)),
   }
@@ -202,23 +152,4 @@ inline fn Sighting.mark(edit self, side: ViewSide, positions: [u16; lanes], chos
     seen[positions[left.trailing_zeros()]] = 1
     left &= left - 1
   }
-}
-
-// A rectangle in which no reading of the countertop is along a side, however deep it is.
-type Middle { x: Stretch, y: Stretch }
-
-fn Middle.new(counter: Counter) -> Middle {
-  View { min_x, max_x, min_y, max_y } = counter.view
-  Middle { x: between_bands(min_x, max_x, counter), y: between_bands(min_y, max_y, counter) }
-}
-
-inline fn Middle.has(self, point: Point) -> Bool { @x.has(point.x) & @y.has(point.y) }
-
-fn between_bands(from: i16, to: i16, counter: Counter) -> Stretch {
-  (depth, reach) = (max(counter.depth, 1), reach_of(counter))
-  (near, far) = (max(depth - reach, 1), depth + reach)
-
-  // A hit is rounded toward 0, which may take it up to a millimeter into the band.
-  (low, high) = (from + countertop_band(counter) + 1, to - countertop_band(counter) - 1)
-  Stretch(max(low * near, low * far).ceil_div(depth), min(high * near, high * far).floor_div(depth))
 }

@@ -141,6 +141,7 @@ inline fn is_within(point: Point, depth: Distance, distance: Distance) -> Bool {
   (point.z > 0) & ((i32(point.z) - i32(depth)).abs() <= i32(distance))
 }
 
+// This spells out `each_lane`, since in a closure the index can't be proved to be in range.
 inline fn Sighting.mark(edit self, side: ViewSide, positions: [u16; lanes], chosen: u32) {
   proved require every at in positions { start_of(side, @counter.view) + at < @seen.size }
 

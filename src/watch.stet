@@ -138,7 +138,8 @@ inline fn Watch.note(edit self, batch: Batch, ground: i16) {
   })
 }
 
-// Calls `set` with each chosen lane's tile, and its cell's bit.
+// Calls `set` with each chosen lane's tile, and its cell's bit. This spells out `each_lane`, since
+// in a closure the tile's index can't be proved to be in range.
 inline fn Watch.mark(
   edit self,
   chosen: u32,

@@ -2,13 +2,13 @@
 
 import ./calibration { CalibrationError }
 import ./cloud { Cloud }
-import ./counter { Counter, Distance, Sieve, Spacing, View, micrometers, sieve_for, touches_edge }
+import ./counter { Counter, Distance, Sieve, Spacing, View, sieve_for, touches_edge }
 import ./coverage { bounds_of }
 import ./layer { Depth, Flatness, Layer, median_depth, within }
 import ./plane { Plane }
 import ./points { Point }
 import ./raster { Address, Raster }
-import ./scale { Cell, Plan, Scale, scale_with, slack }
+import ./scale { Cell, Expected, Plan, Scale, scale_with, slack }
 import ./search { snuggest_heading }
 import ./specks { retained }
 import ./tally { Tally }
@@ -235,7 +235,9 @@ fn cells_of(insets: [u8], plate: [Point], parts: [Point], raster: Raster) -> Lis
 
   List.filled_by(raster.size(), cell => {
     inset = insets[cell]
-    if inset <= slack { return Cell { inset, depth: -i32(tops[cell]) } }
+    if inset <= slack {
+      return Cell { inset, expected: Expected.lower_part(tops[cell]) }
+    }
 
     // A dark patch has no readings to go by.
     var deepest: F64? = none
@@ -243,7 +245,7 @@ fn cells_of(insets: [u8], plate: [Point], parts: [Point], raster: Raster) -> Lis
       if tallies[near].count > 0.0 { deepest = max(deepest else 0.0, tallies[near].mean()) }
     })
 
-    Cell { inset, depth: i32(micrometers(deepest else F64(raster.depth))) }
+    Cell { inset, expected: Expected.plate(deepest else F64(raster.depth)) }
   })
 }
 

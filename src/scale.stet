@@ -1,7 +1,7 @@
 // A scale that stands on the countertop, as calibration found it.
 
 import ./cloud { Cloud }
-import ./counter { Distance, Micrometers, View }
+import ./counter { Distance, Micrometers, View, micrometers }
 import ./layer { Depth }
 import ./points { Point }
 import ./raster { Address, Raster }
@@ -46,10 +46,27 @@ pub data Cell {
   // How many cells in from the plate's rim it is, counting itself. It's 0 off the plate, and stops
   // at `slack + 1`, where there's always plate however the scale is nudged.
   inset: u8,
-  // Where there's always plate, this is how deep that may read on average, in micrometers.
-  // Elsewhere it's minus the least depth of the scale's lower parts within `slack` cells, in
-  // millimeters. One number has both so that a vector can fetch them at once.
-  depth: i32,
+  expected: Expected,
+}
+
+// What a cell should show: either the plate, or nothing higher than the scale's lower parts. It's
+// one number and not a variant, so that a vector can fetch it. Its sign says which.
+pub type Expected { pub readonly packed: i32 }
+
+// There's always plate here, and it may read this deep on average.
+pub fn Expected.plate(depth: F64) -> Expected { Expected { packed: i32(micrometers(depth)) } }
+
+// A lower part of the scale may show here, no nearer to the sensor than `top`.
+pub fn Expected.lower_part(top: i16) -> Expected { Expected { packed: -i32(top) } }
+
+pub inline fn Expected.is_plate(self) -> Bool { @packed > 0 }
+
+// How many micrometers deeper a reading is than the plate. It means nothing for a lower part.
+pub inline fn Expected.drop_from_plate(self, z: i16) -> i32 { 1000 * i32(z) -% @packed }
+
+// Whether a lower part is expected, and it's more than `clearance` below a reading.
+pub inline fn Expected.is_part_below(self, z: i16, clearance: i32) -> Bool {
+  -(i32(z) + clearance) > @packed
 }
 
 // How many cells a rim may seem to shift by: two for a nudge of up to the edge band, one for where

@@ -11,7 +11,7 @@ import ./layer { depths_within }
 import ./marked { MarkedPlace, is_marked, without_marked }
 import ./points { Point, each_lane, first_lanes, has_lane, lanes }
 import ./raster { Address, bit_of }
-import ./scale { Plan, Scale, plan_of }
+import ./scale { Expected, Plan, Scale, plan_of }
 import ./scratch
 import ./specks { is_solid, retained }
 import ./stretch { Stretch }
@@ -112,13 +112,13 @@ inline fn Watch.note(edit self, batch: Batch, ground: i16) {
       (u32(raster.cell_of(address)), raster.tile_of(address), bit_of(address))
   }
 
-  var depths = [i32(0); lanes], drops = [i32(0); lanes]
-  for k in 0..lanes { depths[k] = known[Int(cells[k])].depth }
-  for k in 0..lanes { drops[k] = 1000 * i32(batch.zs[k]) -% depths[k] }
+  var expected = [Expected.lower_part(0); lanes], drops = [i32(0); lanes]
+  for k in 0..lanes { expected[k] = known[Int(cells[k])].expected }
+  for k in 0..lanes { drops[k] = expected[k].drop_from_plate(batch.zs[k]) }
   (nearest, furthest) = depths_within(@plan.raster.depth, @clearance)
   (high, low) =
     (batch.select(point => point.z < nearest), batch.select(point => point.z > furthest))
-  inner = masks.bitmask_x32(k => depths[k] > 0) & batch.kept
+  inner = masks.bitmask_x32(k => expected[k].is_plate()) & batch.kept
   @tally(inner & ~high & ~low, tiles, drops)
 
   // What's in the marked place isn't beside the scale. A ray that gets there by way of the plate's
@@ -129,10 +129,10 @@ inline fn Watch.note(edit self, batch: Batch, ground: i16) {
 
   bare = batch.select(point => point.z >= ground)
   clearance = i32(@clearance)
-  above = masks.bitmask_x32(k => -(i32(batch.zs[k]) + clearance) > depths[k])
+  above_parts = masks.bitmask_x32(k => expected[k].is_part_below(batch.zs[k], clearance))
   @mark(low, tiles, bits, (edit tile, bit) => { tile.uncovered |= bit })
   each_lane(low & inner, k => @instead.push(batch.at(k)))
-  each_lane(low & ~bare & above & unmarked, k => @beside.push(batch.at(k)))
+  each_lane(low & ~bare & above_parts & unmarked, k => @beside.push(batch.at(k)))
   each_lane(low & bare, k => {
     if @plan.cells[cells[k]].inset == 1 { @bare_rim.push(cells[k]) }
   })

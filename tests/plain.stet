@@ -76,7 +76,7 @@ fn shows_something_low(readings: [Point], counter: Counter, scale: Scale) -> Boo
   higher = readings.filter(p => p.z - scale.depth <= clearance and not is_always_plate(p, plan))
   low = readings.filter(p => p.z - scale.depth > clearance and counter.depth - p.z > clearance)
   instead = low.filter(p => is_always_plate(p, plan))
-  beside = low.filter(p => -cell_under(p, plan).depth - p.z > clearance)
+  beside = low.filter(p => not is_always_plate(p, plan) and part_depth(p, plan) - p.z > clearance)
 
   covered = Set.of(higher.map(p => address_under(p, plan)))
   var joined =
@@ -131,7 +131,7 @@ fn misses_plate(readings: [Point], counter: Counter, scale: Scale) -> Bool {
   not without_specks(lower, counter.speck_reach, counter.speck_neighbors).is_empty()
     or (squares.values() + [level]).any(square => {
       square.size > 3
-        and mean(square.map(point => 1000 * Int(point.z) - cell_under(point, plan).depth))
+        and mean(square.map(point => 1000 * Int(point.z) - plate_micrometers(point, plan)))
           > max(1250.0, 5.0 * F64(plan.noise) / F64(square.size).sqrt())
     })
     or 4 * Set.of(bare_rim.map(point => plan.raster.cell_at(point))).size > 3 * plan.rim.size
@@ -152,6 +152,11 @@ fn is_on_plate(points: [Point], box: UprightBox, scale: Scale) -> Bool {
 fn cell_under(point: Point, plan: Plan) -> Cell { plan.cells[plan.raster.cell_at(point)] }
 
 fn is_always_plate(point: Point, plan: Plan) -> Bool { cell_under(point, plan).inset > 4 }
+
+// These two unpack a cell themselves, so that a slip in the package's methods would show.
+fn plate_micrometers(point: Point, plan: Plan) -> Int { cell_under(point, plan).expected.packed }
+
+fn part_depth(point: Point, plan: Plan) -> Int { -cell_under(point, plan).expected.packed }
 
 pub fn measure_unchecked(scan: [Point], counter: Counter) -> Outcome {
   spec left = retained_points(scan, counter)

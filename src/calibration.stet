@@ -6,7 +6,7 @@ import ./counter { default_neighbors, speck_reach_for }
 import ./layer { Depth, Flatness, Layer, median_depth, within }
 import ./marked { MarkedPlace, is_marked }
 import ./plane { Plane, countertop_plane }
-import ./plate { find_scale, highest_plate, least_plate_side, lowest_plate }
+import ./plate { FoundScale, find_scale, highest_plate, least_plate_side, lowest_plate }
 import ./points { Point }
 import ./sighting { Sighting, sighting_of }
 import ./slope { Slope }
@@ -92,11 +92,12 @@ pub fn real_counter_from(
     return if tilt.is_level() { counter } else { Counter { ..counter, slope: none } }
   }
 
-  (scale, plate, flatness) = find_scale(scan, bare, spacing, countertop.flatness(spacing).worst)
+  FoundScale { scale, leveled_plate, flatness } =
+    find_scale(scan, bare, spacing, countertop.flatness(spacing).worst)
   around = completed(bare, scan.filter(point => point.z >= depth - clearance), countertop, spacing)
-  top = plane_as_given(plate, readings, tilt) else fail :no_scale
+  top = plane_as_given(leveled_plate, readings, tilt) else fail :no_scale
   slopes = (top.slope_x - plane.slope_x, top.slope_y - plane.slope_y)
-  slope = Slope.of(slopes, plate, flatness.noise, view)
+  slope = Slope.of(slopes, leveled_plate, flatness.noise, view)
   counter = Counter { ..bare, border: around.border, scale, slope }
   leveled_by(with_height_margins(counter, flatness), tilt)
 }

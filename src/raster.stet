@@ -143,6 +143,19 @@ pub inline fn Raster.each_around(self, cell: Size, reach: u8, visit: fn(Size)) {
   })
 }
 
+// Which cells have one of the points in them, or next to them. Scattered lost readings leave none
+// out.
+pub fn Raster.cells_near(self, points: [Point]) -> List<Bool> {
+  claim result.size == @size()
+
+  var is_near = List.filled(@size(), false)
+  for point in points {
+    @each_around(@cell_at(point), 1, cell => { is_near[cell] = true })
+  }
+
+  is_near
+}
+
 // Which cells can be reached from those in `start`, in steps of up to `reach` to cells that are
 // open.
 pub inline fn Raster.joined(

@@ -1,10 +1,10 @@
 // A scale that stands on the countertop, as calibration found it.
 
 import ./cloud { Cloud }
-import ./counter { Distance, Micrometers, View, micrometers }
+import ./counter { Distance }
 import ./layer { Depth }
+import ./plan { Plan, slack }
 import ./points { Point }
-import ./raster { Address, Raster }
 import ./upright { UprightBox }
 
 pub type Scale {
@@ -23,55 +23,6 @@ pub fn scale_with(height: Distance, middle: (i16, i16), take plan: Plan) -> Scal
 }
 
 pub fn plan_of(scale: Scale) -> Frozen<Plan> { scale.plan }
-
-// What the sensor sees of the scale, cell by cell.
-pub data Plan {
-  raster: Raster,
-  cells: List<Cell>,
-  // The cells that have an inset of 1.
-  rim: List<Size>,
-  // The columns and rows of a ring of cells inside the rim. Each has readings of the plate in it or
-  // next to it, however the scale is nudged.
-  ring: List<Address>,
-  // The plate is within this, at its own depth.
-  bounds: View,
-  // The standard deviation of a reading of the plate.
-  noise: Micrometers,
-}
-  where cells.size == raster.size()
-    and rim.all(cell => cell < raster.size())
-    and ring.all(address => raster.has(address))
-
-pub data Cell {
-  // How many cells in from the plate's rim it is, counting itself. It's 0 off the plate, and stops
-  // at `slack + 1`, where there's always plate however the scale is nudged.
-  inset: u8,
-  expected: Expected,
-}
-
-// What a cell should show: either the plate, or nothing higher than the scale's lower parts. It's
-// one number and not a variant, so that a vector can fetch it. Its sign says which.
-pub type Expected { pub readonly packed: i32 }
-
-// There's always plate here, and it may read this deep on average.
-pub fn Expected.plate(depth: F64) -> Expected { Expected { packed: i32(micrometers(depth)) } }
-
-// A lower part of the scale may show here, no nearer to the sensor than `top`.
-pub fn Expected.lower_part(top: i16) -> Expected { Expected { packed: -i32(top) } }
-
-pub inline fn Expected.is_plate(self) -> Bool { @packed > 0 }
-
-// How many micrometers deeper a reading is than the plate. It means nothing for a lower part.
-pub inline fn Expected.drop_from_plate(self, z: i16) -> i32 { 1000 * i32(z) -% @packed }
-
-// Whether a lower part is expected, and it's more than `clearance` below a reading.
-pub inline fn Expected.is_part_below(self, z: i16, clearance: i32) -> Bool {
-  -(i32(z) + clearance) > @packed
-}
-
-// How many cells a rim may seem to shift by: two for a nudge of up to the edge band, one for where
-// the readings happen to fall, and one for a stray.
-pub const slack = 4
 
 // Whether the middle of the box is over the plate.
 pub fn is_over_plate(box: UprightBox, scale: Scale) -> Bool {

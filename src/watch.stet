@@ -9,9 +9,10 @@ import ./columns { Columns, first }
 import ./counter { Counter, Distance, Sieve }
 import ./layer { depths_within }
 import ./marked { MarkedPlace, is_marked, without_marked }
+import ./plan { Expected, Plan }
 import ./points { Point, each_lane, first_lanes, has_lane, lanes }
 import ./raster { Address, bit_of }
-import ./scale { Expected, Plan, Scale, plan_of }
+import ./scale { Scale, plan_of }
 import ./scratch
 import ./specks { is_solid, retained }
 import ./stretch { Stretch }

@@ -9,9 +9,10 @@ import ../src/counter { Border, Counter, Distance, Level, View, is_by_marked_pla
 import ../src/counter { is_clear_of_edge }
 import ../src/footprint { from_above, furthest, is_box_of, is_first_smallest, is_lengthwise }
 import ../src/footprint { is_smaller, is_snuggest, smaller_is_ordered, span, toward, furthest_is }
+import ../src/plan { Cell, Plan }
 import ../src/points { Point }
 import ../src/polygon { Corner }
-import ../src/scale { Cell, Plan, Scale, inset_at, plan_of }
+import ../src/scale { Scale, inset_at, plan_of }
 import ../src/slope { Slope }
 import ../src/tilt { Shift, Tilt, leveled_scan }
 import ../src/upright { Heading, UprightBox, is_snug }

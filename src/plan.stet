@@ -35,24 +35,26 @@ pub data Cell {
 // the readings happen to fall, and one for a stray.
 pub const slack = 4
 
-// What a cell should show: either the plate, or nothing higher than the scale's lower parts. It's
-// one number and not a variant, so that a vector can fetch it. Its sign says which.
-pub type Expected { pub readonly packed: i32 }
+// What a cell should show: either the plate, or nothing higher than the scale's lower parts. Its
+// sign says which, so only make or read one with the five functions below. It's a bare number
+// because a vector can fetch those at once. Even a record around it makes measuring up to 5%
+// slower.
+pub type Expected = i32
 
-// There's always plate here, and it may read this deep on average.
-fn Expected.plate(depth: F64) -> Expected { Expected { packed: i32(micrometers(depth)) } }
+// There's always plate in the cell, and it may read this deep on average.
+fn plate_at(depth: F64) -> Expected { i32(micrometers(depth)) }
 
-// A lower part of the scale may show here, no nearer to the sensor than `top`.
-pub fn Expected.lower_part(top: i16) -> Expected { Expected { packed: -i32(top) } }
+// A lower part of the scale may show in the cell, no nearer to the sensor than `top`.
+fn lower_part_at(top: i16) -> Expected { -i32(top) }
 
-pub inline fn Expected.is_plate(self) -> Bool { @packed > 0 }
+pub inline fn is_plate(expected: Expected) -> Bool { expected > 0 }
 
 // How many micrometers deeper a reading is than the plate. It means nothing for a lower part.
-pub inline fn Expected.drop_from_plate(self, z: i16) -> i32 { 1000 * i32(z) -% @packed }
+pub inline fn drop_from_plate(z: i16, expected: Expected) -> i32 { 1000 * i32(z) -% expected }
 
-// Whether a lower part is expected, and it's more than `clearance` below a reading.
-pub inline fn Expected.is_part_below(self, z: i16, clearance: i32) -> Bool {
-  -(i32(z) + clearance) > @packed
+// Whether a lower part is expected, and the reading is more than `clearance` above it.
+pub inline fn is_above_part(z: i16, expected: Expected, clearance: i32) -> Bool {
+  -(i32(z) + clearance) > expected
 }
 
 pub fn Plan.new(plate: Plate, lower_parts: [Point], noise: Micrometers) -> Plan {
@@ -87,9 +89,7 @@ fn cells_of(insets: [u8], plate: [Point], parts: [Point], raster: Raster) -> Lis
 
   List.filled_by(raster.size(), cell => {
     inset = insets[cell]
-    if inset <= slack {
-      return Cell { inset, expected: Expected.lower_part(tops[cell]) }
-    }
+    if inset <= slack { return Cell { inset, expected: lower_part_at(tops[cell]) } }
 
     // A dark patch has no readings to go by.
     var deepest: F64? = none
@@ -97,7 +97,7 @@ fn cells_of(insets: [u8], plate: [Point], parts: [Point], raster: Raster) -> Lis
       if tallies[near].count > 0.0 { deepest = max(deepest else 0.0, tallies[near].mean()) }
     })
 
-    Cell { inset, expected: Expected.plate(deepest else F64(raster.depth)) }
+    Cell { inset, expected: plate_at(deepest else F64(raster.depth)) }
   })
 }
 

@@ -9,7 +9,7 @@ import ./columns { Columns, first }
 import ./counter { Counter, Distance, Sieve }
 import ./layer { depths_within }
 import ./marked { MarkedPlace, is_marked, without_marked }
-import ./plan { Expected, Plan }
+import ./plan { Expected, Plan, drop_from_plate, is_above_part, is_plate }
 import ./points { Point, each_lane, first_lanes, has_lane, lanes }
 import ./raster { Address, bit_of }
 import ./scale { Scale, plan_of }
@@ -113,13 +113,13 @@ inline fn Watch.note(edit self, batch: Batch, ground: i16) {
       (u32(raster.cell_of(address)), raster.tile_of(address), bit_of(address))
   }
 
-  var expected = [Expected.lower_part(0); lanes], drops = [i32(0); lanes]
+  var expected = [Expected(0); lanes], drops = [i32(0); lanes]
   for k in 0..lanes { expected[k] = known[Int(cells[k])].expected }
-  for k in 0..lanes { drops[k] = expected[k].drop_from_plate(batch.zs[k]) }
+  for k in 0..lanes { drops[k] = drop_from_plate(batch.zs[k], expected[k]) }
   (nearest, furthest) = depths_within(@plan.raster.depth, @clearance)
   (high, low) =
     (batch.select(point => point.z < nearest), batch.select(point => point.z > furthest))
-  inner = masks.bitmask_x32(k => expected[k].is_plate()) & batch.kept
+  inner = masks.bitmask_x32(k => is_plate(expected[k])) & batch.kept
   @tally(inner & ~high & ~low, tiles, drops)
 
   // What's in the marked place isn't beside the scale. A ray that gets there by way of the plate's
@@ -130,7 +130,7 @@ inline fn Watch.note(edit self, batch: Batch, ground: i16) {
 
   bare = batch.select(point => point.z >= ground)
   clearance = i32(@clearance)
-  above_parts = masks.bitmask_x32(k => expected[k].is_part_below(batch.zs[k], clearance))
+  above_parts = masks.bitmask_x32(k => is_above_part(batch.zs[k], expected[k], clearance))
   @mark(low, tiles, bits, (edit tile, bit) => { tile.uncovered |= bit })
   each_lane(low & inner, k => @instead.push(batch.at(k)))
   each_lane(low & ~bare & above_parts & unmarked, k => @beside.push(batch.at(k)))

@@ -154,10 +154,10 @@ fn cell_under(point: Point, plan: Plan) -> Cell { plan.cells[plan.raster.cell_at
 
 fn is_always_plate(point: Point, plan: Plan) -> Bool { cell_under(point, plan).inset > 4 }
 
-// These two unpack a cell themselves, so that a slip in the package's methods would show.
-fn plate_micrometers(point: Point, plan: Plan) -> Int { cell_under(point, plan).expected.packed }
+// These two unpack a cell themselves, so that a slip in the package's functions would show.
+fn plate_micrometers(point: Point, plan: Plan) -> Int { cell_under(point, plan).expected }
 
-fn part_depth(point: Point, plan: Plan) -> Int { -cell_under(point, plan).expected.packed }
+fn part_depth(point: Point, plan: Plan) -> Int { -cell_under(point, plan).expected }
 
 pub fn measure_unchecked(scan: [Point], counter: Counter) -> Outcome {
   spec left = retained_points(scan, counter)

@@ -3,10 +3,10 @@
 import ./border { has_any_gap }
 import ./counter { Border, Counter, Distance, Sieve, Spacing, is_near_view }
 import ./counter { default_neighbors, speck_reach_for }
-import ./layer { Depth, Flatness, Layer, median_depth, within }
+import ./layer { Depth, Flatness, Layer, Relief, median_depth, within }
 import ./marked { MarkedPlace, is_marked }
 import ./plane { Plane, countertop_plane }
-import ./plate { FoundScale, find_scale, highest_plate, least_plate_side, lowest_plate }
+import ./plate { find_scale, highest_plate, least_plate_side, lowest_plate }
 import ./points { Point }
 import ./sighting { Sighting, sighting_of }
 import ./slope { Slope }
@@ -42,7 +42,8 @@ pub fn counter_from(empty_scan: [Point], clearance: Distance) -> Counter fails C
   spacing = countertop.spacing() else fail :too_few_readings
   check_empty(empty_scan, depth - clearance, depth + clearance, spacing)
   view = countertop.view(spacing) else fail :too_few_readings
-  completed(Counter { ..Counter(depth, view, spacing), clearance }, empty_scan, countertop, spacing)
+  bare = Counter { ..Counter(depth, view, spacing), clearance }
+  based_on_countertop(bare, empty_scan, Relief(countertop, spacing))
 }
 
 // The same for a sensor that may be tilted, and a counter that may have a scale and a marked place.
@@ -85,28 +86,54 @@ pub fn real_counter_from(
   in_sight =
     scan.filter(point => nearest <= point.z <= depth + clearance and not is_marked(point, unsure))
   view = Layer.of(in_sight, depth)?.view(spacing) else fail :too_few_readings
-  bare = Counter { ..Counter(depth, view, spacing), clearance, marked_place }
-  if not has_scale {
-    // All that leveling leaves of the countertop's slope is rounding.
-    counter = leveled_by(completed(bare, scan, countertop, spacing), tilt)
-    return if tilt.is_level() { counter } else { Counter { ..counter, slope: none } }
+  bare = Counter { ..Counter(depth, view, spacing), clearance, tilt, marked_place }
+  relief = Relief(countertop, spacing)
+  counter = if has_scale {
+    based_on_scale(bare, readings, scan, plane, relief)
+  } else {
+    based_on_countertop(bare, scan, relief)
   }
 
-  FoundScale { scale, leveled_plate, flatness } =
-    find_scale(scan, bare, spacing, countertop.flatness(spacing).worst)
-  around = completed(bare, scan.filter(point => point.z >= depth - clearance), countertop, spacing)
-  top = plane_as_given(leveled_plate, readings, tilt) else fail :no_scale
-  slopes = (top.slope_x - plane.slope_x, top.slope_y - plane.slope_y)
-  slope = Slope.of(slopes, leveled_plate, flatness.noise, view)
-  counter = Counter { ..bare, border: around.border, scale, slope }
-  leveled_by(with_height_margins(counter, flatness), tilt)
+  with_leveling_margins(counter)
+}
+
+// Adds the border, the slope and the height margins, for parcels that stand on the countertop.
+fn based_on_countertop(bare: Counter, leveled: [Point], countertop: Relief) -> Counter
+    fails CalibrationError {
+  claim if succeeds { result.marked_place == bare.marked_place }
+
+  border = find_border(leveled, bare, countertop) else fail :too_few_readings
+
+  // All that leveling leaves of the countertop's slope is rounding.
+  slope = if bare.tilt.is_level() { countertop.slope() } else { none }
+  with_height_margins(Counter { ..bare, border, slope }, countertop.flatness())
+}
+
+// The same for parcels that stand on a scale, which it also adds.
+fn based_on_scale(
+  bare: Counter,
+  raw: [Point],
+  leveled: [Point],
+  raw_countertop: Plane,
+  countertop: Relief,
+) -> Counter fails CalibrationError {
+  claim if succeeds { result.marked_place == bare.marked_place }
+
+  found = find_scale(leveled, bare, countertop.spacing, countertop.worst())
+  leveled_around = leveled.filter(point => point.z >= bare.depth - bare.clearance)
+  border = find_border(leveled_around, bare, countertop) else fail :too_few_readings
+
+  raw_plate = raw_plane_of(found.leveled_plate, raw, bare.tilt) else fail :no_scale
+  slopes = (raw_plate.slope_x - raw_countertop.slope_x, raw_plate.slope_y - raw_countertop.slope_y)
+  slope = Slope.of(slopes, found.leveled_plate, found.noise, bare.view)
+  with_height_margins(Counter { ..bare, border, slope, scale: found.scale }, found.flatness)
 }
 
 // Leveling rounds whole stretches of a plate the same way, which would look like a slope. So this
-// goes by its readings as the sensor gave them.
-fn plane_as_given(plate: [Point], readings: [Point], tilt: Tilt) -> Plane? {
-  on_plate = Set.of(plate)
-  Plane.through(readings.filter(point => on_plate.has(tilt.leveled(point))))
+// goes by its raw readings.
+fn raw_plane_of(leveled_plate: [Point], raw: [Point], tilt: Tilt) -> Plane? {
+  on_plate = Set.of(leveled_plate)
+  Plane.through(raw.filter(point => on_plate.has(tilt.leveled(point))))
 }
 
 // The place is in leveled millimeters, but what stands there mustn't sway the tilt. So a guess at
@@ -147,11 +174,10 @@ fn widest_spacing(readings: [Point], depth: Depth, tilt: Tilt) -> Spacing? {
 }
 
 // Leveling rounds each end of a side, and of a height, by another half a millimeter.
-fn leveled_by(counter: Counter, tilt: Tilt) -> Counter fails CalibrationError {
-  rounding = if tilt.is_level() { 0 } else { 1 }
+fn with_leveling_margins(counter: Counter) -> Counter fails CalibrationError {
+  rounding = if counter.tilt.is_level() { 0 } else { 1 }
   Counter {
     ..counter,
-    tilt,
     side_margin: Distance.of(counter.side_margin + rounding) else fail :too_few_readings,
     height_margin: Distance.of(counter.height_margin + rounding) else fail :not_empty_and_level,
     noise_margin: Distance.of(counter.noise_margin + rounding) else fail :not_empty_and_level,
@@ -168,20 +194,15 @@ fn check_empty(scan: [Point], nearest: Int, furthest: Int, spacing: Spacing)
   if retained(others, sieve).size() > 0 { fail :not_empty_and_level }
 }
 
-// Adds the border, the slope and the height margins, from a leveled scan of the countertop.
-fn completed(counter: Counter, scan: [Point], countertop: Layer, spacing: Spacing) -> Counter
-    fails CalibrationError {
-  near = sighting_near_view(scan, counter, spacing)
-  levels = (near else sighting_of(scan, counter))?.levels() else fail :too_few_readings
-  flatness = countertop.flatness(spacing)
-  border = Border {
-    longest_gap: 10 * spacing,
-    levels,
-    noise: flatness.noise,
+// What later scans have to show of the countertop. It's none if a side of the view has no readings.
+fn find_border(leveled: [Point], counter: Counter, countertop: Relief) -> Border? {
+  near = sighting_near_view(leveled, counter, countertop.spacing)
+  Border {
+    longest_gap: 10 * countertop.spacing,
+    levels: try (near else sighting_of(leveled, counter))?.levels(),
+    noise: countertop.noise,
     looks_beyond: near is none,
   }
-
-  with_height_margins(Counter { ..counter, border, slope: flatness.slope }, flatness)
 }
 
 // A place across the edge may leave much of the scan beyond the view, and looking at all of that

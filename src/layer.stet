@@ -39,21 +39,40 @@ pub fn Layer.spans(self, point: Point) -> Bool {
     and @bounds.min_y * z <= point.y * @depth <= @bounds.max_y * z
 }
 
-// The standard deviation of a reading, how much deeper the lowest part is, the most that slope and
-// noise together put a reading off, and the slope itself.
-pub data Flatness { noise: Micrometers, hollow: Offset, worst: Offset, slope: Slope? }
+// A layer whose readings have been averaged in squares, to tell its shape from the noise.
+pub type Relief {
+  layer: Layer,
+  surface: Surface,
+  pub readonly spacing: Spacing,
+  // The standard deviation of a reading.
+  pub readonly noise: Micrometers,
+}
+
+pub fn Relief.new(take layer: Layer, spacing: Spacing) -> Relief {
+  surface = Surface(layer.readings, layer.hits, layer.bounds, spacing, layer.depth)
+  noise = surface.noise()
+  Relief { layer, surface, spacing, noise }
+}
+
+// How much deeper the lowest part is, and the most that shape and noise together put a reading off.
+pub data Flatness { hollow: Offset, worst: Offset }
 
 type Offset = Int where 0 <= it < 32_767
 
-pub fn Layer.flatness(self, spacing: Spacing) -> Flatness {
-  surface = Surface(@readings, @hits, @bounds, spacing, @depth)
-  noise = surface.noise()
-  var worst: Offset = 0
-  for point in @readings { worst = max(worst, (point.z - @depth).abs()) }
+pub fn Relief.flatness(self) -> Flatness {
+  Flatness { hollow: @surface.deepest_hollow(@layer.depth, @noise), worst: @worst() }
+}
 
-  (step_x, step_y) = surface.steps()
-  slope = Slope.of((step_x / F64(spacing), step_y / F64(spacing)), @readings, noise, @bounds)
-  Flatness { noise, hollow: surface.deepest_hollow(@depth, noise), worst, slope }
+pub fn Relief.worst(self) -> Offset {
+  var worst: Offset = 0
+  for point in @layer.readings { worst = max(worst, (point.z - @layer.depth).abs()) }
+  worst
+}
+
+pub fn Relief.slope(self) -> Slope? {
+  (step_x, step_y) = @surface.steps()
+  slopes = (step_x / F64(@spacing), step_y / F64(@spacing))
+  Slope.of(slopes, @layer.readings, @noise, @layer.bounds)
 }
 
 // The readings that are no further from `depth` than `distance`.

@@ -3,9 +3,9 @@
 import ./calibration { CalibrationError }
 import ./candidate { Candidate }
 import ./cloud { Cloud }
-import ./counter { Counter, Distance, Sieve, Spacing, View, sieve_for }
+import ./counter { Counter, Distance, Micrometers, Sieve, Spacing, View, sieve_for }
 import ./coverage { bounds_of }
-import ./layer { Depth, Flatness, Layer, within }
+import ./layer { Depth, Flatness, Layer, Relief, within }
 import ./plan { Plan, slack }
 import ./plane { Plane }
 import ./points { Point }
@@ -19,8 +19,13 @@ pub const least_plate_side = 100
 pub const lowest_plate = 15
 pub const highest_plate = 200
 
-// A scale, the leveled readings inside its plate's rim, and how flat those are.
-pub data FoundScale { scale: Scale, leveled_plate: List<Point>, flatness: Flatness }
+// A scale, the leveled readings inside its plate's rim, and how noisy and flat those are.
+pub data FoundScale {
+  scale: Scale,
+  leveled_plate: List<Point>,
+  noise: Micrometers,
+  flatness: Flatness,
+}
 
 // The counter is for the bare countertop, whose readings are off by up to `noise`. The scan has
 // none in its marked place.
@@ -31,14 +36,13 @@ pub fn find_scale(scan: [Point], counter: Counter, spacing: Spacing, noise: Dist
   plate = Plate.fit(candidate, scan, counter) else fail :no_scale
   if not plate.has_right_shape(spacing) { fail :no_scale }
 
-  flatness = (Layer.of(plate.inner, plate.raster.depth) else fail :no_scale).flatness(spacing)
-  plan = Plan(plate, candidate.lower_parts(counter.clearance), flatness.noise)
+  relief = Relief(Layer.of(plate.inner, plate.raster.depth) else fail :no_scale, spacing)
+  Flatness { hollow, worst } = relief.flatness()
+  plan = Plan(plate, candidate.lower_parts(counter.clearance), relief.noise)
   FoundScale {
     scale: scale_with(counter.depth - plan.raster.depth, plate.middle, plan),
-    flatness: Flatness {
-      ..flatness,
-      worst: plate.worst_with_overhang(flatness.worst, counter.view),
-    },
+    noise: relief.noise,
+    flatness: Flatness { hollow, worst: plate.worst_with_overhang(worst, counter.view) },
     leveled_plate: plate.inner,
   }
 }

@@ -1,17 +1,21 @@
 // Works out a counter's settings from a scan with nothing on it.
+//
+// Readings are called raw if they're in the sensor's own numbers, and leveled once its tilt has
+// been taken out. The leveled ones leave out the marked place.
 
 import ./border { has_any_gap }
-import ./counter { Border, Counter, Distance, Sieve, Spacing, is_near_view }
+import ./counter { Border, Counter, Distance, Sieve, Spacing, View, is_near_view }
 import ./counter { default_neighbors, speck_reach_for }
 import ./layer { Depth, Flatness, Layer, Relief, median_depth, within }
 import ./marked { MarkedPlace, is_marked }
-import ./plane { Plane, countertop_plane }
+import ./mounting { Mounting, find_mounting }
+import ./plane { Plane }
 import ./plate { find_scale, highest_plate, least_plate_side, lowest_plate }
 import ./points { Point }
 import ./sighting { Sighting, sighting_of }
 import ./slope { Slope }
 import ./specks { retained }
-import ./tilt { Tenths, Tilt, most_tilt, tenths_of }
+import ./tilt { Tenths, Tilt, most_tilt }
 
 pub type CalibrationError =
   | too_few_readings
@@ -55,46 +59,71 @@ pub fn real_counter_from(
 ) -> Counter fails CalibrationError {
   claim if succeeds { result.marked_place == marked_place }
 
-  readings = empty_scan.filter(point => point.z > 0)
+  raw = empty_scan.filter(point => point.z > 0)
+  Mounting { tilt, raw_countertop, depth } = find_mounting(raw, clearance, marked_place)
+  leveled =
+    raw.map(point => tilt.leveled(point)).filter(point => not is_marked(point, marked_place))
+  countertop = Layer.of(within(leveled, depth, clearance), depth) else fail :too_few_readings
 
-  // A reading may be rounded by a millimeter beyond the clearance.
-  unmarked = roughly_outside(marked_place, readings, clearance + 1)
-  plane = countertop_plane(unmarked, clearance + 1) else fail :too_few_readings
-  tilt = tilt_of(plane, unmarked)
-  scan =
-    readings.map(point => tilt.leveled(point)).filter(point => not is_marked(point, marked_place))
-  on_plane = plane.near(unmarked, clearance + 1).map(point => tilt.leveled(point))
-  depth = median_depth(on_plane) else fail :too_few_readings
-  countertop = Layer.of(within(scan, depth, clearance), depth) else fail :too_few_readings
-
-  // The rays that a scale stops count toward the spacing and the view too. Those that end in the
-  // marked place count toward the spacing alone, since a later scan may have none there.
-  nearest = max(depth - clearance - (if has_scale { highest_plate } else { 0 }), 1)
-  as_given = readings.filter(reading => {
-    point = tilt.leveled(reading)
-    point.z <= depth + clearance
-      and if is_marked(point, marked_place) { countertop.spans(point) } else { nearest <= point.z }
-  })
-
-  spacing = widest_spacing(as_given, depth, tilt) else fail :too_few_readings
+  (nearest, furthest) = (depth - clearance, depth + clearance)
+  tallest = if has_scale { highest_plate } else { 0 }
+  room = Room { depth, nearest: max(nearest - tallest, 1), furthest, marked_place }
+  spacing = room.spacing(raw, tilt, countertop) else fail :too_few_readings
 
   // What's raised may be the scale, which is judged later.
-  check_empty(scan, if has_scale { 1 } else { depth - clearance }, depth + clearance, spacing)
+  check_empty(leveled, if has_scale { 1 } else { nearest }, furthest, spacing)
+  view = room.view(leveled, spacing) else fail :too_few_readings
 
-  // A reading that's right beside the place may be in it next time, so the view can't rest on that.
-  unsure = marked_place.map(place => place.widened(1))
-  in_sight =
-    scan.filter(point => nearest <= point.z <= depth + clearance and not is_marked(point, unsure))
-  view = Layer.of(in_sight, depth)?.view(spacing) else fail :too_few_readings
   bare = Counter { ..Counter(depth, view, spacing), clearance, tilt, marked_place }
   relief = Relief(countertop, spacing)
   counter = if has_scale {
-    based_on_scale(bare, readings, scan, plane, relief)
+    based_on_scale(bare, raw, leveled, raw_countertop, relief)
   } else {
-    based_on_countertop(bare, scan, relief)
+    based_on_countertop(bare, leveled, relief)
   }
 
   with_leveling_margins(counter)
+}
+
+// The leveled depths at which a ray may end on the empty counter, whose countertop is at `depth`.
+// They take in any scale, since the rays that it stops count toward the spacing and the view too.
+data Room { depth: Depth, nearest: Depth, furthest: Size, marked_place: MarkedPlace? }
+
+// The rays that end in the marked place count here. They don't for the view, since a later scan may
+// have none there.
+fn Room.spacing(self, raw: [Point], tilt: Tilt, countertop: Layer) -> Spacing? {
+  proved require every point in raw { point.z >= 1 }
+
+  raw_counted = raw.filter(reading => {
+    point = tilt.leveled(reading)
+    point.z <= @furthest
+      and if is_marked(point, @marked_place) {
+        countertop.spans(point)
+      } else {
+        @nearest <= point.z
+      }
+  })
+
+  widest_spacing(raw_counted, @depth, tilt)
+}
+
+// The sensor's rays are evenly spread in its own numbers. If it's tilted, they meet the countertop
+// further apart on the far side, by the square of their depth.
+fn widest_spacing(raw: [Point], depth: Depth, tilt: Tilt) -> Spacing? {
+  proved require every point in raw { point.z >= 1 }
+
+  even = try (try Layer.of(raw, depth)).spacing()
+  if tilt.is_level() { return even }
+  furthest = Int(try raw.map(point => point.z).max())
+  Spacing.of((even * furthest * furthest).ceil_div(depth * depth))
+}
+
+fn Room.view(self, leveled: [Point], spacing: Spacing) -> View? {
+  // A reading that's right beside the place may be in it next time, so the view can't rest on that.
+  unsure = @marked_place.map(place => place.widened(1))
+  leveled_counted =
+    leveled.filter(point => @nearest <= point.z <= @furthest and not is_marked(point, unsure))
+  Layer.of(leveled_counted, @depth)?.view(spacing)
 }
 
 // Adds the border, the slope and the height margins, for parcels that stand on the countertop.
@@ -136,43 +165,6 @@ fn raw_plane_of(leveled_plate: [Point], raw: [Point], tilt: Tilt) -> Plane? {
   Plane.through(raw.filter(point => on_plate.has(tilt.leveled(point))))
 }
 
-// The place is in leveled millimeters, but what stands there mustn't sway the tilt. So a guess at
-// the tilt says which readings to leave out, and those that are left give a better guess. The first
-// guess is that the sensor is level.
-fn roughly_outside(marked_place: MarkedPlace?, readings: [Point], distance: Size) -> List<Point> {
-  place = marked_place else return readings
-  var outside = readings.filter(point => not place.has(point))
-  for _ in 0..2 {
-    plane = countertop_plane(outside, distance) else break
-    guess = Tilt.nearest_to(plane.slope_x, plane.slope_y) else break
-    outside = readings.filter(point => not place.has(guess.leveled(point)))
-  }
-
-  outside
-}
-
-// A tilt that's too slight to move any reading counts as none, and so adds nothing to the margins.
-fn tilt_of(countertop: Plane, readings: [Point]) -> Tilt fails CalibrationError {
-  Plane { slope_x, slope_y, .. } = countertop
-  tilt = Tilt.of(slope_x, slope_y) else fail :too_tilted(tenths_of(slope_x, slope_y))
-  if readings.all(point => tilt.leveled(point) == point) {
-    Tilt { tenths: tilt.tenths }
-  } else {
-    tilt
-  }
-}
-
-// The readings are in the sensor's own numbers, where its rays are evenly spread. If it's tilted,
-// they meet the countertop further apart on the far side, by the square of their depth.
-fn widest_spacing(readings: [Point], depth: Depth, tilt: Tilt) -> Spacing? {
-  proved require every point in readings { point.z >= 1 }
-
-  even = try (try Layer.of(readings, depth)).spacing()
-  if tilt.is_level() { return even }
-  furthest = Int(try readings.map(point => point.z).max())
-  Spacing.of((even * furthest * furthest).ceil_div(depth * depth))
-}
-
 // Leveling rounds each end of a side, and of a height, by another half a millimeter.
 fn with_leveling_margins(counter: Counter) -> Counter fails CalibrationError {
   rounding = if counter.tilt.is_level() { 0 } else { 1 }
@@ -187,9 +179,9 @@ fn with_leveling_margins(counter: Counter) -> Counter fails CalibrationError {
 // Fails if a leveled scan has more than specks outside these depths. A second surface is refused
 // even if it's lower, since the first may then be a large parcel's lid, and every height would come
 // out too small. This comes before the view, which a second surface may leave nothing of.
-fn check_empty(scan: [Point], nearest: Int, furthest: Int, spacing: Spacing)
+fn check_empty(leveled: [Point], nearest: Int, furthest: Int, spacing: Spacing)
     fails CalibrationError {
-  others = scan.filter(point => (point.z > 0) & ((point.z < nearest) | (point.z > furthest)))
+  others = leveled.filter(point => (point.z > 0) & ((point.z < nearest) | (point.z > furthest)))
   sieve = Sieve { deepest: 32_767, reach: speck_reach_for(spacing), neighbors: default_neighbors }
   if retained(others, sieve).size() > 0 { fail :not_empty_and_level }
 }
@@ -208,9 +200,9 @@ fn find_border(leveled: [Point], counter: Counter, countertop: Relief) -> Border
 // A place across the edge may leave much of the scan beyond the view, and looking at all of that
 // would more than double the time to measure. This does without it, and is none if the place cut
 // nothing off, or a dark mat then leaves a gap.
-fn sighting_near_view(scan: [Point], counter: Counter, spacing: Spacing) -> Sighting? {
+fn sighting_near_view(leveled: [Point], counter: Counter, spacing: Spacing) -> Sighting? {
   if (try counter.marked_place).is_within(counter.view) { return none }
-  sighting = try sighting_of(scan.filter(point => is_near_view(point, counter)), counter)
+  sighting = try sighting_of(leveled.filter(point => is_near_view(point, counter)), counter)
   if has_any_gap(sighting, 3 * spacing) { none } else { sighting }
 }
 

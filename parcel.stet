@@ -7,7 +7,6 @@ pub module
 // safe.
 must not panic
 
-import ./src/border { is_only_hidden, shows_countertop }
 import ./src/bulge { find_bulge, is_enough, is_smallest, lists_what_sticks_out }
 import ./src/calibration { counter_from, real_counter_from }
 import ./src/classes { Shipment, are_misses, cheapest, fits, meets, missed_limits }
@@ -25,6 +24,8 @@ import ./src/search { snuggest_heading }
 import ./src/sighting { Sighting }
 import ./src/slope { is_too_thin }
 import ./src/specks { sift }
+import ./src/surroundings { Countertop, has_something_low, lacks_plate, look_for_countertop }
+import ./src/surroundings { sighting_for }
 import ./src/tilt { leveled_scan }
 import ./src/upright { between_is_inside, enclose, is_snug }
 import ./src/layer
@@ -176,47 +177,64 @@ pub fn measure(scan: [Point], counter: Counter) -> Parcel fails ScanError {
 
   claim terminates
 
-  var sighting: Sighting? = none
-  if counter.border is not none or counter.scale is not none { sighting = Sighting(counter) }
+  var sighting = sighting_for(counter)
   cloud = sift(scan, counter.tilt, sieve_for(counter), edit sighting)
   proof sieve_follows_counter(scan, counter)
 
-  // A packet beside the scale may be too low to be retained.
-  has_other =
-    sighting is some(seen) and seen.watch is some(watch) and watch.shows_something_low(counter)
-  if cloud.size() == 0 and not has_other { fail :no_parcel }
+  // Callers rely on this order, which README.md gives.
+  if cloud.size() == 0 and not has_something_low(sighting, counter) { fail :no_parcel }
   if touches_edge(cloud, counter) { fail :touches_edge }
   if touches_place(cloud, counter) { fail :touches_place }
-  if counter.border is some(border)
-      and sighting is some(seen)
-      and not shows_countertop(seen, border, cloud) {
-    if counter.scale is not none and is_only_hidden(scan, counter, border, cloud) {
-      fail :off_scale
-    }
+  countertop = look_for_countertop(sighting, counter, scan, cloud)
+  if countertop is :not_found { fail :countertop_not_found }
+  (box, ends) = fit_unless_off_scale(cloud, counter, sighting, countertop) else fail :off_scale
+  if is_too_thin(cloud, counter) { fail :too_thin }
+  Parcel { box, ends, cloud, counter }
+}
 
-    fail :countertop_not_found
+// It's none if there's a scale, and the parcel isn't on it with nothing beside it. The checks that
+// need no box come first, which saves fitting one.
+fn fit_unless_off_scale(
+  cloud: Cloud,
+  counter: Counter,
+  sighting: Sighting?,
+  countertop: Countertop,
+) -> (UprightBox, FarEnds)? {
+  proved require every point in cloud.kept() { 0 < point.z <= counter.base() }
+  claim if result is some((box, ends)) {
+    is_box_of(box, cloud.kept(), counter.base())
+      and is_fitted(box, ends, cloud.kept())
+      and if counter.scale is some(weighing) { is_over_plate(box, weighing) }
   }
 
-  if has_other or (sighting?.watch is some(watch) and watch.misses_plate(counter)) {
-    fail :off_scale
+  claim if result is none and counter.scale is none {
+    cloud.kept().is_empty() or countertop is :hidden or sighting?.watch is not none
   }
 
-  // The box around the outline, raised to the cloud's top, is the box around the cloud.
+  // A scan with nothing retained only gets this far if it has something low.
+  is_alone =
+    cloud.size() > 0 and countertop is not :hidden and not has_something_low(sighting, counter)
+  if not is_alone or lacks_plate(sighting, counter) { return none }
+
+  (box, ends) = fit_box(cloud, counter.base())
+  weighing = counter.scale else return (box, ends)
+  if is_over_plate(box, weighing) and reaches_plate(cloud, weighing) { (box, ends) } else { none }
+}
+
+// The box around the outline, raised to the cloud's top, is the box around the cloud.
+fn fit_box(cloud: Cloud, base: Distance) -> (UprightBox, FarEnds) {
+  proved require cloud.kept().size > 0, every point in cloud.kept() { 0 < point.z <= base }
+  claim is_box_of(result.0, cloud.kept(), base) and is_fitted(result.0, result.1, cloud.kept())
+
   top = cloud.top()
   lid = cloud.outline.map(corner => Point { x: corner.x, y: corner.y, z: top })
   proof lid_stands_in(lid, cloud.outline, cloud.kept(), top)
-  box = enclose(lid, snuggest_heading(cloud.outline), counter.base())
+  box = enclose(lid, snuggest_heading(cloud.outline), base)
   proof same_box(box, lid, cloud.kept())
   proof same_heading(box.heading, cloud.outline, cloud.kept())
-  if counter.scale is some(weighing)
-      and not (is_over_plate(box, weighing) and reaches_plate(cloud, weighing)) {
-    fail :off_scale
-  }
-
-  if is_too_thin(cloud, counter) { fail :too_thin }
   ends = FarEnds.of(lid, box.heading)
   proof same_ends(ends, box.heading, lid, cloud.kept())
-  Parcel { box, ends, cloud, counter }
+  (box, ends)
 }
 
 // What `points` returns, for claims.

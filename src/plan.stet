@@ -1,6 +1,6 @@
 // A map of the scale, which calibration draws and each later scan is compared with.
 
-import ./counter { Micrometers, View, micrometers }
+import ./counter { Distance, Micrometers, View, micrometers }
 import ./plate { Plate }
 import ./points { Point }
 import ./raster { Address, Raster }
@@ -53,8 +53,8 @@ pub inline fn is_plate(expected: Expected) -> Bool { expected > 0 }
 pub inline fn drop_from_plate(z: i16, expected: Expected) -> i32 { 1000 * i32(z) -% expected }
 
 // Whether a lower part is expected, and the reading is more than `clearance` above it.
-pub inline fn is_above_part(z: i16, expected: Expected, clearance: i32) -> Bool {
-  -(i32(z) + clearance) > expected
+pub inline fn is_above_part(z: i16, expected: Expected, clearance: Distance) -> Bool {
+  -(i32(z) + i32(clearance)) > expected
 }
 
 pub fn Plan.new(plate: Plate, lower_parts: [Point], noise: Micrometers) -> Plan {

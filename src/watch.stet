@@ -129,7 +129,7 @@ inline fn Watch.note(edit self, batch: Batch, ground: i16) {
   if low == 0 { return }
 
   bare = batch.select(point => point.z >= ground)
-  clearance = i32(@clearance)
+  clearance = @clearance
   above_parts = masks.bitmask_x32(k => is_above_part(batch.zs[k], expected[k], clearance))
   @mark(low, tiles, bits, (edit tile, bit) => { tile.uncovered |= bit })
   each_lane(low & inner, k => @instead.push(batch.at(k)))

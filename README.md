@@ -195,58 +195,8 @@ These hold for every scan, counter and table. With a tilt they're of the leveled
 
 ## Speed
 
-A scan of more than 8,192 points is shared among up to four cores, which gives the same answers as one. `STET_CORES=1` keeps a program to one. These times are from a four-core Xeon with AVX-512, whose own speed drifts by a fifth or so.
+On a four-core AMD EPYC, a scan of 30,000 points takes about 15 µs to measure, or 31 µs under a tilted sensor with a scale. `calibrate` takes 1.5 ms for it, and `calibrate_real` from 7 to 18 ms. [bench/README.md](bench/README.md) has the other measurements.
 
-bench/busy_counter.stet measures and quotes 400 different scans of 39,000 points on average, against 40 classes. It uses about 4 MB beyond the scans themselves.
+A scan of more than 8,192 points is shared among up to four cores, which gives the same answers as one. `STET_CORES=1` keeps a program to one. It's fastest when a point's neighbors are beside it in the scan, so scans that are much coarser than the calibration's take about as long as shuffled ones. With a scale, a frame that doesn't show the countertop is read twice, so refusing it takes three or four times as long.
 
-| | A scan |
-|-|-:|
-| On four cores | 63 µs |
-| On one core | 105 µs |
-| On four cores, without AVX-512 | 100 µs |
-| With a pause before each scan, when more cores don't help | 220 µs |
-| Before it was tuned | 300 µs, or 530 µs with the pauses |
-
-That includes one calibration, which takes about 2 ms for 30,000 points and 17 ms for 300,000. Checking the countertop is a fifth to a third of these times, and a counter with no `border` skips it.
-
-bench/main.stet repeats one scan, so it's in the cache. About a quarter of the points are parcel.
-
-| Points | `measure` | If they're shuffled | The plain version | `quote` |
-|-:|-:|-:|-:|-:|
-| 4,941 | 10 µs | 20 µs | 2.6 ms | 1 µs |
-| 30,351 | 25 µs | 80 µs | 64 ms | 4 µs |
-| 308,321 | 130 µs | 740 µs | not timed | 18 µs |
-
-bench/real_counter.stet times `measure` on a counter from `calibrate_real`, against a level sensor's scans of the same parcel. It has three parcels and three sizes of scan, and a smaller parcel gives a larger ratio.
-
-| Times as long | Tilted | With a scale too |
-|-|-:|-:|
-| 30,351 points and a packet of 230 x 160 mm, on four cores | 1.3 | 2.2 |
-| All nine, on four cores or one | 1.2 to 1.7 | 2.0 to 3.2 |
-| One frame of 308,321 points that stays in the cache | 1.5 to 2.3 | 2.7 to 4.4 |
-
-Add up to a tenth to the last column for the check of a dark mat, and as much on a slope. With a scale, a frame that doesn't show the countertop is read twice, so refusing it takes about three times as long.
-
-`calibrate_real` takes about 14 ms for 30,000 points, and 200 ms for 300,000.
-
-bench/marked_place.stet times `measure` with a place and a thing in it, against the same counter with neither. A dispenser in a corner or across the edge takes about as long, and a thing that fills two fifths of the scan takes up to 1.6 times as long. If a dark mat lies across the side of a view that the place has cut down, all the readings beyond that have to be checked. With two fifths of the view cut off, that takes 1.4 to 2.9 times as long.
-
-It's fastest when a point's neighbors are beside it in the scan. So scans that are much coarser than the calibration's take about as long as shuffled ones. bench/unusual.stet times odder input: two million points of pure noise take 0.2 seconds.
-
-## How it works
-
-| Step | In src/ |
-|-|-|
-| Calibration finds the countertop, its hollows, the noise, the spacing, and the view that the readings cover | calibration.stet, layer.stet, coverage.stet, surface.stet |
-| For a real counter, it first finds the tilt from the countertop's plane, and then maps the scale in cells | plane.stet, tilt.stet, plate.stet, scale.stet, raster.stet |
-| Each core reads stripes of the scan, levels them, drops the countertop and the marked place, and keeps the points that have neighbors in their own stripe | stripes.stet, marked.stet, patches.stet |
-| It also notes the countertop along the view's sides, which is judged once they're all done | sighting.stet, border.stet |
-| It does the same for what shows around a scale | watch.stet |
-| The few that are left are looked up in the other stripes | doubts.stet |
-| Or, if the scan isn't in rows, it's sorted into a grid | bands.stet, sorting.stet, grid.stet |
-| A polygon of extremes rules out all but the outline | polygon.stet, outline.stet |
-| Vectors try 1,024 headings on the outline, and the box is fitted to the best | search.stet, upright.stet |
-| On a slope, vectors count the points that would be too low at the parcel's lowest end | slope.stet |
-| A quote picks the class, and then counts what would stick out of each face | classes.stet, bulge.stet, faces.stet |
-
-The points are held as batches.stet, shares.stet and cloud.stet describe. footprint.stet says which box they should get, and each module's lemmas are in src/proofs/. To read a module without its proofs, run `stet doc FILE --code`.
+To work on the package, start with [src/README.md](src/README.md).

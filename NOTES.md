@@ -6,8 +6,8 @@
 3. The carrier never turns my parcel away, and I never pay too much: the chosen class is the cheapest that meets every size and weight limit.
 4. If I press in the bulge that I'm shown, the box fits the cheaper class that I was promised.
 5. A parcel that touches the scan's edge gets no quote. From a calibrated counter, nor does one that's cut off by the real edge of its frame.
-6. A whole frame from a sensor that hasn't moved never gets `:countertop_not_found`. There are two limits: a wide sheet within the clearance at the edge may still get it, and so may a thing in too small a marked place.
-7. On any countertop, scale, tilt or slope that calibration accepts, a carton or a flat parcel that's thicker than the clearance never gets a class whose maximum it misses. On any such countertop, nor does a carton get one whose minimum height it misses. There are two limits: a parcel within about a millimeter of the clearance is still quoted where calibration finds no slope, and the margin against a minimum doesn't cover a reading that's worse than any in the empty scan.
+6. A whole frame from a sensor that hasn't moved never gets `:countertop_not_found`. But a wide sheet within the clearance at the edge may still get it, and so may a thing in too small a marked place.
+7. On any countertop, scale, tilt or slope that calibration accepts, a carton or a flat parcel that's thicker than the clearance never gets a class whose maximum it misses. On any such countertop, nor does a carton get one whose minimum height it misses. But a parcel within about a millimeter of the clearance is still quoted where calibration finds no slope, and the margin against a minimum doesn't cover a reading that's worse than any in the empty scan.
 8. While the scale is in place, none of it is charged for, and a lone carton that stands on the countertop gets no quote. Nor does one that stands on a dark mat, even if the scale has gone, within README.md's limits.
 9. What stands in the marked place is never charged for, and a parcel that reaches into that place, or comes within the edge band of it, gets no quote.
 
@@ -17,13 +17,11 @@
 - A parcel that's exactly at a limit, with its margins, meets it. For a minimum size, the margins are taken off instead of added.
 - The weight has no margin, and any weight from 0 g is accepted.
 - If classes tie on price, the first in the table wins. A class with no limits takes anything.
-- A bulge is the smallest part of the parcel that, pressed in from one face of the box, would bring it into a cheaper class. More than a quarter of the points doesn't count. So the whole end of a plain carton that's too long does count, and so may the noise on a flat lid that's just too high.
-- A bulge is only as deep as it takes to reach some cheaper class. If that reaches several, it names the cheapest.
-- Calibration refuses a scan that shows a second surface, even a lower one such as the floor, since it can't tell a countertop from a large parcel's lid. That comes before a view that's too small, or a missing scale. Crop the floor out, or give the numbers to `Counter`.
+- The whole end of a plain carton that's too long counts as a bulge, and so may the noise on a flat lid that's just too high. If a bulge reaches several cheaper classes, it names the cheapest.
 - Against a minimum, one stray that's within the clearance raises the height margin for every parcel. Against a maximum it takes four or more close together, and only a countertop that's deeper counts, since a hump can't make a parcel read low.
 - The view is a rectangle whose sides run along x and y. Calibration cuts it down until it has readings all along each side, so a sensor that's turned or tilted loses some of what it sees. So does a dark mat that lies across the edge, and if no view is left, that's `:too_few_readings`.
 - A side that's nearer than it was, by no more than the clearance, isn't a move unless it shifts the average of the four. So a thin envelope at the edge of the view seldom stops a quote.
-- A tilt is rounded to a tenth of a degree before it's judged, so 10.04 is accepted. That refusal comes before the others.
+- A tilt is rounded to a tenth of a degree before it's judged, so 10.04 is accepted.
 - A plate may be three quarters of a millimeter outside its heights, and two spacings short of its sides, since the sensor can't tell. It may be round or turned.
 - A dark patch of the plate is plate, unless it joins a dark mat at the rim. Then a parcel's middle can't be over it, and it's `:no_scale` if it takes in the plate's middle.
 - To calibration, anything within about two spacings of the scale is part of it. A part that's well within the clearance of the plate's height is plate, and a flat parcel that's left on the scale is taken for the plate.

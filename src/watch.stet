@@ -122,8 +122,8 @@ inline fn Watch.note(edit self, batch: Batch, ground: i16) {
   inner = masks.bitmask_x32(k => is_plate(expected[k])) & batch.kept
   @tally(inner & ~high & ~low, tiles, drops)
 
-  // What's in the marked place isn't beside the scale. A ray that gets there by way of the plate's
-  // place still shows that the plate has gone.
+  // What's in the marked place isn't beside the scale. A ray that gets there through where the
+  // plate was still shows that the plate has gone.
   unmarked = without_marked(batch, @marked_place).kept
   @mark(unmarked & ~inner & ~low, tiles, bits, (edit tile, bit) => { tile.covered |= bit })
   if low == 0 { return }
@@ -227,7 +227,7 @@ inline fn Watch.has_reading(self, address: Address) -> Bool {
   ((tile.covered | tile.uncovered) >> bit_of(address)) & 1 == 1
 }
 
-// Whether what shows in the plate's place is lower than it was, or too little shows. A nudge
+// Whether what shows where the plate was is lower than that, or too little shows. A nudge
 // uncovers no more than half of its rim, whichever way it's pushed or turned.
 pub fn Watch.misses_plate(self, counter: Counter) -> Bool {
   var whole = Tile {}
@@ -240,7 +240,7 @@ pub fn Watch.misses_plate(self, counter: Counter) -> Bool {
 }
 
 // Lost readings may be a mat where the plate was. A carton that stands there leaves the outside of
-// that place in sight, so only the ring counts. A fifth is less than one side of a square plate,
+// that area in sight, so only the ring counts. A fifth is less than one side of a square plate,
 // and more than a strip of black tape.
 fn Watch.has_gone_dark(self) -> Bool {
   raster = @plan.raster
